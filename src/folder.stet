@@ -1,0 +1,27 @@
+// Finds the scripts in a folder.
+import io
+
+pub data Listing { scripts: List<Text>, ignored: List<Text> }
+
+// A .down.sql file undoes a script, so it has no place in the order.
+fn is_script(name: Str) -> Bool {
+  lower = name.lower_ascii()
+  if lower.starts_with(".") or lower.ends_with(".down.sql") { return false }
+  lower.ends_with(".sql") or (lower.get(0) is some('0'..='9') and not lower.has('.'))
+}
+
+expect ["1", "2b", "02_users.sql", "INIT.SQL", "1.up.sql"].all(name => is_script(name))
+expect not ["README", "1.sql.bak", "._1.sql", "1.down.sql"].any(name => is_script(name))
+
+pub fn list(folder: Path) -> Listing {
+  var listing = Listing { scripts: [], ignored: [] }
+  for entry in io.list(folder) {
+    if entry.stat.kind != :folder and is_script(entry.name) {
+      listing.scripts.push(entry.name)
+    } else {
+      listing.ignored.push(entry.name)
+    }
+  }
+
+  listing
+}

@@ -1,0 +1,34 @@
+// These tests call the real strverscmp.
+
+// Sorts the names from back to front, and expects them to return to this order.
+fn expect_order(method: Method, order: Str) {
+  names: List<Text> = order.words().map(word => "{word}")
+  expect method.sorted(names.reversed()) == names
+}
+
+test "1, 02, 2b and 10 sort in three different ways" {
+  expect_order(:numbers, "1 02 2b 10")
+  expect_order(:versions, "02 1 2b 10")
+  expect_order(:bytes, "02 1 10 2b")
+}
+
+test "strverscmp treats leading zeros as its manual says" {
+  expect_order(:versions, "000 00 01 010 09 0 1 9 10")
+}
+
+test "plain numbers ignore leading zeros, and bytes settle a tie" {
+  expect_order(:numbers, "0 00 000 01 1 09 9 010 10")
+}
+
+test "the number is the first one in the name, and names without one come last" {
+  expect_order(:numbers, "V1_9 2_a V3_0 step10 a b")
+}
+
+test "a number may be too large for any integer" {
+  expect_order(:numbers, "9 99999999999999999999999 100000000000000000000000")
+}
+
+test "plain numbers compare as their values do" (left: u32, right: u32, width: u8) {
+  if left == right { return }
+  expect Method.numbers.precedes(Int(left).zero_pad(width), "{right}_x") == (left < right)
+}
