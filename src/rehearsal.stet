@@ -1,0 +1,121 @@
+// Plays steps against an empty database, and keeps track of which tables exist.
+
+pub type Action =
+  | create(Text)
+  | create_if_missing(Text)
+  | use(Text)
+  | rename(from: Text, to: Text)
+  | drop(Text)
+  | drop_if_present(Text)
+
+// One thing that a statement does to a table, and where that statement begins.
+pub data Step { action: Action, script: Text, line: Int }
+
+pub type Problem = missing(Text) | taken(Text)
+
+// `at` is the position of the step that can't run.
+pub data Failure { at: Size, problem: Problem }
+
+// The rules, in terms of the steps that came earlier. The code keeps a set of tables instead.
+
+spec fn makes(action: Action, name: Text) -> Bool {
+  match action {
+    :create(made) | :create_if_missing(made) | :rename(_, made) => made == name
+    :use(_) | :drop(_) | :drop_if_present(_) => false
+  }
+}
+
+spec fn removes(action: Action, name: Text) -> Bool {
+  match action {
+    :drop(gone) | :drop_if_present(gone) | :rename(gone, _) => gone == name
+    :create(_) | :create_if_missing(_) | :use(_) => false
+  }
+}
+
+// Whether the table exists after the first `count` steps.
+spec fn exists(steps: [Step], count: Int, name: Text) -> Bool {
+  if count <= 0 or count > steps.size { return false }
+  action = steps[count - 1].action
+  makes(action, name) or (not removes(action, name) and exists(steps, count - 1, name))
+}
+
+spec fn can_run(steps: [Step], at: Int) -> Bool {
+  0 <= at < steps.size and match steps[at].action {
+    :create(name) => not exists(steps, at, name)
+    :use(name) | :drop(name) => exists(steps, at, name)
+    :rename(from, to) => exists(steps, at, from) and not exists(steps, at, to)
+    :create_if_missing(_) | :drop_if_present(_) => true
+  }
+}
+
+pub spec fn works(steps: [Step]) -> Bool {
+  every at in 0..steps.size { can_run(steps, at) }
+}
+
+fn play(edit tables: Set<Text>, action: Action) -> Problem? {
+  match action {
+    :create(name) if tables.has(name) => return :taken(name)
+    :use(name) | :drop(name) | :rename(name, _) if not tables.has(name) => return :missing(name)
+    :rename(_, to) if tables.has(to) => return :taken(to)
+    :create(name) | :create_if_missing(name) => tables.add(name)
+    :drop(name) | :drop_if_present(name) => _ = tables.swap_remove(name)
+    :rename(from, to) => {
+      _ = tables.swap_remove(from)
+      tables.add(to)
+    }
+    :use(_) => {}
+  }
+
+  none
+}
+
+pub fn first_failure(steps: [Step]) -> Failure? {
+  claim (result is none) == works(steps)
+  claim if result is some(failure) {
+    failure.at < steps.size
+      and not can_run(steps, failure.at)
+      and every at in 0..failure.at { can_run(steps, at) }
+  }
+
+  claim if result is some(failure) {
+    match failure.problem {
+      :missing(name) => not exists(steps, failure.at, name)
+      :taken(name) => exists(steps, failure.at, name)
+    }
+  }
+
+  var tables = Set<Text>()
+  for at, step in steps {
+    invariant every name: Text { tables.has(name) == exists(steps, at, name) }
+    invariant every earlier in 0..at { can_run(steps, earlier) }
+
+    if play(edit tables, step.action) is some(problem) { return Failure { at, problem } }
+  }
+
+  none
+}
+
+// The harm that must never happen: a table is used before anything made it, or after it has gone.
+pub proof fn no_use_finds_its_table_missing(steps: [Step], at: Size, name: Text) {
+  require works(steps), at < steps.size, steps[at].action == :use(name)
+  claim any made in 0..at {
+    makes(steps[made].action, name)
+      and every later in made + 1..at { not removes(steps[later].action, name) }
+  }
+
+  prove can_run(steps, at)
+
+  spec made = last_made(steps, at, name)
+  prove 0 <= made < at and makes(steps[made].action, name)
+}
+
+spec fn last_made(steps: [Step], count: Int, name: Text) -> Int {
+  claim if exists(steps, count, name) {
+    0 <= result < count
+      and makes(steps[result].action, name)
+      and every later in result + 1..count { not removes(steps[later].action, name) }
+  }
+
+  if count <= 0 or count > steps.size { return 0 }
+  if makes(steps[count - 1].action, name) { count - 1 } else { last_made(steps, count - 1, name) }
+}
