@@ -1,0 +1,68 @@
+// Splits a script into statements.
+import scan { Scanner }
+import ./tokens { Token }
+
+// `tokens` leaves out the semicolon, and `text` has it.
+pub data Statement { line: Int, last_line: Int, text: Str, tokens: List<Token> }
+
+pub fn each_statement(script: Str, visit: fn(Statement)) {
+  lines = scan.LineIndex.new(script)
+  var input = scan.new(script)
+  loop {
+    tokens.skip_blanks(edit input)
+    if input.is_at_end() { return }
+
+    start = input.offset()
+    found = read_statement(edit input)
+    if found.is_empty() { continue }
+
+    text = input.text_since(start).trim_end()
+    line = lines.line_at(start)
+    visit(Statement { line, last_line: line + text.count("\n"), text, tokens: found })
+  }
+}
+
+fn read_statement(edit input: Scanner) -> List<Token> {
+  // A client's commands and MySQL's # comments end with their line.
+  if input.peek_byte() is some('\\' | '.' | '#') {
+    tokens.skip_line(edit input)
+    return [:unclear]
+  }
+
+  var found = List<Token>(), nesting = Nesting {}
+  while tokens.next(edit input) is some(token) {
+    if token == :symbol(';') and nesting.depth <= 0 { break }
+    nesting.follow(token, found)
+    found.push(token)
+  }
+
+  found
+}
+
+// A semicolon inside parentheses, or in the body of a trigger or a procedure, ends nothing. If it
+// did, the body's statements would be rehearsed as if they ran at once.
+type Nesting { depth: Int = 0, may_have_body: Bool = false }
+
+fn Nesting.follow(edit self, token: Token, earlier: [Token]) {
+  follows_end = earlier.last() is some(:word("end"))
+  match token {
+    :symbol('(') => @depth += 1
+    :symbol(')') => @depth -= 1
+    :word("trigger" | "procedure" | "proc" | "function" | "event") if may_name_routine(earlier) =>
+      @may_have_body = true
+    :word("if" | "while") if earlier.is_empty() => @may_have_body = true
+    _ if not @may_have_body => {}
+    :word("begin") => @depth += 1
+    :word("case") if not follows_end => @depth += 1
+    :word("end") => @depth -= 1
+    // The END before one of these closed something that wasn't counted.
+    :word("if" | "loop" | "while" | "repeat") if follows_end => @depth += 1
+    else => {}
+  }
+}
+
+// A table or a column may be called "event", too.
+fn may_name_routine(earlier: [Token]) -> Bool {
+  earlier.first() is some(:word("create" | "alter"))
+    and not earlier.first_items(3).any(token => token is :word("table" | "index" | "view"))
+}

@@ -1,0 +1,59 @@
+fn split(script: Str) -> List<Text> {
+  var texts = List<Text>()
+  each_statement(script, statement => texts.push(statement.text))
+  texts
+}
+
+fn tokens_of(script: Str) -> List<Token> {
+  var all = List<Token>()
+  each_statement(script, statement => all.extend(statement.tokens))
+  all
+}
+
+test "semicolons end statements, and the last needs none" {
+  expect split("a;; b c ;\nd\n") == ["a;", "b c ;", "d"]
+  expect split(" -- a;\n/* b; */ ;").is_empty()
+  expect split("-- old Mac\ra;") == ["a;"]
+}
+
+test "a statement knows its lines" {
+  var lines = List<(Int, Int)>()
+  each_statement("-- note\na;\r\n\nb\nc;", found => lines.push((found.line, found.last_line)))
+  expect lines == [(2, 2), (4, 5)]
+}
+
+test "a semicolon in a string, a name, a comment or a body ends nothing" {
+  statement = each(
+    "a 'b;''c;';",
+    "a \"b;\" `c;`;",
+    "a $$b;$$ $x$ $$; $x$;",
+    "a E'\\';';",
+    "a 'it\\'s;' '\\\\';",
+    "a /* ; */ -- ;\n;",
+    "create rule r do (a; b);",
+    "create trigger t begin a; select case when x then 1 end; b; end;",
+    "create procedure p() begin if x then a; end if; case x when 1 then b; end case; c; end;",
+    "if x begin a; b; end;",
+    "create table event (begin date);",
+    "update event set begin = 1;",
+  )
+  expect split("{statement} z") == [statement, "z"]
+}
+
+test "a client's command ends with its line" {
+  expect split("\\i other.sql\n# don't\n.read x\na;")
+    == ["\\i other.sql", "# don't", ".read x", "a;"]
+}
+
+test "only double quotes keep a name's case" {
+  expect tokens_of("Café \"B\" `C` [D e] 'f'.")
+    == [:word("café"), :quoted("B"), :quoted("c"), :quoted("d e"), :string, :symbol('.')]
+}
+
+test "what's unfinished, or depends on the dialect, is unclear" {
+  script = each("'a; b", "\"a; b", "$$a; b", "/* a; b", "/*! a */", "/* /* */ a; */ b", "'C:\\'; a")
+  expect tokens_of(script) == [:unclear]
+  expect split(script) == [script]
+}
+
+test "any text can be split" (script: Text) { _ = split(script) }

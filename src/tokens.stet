@@ -1,0 +1,112 @@
+// Reads SQL a token at a time. It isn't told the dialect, so it marks what dialects disagree on.
+import scan { Scanner }
+
+pub type Token =
+  | word(Text)    // A keyword, a bare name or a number, in lower case.
+  | quoted(Text)  // A name that was in quotes or brackets.
+  | string
+  | symbol(u8)
+  | unclear  // Text that could hide a statement.
+
+const blanks = ascii_set(" \t\r\n\u{c}")
+const line_ends = ascii_set("\r\n")
+
+fn is_name_char(c: Char) -> Bool { c is 'a'..='z' | 'A'..='Z' | '0'..='9' | '_' or Int(c) > 127 }
+
+// Skips whitespace and the comments that every dialect ignores.
+pub fn skip_blanks(edit input: Scanner) {
+  loop {
+    input.skip_while(blanks)
+    if input.eat("--") {
+      skip_line(edit input)
+    } else if is_plain_comment(input.rest) {
+      _ = input.eat("/*")
+      _ = eat_through(edit input, "*/")
+    } else {
+      return
+    }
+  }
+}
+
+pub fn skip_line(edit input: Scanner) { _ = input.eat_until_one_of(line_ends) }
+
+// MySQL runs what's in /*! … */, and only some databases let comments nest.
+fn is_plain_comment(text: Str) -> Bool {
+  inside = text.strip_prefix("/*") else return false
+  (body, some(after)) = inside.cut_text("*/") else return false
+  may_nest = body.contains("/*") and after.contains("*/")
+  not (body.starts_with("!") or body.starts_with("M!") or may_nest)
+}
+
+// Returns none at the end of the input.
+pub fn next(edit input: Scanner) -> Token? {
+  skip_blanks(edit input)
+  first = try input.peek_byte()
+  if input.eat("/*!") or input.eat("/*M!") {
+    _ = eat_through(edit input, "*/")
+    return :unclear
+  }
+
+  if input.eat("/*") { return give_up(edit input) }
+  if input.eat("E'") or input.eat("e'") { return read_quoted(edit input, "'", has_escapes: true) }
+  for quote in ["'", "\"", "`"] {
+    if input.eat(quote) { return read_quoted(edit input, quote, has_escapes: false) }
+  }
+
+  if eat_between(edit input, "[", "]", c => is_name_char(c) or c == ' ') is some(name) {
+    return :quoted(name.lower_ascii())
+  }
+
+  if eat_between(edit input, "$", "$", is_name_char) is some(tag) {
+    return if eat_through(edit input, "${tag}$") { :string } else { :unclear }
+  }
+
+  word = input.eat_chars_while(c => is_name_char(c) or c == '$')
+  if not word.is_empty() { return :word(word.lower_ascii()) }
+
+  _ = input.next()
+  if first is '#' | '\\' { :unclear } else { :symbol(first) }
+}
+
+// There's no telling where the later statements begin, so they all become part of this one.
+fn give_up(edit input: Scanner) -> Token {
+  _ = input.eat_chars_while(_ => true)
+  :unclear
+}
+
+// Consumes all the input, and returns false, if `end` never comes.
+fn eat_through(edit input: Scanner, end: Str) -> Bool {
+  _ = input.eat_until_text(end)
+  input.eat(end)
+}
+
+fn eat_between(edit input: Scanner, open: Str, close: Str, is_inside: fn(Char) -> Bool) -> Text? {
+  var ahead = input
+  if not ahead.eat(open) { return none }
+  text = ahead.eat_chars_while(is_inside)
+  if not ahead.eat(close) { return none }
+  input = ahead
+  text
+}
+
+// Reads what follows an opening quote.
+fn read_quoted(edit input: Scanner, quote: Str, has_escapes: Bool) -> Token {
+  start = input.offset()
+  loop {
+    piece = input.eat_until_text(quote)
+    if not input.eat(quote) { return :unclear }
+
+    backslashes = piece.size - (piece.bytes.find_last_where(c => c != '\\') else -1) - 1
+    if backslashes % 2 == 1 {
+      // 'it\'s' can only be MySQL's escape, but 'C:\' may be a whole string.
+      is_escape = has_escapes or (input.peek() is some(c) and is_name_char(c))
+      if not is_escape { return give_up(edit input) }
+    } else if not input.eat(quote) {
+      break
+    }
+  }
+
+  if quote == "'" { return :string }
+  name = input.text_since(start).trim_suffix(quote)
+  :quoted(if quote == "`" { name.lower_ascii() } else { name })
+}
