@@ -1,0 +1,106 @@
+// Finds the tables in the rest of a statement: those after FROM, JOIN, USING and REFERENCES, at any
+// depth of parentheses.
+part of sql
+
+// What's being read at one depth of parentheses.
+type Clause =
+  | other       // Here FROM names no table, as in EXTRACT(year FROM born).
+  | alteration  // The changes in an ALTER TABLE.
+  | query       // A query, outside its list of tables.
+  | table_expected
+  | tables  // A list of tables, where a comma brings another.
+
+data Mention { name: Text, is_foreign_key: Bool = false }
+
+fn Parser.tables_in_rest(edit self, start: Clause) -> List<Text> {
+  @mentions_in_rest(start).map(mention => mention.name)
+}
+
+fn Parser.mentions_in_rest(edit self, start: Clause) -> List<Mention> {
+  var mentions = List<Mention>(), clause = start, outer = List<Clause>()
+  while @peek() is not none {
+    if @eat_symbol('(') or @eat_symbol('[') {
+      outer.push(if clause is :table_expected { :tables } else { clause })
+      if clause is not :table_expected or @peek() is some(:word("select" | "values" | "with")) {
+        clause = :other
+      }
+    } else if clause is :table_expected {
+      if @eat("lateral") { continue }
+      name = @table_name()
+      is_function = @peek() is some(:symbol('('))
+      if not is_function { mentions.push(Mention { name }) }
+      clause = :tables
+    } else if @eat_symbol(')') or @eat_symbol(']') {
+      clause = outer.pop() else fail Unrecognized {}
+    } else if @eat("references") {
+      mentions.push(Mention { name: @table_name(), is_foreign_key: true })
+    } else {
+      clause = @step(clause)
+    }
+  }
+
+  if clause is :table_expected or not outer.is_empty() { fail Unrecognized {} }
+  mentions
+}
+
+// Consumes a token or a phrase that names no table, and returns the clause that follows.
+fn Parser.step(edit self, clause: Clause) -> Clause {
+  if @eat_any(["do update", "on duplicate key update", "for update"]) { return :query }
+  if @eat_any(harmless_phrases) { return clause }
+  if @eat_symbol('.') {
+    // Any word may be a column's name here.
+    if @peek() is some(:word(_)) { @at += 1 }
+    return clause
+  }
+
+  if @may_hide_a_table(clause) { fail Unrecognized {} }
+
+  @at += 1
+  match (@tokens[@at - 1], clause) {
+    (:word("select"), _) => :query
+    (:word("from"), :query | :tables) => :table_expected
+    (:word("join" | "straight_join") | :symbol(','), :tables) => :table_expected
+    (:word("using"), :tables) if not @is_at_join_columns() => :table_expected
+    (:word("where" | "group" | "having" | "window" | "order" | "limit"), :tables) => :query
+    (:word("set" | "returning" | "union" | "intersect" | "except"), :tables) => :query
+    else => clause
+  }
+}
+
+// Tells the USING (id) of a join from the USING of a DELETE, which lists tables.
+fn Parser.is_at_join_columns(self) -> Bool {
+  @peek() is some(:symbol('(')) and @tokens[..@at].has(:word("join"))
+}
+
+// These contain a word that would otherwise begin a list of tables or another statement.
+const harmless_phrases: List<Text> = [
+  "is distinct from",
+  "is not distinct from",
+  "on update",
+  "on delete",
+  "with time zone",
+  "with ordinality",
+  "partition by",
+]
+
+// Whether the next token may name a table in a way that isn't read here, or may begin another
+// statement, as it does when a semicolon is missing.
+fn Parser.may_hide_a_table(self, clause: Clause) -> Bool {
+  if @peek() is some(:symbol(';')) { return true }
+  some(:word(word)) = @peek() else return false
+  next = @peek(1)
+  match word {
+    "create" | "insert" | "update" | "delete" | "truncate" | "merge" | "rollback" | "go" => true
+    "exec" | "execute" | "call" | "table" | "into" | "inherit" | "inherits" | "partition" => true
+    "drop" | "alter" => clause is not :alteration
+    "rename" => not (next is some(:word("column" | "constraint" | "index" | "key"))
+      or @peek(2) is some(:word("to")))
+    "set" => next is some(:word("schema"))
+    "with" => next is not some(:symbol('('))
+    "like" => @peek(-1) is some(:symbol('(' | ','))
+    "in" => clause is :query | :tables and next is some(:word(_) | :quoted(_))
+    "from" => clause is :other and @peek(-1) is some(:symbol('('))
+    "join" => clause is not :tables
+    else => false
+  }
+}

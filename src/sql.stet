@@ -1,0 +1,154 @@
+// Works out what a statement does to tables. One that isn't fully understood is unrecognized, since
+// a guess could hide a table that it uses.
+import ./rehearsal { Action }
+import ./tokens { Token }
+
+part queries
+
+pub type Unrecognized {}
+
+type Parser { tokens: [Token], at: Size = 0 }
+
+pub fn actions_of(statement: [Token]) -> List<Action> {
+  if statement.has(:unclear) { fail Unrecognized {} }
+
+  var parser = Parser { tokens: statement }
+  actions = parser.statement()
+  if parser.peek() is not none { fail Unrecognized {} }
+  actions
+}
+
+fn Parser.statement(edit self) -> List<Action> {
+  if @eat_any(["create table", "create unlogged table"]) { return @create_table() }
+  if @eat_any(["create index", "create unique index"]) { return @create_index() }
+  if @eat("alter table") { return @alter_table() }
+  if @eat("rename table") { return @rename_tables() }
+  if @eat("drop table if exists") { return @table_list().map(name => :drop_if_present(name)) }
+  if @eat("drop table") { return @table_list().map(name => :drop(name)) }
+  if @eat_any(["truncate table", "truncate"]) { return uses(@table_list()) }
+  if @eat_any(insert_openings) { return uses([@table_name()] + @tables_in_rest(:other)) }
+  if @eat_any(["update", "delete from"]) { return uses(@tables_in_rest(:table_expected)) }
+  if @eat("select") { return uses(@tables_in_rest(:query)) }
+  if @eat_any(["begin", "start transaction", "commit"]) {
+    _ = @eat_any(["transaction", "work"])
+    return []
+  }
+
+  fail Unrecognized {}
+}
+
+const insert_openings: List<Text> = [
+  "insert into",
+  "insert ignore into",
+  "insert or ignore into",
+  "insert or replace into",
+  "replace into",
+]
+
+fn uses(names: [Text]) -> List<Action> { names.map(name => :use(name)) }
+
+fn Parser.create_table(edit self) -> List<Action> {
+  is_conditional = @eat("if not exists")
+  name = @table_name()
+  if @peek() is not some(:symbol('(') | :word("as")) { fail Unrecognized {} }
+
+  // A foreign key may refer to the new table itself, but a query can't read it yet.
+  mentions = @mentions_in_rest(:other).filter(it => not (it.is_foreign_key and it.name == name))
+  var actions = uses(mentions.map(it => it.name))
+  actions.push(if is_conditional { :create_if_missing(name) } else { :create(name) })
+  actions
+}
+
+fn Parser.create_index(edit self) -> List<Action> {
+  _ = @eat("concurrently")
+  _ = @eat("if not exists")
+  if not @eat("on") {
+    _ = @name_parts()
+    if not @eat("on") { fail Unrecognized {} }
+  }
+
+  uses([@table_name()] + @tables_in_rest(:other))
+}
+
+fn Parser.alter_table(edit self) -> List<Action> {
+  parts = @name_parts()
+  name = table_key(parts)
+  if not @eat_any(["rename to", "rename as"]) { return uses([name] + @tables_in_rest(:alteration)) }
+
+  // The table stays in its schema, unless the new name has one.
+  target = @name_parts()
+  schema = if target.size == 1 { parts[..parts.size - 1] } else { parts[..0] }
+  [:rename(name, table_key(schema + target))]
+}
+
+fn Parser.rename_tables(edit self) -> List<Action> {
+  var actions = List<Action>()
+  loop {
+    from = @table_name()
+    if not @eat("to") { fail Unrecognized {} }
+    actions.push(:rename(from, @table_name()))
+    if not @eat_symbol(',') { return actions }
+  }
+}
+
+fn Parser.table_list(edit self) -> List<Text> {
+  var names: List<Text> = [@table_name()]
+  while @eat_symbol(',') { names.push(@table_name()) }
+  _ = @eat("restart identity")
+  _ = @eat_any(["cascade", "restrict"])
+  names
+}
+
+fn Parser.table_name(edit self) -> Text { table_key(@name_parts()) }
+
+// Reads a name such as shop.orders.
+fn Parser.name_parts(edit self) -> List<Text> {
+  _ = @eat("only")
+  var parts = List<Text>()
+  loop {
+    match @peek() {
+      some(
+        :word("if" | "select" | "table" | "ignore" | "or" | "low_priority")
+      ) => fail Unrecognized {}
+      some(:word(part)) => parts.push(part)
+      some(:quoted(part)) => parts.push(if part.has('.') { "\"{part}\"" } else { part })
+      else => fail Unrecognized {}
+    }
+
+    @at += 1
+    if not @eat_symbol('.') { return parts }
+  }
+}
+
+// Dumps from Postgres spell out its default schema, where scripts written by hand leave it out.
+fn table_key(parts: [Text]) -> Text {
+  if parts is ["public", name] { name } else { parts.join(".") }
+}
+
+fn Parser.peek(self, ahead: Int = 0) -> read Token? { @tokens.get(@at + ahead) }
+
+// Consumes the words of `phrase` if they all come next.
+fn Parser.eat(edit self, phrase: Str) -> Bool {
+  var count = 0
+  for expected in phrase.words() {
+    if not (@peek(count) is some(:word(word)) and word == expected) { return false }
+    count += 1
+  }
+
+  @at += count
+  true
+}
+
+fn Parser.eat_any(edit self, phrases: [Text]) -> Bool {
+  for phrase in phrases {
+    if @eat(phrase) { return true }
+  }
+
+  false
+}
+
+fn Parser.eat_symbol(edit self, symbol: u8) -> Bool {
+  if @peek() is not some(:symbol(found)) or found != symbol { return false }
+  @at += 1
+  true
+}

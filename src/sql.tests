@@ -1,0 +1,128 @@
+import ./statements
+
+// Describes the actions of one statement, as in "use(a) create(b)".
+fn read(statement: Str) -> Text {
+  var words = List<Text>()
+  statements.each_statement(statement, found => {
+    actions = actions_of(found.tokens) catch _ { return words.push("unrecognized") }
+    words.extend(actions.map(action => "{action}".replace("\"", "")))
+  })
+
+  words.join(" ")
+}
+
+test "creating a table" {
+  expect read("CREATE TABLE Users (id int, at timestamp with time zone)") == "create(users)"
+  expect read("create table if not exists a (x int) engine=InnoDB") == "create_if_missing(a)"
+  expect read("create table a (b int references b on delete cascade, up int references a (id))")
+    == "use(b) create(a)"
+  expect read("create table a as select * from a") == "use(a) create(a)"
+}
+
+test "renaming and dropping tables" {
+  expect read("alter table a rename to b") == "rename(a, b)"
+  expect read("alter table s.a rename to b") == "rename(s.a, s.b)"
+  expect read("rename table a to t, b to a") == "rename(a, t) rename(b, a)"
+  expect read("drop table a, b cascade") == "drop(a) drop(b)"
+  expect read("drop table if exists a") == "drop_if_present(a)"
+}
+
+test "statements that use one table" {
+  statement = each(
+    "alter table only public.a add column x int, drop column y, alter column z set not null",
+    "alter table a rename column x to y",
+    "alter table `A` rename x to y",
+    "create unique index if not exists i on a using btree (x, y) where x > 0",
+    "create index on [A] (x)",
+    "truncate table a restart identity",
+    "insert into a (x, y) values (1, 'from b'), (2, extract(year from now()))",
+    "insert into a values (1) on conflict (x) do update set x = 1, y = 2",
+    "update a set x = y is distinct from z, y = 2 where x like 'b'",
+    "delete from a where a.from = 1 returning x, y",
+    "select distinct x, sum(y) over (partition by x) from \"a\" as b order by x, y for update",
+    "select * from a, generate_series(1, 3) g group by x, y",
+  )
+  expect read(statement) == "use(a)"
+}
+
+test "statements that use three tables" {
+  statement = each(
+    "select * from a x, b as y left join c using (id, n)",
+    "select * from a join b on a.x = any(array[1, y]), c",
+    "select (select 1 from a) from (select x, y from b) s, c",
+    "select * from ((a join b on x), lateral (select * from c) s)",
+    "select x from a union select x from b where x in (select y from c)",
+    "insert into a select * from b, c on duplicate key update x = 1, y = 2",
+    "update a set x = 1, y = 2 from b, c",
+    "update a join b on x, c set x = 1, y = 2",
+    "delete from a using b, c",
+    "delete from a using (b join c on x)",
+    "alter table a add foreign key (x) references b (id), add y int references c",
+  )
+  expect read(statement) == "use(a) use(b) use(c)"
+}
+
+test "a transaction touches no table" {
+  expect read("begin; start transaction; commit work; select 1") == ""
+}
+
+test "a schema, a dot in quotes or case in double quotes makes another table" {
+  names = ["a", "s.a", "\"s.a\"", "\"A\""].map(name => {
+    var keys = List<Action>()
+    statements.each_statement("drop table {name}", found => keys.extend(actions_of(found.tokens)))
+    keys[0]
+  })
+
+  expect Set.of(names).size == 4
+}
+
+test "whatever could hide a table is unrecognized" {
+  statement = each(
+    "grant select on a to b",
+    "create view v as select * from a",
+    "create temporary table a (x int)",
+    "create table a like b",
+    "create table a (like b)",
+    "create table a (x int) inherits (b)",
+    "create table a (x int",
+    "create table a (x int) drop table b",
+    "create table a as table b",
+    "alter table a add x int drop table b",
+    "alter table a add x int, rename to b",
+    "alter table a rename b",
+    "alter table a set schema s",
+    "alter table a attach partition b default",
+    "alter table if exists a rename to b",
+    "drop table a b",
+    "drop table",
+    "insert into a values (1) insert into b values (2)",
+    "insert into a with w as (select 1 from b) select * from w",
+    "select * from (with w as (select 1) select * from w) s",
+    "select * into b from a",
+    "select * from a where x in b",
+    "select * from",
+    "select * from a)",
+    "select 1 /*! from a */",
+    "rollback",
+  )
+  expect read(statement) == "unrecognized"
+}
+
+table Piece  | text: Str {
+  create     | "create table"
+  alter      | "alter table"
+  rename     | "rename to"
+  select     | "select"
+  from       | "from"
+  join       | "join"
+  references | "references"
+  name       | "a"
+  dot        | "."
+  comma      | ","
+  open       | "("
+  close      | ")"
+}
+
+test "any jumble of SQL can be read" (pieces: List<Piece>) {
+  _ = read(pieces.map(piece => piece.text).join(" "))
+}
