@@ -1,7 +1,8 @@
-// Finds the scripts in a folder.
+// Reads the scripts in a folder.
 import io
+import ./scripts { Script }
 
-pub data Listing { scripts: List<Text>, ignored: List<Text> }
+pub data Listing { scripts: List<Script>, ignored: List<Text> }
 
 // A .down.sql file undoes a script, so it has no place in the order.
 fn is_script(name: Str) -> Bool {
@@ -13,11 +14,11 @@ fn is_script(name: Str) -> Bool {
 expect ["1", "2b", "02_users.sql", "INIT.SQL", "1.up.sql"].all(name => is_script(name))
 expect not ["README", "1.sql.bak", "._1.sql", "1.down.sql"].any(name => is_script(name))
 
-pub fn list(folder: Path) -> Listing {
+pub fn read(folder: Path) -> Listing {
   var listing = Listing { scripts: [], ignored: [] }
   for entry in io.list(folder) {
     if entry.stat.kind != :folder and is_script(entry.name) {
-      listing.scripts.push(entry.name)
+      listing.scripts.push(scripts.parse(entry.name, io.read("{folder}/{entry.name}")))
     } else {
       listing.ignored.push(entry.name)
     }

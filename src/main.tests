@@ -1,10 +1,87 @@
 // These tests run the real main on a simulated machine.
-import server/scenarios { CommandResult, run_command }
+import server/scenarios { CommandResult, run_command, write_file }
 
-test "the scripts are shown in three orders" with scenarios {
-  scenarios.run(main, autostart: false, files: [("db/1", ""), ("db/02", ""), ("db/10", "")], () => {
+// Runs a test's commands on a machine where each method sorts the scripts in db/ differently, and
+// only plain numbers work.
+fn with_shop(scene: fn()) {
+  files = [
+    ("db/1.sql", "CREATE TABLE users (id int);"),
+    ("db/02.sql", "CREATE TABLE orders (buyer int REFERENCES users);"),
+    ("db/2b.sql", "INSERT INTO users VALUES (1);"),
+    ("db/10.sql", "ALTER TABLE users RENAME TO customers;"),
+  ]
+  scenarios.run(main, autostart: false, files: files.map(x => (x.0, x.1.bytes)), scene)
+}
+
+test "each order is shown with its first failure" with scenarios {
+  with_shop(() => {
     expect run_command("db") == CommandResult {
-      stdout: "By plain numbers: 1, 02, 10\nBy strverscmp: 02, 1, 10\nBy bytes: 02, 1, 10\n",
+      stdout: """
+        By plain numbers: 1.sql, 02.sql, 2b.sql, 10.sql
+          works
+
+        By strverscmp: 02.sql, 1.sql, 2b.sql, 10.sql
+          fails at 02.sql:1: table users doesn't exist until 1.sql:1
+
+        By bytes: 02.sql, 1.sql, 10.sql, 2b.sql
+          fails at 02.sql:1: table users doesn't exist until 1.sql:1
+
+        Every statement was recognized.
+
+        """,
     }
+  })
+}
+
+test "a failure says what became of the table" with scenarios {
+  (statements, failure) = each(
+    ("SELECT * FROM users", "11.sql:1: table users was renamed to customers at 10.sql:1"),
+    ("DROP TABLE orders;\nDROP TABLE orders", "11.sql:2: table orders was dropped at 11.sql:1"),
+    ("CREATE TABLE orders (x int)", "11.sql:1: table orders already exists, from 02.sql:1"),
+    ("DROP TABLE IF EXISTS x; TRUNCATE x", "table x isn't created by any recognized statement"),
+  )
+  with_shop(() => {
+    write_file("db/11.sql", statements)
+    run = run_command("db")
+    expect run.stdout.lines()[1].ends_with(failure)
+  })
+}
+
+test "unrecognized statements are listed whether or not an order works" with scenarios {
+  (table_name, exit_code) = each(("orders", u8(0)), ("nowhere", u8(1)))
+  with_shop(() => {
+    write_file("db/11.sql", "TRUNCATE {table_name};\nGRANT ALL\n  ON x TO y;\nVACUUM \u{1b}[2J;")
+    run = run_command("db")
+    expect run.exit_code == exit_code
+    expect run.stdout.contains("""
+      2 unrecognized statements, which no rehearsal includes:
+        11.sql:2-3: GRANT ALL ON x TO y;
+        11.sql:4: VACUUM \u{fffd}[2J;
+
+      """)
+  })
+}
+
+test "what isn't a script is named" with scenarios {
+  with_shop(() => {
+    for name in ["README", "1.down.sql", "old.sql/3.sql"] {
+      write_file("db/{name}", "DROP TABLE x")
+    }
+
+    run = run_command("db")
+    expect run.exit_code == 0
+    expect run.stdout.starts_with("Not read as scripts: 1.down.sql, README, old.sql\n")
+  })
+}
+
+fn refused(message: Str) -> CommandResult {
+  CommandResult { exit_code: 2, stderr: "migration-detective: {message}\n" }
+}
+
+test "a folder that's missing, or has no scripts, is refused" with scenarios {
+  with_shop(() => {
+    expect run_command("x") == refused("\"x\": no such file or folder")
+    write_file("docs/README", "")
+    expect run_command("docs") == refused("there are no scripts in docs")
   })
 }

@@ -8,6 +8,14 @@ pub type Action =
   | drop(Text)
   | drop_if_present(Text)
 
+pub fn Action.made(self) -> Str? {
+  if self is :create(name) | :create_if_missing(name) | :rename(_, name) { name } else { none }
+}
+
+pub fn Action.removed(self) -> Str? {
+  if self is :drop(name) | :drop_if_present(name) | :rename(name, _) { name } else { none }
+}
+
 // One thing that a statement does to a table, and where that statement begins.
 pub data Step { action: Action, script: Text, line: Int }
 

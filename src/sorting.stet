@@ -1,5 +1,6 @@
 // The three ways in which a tool may sort the scripts' names.
 import ./glibc
+import ./scripts { Script }
 
 // When several of these give a working order, the first is preferred.
 pub table Method | title: Str {
@@ -32,10 +33,10 @@ pub fn Method.precedes(self, left: Str, right: Str) -> Bool {
   }
 }
 
-pub fn Method.sorted(self, names: [Text]) -> List<Text> {
-  claim is_permutation(result, names)
+pub fn Method.sorted(self, found: [Script]) -> List<Script> {
+  claim is_permutation(result, found)
 
-  var sorted = copy names
-  sorted.sort_with((left, right) => @precedes(left, right))
+  var sorted = copy found
+  sorted.sort_with((left, right) => @precedes(left.name, right.name))
   sorted
 }

@@ -2,8 +2,8 @@
 
 // Sorts the names from back to front, and expects them to return to this order.
 fn expect_order(method: Method, order: Str) {
-  names: List<Text> = order.words().map(word => "{word}")
-  expect method.sorted(names.reversed()) == names
+  found = order.words().map(name => scripts.parse(name, ""))
+  expect scripts.names_of(method.sorted(found.reversed())).join(" ") == order
 }
 
 test "1, 02, 2b and 10 sort in three different ways" {

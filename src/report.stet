@@ -1,0 +1,71 @@
+// Words the findings for a person. Each section is a list of lines.
+import printf
+import ./inquiry { Trial }
+import ./rehearsal { Failure, Step }
+import ./scripts { Script, names_of, steps_of }
+
+pub type Section = List<Text>
+
+// Names and statements come from other people's files, so they're made safe for a terminal.
+pub fn render(sections: [Section]) -> Text {
+  sections
+    .filter(section => not section.is_empty())
+    .map(section => section.map(line => "{printf.replace_control_chars(line)}\n").join(""))
+    .join("\n")
+}
+
+pub fn ignored(names: [Text]) -> Section {
+  if names.is_empty() { [] } else { ["Not read as scripts: {names.join(", ")}"] }
+}
+
+pub fn trial(tried: Trial) -> Section {
+  heading = "By {tried.method.title}: {names_of(tried.order).join(", ")}"
+  failure = tried.failure else return [heading, "  works"]
+  [heading, "  fails at {explain(steps_of(tried.order), failure)}"]
+}
+
+fn explain(steps: [Step], failure: Failure) -> Text {
+  earlier = steps[..failure.at]
+  later = steps[failure.at + 1..]
+  reason = match failure.problem {
+    :taken(name) => {
+      maker = earlier.last_where(step => step.action.made() == name) else panic("a step made it")
+      "table {name} already exists, from {place(maker)}"
+    }
+    :missing(name) => "table {name} {why_missing(name, earlier, later)}"
+  }
+
+  "{place(steps[failure.at])}: {reason}"
+}
+
+fn why_missing(name: Str, earlier: [Step], later: [Step]) -> Text {
+  if earlier.find_last_where(step => step.action.made() == name) is some(made_at) {
+    remover = earlier[made_at..].first_where(step => step.action.removed() == name)
+      else panic("a step removed it")
+    if remover.action is :rename(_, to) { return "was renamed to {to} at {place(remover)}" }
+    return "was dropped at {place(remover)}"
+  }
+
+  match later.first_where(step => step.action.made() == name) {
+    some(maker) => "doesn't exist until {place(maker)}"
+    none => "isn't created by any recognized statement"
+  }
+}
+
+fn place(step: Step) -> Text { "{step.script}:{step.line}" }
+
+pub fn unrecognized(found: [Script]) -> Section {
+  claim result.size == 1 + found.sum(script => script.unrecognized.size)
+
+  var lines = List<Text>()
+  for script in found {
+    for statement in script.unrecognized {
+      span = if statement.last_line > statement.line { "-{statement.last_line}" } else { "" }
+      lines.push("  {script.name}:{statement.line}{span}: {statement.excerpt}")
+    }
+  }
+
+  if lines.is_empty() { return ["Every statement was recognized."] }
+  lines.insert(0, "{lines.size.with_noun("unrecognized statement")}, which no rehearsal includes:")
+  lines
+}
