@@ -1,24 +1,31 @@
-// migration-detective FOLDER
+// migration-detective FOLDER [--applied FILE]
 import cli
 import error
 import io
 import ./folder
+import ./history
 import ./inquiry
 import ./report
 import ./sorting { Method }
 
 // Compares the ways in which a folder of database scripts could be sorted.
-data Options { folder: cli.File }
+data Options {
+  folder: cli.File,
+  applied: cli.File?,  // a file that names the scripts already applied, one on each line, in order
+}
 
-Options is cli.Cli { folder as "FOLDER" }
+Options is cli.Cli { folder as "FOLDER", applied as "--applied FILE" }
 
 fn run(options: Options) -> u8 {
   listing = folder.read(options.folder.path())
   if listing.scripts.is_empty() { fail error.other("there are no scripts in {options.folder}") }
 
-  trials = Method.all.map(method => inquiry.try_method(method, listing.scripts))
-  var sections: List<report.Section> = [report.ignored(listing.ignored)]
-  for trial in trials { sections.push(report.trial(trial)) }
+  record = if options.applied is some(file) { io.read_text(file.path()) } else { "" }
+  project = history.divide(listing.scripts, history.names_in(record))
+
+  trials = Method.all.map(method => inquiry.try_method(method, project))
+  var sections: List<report.Section> = [report.ignored(listing.ignored), report.applied(project)]
+  for trial in trials { sections.push(report.trial(trial, project)) }
   sections.push(report.unrecognized(Method.numbers.sorted(listing.scripts)))
   io.write_stdout(report.render(sections))
   if trials.any(trial => trial.failure is none) { 0 } else { 1 }

@@ -85,3 +85,38 @@ test "a folder that's missing, or has no scripts, is refused" with scenarios {
     expect run_command("docs") == refused("there are no scripts in docs")
   })
 }
+
+test "applied scripts come first in every order, as they were recorded" with scenarios {
+  with_shop(() => {
+    write_file("done", "1.sql\n")
+    expect run_command("db --applied done").stdout.starts_with("""
+      Already applied, and so first in every order: 1.sql
+
+      By plain numbers: 02.sql, 2b.sql, 10.sql
+        works
+
+      By strverscmp: 02.sql, 2b.sql, 10.sql
+        works
+        on a new database, this method wouldn't begin with the applied scripts in their order
+
+      By bytes: 02.sql, 10.sql, 2b.sql
+        fails at 2b.sql:1: table users was renamed to customers at 10.sql:1
+      """)
+  })
+}
+
+test "a recorded order that can't work isn't rearranged" with scenarios {
+  with_shop(() => {
+    write_file("done", "02.sql\n1.sql\n")
+    run = run_command("db --applied done")
+    expect run.exit_code == 1 and run.stdout.count("fails at 02.sql:1") == 3
+  })
+}
+
+test "a record that names an unknown script is refused" with scenarios {
+  with_shop(() => {
+    write_file("done", "3.sql\n")
+    expect run_command("db --applied done")
+      == refused("\"3.sql\" is recorded as applied, but there's no such script")
+  })
+}

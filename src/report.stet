@@ -1,5 +1,6 @@
 // Words the findings for a person. Each section is a list of lines.
 import printf
+import ./history { Project }
 import ./inquiry { Trial }
 import ./rehearsal { Failure, Step }
 import ./scripts { Script, names_of, steps_of }
@@ -18,10 +19,30 @@ pub fn ignored(names: [Text]) -> Section {
   if names.is_empty() { [] } else { ["Not read as scripts: {names.join(", ")}"] }
 }
 
-pub fn trial(tried: Trial) -> Section {
-  heading = "By {tried.method.title}: {names_of(tried.order).join(", ")}"
-  failure = tried.failure else return [heading, "  works"]
-  [heading, "  fails at {explain(steps_of(tried.order), failure)}"]
+pub fn applied(project: Project) -> Section {
+  if project.applied.is_empty() { return [] }
+  ["Already applied, and so first in every order: {listed(project.applied)}"]
+}
+
+pub fn trial(tried: Trial, project: Project) -> Section {
+  rest = tried.order[project.applied.size..]
+  var lines: Section = ["By {tried.method.title}: {listed(rest)}"]
+  lines.push(match tried.failure {
+    some(failure) => "  fails at {explain(steps_of(tried.order), failure)}"
+    none => "  works"
+  })
+
+  if not inquiry.matches_history(tried.method, project) {
+    lines.push(
+      "  on a new database, this method wouldn't begin with the applied scripts in their order"
+    )
+  }
+
+  lines
+}
+
+fn listed(order: [Script]) -> Text {
+  if order.is_empty() { "(nothing left to run)" } else { names_of(order).join(", ") }
 }
 
 fn explain(steps: [Step], failure: Failure) -> Text {
