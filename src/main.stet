@@ -6,7 +6,6 @@ import ./folder
 import ./history
 import ./inquiry
 import ./report
-import ./sorting { Method }
 
 // Compares the ways in which a folder of database scripts could be sorted.
 data Options {
@@ -23,12 +22,9 @@ fn run(options: Options) -> u8 {
   record = if options.applied is some(file) { io.read_text(file.path()) } else { "" }
   project = history.divide(listing.scripts, history.names_in(record))
 
-  trials = Method.all.map(method => inquiry.try_method(method, project))
-  var sections: List<report.Section> = [report.ignored(listing.ignored), report.applied(project)]
-  for trial in trials { sections.push(report.trial(trial, project)) }
-  sections.push(report.unrecognized(Method.numbers.sorted(listing.scripts)))
-  io.write_stdout(report.render(sections))
-  if trials.any(trial => trial.failure is none) { 0 } else { 1 }
+  findings = inquiry.investigate(project)
+  io.write_stdout(report.write(listing.ignored, project, findings))
+  if findings.verdict is :no_order { 1 } else { 0 }
 }
 
 fn main() -> u8 {

@@ -13,7 +13,8 @@ fn with_shop(scene: fn()) {
   scenarios.run(main, autostart: false, files: files.map(x => (x.0, x.1.bytes)), scene)
 }
 
-test "each order is shown with its first failure" with scenarios {
+test "each order is shown with its first failure, and the one that works gets new names"
+    with scenarios {
   with_shop(() => {
     expect run_command("db") == CommandResult {
       stdout: """
@@ -27,6 +28,12 @@ test "each order is shown with its first failure" with scenarios {
           fails at 02.sql:1: table users doesn't exist until 1.sql:1
 
         Every statement was recognized.
+
+        Proposed names, for the order by plain numbers:
+          1.sql   ->  001.sql
+          02.sql  ->  002.sql
+          2b.sql  ->  003.sql
+          10.sql  ->  004.sql
 
         """,
     }
@@ -118,5 +125,26 @@ test "a record that names an unknown script is refused" with scenarios {
     write_file("done", "3.sql\n")
     expect run_command("db --applied done")
       == refused("\"3.sql\" is recorded as applied, but there's no such script")
+  })
+}
+
+test "a later method's order is proposed if plain numbers fail" with scenarios {
+  with_shop(() => {
+    write_file("db/1.sql", "SELECT * FROM users")
+    write_file("db/02.sql", "CREATE TABLE users (id int)")
+    expect run_command("db").stdout.contains("order by strverscmp:\n  02.sql  ->  001.sql\n")
+  })
+}
+
+test "a proposal comes with what could make it wrong" with scenarios {
+  with_shop(() => {
+    write_file("done", "1.sql\n")
+    write_file("db/10.sql", "VACUUM")
+    expect run_command("db --applied done").stdout.ends_with("""
+      Careful: the order by bytes is different, and works too.
+      Careful: check the unrecognized statements by hand, since they may need another order.
+      Careful: update the database's record of applied scripts, or it may run them again.
+
+      """)
   })
 }

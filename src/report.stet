@@ -1,30 +1,40 @@
 // Words the findings for a person. Each section is a list of lines.
 import printf
+import unicode
 import ./history { Project }
-import ./inquiry { Trial }
+import ./inquiry { Findings, Proposal, Trial }
 import ./rehearsal { Failure, Step }
 import ./scripts { Script, names_of, steps_of }
+import ./sorting { Method }
 
-pub type Section = List<Text>
+type Section = List<Text>
+
+pub fn write(ignored_names: [Text], project: Project, findings: Findings) -> Text {
+  var sections: List<Section> = [ignored(ignored_names), applied(project)]
+  for tried in findings.trials { sections.push(trial(tried, project)) }
+  sections.push(unrecognized(Method.numbers.sorted(project.applied + project.pending)))
+  sections.push(conclusion(project, findings))
+  render(sections)
+}
 
 // Names and statements come from other people's files, so they're made safe for a terminal.
-pub fn render(sections: [Section]) -> Text {
+fn render(sections: [Section]) -> Text {
   sections
     .filter(section => not section.is_empty())
     .map(section => section.map(line => "{printf.replace_control_chars(line)}\n").join(""))
     .join("\n")
 }
 
-pub fn ignored(names: [Text]) -> Section {
+fn ignored(names: [Text]) -> Section {
   if names.is_empty() { [] } else { ["Not read as scripts: {names.join(", ")}"] }
 }
 
-pub fn applied(project: Project) -> Section {
+fn applied(project: Project) -> Section {
   if project.applied.is_empty() { return [] }
   ["Already applied, and so first in every order: {listed(project.applied)}"]
 }
 
-pub fn trial(tried: Trial, project: Project) -> Section {
+fn trial(tried: Trial, project: Project) -> Section {
   rest = tried.order[project.applied.size..]
   var lines: Section = ["By {tried.method.title}: {listed(rest)}"]
   lines.push(match tried.failure {
@@ -75,7 +85,7 @@ fn why_missing(name: Str, earlier: [Step], later: [Step]) -> Text {
 
 fn place(step: Step) -> Text { "{step.script}:{step.line}" }
 
-pub fn unrecognized(found: [Script]) -> Section {
+fn unrecognized(found: [Script]) -> Section {
   claim result.size == 1 + found.sum(script => script.unrecognized.size)
 
   var lines = List<Text>()
@@ -88,5 +98,46 @@ pub fn unrecognized(found: [Script]) -> Section {
 
   if lines.is_empty() { return ["Every statement was recognized."] }
   lines.insert(0, "{lines.size.with_noun("unrecognized statement")}, which no rehearsal includes:")
+  lines
+}
+
+fn conclusion(project: Project, findings: Findings) -> Section {
+  match findings.verdict {
+    :sorted(method, proposal) => {
+      ["Proposed names, for the order by {method.title}:"]
+        + renames(proposal)
+        + cautions(project, findings.trials, proposal)
+    }
+    :no_order => ["No order works, so no names are proposed."]
+  }
+}
+
+fn renames(proposal: Proposal) -> Section {
+  var rows = List<List<Text>>()
+  for at, script in proposal.order { rows.push([script.name, "->", proposal.names[at]]) }
+  unicode.format_table(rows, []).lines().map(row => "  {row}")
+}
+
+fn cautions(project: Project, trials: [Trial], proposal: Proposal) -> Section {
+  var lines = Section()
+  old_names = names_of(proposal.order)
+  for tried in trials {
+    if tried.failure is none and names_of(tried.order) != old_names {
+      lines.push("Careful: the order by {tried.method.title} is different, and works too.")
+    }
+  }
+
+  if proposal.order.any(script => not script.unrecognized.is_empty()) {
+    lines.push(
+      "Careful: check the unrecognized statements by hand, since they may need another order."
+    )
+  }
+
+  if names_of(project.applied) != proposal.names[..project.applied.size] {
+    lines.push(
+      "Careful: update the database's record of applied scripts, or it may run them again."
+    )
+  }
+
   lines
 }
