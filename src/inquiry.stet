@@ -1,8 +1,9 @@
-// Rehearses each method's order, and picks one that works.
+// Rehearses each method's order, and picks one that works, or else searches for one.
 import ./history { Project }
 import ./naming
 import ./rehearsal { Failure }
 import ./scripts { Script, steps_of }
+import ./search
 import ./sorting { Method }
 
 pub data Trial { method: Method, order: List<Script>, failure: Failure? }
@@ -12,7 +13,14 @@ pub type Proposal { pub readonly order: List<Script>, pub readonly names: List<T
   claim rehearsal.works(steps_of(@order))
   claim @names.size == @order.size
 
-pub type Verdict = sorted(Method, Proposal) | no_order
+pub type Verdict = sorted(Method, Proposal) | searched(Proposal) | no_order | gave_up
+
+pub fn Verdict.proposal(self) -> read Proposal? {
+  match self {
+    :sorted(_, proposal) | :searched(proposal) => proposal
+    :no_order | :gave_up => none
+  }
+}
 
 pub data Findings { trials: List<Trial>, verdict: Verdict }
 
@@ -24,8 +32,8 @@ pub spec fn is_order_for(order: [Script], project: Project) -> Bool {
     and is_permutation(order[count..], project.pending)
 }
 
-pub fn investigate(project: Project) -> Findings {
-  claim if result.verdict is :sorted(_, proposal) { is_order_for(proposal.order, project) }
+pub fn investigate(project: Project, max_dead_ends: Size) -> Findings {
+  claim if result.verdict.proposal() is some(proposal) { is_order_for(proposal.order, project) }
   claim (result.verdict is :sorted(_, _)) == result.trials.any(trial => trial.failure is none)
 
   var trials = List<Trial>(), verdict = Verdict.no_order
@@ -38,7 +46,26 @@ pub fn investigate(project: Project) -> Findings {
     trials.push(trial)
   }
 
+  if verdict is :no_order { verdict = search_for_order(project, max_dead_ends) }
   Findings { trials, verdict }
+}
+
+fn search_for_order(project: Project, max_dead_ends: Size) -> Verdict {
+  claim result is not :sorted(_, _)
+  claim if result is :searched(proposal) { is_order_for(proposal.order, project) }
+
+  var pending = Method.numbers.sorted(project.pending), turns = Map<Text, Size>()
+  match search.find_order(project.applied, pending, max_dead_ends) {
+    :found(positions) => for turn, at in positions { turns[pending[at].name] = turn }
+    :impossible => return :no_order
+    :gave_up => return :gave_up
+  }
+
+  // Sorting can't lose or double a script, whatever the search returned.
+  pending.sort_by(script => turns[script.name])
+  order = project.applied + pending
+  if rehearsal.first_failure(steps_of(order)) is not none { panic("the search's order fails") }
+  :searched(propose(order))
 }
 
 fn propose(order: List<Script>) -> Proposal {

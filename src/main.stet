@@ -1,4 +1,4 @@
-// migration-detective FOLDER [--applied FILE]
+// migration-detective FOLDER [--applied FILE] [--search-limit N]
 import cli
 import error
 import io
@@ -11,6 +11,7 @@ import ./report
 data Options {
   folder: cli.File,
   applied: cli.File?,  // a file that names the scripts already applied, one on each line, in order
+  search_limit: Size = 100_000,  // give up the search for another order after N dead ends
 }
 
 Options is cli.Cli { folder as "FOLDER", applied as "--applied FILE" }
@@ -22,9 +23,9 @@ fn run(options: Options) -> u8 {
   record = if options.applied is some(file) { io.read_text(file.path()) } else { "" }
   project = history.divide(listing.scripts, history.names_in(record))
 
-  findings = inquiry.investigate(project)
+  findings = inquiry.investigate(project, options.search_limit)
   io.write_stdout(report.write(listing.ignored, project, findings))
-  if findings.verdict is :no_order { 1 } else { 0 }
+  if findings.verdict.proposal() is none { 1 } else { 0 }
 }
 
 fn main() -> u8 {

@@ -148,3 +148,38 @@ test "a proposal comes with what could make it wrong" with scenarios {
       """)
   })
 }
+
+test "if no method works, another order is found" with scenarios {
+  with_shop(() => {
+    write_file("db/0.sql", "INSERT INTO orders VALUES (1)")
+    run = run_command("db")
+    expect run.exit_code == 0 and run.stdout.count("fails at 0.sql:1") == 2
+    expect run.stdout.contains(
+      "By strverscmp: 02.sql, 0.sql, 1.sql, 2b.sql, 10.sql\n  fails at 02.sql:1"
+    )
+    expect run.stdout.ends_with("""
+      None of the three works. Proposed names, for an order that a search found:
+        1.sql   ->  001.sql
+        02.sql  ->  002.sql
+        0.sql   ->  003.sql
+        2b.sql  ->  004.sql
+        10.sql  ->  005.sql
+      Careful: this order suits the tables, but may not be the one that was intended.
+
+      """)
+  })
+}
+
+test "the search doesn't move an applied script, and says when it gives up" with scenarios {
+  with_shop(() => {
+    write_file("db/11.sql", "SELECT * FROM users")
+    expect run_command("db").exit_code == 0
+
+    write_file("done", "1.sql\n02.sql\n2b.sql\n10.sql\n")
+    pinned = run_command("db --applied done")
+    expect pinned.exit_code == 1 and pinned.stdout.ends_with("so no names are proposed.\n")
+
+    limited = run_command("db --search-limit 0")
+    expect limited.exit_code == 1 and limited.stdout.ends_with("Raise --search-limit.\n")
+  })
+}

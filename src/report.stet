@@ -108,7 +108,17 @@ fn conclusion(project: Project, findings: Findings) -> Section {
         + renames(proposal)
         + cautions(project, findings.trials, proposal)
     }
-    :no_order => ["No order works, so no names are proposed."]
+    :searched(proposal) => {
+      ["None of the three works. Proposed names, for an order that a search found:"]
+        + renames(proposal)
+        + ["Careful: this order suits the tables, but may not be the one that was intended."]
+        + cautions(project, findings.trials, proposal)
+    }
+    :no_order if project.applied.is_empty() => ["No order works, so no names are proposed."]
+    :no_order => ["No order that begins with the applied scripts works, so no names are proposed."]
+    :gave_up => [
+      "None of the three works, and the search for another gave up. Raise --search-limit.",
+    ]
   }
 }
 
