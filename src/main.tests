@@ -1,5 +1,5 @@
 // These tests run the real main on a simulated machine.
-import server/scenarios { CommandResult, run_command, write_file }
+import server/scenarios { CommandResult, check_all_or_nothing, read_file, run_command, write_file }
 
 // Runs a test's commands on a machine where each method sorts the scripts in db/ differently, and
 // only plain numbers work.
@@ -182,4 +182,34 @@ test "the search doesn't move an applied script, and says when it gives up" with
     limited = run_command("db --search-limit 0")
     expect limited.exit_code == 1 and limited.stdout.ends_with("Raise --search-limit.\n")
   })
+}
+
+test "the renumbered copies work under every method, and need no more renaming" with scenarios {
+  with_shop(() => {
+    write_file("done", "1.sql\n2b.sql\n")
+    expect run_command("db --applied done --out new").exit_code == 0
+    for (before, after) in [("1", "001"), ("2b", "002"), ("02", "003"), ("10", "004")] {
+      expect read_file("db/{before}.sql") is some(text) and read_file("new/{after}.sql") == text
+    }
+
+    expect read_file("new/applied.txt") == "001.sql\n002.sql\n"
+
+    again = run_command("new --applied new/applied.txt").stdout
+    expect again.count(": 003.sql, 004.sql\n  works\n\n") == 3 and not again.contains("Careful")
+  })
+}
+
+test "copies replace nothing, and need a working order" with scenarios {
+  with_shop(() => {
+    expect run_command("db --out db").exit_code == 2
+    expect read_file("db/1.sql") is not none and read_file("db/001.sql") is none
+
+    write_file("db/11.sql", "DROP TABLE nowhere")
+    expect run_command("db --out new").exit_code == 1
+    expect run_command("new") == refused("\"new\": no such file or folder")
+  })
+}
+
+test "whatever fails, there are all the copies or none" with scenarios {
+  with_shop(() => check_all_or_nothing("db --out new", reads: ["db", "new"]))
 }

@@ -1,10 +1,17 @@
-// A script, reduced to what it does to tables and the statements that couldn't be understood.
+// A script, with what it does to tables and the statements that couldn't be understood.
 import ./rehearsal { Step }
 import ./sql
 import ./statements
 
 pub data Unrecognized { line: Int, last_line: Int, excerpt: Text }
-pub data Contents { name: Text, steps: List<Step>, unrecognized: List<Unrecognized> }
+
+// `source` is kept so that a renumbered copy has the very bytes that were rehearsed.
+pub data Contents {
+  name: Text,
+  source: List<u8>,
+  steps: List<Step>,
+  unrecognized: List<Unrecognized>,
+}
 
 // The orders all share their scripts.
 pub type Script = Frozen<Contents>
@@ -12,7 +19,7 @@ pub type Script = Frozen<Contents>
 const excerpt_bytes = 72
 
 pub fn parse(name: Str, source: [u8]) -> Script {
-  var script = Contents { name, steps: [], unrecognized: [] }
+  var script = Contents { name, source, steps: [], unrecognized: [] }
   statements.each_statement(decode(source), statement => {
     line = statement.line
     actions = sql.actions_of(statement.tokens) catch _ {
