@@ -1,0 +1,80 @@
+#!/usr/bin/env python3
+"""Runs random projects through the built program and through a real SQLite, and compares them."""
+import itertools
+import os
+import random
+import re
+import sqlite3
+import subprocess
+from collections import Counter
+from pathlib import Path
+
+NAMES = ["1.sql", "02.sql", "2b.sql", "10.sql"]
+STATEMENTS = [
+    "CREATE TABLE {a} (x text DEFAULT ';');",
+    "CREATE TABLE IF NOT EXISTS {a} (x); -- DROP TABLE {a};",
+    "CREATE TABLE IF NOT EXISTS [{a}] (x);",
+    "CREATE TABLE {a} AS SELECT x FROM {b};",
+    "ALTER TABLE {a} RENAME TO {b};",
+    "INSERT INTO {a} SELECT one.x FROM {b} one JOIN {a} two USING (x);",
+    "UPDATE \"{a}\" SET x = (SELECT max(x) FROM {b});",
+    "DELETE FROM {a} WHERE x = 'FROM {b}';",
+    "DROP TABLE {a};",
+    "DROP TABLE IF EXISTS {a};",
+]
+
+
+def first_failure(project, order):
+    database = sqlite3.connect(":memory:", isolation_level=None)
+    for name in order:
+        for line, statement in enumerate(project[name], 1):
+            try:
+                database.execute(statement)
+            except sqlite3.OperationalError:
+                return f"{name}:{line}"
+    return None
+
+
+def check(folder, project, applied):
+    os.mkdir(folder)
+    for name, statements in project.items():
+        Path(folder, name).write_text("\n".join(statements))
+    Path("applied").write_text("\n".join(applied))
+    command = [os.environ["PROGRAM"], folder, "--applied", "applied"]
+    run = subprocess.run(command, capture_output=True, text=True)
+    context = (project, applied, run)
+    assert "Every statement was recognized." in run.stdout, context
+
+    trials = re.findall(r"^By .*: (.*)\n  (?:works|fails at (\S+):)", run.stdout, re.M)
+    assert len(trials) == 3, context
+    for order, failure in trials:
+        assert first_failure(project, applied + order.split(", ")) == (failure or None), context
+
+    proposed = re.findall(r"^  (\S+) +->", run.stdout, re.M)
+    if proposed:
+        assert run.returncode == 0 and sorted(proposed) == sorted(NAMES), context
+        assert proposed[: len(applied)] == applied, context
+        assert first_failure(project, proposed) is None, context
+        return "searched" if "search found" in run.stdout else "sorted"
+
+    assert run.returncode == 1, context
+    for rest in itertools.permutations(set(NAMES) - set(applied)):
+        assert first_failure(project, applied + list(rest)), context
+    return "no order"
+
+
+def random_statement(rng):
+    a, b = rng.sample("pqr", 2)
+    # Most projects would have no working order if tables weren't created so often.
+    choices = STATEMENTS[:3] if rng.random() < 0.35 else STATEMENTS
+    return rng.choice(choices).format(a=a, b=b.upper())
+
+
+rng = random.Random(1)
+verdicts = Counter()
+for number in range(600):
+    project = {name: [random_statement(rng) for _ in range(rng.randint(1, 2))] for name in NAMES}
+    verdicts[check(f"db{number}", project, rng.sample(NAMES, rng.choice([0, 0, 1, 2])))] += 1
+
+print(verdicts)
+assert len(verdicts) == 3 and min(verdicts.values()) >= 20
