@@ -27,13 +27,17 @@ fn Parser.mentions_in_rest(edit self, start: Clause) -> List<Mention> {
     } else if clause is :table_expected {
       if @eat("lateral") { continue }
       name = @table_name()
-      is_function = @peek() is some(:symbol('('))
+      is_function = @peek() is some(:symbol('(')) and @peek(1) is not some(:word("nolock"))
       if not is_function { mentions.push(Mention { name }) }
       clause = :tables
     } else if @eat_symbol(')') or @eat_symbol(']') {
       clause = outer.pop() else fail Unrecognized {}
     } else if @eat("references") {
       mentions.push(Mention { name: @table_name(), is_foreign_key: true })
+    } else if @eat("partition by") {
+      continue
+    } else if outer.is_empty() and @peek() is some(:word(word)) and command_words.has(word) {
+      fail Unrecognized {}
     } else {
       clause = @step(clause)
     }
@@ -80,7 +84,14 @@ const harmless_phrases: List<Text> = [
   "on delete",
   "with time zone",
   "with ordinality",
-  "partition by",
+  "start with",
+]
+
+// Outside parentheses, these begin another statement or lead to another table. Inside, they may be
+// the names of columns.
+const command_words: List<Text> = [
+  "call", "exec", "execute", "go", "inherit", "inherits", "merge", "partition", "rollback",
+  "truncate",
 ]
 
 // Whether the next token may name a table in a way that isn't read here, or may begin another
@@ -90,8 +101,7 @@ fn Parser.may_hide_a_table(self, clause: Clause) -> Bool {
   some(:word(word)) = @peek() else return false
   next = @peek(1)
   match word {
-    "create" | "insert" | "update" | "delete" | "truncate" | "merge" | "rollback" | "go" => true
-    "exec" | "execute" | "call" | "table" | "into" | "inherit" | "inherits" | "partition" => true
+    "create" | "insert" | "update" | "delete" | "table" | "into" => true
     "drop" | "alter" => clause is not :alteration
     "rename" => not (next is some(:word("column" | "constraint" | "index" | "key"))
       or @peek(2) is some(:word("to")))

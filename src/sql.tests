@@ -16,6 +16,9 @@ test "creating a table" {
   expect read("create table if not exists a (x int) engine=InnoDB") == "create_if_missing(a)"
   expect read("create table a (b int references b on delete cascade, up int references a (id))")
     == "use(b) create(a)"
+  expect read("create table a (call int generated always as identity (start with 1))")
+    == "create(a)"
+  expect read("create table a (x int) partition by range (x)") == "create(a)"
   expect read("create table a as select * from a") == "use(a) create(a)"
 }
 
@@ -34,6 +37,8 @@ test "statements that use one table" {
     "alter table `A` rename x to y",
     "create unique index if not exists i on a using btree (x, y) where x > 0",
     "create index on [A] (x)",
+    "select 1. from a",
+    "select * from a (nolock)",
     "truncate table a restart identity",
     "insert into a (x, y) values (1, 'from b'), (2, extract(year from now()))",
     "insert into a values (1) on conflict (x) do update set x = 1, y = 2",
@@ -93,6 +98,7 @@ test "whatever could hide a table is unrecognized" {
     "alter table a set schema s",
     "alter table a attach partition b default",
     "alter table if exists a rename to b",
+    "insert into a values (1) go",
     "drop table a b",
     "drop table",
     "insert into a values (1) insert into b values (2)",

@@ -29,6 +29,11 @@ fn read_statement(edit input: Scanner) -> List<Token> {
     return [:unclear]
   }
 
+  if input.rest.first_bytes(10).equals_no_case_ascii("delimiter ") {
+    skip_delimited_block(edit input)
+    return [:unclear]
+  }
+
   var found = List<Token>(), nesting = Nesting {}
   while tokens.next(edit input) is some(token) {
     if token == :symbol(';') and nesting.depth <= 0 { break }
@@ -37,6 +42,15 @@ fn read_statement(edit input: Scanner) -> List<Token> {
   }
 
   found
+}
+
+// After MySQL's DELIMITER command, semicolons end nothing until a "DELIMITER ;" restores them.
+fn skip_delimited_block(edit input: Scanner) {
+  while not input.is_at_end() {
+    line = input.eat_until('\n')
+    _ = input.eat("\n")
+    if line.lower_ascii().words().list() is ["delimiter", ";"] { return }
+  }
 }
 
 // A semicolon inside parentheses, or in the body of a trigger or a procedure, ends nothing. If it

@@ -33,11 +33,12 @@ test "a semicolon in a string, a name, a comment or a body ends nothing" {
     "create rule r do (a; b);",
     "create trigger t begin a; select case when x then 1 end; b; end;",
     "create procedure p() begin if x then a; end if; case x when 1 then b; end case; c; end;",
+    "DELIMITER $$\ncreate procedure p() begin a; b; end$$\ndelimiter ;",
     "if x begin a; b; end;",
     "create table event (begin date);",
     "update event set begin = 1;",
   )
-  expect split("{statement} z") == [statement, "z"]
+  expect split("{statement}\nz") == [statement, "z"]
 }
 
 test "a client's command ends with its line" {

@@ -62,6 +62,7 @@ pub fn next(edit input: Scanner) -> Token? {
   }
 
   word = input.eat_chars_while(c => is_name_char(c) or c == '$')
+  if word.parse_digits(10) is not none { _ = input.eat(".") }  // This dot qualifies no name.
   if not word.is_empty() { return :word(word.lower_ascii()) }
 
   _ = input.next()
