@@ -60,6 +60,7 @@ test "unrecognized statements are listed whether or not an order works" with sce
     write_file("db/11.sql", "TRUNCATE {table_name};\nGRANT ALL\n  ON x TO y;\nVACUUM \u{1b}[2J;")
     run = run_command("db")
     expect run.exit_code == exit_code
+    expect run.stdout.contains("may create a table that seems to be missing") == (exit_code == 1)
     expect run.stdout.contains("""
       2 unrecognized statements, which no rehearsal includes:
         11.sql:2-3: GRANT ALL ON x TO y;

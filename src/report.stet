@@ -14,6 +14,12 @@ pub fn write(ignored_names: [Text], project: Project, findings: Findings) -> Tex
   for tried in findings.trials { sections.push(trial(tried, project)) }
   sections.push(unrecognized(Method.numbers.sorted(project.applied + project.pending)))
   sections.push(conclusion(project, findings))
+  if findings.verdict.proposal() is none and has_unrecognized(project.applied + project.pending) {
+    sections.push([
+      "Careful: an unrecognized statement may create a table that seems to be missing.",
+    ])
+  }
+
   render(sections)
 }
 
@@ -101,6 +107,10 @@ fn unrecognized(found: [Script]) -> Section {
   lines
 }
 
+fn has_unrecognized(found: [Script]) -> Bool {
+  found.any(script => not script.unrecognized.is_empty())
+}
+
 fn conclusion(project: Project, findings: Findings) -> Section {
   match findings.verdict {
     :sorted(method, proposal) => {
@@ -137,7 +147,7 @@ fn cautions(project: Project, trials: [Trial], proposal: Proposal) -> Section {
     }
   }
 
-  if proposal.order.any(script => not script.unrecognized.is_empty()) {
+  if has_unrecognized(proposal.order) {
     lines.push(
       "Careful: check the unrecognized statements by hand, since they may need another order."
     )
