@@ -34,6 +34,12 @@ pub spec fn is_order_for(order: [Script], project: Project) -> Bool {
 
 pub fn investigate(project: Project, max_dead_ends: Size) -> Findings {
   claim if result.verdict.proposal() is some(proposal) { is_order_for(proposal.order, project) }
+  claim result.trials.map(trial => trial.method) == Method.all
+  claim every trial in result.trials {
+    is_order_for(trial.order, project)
+      and (trial.failure is none) == rehearsal.works(steps_of(trial.order))
+  }
+
   claim (result.verdict is :sorted(_, _)) == result.trials.any(trial => trial.failure is none)
 
   var trials = List<Trial>(), verdict = Verdict.no_order
@@ -75,7 +81,7 @@ fn propose(order: List<Script>) -> Proposal {
 }
 
 fn try_method(method: Method, project: Project) -> Trial {
-  claim is_order_for(result.order, project)
+  claim result.method == method and is_order_for(result.order, project)
   claim (result.failure is none) == rehearsal.works(steps_of(result.order))
 
   order = project.applied + method.sorted(project.pending)
