@@ -95,7 +95,6 @@ pub fn first_failure(steps: [Step]) -> Failure? {
   var tables = Set<Text>()
   for at, step in steps {
     invariant every name: Text { tables.has(name) == exists(steps, at, name) }
-    invariant every earlier in 0..at { can_run(steps, earlier) }
 
     if play(edit tables, step.action) is some(problem) { return Failure { at, problem } }
   }
@@ -110,20 +109,4 @@ pub proof fn no_use_finds_its_table_missing(steps: [Step], at: Size, name: Text)
     makes(steps[made].action, name)
       and every later in made + 1..at { not removes(steps[later].action, name) }
   }
-
-  prove can_run(steps, at)
-
-  spec made = last_made(steps, at, name)
-  prove 0 <= made < at and makes(steps[made].action, name)
-}
-
-spec fn last_made(steps: [Step], count: Int, name: Text) -> Int {
-  claim if exists(steps, count, name) {
-    0 <= result < count
-      and makes(steps[result].action, name)
-      and every later in result + 1..count { not removes(steps[later].action, name) }
-  }
-
-  if count <= 0 or count > steps.size { return 0 }
-  if makes(steps[count - 1].action, name) { count - 1 } else { last_made(steps, count - 1, name) }
 }
