@@ -1,0 +1,74 @@
+// Runs the real main on projects that begin with a dump of a database, or look in its catalog.
+import server/scenarios { CommandResult, run_command }
+import ./main
+
+fn expect_report(files: [(Str, Str)], report: Str) {
+  scenarios.run(main.main, autostart: false, files: files.map(x => (x.0, x.1.bytes)), () => {
+    expect run_command("db") == CommandResult { stdout: report }
+  })
+}
+
+test "a Postgres dump may change the owner of a sequence" with scenarios {
+  files = [
+    (
+      "db/1_base.sql",
+      """
+        CREATE TABLE public.users (id integer);
+        ALTER TABLE public.users OWNER TO app;
+        CREATE SEQUENCE public.users_id_seq;
+        ALTER TABLE public.users_id_seq OWNER TO app;
+        """,
+    ),
+    ("db/2_seed.sql", "INSERT INTO users VALUES (2);"),
+  ]
+  expect_report(files, """
+    By plain numbers: 1_base.sql, 2_seed.sql
+      works
+
+    By strverscmp: 1_base.sql, 2_seed.sql
+      works
+
+    By bytes: 1_base.sql, 2_seed.sql
+      works
+
+    2 unrecognized statements, which no rehearsal includes:
+      1_base.sql:3: CREATE SEQUENCE public.users_id_seq;
+      1_base.sql:4: ALTER TABLE public.users_id_seq OWNER TO app;
+
+    Proposed names, for the order by plain numbers:
+      1_base.sql  ->  001_base.sql
+      2_seed.sql  ->  002_seed.sql
+    Careful: check the unrecognized statements by hand, since they may need another order.
+
+    """)
+}
+
+test "changing the owner of one of the project's tables uses it" with scenarios {
+  files = [
+    (
+      "db/2_users.sql",
+      """
+        CREATE TABLE people (id integer);
+        ALTER TABLE people RENAME TO users;
+        """,
+    ),
+    ("db/10_owner.sql", "ALTER TABLE public.users OWNER TO app;"),
+  ]
+  expect_report(files, """
+    By plain numbers: 2_users.sql, 10_owner.sql
+      works
+
+    By strverscmp: 2_users.sql, 10_owner.sql
+      works
+
+    By bytes: 10_owner.sql, 2_users.sql
+      fails at 10_owner.sql:1: table users doesn't exist until 2_users.sql:2
+
+    Every statement was recognized.
+
+    Proposed names, for the order by plain numbers:
+      2_users.sql   ->  001_users.sql
+      10_owner.sql  ->  002_owner.sql
+
+    """)
+}
