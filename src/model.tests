@@ -1,0 +1,157 @@
+// Draws projects from statements whose meaning is known, and compares all that's found out about
+// them with a plain model of a database. The model reads no SQL, and shares no code with the
+// program.
+import random
+import system { FakeDisk }
+import ./folder
+import ./history
+import ./inquiry
+import ./scripts { names_of, steps_of }
+
+// A way to write a name, and the table that it means.
+table Name | sql: Str       | means: Str {
+  users    | "users"        | "users"
+  dumped   | "public.users" | "users"
+  orders   | "Orders"       | "orders"
+}
+
+type Statement =
+  | create(Name)
+  | create_referring(Name, to: Name)
+  | add_foreign_key(Name, to: Name)
+  | join(Name, Name)
+  | rename(Name, to: Name)
+  | drop(Name)
+  | create_sequence(Name)
+  | change_owner(Name)
+  | change_owner_and_more(Name)
+
+fn Statement.sql(self) -> Text {
+  match self {
+    :create(a) => "CREATE TABLE {a.sql} (id int);"
+    :create_referring(a, b) => "CREATE TABLE {a.sql} (id int REFERENCES {b.sql});"
+    :add_foreign_key(a, b) => "ALTER TABLE {a.sql} ADD FOREIGN KEY (id) REFERENCES {b.sql} (id);"
+    :join(a, b) => "SELECT * FROM {a.sql} JOIN {b.sql} USING (id);"
+    :rename(a, b) => "RENAME TABLE {a.sql} TO {b.sql};"
+    :drop(a) => "DROP TABLE {a.sql};"
+    :create_sequence(a) => "CREATE SEQUENCE {a.sql};"
+    :change_owner(a) => "ALTER TABLE {a.sql} OWNER TO app;"
+    :change_owner_and_more(a) => "ALTER TABLE {a.sql} OWNER TO app, ADD x int;"
+  }
+}
+
+fn random_statement(edit rng: random.Rng, names: [Name]) -> Statement {
+  a = names[rng.below(names.size)]
+  b = names[rng.below(names.size)]
+  choices: List<Statement> = [
+    :create(a),
+    :create(a),
+    :create_referring(a, b),
+    :add_foreign_key(a, b),
+    :join(a, b),
+    :rename(a, b),
+    :drop(a),
+    :create_sequence(a),
+    :change_owner(a),
+    :change_owner(a),
+    :change_owner_and_more(a),
+  ]
+  choices[rng.below(choices.size)]
+}
+
+// Each script has a statement on each line.
+type Model { scripts: Map<Text, List<Statement>> }
+
+fn Model.is_own(self, name: Name) -> Bool {
+  @scripts.any((_, script) => script.any(statement => {
+    statement is :create(made) | :create_referring(made, _) | :rename(_, made)
+      and made.means == name.means
+  }))
+}
+
+fn Model.unrecognized_lines(self, script: Str) -> List<Int> {
+  var lines = List<Int>()
+  for at, statement in @scripts[script] {
+    is_listed = match statement {
+      :create_sequence(_) => true
+      :change_owner(a) => not @is_own(a)
+      else => false
+    }
+
+    if is_listed { lines.push(at + 1) }
+  }
+
+  lines
+}
+
+fn Model.first_failure(self, order: [Text]) -> (Text, Int)? {
+  var tables = Set<Text>()
+  for script in order {
+    for at, statement in @scripts[script] {
+      can_run = match statement {
+        :create(a) => not tables.has(a.means)
+        :create_referring(a, b) =>
+          not tables.has(a.means) and (a.means == b.means or tables.has(b.means))
+        :add_foreign_key(a, b) | :join(a, b) => tables.has(a.means) and tables.has(b.means)
+        :rename(a, b) => tables.has(a.means) and not tables.has(b.means)
+        :drop(a) | :change_owner_and_more(a) => tables.has(a.means)
+        :change_owner(a) => tables.has(a.means) or not @is_own(a)
+        :create_sequence(_) => true
+      }
+
+      if not can_run { return (script, at + 1) }
+      if statement is :drop(gone) | :rename(gone, _) { _ = tables.swap_remove(gone.means) }
+      if statement is :create(made) | :create_referring(made, _) | :rename(_, made) {
+        tables.add(made.means)
+      }
+    }
+  }
+
+  none
+}
+
+fn Model.can_finish(self, order: [Text]) -> Bool {
+  rest = @scripts.keys().filter(script => not order.has(script))
+  @first_failure(order) is none
+    and (rest.is_empty() or rest.any(script => @can_finish(order + [script])))
+}
+
+test "failures, verdicts and unrecognized statements agree with a model database"
+    with Fs, Disk, FileInfo, FileControl = FakeDisk.new() {
+  set_time_limit(120s)
+  var rng = random.new(1), sorted = 0, searched = 0, refused = 0
+  for round in 0..3000 {
+    // With few names, statements often meet at the same table.
+    names = rng.sample(Name.all, 2)
+    var model = Model { scripts: Map() }
+    for script in ["1.sql", "02.sql", "10.sql"] {
+      var statements = List<Statement>()
+      for _ in 0..=rng.below(2) { statements.push(random_statement(edit rng, names)) }
+      Fs.files["db/{script}"] = statements.map(it => it.sql()).join("\n").into_bytes()
+      model.scripts[script] = statements
+    }
+
+    applied = rng.sample(model.scripts.keys(), round % 2)
+    found = folder.read("db").scripts
+    for script in found {
+      expect script.unrecognized.map(it => it.line) == model.unrecognized_lines(script.name)
+    }
+
+    findings = inquiry.investigate(history.divide(found, applied), 1000)
+    for trial in findings.trials {
+      steps = steps_of(trial.order)
+      expect trial.failure.map(it => (steps[it.at].script, steps[it.at].line))
+        == model.first_failure(names_of(trial.order))
+    }
+
+    if findings.verdict.proposal() is some(proposal) {
+      expect model.first_failure(names_of(proposal.order)) is none
+      if findings.verdict is :searched(_) { searched += 1 } else { sorted += 1 }
+    } else {
+      expect not model.can_finish(applied)
+      refused += 1
+    }
+  }
+
+  expect sorted > 100 and searched > 20 and refused > 100
+}
