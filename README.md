@@ -49,6 +49,12 @@ option or a file that it can't read or write.
 | Drop | `DROP TABLE [IF EXISTS]` |
 | No effect | `BEGIN`, `START TRANSACTION`, `COMMIT` |
 
+Your *own tables* are those that a recognized statement, in any script, applied or not, creates or
+renames a table to.
+
+- `ALTER TABLE name OWNER TO role`, with no other change in it, uses the table only if it's one of your
+  own. Otherwise it's listed as unrecognized, since a Postgres dump says it of sequences and views too.
+
 The rest, including views, temporary tables, triggers and `WITH`, is listed as unrecognized. Only the
 existence of tables is rehearsed: not columns, rows, or what a called function does.
 

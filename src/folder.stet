@@ -1,6 +1,6 @@
 // Reads the scripts in a folder.
 import io
-import ./scripts { Script }
+import ./scripts { Draft, Script }
 
 pub data Listing { scripts: List<Script>, ignored: List<Text> }
 
@@ -15,14 +15,14 @@ expect ["1", "2b", "02_users.sql", "INIT.SQL", "1.up.sql"].all(name => is_script
 expect not ["README", "1.sql.bak", "._1.sql", "1.down.sql"].any(name => is_script(name))
 
 pub fn read(folder: Path) -> Listing {
-  var listing = Listing { scripts: [], ignored: [] }
+  var drafts = List<Draft>(), ignored = List<Text>()
   for entry in io.list(folder) {
     if entry.stat.kind != :folder and is_script(entry.name) {
-      listing.scripts.push(scripts.parse(entry.name, io.read("{folder}/{entry.name}")))
+      drafts.push(scripts.parse(entry.name, io.read("{folder}/{entry.name}")))
     } else {
-      listing.ignored.push(entry.name)
+      ignored.push(entry.name)
     }
   }
 
-  listing
+  Listing { scripts: scripts.resolve(drafts), ignored }
 }

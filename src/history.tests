@@ -1,5 +1,6 @@
 fn divided(record: Str) -> (List<Text>, List<Text>) {
-  project = divide(["1", "2", "3"].map(name => scripts.parse(name, "")), names_in(record))
+  found = scripts.resolve(["1", "2", "3"].map(name => scripts.parse(name, "")))
+  project = divide(found, names_in(record))
   (names_of(project.applied), names_of(project.pending))
 }
 

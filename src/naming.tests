@@ -15,7 +15,7 @@ test "the old number is replaced, and the rest of the name is kept" {
 }
 
 fn expect_agreement(names: [Text]) {
-  found = names.reversed().map(name => scripts.parse(name, ""))
+  found = scripts.resolve(names.reversed().map(name => scripts.parse(name, "")))
   for method in Method.all { expect scripts.names_of(method.sorted(found)) == names }
 }
 

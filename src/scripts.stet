@@ -1,7 +1,7 @@
 // A script, with what it does to tables and the statements that couldn't be understood.
-import ./rehearsal { Step }
+import ./rehearsal { Action, Step }
 import ./sql
-import ./statements
+import ./statements { Statement }
 
 pub data Unrecognized { line: Int, last_line: Int, excerpt: Text }
 
@@ -16,22 +16,72 @@ pub data Contents {
 // The orders all share their scripts.
 pub type Script = Frozen<Contents>
 
+// A script that's been read by itself. What some of its statements do depends on the other scripts.
+pub type Draft { name: Text, source: List<u8>, entries: List<Entry> }
+
+type Entry =
+  | action(Action, line: Int)
+  | owner_change(Text, Unrecognized)
+  | unrecognized(Unrecognized)
+
 const excerpt_bytes = 72
 
-pub fn parse(name: Str, source: [u8]) -> Script {
-  var script = Contents { name, source, steps: [], unrecognized: [] }
+pub fn parse(name: Str, source: [u8]) -> Draft {
+  var entries = List<Entry>()
   statements.each_statement(decode(source), statement => {
-    line = statement.line
-    actions = sql.actions_of(statement.tokens) catch _ {
-      excerpt = excerpt_of(statement.text)
-      script.unrecognized.push(Unrecognized { line, last_line: statement.last_line, excerpt })
-      return
+    operations = sql.operations_of(statement.tokens) catch _ {
+      return entries.push(:unrecognized(listing_of(statement)))
     }
 
-    for action in take actions { script.steps.push(Step { action, script: name, line }) }
+    for operation in take operations {
+      entries.push(match take operation {
+        :certain(action) => :action(action, statement.line)
+        :change_owner(target) => :owner_change(target, listing_of(statement))
+      })
+    }
   })
 
-  Frozen.of(script)
+  Draft { name, source, entries }
+}
+
+// Takes all of a project's scripts, applied or not.
+pub fn resolve(take drafts: List<Draft>) -> List<Script> {
+  own = own_tables(drafts)
+  var resolved = List<Script>()
+  for draft in take drafts { resolved.push(resolve_draft(draft, own)) }
+  resolved
+}
+
+// The project's own tables are those that a recognized statement creates, or renames one to.
+fn own_tables(drafts: [Draft]) -> Set<Text> {
+  var own = Set<Text>()
+  for draft in drafts {
+    for entry in draft.entries {
+      if entry is :action(action, _) and action.made() is some(name) { own.add(name) }
+    }
+  }
+
+  own
+}
+
+fn resolve_draft(take draft: Draft, own: Set<Text>) -> Script {
+  Draft { name, source, entries } = take draft
+  var steps = List<Step>(), unrecognized = List<Unrecognized>()
+  for entry in take entries {
+    match take entry {
+      :action(action, line) => steps.push(Step { action, script: name, line })
+      :owner_change(target, listing) if own.has(target) =>
+        steps.push(Step { action: :use(target), script: name, line: listing.line })
+      :owner_change(_, listing) | :unrecognized(listing) => unrecognized.push(listing)
+    }
+  }
+
+  Frozen.of(Contents { name, source, steps, unrecognized })
+}
+
+fn listing_of(statement: Statement) -> Unrecognized {
+  excerpt = excerpt_of(statement.text)
+  Unrecognized { line: statement.line, last_line: statement.last_line, excerpt }
 }
 
 // An old project may predate UTF-8.

@@ -1,3 +1,5 @@
+fn parse_alone(name: Str, source: [u8]) -> Script { resolve([parse(name, source)])[0] }
+
 table Sample | text: Str                              | steps: Int {
   create     | "CREATE TABLE a (x text DEFAULT ';');" | 1
   join       | "SELECT * FROM a JOIN b; -- ;"         | 2
@@ -7,7 +9,7 @@ table Sample | text: Str                              | steps: Int {
 }
 
 test "each statement gives its steps or is listed" (samples: List<Sample>) {
-  script = parse("1.sql", samples.map(sample => sample.text).join("\n"))
+  script = parse_alone("1.sql", samples.map(sample => sample.text).join("\n"))
 
   var step_lines = List<Int>(), unrecognized = List<Unrecognized>()
   for at, sample in samples {
@@ -22,18 +24,18 @@ test "each statement gives its steps or is listed" (samples: List<Sample>) {
 }
 
 test "a long statement is listed by its start and all its lines" {
-  expect parse("1", "GRANT\n  {"é".repeat(50)}\n;").unrecognized
+  expect parse_alone("1", "GRANT\n  {"é".repeat(50)}\n;").unrecognized
     == [Unrecognized { line: 1, last_line: 3, excerpt: "GRANT {"é".repeat(33)}..." }]
 }
 
 test "a script may have a byte-order mark, or be in Latin-1" {
   drop = [Step { action: :drop("café"), script: "1", line: 1 }]
-  expect parse("1", "\u{feff}drop table café").steps == drop
-  expect parse("1", concat(["drop table caf", [0xe9]])).steps == drop
+  expect parse_alone("1", "\u{feff}drop table café").steps == drop
+  expect parse_alone("1", concat(["drop table caf", [0xe9]])).steps == drop
 }
 
 test "a script in UTF-16 is listed, and not skipped" {
-  expect parse("1", concat([[0xff, 0xfe], "d\0r\0o\0p\0"])).unrecognized.size == 1
+  expect parse_alone("1", concat([[0xff, 0xfe], "d\0r\0o\0p\0"])).unrecognized.size == 1
 }
 
-test "any bytes can be read" (source: List<u8>) { _ = parse("1", source) }
+test "any bytes can be read" (source: List<u8>) { _ = parse_alone("1", source) }

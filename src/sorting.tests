@@ -2,7 +2,7 @@
 
 // Sorts the names from back to front, and expects them to return to this order.
 fn expect_order(method: Method, order: Str) {
-  found = order.words().map(name => scripts.parse(name, ""))
+  found = scripts.resolve(order.words().map(name => scripts.parse(name, "")))
   expect scripts.names_of(method.sorted(found.reversed())).join(" ") == order
 }
 

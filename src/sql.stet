@@ -7,24 +7,32 @@ part queries
 
 pub type Unrecognized {}
 
+// What a statement does to one table, as far as the statement alone can say.
+pub type Operation =
+  | certain(Action)
+  | change_owner(Text)  // Postgres alters a sequence's or a view's owner as if it were a table.
+
 type Parser { tokens: [Token], at: Size = 0 }
 
-pub fn actions_of(statement: [Token]) -> List<Action> {
+pub fn operations_of(statement: [Token]) -> List<Operation> {
   if statement.has(:unclear) { fail Unrecognized {} }
 
   var parser = Parser { tokens: statement }
-  actions = parser.statement()
+  operations = parser.statement()
   if parser.peek() is not none { fail Unrecognized {} }
-  actions
+  operations
 }
 
-fn Parser.statement(edit self) -> List<Action> {
+fn Parser.statement(edit self) -> List<Operation> {
   if @eat_any(["create table", "create unlogged table"]) { return @create_table() }
   if @eat_any(["create index", "create unique index"]) { return @create_index() }
   if @eat("alter table") { return @alter_table() }
   if @eat("rename table") { return @rename_tables() }
-  if @eat("drop table if exists") { return @table_list().map(name => :drop_if_present(name)) }
-  if @eat("drop table") { return @table_list().map(name => :drop(name)) }
+  if @eat("drop table if exists") {
+    return @table_list().map(name => :certain(:drop_if_present(name)))
+  }
+
+  if @eat("drop table") { return @table_list().map(name => :certain(:drop(name))) }
   if @eat_any(["truncate table", "truncate"]) { return uses(@table_list()) }
   if @eat_any(insert_openings) { return uses([@table_name()] + @tables_in_rest(:other)) }
   if @eat_any(["update", "delete from"]) { return uses(@tables_in_rest(:table_expected)) }
@@ -45,21 +53,21 @@ const insert_openings: List<Text> = [
   "replace into",
 ]
 
-fn uses(names: [Text]) -> List<Action> { names.map(name => :use(name)) }
+fn uses(names: [Text]) -> List<Operation> { names.map(name => :certain(:use(name))) }
 
-fn Parser.create_table(edit self) -> List<Action> {
+fn Parser.create_table(edit self) -> List<Operation> {
   is_conditional = @eat("if not exists")
   name = @table_name()
   if @peek() is not some(:symbol('(') | :word("as")) { fail Unrecognized {} }
 
   // A foreign key may refer to the new table itself, but a query can't read it yet.
   mentions = @mentions_in_rest(:other).filter(it => not (it.is_foreign_key and it.name == name))
-  var actions = uses(mentions.map(it => it.name))
-  actions.push(if is_conditional { :create_if_missing(name) } else { :create(name) })
-  actions
+  var operations = uses(mentions.map(it => it.name))
+  operations.push(:certain(if is_conditional { :create_if_missing(name) } else { :create(name) }))
+  operations
 }
 
-fn Parser.create_index(edit self) -> List<Action> {
+fn Parser.create_index(edit self) -> List<Operation> {
   _ = @eat("concurrently")
   _ = @eat("if not exists")
   if not @eat("on") {
@@ -70,24 +78,29 @@ fn Parser.create_index(edit self) -> List<Action> {
   uses([@table_name()] + @tables_in_rest(:other))
 }
 
-fn Parser.alter_table(edit self) -> List<Action> {
+fn Parser.alter_table(edit self) -> List<Operation> {
   parts = @name_parts()
   name = table_key(parts)
+  if @tokens[@at..] is [:word("owner"), :word("to"), :word(_) | :quoted(_)] {
+    @at = @tokens.size
+    return [:change_owner(name)]
+  }
+
   if not @eat_any(["rename to", "rename as"]) { return uses([name] + @tables_in_rest(:alteration)) }
 
   // The table stays in its schema, unless the new name has one.
   target = @name_parts()
   schema = if target.size == 1 { parts[..parts.size - 1] } else { parts[..0] }
-  [:rename(name, table_key(schema + target))]
+  [:certain(:rename(name, table_key(schema + target)))]
 }
 
-fn Parser.rename_tables(edit self) -> List<Action> {
-  var actions = List<Action>()
+fn Parser.rename_tables(edit self) -> List<Operation> {
+  var operations = List<Operation>()
   loop {
     from = @table_name()
     if not @eat("to") { fail Unrecognized {} }
-    actions.push(:rename(from, @table_name()))
-    if not @eat_symbol(',') { return actions }
+    operations.push(:certain(:rename(from, @table_name())))
+    if not @eat_symbol(',') { return operations }
   }
 }
 

@@ -1,14 +1,18 @@
 import ./statements
 
-// Describes the actions of one statement, as in "use(a) create(b)".
+// Describes the operations of one statement, as in "use(a) create(b)".
 fn read(statement: Str) -> Text {
   var words = List<Text>()
   statements.each_statement(statement, found => {
-    actions = actions_of(found.tokens) catch _ { return words.push("unrecognized") }
-    words.extend(actions.map(action => "{action}".replace("\"", "")))
+    operations = operations_of(found.tokens) catch _ { return words.push("unrecognized") }
+    words.extend(operations.map(operation => describe(operation).replace("\"", "")))
   })
 
   words.join(" ")
+}
+
+fn describe(operation: Operation) -> Text {
+  if operation is :certain(action) { "{action}" } else { "{operation}" }
 }
 
 test "creating a table" {
@@ -28,6 +32,14 @@ test "renaming and dropping tables" {
   expect read("rename table a to t, b to a") == "rename(a, t) rename(b, a)"
   expect read("drop table a, b cascade") == "drop(a) drop(b)"
   expect read("drop table if exists a") == "drop_if_present(a)"
+}
+
+test "a change of owner, with no other change, may not be a table's" {
+  role = each("app", "\"App User\"", "CURRENT_USER")
+  expect read("ALTER TABLE ONLY public.a OWNER TO {role}") == "change_owner(a)"
+  expect read("alter table a owner to {role}, add x int references b") == "use(a) use(b)"
+  expect read("alter table a add x int, owner to {role}") == "use(a)"
+  expect read("alter table a rename owner to {role}") == "use(a)"
 }
 
 test "statements that use one table" {
@@ -73,8 +85,11 @@ test "a transaction touches no table" {
 
 test "a schema, a dot in quotes or case in double quotes makes another table" {
   names = ["a", "s.a", "\"s.a\"", "\"A\""].map(name => {
-    var keys = List<Action>()
-    statements.each_statement("drop table {name}", found => keys.extend(actions_of(found.tokens)))
+    var keys = List<Operation>()
+    statements.each_statement(
+      "drop table {name}",
+      found => keys.extend(operations_of(found.tokens)),
+    )
     keys[0]
   })
 
