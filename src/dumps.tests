@@ -72,3 +72,33 @@ test "changing the owner of one of the project's tables uses it" with scenarios 
 
     """)
 }
+
+test "sqlite_sequence exists from the first AUTOINCREMENT" with scenarios {
+  files = [
+    (
+      "db/2_users.sql",
+      """
+        CREATE TABLE users (id integer PRIMARY KEY AUTOINCREMENT);
+        CREATE TABLE tags (id integer PRIMARY KEY AUTOINCREMENT);
+        """,
+    ),
+    ("db/10_reset.sql", "DELETE FROM sqlite_sequence;"),
+  ]
+  expect_report(files, """
+    By plain numbers: 2_users.sql, 10_reset.sql
+      works
+
+    By strverscmp: 2_users.sql, 10_reset.sql
+      works
+
+    By bytes: 10_reset.sql, 2_users.sql
+      fails at 10_reset.sql:1: table sqlite_sequence doesn't exist until 2_users.sql:1
+
+    Every statement was recognized.
+
+    Proposed names, for the order by plain numbers:
+      2_users.sql   ->  001_users.sql
+      10_reset.sql  ->  002_reset.sql
+
+    """)
+}
