@@ -22,6 +22,15 @@ STATEMENTS = [
     "DROP TABLE {a};",
     "DROP TABLE IF EXISTS {a};",
 ]
+# SQLite makes a table for itself at some of these, and the others only look as if it might.
+IMPLICIT_TABLES = [
+    "CREATE TABLE {a} (id integer PRIMARY KEY AUTOINCREMENT, x);",
+    "create table {a} (id integer, x, primary key (id autoincrement));",
+    "CREATE TABLE {a} (id integer AUTO_INCREMENT PRIMARY KEY, x);",
+    "CREATE TABLE {a} (\"autoincrement\", x DEFAULT 'AUTOINCREMENT' /* AUTOINCREMENT */);",
+    "DELETE FROM sqlite_sequence;",
+    "INSERT INTO \"sqlite_sequence\" VALUES ('{a}', 1);",
+]
 
 
 def first_failure(project, order):
@@ -63,18 +72,27 @@ def check(folder, project, applied):
     return "no order"
 
 
-def random_statement(rng):
+def random_statement(rng, statements):
     a, b = rng.sample("pqr", 2)
     # Most projects would have no working order if tables weren't created so often.
-    choices = STATEMENTS[:3] if rng.random() < 0.35 else STATEMENTS
+    choices = statements[:3] if rng.random() < 0.35 else statements
     return rng.choice(choices).format(a=a, b=b.upper())
 
 
-rng = random.Random(1)
-verdicts = Counter()
-for number in range(600):
-    project = {name: [random_statement(rng) for _ in range(rng.randint(1, 2))] for name in NAMES}
-    verdicts[check(f"db{number}", project, rng.sample(NAMES, rng.choice([0, 0, 1, 2])))] += 1
+def check_random_projects(label, statements, count):
+    rng = random.Random(1)
+    verdicts = Counter()
+    for number in range(count):
+        project = {
+            name: [random_statement(rng, statements) for _ in range(rng.randint(1, 2))]
+            for name in NAMES
+        }
+        applied = rng.sample(NAMES, rng.choice([0, 0, 1, 2]))
+        verdicts[check(f"{label}{number}", project, applied)] += 1
 
-print(verdicts)
-assert len(verdicts) == 3 and min(verdicts.values()) >= 20
+    print(label, verdicts)
+    assert len(verdicts) == 3 and min(verdicts.values()) >= 20
+
+
+check_random_projects("plain", STATEMENTS, 600)
+check_random_projects("implicit", STATEMENTS[1:3] + IMPLICIT_TABLES, 600)
