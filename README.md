@@ -54,6 +54,8 @@ renames a table to.
 
 - `ALTER TABLE name OWNER TO role`, with no other change in it, uses the table only if it's one of your
   own. Otherwise it's listed as unrecognized, since a Postgres dump says it of sequences and views too.
+- A `CREATE TABLE` with the keyword `AUTOINCREMENT` also creates `sqlite_sequence`, if that's missing.
+  MySQL's `AUTO_INCREMENT` doesn't.
 
 The rest, including views, temporary tables, triggers and `WITH`, is listed as unrecognized. Only the
 existence of tables is rehearsed: not columns, rows, or what a called function does.

@@ -60,11 +60,29 @@ fn Parser.create_table(edit self) -> List<Operation> {
   name = @table_name()
   if @peek() is not some(:symbol('(') | :word("as")) { fail Unrecognized {} }
 
+  makes_sequence = has_autoincrement(@tokens[@at..])
+
   // A foreign key may refer to the new table itself, but a query can't read it yet.
   mentions = @mentions_in_rest(:other).filter(it => not (it.is_foreign_key and it.name == name))
   var operations = uses(mentions.map(it => it.name))
   operations.push(:certain(if is_conditional { :create_if_missing(name) } else { :create(name) }))
+  if makes_sequence {
+    operations.push(:certain(:create_if_missing("sqlite_sequence")))
+  }
+
   operations
+}
+
+// Outside SQLite, a column or a table may be called "autoincrement". The keyword comes later in a
+// column's definition, and a query has none of those.
+fn has_autoincrement(definition: [Token]) -> Bool {
+  if definition.first() is some(:word("as")) { return false }
+  for at in 1..definition.size {
+    is_name = definition[at - 1] is :symbol('(' | ',' | '.') | :word("references")
+    if definition[at] is :word("autoincrement") and not is_name { return true }
+  }
+
+  false
 }
 
 fn Parser.create_index(edit self) -> List<Operation> {

@@ -26,6 +26,19 @@ test "creating a table" {
   expect read("create table a as select * from a") == "use(a) create(a)"
 }
 
+test "only the keyword AUTOINCREMENT creates sqlite_sequence" {
+  expect read("create table if not exists a (id integer primary key desc AutoIncrement)")
+    == "create_if_missing(a) create_if_missing(sqlite_sequence)"
+  statement = each(
+    "create table a (id int auto_increment) auto_increment=5",
+    "create table a (autoincrement int, primary key (x, autoincrement))",
+    "create table a as select 1 as autoincrement",
+    "create table autoincrement (up int references autoincrement)",
+    "alter table a add id integer primary key autoincrement",
+  )
+  expect not read(statement).contains("sqlite_sequence") and read(statement) != "unrecognized"
+}
+
 test "renaming and dropping tables" {
   expect read("alter table a rename to b") == "rename(a, b)"
   expect read("alter table s.a rename to b") == "rename(s.a, s.b)"
