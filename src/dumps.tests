@@ -102,3 +102,125 @@ test "sqlite_sequence exists from the first AUTOINCREMENT" with scenarios {
 
     """)
 }
+
+test "a SQLite dump creates its tables without regard to foreign keys" with scenarios {
+  files = [
+    (
+      "db/1_base.sql",
+      """
+        PRAGMA foreign_keys=OFF;
+        BEGIN TRANSACTION;
+        CREATE TABLE orders(user_id integer REFERENCES users(id));
+        CREATE TABLE users(id integer primary key autoincrement);
+        INSERT INTO users VALUES(1);
+        DELETE FROM sqlite_sequence;
+        INSERT INTO sqlite_sequence VALUES('users',1);
+        COMMIT;
+        """,
+    ),
+    ("db/2_seed.sql", "INSERT INTO users VALUES (2);"),
+  ]
+  expect_report(files, """
+    By plain numbers: 1_base.sql, 2_seed.sql
+      works
+
+    By strverscmp: 1_base.sql, 2_seed.sql
+      works
+
+    By bytes: 1_base.sql, 2_seed.sql
+      works
+
+    1 unrecognized statement, which no rehearsal includes:
+      1_base.sql:1: PRAGMA foreign_keys=OFF;
+
+    Proposed names, for the order by plain numbers:
+      1_base.sql  ->  001_base.sql
+      2_seed.sql  ->  002_seed.sql
+    Careful: check the unrecognized statements by hand, since they may need another order.
+
+    """)
+}
+
+test "a MySQL dump turns foreign key checks off inside a comment" with scenarios {
+  files = [
+    (
+      "db/1_base.sql",
+      """
+        /*!40014 SET @OLD_FOREIGN_KEY_CHECKS=@@FOREIGN_KEY_CHECKS, FOREIGN_KEY_CHECKS=0 */;
+        CREATE TABLE `orders` (`user_id` int, FOREIGN KEY (`user_id`) REFERENCES `users` (`id`));
+        CREATE TABLE `users` (`id` int PRIMARY KEY);
+        /*!40014 SET FOREIGN_KEY_CHECKS=@OLD_FOREIGN_KEY_CHECKS */;
+        """,
+    ),
+    ("db/2_seed.sql", "INSERT INTO users VALUES (2);"),
+  ]
+  expect_report(files, """
+    By plain numbers: 1_base.sql, 2_seed.sql
+      works
+
+    By strverscmp: 1_base.sql, 2_seed.sql
+      works
+
+    By bytes: 1_base.sql, 2_seed.sql
+      works
+
+    2 unrecognized statements, which no rehearsal includes:
+      1_base.sql:1: /*!40014 SET @OLD_FOREIGN_KEY_CHECKS=@@FOREIGN_KEY_CHECKS, FOREIGN_KEY_C...
+      1_base.sql:4: /*!40014 SET FOREIGN_KEY_CHECKS=@OLD_FOREIGN_KEY_CHECKS */;
+
+    Proposed names, for the order by plain numbers:
+      1_base.sql  ->  001_base.sql
+      2_seed.sql  ->  002_seed.sql
+    Careful: check the unrecognized statements by hand, since they may need another order.
+
+    """)
+}
+
+test "checks come back on at another value, and at the end of the script" with scenarios {
+  files = [
+    (
+      "db/1_base.sql",
+      """
+        SET FOREIGN_KEY_CHECKS = 0;
+        CREATE TABLE orders (user_id int, FOREIGN KEY (user_id) REFERENCES users (id));
+        """,
+    ),
+    (
+      "db/2_notes.sql",
+      "CREATE TABLE notes (user_id int, FOREIGN KEY (user_id) REFERENCES users (id));",
+    ),
+    (
+      "db/10_tags.sql",
+      """
+        set foreign_key_checks=off;
+        set foreign_key_checks=1;
+        CREATE TABLE tags (user_id int, FOREIGN KEY (user_id) REFERENCES users (id));
+        """,
+    ),
+    ("db/11_users.sql", "CREATE TABLE users (id int PRIMARY KEY);"),
+  ]
+  expect_report(files, """
+    By plain numbers: 1_base.sql, 2_notes.sql, 10_tags.sql, 11_users.sql
+      fails at 2_notes.sql:1: table users doesn't exist until 11_users.sql:1
+
+    By strverscmp: 1_base.sql, 2_notes.sql, 10_tags.sql, 11_users.sql
+      fails at 2_notes.sql:1: table users doesn't exist until 11_users.sql:1
+
+    By bytes: 10_tags.sql, 11_users.sql, 1_base.sql, 2_notes.sql
+      fails at 10_tags.sql:3: table users doesn't exist until 11_users.sql:1
+
+    3 unrecognized statements, which no rehearsal includes:
+      1_base.sql:1: SET FOREIGN_KEY_CHECKS = 0;
+      10_tags.sql:1: set foreign_key_checks=off;
+      10_tags.sql:2: set foreign_key_checks=1;
+
+    None of the three works. Proposed names, for an order that a search found:
+      1_base.sql    ->  001_base.sql
+      11_users.sql  ->  002_users.sql
+      2_notes.sql   ->  003_notes.sql
+      10_tags.sql   ->  004_tags.sql
+    Careful: this order suits the tables, but may not be the one that was intended.
+    Careful: check the unrecognized statements by hand, since they may need another order.
+
+    """)
+}
