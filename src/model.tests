@@ -15,6 +15,21 @@ table Name | sql: Str       | means: Str {
   orders   | "Orders"       | "orders"
 }
 
+// A way to write a setting, and whether it leaves foreign keys checked. With none, it has no say.
+table Setting | sql: Str                                         | checks: Bool? {
+  pragma_off  | "PRAGMA foreign_keys=OFF"                        | false
+  pragma_zero | "pragma main.Foreign_Keys ( 0 )"                 | false
+  set_off     | "set Foreign_Key_Checks = off"                   | false
+  set_among   | "SET a = f(1, 2), @@SESSION.FOREIGN_KEY_CHECKS=0, b = 1" | false
+  dump_start  | "/*!40014 SET @OLD=@@FOREIGN_KEY_CHECKS, FOREIGN_KEY_CHECKS=0 */" | false
+  pragma_on   | "PRAGMA foreign_keys = ON"                       | true
+  set_twice   | "SET FOREIGN_KEY_CHECKS=0, FOREIGN_KEY_CHECKS=1" | true
+  dump_end    | "/*!40014 SET FOREIGN_KEY_CHECKS=@OLD */"        | true
+  question    | "PRAGMA foreign_keys"                            | none
+  variable    | "SET @FOREIGN_KEY_CHECKS=0, @OLD_FOREIGN_KEY_CHECKS=0" | none
+  other       | "SET UNIQUE_CHECKS=0, @OLD=@@FOREIGN_KEY_CHECKS" | none
+}
+
 type Statement =
   | create(Name)
   | create_referring(Name, to: Name)
@@ -25,6 +40,7 @@ type Statement =
   | create_sequence(Name)
   | change_owner(Name)
   | change_owner_and_more(Name)
+  | set(Setting)
 
 fn Statement.sql(self) -> Text {
   match self {
@@ -37,8 +53,11 @@ fn Statement.sql(self) -> Text {
     :create_sequence(a) => "CREATE SEQUENCE {a.sql};"
     :change_owner(a) => "ALTER TABLE {a.sql} OWNER TO app;"
     :change_owner_and_more(a) => "ALTER TABLE {a.sql} OWNER TO app, ADD x int;"
+    :set(setting) => "{setting.sql};"
   }
 }
+
+fn random_setting(edit rng: random.Rng) -> Setting { Setting.all[rng.below(Setting.all.size)] }
 
 fn random_statement(edit rng: random.Rng, names: [Name]) -> Statement {
   a = names[rng.below(names.size)]
@@ -55,8 +74,17 @@ fn random_statement(edit rng: random.Rng, names: [Name]) -> Statement {
     :change_owner(a),
     :change_owner(a),
     :change_owner_and_more(a),
+    :set(random_setting(edit rng)),
   ]
   choices[rng.below(choices.size)]
+}
+
+// Like dumps, many scripts begin with settings.
+fn random_script(edit rng: random.Rng, names: [Name]) -> List<Statement> {
+  var statements = List<Statement>()
+  for _ in 0..rng.below(3) { statements.push(:set(random_setting(edit rng))) }
+  for _ in 0..=rng.below(2) { statements.push(random_statement(edit rng, names)) }
+  statements
 }
 
 // Each script has a statement on each line.
@@ -73,7 +101,7 @@ fn Model.unrecognized_lines(self, script: Str) -> List<Int> {
   var lines = List<Int>()
   for at, statement in @scripts[script] {
     is_listed = match statement {
-      :create_sequence(_) => true
+      :create_sequence(_) | :set(_) => true
       :change_owner(a) => not @is_own(a)
       else => false
     }
@@ -87,19 +115,22 @@ fn Model.unrecognized_lines(self, script: Str) -> List<Int> {
 fn Model.first_failure(self, order: [Text]) -> (Text, Int)? {
   var tables = Set<Text>()
   for script in order {
+    var checks = true
     for at, statement in @scripts[script] {
       can_run = match statement {
         :create(a) => not tables.has(a.means)
         :create_referring(a, b) =>
-          not tables.has(a.means) and (a.means == b.means or tables.has(b.means))
-        :add_foreign_key(a, b) | :join(a, b) => tables.has(a.means) and tables.has(b.means)
+          not tables.has(a.means) and (a.means == b.means or tables.has(b.means) or not checks)
+        :add_foreign_key(a, b) => tables.has(a.means) and (tables.has(b.means) or not checks)
+        :join(a, b) => tables.has(a.means) and tables.has(b.means)
         :rename(a, b) => tables.has(a.means) and not tables.has(b.means)
         :drop(a) | :change_owner_and_more(a) => tables.has(a.means)
         :change_owner(a) => tables.has(a.means) or not @is_own(a)
-        :create_sequence(_) => true
+        :create_sequence(_) | :set(_) => true
       }
 
       if not can_run { return (script, at + 1) }
+      if statement is :set(setting) { checks = setting.checks else checks }
       if statement is :drop(gone) | :rename(gone, _) { _ = tables.swap_remove(gone.means) }
       if statement is :create(made) | :create_referring(made, _) | :rename(_, made) {
         tables.add(made.means)
@@ -125,8 +156,7 @@ test "failures, verdicts and unrecognized statements agree with a model database
     names = rng.sample(Name.all, 2)
     var model = Model { scripts: Map() }
     for script in ["1.sql", "02.sql", "10.sql"] {
-      var statements = List<Statement>()
-      for _ in 0..=rng.below(2) { statements.push(random_statement(edit rng, names)) }
+      statements = random_script(edit rng, names)
       Fs.files["db/{script}"] = statements.map(it => it.sql()).join("\n").into_bytes()
       model.scripts[script] = statements
     }
