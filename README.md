@@ -56,6 +56,10 @@ renames a table to.
   own. Otherwise it's listed as unrecognized, since a Postgres dump says it of sequences and views too.
 - A `CREATE TABLE` with the keyword `AUTOINCREMENT` also creates `sqlite_sequence`, if that's missing.
   MySQL's `AUTO_INCREMENT` doesn't.
+- While foreign key checks are off, `REFERENCES` isn't a use. They go off at a `PRAGMA` that sets
+  `foreign_keys`, or a `SET` that sets `FOREIGN_KEY_CHECKS`, to 0 or `OFF`, even inside `/*!40014 … */`.
+  They come back on at any other value, and at the end of that script. These statements are still
+  listed as unrecognized.
 
 The rest, including views, temporary tables, triggers and `WITH`, is listed as unrecognized. Only the
 existence of tables is rehearsed: not columns, rows, or what a called function does.

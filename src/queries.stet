@@ -33,7 +33,8 @@ fn Parser.mentions_in_rest(edit self, start: Clause) -> List<Mention> {
     } else if @eat_symbol(')') or @eat_symbol(']') {
       clause = outer.pop() else fail Unrecognized {}
     } else if @eat("references") {
-      mentions.push(Mention { name: @table_name(), is_foreign_key: true })
+      name = @table_name()
+      if @checks_foreign_keys { mentions.push(Mention { name, is_foreign_key: true }) }
     } else if @eat("partition by") {
       continue
     } else if outer.is_empty() and @peek() is some(:word(word)) and command_words.has(word) {

@@ -1,4 +1,5 @@
 // A script, with what it does to tables and the statements that couldn't be understood.
+import ./key_checks
 import ./rehearsal { Action, Step }
 import ./sql
 import ./statements { Statement }
@@ -27,9 +28,10 @@ type Entry =
 const excerpt_bytes = 72
 
 pub fn parse(name: Str, source: [u8]) -> Draft {
-  var entries = List<Entry>()
+  var entries = List<Entry>(), checks_foreign_keys = true
   statements.each_statement(decode(source), statement => {
-    operations = sql.operations_of(statement.tokens) catch _ {
+    operations = sql.operations_of(statement.tokens, checks_foreign_keys) catch _ {
+      if key_checks.set_by(statement.text) is some(is_on) { checks_foreign_keys = is_on }
       return entries.push(:unrecognized(listing_of(statement)))
     }
 

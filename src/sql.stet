@@ -12,12 +12,12 @@ pub type Operation =
   | certain(Action)
   | change_owner(Text)  // Postgres alters a sequence's or a view's owner as if it were a table.
 
-type Parser { tokens: [Token], at: Size = 0 }
+type Parser { tokens: [Token], checks_foreign_keys: Bool, at: Size = 0 }
 
-pub fn operations_of(statement: [Token]) -> List<Operation> {
+pub fn operations_of(statement: [Token], checks_foreign_keys: Bool) -> List<Operation> {
   if statement.has(:unclear) { fail Unrecognized {} }
 
-  var parser = Parser { tokens: statement }
+  var parser = Parser { tokens: statement, checks_foreign_keys }
   operations = parser.statement()
   if parser.peek() is not none { fail Unrecognized {} }
   operations

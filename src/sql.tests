@@ -1,10 +1,13 @@
 import ./statements
 
 // Describes the operations of one statement, as in "use(a) create(b)".
-fn read(statement: Str) -> Text {
+fn read(statement: Str, checks_foreign_keys: Bool = true) -> Text {
   var words = List<Text>()
   statements.each_statement(statement, found => {
-    operations = operations_of(found.tokens) catch _ { return words.push("unrecognized") }
+    operations = operations_of(found.tokens, checks_foreign_keys) catch _ {
+      return words.push("unrecognized")
+    }
+
     words.extend(operations.map(operation => describe(operation).replace("\"", "")))
   })
 
@@ -92,6 +95,14 @@ test "statements that use three tables" {
   expect read(statement) == "use(a) use(b) use(c)"
 }
 
+test "while foreign keys aren't checked, REFERENCES alone isn't a use" {
+  unchecked = read(
+    "create table a (x int references b) as select x from c; alter table a add y int references c",
+    checks_foreign_keys: false,
+  )
+  expect unchecked == "use(c) create(a) use(a)"
+}
+
 test "a transaction touches no table" {
   expect read("begin; start transaction; commit work; select 1") == ""
 }
@@ -101,7 +112,7 @@ test "a schema, a dot in quotes or case in double quotes makes another table" {
     var keys = List<Operation>()
     statements.each_statement(
       "drop table {name}",
-      found => keys.extend(operations_of(found.tokens)),
+      found => keys.extend(operations_of(found.tokens, checks_foreign_keys: true)),
     )
     keys[0]
   })

@@ -1,0 +1,59 @@
+test "0 and OFF turn the checks off, and any other value turns them on" {
+  form = each(
+    "PRAGMA foreign_keys=VALUE;",
+    "pragma main.\"Foreign_Keys\"\n( VALUE )",
+    "SET FOREIGN_KEY_CHECKS = VALUE /* for now */ ;",
+    "set session `foreign_key_checks` := VALUE",
+    "SET @@foreign_key_checks=VALUE",
+    "SET @a = ',', @b = f(1, 2), @@LOCAL.FOREIGN_KEY_CHECKS=VALUE, UNIQUE_CHECKS=0;",
+    "SET FOREIGN_KEY_CHECKS=0, FOREIGN_KEY_CHECKS=1, FOREIGN_KEY_CHECKS=VALUE",
+    "SET a=1, # and then\n FOREIGN_KEY_CHECKS=VALUE",
+    "/*!40014 SET @OLD_FOREIGN_KEY_CHECKS=@@FOREIGN_KEY_CHECKS, FOREIGN_KEY_CHECKS=VALUE */;",
+    "/*M!100100SET FOREIGN_KEY_CHECKS=VALUE*/",
+    "SET a=1 /*! , FOREIGN_KEY_CHECKS=VALUE */",
+  )
+  for value in ["0", "OFF", "oFf", "'Off'", "\"OFF\""] {
+    expect set_by(form.replace("VALUE", value)) == false
+  }
+
+  for value in ["1", "ON", "false", "DEFAULT", "@off", "0 + 1", "0.5", "IFNULL(@old, 0)"] {
+    expect set_by(form.replace("VALUE", value)) == true
+  }
+}
+
+test "other settings, variables and statements change nothing" {
+  statement = each(
+    "PRAGMA foreign_keys;",
+    "PRAGMA defer_foreign_keys=OFF",
+    "PRAGMA foreign_key_checks=0",
+    "SET foreign_keys=0",
+    "SET @FOREIGN_KEY_CHECKS=0",
+    "SET @OLD_FOREIGN_KEY_CHECKS=0",
+    "SET @was = @@FOREIGN_KEY_CHECKS = 0",
+    "SET @a = f(1, foreign_key_checks=0, 2)",
+    "SET @a = ', FOREIGN_KEY_CHECKS=0'",
+    "SET a=1 /* , FOREIGN_KEY_CHECKS=0 */",
+    "SET GLOBAL FOREIGN_KEY_CHECKS=0",
+    "SET @@GLOBAL.FOREIGN_KEY_CHECKS=0",
+    "# SET FOREIGN_KEY_CHECKS=0",
+    "CREATE PROCEDURE p() BEGIN SET FOREIGN_KEY_CHECKS=0; END",
+  )
+  expect set_by(statement) is none
+}
+
+table Piece | text: Str {
+  keys      | "foreign_keys"
+  checks    | "foreign_key_checks"
+  equals    | "="
+  colon     | ":"
+  dot       | "."
+  comma     | ","
+  open      | "("
+  close     | ")"
+  quote     | "'"
+  comment   | "/*!"
+}
+
+test "any jumble of settings can be read" (pieces: List<Piece>) {
+  _ = set_by("{each("set", "pragma")} {pieces.map(piece => piece.text).join(" ")}")
+}
