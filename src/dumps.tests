@@ -224,3 +224,59 @@ test "checks come back on at another value, and at the end of the script" with s
 
     """)
 }
+
+test "a script may look in the catalog" with scenarios {
+  files = [
+    ("db/2_users.sql", "CREATE TABLE users (name text);"),
+    (
+      "db/10_audit.sql",
+      """
+        SELECT count(*) FROM INFORMATION_SCHEMA.COLUMNS;
+        SELECT 1 FROM dual;
+        SELECT name FROM sqlite_master;
+        SELECT 1 FROM pg_roles r JOIN users u ON u.name = r.rolname;
+        """,
+    ),
+  ]
+  expect_report(files, """
+    By plain numbers: 2_users.sql, 10_audit.sql
+      works
+
+    By strverscmp: 2_users.sql, 10_audit.sql
+      works
+
+    By bytes: 10_audit.sql, 2_users.sql
+      fails at 10_audit.sql:4: table users doesn't exist until 2_users.sql:1
+
+    Every statement was recognized.
+
+    Proposed names, for the order by plain numbers:
+      2_users.sql   ->  001_users.sql
+      10_audit.sql  ->  002_audit.sql
+
+    """)
+}
+
+test "the project's own table is ordinary, even with a built-in name" with scenarios {
+  files = [
+    ("db/2_jobs.sql", "CREATE TABLE pg_jobs (id int);"),
+    ("db/10_seed.sql", "INSERT INTO pg_jobs VALUES (1);"),
+  ]
+  expect_report(files, """
+    By plain numbers: 2_jobs.sql, 10_seed.sql
+      works
+
+    By strverscmp: 2_jobs.sql, 10_seed.sql
+      works
+
+    By bytes: 10_seed.sql, 2_jobs.sql
+      fails at 10_seed.sql:1: table pg_jobs doesn't exist until 2_jobs.sql:1
+
+    Every statement was recognized.
+
+    Proposed names, for the order by plain numbers:
+      2_jobs.sql   ->  001_jobs.sql
+      10_seed.sql  ->  002_seed.sql
+
+    """)
+}
