@@ -8,11 +8,19 @@ import ./history
 import ./inquiry
 import ./scripts { names_of, steps_of }
 
-// A way to write a name, and the table that it means.
-table Name | sql: Str       | means: Str {
-  users    | "users"        | "users"
-  dumped   | "public.users" | "users"
-  orders   | "Orders"       | "orders"
+// A way to write a name, the table that it means, and whether the database comes with that table.
+table Name    | sql: Str                     | means: Str                   | is_built_in: Bool {
+  users       | "users"                      | "users"                      | false
+  dumped      | "public.users"               | "users"                      | false
+  orders      | "Orders"                     | "orders"                     | false
+  dual        | "DUAL"                       | "dual"                       | true
+  master      | "sqlite_master"              | "sqlite_master"              | true
+  jobs        | "pg_jobs"                    | "pg_jobs"                    | true
+  quoted_jobs | "\"PG_Jobs\""                | "PG_Jobs"                    | true
+  public_jobs | "public.pg_jobs"             | "pg_jobs"                    | false
+  shop_jobs   | "shop.pg_jobs"               | "shop.pg_jobs"               | false
+  columns     | "INFORMATION_SCHEMA.COLUMNS" | "information_schema.columns" | true
+  objects     | "[sys].[objects]"            | "sys.objects"                | true
 }
 
 // A way to write a setting, and whether it leaves foreign keys checked. With none, it has no say.
@@ -97,6 +105,10 @@ fn Model.is_own(self, name: Name) -> Bool {
   }))
 }
 
+fn Model.can_use(self, name: Name, tables: Set<Text>) -> Bool {
+  tables.has(name.means) or (name.is_built_in and not @is_own(name))
+}
+
 fn Model.unrecognized_lines(self, script: Str) -> List<Int> {
   var lines = List<Int>()
   for at, statement in @scripts[script] {
@@ -120,11 +132,12 @@ fn Model.first_failure(self, order: [Text]) -> (Text, Int)? {
       can_run = match statement {
         :create(a) => not tables.has(a.means)
         :create_referring(a, b) =>
-          not tables.has(a.means) and (a.means == b.means or tables.has(b.means) or not checks)
-        :add_foreign_key(a, b) => tables.has(a.means) and (tables.has(b.means) or not checks)
-        :join(a, b) => tables.has(a.means) and tables.has(b.means)
+          not tables.has(a.means) and (a.means == b.means or @can_use(b, tables) or not checks)
+        :add_foreign_key(a, b) => @can_use(a, tables) and (@can_use(b, tables) or not checks)
+        :join(a, b) => @can_use(a, tables) and @can_use(b, tables)
         :rename(a, b) => tables.has(a.means) and not tables.has(b.means)
-        :drop(a) | :change_owner_and_more(a) => tables.has(a.means)
+        :drop(a) => tables.has(a.means)
+        :change_owner_and_more(a) => @can_use(a, tables)
         :change_owner(a) => tables.has(a.means) or not @is_own(a)
         :create_sequence(_) | :set(_) => true
       }
@@ -151,7 +164,7 @@ test "failures, verdicts and unrecognized statements agree with a model database
     with Fs, Disk, FileInfo, FileControl = FakeDisk.new() {
   set_time_limit(120s)
   var rng = random.new(1), sorted = 0, searched = 0, refused = 0
-  for round in 0..3000 {
+  for round in 0..6000 {
     // With few names, statements often meet at the same table.
     names = rng.sample(Name.all, 2)
     var model = Model { scripts: Map() }

@@ -22,7 +22,7 @@ STATEMENTS = [
     "DROP TABLE {a};",
     "DROP TABLE IF EXISTS {a};",
 ]
-# SQLite makes a table for itself at some of these, and the others only look as if it might.
+# SQLite comes with its catalog, and makes sqlite_sequence at AUTOINCREMENT but not at its lookalikes.
 IMPLICIT_TABLES = [
     "CREATE TABLE {a} (id integer PRIMARY KEY AUTOINCREMENT, x);",
     "create table {a} (id integer, x, primary key (id autoincrement));",
@@ -30,6 +30,8 @@ IMPLICIT_TABLES = [
     "CREATE TABLE {a} (\"autoincrement\", x DEFAULT 'AUTOINCREMENT' /* AUTOINCREMENT */);",
     "DELETE FROM sqlite_sequence;",
     "INSERT INTO \"sqlite_sequence\" VALUES ('{a}', 1);",
+    "SELECT count(*) FROM \"SQLITE_MASTER\";",
+    "SELECT x FROM sqlite_schema JOIN {a} ON name = x;",
 ]
 
 
