@@ -60,6 +60,14 @@ renames a table to.
   `foreign_keys`, or a `SET` that sets `FOREIGN_KEY_CHECKS`, to 0 or `OFF`, even inside `/*!40014 … */`.
   They come back on at any other value, and at the end of that script. These statements are still
   listed as unrecognized.
+- A use of a built-in table never fails, though dropping or renaming one does. These are `dual`,
+  `sqlite_master`, `sqlite_schema`, any name with no schema that begins with `pg_`, and any table in the
+  schemas `information_schema`, `pg_catalog` and `sys`, in any case of letters. If one of your own tables
+  has such a name, it's an ordinary table in every script.
+
+A name alone can't settle whether a table is built in, so that list is the limit. Any other table that
+your database supplies, such as `mysql.user` or `sqlite_stat1`, is taken to be missing, and a misspelled
+`pg_` name is taken to be there.
 
 The rest, including views, temporary tables, triggers and `WITH`, is listed as unrecognized. Only the
 existence of tables is rehearsed: not columns, rows, or what a called function does.

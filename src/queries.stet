@@ -10,9 +10,9 @@ type Clause =
   | table_expected
   | tables  // A list of tables, where a comma brings another.
 
-data Mention { name: Text, is_foreign_key: Bool = false }
+data Mention { name: Name, is_foreign_key: Bool = false }
 
-fn Parser.tables_in_rest(edit self, start: Clause) -> List<Text> {
+fn Parser.tables_in_rest(edit self, start: Clause) -> List<Name> {
   @mentions_in_rest(start).map(mention => mention.name)
 }
 

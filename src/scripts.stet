@@ -22,6 +22,7 @@ pub type Draft { name: Text, source: List<u8>, entries: List<Entry> }
 
 type Entry =
   | action(Action, line: Int)
+  | built_in_use(Text, line: Int)
   | owner_change(Text, Unrecognized)
   | unrecognized(Unrecognized)
 
@@ -38,6 +39,7 @@ pub fn parse(name: Str, source: [u8]) -> Draft {
     for operation in take operations {
       entries.push(match take operation {
         :certain(action) => :action(action, statement.line)
+        :use_built_in(target) => :built_in_use(target, statement.line)
         :change_owner(target) => :owner_change(target, listing_of(statement))
       })
     }
@@ -72,6 +74,9 @@ fn resolve_draft(take draft: Draft, own: Set<Text>) -> Script {
   for entry in take entries {
     match take entry {
       :action(action, line) => steps.push(Step { action, script: name, line })
+      :built_in_use(target, line) if own.has(target) =>
+        steps.push(Step { action: :use(target), script: name, line })
+      :built_in_use(_, _) => {}
       :owner_change(target, listing) if own.has(target) =>
         steps.push(Step { action: :use(target), script: name, line: listing.line })
       :owner_change(_, listing) | :unrecognized(listing) => unrecognized.push(listing)

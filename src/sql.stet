@@ -11,6 +11,10 @@ pub type Unrecognized {}
 pub type Operation =
   | certain(Action)
   | change_owner(Text)  // Postgres alters a sequence's or a view's owner as if it were a table.
+  | use_built_in(Text)  // The project may have a table of its own with this name.
+
+// Two ways to write a table's name have the same `key`.
+data Name { key: Text, is_built_in: Bool }
 
 type Parser { tokens: [Token], checks_foreign_keys: Bool, at: Size = 0 }
 
@@ -29,10 +33,10 @@ fn Parser.statement(edit self) -> List<Operation> {
   if @eat("alter table") { return @alter_table() }
   if @eat("rename table") { return @rename_tables() }
   if @eat("drop table if exists") {
-    return @table_list().map(name => :certain(:drop_if_present(name)))
+    return @table_list().map(name => :certain(:drop_if_present(name.key)))
   }
 
-  if @eat("drop table") { return @table_list().map(name => :certain(:drop(name))) }
+  if @eat("drop table") { return @table_list().map(name => :certain(:drop(name.key))) }
   if @eat_any(["truncate table", "truncate"]) { return uses(@table_list()) }
   if @eat_any(insert_openings) { return uses([@table_name()] + @tables_in_rest(:other)) }
   if @eat_any(["update", "delete from"]) { return uses(@tables_in_rest(:table_expected)) }
@@ -53,17 +57,23 @@ const insert_openings: List<Text> = [
   "replace into",
 ]
 
-fn uses(names: [Text]) -> List<Operation> { names.map(name => :certain(:use(name))) }
+fn uses(names: [Name]) -> List<Operation> {
+  names.map(name => if name.is_built_in {
+    :use_built_in(name.key)
+  } else {
+    :certain(:use(name.key))
+  })
+}
 
 fn Parser.create_table(edit self) -> List<Operation> {
   is_conditional = @eat("if not exists")
-  name = @table_name()
+  name = @table_name().key
   if @peek() is not some(:symbol('(') | :word("as")) { fail Unrecognized {} }
 
   makes_sequence = has_autoincrement(@tokens[@at..])
 
   // A foreign key may refer to the new table itself, but a query can't read it yet.
-  mentions = @mentions_in_rest(:other).filter(it => not (it.is_foreign_key and it.name == name))
+  mentions = @mentions_in_rest(:other).filter(it => not (it.is_foreign_key and it.name.key == name))
   var operations = uses(mentions.map(it => it.name))
   operations.push(:certain(if is_conditional { :create_if_missing(name) } else { :create(name) }))
   if makes_sequence {
@@ -98,10 +108,10 @@ fn Parser.create_index(edit self) -> List<Operation> {
 
 fn Parser.alter_table(edit self) -> List<Operation> {
   parts = @name_parts()
-  name = table_key(parts)
+  name = name_of(parts)
   if @tokens[@at..] is [:word("owner"), :word("to"), :word(_) | :quoted(_)] {
     @at = @tokens.size
-    return [:change_owner(name)]
+    return [:change_owner(name.key)]
   }
 
   if not @eat_any(["rename to", "rename as"]) { return uses([name] + @tables_in_rest(:alteration)) }
@@ -109,7 +119,7 @@ fn Parser.alter_table(edit self) -> List<Operation> {
   // The table stays in its schema, unless the new name has one.
   target = @name_parts()
   schema = if target.size == 1 { parts[..parts.size - 1] } else { parts[..0] }
-  [:certain(:rename(name, table_key(schema + target)))]
+  [:certain(:rename(name.key, table_key(schema + target)))]
 }
 
 fn Parser.rename_tables(edit self) -> List<Operation> {
@@ -117,20 +127,20 @@ fn Parser.rename_tables(edit self) -> List<Operation> {
   loop {
     from = @table_name()
     if not @eat("to") { fail Unrecognized {} }
-    operations.push(:certain(:rename(from, @table_name())))
+    operations.push(:certain(:rename(from.key, @table_name().key)))
     if not @eat_symbol(',') { return operations }
   }
 }
 
-fn Parser.table_list(edit self) -> List<Text> {
-  var names: List<Text> = [@table_name()]
+fn Parser.table_list(edit self) -> List<Name> {
+  var names: List<Name> = [@table_name()]
   while @eat_symbol(',') { names.push(@table_name()) }
   _ = @eat("restart identity")
   _ = @eat_any(["cascade", "restrict"])
   names
 }
 
-fn Parser.table_name(edit self) -> Text { table_key(@name_parts()) }
+fn Parser.table_name(edit self) -> Name { name_of(@name_parts()) }
 
 // Reads a name such as shop.orders.
 fn Parser.name_parts(edit self) -> List<Text> {
@@ -149,6 +159,20 @@ fn Parser.name_parts(edit self) -> List<Text> {
     @at += 1
     if not @eat_symbol('.') { return parts }
   }
+}
+
+fn name_of(parts: [Text]) -> Name {
+  Name { key: table_key(parts), is_built_in: is_built_in(parts) }
+}
+
+// This can't go by the key, since pg_roles is built in and public.pg_roles isn't.
+fn is_built_in(parts: [Text]) -> Bool {
+  if parts.size > 1 {
+    return parts[parts.size - 2].lower_ascii() is "information_schema" | "pg_catalog" | "sys"
+  }
+
+  name = parts[0].trim_prefix("\"").lower_ascii()  // A part with a dot in it keeps its quotes.
+  name is "dual" | "sqlite_master" | "sqlite_schema" or name.starts_with("pg_")
 }
 
 // Dumps from Postgres spell out its default schema, where scripts written by hand leave it out.

@@ -103,6 +103,39 @@ test "while foreign keys aren't checked, REFERENCES alone isn't a use" {
   expect unchecked == "use(c) create(a) use(a)"
 }
 
+test "the database's built-in tables are known by their names, in any case" {
+  name = each(
+    "Dual",
+    "\"DUAL\"",
+    "sqlite_master",
+    "`sqlite_schema`",
+    "PG_roles",
+    "\"pg_a.b\"",
+    "\"INFORMATION_SCHEMA\".tables",
+    "pg_catalog.anything",
+    "shop.sys.objects",
+  )
+  expect read("select * from {name}").starts_with("use_built_in(")
+  expect read("insert into {name} values (1)").starts_with("use_built_in(")
+  expect read("drop table {name}").starts_with("drop(")
+  expect read("alter table {name} rename to a").starts_with("rename(")
+}
+
+test "a name that only resembles a built-in one is ordinary" {
+  name = each(
+    "duals",
+    "shop.dual",
+    "pgbench",
+    "public.pg_roles",
+    "pg_shop.orders",
+    "sys",
+    "sys.dbo.orders",
+    "\"sys.objects\"",
+    "sqlite_sequence",
+  )
+  expect read("select * from {name}").starts_with("use(")
+}
+
 test "a transaction touches no table" {
   expect read("begin; start transaction; commit work; select 1") == ""
 }
