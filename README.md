@@ -49,6 +49,10 @@ option or a file that it can't read or write.
 | Drop | `DROP TABLE [IF EXISTS]` |
 | No effect | `BEGIN`, `START TRANSACTION`, `COMMIT` |
 
+The rest, including views, temporary tables, triggers and `WITH`, is listed as unrecognized. Only the
+existence of tables is rehearsed: not columns, rows, or what a called function does.
+
+## Dumps and built-in tables
 Your *own tables* are those that a recognized statement, in any script, applied or not, creates or
 renames a table to.
 
@@ -69,11 +73,9 @@ A name alone can't settle whether a table is built in, so that list is the limit
 your database supplies, such as `mysql.user` or `sqlite_stat1`, is taken to be missing, and a misspelled
 `pg_` name is taken to be there.
 
-The rest, including views, temporary tables, triggers and `WITH`, is listed as unrecognized. Only the
-existence of tables is rehearsed: not columns, rows, or what a called function does.
-
 ## What's proved, and what isn't
-**Proved,** about the creates, renames, uses and drops that were read from the scripts:
+**Proved,** about the creates, renames, uses and drops that were read from the scripts. Those leave
+out uses of built-in tables, unchecked foreign keys and unrecognized statements:
 - In a proposed order, every table that's used was made earlier, and hasn't been dropped or renamed
   since. For an order from the search, that's because it's rehearsed on every run.
 - A rehearsal fails exactly when some step can't run, and finds the first such step. If one of the
@@ -85,6 +87,7 @@ existence of tables is rehearsed: not columns, rows, or what a called function d
 real `strverscmp`. The runtime allows no writing outside the `--out` folder.
 
 **Only tested:** reading the folder, the record and the SQL, and so finding every use and every
-unrecognized statement (random projects are compared with SQLite); the three sorts; that the search
-finds an order if there is one (compared with trying them all); the report's text; and that the copies
-are exact, and appear all together or not at all.
+unrecognized statement (random projects are compared with SQLite); which tables are your own or built
+in, what `OWNER TO` uses, and when foreign key checks are off (compared with a model of a database); the
+three sorts; that the search finds an order if there is one (compared with trying them all); the
+report's text; and that the copies are exact, and appear all together or not at all.
