@@ -2,15 +2,21 @@
 import ./history { Project }
 import ./naming
 import ./rehearsal { Failure }
-import ./scripts { Script, steps_of }
+import ./scripts { Script, all_steps, steps_of }
 import ./search
 import ./sorting { Method }
 
-pub data Trial { method: Method, order: List<Script>, failure: Failure? }
+pub type Trial {
+  pub readonly method: Method,
+  pub readonly order: List<Script>,
+  pub readonly failure: Failure?,
+}
+  claim (@failure is none) == rehearsal.works(all_steps(@order))
+  claim if @failure is some(failure) { rehearsal.is_first_failure(all_steps(@order), failure) }
 
 // `names` has the new name of each script in `order`.
 pub type Proposal { pub readonly order: List<Script>, pub readonly names: List<Text> }
-  claim rehearsal.works(steps_of(@order))
+  claim rehearsal.works(all_steps(@order))
   claim @names.size == @order.size
 
 pub type Verdict = sorted(Method, Proposal) | searched(Proposal) | no_order | gave_up
@@ -35,11 +41,7 @@ pub spec fn is_order_for(order: [Script], project: Project) -> Bool {
 pub fn investigate(project: Project, max_dead_ends: Size) -> Findings {
   claim if result.verdict.proposal() is some(proposal) { is_order_for(proposal.order, project) }
   claim result.trials.map(trial => trial.method) == Method.all
-  claim every trial in result.trials {
-    is_order_for(trial.order, project)
-      and (trial.failure is none) == rehearsal.works(steps_of(trial.order))
-  }
-
+  claim every trial in result.trials { is_order_for(trial.order, project) }
   claim (result.verdict is :sorted(_, _)) == result.trials.any(trial => trial.failure is none)
 
   var trials = List<Trial>(), verdict = Verdict.no_order
@@ -75,14 +77,13 @@ fn search_for_order(project: Project, max_dead_ends: Size) -> Verdict {
 }
 
 fn propose(order: List<Script>) -> Proposal {
-  proved require rehearsal.works(steps_of(order))
+  proved require rehearsal.works(all_steps(order))
 
   Proposal { order, names: naming.renumber(scripts.names_of(order)) }
 }
 
 fn try_method(method: Method, project: Project) -> Trial {
   claim result.method == method and is_order_for(result.order, project)
-  claim (result.failure is none) == rehearsal.works(steps_of(result.order))
 
   order = project.applied + method.sorted(project.pending)
   failure = rehearsal.first_failure(steps_of(order))

@@ -60,6 +60,20 @@ pub spec fn works(steps: [Step]) -> Bool {
   every at in 0..steps.size { can_run(steps, at) }
 }
 
+// The failure is at the first step that can't run, and names a table that stops that very step.
+pub spec fn is_first_failure(steps: [Step], failure: Failure) -> Bool {
+  failure.at < steps.size
+    and not can_run(steps, failure.at)
+    and (every at in 0..failure.at { can_run(steps, at) })
+    and match (failure.problem, steps[failure.at].action) {
+      (:missing(name), :use(needed) | :drop(needed) | :rename(needed, _)) =>
+        name == needed and not exists(steps, failure.at, name)
+      (:taken(name), :create(made) | :rename(_, made)) =>
+        name == made and exists(steps, failure.at, name)
+      else => false
+    }
+}
+
 fn play(edit tables: Set<Text>, action: Action) -> Problem? {
   match action {
     :create(name) if tables.has(name) => return :taken(name)
@@ -79,18 +93,7 @@ fn play(edit tables: Set<Text>, action: Action) -> Problem? {
 
 pub fn first_failure(steps: [Step]) -> Failure? {
   claim (result is none) == works(steps)
-  claim if result is some(failure) {
-    failure.at < steps.size
-      and not can_run(steps, failure.at)
-      and every at in 0..failure.at { can_run(steps, at) }
-  }
-
-  claim if result is some(failure) {
-    match failure.problem {
-      :missing(name) => not exists(steps, failure.at, name)
-      :taken(name) => exists(steps, failure.at, name)
-    }
-  }
+  claim if result is some(failure) { is_first_failure(steps, failure) }
 
   var tables = Set<Text>()
   for at, step in steps {

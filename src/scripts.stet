@@ -108,6 +108,13 @@ fn excerpt_of(statement: Str) -> Text {
   excerpt
 }
 
-pub fn steps_of(order: [Script]) -> List<Step> { order.flat_map(script => script.steps) }
+// An order runs all the steps of its first script, then all those of the second, and so on.
+pub spec fn all_steps(order: [Script]) -> [Step] { order.flat_map(script => script.steps) }
+
+pub fn steps_of(order: [Script]) -> List<Step> {
+  claim result == all_steps(order)
+
+  order.flat_map(script => script.steps)
+}
 
 pub fn names_of(order: [Script]) -> List<Text> { order.map(script => script.name) }
