@@ -41,8 +41,19 @@ pub spec fn is_order_for(order: [Script], project: Project) -> Bool {
 pub fn investigate(project: Project, max_dead_ends: Size) -> Findings {
   claim if result.verdict.proposal() is some(proposal) { is_order_for(proposal.order, project) }
   claim result.trials.map(trial => trial.method) == Method.all
-  claim every trial in result.trials { is_order_for(trial.order, project) }
+  claim every trial in result.trials {
+    is_order_for(trial.order, project)
+      and sorting.is_sorted_by(trial.method, trial.order[project.applied.size..])
+  }
+
   claim (result.verdict is :sorted(_, _)) == result.trials.any(trial => trial.failure is none)
+
+  // A sorted proposal has the order of the method that it names, which is the first that works.
+  claim if result.verdict is :sorted(method, proposal) {
+    result.trials.first_where(trial => trial.failure is none) is some(chosen)
+      and chosen.method == method
+      and identical(chosen.order, proposal.order)
+  }
 
   var trials = List<Trial>(), verdict = Verdict.no_order
   for method in Method.all {
@@ -84,6 +95,7 @@ fn propose(order: List<Script>) -> Proposal {
 
 fn try_method(method: Method, project: Project) -> Trial {
   claim result.method == method and is_order_for(result.order, project)
+  claim sorting.is_sorted_by(method, result.order[project.applied.size..])
 
   order = project.applied + method.sorted(project.pending)
   failure = rehearsal.first_failure(steps_of(order))

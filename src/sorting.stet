@@ -1,5 +1,6 @@
 // The three ways in which a tool may sort the scripts' names.
 import ./glibc
+import ./numerals
 import ./scripts { Script }
 
 // When several of these give a working order, the first is preferred.
@@ -11,12 +12,43 @@ pub table Method | title: Str {
 
 pub const digits = ascii_set("0123456789")
 
+// The first run of digits in a name, as a number of any size.
+pub spec fn number_of(name: [u8]) -> Int? {
+  opaque
+  start = try name.find_in(digits)
+  numerals.value(name[start..name.skip(start, digits)])
+}
+
+pub spec fn is_before_by_numbers(left: [u8], right: [u8]) -> Bool {
+  if number_of(left) == number_of(right) { return left < right }
+  number_of(left) is some(lower) and (number_of(right) is not some(higher) or lower < higher)
+}
+
+// What strverscmp does is up to the C library, so this says nothing of its order.
+pub spec fn is_sorted_by(method: Method, order: [Script]) -> Bool {
+  match method {
+    :numbers => order.sorted((left, right) => is_before_by_numbers(left.name, right.name))
+    :versions => true
+    :bytes => order.sorted((left, right) => left.name < right.name)
+  }
+}
+
 // Returns the first run of digits in a name, without its leading zeros. It stays text, since it may
 // have any length.
 pub fn number_in(name: Str) -> Str? {
+  claim (result is none) == (number_of(name) is none)
+  claim if result is some(number) {
+    numerals.is_numeral(number)
+      and number_of(name) == numerals.value(number)
+      and (number.size == 1 or (number.size > 1 and number[0] != '0'))
+  }
+
   start = try name.find_in(digits)
   end = name.skip(start, digits)
-  name[min(name.skip(start, "0"), end - 1)..end]
+  first = min(name.skip(start, "0"), end - 1)
+  proof numerals.leading_zeros_add_nothing(name[start..end], first - start)
+  prove name[start..end][first - start..] == name[first..end]
+  name[first..end]
 }
 
 // Names with no number come last, and bytes settle a tie.
@@ -25,9 +57,20 @@ fn number_key(name: Str) -> (Bool, Size, Str, Str) {
   (number.is_empty(), number.size, number, name)
 }
 
+fn precedes_by_numbers(left: Str, right: Str) -> Bool {
+  claim result == is_before_by_numbers(left, right)
+
+  (left_key, right_key) = (number_key(left), number_key(right))
+  proof if not left_key.0 and not right_key.0 {
+    numerals.shorter_sorts_first(left_key.2, right_key.2)
+  }
+
+  left_key < right_key
+}
+
 pub fn Method.precedes(self, left: Str, right: Str) -> Bool {
   match self {
-    :numbers => number_key(left) < number_key(right)
+    :numbers => precedes_by_numbers(left, right)
     :versions => glibc.Glibc.strverscmp(left, right) < 0
     :bytes => left < right
   }
@@ -35,8 +78,24 @@ pub fn Method.precedes(self, left: Str, right: Str) -> Bool {
 
 pub fn Method.sorted(self, found: [Script]) -> List<Script> {
   claim is_permutation(result, found)
+  claim is_sorted_by(self, result)
 
+  // A proof can't follow a comparison that may call C, so only one of these goes through
+  // `precedes`.
   var sorted = copy found
-  sorted.sort_with((left, right) => @precedes(left.name, right.name))
+  match self {
+    :numbers => {
+      prove is_strict_weak_order(
+        found,
+        (left, right) => is_before_by_numbers(left.name, right.name),
+      )
+      prove is_strict_weak_order(found, (left, right) => precedes_by_numbers(left.name, right.name))
+      sorted.sort_with((left, right) => precedes_by_numbers(left.name, right.name))
+      prove sorted.sorted((left, right) => precedes_by_numbers(left.name, right.name))
+    }
+    :versions => sorted.sort_with((left, right) => @precedes(left.name, right.name))
+    :bytes => sorted.sort_with((left, right) => left.name < right.name)
+  }
+
   sorted
 }
