@@ -17,7 +17,7 @@ pub type Trial {
 // `names` has the new name of each script in `order`.
 pub type Proposal { pub readonly order: List<Script>, pub readonly names: List<Text> }
   claim rehearsal.works(all_steps(@order))
-  claim @names.size == @order.size
+  claim @names.size == @order.size and naming.sort_alike(@names)
 
 pub type Verdict = sorted(Method, Proposal) | searched(Proposal) | no_order | gave_up
 

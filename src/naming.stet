@@ -1,24 +1,57 @@
 // Gives scripts names that every method sorts in the same order.
+import ./numerals
 import ./sorting { Method, digits }
 
 const least_width = 3
 const separators = ascii_set("_- ")
 
+// Every method puts these in this order, as `Method.precedes` claims.
+pub spec fn sort_alike(names: [Text]) -> Bool {
+  every later in 0..names.size {
+    every earlier in 0..later { sorting.is_numbered_before(names[earlier], names[later]) }
+  }
+}
+
 // Returns a new name for each of these, in order. The numbers all have one width, which is what
 // makes the methods agree.
 pub fn renumber(names: [Text]) -> List<Text> {
-  claim result.size == names.size
+  claim result.size == names.size and sort_alike(result)
+  claim every at, name in result { sorting.is_numbered(name, at + 1, width_for(names.size)) }
 
-  width = max("{names.size}".size, least_width)
+  // The check below never fails, unless strverscmp breaks what glibc.stet assumes of it.
+  claim every is_unambiguous(_) returned agree { agree }
+
+  width = width_for(names.size)
   var renumbered = List<Text>()
-  for at, name in names { renumbered.push((at + 1).zero_pad(width) + ending(name)) }
+  for at, name in names {
+    invariant renumbered.size == at
+    invariant every done, new in renumbered { sorting.is_numbered(new, done + 1, width) }
+
+    proof numerals.more_has_no_fewer_digits(at + 1, names.size)
+    renumbered.push(numbered(name, at + 1, width))
+  }
 
   // What strverscmp does is up to the C library, so it's asked every time.
   if not is_unambiguous(renumbered) { panic("the methods disagree about the new names") }
   renumbered
 }
 
+fn width_for(count: Size) -> Int { max("{count}".size, least_width) }
+
+fn numbered(name: Str, number: Size, width: Int) -> Text {
+  proved require decimal(number).size <= width
+  claim sorting.is_numbered(result, number, width)
+
+  padded = number.zero_pad(width)
+  proof numerals.padding_keeps_the_value(number, width)
+  renamed = padded + ending(name)
+  prove renamed.bytes[..width] == padded
+  renamed
+}
+
 fn is_unambiguous(names: [Text]) -> Bool {
+  claim if sort_alike(names) { result }
+
   for at in 1..names.size {
     if not Method.all.all(method => method.precedes(names[at - 1], names[at])) { return false }
   }
@@ -28,6 +61,8 @@ fn is_unambiguous(names: [Text]) -> Bool {
 
 // What follows the new number. It never begins with a digit, which would become part of the number.
 fn ending(name: Str) -> Text {
+  claim result.is_empty() or not digits.has(result[0])
+
   label = without_number(name)
   if label.is_empty() or label.starts_with(".") { label } else { "_{label}" }
 }

@@ -56,3 +56,23 @@ pub proof fn leading_zeros_add_nothing(numeral: [u8], count: Int) {
     prove if count <= last { numeral[count..][..last - count] == numeral[..last][count..] }
   }
 }
+
+pub proof fn more_has_no_fewer_digits(low: Int, high: Int) {
+  require 0 <= low <= high
+  decreases high
+  claim decimal(low).size <= decimal(high).size
+
+  if low >= 10 { more_has_no_fewer_digits(low / 10, high / 10) }
+}
+
+pub proof fn padding_keeps_the_value(number: Int, width: Int) {
+  require number >= 0, decimal(number).size <= width
+
+  spec padded = zero_padded(number, width)
+  claim is_numeral(padded) and padded.size == width and value(padded) == number
+
+  zeros = width - decimal(number).size
+  leading_zeros_add_nothing(padded, zeros)
+  prove padded[zeros..] == decimal(number)
+  decimal_back(number)
+}

@@ -68,7 +68,39 @@ fn precedes_by_numbers(left: Str, right: Str) -> Bool {
   left_key < right_key
 }
 
+// The name begins with this number, written with exactly `width` digits.
+pub spec fn is_numbered(name: [u8], number: Int, width: Int) -> Bool {
+  width > 0 and name.skip(0, digits) == width and numerals.value(name[..width]) == number
+}
+
+// Both names begin with a number of one width, and the number of `left` is lower.
+pub spec fn is_numbered_before(left: [u8], right: [u8]) -> Bool {
+  width = left.skip(0, digits)
+  width > 0
+    and right.skip(0, digits) == width
+    and numerals.value(left[..width]) < numerals.value(right[..width])
+}
+
+proof fn numbering_settles_order(left: [u8], right: [u8]) {
+  require is_numbered_before(left, right)
+
+  spec width = left.skip(0, digits)
+  claim left[..width] < right[..width] and left < right
+  claim is_before_by_numbers(left, right) and not is_before_by_numbers(right, left)
+
+  numerals.one_width_sorts_by_value(left[..width], right[..width])
+  less_before(left, right, width)
+  prove number_of(left) == numerals.value(left[..width]) by { unfold number_of(left) }
+  prove number_of(right) == numerals.value(right[..width]) by { unfold number_of(right) }
+}
+
 pub fn Method.precedes(self, left: Str, right: Str) -> Bool {
+  // Whatever the method, such names sort by their numbers.
+  claim if is_numbered_before(left, right) { result }
+  claim if is_numbered_before(right, left) { not result }
+
+  proof if is_numbered_before(left, right) { numbering_settles_order(left, right) }
+  proof if is_numbered_before(right, left) { numbering_settles_order(right, left) }
   match self {
     :numbers => precedes_by_numbers(left, right)
     :versions => glibc.Glibc.strverscmp(left, right) < 0

@@ -32,3 +32,17 @@ test "plain numbers compare as their values do" (left: u32, right: u32, width: u
   if left == right { return }
   expect Method.numbers.precedes(Int(left).zero_pad(width), "{right}_x") == (left < right)
 }
+
+// The proof about the new names assumes this of glibc, whose rules turn on zeros and other digits.
+test "strverscmp sorts numbers of one width by their values, whatever follows them" {
+  (low_ending, high_ending) = each(("", ""), ("_9", ".sql"), (".sql", "_0"), ("_é", ""))
+  numbers = [0, 1, 2, 9, 10, 11, 19, 20, 90, 99, 100, 101, 109, 110, 900, 999, 1000, 1001, 9999]
+  for at, high in numbers {
+    for width in "{high}".size..=5 {
+      for low in numbers[..at] {
+        (left, right) = (low.zero_pad(width) + low_ending, high.zero_pad(width) + high_ending)
+        expect glibc.Glibc.strverscmp(left, right) < 0 and glibc.Glibc.strverscmp(right, left) > 0
+      }
+    }
+  }
+}
