@@ -3,6 +3,12 @@
 #include <string.h>
 #include "stet.h"
 
-static int64_t glibc_strverscmp(Text left, Text right) {
-  return strverscmp(left.data, right.data);
+// A C string ends with a zero, which Bytes don't. Stet frees the copy when the call ends.
+static const char *c_string(Bytes bytes) {
+  char *copy = stet_allocate(bytes.size + 1);
+  return bytes.size == 0 ? copy : memcpy(copy, bytes.data, bytes.size);
+}
+
+static int64_t glibc_strverscmp(Bytes left, Bytes right) {
+  return strverscmp(c_string(left), c_string(right));
 }

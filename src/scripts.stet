@@ -1,4 +1,5 @@
 // A script, with what it does to tables and the statements that couldn't be understood.
+import system
 import ./key_checks
 import ./rehearsal { Action, Step }
 import ./sql
@@ -9,6 +10,7 @@ pub data Unrecognized { line: Int, last_line: Int, excerpt: Text }
 // `source` is kept so that a renumbered copy has the very bytes that were rehearsed.
 pub data Contents {
   name: Text,
+  name_bytes: List<u8>,  // As they are on the disk. Those that aren't UTF-8 are escaped in `name`.
   source: List<u8>,
   steps: List<Step>,
   unrecognized: List<Unrecognized>,
@@ -83,7 +85,7 @@ fn resolve_draft(take draft: Draft, own: Set<Text>) -> Script {
     }
   }
 
-  Frozen.of(Contents { name, source, steps, unrecognized })
+  Frozen.of(Contents { name, name_bytes: system.raw_name_bytes(name), source, steps, unrecognized })
 }
 
 fn listing_of(statement: Statement) -> Unrecognized {

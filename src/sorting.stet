@@ -27,15 +27,16 @@ pub spec fn is_before_by_numbers(left: [u8], right: [u8]) -> Bool {
 // What strverscmp does is up to the C library, so this says nothing of its order.
 pub spec fn is_sorted_by(method: Method, order: [Script]) -> Bool {
   match method {
-    :numbers => order.sorted((left, right) => is_before_by_numbers(left.name, right.name))
+    :numbers =>
+      order.sorted((left, right) => is_before_by_numbers(left.name_bytes, right.name_bytes))
     :versions => true
-    :bytes => order.sorted((left, right) => left.name < right.name)
+    :bytes => order.sorted((left, right) => left.name_bytes < right.name_bytes)
   }
 }
 
-// Returns the first run of digits in a name, without its leading zeros. It stays text, since it may
-// have any length.
-pub fn number_in(name: Str) -> Str? {
+// Returns the first run of digits in a name, without its leading zeros. It stays as digits, since
+// it may have any length.
+pub fn number_in(name: [u8]) -> [u8]? {
   claim (result is none) == (number_of(name) is none)
   claim if result is some(number) {
     numerals.is_numeral(number)
@@ -52,12 +53,12 @@ pub fn number_in(name: Str) -> Str? {
 }
 
 // Names with no number come last, and bytes settle a tie.
-fn number_key(name: Str) -> (Bool, Size, Str, Str) {
-  number = number_in(name) else ""
+fn number_key(name: [u8]) -> (Bool, Size, [u8], [u8]) {
+  number = number_in(name) else []
   (number.is_empty(), number.size, number, name)
 }
 
-fn precedes_by_numbers(left: Str, right: Str) -> Bool {
+fn precedes_by_numbers(left: [u8], right: [u8]) -> Bool {
   claim result == is_before_by_numbers(left, right)
 
   (left_key, right_key) = (number_key(left), number_key(right))
@@ -94,7 +95,7 @@ proof fn numbering_settles_order(left: [u8], right: [u8]) {
   prove number_of(right) == numerals.value(right[..width]) by { unfold number_of(right) }
 }
 
-pub fn Method.precedes(self, left: Str, right: Str) -> Bool {
+pub fn Method.precedes(self, left: [u8], right: [u8]) -> Bool {
   // Whatever the method, such names sort by their numbers.
   claim if is_numbered_before(left, right) { result }
   claim if is_numbered_before(right, left) { not result }
@@ -119,14 +120,17 @@ pub fn Method.sorted(self, found: [Script]) -> List<Script> {
     :numbers => {
       prove is_strict_weak_order(
         found,
-        (left, right) => is_before_by_numbers(left.name, right.name),
+        (left, right) => is_before_by_numbers(left.name_bytes, right.name_bytes),
       )
-      prove is_strict_weak_order(found, (left, right) => precedes_by_numbers(left.name, right.name))
-      sorted.sort_with((left, right) => precedes_by_numbers(left.name, right.name))
-      prove sorted.sorted((left, right) => precedes_by_numbers(left.name, right.name))
+      prove is_strict_weak_order(
+        found,
+        (left, right) => precedes_by_numbers(left.name_bytes, right.name_bytes),
+      )
+      sorted.sort_with((left, right) => precedes_by_numbers(left.name_bytes, right.name_bytes))
+      prove sorted.sorted((left, right) => precedes_by_numbers(left.name_bytes, right.name_bytes))
     }
-    :versions => sorted.sort_with((left, right) => @precedes(left.name, right.name))
-    :bytes => sorted.sort_with((left, right) => left.name < right.name)
+    :versions => sorted.sort_with((left, right) => @precedes(left.name_bytes, right.name_bytes))
+    :bytes => sorted.sort_with((left, right) => left.name_bytes < right.name_bytes)
   }
 
   sorted

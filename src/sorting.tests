@@ -1,4 +1,5 @@
 // These tests call the real strverscmp.
+import system
 
 // Sorts the names from back to front, and expects them to return to this order.
 fn expect_order(method: Method, order: Str) {
@@ -45,4 +46,9 @@ test "strverscmp sorts numbers of one width by their values, whatever follows th
       }
     }
   }
+}
+
+test "a name that isn't UTF-8 sorts by the bytes that are on the disk" {
+  latin_1 = system.decode_file_name(concat(["1_", [0xe9]]))
+  expect_order(each(Method.all), "1_é {latin_1} 1_한")
 }
