@@ -26,7 +26,7 @@ pub data Failure { at: Size, problem: Problem }
 
 // The rules, in terms of the steps that came earlier. The code keeps a set of tables instead.
 
-spec fn makes(action: Action, name: Text) -> Bool {
+pub spec fn makes(action: Action, name: Text) -> Bool {
   match action {
     :create(made) | :create_if_missing(made) | :rename(_, made) => made == name
     :use(_) | :drop(_) | :drop_if_present(_) => false

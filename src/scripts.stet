@@ -50,16 +50,92 @@ pub fn parse(name: Str, source: [u8]) -> Draft {
   Draft { name, source, entries }
 }
 
+// The project's own tables are those that a recognized statement creates, or renames one to.
+spec fn is_own(drafts: [Draft], name: Text) -> Bool {
+  any draft in drafts {
+    any entry in draft.entries {
+      entry is :action(action, _) and rehearsal.makes(action, name)
+    }
+  }
+}
+
+// An entry is either rehearsed or listed, unless it uses a built-in table that isn't the project's.
+spec fn step_for(entry: Entry, script: Text, drafts: [Draft]) -> Step? {
+  match entry {
+    :action(action, line) => Step { action, script, line }
+    :built_in_use(name, line) | :owner_change(name, Unrecognized { line, .. })
+      if is_own(drafts, name) => Step { action: :use(name), script, line }
+    else => none
+  }
+}
+
+spec fn listing_for(entry: Entry, drafts: [Draft]) -> Unrecognized? {
+  match entry {
+    :unrecognized(listing) => listing
+    :owner_change(name, listing) if not is_own(drafts, name) => listing
+    else => none
+  }
+}
+
+spec fn is_resolved(script: Script, draft: Draft, drafts: [Draft]) -> Bool {
+  script.name == draft.name
+    and script.source == draft.source
+    and script.steps == draft.entries.filter_map(entry => step_for(entry, draft.name, drafts))
+    and script.unrecognized == draft.entries.filter_map(entry => listing_for(entry, drafts))
+}
+
+// There's a script for each draft, with all that the draft does, in order.
+pub spec fn are_resolved(found: [Script], drafts: [Draft]) -> Bool {
+  found.size == drafts.size
+    and every at, script in found { is_resolved(script, drafts[at], drafts) }
+}
+
+// The table that an entry uses in any way, and its line.
+spec fn use_in(entry: Entry) -> (Text, Int)? {
+  match entry {
+    :action(:use(name), line) | :built_in_use(name, line) => (name, line)
+    :owner_change(name, listing) => (name, listing.line)
+    :action(_, _) | :unrecognized(_) => none
+  }
+}
+
+// The harm that must never happen: some script makes a table, and a use of it isn't rehearsed.
+pub proof fn no_use_of_an_own_table_is_left_out(
+  found: [Script],
+  drafts: [Draft],
+  at: Size,
+  name: Text,
+  line: Int,
+) {
+  require are_resolved(found, drafts), at < drafts.size
+  require any script in found {
+    any step in script.steps { rehearsal.makes(step.action, name) }
+  }
+
+  require any entry in drafts[at].entries { use_in(entry) == (name, line) }
+  claim found[at].steps.has(Step { action: :use(name), script: found[at].name, line })
+}
+
 // Takes all of a project's scripts, applied or not.
 pub fn resolve(take drafts: List<Draft>) -> List<Script> {
+  claim are_resolved(result, drafts)
+
+  spec all = drafts
   own = own_tables(drafts)
   var resolved = List<Script>()
-  for draft in take drafts { resolved.push(resolve_draft(draft, own)) }
+  for at, draft in take drafts {
+    invariant resolved.size == at
+    invariant every done, script in resolved { is_resolved(script, all[done], all) }
+
+    resolved.push(resolve_draft(draft, own, proof_only(all)))
+  }
+
   resolved
 }
 
-// The project's own tables are those that a recognized statement creates, or renames one to.
 fn own_tables(drafts: [Draft]) -> Set<Text> {
+  claim every name: Text { result.has(name) == is_own(drafts, name) }
+
   var own = Set<Text>()
   for draft in drafts {
     for entry in draft.entries {
@@ -70,7 +146,11 @@ fn own_tables(drafts: [Draft]) -> Set<Text> {
   own
 }
 
-fn resolve_draft(take draft: Draft, own: Set<Text>) -> Script {
+fn resolve_draft(take draft: Draft, own: Set<Text>, drafts: ProofOnly<List<Draft>>) -> Script {
+  proved require every name: Text { own.has(name) == is_own(drafts, name) }
+  claim is_resolved(result, draft, drafts)
+  claim result.name_bytes == system.raw_name_bytes(draft.name)
+
   Draft { name, source, entries } = take draft
   var steps = List<Step>(), unrecognized = List<Unrecognized>()
   for entry in take entries {

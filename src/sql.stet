@@ -58,6 +58,12 @@ const insert_openings: List<Text> = [
 ]
 
 fn uses(names: [Name]) -> List<Operation> {
+  // Even a built-in name is passed on, since the project may have a table of its own by that name.
+  claim result.size == names.size
+  claim every at, name in names {
+    result[at] is :certain(:use(key)) | :use_built_in(key) and key == name.key
+  }
+
   names.map(name => if name.is_built_in {
     :use_built_in(name.key)
   } else {
