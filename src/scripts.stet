@@ -31,23 +31,65 @@ type Entry =
 const excerpt_bytes = 72
 
 pub fn parse(name: Str, source: [u8]) -> Draft {
-  var entries = List<Entry>(), checks_foreign_keys = true
-  statements.each_statement(decode(source), statement => {
-    operations = sql.operations_of(statement.tokens, checks_foreign_keys) catch _ {
-      if key_checks.set_by(statement.text) is some(is_on) { checks_foreign_keys = is_on }
-      return entries.push(:unrecognized(listing_of(statement)))
+  claim result.name == name and result.source == source
+
+  // The whole script is read, and the draft has just what `entries_of` gives for each statement.
+  claim statements.of.calls.size == 1 and statements.of(decode(source)) called
+  claim last statements.Reader.next returned none
+  claim entries_of.calls.size == statements.Reader.next.calls.size - 1
+  claim before entries_of(statement, _) {
+    last statements.Reader.next returned read
+      and read == some(statement)
+      and entries_of.calls.size == statements.Reader.next.calls.size - 1
+  }
+
+  claim result.entries == entries_of.calls.flat_map(call => call.result else [])
+
+  text = decode(source)
+  var reader = statements.of(text), entries = List<Entry>(), checks_foreign_keys = true
+  while reader.next() is some(statement) {
+    found = entries_of(statement, checks_foreign_keys)
+    if found is [:unrecognized(_)] and key_checks.set_by(statement.text) is some(is_on) {
+      checks_foreign_keys = is_on
     }
 
-    for operation in take operations {
-      entries.push(match take operation {
-        :certain(action) => :action(action, statement.line)
-        :use_built_in(target) => :built_in_use(target, statement.line)
-        :change_owner(target) => :owner_change(target, listing_of(statement))
-      })
-    }
-  })
+    entries.append(found)
+  }
 
   Draft { name, source, entries }
+}
+
+fn entries_of(statement: Statement, checks_foreign_keys: Bool) -> List<Entry> {
+  // A statement is listed unless it's understood, and then each thing that it does is kept.
+  claim if sql.operations_of(statement.tokens, checks_foreign_keys) fails _ {
+    result is [:unrecognized(listing)] and is_listing_of(listing, statement)
+  }
+
+  claim if sql.operations_of(statement.tokens, checks_foreign_keys) returns operations {
+    result.size == operations.size and every at, operation in operations {
+      match (operation, result[at]) {
+        (:certain(action), :action(kept, line)) => kept == action and line == statement.line
+        (:use_built_in(name), :built_in_use(kept, line)) => kept == name and line == statement.line
+        (:change_owner(name), :owner_change(kept, listing)) =>
+          kept == name and is_listing_of(listing, statement)
+        else => false
+      }
+    }
+  }
+
+  operations = sql.operations_of(statement.tokens, checks_foreign_keys) catch _ {
+    return [:unrecognized(listing_of(statement))]
+  }
+
+  operations.map(operation => match operation {
+    :certain(action) => :action(action, statement.line)
+    :use_built_in(target) => :built_in_use(target, statement.line)
+    :change_owner(target) => :owner_change(target, listing_of(statement))
+  })
+}
+
+spec fn is_listing_of(listing: Unrecognized, statement: Statement) -> Bool {
+  listing.line == statement.line and listing.last_line == statement.last_line
 }
 
 // The project's own tables are those that a recognized statement creates, or renames one to.

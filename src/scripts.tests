@@ -1,3 +1,5 @@
+import random
+
 fn parse_alone(name: Str, source: [u8]) -> Script { resolve([parse(name, source)])[0] }
 
 table Sample | text: Str                              | steps: Int {
@@ -39,3 +41,48 @@ test "a script in UTF-16 is listed, and not skipped" {
 }
 
 test "any bytes can be read" (source: List<u8>) { _ = parse_alone("1", source) }
+
+// No piece begins a plain comment, so every word that's drawn is part of some statement.
+const pieces = """
+  create alter drop table index trigger procedure view rename to owner insert into select from
+  update delete truncate begin commit end case if with set grant delimiter go references join
+  a b ( ) [ ] , . ; ' " ` $$ \\ # /*!
+  """
+
+// These are the first words of all that README.md says is read.
+const openings = """
+  create alter rename drop truncate insert replace update delete select begin start commit
+  """
+
+test "whatever comes before a statement, it's rehearsed or listed" (seed: u32) {
+  var rng = random.new(seed)
+  for _ in 0..20 {
+    var words = pieces.words().list()
+
+    // Each odd line is a jumble, and each even line drops a table that's named after it.
+    var lines = List<Text>()
+    for _ in 0..4 {
+      var jumble = ""
+      for _ in 0..rng.below(7) {
+        at = rng.below(words.size)
+        jumble.add("{words[at]} ")
+
+        // What's between two quotes would be a string, and not a statement.
+        if words[at] is "'" | "\"" | "`" | "$$" { _ = words.remove(at) }
+      }
+
+      lines.extend(["{jumble};", "drop table t{lines.size + 2};"])
+    }
+
+    script = parse_alone("1", lines.join("\n"))
+    for at, text in lines {
+      line = at + 1
+      if script.unrecognized.any(it => it.line <= line <= it.last_line) { continue }
+      if line % 2 == 0 {
+        expect script.steps.has(Step { action: :drop("t{line}"), script: "1", line })
+      } else if text.words().first() is some(first) and first != ";" {
+        expect openings.words().has(first)
+      }
+    }
+  }
+}

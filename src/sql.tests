@@ -3,13 +3,14 @@ import ./statements
 // Describes the operations of one statement, as in "use(a) create(b)".
 fn read(statement: Str, checks_foreign_keys: Bool = true) -> Text {
   var words = List<Text>()
-  statements.each_statement(statement, found => {
+  for found in statements.of(statement) {
     operations = operations_of(found.tokens, checks_foreign_keys) catch _ {
-      return words.push("unrecognized")
+      words.push("unrecognized")
+      continue
     }
 
     words.extend(operations.map(operation => describe(operation).replace("\"", "")))
-  })
+  }
 
   words.join(" ")
 }
@@ -143,10 +144,10 @@ test "a transaction touches no table" {
 test "a schema, a dot in quotes or case in double quotes makes another table" {
   names = ["a", "s.a", "\"s.a\"", "\"A\""].map(name => {
     var keys = List<Operation>()
-    statements.each_statement(
-      "drop table {name}",
-      found => keys.extend(operations_of(found.tokens, checks_foreign_keys: true)),
-    )
+    for found in statements.of("drop table {name}") {
+      keys.extend(operations_of(found.tokens, checks_foreign_keys: true))
+    }
+
     keys[0]
   })
 

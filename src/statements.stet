@@ -5,20 +5,46 @@ import ./tokens { Token }
 // `tokens` leaves out the semicolon, and `text` has it.
 pub data Statement { line: Int, last_line: Int, text: Str, tokens: List<Token> }
 
-pub fn each_statement(script: Str, visit: fn(Statement)) {
-  lines = scan.LineIndex.new(script)
-  var input = scan.new(script)
-  loop {
-    tokens.skip_blanks(edit input)
-    if input.is_at_end() { return }
+// Gives the statements of a script, in order.
+pub type Reader { pub readonly rest: Str, size: Size, lines: scan.LineIndex }
 
-    start = input.offset()
+pub fn of(script: Str) -> Reader {
+  claim result.rest == script
+
+  Reader { rest: script, size: script.size, lines: scan.LineIndex.new(script) }
+}
+
+pub Reader is Iterator {
+  fn next(edit self) -> Statement? {
+    // Nothing is passed over but whitespace, comments and stray semicolons.
+    claim match result {
+      some(statement) =>
+        tokens.after_filler(statement.text + @rest) == tokens.after_filler(old @rest)
+      none => tokens.after_filler(old @rest).is_empty()
+    }
+
+    start = skip_to_statement(@rest)
+    if start.is_empty() { return none }
+
+    var input = scan.new(start)
     found = read_statement(edit input)
-    if found.is_empty() { continue }
+    text = start[..input.offset()].trim_end_chars(tokens.blanks)
+    @rest = start[text.size..]
+    prove text + @rest == start
+    line = @lines.line_at(@size - start.size)
+    Statement { line, last_line: line + text.count("\n"), text, tokens: found }
+  }
+}
 
-    text = input.text_since(start).trim_end()
-    line = lines.line_at(start)
-    visit(Statement { line, last_line: line + text.count("\n"), text, tokens: found })
+fn skip_to_statement(text: Str) -> Str {
+  claim tokens.after_filler(result) == tokens.after_filler(text)
+
+  var input = scan.new(text)
+  loop {
+    invariant tokens.after_filler(input.rest) == tokens.after_filler(text)
+
+    tokens.skip_blanks(edit input)
+    if not input.eat(";") { return input.rest }
   }
 }
 

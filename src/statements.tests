@@ -1,12 +1,8 @@
-fn split(script: Str) -> List<Text> {
-  var texts = List<Text>()
-  each_statement(script, statement => texts.push(statement.text))
-  texts
-}
+fn split(script: Str) -> List<Text> { of(script).map(statement => "{statement.text}") }
 
 fn tokens_of(script: Str) -> List<Token> {
   var all = List<Token>()
-  each_statement(script, statement => all.extend(statement.tokens))
+  for statement in of(script) { all.extend(statement.tokens) }
   all
 }
 
@@ -17,8 +13,7 @@ test "semicolons end statements, and the last needs none" {
 }
 
 test "a statement knows its lines" {
-  var lines = List<(Int, Int)>()
-  each_statement("-- note\na;\r\n\nb\nc;", found => lines.push((found.line, found.last_line)))
+  lines = of("-- note\na;\r\n\nb\nc;").map(found => (found.line, found.last_line))
   expect lines == [(2, 2), (4, 5)]
 }
 

@@ -8,30 +8,89 @@ pub type Token =
   | symbol(u8)
   | unclear  // Text that could hide a statement.
 
-const blanks = ascii_set(" \t\r\n\u{c}")
+pub const blanks = ascii_set(" \t\r\n\u{c}")
 const line_ends = ascii_set("\r\n")
 
 fn is_name_char(c: Char) -> Bool { c is 'a'..='z' | 'A'..='Z' | '0'..='9' | '_' or Int(c) > 127 }
 
+// What's left of the text after any whitespace, semicolons and comments at its start. What's in
+// /*! … */ isn't a comment, since MySQL runs it.
+pub spec fn after_filler(text: [u8]) -> [u8] {
+  opaque
+
+  decreases text.size
+
+  if text.first() is some(' ' | '\t' | '\r' | '\n' | 0x0c | ';') { return after_filler(text[1..]) }
+  if text.starts_with("--") {
+    return after_filler(text[2..][text[2..].find_in_or_end(ascii_set("\r\n"))..])
+  }
+
+  if text.starts_with("/*") and not text.starts_with("/*!") and not text.starts_with("/*M!") {
+    end = first_split_index(text[2..], "*/", 0)
+    if end >= 0 { return after_filler(text[2..][end + 2..]) }
+  }
+
+  text
+}
+
 // Skips whitespace and the comments that every dialect ignores.
 pub fn skip_blanks(edit input: Scanner) {
+  claim after_filler(input.rest) == after_filler(old input.rest)
+
   loop {
+    invariant after_filler(input.rest) == after_filler(old input.rest)
+
+    spec before = input.rest.bytes
+    spec count = before.skip(0, blanks)
+    proof blanks_are_filler(before, count)
     input.skip_while(blanks)
-    if input.eat("--") {
-      skip_line(edit input)
-    } else if is_plain_comment(input.rest) {
-      _ = input.eat("/*")
-      _ = eat_through(edit input, "*/")
-    } else {
-      return
-    }
+    prove input.rest == before[count..]
+    if not skip_comment(edit input) { return }
   }
+}
+
+// Returns false, and skips nothing, unless a comment that every dialect ignores comes next.
+fn skip_comment(edit input: Scanner) -> Bool {
+  claim after_filler(input.rest) == after_filler(old input.rest)
+
+  spec before = input.rest.bytes
+  if input.eat("--") {
+    prove input.rest == before[2..]
+    skip_line(edit input)
+    prove input.rest == before[2..][before[2..].find_in_or_end(line_ends)..]
+    prove after_filler(before) == after_filler(input.rest) by { unfold after_filler(before) }
+  } else if is_plain_comment(input.rest) {
+    spec end = first_split_index(before[2..], "*/", 0)
+    _ = input.eat("/*")
+    prove input.rest == before[2..]
+    _ = eat_through(edit input, "*/")
+    prove input.rest == before[2..][end + 2..]
+    prove after_filler(before) == after_filler(input.rest) by { unfold after_filler(before) }
+  } else {
+    return false
+  }
+
+  true
+}
+
+proof fn blanks_are_filler(text: [u8], count: Int) {
+  require 0 <= count <= text.size, every at in 0..count { blanks.has(text[at]) }
+  decreases count
+  claim after_filler(text[count..]) == after_filler(text)
+
+  if count > 0 { blanks_are_filler(text[1..], count - 1) }
 }
 
 pub fn skip_line(edit input: Scanner) { _ = input.eat_until_one_of(line_ends) }
 
 // MySQL runs what's in /*! … */, and only some databases let comments nest.
 fn is_plain_comment(text: Str) -> Bool {
+  claim if result {
+    text.starts_with("/*")
+      and not (text.starts_with("/*!") or text.starts_with("/*M!"))
+      and first_split_index(text.bytes[2..], "*/", 0) >= 0
+  }
+
   inside = text.strip_prefix("/*") else return false
   (body, some(after)) = inside.cut_text("*/") else return false
   may_nest = body.contains("/*") and after.contains("*/")
