@@ -31,7 +31,7 @@ fn run(options: Options) -> u8 {
   project = history.divide(listing.scripts, history.names_in(record))
 
   findings = inquiry.investigate(project, options.search_limit)
-  io.write_stdout(report.write(listing.ignored, project, findings))
+  io.write_stdout(report.render(report.write(listing.ignored, project, findings)))
   proposal = findings.verdict.proposal() else return 1
   if options.out is some(target) {
     copies.save(proposal, project.applied.size, options.folder.path(), target.path())

@@ -82,6 +82,28 @@ test "what isn't a script is named" with scenarios {
   })
 }
 
+test "the proposed names line up, and no character is left out of one" with scenarios {
+  with_shop(() => {
+    write_file("db/11_한.sql", "")
+    write_file("db/12_a\u{200e}b.sql", "")
+    expect run_command("db").stdout.contains("""
+      10.sql      ->  004.sql
+        11_한.sql   ->  005_한.sql
+        12_a\u{fffd}b.sql  ->  006_a\u{fffd}b.sql
+
+      """)
+  })
+}
+
+test "every script may have been applied already" with scenarios {
+  with_shop(() => {
+    write_file("done", "1.sql\n2b.sql\n02.sql\n10.sql\n")
+    run = run_command("db --applied done")
+    expect run.exit_code == 0 and run.stdout.count(": (nothing left to run)\n  works\n") == 3
+    expect run.stdout.contains("  2b.sql  ->  002.sql\n  02.sql  ->  003.sql\n")
+  })
+}
+
 fn refused(message: Str) -> CommandResult {
   CommandResult { exit_code: 2, stderr: "migration-detective: {message}\n" }
 }

@@ -2,14 +2,75 @@
 import printf
 import unicode
 import ./history { Project }
-import ./inquiry { Findings, Proposal, Trial }
+import ./inquiry { Findings, Proposal, Trial, Verdict }
 import ./rehearsal { Failure, Step }
-import ./scripts { Script, names_of, steps_of }
+import ./scripts { Script, Unrecognized, all_steps, names_of, steps_of }
 import ./sorting { Method }
 
-type Section = List<Text>
+pub type Section = List<Text>
 
-pub fn write(ignored_names: [Text], project: Project, findings: Findings) -> Text {
+// The section names the method and its order, and then says "works" or where its failure is.
+spec fn shows_trial(section: Section, tried: Trial, project: Project) -> Bool {
+  rest = tried.order[min(project.applied.size, tried.order.size)..]
+  names = if rest.is_empty() { "(nothing left to run)" } else { rest.map(it => it.name).join(", ") }
+  section.size >= 2 and section[0] == "By {tried.method.title}: " + names and match tried.failure {
+    some(failure) => all_steps(tried.order).get(failure.at) is some(step)
+      and section[1].starts_with("  fails at {step.script}:{step.line}: ")
+    none => section[1] == "  works"
+  }
+}
+
+// Below its heading, the section has a line for each unrecognized statement.
+spec fn shows_unrecognized(section: Section, found: [Script]) -> Bool {
+  section.size == 1 + found.sum(script => script.unrecognized.size) and every script in found {
+    every statement in script.unrecognized { section.has(listing(script.name, statement)) }
+  }
+}
+
+spec fn listing(script: Text, statement: Unrecognized) -> [u8] {
+  if statement.last_line > statement.line {
+    "  {script}:{statement.line}-{statement.last_line}: {statement.excerpt}"
+  } else {
+    "  {script}:{statement.line}: {statement.excerpt}"
+  }
+}
+
+// Below its heading, the section has each script's old name and its new one, in the proposed order.
+spec fn shows_verdict(section: Section, verdict: Verdict) -> Bool {
+  section.size >= 1 and match verdict {
+    :sorted(method, proposal) => section[0] == "Proposed names, for the order by {method.title}:"
+      and begins_with_renames(section[1..], proposal)
+    :searched(proposal) => section[0].ends_with("for an order that a search found:")
+      and begins_with_renames(section[1..], proposal)
+    :no_order => section[0].starts_with("No order")
+    :gave_up =>
+      section[0].starts_with("None of the three works, and the search for another gave up")
+  }
+}
+
+spec fn begins_with_renames(lines: [Text], proposal: Proposal) -> Bool {
+  lines.size >= proposal.order.size
+    and every at, script in proposal.order { is_rename(lines[at], script.name, proposal.names[at]) }
+}
+
+spec fn is_rename(line: [u8], old_name: Text, new_name: Text) -> Bool {
+  padding = line.size - "  {old_name}  ->  {new_name}".size
+  padding >= 0 and line == "  " + old_name + repeated_byte(' ', padding) + "  ->  " + new_name
+}
+
+pub spec fn shows(sections: [Section], project: Project, findings: Findings) -> Bool {
+  (every tried in findings.trials {
+    any section in sections { shows_trial(section, tried, project) }
+  })
+    and (any section in sections {
+      shows_unrecognized(section, project.applied + project.pending)
+    })
+    and (any section in sections { shows_verdict(section, findings.verdict) })
+}
+
+pub fn write(ignored_names: [Text], project: Project, findings: Findings) -> List<Section> {
+  claim shows(result, project, findings)
+
   var sections: List<Section> = [ignored(ignored_names), applied(project)]
   for tried in findings.trials { sections.push(trial(tried, project)) }
   sections.push(unrecognized(Method.numbers.sorted(project.applied + project.pending)))
@@ -20,15 +81,35 @@ pub fn write(ignored_names: [Text], project: Project, findings: Findings) -> Tex
     ])
   }
 
-  render(sections)
+  sections
 }
 
 // Names and statements come from other people's files, so they're made safe for a terminal.
-fn render(sections: [Section]) -> Text {
-  sections
-    .filter(section => not section.is_empty())
-    .map(section => section.map(line => "{printf.replace_control_chars(line)}\n").join(""))
-    .join("\n")
+pub fn render(sections: [Section]) -> Text {
+  // Each section is there whole, with its lines in order.
+  claim every section in sections { result.contains(render_section(section)) }
+
+  var text = ""
+  for at, section in sections {
+    invariant every done in 0..at { text.contains(render_section(sections[done])) }
+
+    if not text.is_empty() and not section.is_empty() { text.push('\n') }
+    text.add(render_section(section))
+  }
+
+  text
+}
+
+fn render_section(section: Section) -> Text {
+  claim result == section.flat_map(line => printf.replace_control_chars(line).bytes + "\n")
+
+  var text = ""
+  for line in section {
+    text.add(printf.replace_control_chars(line))
+    text.push('\n')
+  }
+
+  text
 }
 
 fn ignored(names: [Text]) -> Section {
@@ -41,6 +122,8 @@ fn applied(project: Project) -> Section {
 }
 
 fn trial(tried: Trial, project: Project) -> Section {
+  claim shows_trial(result, tried, project)
+
   rest = tried.order[project.applied.size..]
   var lines: Section = ["By {tried.method.title}: {listed(rest)}"]
   lines.push(match tried.failure {
@@ -92,7 +175,7 @@ fn why_missing(name: Str, earlier: [Step], later: [Step]) -> Text {
 fn place(step: Step) -> Text { "{step.script}:{step.line}" }
 
 fn unrecognized(found: [Script]) -> Section {
-  claim result.size == 1 + found.sum(script => script.unrecognized.size)
+  claim shows_unrecognized(result, found)
 
   var lines = List<Text>()
   for script in found {
@@ -112,6 +195,8 @@ fn has_unrecognized(found: [Script]) -> Bool {
 }
 
 fn conclusion(project: Project, findings: Findings) -> Section {
+  claim shows_verdict(result, findings.verdict)
+
   match findings.verdict {
     :sorted(method, proposal) => {
       ["Proposed names, for the order by {method.title}:"]
@@ -133,9 +218,23 @@ fn conclusion(project: Project, findings: Findings) -> Section {
 }
 
 fn renames(proposal: Proposal) -> Section {
-  var rows = List<List<Text>>()
-  for at, script in proposal.order { rows.push([script.name, "->", proposal.names[at]]) }
-  unicode.format_table(rows, []).lines().map(row => "  {row}")
+  claim result.size == proposal.order.size and begins_with_renames(result, proposal)
+
+  widths =
+    proposal.order.map(script => unicode.display_width(printf.replace_control_chars(script.name)))
+  widest = widths.max() else 0
+  var lines = Section()
+  for at, script in proposal.order {
+    lines.push(rename(script.name, widest - widths[at], proposal.names[at]))
+  }
+
+  lines
+}
+
+fn rename(old_name: Str, padding: Size, new_name: Str) -> Text {
+  claim is_rename(result, old_name, new_name)
+
+  "  {old_name}{" ".repeat(padding)}  ->  {new_name}"
 }
 
 fn cautions(project: Project, trials: [Trial], proposal: Proposal) -> Section {
