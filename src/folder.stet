@@ -14,15 +14,47 @@ fn is_script(name: Str) -> Bool {
 expect ["1", "2b", "02_users.sql", "INIT.SQL", "1.up.sql"].all(name => is_script(name))
 expect not ["README", "1.sql.bak", "._1.sql", "1.down.sql"].any(name => is_script(name))
 
+fn is_read(entry: io.Entry) -> Bool { entry.stat.kind != :folder and is_script(entry.name) }
+
+fn path_of(folder: Path, name: Str) -> Path { "{folder}/{name}" }
+
 pub fn read(folder: Path) -> Listing {
+  // Everything in the folder is either read as a script or named as ignored.
+  claim if succeeds {
+    any io.list(listed) returned entries {
+      listed == folder
+        and scripts.names_of(result.scripts) == entries.filter(it => is_read(it)).map(it => it.name)
+        and result.ignored == entries.filter(it => not is_read(it)).map(it => it.name)
+    }
+  }
+
+  // The scripts are resolved together, so that each knows the tables of all the others.
+  claim if succeeds {
+    scripts.are_resolved(result.scripts, scripts.parse.calls.filter_map(call => call.result))
+  }
+
+  claim before scripts.parse(name, source) {
+    last io.read(path, _) returned contents and path == path_of(folder, name) and contents == source
+  }
+
   var drafts = List<Draft>(), ignored = List<Text>()
-  for entry in io.list(folder) {
-    if entry.stat.kind != :folder and is_script(entry.name) {
-      drafts.push(scripts.parse(entry.name, io.read("{folder}/{entry.name}")))
+  listed_entries = io.list(folder)
+  for at, entry in listed_entries {
+    spec done = listed_entries[..at]
+
+    invariant drafts.map(it => it.name) == done.filter(it => is_read(it)).map(it => it.name)
+    invariant ignored == done.filter(it => not is_read(it)).map(it => it.name)
+    invariant identical(drafts, scripts.parse.calls.filter_map(call => call.result))
+
+    if is_read(entry) {
+      drafts.push(scripts.parse(entry.name, io.read(path_of(folder, entry.name))))
     } else {
       ignored.push(entry.name)
     }
   }
 
-  Listing { scripts: scripts.resolve(drafts), ignored }
+  spec names = drafts.map(it => it.name)
+  found = scripts.resolve(drafts)
+  prove found.map(it => it.name) == names
+  Listing { scripts: found, ignored }
 }

@@ -7,6 +7,7 @@ import ./folder
 import ./history
 import ./inquiry
 import ./report
+import ./scripts
 
 // Compares the ways in which a folder of database scripts could be sorted.
 data Options {
@@ -23,6 +24,52 @@ Options is cli.Cli {
 fn run(options: Options) -> u8 {
   claim if options.out is none { copies.save never called }
   claim never uses files except [files.read, copies.save]
+
+  // There's one inquiry, about all the scripts that were read and the record that was given.
+  claim inquiry.investigate.calls.size <= 1
+  claim before inquiry.investigate(project, _) {
+    any folder.read(path) returned listing {
+      path == options.folder.path()
+        and is_permutation(project.applied + project.pending, listing.scripts)
+    }
+  }
+
+  claim before inquiry.investigate(project, _) {
+    if options.applied is some(file) {
+      any io.read_text(path, _) returned record {
+        path == file.path() and scripts.names_of(project.applied) == history.names_in(record)
+      }
+    } else {
+      project.applied.is_empty()
+    }
+  }
+
+  // What's printed shows its findings.
+  claim if succeeds { io.write_stdout returned _ }
+  claim before io.write_stdout(text) {
+    any inquiry.investigate(project, _) returned findings {
+      any report.write(_, _, _) returned sections {
+        report.shows(sections, project, findings) and text == report.render(sections)
+      }
+    }
+  }
+
+  // The copies are of its proposal, and the exit code says whether there is one.
+  claim before copies.save(saved, applied_count, _, _) {
+    any inquiry.investigate(project, _) returned findings {
+      findings.verdict.proposal() is some(proposal)
+        and identical(saved, proposal)
+        and applied_count == project.applied.size
+    }
+  }
+
+  claim if succeeds {
+    any inquiry.investigate(_, _) returned findings {
+      result == if findings.verdict.proposal() is none { 1 } else { 0 }
+    }
+  }
+
+  claim if succeeds and result == 0 and options.out is not none { copies.save returned _ }
 
   listing = folder.read(options.folder.path())
   if listing.scripts.is_empty() { fail error.other("there are no scripts in {options.folder}") }

@@ -20,7 +20,7 @@ pub data Contents {
 pub type Script = Frozen<Contents>
 
 // A script that's been read by itself. What some of its statements do depends on the other scripts.
-pub type Draft { name: Text, source: List<u8>, entries: List<Entry> }
+pub type Draft { pub readonly name: Text, source: List<u8>, entries: List<Entry> }
 
 type Entry =
   | action(Action, line: Int)
