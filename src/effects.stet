@@ -14,32 +14,135 @@ pub table Effect | needs: Bool? | leaves: Bool {
 
 pub fn Effect.can_follow(self, exists: Bool) -> Bool { @needs != not exists }
 
+// These three say whether a table exists afterward, given whether it did before. They give none if
+// something can't run because of that table.
+
+pub spec fn after_effect(effect: Effect?, exists: Bool) -> Bool? {
+  some(known) = effect else return exists
+  if known.needs == not exists { none } else { known.leaves }
+}
+
+spec fn after_action(action: Action, name: Text, exists: Bool) -> Bool? {
+  match action {
+    :create(made) if made == name => if exists { none } else { true }
+    :create_if_missing(made) if made == name => true
+    :use(used) if used == name => if exists { true } else { none }
+    :rename(_, to) if to == name => if exists or action == :rename(to, to) { none } else { true }
+    :rename(gone, _) | :drop(gone) if gone == name => if exists { false } else { none }
+    :drop_if_present(gone) if gone == name => false
+    else => exists
+  }
+}
+
+pub spec fn after_steps(steps: [Step], name: Text, exists: Bool) -> Bool? {
+  last = steps.last() else return exists
+  after_action(last.action, name, try after_steps(steps[..steps.size - 1], name, exists))
+}
+
+pub proof fn steps_follow_on(first: [Step], second: [Step], name: Text, exists: Bool) {
+  decreases second.size
+  claim after_steps(first + second, name, exists) == match after_steps(first, name, exists) {
+    some(between) => after_steps(second, name, between)
+    none => none
+  }
+
+  if second.size > 0 {
+    shorter = second[..second.size - 1]
+    steps_follow_on(first, shorter, name, exists)
+    prove (first + second)[..first.size + shorter.size] == first + shorter
+  }
+}
+
+// Taking one table at a time agrees with a rehearsal.
+pub proof fn what_works_suits_each_table(steps: [Step], count: Int, name: Text) {
+  require rehearsal.works(steps), 0 <= count <= steps.size
+  decreases count
+  claim after_steps(steps[..count], name, false) == rehearsal.exists(steps, count, name)
+
+  if count > 0 {
+    what_works_suits_each_table(steps, count - 1, name)
+    prove rehearsal.can_run(steps, count - 1)
+    prove steps[..count][..count - 1] == steps[..count - 1]
+  }
+}
+
+pub spec fn is_summary(summary: Map<Text, Effect>, steps: [Step]) -> Bool {
+  every name: Text {
+    after_steps(steps, name, true) == after_effect(summary.get(name), true)
+      and after_steps(steps, name, false) == after_effect(summary.get(name), false)
+  }
+}
+
+pub spec fn is_hopeless(steps: [Step], name: Text) -> Bool {
+  after_steps(steps, name, true) is none and after_steps(steps, name, false) is none
+}
+
 // Returns none if the steps contradict each other, and so fail in any order.
 pub fn summarize(steps: [Step]) -> Map<Text, Effect>? {
+  claim if result is some(summary) { is_summary(summary, steps) }
+  claim if result is none {
+    any name: Text { is_hopeless(steps, name) }
+  }
+
   var summary = Map<Text, Effect>()
-  for step in steps {
-    if step.action is :rename(from, to) and from == to { return none }
-    for (name, effect) in effects_of(step.action) {
-      summary[name] = if summary.get(name) is some(earlier) {
-        try earlier.then(effect)
-      } else {
-        effect
-      }
+  for at, step in steps {
+    invariant is_summary(summary, steps[..at])
+
+    prove steps[..at + 1][..at] == steps[..at]
+    if add_action(edit summary, step.action) is some(name) {
+      prove is_hopeless(steps[..at + 1], name)
+      prove steps[..at + 1] + steps[at + 1..] == steps
+      proof steps_follow_on(steps[..at + 1], steps[at + 1..], name, true)
+      proof steps_follow_on(steps[..at + 1], steps[at + 1..], name, false)
+      prove is_hopeless(steps, name)
+      return none
     }
   }
 
   summary
 }
 
-fn effects_of(action: Action) -> List<(Text, Effect)> {
-  match action {
-    :create(name) => [(name, :creates)]
-    :create_if_missing(name) => [(name, :ensures)]
-    :use(name) => [(name, :uses)]
-    :rename(from, to) => [(from, :drops), (to, :creates)]
-    :drop(name) => [(name, :drops)]
-    :drop_if_present(name) => [(name, :clears)]
+spec fn after_both(earlier: Effect?, action: Action, name: Text, exists: Bool) -> Bool? {
+  after_action(action, name, try after_effect(earlier, exists))
+}
+
+// Returns a table at which the action contradicts what came before, if there is one.
+fn add_action(edit summary: Map<Text, Effect>, action: Action) -> Text? {
+  claim if result is some(name) {
+    every exists: Bool {
+      after_both((old summary).get(name), action, name, exists) is none
+    }
   }
+
+  claim if result is none {
+    every name: Text {
+      every exists: Bool {
+        after_effect(summary.get(name), exists)
+          == after_both((old summary).get(name), action, name, exists)
+      }
+    }
+  }
+
+  match action {
+    :create(name) => add_effect(edit summary, name, :creates)
+    :create_if_missing(name) => add_effect(edit summary, name, :ensures)
+    :use(name) => add_effect(edit summary, name, :uses)
+    :rename(from, to) if from == to => from
+    :rename(from, to) =>
+      add_effect(edit summary, from, :drops) else add_effect(edit summary, to, :creates)
+    :drop(name) => add_effect(edit summary, name, :drops)
+    :drop_if_present(name) => add_effect(edit summary, name, :clears)
+  }
+}
+
+fn add_effect(edit summary: Map<Text, Effect>, name: Text, effect: Effect) -> Text? {
+  summary[name] = if summary.get(name) is some(earlier) {
+    earlier.then(effect) else return name
+  } else {
+    effect
+  }
+
+  none
 }
 
 fn Effect.then(self, next: Effect) -> Effect? {

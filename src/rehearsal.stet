@@ -41,13 +41,13 @@ spec fn removes(action: Action, name: Text) -> Bool {
 }
 
 // Whether the table exists after the first `count` steps.
-spec fn exists(steps: [Step], count: Int, name: Text) -> Bool {
+pub spec fn exists(steps: [Step], count: Int, name: Text) -> Bool {
   if count <= 0 or count > steps.size { return false }
   action = steps[count - 1].action
   makes(action, name) or (not removes(action, name) and exists(steps, count - 1, name))
 }
 
-spec fn can_run(steps: [Step], at: Int) -> Bool {
+pub spec fn can_run(steps: [Step], at: Int) -> Bool {
   0 <= at < steps.size and match steps[at].action {
     :create(name) => not exists(steps, at, name)
     :use(name) | :drop(name) => exists(steps, at, name)
