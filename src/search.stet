@@ -2,12 +2,11 @@
 // exponential time, so it has a budget. What it finds is still rehearsed like any other order.
 import bitset { BitSet }
 import ./effects { Effect }
+import ./puzzle { Puzzle, Touch }
 import ./scripts { Script }
 
 // `found` has each pending script's position in the list that was given, in the order to run them.
 pub type Outcome = found(List<Size>) | impossible | gave_up
-
-data Touch { table_id: Size, effect: Effect }
 
 // `waiting` counts the scripts that are still to run, by their effect on the table.
 data Table { exists: Bool = false, waiting: [Int; 6] = [0; 6] }
@@ -24,7 +23,7 @@ type Search {
 
 // Of the working orders, finds the one that comes first going by the order of `pending`.
 pub fn find_order(applied: [Script], pending: [Script], max_dead_ends: Size) -> Outcome {
-  var search = Search.prepare(applied, pending) else return :impossible
+  var search = Search.of(puzzle.of(applied, pending) else return :impossible)
   if search.tables.any(it => it.is_stranded()) { return :impossible }
 
   var dead_ends = Set<List<u64>>(), from: Size = 0
@@ -51,30 +50,14 @@ pub fn find_order(applied: [Script], pending: [Script], max_dead_ends: Size) -> 
   :found(search.moves.map(move => move.script))
 }
 
-// Returns none if the applied scripts fail, or a pending one fails wherever it's put.
-fn Search.prepare(applied: [Script], pending: [Script]) -> Search? {
-  before = try effects.summarize(scripts.steps_of(applied))
-  if before.any((_, effect) => not effect.can_follow(false)) { return none }
-
-  var search = Search {}, ids = Map<Text, Size>()
-  for at, script in pending {
-    var touches = List<Touch>()
-    for name, effect in try effects.summarize(script.steps) {
-      if not ids.has(name) {
-        ids[name] = search.tables.size
-        search.tables.push(Table { exists: before.get(name) is some(last) and last.leaves })
-      }
-
-      table_id = ids[name]
-      search.tables[table_id].waiting[Int(effect)] += 1
-      touches.push(Touch { table_id, effect })
-    }
-
-    search.touches.push(touches)
-    search.remaining.add(at)
+fn Search.of(take given: Puzzle) -> Search {
+  var tables = given.exists.map(exists => Table { exists }), remaining = BitSet.new()
+  for script, touches in given.touches {
+    for touch in touches { tables[touch.table_id].waiting[Int(touch.effect)] += 1 }
+    remaining.add(script)
   }
 
-  search
+  Search { touches: given.touches, tables, remaining }
 }
 
 fn Search.next_runnable(self, from: Size) -> Size? {
