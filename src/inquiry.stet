@@ -1,6 +1,7 @@
 // Rehearses each method's order, and picks one that works, or else searches for one.
 import ./history { Project }
 import ./naming
+import ./puzzle
 import ./rehearsal { Failure }
 import ./scripts { Script, all_steps, steps_of }
 import ./search
@@ -38,6 +39,12 @@ pub spec fn is_order_for(order: [Script], project: Project) -> Bool {
     and is_permutation(order[count..], project.pending)
 }
 
+pub spec fn no_order_works(project: Project) -> Bool {
+  every order: List<Script> {
+    not (is_order_for(order, project) and rehearsal.works(all_steps(order)))
+  }
+}
+
 pub fn investigate(project: Project, max_dead_ends: Size) -> Findings {
   claim if result.verdict.proposal() is some(proposal) { is_order_for(proposal.order, project) }
   claim result.trials.map(trial => trial.method) == Method.all
@@ -47,6 +54,8 @@ pub fn investigate(project: Project, max_dead_ends: Size) -> Findings {
   }
 
   claim (result.verdict is :sorted(_, _)) == result.trials.any(trial => trial.failure is none)
+
+  claim if result.verdict is :no_order { no_order_works(project) }
 
   // A sorted proposal has the order of the method that it names, which is the first that works.
   claim if result.verdict is :sorted(method, proposal) {
@@ -71,12 +80,23 @@ pub fn investigate(project: Project, max_dead_ends: Size) -> Findings {
 
 fn search_for_order(project: Project, max_dead_ends: Size) -> Verdict {
   claim result is not :sorted(_, _)
+  claim if result is :no_order { no_order_works(project) }
   claim if result is :searched(proposal) { is_order_for(proposal.order, project) }
 
   var pending = Method.numbers.sorted(project.pending), turns = Map<Text, Size>()
   match search.find_order(project.applied, pending, max_dead_ends) {
     :found(positions) => for turn, at in positions { turns[pending[at].name] = turn }
-    :impossible => return :no_order
+    :impossible => {
+      spec count = project.applied.size
+      prove every order: List<Script> {
+        if is_order_for(order, project) { not rehearsal.works(all_steps(order)) }
+      } by {
+        prove identical(project.applied + order[count..], order)
+        prove not puzzle.is_solution(order[count..], project.applied, pending)
+      }
+
+      return :no_order
+    }
     :gave_up => return :gave_up
   }
 
