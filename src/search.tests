@@ -60,6 +60,64 @@ test "the search agrees with trying every order" {
   expect rearranged > 500 and impossible > 500
 }
 
+// Writes scripts that work one after another, and then shuffles them.
+fn shuffled_history(edit rng: random.Rng, script_count: Size, table_count: Size) -> List<Script> {
+  var exists = List.filled(table_count, false), history = List<Script>()
+  for _ in 0..script_count {
+    var actions = List<Action>()
+    for _ in 0..=rng.below(2) {
+      (a, b) = (rng.below(table_count), rng.below(table_count))
+      action: Action = match (exists[a], rng.below(8)) {
+        (_, 0) => :create_if_missing("t{a}")
+        (_, 1) => :drop_if_present("t{a}")
+        (false, _) => :create("t{a}")
+        (true, 2) => :drop("t{a}")
+        (true, 3) if not exists[b] => :rename("t{a}", "t{b}")
+        (true, _) => :use("t{a}")
+      }
+
+      exists[a] = action.removed() is none
+      if action is :rename(_, _) { exists[b] = true }
+      actions.push(action)
+    }
+
+    history.push(script_of(actions))
+  }
+
+  rng.shuffle(edit history)
+  history
+}
+
+fn expect_order_is_found(pending: [Script], max_dead_ends: Size) {
+  outcome = find_order([], pending, max_dead_ends)
+  :found(positions) = outcome else panic("no order was found")
+  expect positions.sorted() == List.filled_by(pending.size, at => at)
+  expect rehearsal.first_failure(scripts.steps_of(positions.map(at => pending[at]))) is none
+}
+
+// The proof only says that the search never denies a working order. These check that it finds one.
+test "with no limit, the search finds an order for any shuffled history" (seed: u32) {
+  set_time_limit(120s)
+  var rng = random.new(seed)
+  (script_count, table_count) = each((8, 3), (12, 5), (16, 10))
+  expect_order_is_found(shuffled_history(edit rng, script_count, table_count), Size.largest())
+}
+
+test "the usual budget is enough for a long history that never reuses a name" (seed: u32) {
+  set_time_limit(120s)
+  var rng = random.new(seed), live: List<Text> = ["t0"], pending = List<Script>()
+  pending.push(script_of([:create("t0")]))
+  for n in 1..each(63, 64, 65, 130) {
+    at = rng.below(live.size)
+    earlier: Action = if rng.below(4) == 0 { :drop(live.remove(at)) } else { :use(live[at]) }
+    pending.push(script_of([earlier, :create("t{n}")]))
+    live.push("t{n}")
+  }
+
+  rng.shuffle(edit pending)
+  expect_order_is_found(pending, 100_000)
+}
+
 // Two scripts that each need the other's table.
 fn deadlock() -> List<Script> {
   [script_of([:use("x"), :create("y")]), script_of([:use("y"), :create("x")])]
