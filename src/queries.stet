@@ -5,6 +5,7 @@ part of sql
 // What's being read at one depth of parentheses.
 type Clause =
   | other       // Here FROM names no table, as in EXTRACT(year FROM born).
+  | search      // The inside of POSITION('@' IN email) or AGAINST('x' IN BOOLEAN MODE).
   | alteration  // The changes in an ALTER TABLE.
   | query       // A query, outside its list of tables.
   | table_expected
@@ -22,7 +23,7 @@ fn Parser.mentions_in_rest(edit self, start: Clause) -> List<Mention> {
     if @eat_symbol('(') or @eat_symbol('[') {
       outer.push(if clause is :table_expected { :tables } else { clause })
       if clause is not :table_expected or @peek() is some(:word("select" | "values" | "with")) {
-        clause = :other
+        clause = if @peek(-2) is some(:word("position" | "against")) { :search } else { :other }
       }
     } else if clause is :table_expected {
       if @eat("lateral") { continue }
@@ -66,7 +67,9 @@ fn Parser.step(edit self, clause: Clause) -> Clause {
     (:word("from"), :query | :tables) => :table_expected
     (:word("join" | "straight_join") | :symbol(','), :tables) => :table_expected
     (:word("using"), :tables) if not @is_at_join_columns() => :table_expected
-    (:word("where" | "group" | "having" | "window" | "order" | "limit"), :tables) => :query
+    (:word("where" | "group" | "having" | "order" | "limit"), :tables) => :query
+    // In SQLite, "window" may also be a table's alias.
+    (:word("window"), :tables) if @peek(1) is some(:word("as")) => :query
     (:word("set" | "returning" | "union" | "intersect" | "except"), :tables) => :query
     else => clause
   }
@@ -109,9 +112,19 @@ fn Parser.may_hide_a_table(self, clause: Clause) -> Bool {
     "set" => next is some(:word("schema"))
     "with" => next is not some(:symbol('('))
     "like" => @peek(-1) is some(:symbol('(' | ','))
-    "in" => clause is :query | :tables and next is some(:word(_) | :quoted(_))
-    "from" => clause is :other and @peek(-1) is some(:symbol('('))
+    "in" => next is some(:word(_) | :quoted(_) | :string) and @may_be_in_a_table(clause)
+    "from" => clause is :other | :search and @peek(-1) is some(:symbol('('))
+    // More tables may follow MySQL's hint.
+    "for" => next is some(:word("order" | "group" | "join"))
     "join" => clause is not :tables
     else => false
   }
+}
+
+// SQLite takes `x IN orders` for `x IN (SELECT * FROM orders)` in any expression, except in a
+// definition. There IN may name a tablespace.
+fn Parser.may_be_in_a_table(self, clause: Clause) -> Bool {
+  is_definition = @tokens[0] is :word("create" | "alter")
+    and not @tokens[..@at].any(token => token is :word("select" | "values"))
+  clause is not :search and not is_definition
 }

@@ -27,6 +27,7 @@ test "creating a table" {
   expect read("create table a (call int generated always as identity (start with 1))")
     == "create(a)"
   expect read("create table a (x int) partition by range (x)") == "create(a)"
+  expect read("create table a (x text check (position('@' in x) > 1)) in space") == "create(a)"
   expect read("create table a as select * from a") == "use(a) create(a)"
 }
 
@@ -46,6 +47,7 @@ test "only the keyword AUTOINCREMENT creates sqlite_sequence" {
 test "renaming and dropping tables" {
   expect read("alter table a rename to b") == "rename(a, b)"
   expect read("alter table s.a rename to b") == "rename(s.a, s.b)"
+  expect read("alter table s.a rename to t.b") == "rename(s.a, t.b)"
   expect read("rename table a to t, b to a") == "rename(a, t) rename(b, a)"
   expect read("drop table a, b cascade") == "drop(a) drop(b)"
   expect read("drop table if exists a") == "drop_if_present(a)"
@@ -67,6 +69,9 @@ test "statements that use one table" {
     "create unique index if not exists i on a using btree (x, y) where x > 0",
     "create index on [A] (x)",
     "select 1. from a",
+    "select * from a window w as (order by x), v as (order by y)",
+    "update a set x = position('@' in lower(y))",
+    "select * from a where match (x) against ('b' in boolean mode)",
     "select * from a (nolock)",
     "truncate table a restart identity",
     "insert into a (x, y) values (1, 'from b'), (2, extract(year from now()))",
@@ -87,6 +92,7 @@ test "statements that use three tables" {
     "select * from ((a join b on x), lateral (select * from c) s)",
     "select x from a union select x from b where x in (select y from c)",
     "insert into a select * from b, c on duplicate key update x = 1, y = 2",
+    "select * from a window, b as window, c",
     "update a set x = 1, y = 2 from b, c",
     "update a join b on x, c set x = 1, y = 2",
     "delete from a using b, c",
@@ -179,8 +185,18 @@ test "whatever could hide a table is unrecognized" {
     "select * from (with w as (select 1) select * from w) s",
     "select * into b from a",
     "select * from a where x in b",
+    "select * from a where (x in b)",
+    "select * from a where x not in 'b'",
+    "select position('x' in (x in b)) from a",
+    "insert into a values (1 in b)",
+    "insert into a default values returning x in b",
+    "create table a as values (1 in b)",
+    "select (1; drop table b) from a",
+    "create index i a (x)",
+    "rename table a b",
     "select * from",
     "select * from a)",
+    "select * from a use index for order by (i), b",
     "select 1 /*! from a */",
     "rollback",
   )
