@@ -45,8 +45,6 @@ pub fn first_set(words: [u64], from: Size, end: Size) -> Size? {
 
   var at: Int = from
   while at < end {
-    invariant at >= from and every passed in from..at { not is_set(words, passed) }
-
     if words[at / 64] == 0 {
       at += 64 - at % 64
     } else if get(words, at) {

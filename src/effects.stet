@@ -49,7 +49,6 @@ pub proof fn steps_follow_on(first: [Step], second: [Step], name: Text, exists: 
   if second.size > 0 {
     shorter = second[..second.size - 1]
     steps_follow_on(first, shorter, name, exists)
-    prove (first + second)[..first.size + shorter.size] == first + shorter
   }
 }
 
@@ -59,11 +58,7 @@ pub proof fn what_works_suits_each_table(steps: [Step], count: Int, name: Text) 
   decreases count
   claim after_steps(steps[..count], name, false) == rehearsal.exists(steps, count, name)
 
-  if count > 0 {
-    what_works_suits_each_table(steps, count - 1, name)
-    prove rehearsal.can_run(steps, count - 1)
-    prove steps[..count][..count - 1] == steps[..count - 1]
-  }
+  if count > 0 { what_works_suits_each_table(steps, count - 1, name) }
 }
 
 pub spec fn is_summary(summary: Map<Text, Effect>, steps: [Step]) -> Bool {
@@ -88,13 +83,10 @@ pub fn summarize(steps: [Step]) -> Map<Text, Effect>? {
   for at, step in steps {
     invariant is_summary(summary, steps[..at])
 
-    prove steps[..at + 1][..at] == steps[..at]
     if add_action(edit summary, step.action) is some(name) {
-      prove is_hopeless(steps[..at + 1], name)
       prove steps[..at + 1] + steps[at + 1..] == steps
       proof steps_follow_on(steps[..at + 1], steps[at + 1..], name, true)
       proof steps_follow_on(steps[..at + 1], steps[at + 1..], name, false)
-      prove is_hopeless(steps, name)
       return none
     }
   }

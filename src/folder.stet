@@ -53,8 +53,6 @@ pub fn read(folder: Path) -> Listing {
     }
   }
 
-  spec names = drafts.map(it => it.name)
   found = scripts.resolve(drafts)
-  prove found.map(it => it.name) == names
   Listing { scripts: found, ignored }
 }

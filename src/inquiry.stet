@@ -86,17 +86,7 @@ fn search_for_order(project: Project, max_dead_ends: Size) -> Verdict {
   var pending = Method.numbers.sorted(project.pending), turns = Map<Text, Size>()
   match search.find_order(project.applied, pending, max_dead_ends) {
     :found(positions) => for turn, at in positions { turns[pending[at].name] = turn }
-    :impossible => {
-      spec count = project.applied.size
-      prove every order: List<Script> {
-        if is_order_for(order, project) { not rehearsal.works(all_steps(order)) }
-      } by {
-        prove identical(project.applied + order[count..], order)
-        prove not puzzle.is_solution(order[count..], project.applied, pending)
-      }
-
-      return :no_order
-    }
+    :impossible => return :no_order
     :gave_up => return :gave_up
   }
 

@@ -42,11 +42,8 @@ fn numbered(name: Str, number: Size, width: Int) -> Text {
   proved require decimal(number).size <= width
   claim sorting.is_numbered(result, number, width)
 
-  padded = number.zero_pad(width)
   proof numerals.padding_keeps_the_value(number, width)
-  renamed = padded + ending(name)
-  prove renamed.bytes[..width] == padded
-  renamed
+  number.zero_pad(width) + ending(name)
 }
 
 fn is_unambiguous(names: [Text]) -> Bool {

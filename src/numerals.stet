@@ -27,22 +27,6 @@ pub proof fn shorter_sorts_first(a: [u8], b: [u8]) {
   claim (value(a) == value(b)) == (a == b)
 
   if a.size == b.size { one_width_sorts_by_value(a, b) }
-  if a.size < b.size { shorter_is_less(a, b) }
-  if a.size > b.size { shorter_is_less(b, a) }
-}
-
-proof fn shorter_is_less(a: [u8], b: [u8]) {
-  require is_numeral(a), is_numeral(b), 0 < a.size < b.size, b[0] != '0'
-  decreases a.size
-  claim value(a) < value(b)
-
-  if a.size > 1 {
-    shorter_is_less(a[..a.size - 1], b[..b.size - 1])
-  } else {
-    valued_on(b, 10, 2)
-    prove value(b[..1]) >= 1
-    prove value(b[..2]) >= 10
-  }
 }
 
 pub proof fn leading_zeros_add_nothing(numeral: [u8], count: Int) {
@@ -53,7 +37,6 @@ pub proof fn leading_zeros_add_nothing(numeral: [u8], count: Int) {
   if numeral.size > 0 {
     last = numeral.size - 1
     leading_zeros_add_nothing(numeral[..last], min(count, last))
-    prove if count <= last { numeral[count..][..last - count] == numeral[..last][count..] }
   }
 }
 
@@ -70,9 +53,4 @@ pub proof fn padding_keeps_the_value(number: Int, width: Int) {
 
   spec padded = zero_padded(number, width)
   claim is_numeral(padded) and padded.size == width and value(padded) == number
-
-  zeros = width - decimal(number).size
-  leading_zeros_add_nothing(padded, zeros)
-  prove padded[zeros..] == decimal(number)
-  decimal_back(number)
 }

@@ -126,8 +126,8 @@ pub fn of(applied: [Script], pending: [Script]) -> Puzzle? {
     exists: names.map(name => before.get(name) is some(last) and last.leaves),
   }
 
-  prove describes(puzzle.touches, pending, names)
-  prove is_after(puzzle.exists, applied, names)
+  // Table by table, the puzzle says just what the scripts do.
+  prove describes(puzzle.touches, pending, names) and is_after(puzzle.exists, applied, names)
   prove every order: List<Script> {
     if is_solution(order, applied, pending) { puzzle.start().can_finish(puzzle.touches) }
   } by {
@@ -161,11 +161,7 @@ fn number_tables(summaries: [Map<Text, Effect>]) -> Map<Text, Size> {
 
   var ids = Map<Text, Size>()
   for summary in summaries {
-    invariant is_numbering(ids)
-
     for name, _ in summary {
-      invariant is_numbering(ids)
-
       if not ids.has(name) { ids[name] = ids.size }
     }
   }

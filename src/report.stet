@@ -90,9 +90,7 @@ pub fn render(sections: [Section]) -> Text {
   claim every section in sections { result.contains(render_section(section)) }
 
   var text = ""
-  for at, section in sections {
-    invariant every done in 0..at { text.contains(render_section(sections[done])) }
-
+  for section in sections {
     if not text.is_empty() and not section.is_empty() { text.push('\n') }
     text.add(render_section(section))
   }

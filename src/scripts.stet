@@ -167,7 +167,6 @@ pub fn resolve(take drafts: List<Draft>) -> List<Script> {
   var resolved = List<Script>()
   for at, draft in take drafts {
     invariant resolved.size == at
-    invariant every done, script in resolved { is_resolved(script, all[done], all) }
 
     resolved.push(resolve_draft(draft, own, proof_only(all)))
   }

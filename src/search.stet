@@ -41,37 +41,25 @@ fn solve(take given: Puzzle, max_dead_ends: Size) -> Outcome {
   }
 
   var moves = List<Move>(), dead_ends = Set<List<u64>>(), from: Size = 0
-  prove is_path(touches, start, moves, start) by { unfold is_path(touches, start, moves, start) }
   while board.next_remaining(0) is not none {
-    invariant board.touches == touches and board.waiting.size == table_count
+    // Every choice that's been passed over, here or on the way here, leads to no solution.
     invariant is_path(touches, start, moves, board.position())
     invariant none_wins_before(touches, board.position(), from)
     invariant are_dead_ends(dead_ends, touches, table_count)
 
-    spec now = board.position()
     if board.next_runnable(from) is some(script) {
-      spec earlier = moves
       moves.push(board.run(script))
-      prove moves[..moves.size - 1] == earlier
-      prove is_path(touches, start, moves, board.position()) by {
-        unfold is_path(touches, start, moves, board.position())
-      }
-
       from = 0
       if not board.is_stranded_by(script) and not dead_ends.has(board.state) { continue }
-    } else {
-      prove not now.can_finish(touches) by { unfold now.can_finish(touches) }
     }
 
     // Back up to the latest choice that could have been a mistake.
     loop {
-      invariant board.touches == touches and board.waiting.size == table_count
       invariant is_path(touches, start, moves, board.position())
       invariant not board.position().can_finish(touches)
       invariant are_dead_ends(dead_ends, touches, table_count)
 
       dead_ends.add(board.state)
-      proof unfold is_path(touches, start, moves, board.position())
       move = moves.pop() else return :impossible
       was_harmless = board.was_harmless(move)
       board.undo(move)
@@ -89,27 +77,21 @@ fn Board.of(take given: Puzzle) -> Board {
   proved require every script in given.touches { puzzle.is_well_formed(script, given.exists.size) }
   claim result.touches == given.touches and result.position() == given.start()
 
-  spec all = given.touches
   Puzzle { touches, exists } = take given
   state = bits.all_clear(touches.size + exists.size)
   var board = Board { touches, state, waiting: List.filled(exists.size, [0; 6]) }
   for script in 0..board.touches.size {
-    invariant board.touches == all and board.waiting.size == exists.size
     invariant every at, is_left in board.position().remaining { is_left == (at < script) }
 
     board.set_remaining(script, true)
   }
 
   for table_id, is_there in exists {
-    invariant board.touches == all and board.waiting.size == exists.size
-    invariant every is_left in board.position().remaining { is_left }
     invariant every id in 0..table_id { board.position().exists[id] == exists[id] }
 
     board.set_exists(table_id, is_there)
   }
 
-  prove board.position().exists == exists
-  prove board.position().remaining == all.map(_ => true)
   board
 }
 
@@ -125,9 +107,7 @@ fn Board.set_exists(edit self, table_id: Size, exists: Bool) {
   claim @position().remaining == (old @position()).remaining
   claim @position().exists == (old @position()).exists.with_item_at(table_id, exists)
 
-  spec before = @position()
   bits.set(edit @state, @touches.size + table_id, exists)
-  prove position_of(@state, @touches.size, @waiting.size).remaining == before.remaining
 }
 
 fn Board.set_remaining(edit self, script: Size, is_remaining: Bool) {
@@ -181,8 +161,6 @@ fn Board.next_runnable(self, from: Size) -> Size? {
 
   var at = from
   while @next_remaining(at) is some(script) {
-    invariant every passed in from..at { not @position().can_run(@touches, passed) }
-
     if @is_ready(script) { return script }
     at = script + 1
   }
@@ -207,7 +185,6 @@ fn Board.run(edit self, script: Size) -> Move {
   was = @touches[script].map(touch => @exists(touch.table_id))
   @set_remaining(script, false)
   for at in 0..was.size {
-    invariant @touches == old @touches and @waiting.size == old @waiting.size
     invariant @position().remaining == before.remaining.with_item_at(script, false)
     invariant every touch in @touches[script][..at] {
       @position().exists[touch.table_id] == touch.effect.leaves
@@ -221,7 +198,6 @@ fn Board.run(edit self, script: Size) -> Move {
     @set_exists(touch.table_id, touch.effect.leaves)
   }
 
-  prove @position().exists == before.after(@touches, script).exists
   Move { script, was, before: proof_only(before) }
 }
 
@@ -231,10 +207,7 @@ fn Board.undo(edit self, move: Move) {
   claim @position() == move.before
 
   @set_remaining(move.script, true)
-  prove @position().remaining == move.before.remaining
   for at, existed in move.was {
-    invariant @touches == old @touches and @waiting.size == old @waiting.size
-    invariant @position().remaining == move.before.remaining
     invariant every touch in @touches[move.script][..at] {
       @position().exists[touch.table_id] == move.before.exists[touch.table_id]
     }
@@ -245,8 +218,6 @@ fn Board.undo(edit self, move: Move) {
 
     @set_exists(@touches[move.script][at].table_id, existed)
   }
-
-  prove @position().exists == move.before.exists
 }
 
 fn Board.awaits(self, table_id: Size, is_wanted: fn(Effect) -> Bool) -> Bool {
@@ -266,9 +237,6 @@ fn Board.is_stranded(self, table_id: Size) -> Bool {
   exists = @exists(table_id)
   is_stranded = @awaits(table_id, effect => not effect.can_follow(exists))
     and not @awaits(table_id, effect => effect.can_follow(exists) and effect.leaves != exists)
-  prove if is_stranded {
-    any stuck in 0..@touches.size { is_stuck(@touches, @position(), table_id, stuck) }
-  }
 
   prove every stuck in 0..@touches.size {
     if is_stuck(@touches, @position(), table_id, stuck) { not @position().can_finish(@touches) }
@@ -301,7 +269,6 @@ fn Board.was_harmless(self, move: Move) -> Bool {
     had_to_be_next = not @awaits(id, other => other.can_follow(move.was[at]))
     suits_all = not @awaits(id, other => not other.can_follow(exists) or other.leaves != exists)
     if not (changed_nothing or had_to_be_next or suits_all) { return false }
-    prove is_in_step(@touches, move.before, @position(), move.script, id)
   }
 
   proof if move.before.can_finish(@touches) {

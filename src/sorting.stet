@@ -48,7 +48,6 @@ pub fn number_in(name: [u8]) -> [u8]? {
   end = name.skip(start, digits)
   first = min(name.skip(start, "0"), end - 1)
   proof numerals.leading_zeros_add_nothing(name[start..end], first - start)
-  prove name[start..end][first - start..] == name[first..end]
   name[first..end]
 }
 
@@ -91,8 +90,6 @@ proof fn numbering_settles_order(left: [u8], right: [u8]) {
 
   numerals.one_width_sorts_by_value(left[..width], right[..width])
   less_before(left, right, width)
-  prove number_of(left) == numerals.value(left[..width]) by { unfold number_of(left) }
-  prove number_of(right) == numerals.value(right[..width]) by { unfold number_of(right) }
 }
 
 pub fn Method.precedes(self, left: [u8], right: [u8]) -> Bool {

@@ -30,7 +30,6 @@ pub Reader is Iterator {
     found = read_statement(edit input)
     text = start[..input.offset()].trim_end_chars(tokens.blanks)
     @rest = start[text.size..]
-    prove text + @rest == start
     line = @lines.line_at(@size - start.size)
     Statement { line, last_line: line + text.count("\n"), text, tokens: found }
   }
@@ -41,8 +40,6 @@ fn skip_to_statement(text: Str) -> Str {
 
   var input = scan.new(text)
   loop {
-    invariant tokens.after_filler(input.rest) == tokens.after_filler(text)
-
     tokens.skip_blanks(edit input)
     if not input.eat(";") { return input.rest }
   }

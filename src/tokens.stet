@@ -55,17 +55,14 @@ fn skip_comment(edit input: Scanner) -> Bool {
 
   spec before = input.rest.bytes
   if input.eat("--") {
-    prove input.rest == before[2..]
     skip_line(edit input)
     prove input.rest == before[2..][before[2..].find_in_or_end(line_ends)..]
-    prove after_filler(before) == after_filler(input.rest) by { unfold after_filler(before) }
   } else if is_plain_comment(input.rest) {
     spec end = first_split_index(before[2..], "*/", 0)
     _ = input.eat("/*")
     prove input.rest == before[2..]
     _ = eat_through(edit input, "*/")
     prove input.rest == before[2..][end + 2..]
-    prove after_filler(before) == after_filler(input.rest) by { unfold after_filler(before) }
   } else {
     return false
   }

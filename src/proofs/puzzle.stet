@@ -6,9 +6,7 @@ proof fn any_start_suits_each_table(first: [Script], rest: [Script], name: Text)
   claim after_steps(all_steps(first), name, false) is not none
 
   steps = all_steps(first + rest)
-  prove steps == all_steps(first) + all_steps(rest)
   effects.what_works_suits_each_table(steps, all_steps(first).size, name)
-  prove steps[..all_steps(first).size] == all_steps(first)
 }
 
 proof fn next_script_suits_each_table(done: [Script], rest: [Script], name: Text) {
@@ -17,10 +15,7 @@ proof fn next_script_suits_each_table(done: [Script], rest: [Script], name: Text
     and after_steps(rest[0].steps, name, before) is some(after)
     and after_steps(all_steps(done + [rest[0]]), name, false) == after
 
-  prove identical(done + [rest[0]] + rest[1..], done + rest)
-
   any_start_suits_each_table(done + [rest[0]], rest[1..], name)
-  prove all_steps(done + [rest[0]]) == all_steps(done) + rest[0].steps
   effects.steps_follow_on(all_steps(done), rest[0].steps, name, false)
 }
 
@@ -48,9 +43,7 @@ proof fn hopeless_script_is_final(
   }
 
   if is_solution(order, applied, pending) {
-    prove any it in order { identical(it, script) }
     if order.find_where(it => identical(it, script)) is some(at) {
-      prove identical(applied + order[..at] + order[at..], applied + order)
       prove every name: Text { not effects.is_hopeless(script.steps, name) } by {
         next_script_suits_each_table(applied + order[..at], order[at..], name)
       }
@@ -76,12 +69,6 @@ proof fn solution_solves_puzzle(
   claim puzzle.start().can_finish(puzzle.touches)
 
   start = puzzle.start()
-  prove every script: Script {
-    copies_left(pending, start.remaining, script) == order.count_of(script)
-  } by {
-    permutation_count_of(order, pending, script)
-    prove copies_left(pending, start.remaining, script) == pending.count_of(script)
-  }
 
   rest_of_solution_finishes(puzzle.touches, names, pending, start, applied, order)
 }

@@ -103,7 +103,6 @@ proof fn stuck_is_a_dead_end(touches: [List<Touch>], now: Position, id: Int, stu
   decreases now.left()
   claim not now.can_finish(touches)
 
-  unfold now.can_finish(touches)
   if first_win(touches, now) is some(script) {
     stuck_is_a_dead_end(touches, now.after(touches, script), id, stuck)
   }
@@ -148,25 +147,13 @@ proof fn harmless_script_can_go_first(
   decreases late.left()
   claim early.can_finish(touches)
 
-  prove first_win(touches, late) is not none by { unfold late.can_finish(touches) }
-
   if first_win(touches, late) is some(next) {
     later = late.after(touches, next)
-    if next == script {
-      prove later.exists == early.exists
-      prove later == early
-      return
-    }
+    if next == script { return }
 
     earlier = early.after(touches, next)
-    prove early.can_run(touches, next)
-    prove earlier.remaining == later.remaining.with_item_at(script, false)
-    prove every id in 0..late.exists.size { is_in_step(touches, later, earlier, script, id) } by {
-      prove is_in_step(touches, late, early, script, id)
-    }
 
     harmless_script_can_go_first(touches, later, earlier, script)
-    unfold early.can_finish(touches)
   }
 }
 
