@@ -34,7 +34,11 @@
   SESSION, LOCAL or @@. Marked GLOBAL, it changes nothing, since that's only for later connections.
 - Where dialects disagree on where a string or a comment ends, as with 'C:\' or nested comments, the
   rest of that script is listed as one unrecognized statement. So is a whole DELIMITER block.
-- A script that isn't UTF-8 is read as Latin-1.
+- SQLite's `x IN orders`, and a MySQL index hint with FOR ORDER BY, FOR GROUP BY or FOR JOIN, make a
+  statement unrecognized.
+- A script that isn't UTF-8 is read as Latin-1. A name that isn't UTF-8 sorts by its bytes on the disk.
+- In the report, a control character, a direction mark or a byte that isn't UTF-8 is shown as U+FFFD.
+  A copy's name keeps the real one.
 - A new name is a number of at least three digits, and then the old name without its leading number,
   such as 02 or 2b.
 - Renumbering never renames a file in place. The names are printed, and `--out` writes copies.

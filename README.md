@@ -74,20 +74,46 @@ your database supplies, such as `mysql.user` or `sqlite_stat1`, is taken to be m
 `pg_` name is taken to be there.
 
 ## What's proved, and what isn't
-**Proved,** about the creates, renames, uses and drops that were read from the scripts. Those leave
-out uses of built-in tables, unchecked foreign keys and unrecognized statements:
-- In a proposed order, every table that's used was made earlier, and hasn't been dropped or renamed
-  since. For an order from the search, that's because it's rehearsed on every run.
-- A rehearsal fails exactly when some step can't run, and finds the first such step. If one of the
-  three orders works, names are proposed.
-- Every order has each script once, and begins with the applied ones in their recorded order.
-- No file is written without `--out`.
+The proofs take the SQL reader's word for where a statement ends, whether it's understood, and what it
+does to tables. They go on from there to the report and the copies. They're about runs that finish, so
+they don't rule out a crash.
 
-**Checked on every run:** each proposed name sorts before the next under all three methods, using the
-real `strverscmp`. The runtime allows no writing outside the `--out` folder.
+**Proved:**
+- *Statements.* Nothing is skipped between statements but whitespace, comments and stray semicolons.
+  Each statement is listed as unrecognized, or else every create, rename, use and drop that was read
+  from it is rehearsed, in order. The one exception is a use of a built-in name, and that's left out only
+  if it isn't one of your own tables. `OWNER TO` is a use if the table is your own, and is listed if not.
+- *Orders.* Every order has each script once, and begins with the applied ones in their recorded order.
+  By plain numbers and by bytes, the scripts after those are in that method's order.
+- *Failures.* An order is shown as failing exactly when some step can't run. The script and line shown
+  are those of the first such step.
+- *The proposal.* In a proposed order, every table that's used was made earlier, and hasn't been dropped
+  or renamed since. If any of the three orders works, the first of those is proposed, under its own
+  method's name.
+- *"No order works"* is only said if none does, however many scripts there are. The search may give up
+  instead, and then it says so.
+- *New names.* They begin with rising numbers, all of one width, and every method puts each of them
+  before all the later ones. For `strverscmp`, that assumes one fact about glibc: of two names that begin
+  with numbers of one width, the lower comes first.
+- *Output.* The report has each order, a line for each unrecognized statement, and each script's old and
+  new name in the proposed order. `--out` is given each script's bytes under that same new name, and the
+  applied scripts' new names. No file is written without `--out`.
 
-**Only tested:** reading the folder, the record and the SQL, and so finding every use and every
-unrecognized statement (random projects are compared with SQLite); which tables are your own or built
-in, what `OWNER TO` uses, and when foreign key checks are off (compared with a model of a database); the
-three sorts; that the search finds an order if there is one (compared with trying them all); the
-report's text; and that the copies are exact, and appear all together or not at all.
+**Checked on every run:** an order from the search is rehearsed before it's proposed, which is why the
+rule about proposals holds for it. The real `strverscmp` is asked about each new name and the next, and
+each of its answers is checked against the fact above. The runtime allows no writing outside the `--out`
+folder.
+
+**Only tested:**
+- Reading the SQL: a script's encoding, where a statement ends, its lines and its excerpt, whether it's
+  understood, and which tables it names. Random projects, and statements built from a grammar, are
+  compared with a real SQLite. Nothing is compared with a real Postgres or MySQL.
+- Which names are built in, which statements only change an owner, and when foreign key checks are off,
+  so that `REFERENCES` is left out. These are compared with a model of a database.
+- Which files count as scripts, and reading the names in the record.
+- The order by `strverscmp`, which is compared with Python's sort by the same function, and the part of
+  a new name that follows its number.
+- That the search finds an order before it gives up, and finds the one closest to plain numbers. It's
+  compared with trying every order of up to six scripts, and has to solve shuffled histories of up to 130.
+- The rest of the report, such as the reason for a failure and the warnings, and the exit codes.
+- That the copies reach the disk as they were given, and appear all together or not at all.
