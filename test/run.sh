@@ -17,6 +17,12 @@ for flag in -s -n -V; do ls -r new | sort "$flag" | diff expected -; done
 cmp db/1 new/001
 [ "$(stat -c %a new/001)" = 600 ]
 
+# A script is private too if its folder is.
+umask 022
+chmod 700 db
+"$PROGRAM" db --out private > out
+[ "$(stat -c %a private)" = 700 ]
+
 # A script that can't be read stops the run, since leaving it out could change the verdict.
 ln -s nowhere db/3
 code=0
