@@ -17,10 +17,11 @@ pub fn save(proposal: Proposal, applied_count: Size, source: Path, target: Path)
   claim before file_trees.save_tree_with(to, _, _) { to == target }
   claim never uses files except [files.read, file_trees.save_tree_with, add_file]
 
+  folder = file_details.metadata(source, follow: true) else fail io.error(source, :missing)
   options = system.TreeOptions {
     max_total_bytes: Size.largest(),
     max_entries: Size.largest(),
-    mode: 0o666,
+    mode: widest_mode(folder.mode),
   }
 
   file_trees.save_tree_with(
@@ -28,6 +29,13 @@ pub fn save(proposal: Proposal, applied_count: Size, source: Path, target: Path)
     options,
     tree => fill(edit tree, proposal, applied_count, source),
   )
+}
+
+// The copies are closed to the group, and to others, unless they may list and enter the folder.
+fn widest_mode(folder_mode: Int) -> Int {
+  group = if folder_mode & 0o050 == 0o050 { 0o060 } else { 0 }
+  others = if folder_mode & 0o005 == 0o005 { 0o006 } else { 0 }
+  0o600 | group | others
 }
 
 fn fill(edit tree: file_trees.TreeWriter, proposal: Proposal, applied_count: Size, source: Path) {
