@@ -160,6 +160,23 @@ test "a schema, a dot in quotes or case in double quotes makes another table" {
   expect Set.of(names).size == 4
 }
 
+test "a name in brackets may have any characters" {
+  expect read("select * from [users-old]") == "use(users-old)"
+  expect read("select x as [owner's] from a; drop table a; select 1 as [buyer's]")
+    == "use(a) drop(a)"
+}
+
+test "an array's brackets hold no name" {
+  array = each(
+    "array[1, (select y from a)]",
+    "ARRAY [']', (select y from a)]",
+    "array[[x], [']'], [(select y from a)]]",
+    "x[']'][(select y from a)]",
+    "(x)[']'] || \"x\"[']'] || x [(select y from a)]",
+  )
+  expect read("select {array} from b; drop table [b-c]") == "use(a) use(b) drop(b-c)"
+}
+
 test "whatever could hide a table is unrecognized" {
   statement = each(
     "grant select on a to b",
