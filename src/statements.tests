@@ -46,6 +46,20 @@ test "only double quotes keep a name's case" {
     == [:word("café"), :quoted("B"), :quoted("c"), :quoted("d e"), :string, :symbol('.')]
 }
 
+// A backslash is left out, since dialects disagree on whether it escapes a quote.
+const name_pieces: List<Text> = [
+  "a", "é", "1", " ", "\n", "-", "--", "/*", "*/", ".", ",", ";", "(", ")", "[", "'", "\"", "`",
+  "#", "$$", " from ",
+]
+
+test "a quoted name is one token, whatever is in it and whichever the quotes" (picks: List<u8>) {
+  name = picks.map(pick => name_pieces[Int(pick) % name_pieces.size]).join("")
+  (open, close) = each(("[", "]"), ("\"", "\""), ("`", "`"))
+  quoted = open + name.replace(close, close.repeat(2)) + close
+  before = each("from ", "a.", "(", "[a], ", "x[1 + 1] = ")
+  expect tokens_of("{before}{quoted} z") == tokens_of(before) + [:quoted(name), :word("z")]
+}
+
 test "what's unfinished, or depends on the dialect, is unclear" {
   script = each("'a; b", "\"a; b", "$$a; b", "/* a; b", "/*! a */", "/* /* */ a; */ b", "'C:\\'; a")
   expect tokens_of(script) == [:unclear]
