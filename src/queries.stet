@@ -20,7 +20,7 @@ fn Parser.tables_in_rest(edit self, start: Clause) -> List<Name> {
 fn Parser.mentions_in_rest(edit self, start: Clause) -> List<Mention> {
   var mentions = List<Mention>(), clause = start, outer = List<Clause>()
   while @peek() is not none {
-    if @eat_symbol('(') or @eat_symbol('[') {
+    if @eat_symbol('(') or (clause is not :table_expected and @eat_symbol('[')) {
       outer.push(if clause is :table_expected { :tables } else { clause })
       if clause is not :table_expected or @peek() is some(:word("select" | "values" | "with")) {
         clause = if @peek(-2) is some(:word("position" | "against")) { :search } else { :other }

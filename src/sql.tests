@@ -213,6 +213,7 @@ test "whatever could hide a table is unrecognized" {
     "rename table a b",
     "select * from",
     "select * from a)",
+    "select * from[a-b]",
     "select * from a use index for order by (i), b",
     "select 1 /*! from a */",
     "rollback",

@@ -58,7 +58,7 @@ fn read_statement(edit input: Scanner) -> List<Token> {
   }
 
   var found = List<Token>(), nesting = Nesting {}
-  while tokens.next(edit input) is some(token) {
+  while tokens.next(edit input, nesting.arrays > 0) is some(token) {
     if token == :symbol(';') and nesting.depth <= 0 { break }
     nesting.follow(token, found)
     found.push(token)
@@ -78,13 +78,15 @@ fn skip_delimited_block(edit input: Scanner) {
 
 // A semicolon inside parentheses, or in the body of a trigger or a procedure, ends nothing. If it
 // did, the body's statements would be rehearsed as if they ran at once.
-type Nesting { depth: Int = 0, may_have_body: Bool = false }
+type Nesting { depth: Int = 0, arrays: Int = 0, may_have_body: Bool = false }
 
 fn Nesting.follow(edit self, token: Token, earlier: [Token]) {
   follows_end = earlier.last() is some(:word("end"))
   match token {
     :symbol('(') => @depth += 1
     :symbol(')') => @depth -= 1
+    :symbol('[') => @arrays += 1
+    :symbol(']') => @arrays -= 1
     :word("trigger" | "procedure" | "proc" | "function" | "event") if may_name_routine(earlier) =>
       @may_have_body = true
     :word("if" | "while") if earlier.is_empty() => @may_have_body = true

@@ -95,7 +95,7 @@ fn is_plain_comment(text: Str) -> Bool {
 }
 
 // Returns none at the end of the input.
-pub fn next(edit input: Scanner) -> Token? {
+pub fn next(edit input: Scanner, is_in_array: Bool = false) -> Token? {
   skip_blanks(edit input)
   first = try input.peek_byte()
   if input.eat("/*!") or input.eat("/*M!") {
@@ -109,7 +109,7 @@ pub fn next(edit input: Scanner) -> Token? {
     if input.eat(quote) { return read_quoted(edit input, quote, has_escapes: false) }
   }
 
-  if eat_between(edit input, "[", "]", c => is_name_char(c) or c == ' ') is some(name) {
+  if first == '[' and eat_bracketed_name(edit input, is_in_array) is some(name) {
     return :quoted(name.lower_ascii())
   }
 
@@ -146,6 +146,21 @@ fn eat_between(edit input: Scanner, open: Str, close: Str, is_inside: fn(Char) -
   text
 }
 
+// Brackets quote a name in SQLite and SQL Server, but in Postgres they hold an array's items or an
+// index. Where they may be those, only plain words are taken for a name.
+fn eat_bracketed_name(edit input: Scanner, is_in_array: Bool) -> Text? {
+  before = input.text_since(0)
+  may_be_array = is_in_array
+    or before.trim_end().last_bytes(5).equals_no_case_ascii("array")
+    or (before.bytes.last() is some(c) and (c is ')' | ']' | '"' or is_name_char(Char(c))))
+    or input.rest.first_bytes(8).equals_no_case_ascii("[(select")
+  if may_be_array {
+    return eat_between(edit input, "[", "]", c => is_name_char(c) or c == ' ')
+  }
+
+  eat_between(edit input, "[", "]", c => c != ']')
+}
+
 // Reads what follows an opening quote.
 fn read_quoted(edit input: Scanner, quote: Str, has_escapes: Bool) -> Token {
   start = input.offset()
@@ -164,6 +179,6 @@ fn read_quoted(edit input: Scanner, quote: Str, has_escapes: Bool) -> Token {
   }
 
   if quote == "'" { return :string }
-  name = input.text_since(start).trim_suffix(quote)
+  name = input.text_since(start).trim_suffix(quote).replace(quote.repeat(2), quote)
   :quoted(if quote == "`" { name.lower_ascii() } else { name })
 }
