@@ -25,6 +25,27 @@ test "each statement gives its steps or is listed" (samples: List<Sample>) {
   expect script.unrecognized == unrecognized
 }
 
+test "the rows of a COPY are listed with it, and aren't rehearsed" {
+  script = parse_alone(
+    "1",
+    """
+      COPY notes (id, body) FROM stdin;
+      1\tSign in; select a plan from the list; pay
+      2\tO'Brien
+      \\.
+      DROP TABLE a;
+      """,
+  )
+  expect script.steps == [Step { action: :drop("a"), script: "1", line: 5 }]
+  expect script.unrecognized.map(it => (it.line, it.last_line)) == [(1, 4)]
+}
+
+test "a # comment inside a statement isn't rehearsed" {
+  script = parse_alone("1", "DELETE FROM a # was: WHERE x; DROP TABLE a;\nWHERE y;")
+  expect script.steps.is_empty()
+  expect script.unrecognized.map(it => (it.line, it.last_line)) == [(1, 2)]
+}
+
 test "a long statement is listed by its start and all its lines" {
   expect parse_alone("1", "GRANT\n  {"é".repeat(50)}\n;").unrecognized
     == [Unrecognized { line: 1, last_line: 3, excerpt: "GRANT {"é".repeat(33)}..." }]
