@@ -46,6 +46,29 @@ test "a # comment inside a statement isn't rehearsed" {
   expect script.unrecognized.map(it => (it.line, it.last_line)) == [(1, 2)]
 }
 
+const prose_pieces: List<Text> = [
+  "; drop table a; ", "a", " ", "\t", "'", "\"", "`", "(", ")", "[", "$$", "/*", "--", "\\\\.",
+  "begin",
+]
+
+test "whatever is in rows, comments and strings, the same steps are rehearsed" (picks: List<u8>) {
+  prose = picks.map(pick => prose_pieces[Int(pick) % prose_pieces.size]).join("")
+  holder = each(
+    "COPY a (x) FROM stdin;\n{prose}\n{prose}\n\\.",
+    "copy a from STDIN with (format csv);\r\n{prose}\r\n\\.\r",
+    "\\copy a from stdin\n{prose}\n\\.",
+    "COPY a FROM stdin;\n\\.\n-- {prose}",
+    "COPY (SELECT x FROM stdin) TO stdout; -- {prose}",
+    "# {prose}",
+    "VACUUM # {prose}\n;",
+    "VACUUM -- {prose}\n;",
+    "SELECT '{prose.replace("'", "''")}';",
+    "DO $x${prose}$x$;",
+  )
+  script = parse_alone("1", "CREATE TABLE a (x text);\n{holder}\nSELECT * FROM a;")
+  expect script.steps.map(step => step.action) == [:create("a"), :use("a")]
+}
+
 test "a long statement is listed by its start and all its lines" {
   expect parse_alone("1", "GRANT\n  {"é".repeat(50)}\n;").unrecognized
     == [Unrecognized { line: 1, last_line: 3, excerpt: "GRANT {"é".repeat(33)}..." }]
