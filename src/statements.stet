@@ -28,6 +28,7 @@ pub Reader is Iterator {
 
     var input = scan.new(start)
     found = read_statement(edit input)
+    if is_followed_by_rows(input.text_since(0)) { skip_through_line(edit input, ends_rows) }
     text = start[..input.offset()].trim_end_chars(tokens.blanks)
     @rest = start[text.size..]
     line = @lines.line_at(@size - start.size)
@@ -52,8 +53,9 @@ fn read_statement(edit input: Scanner) -> List<Token> {
     return [:unclear]
   }
 
+  // After MySQL's DELIMITER command, semicolons end nothing until a "DELIMITER ;" restores them.
   if input.rest.first_bytes(10).equals_no_case_ascii("delimiter ") {
-    skip_delimited_block(edit input)
+    skip_through_line(edit input, line => line.lower_ascii().words().list() is ["delimiter", ";"])
     return [:unclear]
   }
 
@@ -67,12 +69,26 @@ fn read_statement(edit input: Scanner) -> List<Token> {
   found
 }
 
-// After MySQL's DELIMITER command, semicolons end nothing until a "DELIMITER ;" restores them.
-fn skip_delimited_block(edit input: Scanner) {
+// The lines after Postgres's COPY … FROM stdin, or its client's \copy, are data and not SQL.
+fn is_followed_by_rows(statement: Str) -> Bool {
+  var input = scan.new(statement.trim_prefix("\\"))
+  if tokens.next(edit input) is not some(:word("copy")) { return false }
+  if tokens.next(edit input) is some(:symbol('(')) { return false }  // It copies from a query.
+
+  while tokens.next(edit input) is some(token) {
+    if token is :word("from") { return tokens.next(edit input) is some(:word("stdin")) }
+  }
+
+  false
+}
+
+fn ends_rows(line: Str) -> Bool { line is "\\." | "\\.\r" }
+
+fn skip_through_line(edit input: Scanner, is_last: fn(Str) -> Bool) {
   while not input.is_at_end() {
     line = input.eat_until('\n')
     _ = input.eat("\n")
-    if line.lower_ascii().words().list() is ["delimiter", ";"] { return }
+    if is_last(line) { return }
   }
 }
 

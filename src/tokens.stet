@@ -104,6 +104,13 @@ pub fn next(edit input: Scanner, is_in_array: Bool = false) -> Token? {
   }
 
   if input.eat("/*") { return give_up(edit input) }
+
+  // This is a comment in MySQL, but an operator in Postgres. With no space, # may begin a name.
+  if input.eat("# ") or input.eat("#\t") {
+    skip_line(edit input)
+    return :unclear
+  }
+
   if input.eat("E'") or input.eat("e'") { return read_quoted(edit input, "'", has_escapes: true) }
   for quote in ["'", "\"", "`"] {
     if input.eat(quote) { return read_quoted(edit input, quote, has_escapes: false) }
