@@ -36,6 +36,21 @@ test "a semicolon in a string, a name, a comment or a body ends nothing" {
   expect split("{statement}\nz") == [statement, "z"]
 }
 
+test "a body is whole, whatever its columns are called and however it begins" {
+  statement = each(
+    "create trigger t after insert on a begin select new.end; delete from log; end;",
+    "create trigger t after update of begin on a begin delete from log; end;",
+    "begin try select 1; drop table log; end try begin catch end catch;",
+    "DELIMITER\t//\ncreate procedure p() begin a; b; end//\nDELIMITER ;",
+  )
+  expect split("{statement}\nz") == [statement, "z"]
+}
+
+test "a line that says GO ends a statement, and a procedure may follow it" {
+  procedure = each("create procedure p as begin a; b; end", "create proc p as set a on; b;")
+  expect split("a\nGO\n{procedure}\ngo 2\r\nz") == ["a", "GO", procedure, "go 2", "z"]
+}
+
 test "a client's command ends with its line" {
   expect split("\\i other.sql\n# don't\n.read x\na;")
     == ["\\i other.sql", "# don't", ".read x", "a;"]
