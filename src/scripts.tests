@@ -69,6 +69,40 @@ test "whatever is in rows, comments and strings, the same steps are rehearsed" (
   expect script.steps.map(step => step.action) == [:create("a"), :use("a")]
 }
 
+const routines: List<Text> = [
+  "create trigger t after update of NAME on a when new.NAME > 0 begin BODY end;",
+  "create procedure p(in NAME int) begin if x then BODY end if; BODY end;",
+  "create or replace function f() returns int begin atomic BODY end;",
+  "create event e on schedule every 1 day do l: begin while x do BODY end while; end;",
+  "create procedure p is n number; begin BODY end;\n/",
+  "create procedure p as BODY\nGO",
+  "alter trigger t on a after insert as begin tran; BODY commit\n  go -- done",
+  "if x = 1 begin BODY end else begin BODY end;",
+  "begin try BODY end try begin catch BODY end catch;",
+  "delimiter\t//\ncreate procedure p() begin BODY end//\ndelimiter ;",
+]
+
+const bodies: List<Text> = [
+  "select new.NAME;",
+  "update a set NAME = NAME + 1, x = NAME where NAME > 1 and not NAME;",
+  "insert into a (NAME, x) select NAME, max(NAME) from a order by NAME;",
+  "select case when NAME then end else end end as end from a join b on end = 1;",
+  "select x,\n  NAME\nfrom a;",
+]
+
+test "nothing in a body is rehearsed, and all that's around it is" {
+  before = each(
+    "create table a (x int);",
+    "create table a (x int)\nGO",
+    "create table a (x int); begin immediate; create or replace view event as select NAME from a;",
+  )
+  body = "{bodies[each(0..bodies.size)]} drop table a;"
+  routine = routines[each(0..routines.size)].replace("BODY", body)
+  name = each("x", "begin", "end", "event", "go")
+  script = parse_alone("1", "{before}\n{routine}\ntruncate a;".replace("NAME", name))
+  expect script.steps.map(step => step.action) == [:create("a"), :use("a")]
+}
+
 test "a long statement is listed by its start and all its lines" {
   expect parse_alone("1", "GRANT\n  {"é".repeat(50)}\n;").unrecognized
     == [Unrecognized { line: 1, last_line: 3, excerpt: "GRANT {"é".repeat(33)}..." }]
