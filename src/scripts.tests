@@ -78,6 +78,7 @@ const routines: List<Text> = [
   "create procedure p as BODY\nGO",
   "alter trigger t on a after insert as begin tran; BODY commit\n  go -- done",
   "if x = 1 begin BODY end else begin BODY end;",
+  "if x = 1 print 1; else begin BODY end;",
   "begin try BODY end try begin catch BODY end catch;",
   "delimiter\t//\ncreate procedure p() begin BODY end//\ndelimiter ;",
 ]

@@ -1,6 +1,9 @@
 // Splits a script into statements.
 import scan { Scanner }
+import ./nesting { Nesting }
 import ./tokens { Token }
+
+const indents = ascii_set(" \t")
 
 // `tokens` leaves out the semicolon, and `text` has it.
 pub data Statement { line: Int, last_line: Int, text: Str, tokens: List<Token> }
@@ -54,19 +57,44 @@ fn read_statement(edit input: Scanner) -> List<Token> {
   }
 
   // After MySQL's DELIMITER command, semicolons end nothing until a "DELIMITER ;" restores them.
-  if input.rest.first_bytes(10).equals_no_case_ascii("delimiter ") {
+  if input.rest.first_bytes(10).trim_end().equals_no_case_ascii("delimiter") {
     skip_through_line(edit input, line => line.lower_ascii().words().list() is ["delimiter", ";"])
     return [:unclear]
   }
 
-  var found = List<Token>(), nesting = Nesting {}
-  while tokens.next(edit input, nesting.arrays > 0) is some(token) {
-    if token == :symbol(';') and nesting.depth <= 0 { break }
-    nesting.follow(token, found)
+  if input.peek_byte() == '/' and not input.rest.starts_with("/*") {
+    _ = input.eat("/")  // This has Oracle's client run the block above.
+    return [:unclear]
+  }
+
+  var found = List<Token>(), open = Nesting.new(), before_token = input
+  while tokens.next(edit input, open.is_in_array()) is some(token) {
+    if token == :symbol(';') and not open.holds_semicolons() { break }
+    if token is :word("go") and not tokens.expects_name(found) and eat_rest_of_go(edit input) {
+      if found.is_empty() { return [:unclear] }
+      input = before_token
+      break
+    }
+
+    open.follow(token, found)
     found.push(token)
+    before_token = input
   }
 
   found
+}
+
+// In SQL Server, a line with only GO and perhaps a count ends even the body of a procedure. Call
+// this after the word, to consume the rest of such a line.
+fn eat_rest_of_go(edit input: Scanner) -> Bool {
+  before = input.text[..input.offset() - "go".size].trim_end_chars(indents)
+  if before.bytes.last() is not (none | some('\n')) { return false }
+
+  var ahead = input
+  (count, _) = ahead.eat_until('\n').cut_text("--")
+  if not count.trim().bytes.all(c => c.is_digit()) { return false }
+  input = ahead
+  true
 }
 
 // The lines after Postgres's COPY … FROM stdin, or its client's \copy, are data and not SQL.
@@ -90,34 +118,4 @@ fn skip_through_line(edit input: Scanner, is_last: fn(Str) -> Bool) {
     _ = input.eat("\n")
     if is_last(line) { return }
   }
-}
-
-// A semicolon inside parentheses, or in the body of a trigger or a procedure, ends nothing. If it
-// did, the body's statements would be rehearsed as if they ran at once.
-type Nesting { depth: Int = 0, arrays: Int = 0, may_have_body: Bool = false }
-
-fn Nesting.follow(edit self, token: Token, earlier: [Token]) {
-  follows_end = earlier.last() is some(:word("end"))
-  match token {
-    :symbol('(') => @depth += 1
-    :symbol(')') => @depth -= 1
-    :symbol('[') => @arrays += 1
-    :symbol(']') => @arrays -= 1
-    :word("trigger" | "procedure" | "proc" | "function" | "event") if may_name_routine(earlier) =>
-      @may_have_body = true
-    :word("if" | "while") if earlier.is_empty() => @may_have_body = true
-    _ if not @may_have_body => {}
-    :word("begin") => @depth += 1
-    :word("case") if not follows_end => @depth += 1
-    :word("end") => @depth -= 1
-    // The END before one of these closed something that wasn't counted.
-    :word("if" | "loop" | "while" | "repeat") if follows_end => @depth += 1
-    else => {}
-  }
-}
-
-// A table or a column may be called "event", too.
-fn may_name_routine(earlier: [Token]) -> Bool {
-  earlier.first() is some(:word("create" | "alter"))
-    and not earlier.first_items(3).any(token => token is :word("table" | "index" | "view"))
 }

@@ -132,6 +132,21 @@ pub fn next(edit input: Scanner, is_in_array: Bool = false) -> Token? {
   if first is '#' | '\\' { :unclear } else { :symbol(first) }
 }
 
+// Whether a name or a value has to come after these tokens. If so, a word such as "end" is no
+// keyword.
+pub fn expects_name(earlier: [Token]) -> Bool {
+  match earlier.last() {
+    some(:symbol(symbol)) => symbol is not (')' | ']' | ';' | ':' | '*')
+    some(:word(word)) => words_before_names.has(word)
+    else => false
+  }
+}
+
+const words_before_names: List<Text> = [
+  "select", "distinct", "from", "join", "where", "by", "having", "returning", "into", "set",
+  "declare", "and", "or", "not", "between", "when", "of", "add", "column", "to",
+]
+
 // There's no telling where the later statements begin, so they all become part of this one.
 fn give_up(edit input: Scanner) -> Token {
   _ = input.eat_chars_while(_ => true)
