@@ -221,6 +221,11 @@ test "whatever could hide a table is unrecognized" {
   expect read(statement) == "unrecognized"
 }
 
+test "a statement that follows a missing semicolon isn't passed over" {
+  expect read("insert into a values (1)\ngrant select on b to reports") == "unrecognized"
+  expect read("insert into a values (1)\nrevoke select on a from reports") == "unrecognized"
+}
+
 table Piece  | text: Str {
   create     | "create table"
   alter      | "alter table"
