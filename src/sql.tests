@@ -226,6 +226,72 @@ test "a statement that follows a missing semicolon isn't passed over" {
   expect read("insert into a values (1)\nrevoke select on a from reports") == "unrecognized"
 }
 
+const understood: List<Text> = [
+  "create table a (x int)",
+  "create index i on a (x)",
+  "alter table a add x int",
+  "alter table a drop column x",
+  "insert into a values (1)",
+  "insert into a select * from b",
+  "update a set x = 'y'",
+  "delete from a",
+  "select * from a where x = 1",
+  "drop table a",
+  "commit",
+]
+
+const not_understood: List<Text> = [
+  "grant select on c to r",
+  "revoke select on c from r",
+  "deny select on c to r",
+  "use shop",
+  "print 'done'",
+  "declare @n int",
+  "set @n = 1",
+  "set nocount on",
+  "set identity_insert c off",
+  "raiserror ('no', 16, 1)",
+  "throw 50000, 'no', 1",
+  "dbcc checkident (c)",
+  "waitfor delay '0:1'",
+  "backup log shop to disk = 'f'",
+  "exec p",
+  "rollback",
+  "vacuum c",
+  "analyze c",
+  "reindex c",
+  "pragma foreign_keys = 0",
+  "comment on column c.x is 'y'",
+  "copy c from 'f'",
+  "lock tables c write",
+  "drop view v",
+  "drop procedure p",
+  "drop trigger t",
+  "drop index i on c",
+  "alter view v as select 1",
+  "create view v as select 1",
+  "disable trigger t on c",
+]
+
+test "two statements with no semicolon between them are never taken for one that's understood" {
+  first = understood[each(0..understood.size)]
+  second = not_understood[each(0..not_understood.size)]
+  expect read(first) != "unrecognized" and read(second) == "unrecognized"
+  expect read("{first}\n{second}") == "unrecognized"
+}
+
+test "a column may have the name of such a statement" {
+  name = each("print", "backup", "comment", "copy", "lock", "view")
+  statement = each(
+    "update a set {name} = {name} + 1, x = 2 where {name} > 0",
+    "select {name}, a.{name}, x as {name} from a order by {name}",
+    "alter table a add {name} int, drop column {name}, rename column {name} to {name}",
+    "alter table a add x int references a on delete set null on update set default",
+    "select * from a use index ({name})",
+  )
+  expect read(statement).replace("use(a) ", "") == "use(a)"
+}
+
 table Piece  | text: Str {
   create     | "create table"
   alter      | "alter table"
