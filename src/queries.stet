@@ -38,7 +38,7 @@ fn Parser.mentions_in_rest(edit self, start: Clause) -> List<Mention> {
       if @checks_foreign_keys { mentions.push(Mention { name, is_foreign_key: true }) }
     } else if @eat("partition by") {
       continue
-    } else if outer.is_empty() and @peek() is some(:word(word)) and command_words.has(word) {
+    } else if outer.is_empty() and @may_begin_a_command() {
       fail Unrecognized {}
     } else {
       clause = @step(clause)
@@ -97,6 +97,34 @@ const command_words: List<Text> = [
   "call", "exec", "execute", "go", "inherit", "inherits", "merge", "partition", "rollback",
   "truncate",
 ]
+
+// These begin another statement too, unless they stand where a column's name would.
+const command_words_or_names: List<Text> = [
+  "analyze", "backup", "copy", "dbcc", "declare", "deny", "grant", "pragma", "print", "raiserror",
+  "reindex", "revoke", "throw", "vacuum", "waitfor",
+]
+
+// SQL Server needs no semicolon between statements, and elsewhere one may have been forgotten.
+fn Parser.may_begin_a_command(self) -> Bool {
+  some(:word(word)) = @peek() else return false
+  if command_words.has(word) { return true }
+  if tokens.expects_name(@tokens[..@at]) or @peek(-1) is some(:word("as")) { return false }
+
+  next = @peek(1)
+  is_on_a_table = @peek(3) is some(:word("on"))
+  match word {
+    "use" => next is not some(:word("index" | "key"))
+    "comment" => next is some(:word("on"))
+    "lock" => next is some(:word("tables"))
+    "enable" | "disable" => next is some(:word("trigger")) and is_on_a_table
+    "drop" | "alter" => next
+        is some(:word("view" | "procedure" | "proc" | "function" | "trigger" | "sequence"))
+      or (next is some(:word("index")) and is_on_a_table)
+    "set" => next is some(:symbol('@') | :word("identity_insert"))
+      or (@peek(2) is some(:word("on" | "off")) and next is not some(:word("null" | "default")))
+    else => command_words_or_names.has(word)
+  }
+}
 
 // Whether the next token may name a table in a way that isn't read here, or may begin another
 // statement, as it does when a semicolon is missing.
