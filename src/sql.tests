@@ -177,6 +177,19 @@ test "an array's brackets hold no name" {
   expect read("select {array} from b; drop table [b-c]") == "use(a) use(b) drop(b-c)"
 }
 
+test "an alias or an option isn't taken for a table, nor a table for a function" {
+  (statement, expected) = each(
+    ("update u set x = 1 from a u", "unrecognized"),
+    ("update top (10) a set x = 1", "unrecognized"),
+    ("select * from a (updlock)", "use(a)"),
+    ("select * from a u, b v for share of u, v", "use(a) use(b)"),
+    ("select * from a for xml path(''), type", "use(a)"),
+    ("delete from a output deleted.x, deleted.y", "use(a)"),
+    ("select 99999999999999999999. from a", "use(a)"),
+  )
+  expect read(statement) == expected
+}
+
 test "whatever could hide a table is unrecognized" {
   statement = each(
     "grant select on a to b",
