@@ -239,6 +239,53 @@ test "a statement that follows a missing semicolon isn't passed over" {
   expect read("insert into a values (1)\nrevoke select on a from reports") == "unrecognized"
 }
 
+// These are in the dialects that test/uses_against_sqlite.py can't ask about.
+const statement_forms: List<Text> = [
+  "select NUMBER from TABLES",
+  "select * from TABLES where x = NUMBER for update of u, v",
+  "select * from TABLES for share of u, v",
+  "select * from TABLES for no key update of u, v",
+  "select (select x from TABLES for xml path(''), type)",
+  "select * from TABLES for json path, root('r')",
+  "select * from rows from (f(), g()), TABLES",
+  "update u set x = NUMBER from TABLES",
+  "update [V] set x = 1 from TABLES",
+  "update top (NUMBER) a set x = 1 from TABLES",
+  "update a set x = 1 output inserted.x, deleted.x from TABLES",
+  "update TABLES set x = 1, y = 2",
+  "delete from u using TABLES",
+  "delete from u, v using TABLES",
+  "delete from v from TABLES",
+  "delete from a output deleted.x, deleted.y from TABLES",
+]
+
+// Each of these needs a and b, and calls them u and v.
+const table_lists: List<Text> = [
+  "a u, b v",
+  "a as u join b as v on u.x = v.x",
+  "(a u cross join b \"v\")",
+  "(select * from a) u, (select * from b) as v",
+  "a u with (nolock), b v cross apply f(u.x, v.x)",
+  "a (updlock, rowlock) u, b (tablockx) v",
+  "a for system_time from x to y u, b v",
+]
+
+test "a statement is listed, or else uses just the tables that it was built from" {
+  var rehearsed = 0
+  for form in statement_forms {
+    for tables in table_lists {
+      for number in ["1", "2.", "{"9".repeat(40)}."] {
+        found = read(form.replace("TABLES", tables).replace("NUMBER", number))
+        if found == "unrecognized" { continue }
+        expect Set.of(found.words().list()) == Set.of(["use(a)", "use(b)"])
+        rehearsed += 1
+      }
+    }
+  }
+
+  expect rehearsed >= 150
+}
+
 const understood: List<Text> = [
   "create table a (x int)",
   "create index i on a (x)",
