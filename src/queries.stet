@@ -27,8 +27,10 @@ fn Parser.mentions_in_rest(edit self, start: Clause) -> List<Mention> {
       }
     } else if clause is :table_expected {
       if @eat("lateral") { continue }
+      if @eat("rows from") or @is_at_row_limit() { fail Unrecognized {} }
       name = @table_name()
-      is_function = @peek() is some(:symbol('(')) and @peek(1) is not some(:word("nolock"))
+      is_function = @peek() is some(:symbol('('))
+        and not (@peek(1) is some(:word(word)) and table_hints.has(word))
       if not is_function { mentions.push(Mention { name }) }
       clause = :tables
     } else if @eat_symbol(')') or @eat_symbol(']') {
@@ -40,6 +42,8 @@ fn Parser.mentions_in_rest(edit self, start: Clause) -> List<Mention> {
       continue
     } else if outer.is_empty() and @may_begin_a_command() {
       fail Unrecognized {}
+    } else if clause is :tables and @is_at_alias_of_target(mentions) {
+      fail Unrecognized {}
     } else {
       clause = @step(clause)
     }
@@ -47,6 +51,26 @@ fn Parser.mentions_in_rest(edit self, start: Clause) -> List<Mention> {
 
   if clause is :table_expected or not outer.is_empty() { fail Unrecognized {} }
   mentions
+}
+
+// SQL Server takes these in parentheses after a table, even without WITH.
+const table_hints: List<Text> = [
+  "holdlock", "noexpand", "nolock", "nowait", "paglock", "readcommitted", "readpast",
+  "readuncommitted", "repeatableread", "rowlock", "serializable", "tablock", "tablockx", "updlock",
+  "xlock",
+]
+
+// As in SQL Server's UPDATE TOP (10) orders.
+fn Parser.is_at_row_limit(self) -> Bool { @tokens[@at..] is [:word("top"), :symbol('('), ..] }
+
+// In UPDATE u SET … FROM users u, the first u is an alias to SQL Server, but a table to SQLite.
+fn Parser.is_at_alias_of_target(self, mentions: [Mention]) -> Bool {
+  if @tokens[0] is not :word("update" | "delete") { return false }
+  some(:word(alias) | :quoted(alias)) = @peek() else return false
+  if tokens.expects_name(@tokens[..@at]) or @peek(1) is some(:symbol('.')) { return false }
+
+  // The latest mention is the table that gets the alias, which may be its own name.
+  mentions.find_where(mention => mention.name.key == alias) is some(at) and at < mentions.size - 1
 }
 
 // Consumes a token or a phrase that names no table, and returns the clause that follows.
@@ -70,6 +94,8 @@ fn Parser.step(edit self, clause: Clause) -> Clause {
     (:word("where" | "group" | "having" | "order" | "limit"), :tables) => :query
     // In SQLite, "window" may also be a table's alias.
     (:word("window"), :tables) if @peek(1) is some(:word("as")) => :query
+    (:word("for"), :tables) if @peek() is some(:word("share" | "key" | "xml" | "json")) => :query
+    (:word("output"), :tables) if @peek() is some(:word("inserted" | "deleted")) => :query
     (:word("set" | "returning" | "union" | "intersect" | "except"), :tables) => :query
     else => clause
   }
@@ -144,6 +170,7 @@ fn Parser.may_hide_a_table(self, clause: Clause) -> Bool {
     "from" => clause is :other | :search and @peek(-1) is some(:symbol('('))
     // More tables may follow MySQL's hint.
     "for" => next is some(:word("order" | "group" | "join"))
+    "system_time" => next is some(:word("from"))
     "join" => clause is not :tables
     else => false
   }

@@ -244,6 +244,7 @@ const statement_forms: List<Text> = [
   "select NUMBER from TABLES",
   "select * from TABLES where x = NUMBER for update of u, v",
   "select * from TABLES for share of u, v",
+  "select * from TABLES for key share of u, v",
   "select * from TABLES for no key update of u, v",
   "select (select x from TABLES for xml path(''), type)",
   "select * from TABLES for json path, root('r')",

@@ -125,8 +125,10 @@ pub fn next(edit input: Scanner, is_in_array: Bool = false) -> Token? {
   }
 
   word = input.eat_chars_while(c => is_name_char(c) or c == '$')
-  if word.parse_digits(10) is not none { _ = input.eat(".") }  // This dot qualifies no name.
-  if not word.is_empty() { return :word(word.lower_ascii()) }
+  if not word.is_empty() {
+    if word.bytes.all(c => c.is_digit()) { _ = input.eat(".") }  // This dot qualifies no name.
+    return :word(word.lower_ascii())
+  }
 
   _ = input.next()
   if first is '#' | '\\' { :unclear } else { :symbol(first) }
