@@ -115,6 +115,10 @@ test "a script may have a byte-order mark, or be in Latin-1" {
   expect parse_alone("1", concat(["drop table caf", [0xe9]])).steps == drop
 }
 
+test "an old Mac's script has its lines counted" {
+  expect parse_alone("1", "-- note\r\rdrop table a;\r").steps.map(step => step.line) == [3]
+}
+
 test "a script in UTF-16 is listed, and not skipped" {
   expect parse_alone("1", concat([[0xff, 0xfe], "d\0r\0o\0p\0"])).unrecognized.size == 1
 }
