@@ -119,6 +119,25 @@ test "an old Mac's script has its lines counted" {
   expect parse_alone("1", "-- note\r\rdrop table a;\r").steps.map(step => step.line) == [3]
 }
 
+const multiline_pieces: List<Text> = [
+  "\n",
+  "drop table a;",
+  "grant\nall;",
+  "-- note\n",
+  "# note\n",
+  "select 1\nGO\n",
+  "\\i other\n",
+  "copy a from stdin;\n1\n\\.\n",
+  "delimiter //\na; b//\ndelimiter ;\n",
+]
+
+test "a script reads the same however its lines end" (picks: List<u8>) {
+  text = picks.map(pick => multiline_pieces[Int(pick) % multiline_pieces.size]).join("")
+  (plain, other) =
+    (parse_alone("1", text), parse_alone("1", text.replace("\n", each("\r\n", "\r"))))
+  expect other.steps == plain.steps and other.unrecognized == plain.unrecognized
+}
+
 test "a script in UTF-16 is listed, and not skipped" {
   expect parse_alone("1", concat([[0xff, 0xfe], "d\0r\0o\0p\0"])).unrecognized.size == 1
 }
