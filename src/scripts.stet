@@ -214,10 +214,14 @@ fn listing_of(statement: Statement) -> Unrecognized {
   Unrecognized { line: statement.line, last_line: statement.last_line, excerpt }
 }
 
-// An old project may predate UTF-8.
+// An old project may predate UTF-8, or come from a Mac that ended its lines with CR alone.
 fn decode(source: [u8]) -> Text {
-  text = source.utf8() else return Text.from_latin1(source)
-  text.trim_prefix("\u{feff}")
+  text: Text = match source.utf8() {
+    some(utf8) => utf8.trim_prefix("\u{feff}")
+    none => Text.from_latin1(source)
+  }
+
+  if text.has('\n') { text } else { text.replace("\r", "\n") }
 }
 
 fn excerpt_of(statement: Str) -> Text {
