@@ -42,7 +42,7 @@ fn Parser.mentions_in_rest(edit self, start: Clause) -> List<Mention> {
       continue
     } else if outer.is_empty() and @may_begin_a_command() {
       fail Unrecognized {}
-    } else if clause is :tables and @is_at_alias_of_target(mentions) {
+    } else if clause is :tables and @is_at_alias_of_target(mentions, outer) {
       fail Unrecognized {}
     } else {
       clause = @step(clause)
@@ -64,8 +64,9 @@ const table_hints: List<Text> = [
 fn Parser.is_at_row_limit(self) -> Bool { @tokens[@at..] is [:word("top"), :symbol('('), ..] }
 
 // In UPDATE u SET … FROM users u, the first u is an alias to SQL Server, but a table to SQLite.
-fn Parser.is_at_alias_of_target(self, mentions: [Mention]) -> Bool {
+fn Parser.is_at_alias_of_target(self, mentions: [Mention], outer: [Clause]) -> Bool {
   if @tokens[0] is not :word("update" | "delete") { return false }
+  if outer.any(clause => clause is not :tables) { return false }  // It's a subquery's own alias.
   some(:word(alias) | :quoted(alias)) = @peek() else return false
   if tokens.expects_name(@tokens[..@at]) or @peek(1) is some(:symbol('.')) { return false }
 
@@ -130,11 +131,20 @@ const command_words_or_names: List<Text> = [
   "reindex", "revoke", "throw", "vacuum", "waitfor",
 ]
 
+// A keyword may follow these in a routine's body, but only a name does in a statement that's read.
+const more_words_before_names: List<Text> = [
+  "as", "on", "then", "else", "exists", "alter", "change", "drop", "modify", "rename", "after",
+]
+
+// ALTER TABLE has no DROP or ALTER of these.
+const other_objects: List<Text> = ["view", "procedure", "proc", "function", "trigger", "sequence"]
+
 // SQL Server needs no semicolon between statements, and elsewhere one may have been forgotten.
 fn Parser.may_begin_a_command(self) -> Bool {
   some(:word(word)) = @peek() else return false
   if command_words.has(word) { return true }
-  if tokens.expects_name(@tokens[..@at]) or @peek(-1) is some(:word("as")) { return false }
+  if tokens.expects_name(@tokens[..@at]) { return false }
+  if @peek(-1) is some(:word(previous)) and more_words_before_names.has(previous) { return false }
 
   next = @peek(1)
   is_on_a_table = @peek(3) is some(:word("on"))
@@ -143,9 +153,10 @@ fn Parser.may_begin_a_command(self) -> Bool {
     "comment" => next is some(:word("on"))
     "lock" => next is some(:word("tables"))
     "enable" | "disable" => next is some(:word("trigger")) and is_on_a_table
-    "drop" | "alter" => next
-        is some(:word("view" | "procedure" | "proc" | "function" | "trigger" | "sequence"))
-      or (next is some(:word("index")) and is_on_a_table)
+    "drop" | "alter" if next is some(:word("index")) => is_on_a_table
+    "drop" | "alter" => next is some(:word(kind))
+      and other_objects.has(kind)
+      and @peek(2) is some(:word(_) | :quoted(_))
     "set" => next is some(:symbol('@') | :word("identity_insert"))
       or (@peek(2) is some(:word("on" | "off")) and next is not some(:word("null" | "default")))
     else => command_words_or_names.has(word)

@@ -69,6 +69,7 @@ test "statements that use one table" {
     "create unique index if not exists i on a using btree (x, y) where x > 0",
     "create index on [A] (x)",
     "select 1. from a",
+    "update a as a set x = (select 1 from f() a)",
     "select * from a window w as (order by x), v as (order by y)",
     "update a set x = position('@' in lower(y))",
     "select * from a where match (x) against ('b' in boolean mode)",
@@ -95,6 +96,7 @@ test "statements that use three tables" {
     "select * from a window, b as window, c",
     "update a set x = 1, y = 2 from b, c",
     "update a join b on x, c set x = 1, y = 2",
+    "update a set x = (select 1 from b a, c)",
     "delete from a using b, c",
     "delete from a using (b join c on x)",
     "alter table a add foreign key (x) references b (id), add y int references c",
@@ -349,6 +351,9 @@ test "a column may have the name of such a statement" {
     "alter table a add {name} int, drop column {name}, rename column {name} to {name}",
     "alter table a add x int references a on delete set null on update set default",
     "select * from a use index ({name})",
+    "select case when x then {name}.x else {name} end from a join a as {name} on {name}.x = 1",
+    "alter table a modify {name} int after {name}, add column if not exists {name} int",
+    "alter table a drop {name}",
   )
   expect read(statement).replace("use(a) ", "") == "use(a)"
 }
