@@ -1,11 +1,27 @@
 # Notes
 
 ## Open questions about the spec
+Each of these bends rule 1, 2 or 7 below, or leaves you with no answer.
+- **Should a view, a temporary table or a sequence count as existing?** Only a recognized statement
+  makes a table. So `CREATE VIEW v …; SELECT * FROM v` gets "No order works", with a warning. So does a
+  use after `CREATE TEMP TABLE` or `… LIKE`, and renaming a serial column's sequence, which has no
+  warning. Such uses could be listed instead, as `OWNER TO` is.
+- **Should an order be accepted when a `ROLLBACK`, or the whole rest of a script, is only listed?** It
+  is, with a warning and exit code 0, even if that undoes or drops a table that's used later. An
+  `ESCAPE '\'` is enough to list the rest. Another exit code could say so.
+- **Should the command be told which database it is?** Without that, `"Users"` and `Users` are two
+  tables, as are `dbo.users` or `main.users` and `users`. SQLite takes each pair for one, so an order
+  can be wrongly refused or accepted, with no warning. SQLite's forward `REFERENCES` is refused too,
+  unless a `PRAGMA` comes first, and so is the `sqlite_stat1` in a dump of an analyzed database.
+- **Should the part of a script after `-- +goose Down` or `-- migrate:down` be left out?** It's
+  rehearsed like the rest, so such projects are refused with no warning.
 - **Should `PRAGMA foreign_keys=false`, or `=no`, turn the checks off?** SQLite takes both as off. Here
   only 0 and OFF do, and any other value turns them on, so such a script can be refused.
 - **Does `CREATE TABLE IF NOT EXISTS … AUTOINCREMENT` create sqlite_sequence when its table is already
   there?** SQLite skips the whole statement. Here it's always created, so a later use is accepted even
   if the earlier table had no AUTOINCREMENT.
+- **Is it enough that the search says when it gives up?** It often does for 60 or more scripts that are
+  wholly shuffled, and that drop and create the same names again, though an order exists.
 
 ## Rules that must always hold
 1. An order is accepted only if each of my own tables exists whenever it's used.
@@ -34,9 +50,19 @@
   SESSION, LOCAL or @@. Marked GLOBAL, it changes nothing, since that's only for later connections.
 - Where dialects disagree on where a string or a comment ends, as with 'C:\' or nested comments, the
   rest of that script is listed as one unrecognized statement. So is a whole DELIMITER block.
-- SQLite's `x IN orders`, and a MySQL index hint with FOR ORDER BY, FOR GROUP BY or FOR JOIN, make a
-  statement unrecognized.
+- A trigger, a procedure or a BEGIN … END block is listed with its body. If its end is in doubt, the
+  listing goes on to the next GO, or to the end of the script. COPY … FROM stdin is listed with its rows.
+- A line that says GO ends a statement, and is listed. Inside a statement, a # and a space hide the rest
+  of the line, even where Postgres means an operator, and the statement is listed.
+- Two statements with no semicolon between them are listed as one, if the second begins with a word
+  that's known to begin statements, such as GRANT. A column or an alias so named can look like that too.
+- These make a statement unrecognized: SQLite's `x IN orders`, a MySQL index hint with FOR ORDER BY,
+  FOR GROUP BY or FOR JOIN, an UPDATE or a DELETE of an alias, UPDATE TOP, ROWS FROM and SYSTEM_TIME FROM.
+- Brackets quote a name. After ARRAY, or touching a name or a value, they're an array's, unless they
+  hold only plain words.
 - A script that isn't UTF-8 is read as Latin-1. A name that isn't UTF-8 sorts by its bytes on the disk.
+  CR ends a line in a script that has no LF.
+- A script that's a link to somewhere outside the folder can't be read, and stops the run.
 - In the report, a control character, a direction mark or a byte that isn't UTF-8 is shown as U+FFFD.
   A copy's name keeps the real one.
 - A new name is a number of at least three digits, and then the old name without its leading number,
@@ -44,6 +70,7 @@
 - Renumbering never renames a file in place. The names are printed, and `--out` writes copies.
 - An applied script may get a new name, and the report then warns that the database's own record has
   to be updated.
-- A record of applied scripts that names an unknown script, or one twice, is refused.
-- `--out` refuses a folder that exists, and a name with a control character. A private script's copy
-  is private too.
+- A record of applied scripts that names an unknown script, or one twice, is refused. So is one that
+  isn't UTF-8. Blanks around a name in it are ignored.
+- `--out` refuses a folder that exists, and a name with a control character. A copy is closed to the group
+  or to others if its script or the scripts' folder is. It belongs to the user's own group.

@@ -75,8 +75,9 @@ your database supplies, such as `mysql.user` or `sqlite_stat1`, is taken to be m
 
 ## What's proved, and what isn't
 The proofs take the SQL reader's word for where a statement ends, whether it's understood, and what it
-does to tables. They go on from there to the report and the copies. They're about runs that finish, so
-they don't rule out a crash.
+does to tables. They would hold even if it read a statement wrongly, or listed a whole script as one.
+They go on from there to the report and the copies. They're about runs that finish, so they don't rule
+out a crash.
 
 **Proved:**
 - *Statements.* Nothing is skipped between statements but whitespace, comments and stray semicolons.
@@ -88,8 +89,8 @@ they don't rule out a crash.
 - *Failures.* An order is shown as failing exactly when some step can't run. The script and line shown
   are those of the first such step.
 - *The proposal.* In a proposed order, every table that's used was made earlier, and hasn't been dropped
-  or renamed since. If any of the three orders works, the first of those is proposed, under its own
-  method's name.
+  or renamed since, going by the recognized statements alone. If any of the three orders works, the first
+  of those is proposed, under its own method's name.
 - *"No order works"* is only said if none does, however many scripts there are. The search may give up
   instead, and then it says so.
 - *New names.* They begin with rising numbers, all of one width, and every method puts each of them
@@ -107,13 +108,16 @@ folder.
 **Only tested:**
 - Reading the SQL: a script's encoding, where a statement ends, its lines and its excerpt, whether it's
   understood, and which tables it names. Random projects, and statements built from a grammar, are
-  compared with a real SQLite. Nothing is compared with a real Postgres or MySQL.
+  compared with a real SQLite. Nothing is compared with a real Postgres, MySQL or SQL Server. Their
+  statements, bodies and dumps are built from pieces whose meaning is known.
 - Which names are built in, which statements only change an owner, and when foreign key checks are off,
   so that `REFERENCES` is left out. These are compared with a model of a database.
 - Which files count as scripts, and reading the names in the record.
 - The order by `strverscmp`, which is compared with Python's sort by the same function, and the part of
   a new name that follows its number.
 - That the search finds an order before it gives up, and finds the one closest to plain numbers. It's
-  compared with trying every order of up to six scripts, and has to solve shuffled histories of up to 130.
+  compared with trying every order of up to six scripts. Within the usual limit, it has to solve shuffled
+  histories of up to 130 that never reuse a table's name.
 - The rest of the report, such as the reason for a failure and the warnings, and the exit codes.
-- That the copies reach the disk as they were given, and appear all together or not at all.
+- That the copies reach the disk as they were given, appear all together or not at all, and are as
+  private as the scripts.
