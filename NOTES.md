@@ -59,7 +59,7 @@ Each of these bends rule 1, 2 or 7 below, or leaves you with no answer.
 - These make a statement unrecognized: SQLite's `x IN orders`, a MySQL index hint with FOR ORDER BY,
   FOR GROUP BY or FOR JOIN, an UPDATE or a DELETE of an alias, UPDATE TOP, ROWS FROM and SYSTEM_TIME FROM.
 - Brackets quote a name. After ARRAY, or touching a name or a value, they're an array's, unless they
-  hold only plain words.
+  hold only plain words. A name in brackets that spans lines makes its statement unrecognized.
 - A script that isn't UTF-8 is read as Latin-1. A name that isn't UTF-8 sorts by its bytes on the disk.
   CR ends a line in a script that has no LF.
 - A script that's a link to somewhere outside the folder can't be read, and stops the run.

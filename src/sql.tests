@@ -229,6 +229,7 @@ test "whatever could hide a table is unrecognized" {
     "select * from",
     "select * from a)",
     "select * from[a-b]",
+    "truncate [a;\ndrop table b;\nc]",
     "select * from a use index for order by (i), b",
     "select 1 /*! from a */",
     "rollback",

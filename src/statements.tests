@@ -72,7 +72,8 @@ test "a quoted name is one token, whatever is in it and whichever the quotes" (p
   (open, close) = each(("[", "]"), ("\"", "\""), ("`", "`"))
   quoted = open + name.replace(close, close.repeat(2)) + close
   before = each("from ", "a.", "(", "[a], ", "x[1 + 1] = ")
-  expect tokens_of("{before}{quoted} z") == tokens_of(before) + [:quoted(name), :word("z")]
+  token: Token = if open == "[" and name.has('\n') { :unclear } else { :quoted(name) }
+  expect tokens_of("{before}{quoted} z") == tokens_of(before) + [token, :word("z")]
 }
 
 test "what's unfinished, or depends on the dialect, is unclear" {

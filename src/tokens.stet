@@ -117,7 +117,8 @@ pub fn next(edit input: Scanner, is_in_array: Bool = false) -> Token? {
   }
 
   if first == '[' and eat_bracketed_name(edit input, is_in_array) is some(name) {
-    return :quoted(name.lower_ascii())
+    // Over several lines, a stray bracket is likelier than a name, and it could hide statements.
+    return if name.has('\n') { :unclear } else { :quoted(name.lower_ascii()) }
   }
 
   if eat_between(edit input, "$", "$", is_name_char) is some(tag) {
