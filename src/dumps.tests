@@ -1,12 +1,6 @@
 // Runs the real main on projects that begin with a dump of a database, or look in its catalog.
-import server/scenarios { CommandResult, run_command }
-import ./main
-
-fn expect_report(files: [(Str, Str)], report: Str) {
-  scenarios.run(main.main, autostart: false, files: files.map(x => (x.0, x.1.bytes)), () => {
-    expect run_command("db") == CommandResult { stdout: report }
-  })
-}
+import server/scenarios
+import ./whole_reports { expect_report }
 
 test "a Postgres dump may change the owner of a sequence" with scenarios {
   files = [
