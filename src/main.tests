@@ -236,3 +236,23 @@ test "copies replace nothing, and need a working order" with scenarios {
 test "whatever fails, there are all the copies or none" with scenarios {
   with_shop(() => check_all_or_nothing("db --out new", reads: ["db", "new"]))
 }
+
+test "Down sections are named just before the orders, applied or not, and copied whole"
+    with scenarios {
+  with_shop(() => {
+    whole = "SELECT 1;\n-- +goose Down\nDROP TABLE nowhere;\n"
+    for name in ["3.sql", "11.sql", "README"] { write_file("db/{name}", whole) }
+    write_file("done", "11.sql\n")
+    expect run_command("db --applied done --out new").stdout.starts_with("""
+      Not read as scripts: README
+
+      Already applied, and so first in every order: 11.sql
+
+      Down sections left out: 3.sql:2, 11.sql:2
+
+      By plain numbers: 1.sql, 02.sql, 2b.sql, 3.sql, 10.sql
+        works
+      """)
+    expect read_file("new/001.sql") == whole and read_file("new/005.sql") == whole
+  })
+}
