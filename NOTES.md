@@ -13,8 +13,6 @@ Each of these bends rule 1, 2 or 7 below, or leaves you with no answer.
   tables, as are `dbo.users` or `main.users` and `users`. SQLite takes each pair for one, so an order
   can be wrongly refused or accepted, with no warning. SQLite's forward `REFERENCES` is refused too,
   unless a `PRAGMA` comes first, and so is the `sqlite_stat1` in a dump of an analyzed database.
-- **Should the part of a script after `-- +goose Down` or `-- migrate:down` be left out?** It's
-  rehearsed like the rest, so such projects are refused with no warning.
 - **Should `PRAGMA foreign_keys=false`, or `=no`, turn the checks off?** SQLite takes both as off. Here
   only 0 and OFF do, and any other value turns them on, so such a script can be refused.
 - **Does `CREATE TABLE IF NOT EXISTS … AUTOINCREMENT` create sqlite_sequence when its table is already
@@ -31,10 +29,15 @@ Each of these bends rule 1, 2 or 7 below, or leaves you with no answer.
 5. Every statement that isn't understood is listed.
 6. No script is lost or doubled, and my original files are never changed.
 7. An order isn't refused over a built-in table, or over a foreign key that the database wouldn't check.
+8. Nothing in a Down section changes whether an order works, and every section left out is named in
+   the report.
 
 ## Other rules that a user would notice
 - Scripts are the files directly in the folder that end in .sql, or begin with a digit and have no
   dot. Hidden files, .down.sql files and all else are named in the report, and aren't copied.
+- A Down line counts even inside a string, a comment or a COPY's rows, but not if it's indented. Any
+  tool's Up line ends the section, and another Down line before that starts no new one. Foreign key
+  checks stay as they were across it.
 - A plain number is the first run of digits in a name. Bytes settle a tie, as between 02 and 2b, and
   names with no number come last.
 - If several methods work, plain numbers are preferred, then strverscmp, and the report warns if
@@ -60,8 +63,9 @@ Each of these bends rule 1, 2 or 7 below, or leaves you with no answer.
   FOR GROUP BY or FOR JOIN, an UPDATE or a DELETE of an alias, UPDATE TOP, ROWS FROM and SYSTEM_TIME FROM.
 - Brackets quote a name. After ARRAY, or touching a name or a value, they're an array's, unless they
   hold only plain words. A name in brackets that spans lines makes its statement unrecognized.
-- A script that isn't UTF-8 is read as Latin-1. A name that isn't UTF-8 sorts by its bytes on the disk.
-  CR ends a line in a script that has no LF.
+- A script that isn't UTF-8 is read as Latin-1. If it has Down sections, that's settled for each part
+  between them. A name that isn't UTF-8 sorts by its bytes on the disk. CR ends a line in a script that
+  has no LF.
 - A script that's a link to somewhere outside the folder can't be read, and stops the run.
 - In the report, a control character, a direction mark or a byte that isn't UTF-8 is shown as U+FFFD.
   A copy's name keeps the real one.

@@ -52,6 +52,14 @@ option or a file that it can't read or write.
 The rest, including views, temporary tables, triggers and `WITH`, is listed as unrecognized. Only the
 existence of tables is rehearsed: not columns, rows, or what a called function does.
 
+## Down sections
+A line that begins with `-- +goose Down`, `-- +migrate Down` or `-- migrate:down`, in any case of letters,
+followed by a blank or the line's end, starts a Down section, and ends any unfinished statement. The
+section runs to the next such line with Up in place of Down, or to the script's end. It's neither
+rehearsed nor listed, but it's still in the copy, and the report gives its first line:
+
+    Down sections left out: 2_users.sql:3, 10_seed.sql:3
+
 ## Dumps and built-in tables
 Your *own tables* are those that a recognized statement, in any script, applied or not, creates or
 renames a table to.

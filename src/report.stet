@@ -35,6 +35,15 @@ spec fn listing(script: Text, statement: Unrecognized) -> [u8] {
   }
 }
 
+// The section gives the script and the first line of each Down section.
+spec fn shows_down_sections(section: Section, found: [Script]) -> Bool {
+  every script in found {
+    every line in script.down_lines {
+      section.size == 1 and section[0].contains("{script.name}:{line}")
+    }
+  }
+}
+
 // Below its heading, the section has each script's old name and its new one, in the proposed order.
 spec fn shows_verdict(section: Section, verdict: Verdict) -> Bool {
   section.size >= 1 and match verdict {
@@ -65,17 +74,21 @@ pub spec fn shows(sections: [Section], project: Project, findings: Findings) -> 
     and (any section in sections {
       shows_unrecognized(section, project.applied + project.pending)
     })
+    and (any section in sections {
+      shows_down_sections(section, project.applied + project.pending)
+    })
     and (any section in sections { shows_verdict(section, findings.verdict) })
 }
 
 pub fn write(ignored_names: [Text], project: Project, findings: Findings) -> List<Section> {
   claim shows(result, project, findings)
 
-  var sections: List<Section> = [ignored(ignored_names), applied(project)]
+  found = Method.numbers.sorted(project.applied + project.pending)
+  var sections: List<Section> = [ignored(ignored_names), applied(project), down_sections(found)]
   for tried in findings.trials { sections.push(trial(tried, project)) }
-  sections.push(unrecognized(Method.numbers.sorted(project.applied + project.pending)))
+  sections.push(unrecognized(found))
   sections.push(conclusion(project, findings))
-  if findings.verdict.proposal() is none and has_unrecognized(project.applied + project.pending) {
+  if findings.verdict.proposal() is none and has_unrecognized(found) {
     sections.push([
       "Careful: an unrecognized statement may create a table that seems to be missing.",
     ])
@@ -117,6 +130,13 @@ fn ignored(names: [Text]) -> Section {
 fn applied(project: Project) -> Section {
   if project.applied.is_empty() { return [] }
   ["Already applied, and so first in every order: {listed(project.applied)}"]
+}
+
+fn down_sections(found: [Script]) -> Section {
+  claim shows_down_sections(result, found)
+
+  places = found.flat_map(script => script.down_lines.map(line => "{script.name}:{line}"))
+  if places.is_empty() { [] } else { ["Down sections left out: {places.join(", ")}"] }
 }
 
 fn trial(tried: Trial, project: Project) -> Section {

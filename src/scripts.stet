@@ -1,5 +1,6 @@
 // A script, with what it does to tables and the statements that couldn't be understood.
 import system
+import ./down_sections { Piece }
 import ./key_checks
 import ./rehearsal { Action, Step }
 import ./sql
@@ -14,13 +15,19 @@ pub data Contents {
   source: List<u8>,
   steps: List<Step>,
   unrecognized: List<Unrecognized>,
+  down_lines: List<Int>,  // The first line of each Down section.
 }
 
 // The orders all share their scripts.
 pub type Script = Frozen<Contents>
 
 // A script that's been read by itself. What some of its statements do depends on the other scripts.
-pub type Draft { pub readonly name: Text, source: List<u8>, entries: List<Entry> }
+pub type Draft {
+  pub readonly name: Text,
+  source: List<u8>,
+  entries: List<Entry>,
+  down_lines: List<Int>,
+}
 
 type Entry =
   | action(Action, line: Int)
@@ -33,8 +40,37 @@ const excerpt_bytes = 72
 pub fn parse(name: Str, source: [u8]) -> Draft {
   claim result.name == name and result.source == source
 
-  // The whole script is read, and the draft has just what `entries_of` gives for each statement.
-  claim statements.of.calls.size == 1 and statements.of(decode(source)) called
+  // Each piece of the script is read, in order, unless it's a Down section. Then it's named.
+  claim any down_sections.divide(divided) returned pieces {
+    divided == source
+      and entries_in.calls.size == pieces.count(it => not it.is_down)
+      and result.down_lines == pieces.filter(it => it.is_down).map(it => it.line)
+  }
+
+  claim before entries_in(script, piece, _) {
+    last down_sections.divide returned pieces
+      and script == source
+      and pieces.filter(it => not it.is_down).get(entries_in.calls.size) == piece
+  }
+
+  claim result.entries == entries_in.calls.flat_map(call => call.result else [])
+
+  var entries = List<Entry>(), down_lines = List<Int>(), checks_foreign_keys = true
+  for piece in down_sections.divide(source) {
+    if piece.is_down {
+      down_lines.push(piece.line)
+    } else {
+      entries.append(entries_in(source, piece, edit checks_foreign_keys))
+    }
+  }
+
+  Draft { name, source, entries, down_lines }
+}
+
+fn entries_in(source: [u8], piece: Piece, edit checks_foreign_keys: Bool) -> List<Entry> {
+  // The whole piece is read, and the result has just what `entries_of` gives for each statement.
+  claim statements.of.calls.size == 1
+    and statements.of(decode(source[piece.start..piece.end]), piece.line) called
   claim last statements.Reader.next returned none
   claim entries_of.calls.size == statements.Reader.next.calls.size - 1
   claim before entries_of(statement, _) {
@@ -43,10 +79,10 @@ pub fn parse(name: Str, source: [u8]) -> Draft {
       and entries_of.calls.size == statements.Reader.next.calls.size - 1
   }
 
-  claim result.entries == entries_of.calls.flat_map(call => call.result else [])
+  claim result == entries_of.calls.flat_map(call => call.result else [])
 
-  text = decode(source)
-  var reader = statements.of(text), entries = List<Entry>(), checks_foreign_keys = true
+  text = decode(source[piece.start..piece.end])
+  var reader = statements.of(text, piece.line), entries = List<Entry>()
   while reader.next() is some(statement) {
     found = entries_of(statement, checks_foreign_keys)
     if found is [:unrecognized(_)] and key_checks.set_by(statement.text) is some(is_on) {
@@ -56,7 +92,7 @@ pub fn parse(name: Str, source: [u8]) -> Draft {
     entries.append(found)
   }
 
-  Draft { name, source, entries }
+  entries
 }
 
 fn entries_of(statement: Statement, checks_foreign_keys: Bool) -> List<Entry> {
@@ -122,6 +158,7 @@ spec fn listing_for(entry: Entry, drafts: [Draft]) -> Unrecognized? {
 spec fn is_resolved(script: Script, draft: Draft, drafts: [Draft]) -> Bool {
   script.name == draft.name
     and script.source == draft.source
+    and script.down_lines == draft.down_lines
     and script.steps == draft.entries.filter_map(entry => step_for(entry, draft.name, drafts))
     and script.unrecognized == draft.entries.filter_map(entry => listing_for(entry, drafts))
 }
@@ -192,7 +229,7 @@ fn resolve_draft(take draft: Draft, own: Set<Text>, drafts: ProofOnly<List<Draft
   claim is_resolved(result, draft, drafts)
   claim result.name_bytes == system.raw_name_bytes(draft.name)
 
-  Draft { name, source, entries } = take draft
+  Draft { name, source, entries, down_lines } = take draft
   var steps = List<Step>(), unrecognized = List<Unrecognized>()
   for entry in take entries {
     match take entry {
@@ -206,7 +243,8 @@ fn resolve_draft(take draft: Draft, own: Set<Text>, drafts: ProofOnly<List<Draft
     }
   }
 
-  Frozen.of(Contents { name, name_bytes: system.raw_name_bytes(name), source, steps, unrecognized })
+  name_bytes = system.raw_name_bytes(name)
+  Frozen.of(Contents { name, name_bytes, source, steps, unrecognized, down_lines })
 }
 
 fn listing_of(statement: Statement) -> Unrecognized {

@@ -4,7 +4,14 @@ import ./scripts { Contents }
 
 fn script_of(actions: [Action]) -> Script {
   steps = actions.map(action => Step { action, script: "", line: 1 })
-  Frozen.of(Contents { name: "", name_bytes: [], source: [], steps, unrecognized: [] })
+  Frozen.of(Contents {
+    name: "",
+    name_bytes: [],
+    source: [],
+    steps,
+    unrecognized: [],
+    down_lines: [],
+  })
 }
 
 // Tries every order, by the real rehearsal, and returns the first that works.

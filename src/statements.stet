@@ -9,12 +9,12 @@ const indents = ascii_set(" \t")
 pub data Statement { line: Int, last_line: Int, text: Str, tokens: List<Token> }
 
 // Gives the statements of a script, in order.
-pub type Reader { pub readonly rest: Str, size: Size, lines: scan.LineIndex }
+pub type Reader { pub readonly rest: Str, size: Size, lines: scan.LineIndex, first_line: Int }
 
-pub fn of(script: Str) -> Reader {
+pub fn of(script: Str, first_line: Int = 1) -> Reader {
   claim result.rest == script
 
-  Reader { rest: script, size: script.size, lines: scan.LineIndex.new(script) }
+  Reader { rest: script, size: script.size, lines: scan.LineIndex.new(script), first_line }
 }
 
 pub Reader is Iterator {
@@ -34,7 +34,7 @@ pub Reader is Iterator {
     if is_followed_by_rows(input.text_since(0)) { skip_through_line(edit input, ends_rows) }
     text = start[..input.offset()].trim_end_chars(tokens.blanks)
     @rest = start[text.size..]
-    line = @lines.line_at(@size - start.size)
+    line = @first_line - 1 + @lines.line_at(@size - start.size)
     Statement { line, last_line: line + text.count("\n"), text, tokens: found }
   }
 }
