@@ -92,3 +92,118 @@ test "a Down section ends any statement, and runs to the next Up" with scenarios
 
     """)
 }
+
+test "a view can be used once it's created, and isn't one of the project's tables" with scenarios {
+  files = [
+    (
+      "db/2_base.sql",
+      """
+        CREATE TABLE users (id int);
+        CREATE MATERIALIZED VIEW public.totals AS SELECT count(*) n FROM users;
+        ALTER TABLE public.totals OWNER TO app;
+        """,
+    ),
+    ("db/10_index.sql", "CREATE INDEX totals_n ON totals (n);"),
+  ]
+  expect_report(files, """
+    By plain numbers: 2_base.sql, 10_index.sql
+      works
+
+    By strverscmp: 2_base.sql, 10_index.sql
+      works
+
+    By bytes: 10_index.sql, 2_base.sql
+      fails at 10_index.sql:1: table totals doesn't exist until 2_base.sql:2
+
+    2 unrecognized statements, which no rehearsal includes:
+      2_base.sql:2: CREATE MATERIALIZED VIEW public.totals AS SELECT count(*) n FROM users;
+      2_base.sql:3: ALTER TABLE public.totals OWNER TO app;
+
+    Proposed names, for the order by plain numbers:
+      2_base.sql    ->  001_base.sql
+      10_index.sql  ->  002_index.sql
+    Careful: check the unrecognized statements by hand, since they may need another order.
+
+    """)
+}
+
+test "a temporary table, or one made by LIKE, can be used, dropped and renamed" with scenarios {
+  files = [
+    ("db/2_users.sql", "CREATE TABLE users (id int);"),
+    (
+      "db/10_swap.sql",
+      """
+        CREATE TEMPORARY TABLE saved AS SELECT * FROM users;
+        CREATE TABLE fresh LIKE users;
+        INSERT INTO fresh SELECT * FROM saved;
+        DROP TABLE saved, users;
+        RENAME TABLE fresh TO users;
+        """,
+    ),
+  ]
+  expect_report(files, """
+    By plain numbers: 2_users.sql, 10_swap.sql
+      works
+
+    By strverscmp: 2_users.sql, 10_swap.sql
+      works
+
+    By bytes: 10_swap.sql, 2_users.sql
+      fails at 10_swap.sql:4: table users doesn't exist until 10_swap.sql:5
+
+    2 unrecognized statements, which no rehearsal includes:
+      10_swap.sql:1: CREATE TEMPORARY TABLE saved AS SELECT * FROM users;
+      10_swap.sql:2: CREATE TABLE fresh LIKE users;
+
+    Proposed names, for the order by plain numbers:
+      2_users.sql  ->  001_users.sql
+      10_swap.sql  ->  002_swap.sql
+    Careful: check the unrecognized statements by hand, since they may need another order.
+
+    """)
+}
+
+test "a view can be dropped, and a listed statement doesn't create an own table" with scenarios {
+  files = [
+    (
+      "db/1_view.sql",
+      """
+        CREATE OR REPLACE VIEW totals AS SELECT 1;
+        CREATE TEMP TABLE users (id int);
+        """,
+    ),
+    ("db/2_drop.sql", "DROP VIEW IF EXISTS sums, totals;"),
+    (
+      "db/3_read.sql",
+      """
+        SELECT * FROM totals;
+        SELECT * FROM users;
+        """,
+    ),
+    ("db/4_users.sql", "CREATE TABLE users (id int);"),
+  ]
+  expect_report(files, """
+    By plain numbers: 1_view.sql, 2_drop.sql, 3_read.sql, 4_users.sql
+      fails at 3_read.sql:1: table totals was dropped at 2_drop.sql:1
+
+    By strverscmp: 1_view.sql, 2_drop.sql, 3_read.sql, 4_users.sql
+      fails at 3_read.sql:1: table totals was dropped at 2_drop.sql:1
+
+    By bytes: 1_view.sql, 2_drop.sql, 3_read.sql, 4_users.sql
+      fails at 3_read.sql:1: table totals was dropped at 2_drop.sql:1
+
+    3 unrecognized statements, which no rehearsal includes:
+      1_view.sql:1: CREATE OR REPLACE VIEW totals AS SELECT 1;
+      1_view.sql:2: CREATE TEMP TABLE users (id int);
+      2_drop.sql:1: DROP VIEW IF EXISTS sums, totals;
+
+    None of the three works. Proposed names, for an order that a search found:
+      1_view.sql   ->  001_view.sql
+      4_users.sql  ->  002_users.sql
+      3_read.sql   ->  003_read.sql
+      2_drop.sql   ->  004_drop.sql
+    Careful: this order suits the tables, but may not be the one that was intended.
+    Careful: check the unrecognized statements by hand, since they may need another order.
+
+    """)
+}
