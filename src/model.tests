@@ -38,6 +38,24 @@ table Setting | sql: Str                                         | checks: Bool?
   other       | "SET UNIQUE_CHECKS=0, @OLD=@@FOREIGN_KEY_CHECKS" | none
 }
 
+// Statements that are listed, though it's plain which name they create or drop.
+table Maker | sql: Str {
+  sequence  | "CREATE SEQUENCE NAME"
+  view      | "CREATE OR REPLACE TEMP VIEW NAME AS SELECT * FROM nowhere"
+  stored    | "create materialized view if not exists NAME as select 1"
+  temporary | "CREATE TEMPORARY TABLE NAME (id int REFERENCES nowhere)"
+  like      | "CREATE UNLOGGED TABLE NAME (LIKE nowhere)"
+  virtual   | "CREATE VIRTUAL TABLE IF NOT EXISTS NAME USING fts5 (x)"
+}
+
+table Remover | sql: Str {
+  sequence    | "DROP SEQUENCE NAMES"
+  view        | "DROP VIEW IF EXISTS NAMES CASCADE"
+  stored      | "drop materialized view NAMES"
+  temporary   | "DROP TEMPORARY TABLE IF EXISTS NAMES"
+  purge       | "DROP TABLE NAMES PURGE"
+}
+
 type Statement =
   | create(Name)
   | create_referring(Name, to: Name)
@@ -45,7 +63,8 @@ type Statement =
   | join(Name, Name)
   | rename(Name, to: Name)
   | drop(Name)
-  | create_sequence(Name)
+  | listed_create(Maker, Name)
+  | listed_drop(Remover, Name, Name)
   | change_owner(Name)
   | change_owner_and_more(Name)
   | set(Setting)
@@ -58,7 +77,8 @@ fn Statement.sql(self) -> Text {
     :join(a, b) => "SELECT * FROM {a.sql} JOIN {b.sql} USING (id);"
     :rename(a, b) => "RENAME TABLE {a.sql} TO {b.sql};"
     :drop(a) => "DROP TABLE {a.sql};"
-    :create_sequence(a) => "CREATE SEQUENCE {a.sql};"
+    :listed_create(maker, a) => "{maker.sql.replace("NAME", a.sql)};"
+    :listed_drop(remover, a, b) => "{remover.sql.replace("NAMES", "{a.sql}, {b.sql}")};"
     :change_owner(a) => "ALTER TABLE {a.sql} OWNER TO app;"
     :change_owner_and_more(a) => "ALTER TABLE {a.sql} OWNER TO app, ADD x int;"
     :set(setting) => "{setting.sql};"
@@ -78,7 +98,9 @@ fn random_statement(edit rng: random.Rng, names: [Name]) -> Statement {
     :join(a, b),
     :rename(a, b),
     :drop(a),
-    :create_sequence(a),
+    :listed_create(Maker.all[rng.below(Maker.all.size)], a),
+    :listed_create(Maker.all[rng.below(Maker.all.size)], a),
+    :listed_drop(Remover.all[rng.below(Remover.all.size)], a, b),
     :change_owner(a),
     :change_owner(a),
     :change_owner_and_more(a),
@@ -113,7 +135,7 @@ fn Model.unrecognized_lines(self, script: Str) -> List<Int> {
   var lines = List<Int>()
   for at, statement in @scripts[script] {
     is_listed = match statement {
-      :create_sequence(_) | :set(_) => true
+      :listed_create(_, _) | :listed_drop(_, _, _) | :set(_) => true
       :change_owner(a) => not @is_own(a)
       else => false
     }
@@ -139,7 +161,7 @@ fn Model.first_failure(self, order: [Text]) -> (Text, Int)? {
         :drop(a) => tables.has(a.means)
         :change_owner_and_more(a) => @can_use(a, tables)
         :change_owner(a) => tables.has(a.means) or not @is_own(a)
-        :create_sequence(_) | :set(_) => true
+        :listed_create(_, _) | :listed_drop(_, _, _) | :set(_) => true
       }
 
       if not can_run { return (script, at + 1) }
@@ -147,6 +169,13 @@ fn Model.first_failure(self, order: [Text]) -> (Text, Int)? {
       if statement is :drop(gone) | :rename(gone, _) { _ = tables.swap_remove(gone.means) }
       if statement is :create(made) | :create_referring(made, _) | :rename(_, made) {
         tables.add(made.means)
+      }
+
+      if statement is :listed_create(_, made) and not @is_own(made) { tables.add(made.means) }
+      if statement is :listed_drop(_, a, b) {
+        for gone in [a, b] {
+          if not @is_own(gone) { _ = tables.swap_remove(gone.means) }
+        }
       }
     }
   }

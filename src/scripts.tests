@@ -188,3 +188,52 @@ test "whatever comes before a statement, it's rehearsed or listed" (seed: u32) {
     }
   }
 }
+
+fn actions_in(source: Str) -> List<Action> { parse_alone("1", source).steps.map(it => it.action) }
+
+test "a listed CREATE or DROP of each kind acts on its names, unless they're the project's own" {
+  modifiers = each(
+    "",
+    "or replace",
+    "TEMP",
+    "temporary",
+    "unlogged",
+    "materialized",
+    "virtual",
+    "or replace temporary",
+    "temp unlogged or replace",
+  )
+  kind = "{modifiers} {each("table", "VIEW", "sequence")}"
+  (if_missing, if_present) = each(("", ""), ("if not exists", "if exists"))
+  tail = each("like b", "/*! x */", "(x text default 'C:\\')")
+  create = "create {kind} {if_missing} public.a {tail};"
+  drop = "drop {kind} {if_present} s.b, \"a\" {tail};"
+
+  expect actions_in(create) == [:create_if_missing("a")]
+  expect actions_in(drop) == [:drop_if_present("s.b"), :drop_if_present("a")]
+  expect actions_in("create table a (x int); {create}") == [:create("a")]
+  expect actions_in("rename table c to a; {drop}") == [:rename("c", "a"), :drop_if_present("s.b")]
+  expect [create, drop].all(statement => parse_alone("1", statement).unrecognized.size == 1)
+}
+
+test "any other listed statement creates and drops nothing" {
+  statement = each(
+    "create global temporary table a (x int)",
+    "create or alter view a as select 1",
+    "create temp trigger a after insert on b begin select 1; end",
+    "create type a as (x int)",
+    "create view if not exists",
+    "create table #a (x int)",
+    "/*!50001 create view a as select 1 */",
+    "create procedure p() begin create temporary table a (x int); drop view b; end",
+    "drop index a",
+    "drop view",
+    "alter view a rename to b",
+  )
+  expect actions_in(statement).is_empty() and parse_alone("1", statement).unrecognized.size == 1
+}
+
+test "a listed DROP goes as far as its list of names can be read" {
+  expect actions_in("drop view a, 'b', c") == [:drop_if_present("a")]
+  expect actions_in("drop view a\nselect x, y from b") == [:drop_if_present("a")]
+}

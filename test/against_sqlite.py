@@ -33,6 +33,18 @@ IMPLICIT_TABLES = [
     "SELECT count(*) FROM \"SQLITE_MASTER\";",
     "SELECT x FROM sqlite_schema JOIN {a} ON name = x;",
 ]
+# These are listed, and never fail. No name of theirs is ever one of the project's own tables.
+LISTED = [
+    "CREATE VIEW IF NOT EXISTS {a}_view AS SELECT 1 AS x;",
+    "CREATE TEMP TABLE IF NOT EXISTS {a}_temp (x);",
+    "DROP VIEW IF EXISTS {a}_view;",
+]
+USES_OF_LISTED = [
+    "SELECT x FROM {b}_view;",
+    "INSERT INTO {a}_temp VALUES (1);",
+    "DROP TABLE {a}_temp;",
+    "CREATE TABLE {a} AS SELECT x FROM {b}_view;",
+]
 
 
 def first_failure(project, order):
@@ -54,7 +66,14 @@ def check(folder, project, applied):
     command = [os.environ["PROGRAM"], folder, "--applied", "applied"]
     run = subprocess.run(command, capture_output=True, text=True)
     context = (project, applied, run)
-    assert "Every statement was recognized." in run.stdout, context
+    listed = [
+        f"{name}:{line}"
+        for name, statements in project.items()
+        for line, statement in enumerate(statements, 1)
+        if any(statement.startswith(form.split("{")[0]) for form in LISTED)
+    ]
+    assert re.findall(r"^  (\S+:\d+): ", run.stdout, re.M) == listed, context
+    assert ("Every statement was recognized." in run.stdout) == (not listed), context
 
     trials = re.findall(r"^By .*: (.*)\n  (?:works|fails at (\S+):)", run.stdout, re.M)
     assert len(trials) == 3, context
@@ -98,3 +117,4 @@ def check_random_projects(label, statements, count):
 
 check_random_projects("plain", STATEMENTS, 600)
 check_random_projects("implicit", STATEMENTS[1:3] + IMPLICIT_TABLES, 600)
+check_random_projects("listed", LISTED + USES_OF_LISTED, 600)
