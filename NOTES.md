@@ -2,10 +2,9 @@
 
 ## Open questions about the spec
 Each of these bends rule 1, 2 or 7 below, or leaves you with no answer.
-- **Should a view, a temporary table or a sequence count as existing?** Only a recognized statement
-  makes a table. So `CREATE VIEW v …; SELECT * FROM v` gets "No order works", with a warning. So does a
-  use after `CREATE TEMP TABLE` or `… LIKE`, and renaming a serial column's sequence, which has no
-  warning. Such uses could be listed instead, as `OWNER TO` is.
+- **Should a view with a built-in name, such as `pg_totals` or `dual`, have to be created first?** Rule 9
+  says so, and rule 7 says not, since only your own table makes such a name ordinary. Rule 7 is kept: a
+  use of it never fails.
 - **Should an order be accepted when a `ROLLBACK`, or the whole rest of a script, is only listed?** It
   is, with a warning and exit code 0, even if that undoes or drops a table that's used later. An
   `ESCAPE '\'` is enough to list the rest. Another exit code could say so.
@@ -31,6 +30,8 @@ Each of these bends rule 1, 2 or 7 below, or leaves you with no answer.
 7. An order isn't refused over a built-in table, or over a foreign key that the database wouldn't check.
 8. Nothing in a Down section changes whether an order works, and every section left out is named in
    the report.
+9. An order that uses a view or a temporary table before anything creates it is refused.
+10. A listed statement never creates or drops one of my own tables.
 
 ## Other rules that a user would notice
 - Scripts are the files directly in the folder that end in .sql, or begin with a digit and have no
@@ -44,6 +45,8 @@ Each of these bends rule 1, 2 or 7 below, or leaves you with no answer.
   their orders differ. The search stays as close to plain numbers as it can, from the front.
 - An order can be accepted when some statements aren't recognized. The report says that those weren't
   rehearsed.
+- A listed CREATE or DROP may have words such as TEMP and OR REPLACE in any order. A DROP's names are
+  read up to the first thing that isn't one. Nothing inside a body or a /*! … */ comment counts.
 - A rehearsal starts from an empty database. Creating a table that exists, or renaming onto one, fails.
 - Table names ignore ASCII case unless they're in double quotes. public.users is users, but any other
   schema makes a different table.

@@ -52,6 +52,18 @@ option or a file that it can't read or write.
 The rest, including views, temporary tables, triggers and `WITH`, is listed as unrecognized. Only the
 existence of tables is rehearsed: not columns, rows, or what a called function does.
 
+## Views, temporary tables and sequences
+Your *own tables* are those that a recognized statement, in any script, applied or not, creates or
+renames a table to. Other names can come from statements that are listed as unrecognized:
+
+- One creates its name, if that's missing, when it begins with `CREATE`; any of `OR REPLACE`, `TEMP`,
+  `TEMPORARY`, `UNLOGGED`, `MATERIALIZED` and `VIRTUAL`; `TABLE`, `VIEW` or `SEQUENCE`; perhaps
+  `IF NOT EXISTS`; and a name.
+- A `DROP` of those same kinds, with or without `IF EXISTS`, drops each of its names that's there.
+
+Neither ever fails, does anything to one of your own tables, or makes a name your own. A failure over
+such a name is worded as for a table.
+
 ## Down sections
 A line that begins with `-- +goose Down`, `-- +migrate Down` or `-- migrate:down`, in any case of letters,
 followed by a blank or the line's end, starts a Down section, and ends any unfinished statement. The
@@ -61,9 +73,6 @@ rehearsed nor listed, but it's still in the copy, and the report gives its first
     Down sections left out: 2_users.sql:3, 10_seed.sql:3
 
 ## Dumps and built-in tables
-Your *own tables* are those that a recognized statement, in any script, applied or not, creates or
-renames a table to.
-
 - `ALTER TABLE name OWNER TO role`, with no other change in it, uses the table only if it's one of your
   own. Otherwise it's listed as unrecognized, since a Postgres dump says it of sequences and views too.
 - A `CREATE TABLE` with the keyword `AUTOINCREMENT` also creates `sqlite_sequence`, if that's missing.

@@ -33,7 +33,7 @@ pub spec fn makes(action: Action, name: Text) -> Bool {
   }
 }
 
-spec fn removes(action: Action, name: Text) -> Bool {
+pub spec fn removes(action: Action, name: Text) -> Bool {
   match action {
     :drop(gone) | :drop_if_present(gone) | :rename(gone, _) => gone == name
     :create(_) | :create_if_missing(_) | :use(_) => false

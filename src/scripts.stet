@@ -34,6 +34,7 @@ type Entry =
   | built_in_use(Text, line: Int)
   | owner_change(Text, Unrecognized)
   | unrecognized(Unrecognized)
+  | guess(sql.Guess, line: Int)  // This follows the listing of its statement.
 
 const excerpt_bytes = 72
 
@@ -96,9 +97,12 @@ fn entries_in(source: [u8], piece: Piece, edit checks_foreign_keys: Bool) -> Lis
 }
 
 fn entries_of(statement: Statement, checks_foreign_keys: Bool) -> List<Entry> {
-  // A statement is listed unless it's understood, and then each thing that it does is kept.
+  // A statement is listed unless it's understood, and each thing that it does is kept.
   claim if sql.operations_of(statement.tokens, checks_foreign_keys) fails _ {
-    result is [:unrecognized(listing)] and is_listing_of(listing, statement)
+    result is [:unrecognized(listing), ..]
+      and is_listing_of(listing, statement)
+      and result[1..]
+        == sql.guesses_for(statement.tokens).map(it => Entry.guess(it, statement.line))
   }
 
   claim if sql.operations_of(statement.tokens, checks_foreign_keys) returns operations {
@@ -114,7 +118,8 @@ fn entries_of(statement: Statement, checks_foreign_keys: Bool) -> List<Entry> {
   }
 
   operations = sql.operations_of(statement.tokens, checks_foreign_keys) catch _ {
-    return [:unrecognized(listing_of(statement))]
+    guesses = sql.guesses_for(statement.tokens).map(guess => Entry.guess(guess, statement.line))
+    return [Entry.unrecognized(listing_of(statement))] + guesses
   }
 
   operations.map(operation => match operation {
@@ -137,12 +142,23 @@ spec fn is_own(drafts: [Draft], name: Text) -> Bool {
   }
 }
 
-// An entry is either rehearsed or listed, unless it uses a built-in table that isn't the project's.
+// An entry is either rehearsed or listed, unless it uses a built-in table that isn't the project's,
+// or is a guess about a table that is.
 spec fn step_for(entry: Entry, script: Text, drafts: [Draft]) -> Step? {
   match entry {
     :action(action, line) => Step { action, script, line }
     :built_in_use(name, line) | :owner_change(name, Unrecognized { line, .. })
       if is_own(drafts, name) => Step { action: :use(name), script, line }
+    :guess(:create(name), line) if not is_own(drafts, name) => Step {
+      action: :create_if_missing(name),
+      script,
+      line,
+    }
+    :guess(:drop(name), line) if not is_own(drafts, name) => Step {
+      action: :drop_if_present(name),
+      script,
+      line,
+    }
     else => none
   }
 }
@@ -174,11 +190,12 @@ spec fn use_in(entry: Entry) -> (Text, Int)? {
   match entry {
     :action(:use(name), line) | :built_in_use(name, line) => (name, line)
     :owner_change(name, listing) => (name, listing.line)
-    :action(_, _) | :unrecognized(_) => none
+    :action(_, _) | :unrecognized(_) | :guess(_, _) => none
   }
 }
 
-// The harm that must never happen: some script makes a table, and a use of it isn't rehearsed.
+// The harm that must never happen: a recognized statement makes a table, and a use of it isn't
+// rehearsed.
 pub proof fn no_use_of_an_own_table_is_left_out(
   found: [Script],
   drafts: [Draft],
@@ -186,13 +203,23 @@ pub proof fn no_use_of_an_own_table_is_left_out(
   name: Text,
   line: Int,
 ) {
-  require are_resolved(found, drafts), at < drafts.size
-  require any script in found {
-    any step in script.steps { rehearsal.makes(step.action, name) }
-  }
-
+  require are_resolved(found, drafts), at < drafts.size, is_own(drafts, name)
   require any entry in drafts[at].entries { use_in(entry) == (name, line) }
   claim found[at].steps.has(Step { action: :use(name), script: found[at].name, line })
+}
+
+// Another harm: an own table comes or goes because of a statement that's only listed.
+pub proof fn no_guess_touches_an_own_table(
+  found: [Script],
+  drafts: [Draft],
+  at: Size,
+  step: Step,
+  name: Text,
+) {
+  require are_resolved(found, drafts), at < drafts.size, is_own(drafts, name)
+  require found[at].steps.has(step)
+  require rehearsal.makes(step.action, name) or rehearsal.removes(step.action, name)
+  claim drafts[at].entries.has(:action(step.action, step.line))
 }
 
 // Takes all of a project's scripts, applied or not.
@@ -240,6 +267,11 @@ fn resolve_draft(take draft: Draft, own: Set<Text>, drafts: ProofOnly<List<Draft
       :owner_change(target, listing) if own.has(target) =>
         steps.push(Step { action: :use(target), script: name, line: listing.line })
       :owner_change(_, listing) | :unrecognized(listing) => unrecognized.push(listing)
+      :guess(:create(target) | :drop(target), _) if own.has(target) => {}
+      :guess(:create(target), line) =>
+        steps.push(Step { action: :create_if_missing(target), script: name, line })
+      :guess(:drop(target), line) =>
+        steps.push(Step { action: :drop_if_present(target), script: name, line })
     }
   }
 

@@ -101,7 +101,13 @@ test "nothing in a body is rehearsed, and all that's around it is" {
   routine = routines[each(0..routines.size)].replace("BODY", body)
   name = each("x", "begin", "end", "event", "go")
   script = parse_alone("1", "{before}\n{routine}\ntruncate a;".replace("NAME", name))
-  expect script.steps.map(step => step.action) == [:create("a"), :use("a")]
+  views: List<Action> = if before.contains("view event") {
+    [:create_if_missing("event")]
+  } else {
+    []
+  }
+
+  expect script.steps.map(step => step.action) == [Action.create("a")] + views + [:use("a")]
 }
 
 test "a long statement is listed by its start and all its lines" {

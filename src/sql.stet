@@ -13,6 +13,9 @@ pub type Operation =
   | change_owner(Text)  // Postgres alters a sequence's or a view's owner as if it were a table.
   | use_built_in(Text)  // The project may have a table of its own with this name.
 
+// What an unrecognized statement seems to do to a name, such as a view's.
+pub type Guess = create(Text) | drop(Text)
+
 // Two ways to write a table's name have the same `key`.
 data Name { key: Text, is_built_in: Bool }
 
@@ -26,6 +29,26 @@ pub fn operations_of(statement: [Token], checks_foreign_keys: Bool) -> List<Oper
   if parser.peek() is not none { fail Unrecognized {} }
   operations
 }
+
+// Goes by the first words of an unrecognized statement, whatever follows its names.
+pub fn guesses_for(statement: [Token]) -> List<Guess> {
+  var parser = Parser { tokens: statement, checks_foreign_keys: false }, guesses = List<Guess>()
+  creates = parser.eat("create")
+  if not (creates or parser.eat("drop")) { return guesses }
+  while parser.eat_any(kind_modifiers) {}
+  if not parser.eat_any(["table", "view", "sequence"]) { return guesses }
+
+  _ = parser.eat(if creates { "if not exists" } else { "if exists" })
+  loop {
+    name = parser.table_name() catch _ { return guesses }
+    guesses.push(if creates { :create(name.key) } else { :drop(name.key) })
+    if creates or not parser.eat_symbol(',') { return guesses }
+  }
+}
+
+const kind_modifiers: List<Text> = [
+  "or replace", "temp", "temporary", "unlogged", "materialized", "virtual",
+]
 
 fn Parser.statement(edit self) -> List<Operation> {
   if @eat_any(["create table", "create unlogged table"]) { return @create_table() }

@@ -117,4 +117,4 @@ def check_random_projects(label, statements, count):
 
 check_random_projects("plain", STATEMENTS, 600)
 check_random_projects("implicit", STATEMENTS[1:3] + IMPLICIT_TABLES, 600)
-check_random_projects("listed", LISTED + USES_OF_LISTED, 600)
+check_random_projects("listed", LISTED + USES_OF_LISTED, 1000)
