@@ -207,3 +207,37 @@ test "a view can be dropped, and a listed statement doesn't create an own table"
 
     """)
 }
+
+test "the rename of a serial column's sequence is listed" with scenarios {
+  files = [
+    ("db/2_users.sql", "CREATE TABLE users (id serial);"),
+    (
+      "db/10_people.sql",
+      """
+        ALTER TABLE users_id_seq RENAME TO people_id_seq;
+        ALTER TABLE users RENAME TO people;
+        ALTER TABLE people_id_seq OWNER TO app;
+        """,
+    ),
+  ]
+  expect_report(files, """
+    By plain numbers: 2_users.sql, 10_people.sql
+      works
+
+    By strverscmp: 2_users.sql, 10_people.sql
+      works
+
+    By bytes: 10_people.sql, 2_users.sql
+      fails at 10_people.sql:2: table users doesn't exist until 2_users.sql:1
+
+    2 unrecognized statements, which no rehearsal includes:
+      10_people.sql:1: ALTER TABLE users_id_seq RENAME TO people_id_seq;
+      10_people.sql:3: ALTER TABLE people_id_seq OWNER TO app;
+
+    Proposed names, for the order by plain numbers:
+      2_users.sql    ->  001_users.sql
+      10_people.sql  ->  002_people.sql
+    Careful: check the unrecognized statements by hand, since they may need another order.
+
+    """)
+}
