@@ -21,6 +21,9 @@ table Name    | sql: Str                     | means: Str                   | is
   shop_jobs   | "shop.pg_jobs"               | "shop.pg_jobs"               | false
   columns     | "INFORMATION_SCHEMA.COLUMNS" | "information_schema.columns" | true
   objects     | "[sys].[objects]"            | "sys.objects"                | true
+  serial      | "users_id_seq"               | "users_id_seq"               | false
+  serial_2    | "People_ID_Seq"              | "people_id_seq"              | false
+  serial_3    | "\"Staff_id_seq\""           | "Staff_id_seq"               | false
 }
 
 // A way to write a setting, and whether it leaves foreign keys checked. With none, it has no say.
@@ -62,6 +65,7 @@ type Statement =
   | add_foreign_key(Name, to: Name)
   | join(Name, Name)
   | rename(Name, to: Name)
+  | alter_rename(Name, to: Name)
   | drop(Name)
   | listed_create(Maker, Name)
   | listed_drop(Remover, Name, Name)
@@ -76,6 +80,7 @@ fn Statement.sql(self) -> Text {
     :add_foreign_key(a, b) => "ALTER TABLE {a.sql} ADD FOREIGN KEY (id) REFERENCES {b.sql} (id);"
     :join(a, b) => "SELECT * FROM {a.sql} JOIN {b.sql} USING (id);"
     :rename(a, b) => "RENAME TABLE {a.sql} TO {b.sql};"
+    :alter_rename(a, b) => "ALTER TABLE {a.sql} RENAME TO {b.sql};"
     :drop(a) => "DROP TABLE {a.sql};"
     :listed_create(maker, a) => "{maker.sql.replace("NAME", a.sql)};"
     :listed_drop(remover, a, b) => "{remover.sql.replace("NAMES", "{a.sql}, {b.sql}")};"
@@ -97,6 +102,8 @@ fn random_statement(edit rng: random.Rng, names: [Name]) -> Statement {
     :add_foreign_key(a, b),
     :join(a, b),
     :rename(a, b),
+    // With a schema on the old name, the new one would be in that schema too.
+    if a.means.has('.') { :rename(a, b) } else { :alter_rename(a, b) },
     :drop(a),
     :listed_create(Maker.all[rng.below(Maker.all.size)], a),
     :listed_create(Maker.all[rng.below(Maker.all.size)], a),
@@ -120,11 +127,24 @@ fn random_script(edit rng: random.Rng, names: [Name]) -> List<Statement> {
 // Each script has a statement on each line.
 type Model { scripts: Map<Text, List<Statement>> }
 
-fn Model.is_own(self, name: Name) -> Bool {
-  @scripts.any((_, script) => script.any(statement => {
-    statement is :create(made) | :create_referring(made, _) | :rename(_, made)
-      and made.means == name.means
-  }))
+fn Model.statements(self) -> List<Statement> { @scripts.values().flat_map(script => script) }
+
+fn Name.is_serial(self) -> Bool { self is :serial | :serial_2 | :serial_3 }
+
+// `later` has the names that this one would be renamed to, which mustn't vouch for it in turn.
+fn Model.is_own(self, name: Name, later: [Name] = []) -> Bool {
+  not later.has(name) and @statements().any(statement => match statement {
+    :create(made) | :create_referring(made, _) | :rename(_, made) => made.means == name.means
+    :alter_rename(from, to) => to.means == name.means and @renames_a_table(from, to, later + [name])
+    else => false
+  })
+}
+
+fn Model.renames_a_table(self, from: Name, to: Name, later: [Name] = []) -> Bool {
+  not (from.is_serial() and to.is_serial())
+    or @statements()
+      .any(it => it is :create(made) | :create_referring(made, _) and made.is_serial())
+    or @is_own(from, later)
 }
 
 fn Model.can_use(self, name: Name, tables: Set<Text>) -> Bool {
@@ -137,6 +157,7 @@ fn Model.unrecognized_lines(self, script: Str) -> List<Int> {
     is_listed = match statement {
       :listed_create(_, _) | :listed_drop(_, _, _) | :set(_) => true
       :change_owner(a) => not @is_own(a)
+      :alter_rename(a, b) => not @renames_a_table(a, b)
       else => false
     }
 
@@ -151,13 +172,14 @@ fn Model.first_failure(self, order: [Text]) -> (Text, Int)? {
   for script in order {
     var checks = true
     for at, statement in @scripts[script] {
+      if statement is :alter_rename(a, b) and not @renames_a_table(a, b) { continue }
       can_run = match statement {
         :create(a) => not tables.has(a.means)
         :create_referring(a, b) =>
           not tables.has(a.means) and (a.means == b.means or @can_use(b, tables) or not checks)
         :add_foreign_key(a, b) => @can_use(a, tables) and (@can_use(b, tables) or not checks)
         :join(a, b) => @can_use(a, tables) and @can_use(b, tables)
-        :rename(a, b) => tables.has(a.means) and not tables.has(b.means)
+        :rename(a, b) | :alter_rename(a, b) => tables.has(a.means) and not tables.has(b.means)
         :drop(a) => tables.has(a.means)
         :change_owner_and_more(a) => @can_use(a, tables)
         :change_owner(a) => tables.has(a.means) or not @is_own(a)
@@ -166,8 +188,14 @@ fn Model.first_failure(self, order: [Text]) -> (Text, Int)? {
 
       if not can_run { return (script, at + 1) }
       if statement is :set(setting) { checks = setting.checks else checks }
-      if statement is :drop(gone) | :rename(gone, _) { _ = tables.swap_remove(gone.means) }
-      if statement is :create(made) | :create_referring(made, _) | :rename(_, made) {
+      if statement is :drop(gone) | :rename(gone, _) | :alter_rename(gone, _) {
+        _ = tables.swap_remove(gone.means)
+      }
+
+      if statement is :create(made)
+          | :create_referring(made, _)
+          | :rename(_, made)
+          | :alter_rename(_, made) {
         tables.add(made.means)
       }
 
@@ -193,9 +221,10 @@ test "failures, verdicts and unrecognized statements agree with a model database
     with Fs, Disk, FileInfo, FileControl = FakeDisk.new() {
   set_time_limit(120s)
   var rng = random.new(1), sorted = 0, searched = 0, refused = 0
-  for round in 0..6000 {
+  for round in 0..8000 {
     // With few names, statements often meet at the same table.
-    names = rng.sample(Name.all, 2)
+    names = rng.sample(Name.all.filter(name => name.is_serial() == (round >= 6000)), 2)
+      + if round >= 7000 { [Name.users] } else { [] }
     var model = Model { scripts: Map() }
     for script in ["1.sql", "02.sql", "10.sql"] {
       statements = random_script(edit rng, names)

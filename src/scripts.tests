@@ -243,3 +243,46 @@ test "a listed DROP goes as far as its list of names can be read" {
   expect actions_in("drop view a, 'b', c") == [:drop_if_present("a")]
   expect actions_in("drop view a\nselect x, y from b") == [:drop_if_present("a")]
 }
+
+test "a rename is listed just when both names end in _id_seq, and it's by ALTER TABLE" {
+  (statement, is_listed) = each(
+    ("alter table only public.a_id_seq rename to B_ID_SEQ", true),
+    ("alter table s.\"A.b_id_seq\" rename as [c_id_seq]", true),
+    ("alter table a_id_seq rename to b_seq", false),
+    ("alter table a_id_seq.b rename to c_id_seq", false),
+    ("alter table \"a_ID_SEQ\" rename to b_id_seq", false),
+    ("rename table a_id_seq to b_id_seq", false),
+  )
+  script = parse_alone("1", statement)
+  expect script.unrecognized.size == Int(is_listed) and script.steps.size == Int(not is_listed)
+}
+
+test "a recognized CREATE TABLE of any such name, in any script, makes those renames a table's" {
+  (other, is_listed) = each(
+    ("create table c_id_seq (x int)", false),
+    ("create table if not exists s.c_id_seq as select 1", false),
+    ("create table c_id_seq like d", true),
+    ("create sequence a_id_seq", true),
+    ("alter table c rename to b_id_seq", true),
+    ("alter table b_id_seq rename to a_id_seq", true),
+    ("-- +goose Down\ncreate table c_id_seq (x int)", true),
+  )
+  script = resolve([parse("1", "alter table a_id_seq rename to b_id_seq"), parse("2", other)])[0]
+  expect script.unrecognized.size == Int(is_listed) and script.steps.size == Int(not is_listed)
+}
+
+test "an own table that got such a name is followed through each later rename" {
+  script = parse_alone(
+    "1",
+    """
+      alter table c_id_seq rename to d_id_seq;
+      alter table b_id_seq rename to c_id_seq;
+      alter table a_id_seq rename to b_id_seq;
+      alter table t rename to a_id_seq;
+      alter table d_id_seq owner to app;
+      alter table users_id_seq rename to people_id_seq;
+      """,
+  )
+  expect script.steps.map(it => it.line) == [1, 2, 3, 4, 5]
+  expect script.unrecognized.map(it => it.line) == [6]
+}
