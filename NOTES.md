@@ -5,6 +5,9 @@ Each of these bends rule 1, 2 or 7 below, or leaves you with no answer.
 - **Should a view with a built-in name, such as `pg_totals` or `dual`, have to be created first?** Rule 9
   says so, and rule 7 says not, since only your own table makes such a name ordinary. Rule 7 is kept: a
   use of it never fails.
+- **Should a rename between two `_id_seq` names be listed even if the old one is your own table?** That
+  takes an earlier rename of a table to such a name. Listing it would accept a later use of the old
+  name, against rule 1, so it's rehearsed.
 - **Should an order be accepted when a `ROLLBACK`, or the whole rest of a script, is only listed?** It
   is, with a warning and exit code 0, even if that undoes or drops a table that's used later. An
   `ESCAPE '\'` is enough to list the rest. Another exit code could say so.

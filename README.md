@@ -64,6 +64,10 @@ renames a table to. Other names can come from statements that are listed as unre
 Neither ever fails, does anything to one of your own tables, or makes a name your own. A failure over
 such a name is worded as for a table.
 
+A serial column's sequence has no `CREATE`. So `ALTER TABLE users_id_seq RENAME TO people_id_seq` is only
+listed, as is any such rename whose names both end in `_id_seq`. It's rehearsed after all if a recognized
+`CREATE TABLE` in the project makes any name that ends so, or if the old name is one of your own tables.
+
 ## Down sections
 A line that begins with `-- +goose Down`, `-- +migrate Down` or `-- migrate:down`, in any case of letters,
 followed by a blank or the line's end, starts a Down section, and ends any unfinished statement. The

@@ -33,6 +33,7 @@ type Entry =
   | action(Action, line: Int)
   | built_in_use(Text, line: Int)
   | owner_change(Text, Unrecognized)
+  | serial_rename(from: Text, to: Text, Unrecognized)
   | unrecognized(Unrecognized)
   | guess(sql.Guess, line: Int)  // This follows the listing of its statement.
 
@@ -112,6 +113,8 @@ fn entries_of(statement: Statement, checks_foreign_keys: Bool) -> List<Entry> {
         (:use_built_in(name), :built_in_use(kept, line)) => kept == name and line == statement.line
         (:change_owner(name), :owner_change(kept, listing)) =>
           kept == name and is_listing_of(listing, statement)
+        (:rename_serial(from, to), :serial_rename(kept_from, kept_to, listing)) =>
+          kept_from == from and kept_to == to and is_listing_of(listing, statement)
         else => false
       }
     }
@@ -126,6 +129,7 @@ fn entries_of(statement: Statement, checks_foreign_keys: Bool) -> List<Entry> {
     :certain(action) => :action(action, statement.line)
     :use_built_in(target) => :built_in_use(target, statement.line)
     :change_owner(target) => :owner_change(target, listing_of(statement))
+    :rename_serial(from, to) => :serial_rename(from, to, listing_of(statement))
   })
 }
 
@@ -133,13 +137,39 @@ spec fn is_listing_of(listing: Unrecognized, statement: Statement) -> Bool {
   listing.line == statement.line and listing.last_line == statement.last_line
 }
 
-// The project's own tables are those that a recognized statement creates, or renames one to.
-spec fn is_own(drafts: [Draft], name: Text) -> Bool {
+// A recognized CREATE TABLE makes a name like a serial's, so no such name is taken for a sequence.
+spec fn has_table_like_serial(drafts: [Draft]) -> Bool {
   any draft in drafts {
     any entry in draft.entries {
-      entry is :action(action, _) and rehearsal.makes(action, name)
+      entry is :action(:create(name) | :create_if_missing(name), _) and sql.is_like_serial(name)
     }
   }
+}
+
+// The set has each name that a recognized statement creates, or renames a table to.
+spec fn has_all_made(names: Set<Text>, drafts: [Draft]) -> Bool {
+  every draft in drafts {
+    every entry in draft.entries {
+      match entry {
+        :action(action, _) => every name: Text {
+          names.has(name) or not rehearsal.makes(action, name)
+        }
+        :serial_rename(from, to, _) =>
+          names.has(to) or not (has_table_like_serial(drafts) or names.has(from))
+        else => true
+      }
+    }
+  }
+}
+
+// The project's own tables are the smallest such set.
+spec fn is_own(drafts: [Draft], name: Text) -> Bool {
+  every names: Set<Text> { names.has(name) or not has_all_made(names, drafts) }
+}
+
+// An own table may have been renamed to a serial's name, and it still has to be followed.
+spec fn is_taken_for_table(drafts: [Draft], name: Text) -> Bool {
+  has_table_like_serial(drafts) or is_own(drafts, name)
 }
 
 // An entry is either rehearsed or listed, unless it uses a built-in table that isn't the project's,
@@ -149,6 +179,8 @@ spec fn step_for(entry: Entry, script: Text, drafts: [Draft]) -> Step? {
     :action(action, line) => Step { action, script, line }
     :built_in_use(name, line) | :owner_change(name, Unrecognized { line, .. })
       if is_own(drafts, name) => Step { action: :use(name), script, line }
+    :serial_rename(from, to, Unrecognized { line, .. })
+      if is_taken_for_table(drafts, from) => Step { action: :rename(from, to), script, line }
     :guess(:create(name), line) if not is_own(drafts, name) => Step {
       action: :create_if_missing(name),
       script,
@@ -167,6 +199,7 @@ spec fn listing_for(entry: Entry, drafts: [Draft]) -> Unrecognized? {
   match entry {
     :unrecognized(listing) => listing
     :owner_change(name, listing) if not is_own(drafts, name) => listing
+    :serial_rename(from, _, listing) if not is_taken_for_table(drafts, from) => listing
     else => none
   }
 }
@@ -190,7 +223,7 @@ spec fn use_in(entry: Entry) -> (Text, Int)? {
   match entry {
     :action(:use(name), line) | :built_in_use(name, line) => (name, line)
     :owner_change(name, listing) => (name, listing.line)
-    :action(_, _) | :unrecognized(_) | :guess(_, _) => none
+    :action(_, _) | :serial_rename(_, _, _) | :unrecognized(_) | :guess(_, _) => none
   }
 }
 
@@ -219,7 +252,34 @@ pub proof fn no_guess_touches_an_own_table(
   require are_resolved(found, drafts), at < drafts.size, is_own(drafts, name)
   require found[at].steps.has(step)
   require rehearsal.makes(step.action, name) or rehearsal.removes(step.action, name)
-  claim drafts[at].entries.has(:action(step.action, step.line))
+  claim any entry in drafts[at].entries {
+    match entry {
+      :action(action, line) => step.action == action and step.line == line
+      :serial_rename(from, to, listing) => step.action == :rename(from, to)
+        and step.line == listing.line
+        and listing_for(entry, drafts) is none
+      else => false
+    }
+  }
+}
+
+// And another: an own table is renamed, and that's taken for a sequence's rename.
+pub proof fn no_rename_of_an_own_table_is_left_out(
+  found: [Script],
+  drafts: [Draft],
+  at: Size,
+  from: Text,
+  to: Text,
+  listing: Unrecognized,
+) {
+  require are_resolved(found, drafts), at < drafts.size, is_own(drafts, from)
+  require drafts[at].entries.has(:serial_rename(from, to, listing))
+  claim is_own(drafts, to)
+  claim found[at].steps.has(Step {
+    action: :rename(from, to),
+    script: found[at].name,
+    line: listing.line,
+  })
 }
 
 // Takes all of a project's scripts, applied or not.
@@ -227,32 +287,52 @@ pub fn resolve(take drafts: List<Draft>) -> List<Script> {
   claim are_resolved(result, drafts)
 
   spec all = drafts
-  own = own_tables(drafts)
+  has_serial_name = drafts.any(draft => draft.entries.any(entry => {
+    entry is :action(:create(name) | :create_if_missing(name), _) and sql.is_like_serial(name)
+  }))
+
+  own = own_tables(drafts, has_serial_name)
   var resolved = List<Script>()
   for at, draft in take drafts {
     invariant resolved.size == at
 
-    resolved.push(resolve_draft(draft, own, proof_only(all)))
+    resolved.push(resolve_draft(draft, own, has_serial_name, proof_only(all)))
   }
 
   resolved
 }
 
-fn own_tables(drafts: [Draft]) -> Set<Text> {
+fn own_tables(drafts: [Draft], has_serial_name: Bool) -> Set<Text> {
+  proved require has_serial_name == has_table_like_serial(drafts)
   claim every name: Text { result.has(name) == is_own(drafts, name) }
 
-  var own = Set<Text>()
+  var own = Set<Text>(), in_doubt = List<(Text, Text)>()
   for draft in drafts {
     for entry in draft.entries {
-      if entry is :action(action, _) and action.made() is some(name) { own.add(name) }
+      match entry {
+        :action(action, _) => if action.made() is some(name) { own.add(name) }
+        :serial_rename(_, to, _) if has_serial_name => own.add(to)
+        :serial_rename(from, to, _) => in_doubt.push((from, to))
+        else => {}
+      }
     }
+  }
+
+  while in_doubt.first_where(((from, to)) => own.has(from) and not own.has(to)) is some((_, to)) {
+    own.add(to)
   }
 
   own
 }
 
-fn resolve_draft(take draft: Draft, own: Set<Text>, drafts: ProofOnly<List<Draft>>) -> Script {
+fn resolve_draft(
+  take draft: Draft,
+  own: Set<Text>,
+  has_serial_name: Bool,
+  drafts: ProofOnly<List<Draft>>,
+) -> Script {
   proved require every name: Text { own.has(name) == is_own(drafts, name) }
+  proved require has_serial_name == has_table_like_serial(drafts)
   claim is_resolved(result, draft, drafts)
   claim result.name_bytes == system.raw_name_bytes(draft.name)
 
@@ -266,7 +346,10 @@ fn resolve_draft(take draft: Draft, own: Set<Text>, drafts: ProofOnly<List<Draft
       :built_in_use(_, _) => {}
       :owner_change(target, listing) if own.has(target) =>
         steps.push(Step { action: :use(target), script: name, line: listing.line })
-      :owner_change(_, listing) | :unrecognized(listing) => unrecognized.push(listing)
+      :serial_rename(from, to, listing) if has_serial_name or own.has(from) =>
+        steps.push(Step { action: :rename(from, to), script: name, line: listing.line })
+      :owner_change(_, listing) | :serial_rename(_, _, listing) | :unrecognized(listing) =>
+        unrecognized.push(listing)
       :guess(:create(target) | :drop(target), _) if own.has(target) => {}
       :guess(:create(target), line) =>
         steps.push(Step { action: :create_if_missing(target), script: name, line })

@@ -11,6 +11,7 @@ pub type Unrecognized {}
 pub type Operation =
   | certain(Action)
   | change_owner(Text)  // Postgres alters a sequence's or a view's owner as if it were a table.
+  | rename_serial(from: Text, to: Text)  // It does the same to rename a serial column's sequence.
   | use_built_in(Text)  // The project may have a table of its own with this name.
 
 // What an unrecognized statement seems to do to a name, such as a view's.
@@ -148,8 +149,14 @@ fn Parser.alter_table(edit self) -> List<Operation> {
   // The table stays in its schema, unless the new name has one.
   target = @name_parts()
   schema = if target.size == 1 { parts[..parts.size - 1] } else { parts[..0] }
-  [:certain(:rename(name.key, table_key(schema + target)))]
+  (from, to) = (name.key, table_key(schema + target))
+  if is_like_serial(from) and is_like_serial(to) { return [:rename_serial(from, to)] }
+  [:certain(:rename(from, to))]
 }
+
+// Whether a name is like those that Postgres gives the sequences of serial columns. A part with a
+// dot in it keeps its quotes.
+pub fn is_like_serial(key: Str) -> Bool { key.trim_suffix("\"").ends_with("_id_seq") }
 
 fn Parser.rename_tables(edit self) -> List<Operation> {
   var operations = List<Operation>()
