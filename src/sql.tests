@@ -377,3 +377,9 @@ table Piece  | text: Str {
 test "any jumble of SQL can be read" (pieces: List<Piece>) {
   _ = read(pieces.map(piece => piece.text).join(" "))
 }
+
+test "a table in dbo or main is the one with no schema" {
+  expect read(
+    "CREATE TABLE dbo.Users (id int); INSERT INTO Users VALUES (1); DELETE FROM main.users"
+  ) == "create(users) use(users) use(users)"
+}
