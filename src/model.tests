@@ -12,6 +12,8 @@ import ./scripts { names_of, steps_of }
 table Name    | sql: Str                     | means: Str                   | is_built_in: Bool {
   users       | "users"                      | "users"                      | false
   dumped      | "public.users"               | "users"                      | false
+  in_dbo      | "[DBO].[Users]"              | "users"                      | false
+  in_main     | "main.orders"                | "orders"                     | false
   orders      | "Orders"                     | "orders"                     | false
   dual        | "DUAL"                       | "dual"                       | true
   master      | "sqlite_master"              | "sqlite_master"              | true

@@ -383,3 +383,23 @@ test "a table in dbo or main is the one with no schema" {
     "CREATE TABLE dbo.Users (id int); INSERT INTO Users VALUES (1); DELETE FROM main.users"
   ) == "create(users) use(users) use(users)"
 }
+
+test "wherever a name may stand, dbo and main are read just as public is" {
+  statement = each(
+    "create table SCHEMA.a (x int references a, y int references SCHEMA.b)",
+    "alter table SCHEMA.a rename to b",
+    "alter table s.a rename to SCHEMA.b",
+    "alter table SCHEMA.a owner to app",
+    "rename table SCHEMA.a to SCHEMA.b",
+    "drop table SCHEMA.a, b",
+    "create index i on SCHEMA.a (x)",
+    "select * from SCHEMA.a join SCHEMA.pg_roles, SCHEMA.sqlite_master, SCHEMA.sys.objects",
+    "select * from shop.SCHEMA.a, SCHEMA",
+  )
+  (open, close) = each(("", ""), ("[", "]"), ("`", "`"), ("\"", "\""))
+  schema = each("dbo", "main")
+  expected = read(statement.replace("SCHEMA", "public"))
+  expect expected != "unrecognized"
+  expect read(statement.replace("SCHEMA", open + schema + close))
+    == expected.replace("public", schema)
+}

@@ -33,6 +33,12 @@ IMPLICIT_TABLES = [
     "SELECT count(*) FROM \"SQLITE_MASTER\";",
     "SELECT x FROM sqlite_schema JOIN {a} ON name = x;",
 ]
+DEFAULT_SCHEMA = [
+    "CREATE TABLE main.{a} (x);",
+    "ALTER TABLE MAIN.{a} RENAME TO {b};",
+    "INSERT INTO main.{a} SELECT x FROM {b};",
+    "DROP TABLE [main].{a};",
+]
 # These are listed, and never fail. No name of theirs is ever one of the project's own tables.
 LISTED = [
     "CREATE VIEW IF NOT EXISTS {a}_view AS SELECT 1 AS x;",
@@ -118,3 +124,4 @@ def check_random_projects(label, statements, count):
 check_random_projects("plain", STATEMENTS, 600)
 check_random_projects("implicit", STATEMENTS[1:3] + IMPLICIT_TABLES, 600)
 check_random_projects("listed", LISTED + USES_OF_LISTED, 1000)
+check_random_projects("main", STATEMENTS[:3] + DEFAULT_SCHEMA, 600)
