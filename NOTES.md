@@ -12,7 +12,7 @@ Each of these bends rule 1, 2 or 7 below, or leaves you with no answer.
   is, with a warning and exit code 0, even if that undoes or drops a table that's used later. An
   `ESCAPE '\'` is enough to list the rest. Another exit code could say so.
 - **Should the command be told which database it is?** Without that, `"Users"` and `Users` are two
-  tables, as are `dbo.users` or `main.users` and `users`. SQLite takes each pair for one, so an order
+  tables. SQLite takes them for one, so an order
   can be wrongly refused or accepted, with no warning. SQLite's forward `REFERENCES` is refused too,
   unless a `PRAGMA` comes first, and so is the `sqlite_stat1` in a dump of an analyzed database.
 - **Should `PRAGMA foreign_keys=false`, or `=no`, turn the checks off?** SQLite takes both as off. Here
@@ -51,9 +51,9 @@ Each of these bends rule 1, 2 or 7 below, or leaves you with no answer.
 - A listed CREATE or DROP may have words such as TEMP and OR REPLACE in any order. A DROP's names are
   read up to the first thing that isn't one. Nothing inside a body or a /*! … */ comment counts.
 - A rehearsal starts from an empty database. Creating a table that exists, or renaming onto one, fails.
-- Table names ignore ASCII case unless they're in double quotes. public.users is users, but any other
-  schema makes a different table.
-- public.pg_roles and public.dual aren't built in, since they have a schema. shop.sys.objects is.
+- Table names ignore ASCII case unless they're in double quotes. public.users, dbo.users and main.users
+  are users, but any other schema, or a database's name in front, makes a different table.
+- public.pg_roles and main.sqlite_master aren't built in, since they have a schema. shop.sys.objects is.
 - A column or a table that's called autoincrement doesn't create sqlite_sequence.
 - The 0 or OFF that turns foreign key checks off may be in quotes. FOREIGN_KEY_CHECKS may be marked
   SESSION, LOCAL or @@. Marked GLOBAL, it changes nothing, since that's only for later connections.

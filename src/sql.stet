@@ -211,9 +211,9 @@ fn is_built_in(parts: [Text]) -> Bool {
   name is "dual" | "sqlite_master" | "sqlite_schema" or name.starts_with("pg_")
 }
 
-// Dumps from Postgres spell out its default schema, where scripts written by hand leave it out.
+// Dumps spell out a database's default schema, where scripts written by hand leave it out.
 fn table_key(parts: [Text]) -> Text {
-  if parts is ["public", name] { name } else { parts.join(".") }
+  if parts is ["public" | "dbo" | "main", name] { name } else { parts.join(".") }
 }
 
 fn Parser.peek(self, ahead: Int = 0) -> read Token? { @tokens.get(@at + ahead) }
