@@ -57,3 +57,8 @@ table Piece | text: Str {
 test "any jumble of settings can be read" (pieces: List<Piece>) {
   _ = set_by("{each("set", "pragma")} {pieces.map(piece => piece.text).join(" ")}")
 }
+
+test "a PRAGMA takes false and no for off" {
+  expect set_by("PRAGMA foreign_keys=false;") == false
+    and set_by("PRAGMA foreign_keys=no;") == false
+}
