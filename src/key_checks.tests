@@ -1,4 +1,4 @@
-test "0 and OFF turn the checks off, and any other value turns them on" {
+test "0 and OFF turn the checks off, as do false and no in a PRAGMA, and the rest turn them on" {
   form = each(
     "PRAGMA foreign_keys=VALUE;",
     "pragma main.\"Foreign_Keys\"\n( VALUE )",
@@ -16,7 +16,11 @@ test "0 and OFF turn the checks off, and any other value turns them on" {
     expect set_by(form.replace("VALUE", value)) == false
   }
 
-  for value in ["1", "ON", "false", "DEFAULT", "@off", "0 + 1", "0.5", "IFNULL(@old, 0)"] {
+  for value in ["false", "FALSE", "'false'", "no", "\"No\""] {
+    expect set_by(form.replace("VALUE", value)) == not form.lower_ascii().starts_with("pragma")
+  }
+
+  for value in ["1", "ON", "true", "yes", "DEFAULT", "@off", "0 + 1", "0.5", "IFNULL(@old, 0)"] {
     expect set_by(form.replace("VALUE", value)) == true
   }
 }

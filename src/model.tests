@@ -32,10 +32,12 @@ table Name    | sql: Str                     | means: Str                   | is
 table Setting | sql: Str                                         | checks: Bool? {
   pragma_off  | "PRAGMA foreign_keys=OFF"                        | false
   pragma_zero | "pragma main.Foreign_Keys ( 0 )"                 | false
+  pragma_no   | "PRAGMA foreign_keys = no"                       | false
   set_off     | "set Foreign_Key_Checks = off"                   | false
   set_among   | "SET a = f(1, 2), @@SESSION.FOREIGN_KEY_CHECKS=0, b = 1" | false
   dump_start  | "/*!40014 SET @OLD=@@FOREIGN_KEY_CHECKS, FOREIGN_KEY_CHECKS=0 */" | false
   pragma_on   | "PRAGMA foreign_keys = ON"                       | true
+  set_false   | "SET FOREIGN_KEY_CHECKS = false"                 | true
   set_twice   | "SET FOREIGN_KEY_CHECKS=0, FOREIGN_KEY_CHECKS=1" | true
   dump_end    | "/*!40014 SET FOREIGN_KEY_CHECKS=@OLD */"        | true
   question    | "PRAGMA foreign_keys"                            | none

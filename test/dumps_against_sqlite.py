@@ -1,0 +1,29 @@
+#!/usr/bin/env python3
+"""Asks a real SQLite what its settings mean, and expects the built program to agree."""
+import itertools
+import os
+import sqlite3
+import subprocess
+from pathlib import Path
+
+
+def is_accepted(script):
+    Path("db/1.sql").write_text(script)
+    run = subprocess.run([os.environ["PROGRAM"], "db"], capture_output=True, text=True)
+    assert run.returncode in (0, 1), (script, run)
+    return run.returncode == 0
+
+
+os.mkdir("db")
+
+# These are all the ways to write a boolean that SQLite's manual gives.
+for word, spell, form in itertools.product(
+    ["1", "yes", "true", "on", "0", "no", "false", "off"],
+    [str.lower, str.upper],
+    ["={}", "('{}')", ' = "{}"'],
+):
+    pragma = f"PRAGMA foreign_keys{form.format(spell(word))};"
+    database = sqlite3.connect(":memory:")
+    database.executescript(f"PRAGMA foreign_keys=ON; {pragma}")
+    (is_on,) = database.execute("PRAGMA foreign_keys").fetchone()
+    assert is_accepted(f"{pragma} CREATE TABLE a (x REFERENCES b);") == (not is_on), pragma
