@@ -15,8 +15,6 @@ Each of these bends rule 1, 2 or 7 below, or leaves you with no answer.
   tables. SQLite takes them for one, so an order
   can be wrongly refused or accepted, with no warning. SQLite's forward `REFERENCES` is refused too,
   unless a `PRAGMA` comes first, and so is the `sqlite_stat1` in a dump of an analyzed database.
-- **Should `PRAGMA foreign_keys=false`, or `=no`, turn the checks off?** SQLite takes both as off. Here
-  only 0 and OFF do, and any other value turns them on, so such a script can be refused.
 - **Does `CREATE TABLE IF NOT EXISTS … AUTOINCREMENT` create sqlite_sequence when its table is already
   there?** SQLite skips the whole statement. Here it's always created, so a later use is accepted even
   if the earlier table had no AUTOINCREMENT.
@@ -55,7 +53,7 @@ Each of these bends rule 1, 2 or 7 below, or leaves you with no answer.
   are users, but any other schema, or a database's name in front, makes a different table.
 - public.pg_roles and main.sqlite_master aren't built in, since they have a schema. shop.sys.objects is.
 - A column or a table that's called autoincrement doesn't create sqlite_sequence.
-- The 0 or OFF that turns foreign key checks off may be in quotes. FOREIGN_KEY_CHECKS may be marked
+- The value that turns foreign key checks off may be in quotes. FOREIGN_KEY_CHECKS may be marked
   SESSION, LOCAL or @@. Marked GLOBAL, it changes nothing, since that's only for later connections.
 - Where dialects disagree on where a string or a comment ends, as with 'C:\' or nested comments, the
   rest of that script is listed as one unrecognized statement. So is a whole DELIMITER block.

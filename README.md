@@ -83,8 +83,8 @@ rehearsed nor listed, but it's still in the copy, and the report gives its first
   MySQL's `AUTO_INCREMENT` doesn't.
 - While foreign key checks are off, `REFERENCES` isn't a use. They go off at a `PRAGMA` that sets
   `foreign_keys`, or a `SET` that sets `FOREIGN_KEY_CHECKS`, to 0 or `OFF`, even inside `/*!40014 … */`.
-  They come back on at any other value, and at the end of that script. These statements are still
-  listed as unrecognized.
+  A `PRAGMA` may also say `false` or `no`. They come back on at any other value, and at the end of that
+  script. These statements are still listed as unrecognized.
 - A use of a built-in table never fails, though dropping or renaming one does. These are `dual`,
   `sqlite_master`, `sqlite_schema`, any name with no schema that begins with `pg_`, and any table in the
   schemas `information_schema`, `pg_catalog` and `sys`, in any case of letters. If one of your own tables

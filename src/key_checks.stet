@@ -16,7 +16,8 @@ pub fn set_by(statement: Str) -> Bool? {
 fn set_by_pragma(pragma: [Token]) -> Bool? {
   unqualified = if pragma is [_, :symbol('.'), ..] { pragma[2..] } else { pragma }
   [:word("foreign_keys"), :symbol('=' | '('), ..] = unqualified else return none
-  not is_off(unqualified[2..].filter(token => token != :symbol(')')))
+  value = unqualified[2..].filter(token => token != :symbol(')'))
+  not (is_off(value) or value is [:word("false" | "no")])
 }
 
 fn set_by_assignment(assignment: [Token]) -> Bool? {
