@@ -274,3 +274,39 @@ test "the project's own table is ordinary, even with a built-in name" with scena
 
     """)
 }
+
+test "a SQLite dump may have been taken after ANALYZE" with scenarios {
+  files = [
+    (
+      "db/2_base.sql",
+      """
+        PRAGMA foreign_keys=false;
+        CREATE TABLE orders (user_id int REFERENCES users (id));
+        CREATE TABLE users (id int PRIMARY KEY);
+        ANALYZE sqlite_schema;
+        INSERT INTO sqlite_stat1 VALUES ('users', NULL, '1');
+        """,
+    ),
+    ("db/10_seed.sql", "INSERT INTO main.users VALUES (1);"),
+  ]
+  expect_report(files, """
+    By plain numbers: 2_base.sql, 10_seed.sql
+      works
+
+    By strverscmp: 2_base.sql, 10_seed.sql
+      works
+
+    By bytes: 10_seed.sql, 2_base.sql
+      fails at 10_seed.sql:1: table users doesn't exist until 2_base.sql:3
+
+    2 unrecognized statements, which no rehearsal includes:
+      2_base.sql:1: PRAGMA foreign_keys=false;
+      2_base.sql:4: ANALYZE sqlite_schema;
+
+    Proposed names, for the order by plain numbers:
+      2_base.sql   ->  001_base.sql
+      10_seed.sql  ->  002_seed.sql
+    Careful: check the unrecognized statements by hand, since they may need another order.
+
+    """)
+}
