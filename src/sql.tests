@@ -118,6 +118,8 @@ test "the database's built-in tables are known by their names, in any case" {
     "\"DUAL\"",
     "sqlite_master",
     "`sqlite_schema`",
+    "\"sqlite_stat1\"",
+    "SQLITE_STAT4",
     "PG_roles",
     "\"pg_a.b\"",
     "\"INFORMATION_SCHEMA\".tables",
@@ -141,6 +143,7 @@ test "a name that only resembles a built-in one is ordinary" {
     "sys.dbo.orders",
     "\"sys.objects\"",
     "sqlite_sequence",
+    "sqlite_stats",
   )
   expect read("select * from {name}").starts_with("use(")
 }

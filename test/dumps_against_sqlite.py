@@ -1,5 +1,5 @@
 #!/usr/bin/env python3
-"""Asks a real SQLite what its settings mean, and expects the built program to agree."""
+"""Asks a real SQLite what its settings mean and what its dumps hold, and tries the built program."""
 import itertools
 import os
 import sqlite3
@@ -27,3 +27,17 @@ for word, spell, form in itertools.product(
     database.executescript(f"PRAGMA foreign_keys=ON; {pragma}")
     (is_on,) = database.execute("PRAGMA foreign_keys").fetchone()
     assert is_accepted(f"{pragma} CREATE TABLE a (x REFERENCES b);") == (not is_on), pragma
+
+# Whatever a database has been through, its dump is a script that works.
+HISTORY = [
+    "CREATE TABLE a (x); CREATE INDEX i ON a (x); INSERT INTO a VALUES (1);",
+    "CREATE TABLE b (id integer PRIMARY KEY AUTOINCREMENT); INSERT INTO b VALUES (1);",
+    "CREATE TABLE c (x UNIQUE); INSERT INTO c VALUES (1); CREATE VIEW v AS SELECT x FROM c;",
+    "ANALYZE;",
+]
+for count in range(1, len(HISTORY) + 1):
+    for history in itertools.permutations(HISTORY, count):
+        database = sqlite3.connect(":memory:")
+        database.executescript("".join(history))
+        dump = "\n".join(database.iterdump())
+        assert is_accepted(dump), dump
