@@ -14,7 +14,7 @@ Each of these bends rule 1, 2 or 7 below, or leaves you with no answer.
 - **Should the command be told which database it is?** Without that, `"Users"` and `Users` are two
   tables. SQLite takes them for one, so an order
   can be wrongly refused or accepted, with no warning. SQLite's forward `REFERENCES` is refused too,
-  unless a `PRAGMA` comes first, and so is the `sqlite_stat1` in a dump of an analyzed database.
+  unless a `PRAGMA` comes first.
 - **Does `CREATE TABLE IF NOT EXISTS … AUTOINCREMENT` create sqlite_sequence when its table is already
   there?** SQLite skips the whole statement. Here it's always created, so a later use is accepted even
   if the earlier table had no AUTOINCREMENT.

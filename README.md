@@ -86,13 +86,13 @@ rehearsed nor listed, but it's still in the copy, and the report gives its first
   A `PRAGMA` may also say `false` or `no`. They come back on at any other value, and at the end of that
   script. These statements are still listed as unrecognized.
 - A use of a built-in table never fails, though dropping or renaming one does. These are `dual`,
-  `sqlite_master`, `sqlite_schema`, any name with no schema that begins with `pg_`, and any table in the
-  schemas `information_schema`, `pg_catalog` and `sys`, in any case of letters. If one of your own tables
-  has such a name, it's an ordinary table in every script.
+  `sqlite_master`, `sqlite_schema`, `sqlite_stat1`, `sqlite_stat4`, any name with no schema that begins
+  with `pg_`, and any table in the schemas `information_schema`, `pg_catalog` and `sys`, in any case of
+  letters. If one of your own tables has such a name, it's an ordinary table in every script.
 
 A name alone can't settle whether a table is built in, so that list is the limit. Any other table that
-your database supplies, such as `mysql.user` or `sqlite_stat1`, is taken to be missing, and a misspelled
-`pg_` name is taken to be there.
+your database supplies, such as `mysql.user`, is taken to be missing, and a misspelled `pg_` name is
+taken to be there.
 
 ## What's proved, and what isn't
 The proofs take the SQL reader's word for where a statement ends, whether it's understood, and what it

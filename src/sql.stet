@@ -208,7 +208,8 @@ fn is_built_in(parts: [Text]) -> Bool {
   }
 
   name = parts[0].trim_prefix("\"").lower_ascii()  // A part with a dot in it keeps its quotes.
-  name is "dual" | "sqlite_master" | "sqlite_schema" or name.starts_with("pg_")
+  name is "dual" | "sqlite_master" | "sqlite_schema" | "sqlite_stat1" | "sqlite_stat4"
+    or name.starts_with("pg_")
 }
 
 // Dumps spell out a database's default schema, where scripts written by hand leave it out.
