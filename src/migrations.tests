@@ -241,3 +241,43 @@ test "the rename of a serial column's sequence is listed" with scenarios {
 
     """)
 }
+
+test "dbo is the default schema, and names that differ only in case get a warning" with scenarios {
+  files = [
+    (
+      "db/1_base.sql",
+      """
+        CREATE TABLE [dbo].[Users] (id int);
+        CREATE TABLE "Orders" (id int);
+        """,
+    ),
+    (
+      "db/2_seed.sql",
+      """
+        INSERT INTO Users VALUES (1);
+        INSERT INTO Orders VALUES (1);
+        """,
+    ),
+  ]
+  expect_report(
+    files,
+    """
+      By plain numbers: 1_base.sql, 2_seed.sql
+        fails at 2_seed.sql:2: table orders isn't created by any recognized statement
+
+      By strverscmp: 1_base.sql, 2_seed.sql
+        fails at 2_seed.sql:2: table orders isn't created by any recognized statement
+
+      By bytes: 1_base.sql, 2_seed.sql
+        fails at 2_seed.sql:2: table orders isn't created by any recognized statement
+
+      Every statement was recognized.
+
+      No order works, so no names are proposed.
+
+      Careful: some databases take these for one table: Orders, orders
+
+      """,
+    exit_code: 1,
+  )
+}
