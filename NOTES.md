@@ -1,25 +1,12 @@
 # Notes
 
 ## Open questions about the spec
-Each of these bends rule 1, 2 or 7 below, or leaves you with no answer.
 - **Should a view with a built-in name, such as `pg_totals` or `dual`, have to be created first?** Rule 9
   says so, and rule 7 says not, since only your own table makes such a name ordinary. Rule 7 is kept: a
   use of it never fails.
 - **Should a rename between two `_id_seq` names be listed even if the old one is your own table?** That
   takes an earlier rename of a table to such a name. Listing it would accept a later use of the old
   name, against rule 1, so it's rehearsed.
-- **Should an order be accepted when a `ROLLBACK`, or the whole rest of a script, is only listed?** It
-  is, with a warning and exit code 0, even if that undoes or drops a table that's used later. An
-  `ESCAPE '\'` is enough to list the rest. Another exit code could say so.
-- **Should the command be told which database it is?** Without that, `"Users"` and `Users` are two
-  tables. SQLite takes them for one, so an order
-  can be wrongly refused or accepted, with no warning. SQLite's forward `REFERENCES` is refused too,
-  unless a `PRAGMA` comes first.
-- **Does `CREATE TABLE IF NOT EXISTS … AUTOINCREMENT` create sqlite_sequence when its table is already
-  there?** SQLite skips the whole statement. Here it's always created, so a later use is accepted even
-  if the earlier table had no AUTOINCREMENT.
-- **Is it enough that the search says when it gives up?** It often does for 60 or more scripts that are
-  wholly shuffled, and that drop and create the same names again, though an order exists.
 
 ## Rules that must always hold
 1. An order is accepted only if each of my own tables exists whenever it's used.
@@ -51,6 +38,8 @@ Each of these bends rule 1, 2 or 7 below, or leaves you with no answer.
 - A rehearsal starts from an empty database. Creating a table that exists, or renaming onto one, fails.
 - Table names ignore ASCII case unless they're in double quotes. public.users, dbo.users and main.users
   are users, but any other schema, or a database's name in front, makes a different table.
+- The warning about case goes by whole names, with their schemas, in any script, applied or not. A name
+  that a listed statement creates or drops counts. A use of a built-in table doesn't.
 - public.pg_roles and main.sqlite_master aren't built in, since they have a schema. shop.sys.objects is.
 - A column or a table that's called autoincrement doesn't create sqlite_sequence.
 - The value that turns foreign key checks off may be in quotes. FOREIGN_KEY_CHECKS may be marked

@@ -90,9 +90,28 @@ rehearsed nor listed, but it's still in the copy, and the report gives its first
   with `pg_`, and any table in the schemas `information_schema`, `pg_catalog` and `sys`, in any case of
   letters. If one of your own tables has such a name, it's an ordinary table in every script.
 
-A name alone can't settle whether a table is built in, so that list is the limit. Any other table that
-your database supplies, such as `mysql.user`, is taken to be missing, and a misspelled `pg_` name is
-taken to be there.
+## Limits
+- There's no option to name the database. So a forward `REFERENCES` needs the checks off, even for SQLite.
+- A listed `ROLLBACK`, or a listed rest of a script, gives only the usual warning and exit code, even if it
+  undoes or drops a table that's used later.
+- `CREATE TABLE IF NOT EXISTS … AUTOINCREMENT` always creates `sqlite_sequence`, though SQLite skips it
+  all if the table is there.
+- The search may give up, and says so. It often does for 60 or more scripts that are wholly shuffled, and
+  that drop and create the same names again.
+- What a listed `CREATE` or `DROP` does is a guess from its first words. What it reads isn't checked, so a
+  view may come before its tables. Its names last from script to script, even a temporary table's, and a
+  temporary table that has the name of one of your own is passed over.
+- That a name which ends in `_id_seq` is a sequence's is a guess too. A listed rename moves nothing, so
+  a rehearsed use of the new name fails.
+- The schemas `public`, `dbo` and `main` are all taken for the default one, whatever your database is.
+- `"Users"` and `Users` are two tables, since databases disagree. If rehearsed names differ only in ASCII
+  case, the report ends with a line for each such group, whatever the verdict:
+
+      Careful: some databases take these for one table: Users, users
+
+- A name alone can't settle whether a table is built in, so the list above is all. Any other table that
+  your database supplies, such as `mysql.user`, is taken to be missing. A misspelled `pg_` name is taken
+  to be there, and so is a view with a built-in name, even before it's created.
 
 ## What's proved, and what isn't
 The proofs take the SQL reader's word for where a statement ends, whether it's understood, and what it

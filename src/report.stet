@@ -94,6 +94,7 @@ pub fn write(ignored_names: [Text], project: Project, findings: Findings) -> Lis
     ])
   }
 
+  sections.push(spellings(found))
   sections
 }
 
@@ -277,4 +278,21 @@ fn cautions(project: Project, trials: [Trial], proposal: Proposal) -> Section {
   }
 
   lines
+}
+
+// Databases disagree on whether "Users" and Users are one table. Here they're two.
+fn spellings(found: [Script]) -> Section {
+  var names = Set<Text>()
+  for script in found {
+    for step in script.steps {
+      if step.action is :use(name) { names.add(name) }
+      if step.action.made() is some(name) { names.add(name) }
+      if step.action.removed() is some(name) { names.add(name) }
+    }
+  }
+
+  groups = names.keys().group_by(name => name.lower_ascii()).values().filter(it => it.size > 1)
+  groups
+    .map(it => "Careful: some databases take these for one table: {it.sorted().join(", ")}")
+    .sorted()
 }
