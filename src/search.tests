@@ -151,3 +151,13 @@ test "a search that runs out of budget doesn't say that nothing works" {
   expect find_order([], pending, 5) == :gave_up
   expect find_order([], pending, 1000) == :impossible
 }
+
+test "views that nothing uses don't make the search give up" {
+  var pending: List<Script> = [script_of([:create("a")]), script_of([:drop("a")])]
+  for n in 0..20 {
+    pending.extend([script_of([:create_if_missing("v{n}")]), script_of([:drop_if_present("v{n}")])])
+  }
+
+  pending.extend([script_of([:create("a"), :use("b")]), script_of([:use("a"), :create("b")])])
+  expect find_order([], pending, 1000) is :found(_)
+}
