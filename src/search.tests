@@ -161,3 +161,23 @@ test "views that nothing uses don't make the search give up" {
   pending.extend([script_of([:create("a"), :use("b")]), script_of([:use("a"), :create("b")])])
   expect find_order([], pending, 1000) is :found(_)
 }
+
+test "names that no script needs change no outcome, whatever the budget" (seed: u32) {
+  var rng = random.new(seed)
+  plain = shuffled_history(edit rng, 10, 4)
+  var with_views = List<Script>()
+  for script in plain {
+    view = "v{rng.below(4)}"
+    extra: Action = if rng.below(2) == 0 {
+      :create_if_missing(view)
+    } else {
+      :drop_if_present(view)
+    }
+
+    with_views.push(script_of(script.steps.map(step => step.action) + [extra]))
+  }
+
+  for budget in [0, 5, 20, 100, 1000] {
+    expect find_order([], with_views, budget) == find_order([], plain, budget)
+  }
+}
