@@ -156,13 +156,15 @@ spec fn is_numbering(ids: Map<Text, Size>) -> Bool {
   every at, entry in ids.entry_list() { entry.value == at }
 }
 
+// A table that no script needs to be there or gone, such as most views, can't stop any order. It's
+// left out, since it would only multiply the search's dead ends.
 fn number_tables(summaries: [Map<Text, Effect>]) -> Map<Text, Size> {
   claim is_numbering(result)
 
   var ids = Map<Text, Size>()
   for summary in summaries {
-    for name, _ in summary {
-      if not ids.has(name) { ids[name] = ids.size }
+    for name, effect in summary {
+      if effect.needs is not none and not ids.has(name) { ids[name] = ids.size }
     }
   }
 
@@ -175,7 +177,7 @@ fn touches_of(summary: Map<Text, Effect>, ids: Map<Text, Size>) -> List<Touch> {
   claim every id, entry in ids.entry_list() { effect_on(result, id) == summary.get(entry.key) }
 
   var touches = List<Touch>()
-  entries = summary.entry_list()
+  entries = summary.entry_list().filter(entry => ids.has(entry.key))
   for at, entry in entries {
     invariant touches.size == at
     invariant every done, touch in touches {
