@@ -39,7 +39,11 @@ spec fn listing(script: Text, statement: Unrecognized) -> [u8] {
 spec fn shows_down_sections(section: Section, found: [Script]) -> Bool {
   every script in found {
     every line in script.down_lines {
-      section.size == 1 and section[0].contains("{script.name}:{line}")
+      any places: List<Text> {
+        places.has("{script.name}:{line}")
+          and section.size == 1
+          and section[0] == "Down sections left out: " + places.join(", ")
+      }
     }
   }
 }
@@ -95,6 +99,7 @@ pub fn write(ignored_names: [Text], project: Project, findings: Findings) -> Lis
   }
 
   sections.push(spellings(found))
+  prove shows_down_sections(sections[2], project.applied + project.pending)
   sections
 }
 

@@ -58,7 +58,13 @@ pub fn parse(name: Str, source: [u8]) -> Draft {
   claim result.entries == entries_in.calls.flat_map(call => call.result else [])
 
   var entries = List<Entry>(), down_lines = List<Int>(), checks_foreign_keys = true
-  for piece in down_sections.divide(source) {
+  divided_source = down_sections.divide(source)
+  for at, piece in divided_source {
+    spec done = divided_source[..at]
+
+    invariant entries_in.calls.size == done.count(it => not it.is_down)
+    invariant down_lines == done.filter(it => it.is_down).map(it => it.line)
+
     if piece.is_down {
       down_lines.push(piece.line)
     } else {
@@ -306,23 +312,57 @@ fn own_tables(drafts: [Draft], has_serial_name: Bool) -> Set<Text> {
   proved require has_serial_name == has_table_like_serial(drafts)
   claim every name: Text { result.has(name) == is_own(drafts, name) }
 
-  var own = Set<Text>(), in_doubt = List<(Text, Text)>()
+  var own = Set<Text>()
   for draft in drafts {
     for entry in draft.entries {
-      match entry {
-        :action(action, _) => if action.made() is some(name) { own.add(name) }
-        :serial_rename(_, to, _) if has_serial_name => own.add(to)
-        :serial_rename(from, to, _) => in_doubt.push((from, to))
-        else => {}
-      }
+      if made_outright(entry, has_serial_name) is some(name) { own.add(name) }
     }
   }
 
-  while in_doubt.first_where(((from, to)) => own.has(from) and not own.has(to)) is some((_, to)) {
+  spec certain = own
+  prove every draft in drafts {
+    every entry in draft.entries {
+      made_outright(entry, has_serial_name) is not some(name) or certain.has(name)
+    }
+  }
+
+  renames = serial_renames(drafts)
+  while renames.first_where(((from, to)) => own.has(from) and not own.has(to)) is some((_, to)) {
+    invariant every name in own { is_own(drafts, name) }
+    invariant every name in certain { own.has(name) }
+
     own.add(to)
   }
 
+  prove has_all_made(own, drafts)
   own
+}
+
+// The table that an entry makes, whichever others are the project's own.
+fn made_outright(entry: Entry, has_serial_name: Bool) -> Str? {
+  match entry {
+    :action(action, _) => action.made()
+    :serial_rename(_, to, _) if has_serial_name => to
+    else => none
+  }
+}
+
+fn serial_renames(drafts: [Draft]) -> List<(Text, Text)> {
+  claim every (from, to) in result { is_own(drafts, to) or not is_own(drafts, from) }
+  claim every draft in drafts {
+    every entry in draft.entries {
+      entry is not :serial_rename(from, to, _) or result.has((from, to))
+    }
+  }
+
+  var renames = List<(Text, Text)>()
+  for draft in drafts {
+    for entry in draft.entries {
+      if entry is :serial_rename(from, to, _) { renames.push((from, to)) }
+    }
+  }
+
+  renames
 }
 
 fn resolve_draft(
