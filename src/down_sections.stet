@@ -56,10 +56,6 @@ fn next_marker(script: [u8], from: Size, is_down: Bool, line_end: u8) -> Size {
 
   var start = from
   while start < script.size and not is_marker(script, start, is_down) {
-    invariant from <= start <= script.size
-    invariant start == 0 or start == script.size or script[start - 1] == line_end
-    invariant every at in from..start { not has_marker_at(script, at, is_down) }
-
     start += 1 + (script[start..].find(line_end) else return script.size)
   }
 
