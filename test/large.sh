@@ -15,3 +15,14 @@ awk 'BEGIN {
 "$PROGRAM" db > out
 grep -E '^  5000.sql +->  0001.sql$' out
 grep -E '^  1.sql +->  5000.sql$' out
+
+# One script with 50,000 views, each of which is dropped in a Down section.
+mkdir views
+awk 'BEGIN {
+  for (n = 0; n < 50000; n++) {
+    print "-- +goose Up\nCREATE VIEW v" n " AS SELECT 1;\n-- +goose Down\nDROP VIEW v" n ";"
+  }
+  print "-- +goose Up\nSELECT * FROM v0, v49999;"
+}' > views/1.sql
+"$PROGRAM" views > out
+grep -q '^Down sections left out: 1.sql:3, .*, 1.sql:199999$' out
