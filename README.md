@@ -120,17 +120,22 @@ They go on from there to the report and the copies. They're about runs that fini
 out a crash.
 
 **Proved:**
-- *Statements.* Nothing is skipped between statements but whitespace, comments and stray semicolons.
+- *Down sections.* Each one runs from a Down line to the next Up line, or to the script's end. None of
+  it goes to the SQL reader, and all the rest of the script does. The report has an entry for each.
+- *Statements.* Nothing else is skipped between statements but whitespace, comments and stray semicolons.
   Each statement is listed as unrecognized, or else every create, rename, use and drop that was read
   from it is rehearsed, in order. The one exception is a use of a built-in name, and that's left out only
   if it isn't one of your own tables. `OWNER TO` is a use if the table is your own, and is listed if not.
+  A rename between `_id_seq` names is listed just when the rule above says, and never for your own table.
+- *Listed statements.* None creates or drops one of your own tables, or makes a name your own. Any other
+  create or drop that was read from one is rehearsed, and can't fail.
 - *Orders.* Every order has each script once, and begins with the applied ones in their recorded order.
   By plain numbers and by bytes, the scripts after those are in that method's order.
 - *Failures.* An order is shown as failing exactly when some step can't run. The script and line shown
   are those of the first such step.
-- *The proposal.* In a proposed order, every table that's used was made earlier, and hasn't been dropped
-  or renamed since, going by the recognized statements alone. If any of the three orders works, the first
-  of those is proposed, under its own method's name.
+- *The proposal.* In a proposed order, every table or view that's used was made earlier, and hasn't been
+  dropped or renamed since, going by the steps that are rehearsed. If any of the three orders works, the
+  first of those is proposed, under its own method's name.
 - *"No order works"* is only said if none does, however many scripts there are. The search may give up
   instead, and then it says so.
 - *New names.* They begin with rising numbers, all of one width, and every method puts each of them
@@ -150,8 +155,10 @@ folder.
   understood, and which tables it names. Random projects, and statements built from a grammar, are
   compared with a real SQLite. Nothing is compared with a real Postgres, MySQL or SQL Server. Their
   statements, bodies and dumps are built from pieces whose meaning is known.
-- Which names are built in, which statements only change an owner, and when foreign key checks are off,
-  so that `REFERENCES` is left out. These are compared with a model of a database.
+- Which lines are Down and Up lines, and the line number that the report gives for a section.
+- Which names are built in or end in `_id_seq`, which statements only change an owner, what a listed
+  `CREATE` or `DROP` names, and when foreign key checks are off, so that `REFERENCES` is left out. These
+  are compared with a model of a database.
 - Which files count as scripts, and reading the names in the record.
 - The order by `strverscmp`, which is compared with Python's sort by the same function, and the part of
   a new name that follows its number.
