@@ -1,12 +1,9 @@
 # Notes
 
 ## Open questions about the spec
-- **Should a view with a built-in name, such as `pg_totals` or `dual`, have to be created first?** Rule 9
-  says so, and rule 7 says not, since only your own table makes such a name ordinary. Rule 7 is kept: a
-  use of it never fails.
-- **Should a rename between two `_id_seq` names be listed even if the old one is your own table?** That
-  takes an earlier rename of a table to such a name. Listing it would accept a later use of the old
-  name, against rule 1, so it's rehearsed.
+- **Should the ALTER TABLE forms that the ticket doesn't give change columns too?** MySQL has
+  `ADD (a int, b int)`, and SQL Server has `ADD a int, b int` and `DROP COLUMN a, b`. Only the ticket's
+  forms are read, so the first changes nothing, and the others only `a`.
 
 ## Rules that must always hold
 1. An order is accepted only if each of my own tables exists whenever it's used.
@@ -18,8 +15,14 @@
 7. An order isn't refused over a built-in table, or over a foreign key that the database wouldn't check.
 8. Nothing in a Down section changes whether an order works, and every section left out is named in
    the report.
-9. An order that uses a view or a temporary table before anything creates it is refused.
-10. A listed statement never creates or drops one of my own tables.
+9. An order that uses a view or a temporary table before anything creates it is refused, unless the
+   name is a built-in one.
+10. A listed statement never creates or drops one of my own tables, and changes no columns.
+11. An order is accepted only if each own column is there at each use that README.md lists, unless its
+    table's columns are unknown or I asked for tables only.
+12. "No order works" is said only if none does, with columns counted.
+13. With `--tables-only`, every answer is what it was before columns were rehearsed, even where the
+    search gives up.
 
 ## Other rules that a user would notice
 - Scripts are the files directly in the folder that end in .sql, or begin with a digit and have no
@@ -38,6 +41,15 @@
 - A rehearsal starts from an empty database. Creating a table that exists, or renaming onto one, fails.
 - Table names ignore ASCII case unless they're in double quotes. public.users, dbo.users and main.users
   are users, but any other schema, or a database's name in front, makes a different table.
+- Column names are compared as table names are, with no warning about case.
+- Renaming a column that isn't an own one still gives the new name. `RENAME c TO c` always fails.
+- A column that got its name from a rename "already exists, from" that rename. A statement that an IF
+  excused neither made a column nor dropped it.
+- `CREATE TABLE t (a int) AS SELECT …` makes `a` an own column, but that table's columns are unknown. So
+  are those of the `sqlite_sequence` that AUTOINCREMENT creates.
+- `key`, `index` and the like begin an index if a list of names follows, as in `KEY k (a)`. Otherwise
+  they're columns, as in `key varchar(9)`.
+- An UPDATE or a DELETE that joins a table only to itself, or to a function, names one table.
 - The warning about case goes by whole names, with their schemas, in any script, applied or not. A name
   that a listed statement creates or drops counts. A use of a built-in table doesn't.
 - public.pg_roles and main.sqlite_master aren't built in, since they have a schema. shop.sys.objects is.
