@@ -24,8 +24,8 @@ pub spec fn after_effect(effect: Effect?, exists: Bool) -> Bool? {
 
 spec fn after_action(action: Action, name: Text, exists: Bool) -> Bool? {
   match action {
-    :create(made) if made == name => if exists { none } else { true }
-    :create_if_missing(made) if made == name => true
+    :create(made, _) if made == name => if exists { none } else { true }
+    :create_if_missing(made, _) if made == name => true
     :use(used) if used == name => if exists { true } else { none }
     :rename(_, to) if to == name => if exists or action == :rename(to, to) { none } else { true }
     :rename(gone, _) | :drop(gone) if gone == name => if exists { false } else { none }
@@ -116,9 +116,10 @@ fn add_action(edit summary: Map<Text, Effect>, action: Action) -> Text? {
   }
 
   match action {
-    :create(name) => add_effect(edit summary, name, :creates)
-    :create_if_missing(name) => add_effect(edit summary, name, :ensures)
-    :use(name) => add_effect(edit summary, name, :uses)
+    :create(name, _) => add_effect(edit summary, name, :creates)
+    :create_if_missing(name, _) => add_effect(edit summary, name, :ensures)
+    :use(name) | :column(rehearsal.Column { table_name: name, .. }, _) =>
+      add_effect(edit summary, name, :uses)
     :rename(from, to) if from == to => from
     :rename(from, to) =>
       add_effect(edit summary, from, :drops) else add_effect(edit summary, to, :creates)

@@ -3,7 +3,7 @@ import printf
 import unicode
 import ./history { Project }
 import ./inquiry { Findings, Proposal, Trial, Verdict }
-import ./rehearsal { Failure, Step }
+import ./rehearsal { Column, Failure, Step }
 import ./scripts { Script, Unrecognized, all_steps, names_of, steps_of }
 import ./sorting { Method }
 
@@ -177,6 +177,12 @@ fn explain(steps: [Step], failure: Failure) -> Text {
       "table {name} already exists, from {place(maker)}"
     }
     :missing(name) => "table {name} {why_missing(name, earlier, later)}"
+    :taken_column(column) => {
+      maker = latest_change(column, earlier) else panic("a step made it")
+      "column {column.table_name}.{column.name} already exists, from {place(maker)}"
+    }
+    :missing_column(column) =>
+      "column {column.table_name}.{column.name} {why_column_is_missing(column, earlier, later)}"
   }
 
   "{place(steps[failure.at])}: {reason}"
@@ -194,6 +200,50 @@ fn why_missing(name: Str, earlier: [Step], later: [Step]) -> Text {
     some(maker) => "doesn't exist until {place(maker)}"
     none => "isn't created by any recognized statement"
   }
+}
+
+fn why_column_is_missing(column: Column, earlier: [Step], later: [Step]) -> Text {
+  if latest_change(column, earlier) is some(remover) {
+    if remover.action is :column(_, :rename_to(to)) {
+      return "was renamed to {to} at {place(remover)}"
+    }
+
+    return "was dropped at {place(remover)}"
+  }
+
+  // A statement's steps for tables come first, so the next of those begins a later statement.
+  next_statement = later.find_where(step => step.action is not :column(_, _)) else later.size
+  match later[next_statement..].first_where(step => step.action.gives(column)) {
+    some(maker) => "doesn't exist until {place(maker)}"
+    none => "is missing"
+  }
+}
+
+// The latest step at which this very table, under any of its names, gained or lost the column.
+fn latest_change(column: Column, steps: [Step]) -> Step? {
+  // For each table that exists: whether it has a column of this name, and since which step.
+  var tables = Map<Text, (Bool, Size?)>()
+  for at, step in steps {
+    match step.action {
+      :create(name, columns) | :create_if_missing(name, columns) if not tables.has(name) => {
+        is_defined = columns is some(names) and names.has(column.name)
+        tables[name] = if is_defined { (true, at) } else { (false, none) }
+      }
+      :rename(from, to) => {
+        history = tables.swap_remove(from) else panic("the earlier steps work")
+        tables[to] = history
+      }
+      :drop(name) | :drop_if_present(name) => _ = tables.swap_remove(name)
+      :column(changed, action) if changed.name == column.name and action is not :use => {
+        is_there = action is :add | :add_if_missing
+        edit history = tables[changed.table_name]
+        if history.0 != is_there { history = (is_there, at) }
+      }
+      else => {}
+    }
+  }
+
+  steps[try tables[column.table_name].1]
 }
 
 fn place(step: Step) -> Text { "{step.script}:{step.line}" }

@@ -147,7 +147,8 @@ spec fn is_listing_of(listing: Unrecognized, statement: Statement) -> Bool {
 spec fn has_table_like_serial(drafts: [Draft]) -> Bool {
   any draft in drafts {
     any entry in draft.entries {
-      entry is :action(:create(name) | :create_if_missing(name), _) and sql.is_like_serial(name)
+      entry is :action(:create(name, _) | :create_if_missing(name, _), _)
+        and sql.is_like_serial(name)
     }
   }
 }
@@ -188,7 +189,7 @@ spec fn step_for(entry: Entry, script: Text, drafts: [Draft]) -> Step? {
     :serial_rename(from, to, Unrecognized { line, .. })
       if is_taken_for_table(drafts, from) => Step { action: :rename(from, to), script, line }
     :guess(:create(name), line) if not is_own(drafts, name) => Step {
-      action: :create_if_missing(name),
+      action: :create_if_missing(name, none),
       script,
       line,
     }
@@ -294,7 +295,7 @@ pub fn resolve(take drafts: List<Draft>) -> List<Script> {
 
   spec all = drafts
   has_serial_name = drafts.any(draft => draft.entries.any(entry => {
-    entry is :action(:create(name) | :create_if_missing(name), _) and sql.is_like_serial(name)
+    entry is :action(:create(name, _) | :create_if_missing(name, _), _) and sql.is_like_serial(name)
   }))
 
   own = own_tables(drafts, has_serial_name)
@@ -392,7 +393,7 @@ fn resolve_draft(
         unrecognized.push(listing)
       :guess(:create(target) | :drop(target), _) if own.has(target) => {}
       :guess(:create(target), line) =>
-        steps.push(Step { action: :create_if_missing(target), script: name, line })
+        steps.push(Step { action: :create_if_missing(target, none), script: name, line })
       :guess(:drop(target), line) =>
         steps.push(Step { action: :drop_if_present(target), script: name, line })
     }

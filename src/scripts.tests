@@ -66,7 +66,7 @@ test "whatever is in rows, comments and strings, the same steps are rehearsed" (
     "DO $x${prose}$x$;",
   )
   script = parse_alone("1", "CREATE TABLE a (x text);\n{holder}\nSELECT * FROM a;")
-  expect script.steps.map(step => step.action) == [:create("a"), :use("a")]
+  expect script.steps.map(step => step.action) == [:create("a", none), :use("a")]
 }
 
 const routines: List<Text> = [
@@ -102,12 +102,12 @@ test "nothing in a body is rehearsed, and all that's around it is" {
   name = each("x", "begin", "end", "event", "go")
   script = parse_alone("1", "{before}\n{routine}\ntruncate a;".replace("NAME", name))
   views: List<Action> = if before.contains("view event") {
-    [:create_if_missing("event")]
+    [:create_if_missing("event", none)]
   } else {
     []
   }
 
-  expect script.steps.map(step => step.action) == [Action.create("a")] + views + [:use("a")]
+  expect script.steps.map(step => step.action) == [Action.create("a", none)] + views + [:use("a")]
 }
 
 test "a long statement is listed by its start and all its lines" {
@@ -215,9 +215,9 @@ test "a listed CREATE or DROP of each kind acts on its names, unless they're the
   create = "create {kind} {if_missing} public.a {tail};"
   drop = "drop {kind} {if_present} s.b, \"a\" {tail};"
 
-  expect actions_in(create) == [:create_if_missing("a")]
+  expect actions_in(create) == [:create_if_missing("a", none)]
   expect actions_in(drop) == [:drop_if_present("s.b"), :drop_if_present("a")]
-  expect actions_in("create table a (x int); {create}") == [:create("a")]
+  expect actions_in("create table a (x int); {create}") == [:create("a", none)]
   expect actions_in("rename table c to a; {drop}") == [:rename("c", "a"), :drop_if_present("s.b")]
   expect [create, drop].all(statement => parse_alone("1", statement).unrecognized.size == 1)
 }

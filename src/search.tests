@@ -34,8 +34,8 @@ fn random_script(edit rng: random.Rng) -> Script {
   for _ in 0..=rng.below(2) {
     name = "t{rng.below(3)}"
     actions.push(match rng.below(7) {
-      0 | 1 => :create(name)
-      2 => :create_if_missing(name)
+      0 | 1 => :create(name, none)
+      2 => :create_if_missing(name, none)
       3 => :use(name)
       4 => :rename(name, "t{rng.below(3)}")
       5 => :drop(name)
@@ -75,9 +75,9 @@ fn shuffled_history(edit rng: random.Rng, script_count: Size, table_count: Size)
     for _ in 0..=rng.below(2) {
       (a, b) = (rng.below(table_count), rng.below(table_count))
       action: Action = match (exists[a], rng.below(8)) {
-        (_, 0) => :create_if_missing("t{a}")
+        (_, 0) => :create_if_missing("t{a}", none)
         (_, 1) => :drop_if_present("t{a}")
-        (false, _) => :create("t{a}")
+        (false, _) => :create("t{a}", none)
         (true, 2) => :drop("t{a}")
         (true, 3) if not exists[b] => :rename("t{a}", "t{b}")
         (true, _) => :use("t{a}")
@@ -113,11 +113,11 @@ test "with no limit, the search finds an order for any shuffled history" (seed: 
 test "the usual budget is enough for a long history that never reuses a name" (seed: u32) {
   set_time_limit(120s)
   var rng = random.new(seed), live: List<Text> = ["t0"], pending = List<Script>()
-  pending.push(script_of([:create("t0")]))
+  pending.push(script_of([:create("t0", none)]))
   for n in 1..each(63, 64, 65, 130) {
     at = rng.below(live.size)
     earlier: Action = if rng.below(4) == 0 { :drop(live.remove(at)) } else { :use(live[at]) }
-    pending.push(script_of([earlier, :create("t{n}")]))
+    pending.push(script_of([earlier, :create("t{n}", none)]))
     live.push("t{n}")
   }
 
@@ -127,13 +127,13 @@ test "the usual budget is enough for a long history that never reuses a name" (s
 
 // Two scripts that each need the other's table.
 fn deadlock() -> List<Script> {
-  [script_of([:use("x"), :create("y")]), script_of([:use("y"), :create("x")])]
+  [script_of([:use("x"), :create("y", none)]), script_of([:use("y"), :create("x", none)])]
 }
 
 test "ordinary scripts don't multiply the work of finding that nothing works" {
   var pending = deadlock()
   for n in 0..200 {
-    for action in [Action.drop("t{n}"), :use("t{n}"), :create("t{n}")] {
+    for action in [Action.drop("t{n}"), :use("t{n}"), :create("t{n}", none)] {
       pending.push(script_of([action]))
     }
   }
@@ -145,7 +145,7 @@ test "ordinary scripts don't multiply the work of finding that nothing works" {
 test "a search that runs out of budget doesn't say that nothing works" {
   var pending = deadlock()
   for _ in 0..4 {
-    pending.extend([script_of([:create("a")]), script_of([:drop("a")])])
+    pending.extend([script_of([:create("a", none)]), script_of([:drop("a")])])
   }
 
   expect find_order([], pending, 5) == :gave_up
@@ -153,12 +153,18 @@ test "a search that runs out of budget doesn't say that nothing works" {
 }
 
 test "views that nothing uses don't make the search give up" {
-  var pending: List<Script> = [script_of([:create("a")]), script_of([:drop("a")])]
+  var pending: List<Script> = [script_of([:create("a", none)]), script_of([:drop("a")])]
   for n in 0..20 {
-    pending.extend([script_of([:create_if_missing("v{n}")]), script_of([:drop_if_present("v{n}")])])
+    pending.extend([
+      script_of([:create_if_missing("v{n}", none)]),
+      script_of([:drop_if_present("v{n}")]),
+    ])
   }
 
-  pending.extend([script_of([:create("a"), :use("b")]), script_of([:use("a"), :create("b")])])
+  pending.extend([
+    script_of([:create("a", none), :use("b")]),
+    script_of([:use("a"), :create("b", none)]),
+  ])
   expect find_order([], pending, 1000) is :found(_)
 }
 
@@ -169,7 +175,7 @@ test "names that no script needs change no outcome, whatever the budget" (seed: 
   for script in plain {
     view = "v{rng.below(4)}"
     extra: Action = if rng.below(2) == 0 {
-      :create_if_missing(view)
+      :create_if_missing(view, none)
     } else {
       :drop_if_present(view)
     }

@@ -105,9 +105,11 @@ fn Parser.create_table(edit self) -> List<Operation> {
   // A foreign key may refer to the new table itself, but a query can't read it yet.
   mentions = @mentions_in_rest(:other).filter(it => not (it.is_foreign_key and it.name.key == name))
   var operations = uses(mentions.map(it => it.name))
-  operations.push(:certain(if is_conditional { :create_if_missing(name) } else { :create(name) }))
+  operations.push(
+    :certain(if is_conditional { :create_if_missing(name, none) } else { :create(name, none) })
+  )
   if makes_sequence {
-    operations.push(:certain(:create_if_missing("sqlite_sequence")))
+    operations.push(:certain(:create_if_missing("sqlite_sequence", none)))
   }
 
   operations

@@ -16,7 +16,12 @@ fn read(statement: Str, checks_foreign_keys: Bool = true) -> Text {
 }
 
 fn describe(operation: Operation) -> Text {
-  if operation is :certain(action) { "{action}" } else { "{operation}" }
+  match operation {
+    :certain(:create(name, none)) => "create({name})"
+    :certain(:create_if_missing(name, none)) => "create_if_missing({name})"
+    :certain(action) => "{action}"
+    else => "{operation}"
+  }
 }
 
 test "creating a table" {
