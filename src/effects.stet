@@ -1,151 +1,254 @@
-// Sums a script up by what it needs of each table beforehand, and how it leaves that table. That's
-// all that matters to the scripts around it.
-import ./rehearsal { Action, Step }
+// Sums a script up by what it needs of each table and column beforehand, and how it leaves them.
+// That's all that matters to the scripts around it.
+import graph
+import ./rehearsal { Action, Column, State, Step }
 
-// Both columns say whether the table exists. An effect that needs none can run either way.
-pub table Effect | needs: Bool? | leaves: Bool {
-  uses           | true         | true
-  creates        | false        | true
-  ensures        | none         | true
-  drops          | true         | false
-  borrows        | false        | false
-  clears         | none         | false
+// A column, or else the table itself, whose state is only ever :present or :no_table.
+pub data Item { table_name: Text, column: Text? = none }
+
+// The state that an item is left in, for each that it may begin in. With none, the script fails.
+pub data Effect { if_no_table: State?, if_absent: State?, if_present: State?, if_unknown: State? }
+
+pub fn Effect.after(self, state: State) -> State? {
+  match state {
+    :no_table => @if_no_table
+    :absent => @if_absent
+    :present => @if_present
+    :unknown => @if_unknown
+  }
 }
 
-pub fn Effect.can_follow(self, exists: Bool) -> Bool { @needs != not exists }
+pub fn Effect.allows(self, state: State) -> Bool { @after(state) is not none }
 
-// These three say whether a table exists afterward, given whether it did before. They give none if
-// something can't run because of that table.
-
-pub spec fn after_effect(effect: Effect?, exists: Bool) -> Bool? {
-  some(known) = effect else return exists
-  if known.needs == not exists { none } else { known.leaves }
+fn Effect.of(after: fn(State) -> State?) -> Effect {
+  Effect {
+    if_no_table: after(:no_table),
+    if_absent: after(:absent),
+    if_present: after(:present),
+    if_unknown: after(:unknown),
+  }
 }
 
-spec fn after_action(action: Action, name: Text, exists: Bool) -> Bool? {
+pub fn Effect.nothing() -> Effect { Effect.of(state => state) }
+
+// An item ends up as the effect leaves what began as `source`. That's the item itself, unless a
+// table was renamed.
+pub data Change { source: Item, effect: Effect }
+
+pub type Summary = Map<Item, Change>
+
+pub fn change_of(summary: Summary, item: Item) -> Change {
+  summary.get(item) else Change { source: item, effect: Effect.nothing() }
+}
+
+// The columns to follow in each table.
+pub type Followed = Map<Text, Set<Text>>
+
+pub fn is_followed(followed: Followed, item: Item) -> Bool {
+  item.column is not some(name)
+    or (followed.get(item.table_name) is some(names) and names.has(name))
+}
+
+// Picks the columns that some step could fail over, under every name that renames link.
+pub fn columns_to_follow(steps: [Step]) -> Followed {
+  var ids = Map<Text, Size>(), linked = graph.UnionFind.new(), needed = Set<Column>()
+  for step in steps {
+    match step.action {
+      :rename(from, to) => _ = linked.union(number(edit ids, from), number(edit ids, to))
+      :column(column, :use | :add | :drop | :rename_to(_)) => needed.add(column)
+      else => {}
+    }
+  }
+
+  var by_group = Map<Size, Set<Text>>(), followed = Followed()
+  for column in needed {
+    group = linked.find(number(edit ids, column.table_name))
+    by_group.get_or_insert(group, Set()).add(column.name)
+  }
+
+  for name, id in ids {
+    if by_group.get(linked.find(id)) is some(columns) { followed[name] = columns }
+  }
+
+  followed
+}
+
+fn number(edit ids: Map<Text, Size>, name: Text) -> Size {
+  next = ids.size
+  ids.get_or_insert(name, next)
+}
+
+// A rename has the two names trade their columns. The new name had none, or else the rename fails.
+fn item_before(action: Action, item: Item) -> Item {
   match action {
-    :create(made, _) if made == name => if exists { none } else { true }
-    :create_if_missing(made, _) if made == name => true
-    :use(used) if used == name => if exists { true } else { none }
-    :rename(_, to) if to == name => if exists or action == :rename(to, to) { none } else { true }
-    :rename(gone, _) | :drop(gone) if gone == name => if exists { false } else { none }
-    :drop_if_present(gone) if gone == name => false
-    else => exists
+    _ if item.column is none => item
+    :rename(from, to) if to == item.table_name => Item { table_name: from, column: item.column }
+    :rename(from, to) if from == item.table_name => Item { table_name: to, column: item.column }
+    else => item
   }
 }
 
-pub spec fn after_steps(steps: [Step], name: Text, exists: Bool) -> Bool? {
-  last = steps.last() else return exists
-  after_action(last.action, name, try after_steps(steps[..steps.size - 1], name, exists))
+// Takes the state of `item_before`, and gives none if the action can't run because of that.
+fn after_action(action: Action, item: Item, state: State) -> State? {
+  match item.column {
+    some(name) => column_after(action, Column { table_name: item.table_name, name }, state)
+    none => table_after(action, item.table_name, state)
+  }
 }
 
-pub proof fn steps_follow_on(first: [Step], second: [Step], name: Text, exists: Bool) {
+fn table_after(action: Action, name: Text, state: State) -> State? {
+  match action {
+    :create(made, _) if made == name => if state is :no_table { :present } else { none }
+    :create_if_missing(made, _) if made == name => if state is :no_table | :present {
+      :present
+    } else {
+      none
+    }
+    :use(used) | :column(Column { table_name: used, .. }, _) if used == name => if state
+        is :present {
+      :present
+    } else {
+      none
+    }
+    :rename(from, to) if to == name => if state is :no_table and from != to {
+      :present
+    } else {
+      none
+    }
+    :rename(gone, _) | :drop(gone) if gone == name => if state is :present {
+      :no_table
+    } else {
+      none
+    }
+    :drop_if_present(gone) if gone == name => if state is :no_table | :present {
+      :no_table
+    } else {
+      none
+    }
+    else => state
+  }
+}
+
+fn column_after(action: Action, column: Column, state: State) -> State? {
+  name = column.table_name
+  match (action, state) {
+    (:create(made, columns) | :create_if_missing(made, columns), :no_table)
+      if made == name => match columns {
+        some(names) => if names.has(column.name) { :present } else { :absent }
+        none => :unknown
+      }
+    (:create(made, _), _) if made == name => none
+    (:rename(_, to), _) if to == name => if state is :no_table { none } else { state }
+    (:rename(from, _), _) if from == name => if state is :no_table { state } else { none }
+    (:drop(gone), :no_table) if gone == name => none
+    (:drop(gone) | :drop_if_present(gone), _) if gone == name => :no_table
+    (:column(changed, what), _) if changed == column => match (what, state) {
+      (_, :unknown) => :unknown
+      (:add, :absent) | (:add_if_missing, :absent | :present) | (:use, :present) => :present
+      (:drop | :rename_to(_), :present) | (:drop_if_present, :absent | :present) => :absent
+      else => none
+    }
+    else => state
+  }
+}
+
+// What the item was before the steps.
+pub spec fn source_of(steps: [Step], item: Item) -> Item {
+  last = steps.last() else return item
+  source_of(steps[..steps.size - 1], item_before(last.action, item))
+}
+
+// The item's state after the steps, given its source's. It's none if that stops one of them.
+pub spec fn after_steps(steps: [Step], item: Item, state: State) -> State? {
+  last = steps.last() else return state
+  before = try after_steps(steps[..steps.size - 1], item_before(last.action, item), state)
+  after_action(last.action, item, before)
+}
+
+pub proof fn steps_follow_on(first: [Step], second: [Step], item: Item, state: State) {
   decreases second.size
-  claim after_steps(first + second, name, exists) == match after_steps(first, name, exists) {
-    some(between) => after_steps(second, name, between)
-    none => none
-  }
+  claim after_steps(first + second, item, state)
+    == match after_steps(first, source_of(second, item), state) {
+      some(between) => after_steps(second, item, between)
+      none => none
+    }
 
-  if second.size > 0 {
-    shorter = second[..second.size - 1]
-    steps_follow_on(first, shorter, name, exists)
+  if second.last() is some(last) {
+    steps_follow_on(first, second[..second.size - 1], item_before(last.action, item), state)
   }
 }
 
-// Taking one table at a time agrees with a rehearsal.
-pub proof fn what_works_suits_each_table(steps: [Step], count: Int, name: Text) {
+spec fn state_of(steps: [Step], count: Int, item: Item) -> State {
+  match item.column {
+    some(name) => rehearsal.state_after(steps, count, Column { table_name: item.table_name, name })
+    none => if rehearsal.exists(steps, count, item.table_name) { :present } else { :no_table }
+  }
+}
+
+// Taking one item at a time agrees with a rehearsal.
+pub proof fn what_works_suits_each_item(steps: [Step], count: Int, item: Item) {
   require rehearsal.works(steps), 0 <= count <= steps.size
   decreases count
-  claim after_steps(steps[..count], name, false) == rehearsal.exists(steps, count, name)
+  claim after_steps(steps[..count], item, :no_table) == state_of(steps, count, item)
 
-  if count > 0 { what_works_suits_each_table(steps, count - 1, name) }
-}
-
-pub spec fn is_summary(summary: Map<Text, Effect>, steps: [Step]) -> Bool {
-  every name: Text {
-    after_steps(steps, name, true) == after_effect(summary.get(name), true)
-      and after_steps(steps, name, false) == after_effect(summary.get(name), false)
+  if count > 0 {
+    what_works_suits_each_item(steps, count - 1, item_before(steps[count - 1].action, item))
   }
 }
 
-pub spec fn is_hopeless(steps: [Step], name: Text) -> Bool {
-  after_steps(steps, name, true) is none and after_steps(steps, name, false) is none
+pub spec fn is_change(change: Change, steps: [Step], item: Item) -> Bool {
+  change.source == source_of(steps, item) and every state: State {
+    change.effect.after(state) == after_steps(steps, item, state)
+  }
 }
 
-// Returns none if the steps contradict each other, and so fail in any order.
-pub fn summarize(steps: [Step]) -> Map<Text, Effect>? {
-  claim if result is some(summary) { is_summary(summary, steps) }
-  claim if result is none {
-    any name: Text { is_hopeless(steps, name) }
+pub spec fn is_summary(summary: Summary, steps: [Step], followed: Followed) -> Bool {
+  (every item, _ in summary { is_followed(followed, item) }) and every item: Item {
+    if is_followed(followed, item) { is_change(change_of(summary, item), steps, item) }
   }
+}
 
-  var summary = Map<Text, Effect>()
+pub fn summarize(steps: [Step], followed: Followed) -> Summary {
+  claim is_summary(result, steps, followed)
+
+  var summary = Summary()
   for at, step in steps {
-    invariant is_summary(summary, steps[..at])
+    invariant is_summary(summary, steps[..at], followed)
 
-    if add_action(edit summary, step.action) is some(name) {
-      prove steps[..at + 1] + steps[at + 1..] == steps
-      proof steps_follow_on(steps[..at + 1], steps[at + 1..], name, true)
-      proof steps_follow_on(steps[..at + 1], steps[at + 1..], name, false)
-      return none
-    }
+    add_action(edit summary, step.action, followed)
   }
 
   summary
 }
 
-spec fn after_both(earlier: Effect?, action: Action, name: Text, exists: Bool) -> Bool? {
-  after_action(action, name, try after_effect(earlier, exists))
+fn add_action(edit summary: Summary, action: Action, followed: Followed) {
+  items = items_touched(action, followed)
+  changes = items.map(item => change_after(summary, action, item))
+  for at, change in take changes { summary[items[at]] = change }
 }
 
-// Returns a table at which the action contradicts what came before, if there is one.
-fn add_action(edit summary: Map<Text, Effect>, action: Action) -> Text? {
-  claim if result is some(name) {
-    every exists: Bool {
-      after_both((old summary).get(name), action, name, exists) is none
-    }
-  }
+fn change_after(summary: Summary, action: Action, item: Item) -> Change {
+  Change { source, effect } = change_of(summary, item_before(action, item))
+  Change { source, effect: Effect.of(state => after_action(action, item, try effect.after(state))) }
+}
 
-  claim if result is none {
-    every name: Text {
-      every exists: Bool {
-        after_effect(summary.get(name), exists)
-          == after_both((old summary).get(name), action, name, exists)
-      }
-    }
-  }
-
+fn items_touched(action: Action, followed: Followed) -> List<Item> {
   match action {
-    :create(name, _) => add_effect(edit summary, name, :creates)
-    :create_if_missing(name, _) => add_effect(edit summary, name, :ensures)
-    :use(name) | :column(rehearsal.Column { table_name: name, .. }, _) =>
-      add_effect(edit summary, name, :uses)
-    :rename(from, to) if from == to => from
-    :rename(from, to) =>
-      add_effect(edit summary, from, :drops) else add_effect(edit summary, to, :creates)
-    :drop(name) => add_effect(edit summary, name, :drops)
-    :drop_if_present(name) => add_effect(edit summary, name, :clears)
+    :use(name) => [Item { table_name: name }]
+    :column(Column { table_name, name }, _) => {
+      item = Item { table_name, column: name }
+      if is_followed(followed, item) { [Item { table_name }, item] } else { [Item { table_name }] }
+    }
+    :create(name, _) | :create_if_missing(name, _) | :drop(name) | :drop_if_present(name) =>
+      items_of(name, followed)
+    :rename(from, to) => {
+      if followed.get(from) != followed.get(to) { panic("columns are followed through renames") }
+      items_of(from, followed) + items_of(to, followed)
+    }
   }
 }
 
-fn add_effect(edit summary: Map<Text, Effect>, name: Text, effect: Effect) -> Text? {
-  summary[name] = if summary.get(name) is some(earlier) {
-    earlier.then(effect) else return name
-  } else {
-    effect
-  }
-
-  none
-}
-
-fn Effect.then(self, next: Effect) -> Effect? {
-  claim (result is not none) == next.can_follow(@leaves)
-  claim if result is some(both) { both.needs == @needs and both.leaves == next.leaves }
-
-  if not next.can_follow(@leaves) { return none }
-  match @needs {
-    some(true) => if next.leaves { Effect.uses } else { Effect.drops }
-    some(false) => if next.leaves { Effect.creates } else { Effect.borrows }
-    none => if next.leaves { Effect.ensures } else { Effect.clears }
-  }
+fn items_of(table_name: Text, followed: Followed) -> List<Item> {
+  columns = followed.get(table_name) else return [Item { table_name }]
+  [Item { table_name }] + columns.map(column => Item { table_name, column })
 }

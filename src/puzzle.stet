@@ -1,50 +1,87 @@
-// Ordering the scripts as a puzzle, in which scripts and tables are only numbers. The search works
-// on this, and the proofs here show that it has a solution if any order works.
-import ./effects { Effect, after_effect, after_steps }
-import ./rehearsal
+// Ordering the scripts as a puzzle, in which scripts, tables and columns are only numbers. The
+// search works on this, and the proofs here show that it has a solution if any order works.
+import ./effects { Effect, Followed, Item, Summary, after_steps, source_of }
+import ./rehearsal { State, Step }
 import ./scripts { Script, all_steps }
 
 part proofs/puzzle
 
-pub data Touch { table_id: Size, effect: Effect }
+// What a script does with one item. A column moves if its table is renamed. Then `leaving` is the
+// effect on what was here, and `arriving` the effect on what takes its place.
+pub type Role = stays(Effect) | moves(leaving: Effect, arriving: Effect)
 
-// `touches` has a list for each pending script, and `exists` says how the applied ones left each
-// table.
-pub data Puzzle { touches: List<List<Touch>>, exists: List<Bool> }
-
-// Says whether each script is still to run, and whether each table exists.
-pub spec data Position { remaining: List<Bool>, exists: List<Bool> }
-
-pub spec fn Puzzle.start(self) -> Position {
-  Position { remaining: @touches.map(_ => true), exists: @exists }
-}
-
-// No script touches a table twice, or one that the puzzle doesn't have.
-pub spec fn is_well_formed(script: [Touch], table_count: Int) -> Bool {
-  every at, touch in script {
-    touch.table_id < table_count
-      and effect_on(script, touch.table_id) == touch.effect
-      and every earlier in 0..at { script[earlier].table_id != touch.table_id }
+pub fn Role.allows(self, state: State) -> Bool {
+  match self {
+    :stays(effect) | :moves(effect, _) => effect.allows(state)
   }
 }
 
-pub spec fn effect_on(script: [Touch], table_id: Int) -> Effect? {
+// The item's state afterward, given its source's.
+pub fn Role.brings(self, state: State) -> State? {
+  match self {
+    :stays(effect) | :moves(_, effect) => effect.after(state)
+  }
+}
+
+// Whether the item could go from one state to the other, whatever its source's is.
+pub fn Role.may_turn(self, from: State, to: State) -> Bool {
+  match self {
+    :stays(effect) => effect.after(from) == to
+    :moves(leaving, arriving) =>
+      leaving.allows(from) and State.all.any(state => arriving.after(state) == to)
+  }
+}
+
+pub data Touch { id: Size, source: Size, role: Role }
+
+// `touches` has a list for each pending script, and `states` says how the applied ones left each
+// item.
+pub data Puzzle { touches: List<List<Touch>>, states: List<State> }
+
+// Says whether each script is still to run, and gives each item's state.
+pub spec data Position { remaining: List<Bool>, states: List<State> }
+
+pub spec fn Puzzle.start(self) -> Position {
+  Position { remaining: @touches.map(_ => true), states: @states }
+}
+
+// No script touches an item twice, or one that the puzzle doesn't have. An item that stays is its
+// own source, and no other's.
+pub spec fn is_well_formed(script: [Touch], item_count: Int) -> Bool {
+  every at, touch in script {
+    touch.id < item_count
+      and touch.source < item_count
+      and touch_on(script, touch.id) == touch
+      and (every earlier in 0..at { script[earlier].id != touch.id })
+      and match touch.role {
+        :stays(_) => touch.source == touch.id
+        :moves(_, _) => touch_on(script, touch.source)?.role is some(:moves(_, _))
+      }
+  }
+}
+
+pub spec fn touch_on(script: [Touch], id: Int) -> Touch? {
   opaque
 
   claim match result {
-    some(effect) => any touch in script { touch.table_id == table_id and touch.effect == effect }
-    none => every touch in script { touch.table_id != table_id }
+    some(found) => found.id == id and script.has(found)
+    none => every touch in script { touch.id != id }
   }
 
-  script.first_where(touch => touch.table_id == table_id)?.effect
+  script.first_where(touch => touch.id == id)
+}
+
+// An item's state after a script, or none if the script can't run because of it or its source.
+pub spec fn after_script(script: [Touch], states: [State], id: Int) -> State? {
+  state = try states.get(id)
+  touch = touch_on(script, id) else return state
+  if touch.role.allows(state) { touch.role.brings(try states.get(touch.source)) } else { none }
 }
 
 pub spec fn Position.can_run(self, touches: [List<Touch>], script: Int) -> Bool {
   0 <= script < min(touches.size, @remaining.size)
     and @remaining[script]
-    and every id, exists in @exists {
-      after_effect(effect_on(touches[script], id), exists) is not none
-    }
+    and every id in 0..@states.size { after_script(touches[script], @states, id) is not none }
 }
 
 pub spec fn Position.after(self, touches: [List<Touch>], script: Int) -> Position {
@@ -52,14 +89,14 @@ pub spec fn Position.after(self, touches: [List<Touch>], script: Int) -> Positio
 
   require 0 <= script < min(touches.size, @remaining.size)
   claim result.remaining == @remaining.with_item_at(script, false)
-  claim result.exists.size == @exists.size and every id, exists in @exists {
-    result.exists[id] == (effect_on(touches[script], id)?.leaves else exists)
+  claim result.states.size == @states.size and every id, state in @states {
+    result.states[id] == (after_script(touches[script], @states, id) else state)
   }
 
   Position {
     remaining: @remaining.with_item_at(script, false),
-    exists: range_list(0, @exists.size)
-      .map(id => effect_on(touches[script], id)?.leaves else @exists[id]),
+    states: range_list(0, @states.size)
+      .map(id => after_script(touches[script], @states, id) else @states[id]),
   }
 }
 
@@ -81,11 +118,11 @@ pub spec fn is_solution(order: [Script], applied: [Script], pending: [Script]) -
   is_permutation(order, pending) and rehearsal.works(all_steps(applied + order))
 }
 
-// Returns none if the applied scripts fail, or a pending one fails wherever it's put.
+// Returns none if the applied scripts fail.
 pub fn of(applied: [Script], pending: [Script]) -> Puzzle? {
   claim if result is some(puzzle) {
     puzzle.touches.size == pending.size
-      and every script in puzzle.touches { is_well_formed(script, puzzle.exists.size) }
+      and every script in puzzle.touches { is_well_formed(script, puzzle.states.size) }
   }
 
   // Nothing that works is lost on the way.
@@ -95,7 +132,8 @@ pub fn of(applied: [Script], pending: [Script]) -> Puzzle? {
     }
   }
 
-  before = summarize_applied(applied) else {
+  followed = effects.columns_to_follow(scripts.steps_of(applied + pending))
+  before = summarize_applied(applied, followed) else {
     prove every order: List<Script> { not is_solution(order, applied, pending) } by {
       failed_history_is_final(order, applied, pending)
     }
@@ -103,107 +141,123 @@ pub fn of(applied: [Script], pending: [Script]) -> Puzzle? {
     return none
   }
 
-  var summaries = List<Map<Text, Effect>>()
+  var summaries = List<Summary>()
   for at, script in pending {
     invariant summaries.size == at
-    invariant every done, summary in summaries { effects.is_summary(summary, pending[done].steps) }
-
-    summary = effects.summarize(script.steps) else {
-      prove every order: List<Script> { not is_solution(order, applied, pending) } by {
-        hopeless_script_is_final(order, applied, pending, script)
-      }
-
-      return none
+    invariant every done, summary in summaries {
+      effects.is_summary(summary, pending[done].steps, followed)
     }
 
-    summaries.push(summary)
+    summaries.push(effects.summarize(script.steps, followed))
   }
 
-  ids = number_tables(summaries)
-  names = ids.keys()
+  ids = number_items(summaries)
+  items = ids.keys()
   puzzle = Puzzle {
     touches: summaries.map(summary => touches_of(summary, ids)),
-    exists: names.map(name => before.get(name) is some(last) and last.leaves),
+    states: items.map(item => before.get(item) else :no_table),
   }
 
-  // Table by table, the puzzle says just what the scripts do.
-  prove describes(puzzle.touches, pending, names) and is_after(puzzle.exists, applied, names)
+  // Item by item, the puzzle asks no more than the scripts do.
+  prove describes(puzzle.touches, pending, items) and is_after(puzzle.states, applied, items)
   prove every order: List<Script> {
     if is_solution(order, applied, pending) { puzzle.start().can_finish(puzzle.touches) }
   } by {
-    solution_solves_puzzle(puzzle, names, order, applied, pending)
+    solution_solves_puzzle(puzzle, items, order, applied, pending)
   }
 
   puzzle
 }
 
-fn summarize_applied(applied: [Script]) -> Map<Text, Effect>? {
-  claim if result is some(summary) {
-    every name: Text {
-      after_steps(all_steps(applied), name, false) == (summary.get(name)?.leaves else false)
+fn summarize_applied(applied: [Script], followed: Followed) -> Map<Item, State>? {
+  claim if result is some(states) {
+    every item: Item {
+      if effects.is_followed(followed, item) {
+        after_steps(all_steps(applied), item, :no_table) == (states.get(item) else :no_table)
+      }
     }
   }
 
   claim if result is none {
-    any name: Text { after_steps(all_steps(applied), name, false) is none }
+    any item: Item { after_steps(all_steps(applied), item, :no_table) is none }
   }
 
-  summary = try effects.summarize(scripts.steps_of(applied))
-  if summary.any((_, effect) => not effect.can_follow(false)) { none } else { summary }
+  var states = Map<Item, State>()
+  for item, change in effects.summarize(scripts.steps_of(applied), followed) {
+    states[item] = try change.effect.after(:no_table)
+  }
+
+  states
 }
 
-spec fn is_numbering(ids: Map<Text, Size>) -> Bool {
+spec fn is_numbering(ids: Map<Item, Size>) -> Bool {
   every at, entry in ids.entry_list() { entry.value == at }
 }
 
 // A table that no script needs to be there or gone, such as most views, can't stop any order. It's
 // left out, since it would only multiply the search's dead ends.
-fn number_tables(summaries: [Map<Text, Effect>]) -> Map<Text, Size> {
+fn number_items(summaries: [Summary]) -> Map<Item, Size> {
   claim is_numbering(result)
 
-  var ids = Map<Text, Size>()
+  var ids = Map<Item, Size>()
   for summary in summaries {
-    for name, effect in summary {
-      if effect.needs is not none and not ids.has(name) { ids[name] = ids.size }
+    for item, change in summary {
+      is_needed = item.column is not none
+        or not (change.effect.allows(:present) and change.effect.allows(:no_table))
+      if is_needed and not ids.has(item) { ids[item] = ids.size }
     }
   }
 
   ids
 }
 
-fn touches_of(summary: Map<Text, Effect>, ids: Map<Text, Size>) -> List<Touch> {
+fn touches_of(summary: Summary, ids: Map<Item, Size>) -> List<Touch> {
   proved require is_numbering(ids)
   claim is_well_formed(result, ids.size)
-  claim every id, entry in ids.entry_list() { effect_on(result, id) == summary.get(entry.key) }
+
+  var leaving = Map<Item, Effect>()
+  for item, change in summary {
+    if change.source != item { leaving[change.source] = change.effect }
+  }
 
   var touches = List<Touch>()
-  entries = summary.entry_list().filter(entry => ids.has(entry.key))
-  for at, entry in entries {
-    invariant touches.size == at
-    invariant every done, touch in touches {
-      touch.table_id < ids.size
-        and ids.entry_list()[touch.table_id].key == entries[done].key
-        and touch.effect == entries[done].value
+  for item, change in summary {
+    id = ids.get(item) else continue
+    role: Role = if change.source == item {
+      :stays(change.effect)
+    } else {
+      :moves(leaving[item], change.effect)
     }
 
-    touches.push(Touch { table_id: ids[entry.key], effect: entry.value })
+    touches.push(Touch { id, source: ids[change.source], role })
   }
 
   touches
 }
 
-// `names` has the name of each table.
-spec fn describes(touches: [List<Touch>], pending: [Script], names: [Text]) -> Bool {
+// `items` says which item each number stands for.
+spec fn is_touch_for(touch: Touch?, steps: [Step], item: Item, items: [Item]) -> Bool {
+  some(Touch { source, role, .. }) = touch
+    else return source_of(steps, item) == item
+      and every state: State { after_steps(steps, item, state) == state }
+
+  items.get(source) == source_of(steps, item) and every state: State {
+    role.brings(state) == after_steps(steps, item, state)
+      and (role.allows(state) or any other: Item {
+        source_of(steps, other) == item and after_steps(steps, other, state) is none
+      })
+  }
+}
+
+spec fn describes(touches: [List<Touch>], pending: [Script], items: [Item]) -> Bool {
   touches.size == pending.size and every at, script in pending {
-    every id, name in names {
-      every exists: Bool {
-        after_steps(script.steps, name, exists) == after_effect(effect_on(touches[at], id), exists)
-      }
+    every id, item in items {
+      is_touch_for(touch_on(touches[at], id), script.steps, item, items)
     }
   }
 }
 
-spec fn is_after(exists: [Bool], done: [Script], names: [Text]) -> Bool {
-  exists.size == names.size
-    and every id, name in names { after_steps(all_steps(done), name, false) == exists[id] }
+spec fn is_after(states: [State], done: [Script], items: [Item]) -> Bool {
+  states.size == items.size
+    and every id, item in items { after_steps(all_steps(done), item, :no_table) == states[id] }
 }

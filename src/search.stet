@@ -1,8 +1,8 @@
 // Looks for a working order when no sort gives one. It's a depth-first search, which can take
 // exponential time, so it has a budget. What it finds is still rehearsed like any other order.
 import ./bits
-import ./effects { Effect, after_effect }
-import ./puzzle { Position, Puzzle, Touch, effect_on }
+import ./puzzle { Position, Puzzle, Role, Touch, after_script, touch_on }
+import ./rehearsal { State }
 import ./scripts { Script }
 
 part proofs/search
@@ -10,12 +10,12 @@ part proofs/search
 // `found` has each pending script's position in the list that was given, in the order to run them.
 pub type Outcome = found(List<Size>) | impossible | gave_up
 
-// `was` says whether each table that the script touches existed before it.
-data Move { script: Size, was: List<Bool>, before: ProofOnly<Position> }
+// `was` has the state, before the script, of each item that it touches.
+data Move { script: Size, was: List<State>, before: ProofOnly<Position> }
 
-// `state` has a bit for each script that's still to run, and then one for each table that exists.
-// For each table, `waiting` counts the scripts that are still to run, by their effect on it.
-type Board { touches: List<List<Touch>>, state: List<u64>, waiting: List<[Int; 6]> }
+// `state` has a bit for each script that's still to run, and then two for each item's state. For
+// each item, `waiting` counts the scripts that are still to run, by what they do with it.
+type Board { touches: List<List<Touch>>, state: List<u64>, waiting: List<Map<Role, Int>> }
   claim every script in @touches { puzzle.is_well_formed(script, @waiting.size) }
   claim are_counts(@waiting, @touches, position_of(@state, @touches.size, @waiting.size).remaining)
 
@@ -29,15 +29,15 @@ pub fn find_order(applied: [Script], pending: [Script], max_dead_ends: Size) -> 
 }
 
 fn solve(take given: Puzzle, max_dead_ends: Size) -> Outcome {
-  proved require every script in given.touches { puzzle.is_well_formed(script, given.exists.size) }
+  proved require every script in given.touches { puzzle.is_well_formed(script, given.states.size) }
   claim if result is :impossible { not given.start().can_finish(given.touches) }
 
   spec touches = given.touches
   spec start = given.start()
-  spec table_count = given.exists.size
+  spec item_count = given.states.size
   var board = Board.of(given)
-  for table_id in 0..board.waiting.size {
-    if board.is_stranded(table_id) { return :impossible }
+  for id in 0..board.waiting.size {
+    if board.is_trapped(id, State.all) or board.is_stranded(id) { return :impossible }
   }
 
   var moves = List<Move>(), dead_ends = Set<List<u64>>(), from: Size = 0
@@ -45,7 +45,7 @@ fn solve(take given: Puzzle, max_dead_ends: Size) -> Outcome {
     // Every choice that's been passed over, here or on the way here, leads to no solution.
     invariant is_path(touches, start, moves, board.position())
     invariant none_wins_before(touches, board.position(), from)
-    invariant are_dead_ends(dead_ends, touches, table_count)
+    invariant are_dead_ends(dead_ends, touches, item_count)
 
     if board.next_runnable(from) is some(script) {
       moves.push(board.run(script))
@@ -57,7 +57,7 @@ fn solve(take given: Puzzle, max_dead_ends: Size) -> Outcome {
     loop {
       invariant is_path(touches, start, moves, board.position())
       invariant not board.position().can_finish(touches)
-      invariant are_dead_ends(dead_ends, touches, table_count)
+      invariant are_dead_ends(dead_ends, touches, item_count)
 
       dead_ends.add(board.state)
       move = moves.pop() else return :impossible
@@ -74,47 +74,76 @@ fn solve(take given: Puzzle, max_dead_ends: Size) -> Outcome {
 }
 
 fn Board.of(take given: Puzzle) -> Board {
-  proved require every script in given.touches { puzzle.is_well_formed(script, given.exists.size) }
+  proved require every script in given.touches { puzzle.is_well_formed(script, given.states.size) }
   claim result.touches == given.touches and result.position() == given.start()
 
-  Puzzle { touches, exists } = take given
-  state = bits.all_clear(touches.size + exists.size)
-  var board = Board { touches, state, waiting: List.filled(exists.size, [0; 6]) }
+  Puzzle { touches, states } = take given
+  state = bits.all_clear(touches.size + 2 * states.size)
+  var board = Board { touches, state, waiting: List.filled(states.size, Map<Role, Int>()) }
   for script in 0..board.touches.size {
     invariant every at, is_left in board.position().remaining { is_left == (at < script) }
 
     board.set_remaining(script, true)
   }
 
-  for table_id, is_there in exists {
-    invariant every id in 0..table_id { board.position().exists[id] == exists[id] }
+  for id, start in states {
+    invariant every done in 0..id { board.position().states[done] == states[done] }
 
-    board.set_exists(table_id, is_there)
+    board.set_state(id, start)
   }
 
   board
 }
 
-fn Board.exists(self, table_id: Size) -> Bool {
-  claim if table_id < @waiting.size { result == @position().exists[table_id] }
-
-  bits.get(@state, @touches.size + table_id)
+table state_from(low: Bool, high: Bool) -> State {
+  false | false => :no_table
+  true  | false => :absent
+  false | true  => :present
+  true  | true  => :unknown
 }
 
-fn Board.set_exists(edit self, table_id: Size, exists: Bool) {
-  proved require table_id < @waiting.size
+fn Board.state_of(self, id: Size) -> State {
+  claim if id < @waiting.size { result == @position().states[id] }
+
+  at = @touches.size + 2 * id
+  state_from(bits.get(@state, at), bits.get(@state, at + 1))
+}
+
+fn Board.set_state(edit self, id: Size, state: State) {
+  proved require id < @waiting.size
   claim @touches == old @touches and @waiting.size == old @waiting.size
   claim @position().remaining == (old @position()).remaining
-  claim @position().exists == (old @position()).exists.with_item_at(table_id, exists)
+  claim @position().states == (old @position()).states.with_item_at(id, state)
 
-  bits.set(edit @state, @touches.size + table_id, exists)
+  at = @touches.size + 2 * id
+  bits.set(edit @state, at, state is :absent | :unknown)
+  bits.set(edit @state, at + 1, state is :present | :unknown)
+}
+
+// Sets the state of each item that the script touches.
+fn Board.set_states(edit self, script: Size, states: [State]) {
+  proved require script < @touches.size and states.size == @touches[script].size
+  claim @touches == old @touches and @waiting.size == old @waiting.size
+  claim @position().remaining == (old @position()).remaining
+  claim every at, touch in @touches[script] { @position().states[touch.id] == states[at] }
+  claim every id, state in (old @position()).states {
+    touch_on(@touches[script], id) is not none or @position().states[id] == state
+  }
+
+  for at, state in states {
+    invariant every done in 0..at {
+      @position().states[@touches[script][done].id] == states[done]
+    }
+
+    @set_state(@touches[script][at].id, state)
+  }
 }
 
 fn Board.set_remaining(edit self, script: Size, is_remaining: Bool) {
   proved require script < @touches.size and @position().remaining[script] != is_remaining
   claim @touches == old @touches and @waiting.size == old @waiting.size
   claim @position().remaining == (old @position()).remaining.with_item_at(script, is_remaining)
-  claim @position().exists == (old @position()).exists
+  claim @position().states == (old @position()).states
 
   spec before = @position()
   spec remaining = before.remaining.with_item_at(script, is_remaining)
@@ -122,25 +151,25 @@ fn Board.set_remaining(edit self, script: Size, is_remaining: Bool) {
   prove position_of(@state, @touches.size, @waiting.size).remaining == remaining
   add_to_counts(edit @waiting, @touches[script], if is_remaining { 1 } else { -1 })
   prove every id in 0..@waiting.size {
-    every effect: Effect {
-      @waiting[id][Int(effect)] == count_waiting(@touches, remaining, id, effect)
+    every role: Role {
+      count_of(@waiting[id], role) == count_waiting(@touches, remaining, id, role)
     }
   } by {
-    one_script_changes_one_count(@touches, before.remaining, script, id, effect)
+    one_script_changes_one_count(@touches, before.remaining, script, id, role)
   }
 }
 
-fn add_to_counts(edit waiting: List<[Int; 6]>, script: [Touch], change: Int) {
+fn add_to_counts(edit waiting: List<Map<Role, Int>>, script: [Touch], change: Int) {
   proved require puzzle.is_well_formed(script, waiting.size)
   claim waiting.size == old waiting.size
   claim every id in 0..waiting.size {
-    every effect: Effect {
-      waiting[id][Int(effect)]
-        == (old waiting)[id][Int(effect)] + if effect_on(script, id) == effect { change } else { 0 }
+    every role: Role {
+      count_of(waiting[id], role)
+        == count_of((old waiting)[id], role) + if role_on(script, id) == role { change } else { 0 }
     }
   }
 
-  for touch in script { waiting[touch.table_id][Int(touch.effect)] += change }
+  for touch in script { waiting[touch.id].get_or_insert(touch.role, 0) += change }
 }
 
 fn Board.next_remaining(self, from: Size) -> Size? {
@@ -172,7 +201,12 @@ fn Board.is_ready(self, script: Size) -> Bool {
   proved require script < @touches.size and @position().remaining[script]
   claim result == @position().can_run(@touches, script)
 
-  @touches[script].all(touch => touch.effect.can_follow(@exists(touch.table_id)))
+  @touches[script].all(touch => @state_after(touch) is not none)
+}
+
+fn Board.state_after(self, touch: Touch) -> State? {
+  if not touch.role.allows(@state_of(touch.id)) { return none }
+  touch.role.brings(@state_of(touch.source))
 }
 
 fn Board.run(edit self, script: Size) -> Move {
@@ -182,22 +216,10 @@ fn Board.run(edit self, script: Size) -> Move {
   claim is_move(@touches, result, @position())
 
   spec before = @position()
-  was = @touches[script].map(touch => @exists(touch.table_id))
+  was = @touches[script].map(touch => @state_of(touch.id))
+  states = @touches[script].map(touch => @state_after(touch) else panic("the script can run"))
   @set_remaining(script, false)
-  for at in 0..was.size {
-    invariant @position().remaining == before.remaining.with_item_at(script, false)
-    invariant every touch in @touches[script][..at] {
-      @position().exists[touch.table_id] == touch.effect.leaves
-    }
-
-    invariant every id, existed in before.exists {
-      effect_on(@touches[script], id) is not none or @position().exists[id] == existed
-    }
-
-    touch = @touches[script][at]
-    @set_exists(touch.table_id, touch.effect.leaves)
-  }
-
+  @set_states(script, states)
   Move { script, was, before: proof_only(before) }
 }
 
@@ -207,50 +229,51 @@ fn Board.undo(edit self, move: Move) {
   claim @position() == move.before
 
   @set_remaining(move.script, true)
-  for at, existed in move.was {
-    invariant every touch in @touches[move.script][..at] {
-      @position().exists[touch.table_id] == move.before.exists[touch.table_id]
-    }
-
-    invariant every id, it in move.before.exists {
-      effect_on(@touches[move.script], id) is not none or @position().exists[id] == it
-    }
-
-    @set_exists(@touches[move.script][at].table_id, existed)
-  }
+  @set_states(move.script, move.was)
 }
 
-fn Board.awaits(self, table_id: Size, is_wanted: fn(Effect) -> Bool) -> Bool {
-  proved require table_id < @waiting.size
+fn Board.awaits(self, id: Size, is_wanted: fn(Role) -> Bool) -> Bool {
+  proved require id < @waiting.size
   claim result == any script, is_left in @position().remaining {
-    is_left and effect_on(@touches[script], table_id) is some(effect) and is_wanted(effect)
+    is_left and role_on(@touches[script], id) is some(role) and is_wanted(role)
   }
 
-  Effect.all.any(effect => @waiting[table_id][Int(effect)] > 0 and is_wanted(effect))
+  @waiting[id].any((role, count) => count > 0 and is_wanted(role))
 }
 
-// Whether a script needs the table created or dropped, and no script is left that could do it.
-fn Board.is_stranded(self, table_id: Size) -> Bool {
-  proved require table_id < @waiting.size
+// Whether a script needs the item in none of these states, and no script is left that could get it
+// out of them.
+fn Board.is_trapped(self, id: Size, states: [State]) -> Bool {
+  proved require id < @waiting.size and states.has(@position().states[id])
   claim if result { not @position().can_finish(@touches) }
 
-  exists = @exists(table_id)
-  is_stranded = @awaits(table_id, effect => not effect.can_follow(exists))
-    and not @awaits(table_id, effect => effect.can_follow(exists) and effect.leaves != exists)
+  is_trapped = @awaits(id, role => not states.any(state => role.allows(state)))
+    and not @awaits(id, role => may_escape(role, states))
 
   prove every stuck in 0..@touches.size {
-    if is_stuck(@touches, @position(), table_id, stuck) { not @position().can_finish(@touches) }
+    if is_stuck(@touches, @position(), id, states, stuck) { not @position().can_finish(@touches) }
   } by {
-    stuck_is_a_dead_end(@touches, @position(), table_id, stuck)
+    stuck_is_a_dead_end(@touches, @position(), id, states, stuck)
   }
 
-  is_stranded
+  is_trapped
+}
+
+fn may_escape(role: Role, states: [State]) -> Bool {
+  states.any(from => State.all.any(to => role.may_turn(from, to) and not states.has(to)))
+}
+
+fn Board.is_stranded(self, id: Size) -> Bool {
+  proved require id < @waiting.size
+  claim if result { not @position().can_finish(@touches) }
+
+  @is_trapped(id, [@state_of(id)])
 }
 
 fn Board.is_stranded_by(self, script: Size) -> Bool {
   claim if result { not @position().can_finish(@touches) }
 
-  @touches[script].any(touch => @is_stranded(touch.table_id))
+  @touches[script].any(touch => @is_stranded(touch.id))
 }
 
 // Whether any working order from before the latest move would still work with that move at its
@@ -261,14 +284,10 @@ fn Board.was_harmless(self, move: Move) -> Bool {
 
   for at, touch in @touches[move.script] {
     invariant every done in @touches[move.script][..at] {
-      is_in_step(@touches, move.before, @position(), move.script, done.table_id)
+      is_in_step(@touches, move.before, @position(), move.script, done.id)
     }
 
-    (id, exists) = (touch.table_id, touch.effect.leaves)
-    changed_nothing = touch.effect.needs == exists
-    had_to_be_next = not @awaits(id, other => other.can_follow(move.was[at]))
-    suits_all = not @awaits(id, other => not other.can_follow(exists) or other.leaves != exists)
-    if not (changed_nothing or had_to_be_next or suits_all) { return false }
+    if not @is_harmless_to(touch, move.was[at]) { return false }
   }
 
   proof if move.before.can_finish(@touches) {
@@ -276,4 +295,27 @@ fn Board.was_harmless(self, move: Move) -> Bool {
   }
 
   true
+}
+
+fn Board.is_harmless_to(self, touch: Touch, was: State) -> Bool {
+  proved require touch.id < @waiting.size
+
+  (id, now) = (touch.id, @state_of(touch.id))
+  if changes_nothing(touch.role) { return true }
+
+  had_to_be_next = not @awaits(id, other => other.allows(was))
+  suits_all = always_leaves(touch.role, now) and not @awaits(id, other => not keeps(other, now))
+  had_to_be_next or suits_all
+}
+
+fn changes_nothing(role: Role) -> Bool {
+  role is :stays(effect) and State.all.all(state => (effect.after(state) else state) == state)
+}
+
+fn always_leaves(role: Role, end: State) -> Bool {
+  role is :stays(effect) and State.all.all(state => (effect.after(state) else end) == end)
+}
+
+fn keeps(role: Role, state: State) -> Bool {
+  role is :stays(effect) and effect.after(state) == state
 }

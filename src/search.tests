@@ -1,5 +1,5 @@
 import random
-import ./rehearsal { Action, Step }
+import ./rehearsal { Action, Column, ColumnAction, Step }
 import ./scripts { Contents }
 
 fn script_of(actions: [Action]) -> Script {
@@ -186,4 +186,76 @@ test "names that no script needs change no outcome, whatever the budget" (seed: 
   for budget in [0, 5, 20, 100, 1000] {
     expect find_order([], with_views, budget) == find_order([], plain, budget)
   }
+}
+
+fn on(table_name: Str, name: Str, action: ColumnAction) -> Action {
+  :column(Column { table_name, name }, action)
+}
+
+fn random_action(edit rng: random.Rng, table_count: Size) -> Action {
+  (name, other) = ("t{rng.below(table_count)}", "t{rng.below(table_count)}")
+  column = "c{rng.below(2)}"
+  var columns: List<Text>? = none
+  if rng.below(6) > 0 {
+    columns = List.filled_by(2, n => "c{n}").filter(_ => rng.below(2) == 0)
+  }
+
+  match rng.below(16) {
+    0 => :create(name, columns)
+    1 | 2 => :create_if_missing(name, columns)
+    3 | 4 | 5 => :rename(name, other)
+    6 => :drop(name)
+    7 => :drop_if_present(name)
+    8 | 9 | 10 => on(name, column, :use)
+    11 | 12 => on(name, column, :add)
+    13 => on(name, column, :add_if_missing)
+    14 => on(name, column, :drop)
+    else => on(name, column, :drop_if_present)
+  }
+}
+
+// Writes scripts that work one after another, but for perhaps one action, and then shuffles them.
+fn tangled_history(edit rng: random.Rng, script_count: Size, table_count: Size) -> List<Script> {
+  var so_far = List<Action>(), history = List<Script>()
+  for _ in 0..script_count {
+    var actions = List<Action>()
+    size = 1 + rng.below(3)
+    while actions.size < size {
+      action = random_action(edit rng, table_count)
+      if rehearsal.first_failure(script_of(so_far + [action]).steps) is none {
+        so_far.push(action)
+        actions.push(action)
+      }
+    }
+
+    history.push(script_of(actions))
+  }
+
+  if rng.below(2) == 0 {
+    history.push(script_of([random_action(edit rng, table_count)]))
+  }
+
+  rng.shuffle(edit history[1..])
+  history
+}
+
+test "with columns, the search agrees with trying every order" {
+  set_time_limit(120s)
+  var rng = random.new(1), rearranged = 0, impossible = 0
+  for round in 0..6000 {
+    all = tangled_history(edit rng, 3 + round % 4, 1 + round % 3)
+    count = rng.below(2)
+    (applied, pending) = (all[..count], all[count..])
+
+    outcome = find_order(applied, pending, 10_000)
+    if plain_search(applied, pending, []) is some(expected) {
+      expect outcome == :found(expected)
+      if not expected.is_sorted() { rearranged += 1 }
+    } else {
+      expect outcome == :impossible
+      impossible += 1
+    }
+  }
+
+  expect rearranged > 500 and impossible > 500
 }

@@ -1,52 +1,32 @@
 // Why an order of the scripts that works is also a solution of their puzzle.
 part of puzzle
 
-proof fn any_start_suits_each_table(first: [Script], rest: [Script], name: Text) {
+proof fn any_start_suits_each_item(first: [Script], rest: [Script], item: Item) {
   require rehearsal.works(all_steps(first + rest))
-  claim after_steps(all_steps(first), name, false) is not none
+  claim after_steps(all_steps(first), item, :no_table) is not none
 
   steps = all_steps(first + rest)
-  effects.what_works_suits_each_table(steps, all_steps(first).size, name)
+  effects.what_works_suits_each_item(steps, all_steps(first).size, item)
 }
 
-proof fn next_script_suits_each_table(done: [Script], rest: [Script], name: Text) {
+proof fn next_script_suits_each_item(done: [Script], rest: [Script], item: Item) {
   require rest.size > 0, rehearsal.works(all_steps(done + rest))
-  claim after_steps(all_steps(done), name, false) is some(before)
-    and after_steps(rest[0].steps, name, before) is some(after)
-    and after_steps(all_steps(done + [rest[0]]), name, false) == after
+  claim after_steps(all_steps(done), source_of(rest[0].steps, item), :no_table) is some(before)
+    and after_steps(rest[0].steps, item, before) is some(after)
+    and after_steps(all_steps(done + [rest[0]]), item, :no_table) == after
 
-  any_start_suits_each_table(done + [rest[0]], rest[1..], name)
-  effects.steps_follow_on(all_steps(done), rest[0].steps, name, false)
+  any_start_suits_each_item(done + [rest[0]], rest[1..], item)
+  effects.steps_follow_on(all_steps(done), rest[0].steps, item, :no_table)
 }
 
 proof fn failed_history_is_final(order: [Script], applied: [Script], pending: [Script]) {
   claim if is_solution(order, applied, pending) {
-    every name: Text { after_steps(all_steps(applied), name, false) is not none }
+    every item: Item { after_steps(all_steps(applied), item, :no_table) is not none }
   }
 
   if is_solution(order, applied, pending) {
-    prove every name: Text { after_steps(all_steps(applied), name, false) is not none } by {
-      any_start_suits_each_table(applied, order, name)
-    }
-  }
-}
-
-proof fn hopeless_script_is_final(
-  order: [Script],
-  applied: [Script],
-  pending: [Script],
-  script: Script,
-) {
-  require any it in pending { identical(it, script) }
-  claim if is_solution(order, applied, pending) {
-    every name: Text { not effects.is_hopeless(script.steps, name) }
-  }
-
-  if is_solution(order, applied, pending) {
-    if order.find_where(it => identical(it, script)) is some(at) {
-      prove every name: Text { not effects.is_hopeless(script.steps, name) } by {
-        next_script_suits_each_table(applied + order[..at], order[at..], name)
-      }
+    prove every item: Item { after_steps(all_steps(applied), item, :no_table) is not none } by {
+      any_start_suits_each_item(applied, order, item)
     }
   }
 }
@@ -59,29 +39,29 @@ spec fn copies_left(pending: [Script], remaining: [Bool], script: Script) -> Int
 
 proof fn solution_solves_puzzle(
   puzzle: Puzzle,
-  names: [Text],
+  items: [Item],
   order: [Script],
   applied: [Script],
   pending: [Script],
 ) {
-  require describes(puzzle.touches, pending, names), is_after(puzzle.exists, applied, names)
+  require describes(puzzle.touches, pending, items), is_after(puzzle.states, applied, items)
   require is_solution(order, applied, pending)
   claim puzzle.start().can_finish(puzzle.touches)
 
   start = puzzle.start()
 
-  rest_of_solution_finishes(puzzle.touches, names, pending, start, applied, order)
+  rest_of_solution_finishes(puzzle.touches, items, pending, start, applied, order)
 }
 
 proof fn rest_of_solution_finishes(
   touches: [List<Touch>],
-  names: [Text],
+  items: [Item],
   pending: [Script],
   now: Position,
   done: [Script],
   rest: [Script],
 ) {
-  require describes(touches, pending, names), is_after(now.exists, done, names)
+  require describes(touches, pending, items), is_after(now.states, done, items)
   require now.remaining.size == pending.size, rehearsal.works(all_steps(done + rest))
   require every script: Script {
     copies_left(pending, now.remaining, script) == rest.count_of(script)
@@ -105,11 +85,17 @@ proof fn rest_of_solution_finishes(
   prove found is not none
   if found is some(at) {
     next = now.after(touches, at)
-    prove every id, name in names {
-      after_effect(effect_on(touches[at], id), now.exists[id]) == next.exists[id]
-        and after_steps(all_steps(done + [rest[0]]), name, false) == next.exists[id]
+    prove every item: Item {
+      after_steps(all_steps(done), source_of(rest[0].steps, item), :no_table) is some(before)
+        and after_steps(rest[0].steps, item, before) is some(after)
+        and after_steps(all_steps(done + [rest[0]]), item, :no_table) == after
     } by {
-      next_script_suits_each_table(done, rest, name)
+      next_script_suits_each_item(done, rest, item)
+    }
+
+    prove every id, item in items {
+      after_script(touches[at], now.states, id) == next.states[id]
+        and after_steps(all_steps(done + [rest[0]]), item, :no_table) == next.states[id]
     }
 
     prove now.can_run(touches, at)
@@ -121,6 +107,6 @@ proof fn rest_of_solution_finishes(
         == copies_left(pending, now.remaining, script) - Int(identical(rest[0], script))
     }
 
-    rest_of_solution_finishes(touches, names, pending, next, done + [rest[0]], rest[1..])
+    rest_of_solution_finishes(touches, items, pending, next, done + [rest[0]], rest[1..])
   }
 }

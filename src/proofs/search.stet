@@ -2,19 +2,27 @@
 part of search
 
 // The position that a board's state, or a dead end's key, stands for.
-spec fn position_of(state: [u64], script_count: Int, table_count: Int) -> Position {
+spec fn position_of(state: [u64], script_count: Int, item_count: Int) -> Position {
   opaque
 
-  require script_count >= 0, table_count >= 0
-  claim result.remaining.size == script_count and result.exists.size == table_count
+  require script_count >= 0, item_count >= 0
+  claim result.remaining.size == script_count and result.states.size == item_count
   claim every at, is_left in result.remaining { is_left == bits.is_set(state, at) }
-  claim every id, exists in result.exists { exists == bits.is_set(state, script_count + id) }
+  claim every id, it in result.states { it == state_at(state, script_count + 2 * id) }
 
   Position {
     remaining: range_list(0, script_count).map(at => bits.is_set(state, at)),
-    exists: range_list(0, table_count).map(id => bits.is_set(state, script_count + id)),
+    states: range_list(0, item_count).map(id => state_at(state, script_count + 2 * id)),
   }
 }
+
+spec fn state_at(state: [u64], at: Int) -> State {
+  state_from(bits.is_set(state, at), bits.is_set(state, at + 1))
+}
+
+spec fn role_on(script: [Touch], id: Int) -> Role? { touch_on(script, id)?.role }
+
+spec fn count_of(counts: Map<Role, Int>, role: Role) -> Int { counts.get(role) else 0 }
 
 spec fn Board.position(self) -> Position { position_of(@state, @touches.size, @waiting.size) }
 
@@ -23,27 +31,27 @@ spec fn is_waiting(
   remaining: [Bool],
   script: Int,
   id: Int,
-  effect: Effect,
+  role: Role,
 ) -> Bool {
   0 <= script < min(touches.size, remaining.size)
     and remaining[script]
-    and effect_on(touches[script], id) == effect
+    and role_on(touches[script], id) == role
 }
 
-spec fn count_waiting(touches: [List<Touch>], remaining: [Bool], id: Int, effect: Effect) -> Int {
+spec fn count_waiting(touches: [List<Touch>], remaining: [Bool], id: Int, role: Role) -> Int {
   opaque
 
   claim (result > 0)
-    == any script in 0..remaining.size { is_waiting(touches, remaining, script, id, effect) }
+    == any script in 0..remaining.size { is_waiting(touches, remaining, script, id, role) }
   claim result >= 0
 
-  range_list(0, remaining.size).count(script => is_waiting(touches, remaining, script, id, effect))
+  range_list(0, remaining.size).count(script => is_waiting(touches, remaining, script, id, role))
 }
 
-spec fn are_counts(waiting: [[Int; 6]], touches: [List<Touch>], remaining: [Bool]) -> Bool {
+spec fn are_counts(waiting: [Map<Role, Int>], touches: [List<Touch>], remaining: [Bool]) -> Bool {
   every id, counts in waiting {
-    every effect: Effect {
-      counts[Int(effect)] == count_waiting(touches, remaining, id, effect)
+    every role: Role {
+      count_of(counts, role) == count_waiting(touches, remaining, id, role)
     }
   }
 }
@@ -53,32 +61,38 @@ proof fn one_script_changes_one_count(
   remaining: [Bool],
   script: Int,
   id: Int,
-  effect: Effect,
+  role: Role,
 ) {
   require 0 <= script < touches.size, remaining.size == touches.size
 
   spec flipped = remaining.with_item_at(script, not remaining[script])
   spec change = if remaining[script] { -1 } else { 1 }
-  claim count_waiting(touches, flipped, id, effect)
-    == count_waiting(touches, remaining, id, effect)
-      + if effect_on(touches[script], id) == effect { change } else { 0 }
+  claim count_waiting(touches, flipped, id, role)
+    == count_waiting(touches, remaining, id, role)
+      + if role_on(touches[script], id) == role { change } else { 0 }
 
-  unfold count_waiting(touches, flipped, id, effect)
-  unfold count_waiting(touches, remaining, id, effect)
+  unfold count_waiting(touches, flipped, id, role)
+  unfold count_waiting(touches, remaining, id, role)
 }
 
-spec fn allows(effect: Effect, exists: Bool) -> Bool { effect.needs != not exists }
-
-// Some script can't run with the table as it is, and none that can would change it.
-spec fn is_stuck(touches: [List<Touch>], now: Position, id: Int, stuck: Int) -> Bool {
-  0 <= id < now.exists.size
+// The item is in one of these states. Some script can't run with it in any of them, and none could
+// get it out of them.
+spec fn is_stuck(
+  touches: [List<Touch>],
+  now: Position,
+  id: Int,
+  states: [State],
+  stuck: Int,
+) -> Bool {
+  0 <= id < now.states.size
     and 0 <= stuck < now.remaining.size
     and now.remaining.size == touches.size
     and now.remaining[stuck]
-    and after_effect(effect_on(touches[stuck], id), now.exists[id]) is none
+    and states.has(now.states[id])
+    and role_on(touches[stuck], id) is some(needy)
+    and (every state in states { not needy.allows(state) })
     and every script, is_left in now.remaining {
-      not is_left
-        or after_effect(effect_on(touches[script], id), now.exists[id]) != not now.exists[id]
+      not (is_left and role_on(touches[script], id) is some(role) and may_escape(role, states))
     }
 }
 
@@ -98,18 +112,24 @@ spec fn first_win(touches: [List<Touch>], now: Position) -> Int? {
   range_list(0, now.remaining.size).first_where(script => wins(touches, now, script))
 }
 
-proof fn stuck_is_a_dead_end(touches: [List<Touch>], now: Position, id: Int, stuck: Int) {
-  require is_stuck(touches, now, id, stuck)
+proof fn stuck_is_a_dead_end(
+  touches: [List<Touch>],
+  now: Position,
+  id: Int,
+  states: [State],
+  stuck: Int,
+) {
+  require is_stuck(touches, now, id, states, stuck)
   decreases now.left()
   claim not now.can_finish(touches)
 
   if first_win(touches, now) is some(script) {
-    stuck_is_a_dead_end(touches, now.after(touches, script), id, stuck)
+    stuck_is_a_dead_end(touches, now.after(touches, script), id, states, stuck)
   }
 }
 
 // `late` is a position in which the script is still to run, and `early` is what it would be if the
-// script had been run at the front. At each table, one of three things keeps the two in step.
+// script had been run at the front. At each item, one of three things keeps the two in step.
 spec fn is_in_step(
   touches: [List<Touch>],
   late: Position,
@@ -117,20 +137,21 @@ spec fn is_in_step(
   script: Int,
   id: Int,
 ) -> Bool {
-  require 0 <= id < min(late.exists.size, early.exists.size), 0 <= script < touches.size
+  require 0 <= id < min(late.states.size, early.states.size), 0 <= script < touches.size
   require early.remaining.size == touches.size
 
-  some(effect) = effect_on(touches[script], id) else return early.exists[id] == late.exists[id]
-  if effect.needs == effect.leaves { return early.exists[id] == late.exists[id] }
-  had_to_be_next = every other, is_left in early.remaining {
-    not (is_left and effect_on(touches[other], id) is some(it) and allows(it, late.exists[id]))
+  role = role_on(touches[script], id) else return early.states[id] == late.states[id]
+  if changes_nothing(role) { return early.states[id] == late.states[id] }
+  had_to_be_next = after_script(touches[script], late.states, id) == early.states[id]
+    and every other, is_left in early.remaining {
+      not (is_left and role_on(touches[other], id) is some(it) and it.allows(late.states[id]))
+    }
+
+  suits_all = always_leaves(role, early.states[id]) and every other, is_left in early.remaining {
+    not (is_left and role_on(touches[other], id) is some(it) and not keeps(it, early.states[id]))
   }
 
-  suits_all = every other, is_left in early.remaining {
-    not is_left or after_effect(effect_on(touches[other], id), effect.leaves) == effect.leaves
-  }
-
-  early.exists[id] == effect.leaves and (had_to_be_next or suits_all)
+  had_to_be_next or suits_all
 }
 
 proof fn harmless_script_can_go_first(
@@ -141,8 +162,8 @@ proof fn harmless_script_can_go_first(
 ) {
   require 0 <= script < touches.size, late.remaining.size == touches.size, late.remaining[script]
   require early.remaining == late.remaining.with_item_at(script, false)
-  require early.exists.size == late.exists.size
-  require every id in 0..late.exists.size { is_in_step(touches, late, early, script, id) }
+  require early.states.size == late.states.size
+  require every id in 0..late.states.size { is_in_step(touches, late, early, script, id) }
   require late.can_finish(touches)
   decreases late.left()
   claim early.can_finish(touches)
@@ -164,9 +185,7 @@ spec fn is_move(touches: [List<Touch>], move: Move, now: Position) -> Bool {
     and before.can_run(touches, move.script)
     and now == before.after(touches, move.script)
     and move.was.size == touches[move.script].size
-    and every at, touch in touches[move.script] {
-      before.exists.get(touch.table_id) == move.was[at]
-    }
+    and every at, touch in touches[move.script] { before.states.get(touch.id) == move.was[at] }
 }
 
 spec fn none_wins_before(touches: [List<Touch>], now: Position, end: Int) -> Bool {
@@ -182,8 +201,8 @@ spec fn is_path(touches: [List<Touch>], start: Position, moves: [Move], now: Pos
     and is_path(touches, start, moves[..moves.size - 1], last.before)
 }
 
-spec fn are_dead_ends(keys: Set<List<u64>>, touches: [List<Touch>], table_count: Size) -> Bool {
+spec fn are_dead_ends(keys: Set<List<u64>>, touches: [List<Touch>], item_count: Size) -> Bool {
   every key in keys {
-    not position_of(key, touches.size, table_count).can_finish(touches)
+    not position_of(key, touches.size, item_count).can_finish(touches)
   }
 }
