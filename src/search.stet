@@ -267,7 +267,9 @@ fn Board.is_stranded(self, id: Size) -> Bool {
   proved require id < @waiting.size
   claim if result { not @position().can_finish(@touches) }
 
-  @is_trapped(id, [@state_of(id)])
+  // It's no help to a column that its table will be dropped or renamed.
+  state = @state_of(id)
+  @is_trapped(id, [state]) or (state is not :no_table and @is_trapped(id, [state, :no_table]))
 }
 
 fn Board.is_stranded_by(self, script: Size) -> Bool {
@@ -303,9 +305,19 @@ fn Board.is_harmless_to(self, touch: Touch, was: State) -> Bool {
   (id, now) = (touch.id, @state_of(touch.id))
   if changes_nothing(touch.role) { return true }
 
-  had_to_be_next = not @awaits(id, other => other.allows(was))
+  // This changed a column, so it had to come before any script that takes the table away for good.
+  needs_table = now is not :no_table
+    and not touch.role.allows(:no_table)
+    and not @awaits(id, other => may_escape(other, [:no_table]))
+
+  had_to_be_next = not @awaits(id, other => may_go_first(other, was, needs_table))
   suits_all = always_leaves(touch.role, now) and not @awaits(id, other => not keeps(other, now))
   had_to_be_next or suits_all
+}
+
+fn may_go_first(role: Role, state: State, needs_table: Bool) -> Bool {
+  if not needs_table { return role.allows(state) }
+  State.all.any(to => to is not :no_table and role.may_turn(state, to))
 }
 
 fn changes_nothing(role: Role) -> Bool {

@@ -259,3 +259,60 @@ test "with columns, the search agrees with trying every order" {
 
   expect rearranged > 500 and impossible > 500
 }
+
+// Scripts that add, use, rename and drop columns and rename tables, and never reuse a name.
+fn history_of_columns(edit rng: random.Rng, script_count: Size) -> List<Script> {
+  var live = List<(Text, List<Text>)>(), history = List<Script>()
+  for n in 0..=rng.below(5) {
+    live.push(("t{n}", ["id", "x"]))
+    history.push(script_of([:create(live[n].0, live[n].1)]))
+  }
+
+  while history.size < script_count {
+    var actions = List<Action>()
+    for part in 0..=rng.below(2) {
+      fresh = "n{history.size}_{part}"
+      chosen = rng.below(live.size)
+      edit name = live[chosen].0
+      edit columns = live[chosen].1
+      at = rng.below(columns.size)
+      match rng.below(8) {
+        0 => {
+          actions.push(:rename(name, fresh))
+          name = fresh
+        }
+        1 if columns.size > 1 => actions.push(on(name, columns.remove(at), :drop))
+        2 => {
+          actions.extend([on(name, columns[at], :rename_to(fresh)), on(name, fresh, :add)])
+          columns[at] = fresh
+        }
+        3 | 4 => {
+          actions.push(on(name, fresh, :add))
+          columns.push(fresh)
+        }
+        else => actions.push(on(name, columns[at], :use))
+      }
+    }
+
+    history.push(script_of(actions))
+  }
+
+  rng.shuffle(edit history)
+  history
+}
+
+test "the usual budget is enough for 100 shuffled scripts that change columns" (seed: u32) {
+  set_time_limit(120s)
+  var rng = random.new(seed)
+  expect_order_is_found(history_of_columns(edit rng, 100), 100_000)
+}
+
+test "among 100 such scripts, two that each need the other's column are found out" (seed: u32) {
+  set_time_limit(120s)
+  var rng = random.new(seed)
+  pending = history_of_columns(edit rng, 100) + [
+    script_of([on("t0", "p", :use), on("t0", "q", :add)]),
+    script_of([on("t0", "q", :use), on("t0", "p", :add)]),
+  ]
+  expect find_order([], pending, 100_000) == :impossible
+}
