@@ -302,18 +302,37 @@ fn Board.was_harmless(self, move: Move) -> Bool {
 fn Board.is_harmless_to(self, touch: Touch, was: State) -> Bool {
   proved require touch.id < @waiting.size
 
-  (id, now) = (touch.id, @state_of(touch.id))
-  if changes_nothing(touch.role) { return true }
+  (id, role, now) = (touch.id, touch.role, @state_of(touch.id))
+  if changes_nothing(role) { return true }
 
-  // This changed a column, so it had to come before any script that takes the table away for good.
+  // This may have changed a column, so it has to come before the table is taken away for good.
   needs_table = now is not :no_table
-    and not touch.role.allows(:no_table)
+    and not role.allows(:no_table)
     and not @awaits(id, other => may_escape(other, [:no_table]))
 
-  had_to_be_next = not @awaits(id, other => may_go_first(other, was, needs_table))
-  suits_all = always_leaves(touch.role, now) and not @awaits(id, other => not keeps(other, now))
-  had_to_be_next or suits_all
+  not @awaits(id, other => conflicts(role, other, [was], needs_table))
+    or (always_leaves(role, now) and not @awaits(id, other => not keeps(other, now)))
+    or not @awaits(id, other => conflicts(role, other, allowed_by(role), needs_table))
 }
+
+// Whether `other` could go first from one of these states, and then either leave them or change
+// the outcome.
+fn conflicts(role: Role, other: Role, states: [State], needs_table: Bool) -> Bool {
+  states.any(state => {
+    may_go_first(other, state, needs_table) and not commutes(role, other, state, states)
+  })
+}
+
+fn commutes(role: Role, other: Role, state: State, states: [State]) -> Bool {
+  (:stays(mine), :stays(theirs)) = (role, other) else return false
+  (some(after_mine), some(after_theirs)) =
+    (mine.after(state), theirs.after(state)) else return false
+  states.has(after_theirs)
+    and mine.after(after_theirs) is some(end)
+    and theirs.after(after_mine) == end
+}
+
+fn allowed_by(role: Role) -> List<State> { State.all.filter(state => role.allows(state)) }
 
 fn may_go_first(role: Role, state: State, needs_table: Bool) -> Bool {
   if not needs_table { return role.allows(state) }

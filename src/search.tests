@@ -316,3 +316,20 @@ test "among 100 such scripts, two that each need the other's column are found ou
   ]
   expect find_order([], pending, 100_000) == :impossible
 }
+
+test "scripts whose order makes no difference to a column don't multiply the work" {
+  var pending = deadlock()
+  for n in 0..20 {
+    name = "t{n}"
+    ensure = Action.create_if_missing(name, List.filled(1, "x"))
+    actions: List<Action> = match n % 3 {
+      0 => [ensure, ensure, on(name, "y", :add), on(name, "x", :use), on(name, "y", :use)]
+      1 => [ensure, on(name, "x", :add_if_missing), on(name, "x", :use), :rename(name, "u{n}")]
+      else => [:create(name, none), on(name, "x", :drop), on(name, "x", :use)]
+    }
+
+    for action in actions { pending.push(script_of([action])) }
+  }
+
+  expect find_order([], pending, 200) == :impossible
+}
