@@ -58,7 +58,7 @@ test "whatever is in Down sections, the rest reads the same, and each is named" 
 
     steps.extend([
       Step { action: :use("b"), script: "1", line: up + 1 },
-      Step { action: :create("café", none), script: "1", line: up + 1 },
+      Step { action: :create("café", List.filled(1, "x")), script: "1", line: up + 1 },
       Step { action: :drop("café"), script: "1", line: up + 4 },
     ])
     listed.push(up + 3)
@@ -123,5 +123,5 @@ test "foreign key checks stay off across a Down section" {
     -- +goose Up
     create table a (x int references b);
     """)
-  expect script.steps == [Step { action: :create("a", none), script: "1", line: 5 }]
+  expect script.steps == [Step { action: :create("a", List.filled(1, "x")), script: "1", line: 5 }]
 }

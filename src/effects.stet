@@ -143,7 +143,7 @@ fn column_after(action: Action, column: Column, state: State) -> State? {
     (:drop(gone), :no_table) if gone == name => none
     (:drop(gone) | :drop_if_present(gone), _) if gone == name => :no_table
     (:column(changed, what), _) if changed == column => match (what, state) {
-      (_, :unknown) => :unknown
+      (_, :unknown) | (:declare, :absent | :present) => state
       (:add, :absent) | (:add_if_missing, :absent | :present) | (:use, :present) => :present
       (:drop | :rename_to(_), :present) | (:drop_if_present, :absent | :present) => :absent
       else => none

@@ -18,7 +18,7 @@ fn is_read(entry: io.Entry) -> Bool { entry.stat.kind != :folder and is_script(e
 
 fn path_of(folder: Path, name: Str) -> Path { "{folder}/{name}" }
 
-pub fn read(folder: Path) -> Listing {
+pub fn read(folder: Path, reads_columns: Bool = true) -> Listing {
   // Everything in the folder is either read as a script or named as ignored.
   claim if succeeds {
     any io.list(listed) returned entries {
@@ -33,8 +33,11 @@ pub fn read(folder: Path) -> Listing {
     scripts.are_resolved(result.scripts, scripts.parse.calls.filter_map(call => call.result))
   }
 
-  claim before scripts.parse(name, source) {
-    last io.read(path, _) returned contents and path == path_of(folder, name) and contents == source
+  claim before scripts.parse(name, source, with_columns) {
+    with_columns == reads_columns
+      and last io.read(path, _) returned contents
+      and path == path_of(folder, name)
+      and contents == source
   }
 
   var drafts = List<Draft>(), ignored = List<Text>()
@@ -47,7 +50,7 @@ pub fn read(folder: Path) -> Listing {
     invariant identical(drafts, scripts.parse.calls.filter_map(call => call.result))
 
     if is_read(entry) {
-      drafts.push(scripts.parse(entry.name, io.read(path_of(folder, entry.name))))
+      drafts.push(scripts.parse(entry.name, io.read(path_of(folder, entry.name)), reads_columns))
     } else {
       ignored.push(entry.name)
     }

@@ -1,4 +1,4 @@
-// migration-detective FOLDER [--applied FILE] [--out NEW_FOLDER] [--search-limit N]
+// migration-detective FOLDER [--applied FILE] [--out NEW_FOLDER] [--search-limit N] [--tables-only]
 import cli
 import error
 import io
@@ -15,6 +15,7 @@ data Options {
   applied: cli.File?,  // a file that names the scripts already applied, one on each line, in order
   out: cli.File?,  // create this folder, with a copy of each script under its new name
   search_limit: Size = 100_000,  // give up the search for another order after N dead ends
+  tables_only: Bool,  // rehearse only whether tables exist, and not their columns
 }
 
 Options is cli.Cli {
@@ -28,8 +29,9 @@ fn run(options: Options) -> u8 {
   // There's one inquiry, about all the scripts that were read and the record that was given.
   claim inquiry.investigate.calls.size <= 1
   claim before inquiry.investigate(project, _) {
-    any folder.read(path) returned listing {
+    any folder.read(path, reads_columns) returned listing {
       path == options.folder.path()
+        and reads_columns == not options.tables_only
         and is_permutation(project.applied + project.pending, listing.scripts)
     }
   }
@@ -71,7 +73,7 @@ fn run(options: Options) -> u8 {
 
   claim if succeeds and result == 0 and options.out is not none { copies.save returned _ }
 
-  listing = folder.read(options.folder.path())
+  listing = folder.read(options.folder.path(), reads_columns: not options.tables_only)
   if listing.scripts.is_empty() { fail error.other("there are no scripts in {options.folder}") }
 
   record = if options.applied is some(file) { io.read_text(file.path()) } else { "" }

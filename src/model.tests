@@ -129,7 +129,7 @@ fn random_script(edit rng: random.Rng, names: [Name]) -> List<Statement> {
 }
 
 // Each script has a statement on each line.
-type Model { scripts: Map<Text, List<Statement>> }
+type Model { scripts: Map<Text, List<Statement>>, reads_columns: Bool }
 
 fn Model.statements(self) -> List<Statement> { @scripts.values().flat_map(script => script) }
 
@@ -173,6 +173,7 @@ fn Model.unrecognized_lines(self, script: Str) -> List<Int> {
 
 fn Model.first_failure(self, order: [Text]) -> (Text, Int)? {
   var tables = Set<Text>()
+  var has_x = Map<Text, Bool>()  // For each table whose columns are known.
   for script in order {
     var checks = true
     for at, statement in @scripts[script] {
@@ -185,13 +186,24 @@ fn Model.first_failure(self, order: [Text]) -> (Text, Int)? {
         :join(a, b) => @can_use(a, tables) and @can_use(b, tables)
         :rename(a, b) | :alter_rename(a, b) => tables.has(a.means) and not tables.has(b.means)
         :drop(a) => tables.has(a.means)
-        :change_owner_and_more(a) => @can_use(a, tables)
+        :change_owner_and_more(a) =>
+          @can_use(a, tables) and not (@reads_columns and has_x.get(a.means) == true)
         :change_owner(a) => tables.has(a.means) or not @is_own(a)
         :listed_create(_, _) | :listed_drop(_, _, _) | :set(_) => true
       }
 
       if not can_run { return (script, at + 1) }
       if statement is :set(setting) { checks = setting.checks else checks }
+      match statement {
+        :create(a) | :create_referring(a, _) => has_x[a.means] = false
+        :change_owner_and_more(a) if has_x.has(a.means) => has_x[a.means] = true
+        :rename(a, b) | :alter_rename(a, b) => if has_x.swap_remove(a.means) is some(kept) {
+          has_x[b.means] = kept
+        }
+        :drop(a) => _ = has_x.swap_remove(a.means)
+        else => {}
+      }
+
       if statement is :drop(gone) | :rename(gone, _) | :alter_rename(gone, _) {
         _ = tables.swap_remove(gone.means)
       }
@@ -229,7 +241,7 @@ test "failures, verdicts and unrecognized statements agree with a model database
     // With few names, statements often meet at the same table.
     names = rng.sample(Name.all.filter(name => name.is_serial() == (round >= 6000)), 2)
       + if round >= 7000 { [Name.users] } else { [] }
-    var model = Model { scripts: Map() }
+    var model = Model { scripts: Map(), reads_columns: round % 3 > 0 }
     for script in ["1.sql", "02.sql", "10.sql"] {
       statements = random_script(edit rng, names)
       Fs.files["db/{script}"] = statements.map(it => it.sql()).join("\n").into_bytes()
@@ -237,7 +249,7 @@ test "failures, verdicts and unrecognized statements agree with a model database
     }
 
     applied = rng.sample(model.scripts.keys(), round % 2)
-    found = folder.read("db").scripts
+    found = folder.read("db", model.reads_columns).scripts
     for script in found {
       expect script.unrecognized.map(it => it.line) == model.unrecognized_lines(script.name)
     }

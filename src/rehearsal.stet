@@ -13,7 +13,14 @@ pub type Action =
 pub data Column { table_name: Text, name: Text }
 
 // A rename takes two steps: `rename_to` removes the old name, and then `add` gives the new one.
-pub type ColumnAction = use | add | add_if_missing | drop | drop_if_present | rename_to(Text)
+pub type ColumnAction =
+  | use
+  | add
+  | add_if_missing
+  | drop
+  | drop_if_present
+  | rename_to(Text)
+  | declare  // It's defined in a table that's made from a SELECT, which changes nothing.
 
 pub fn Action.made(self) -> Str? {
   if self is :create(name, _) | :create_if_missing(name, _) | :rename(_, name) {
@@ -32,7 +39,7 @@ pub fn Action.gives(self, column: Column) -> Bool {
   match self {
     :create(made, some(names)) | :create_if_missing(made, some(names)) =>
       made == column.table_name and names.has(column.name)
-    :column(added, :add | :add_if_missing) => added == column
+    :column(added, :add | :add_if_missing | :declare) => added == column
     else => false
   }
 }
@@ -105,7 +112,7 @@ pub spec fn can_run(steps: [Step], at: Int) -> Bool {
     :create_if_missing(_, _) | :drop_if_present(_) => true
     :column(column, action) => match state_after(steps, at, column) {
       :no_table => false
-      :absent => action is :add | :add_if_missing | :drop_if_present
+      :absent => action is not (:use | :drop | :rename_to(_))
       :present => action is not :add
       :unknown => true
     }
@@ -176,7 +183,7 @@ fn play_column(edit names: Set<Text>, column: Column, action: ColumnAction) -> P
     :use | :drop | :rename_to(_) if not names.has(column.name) => return :missing_column(column)
     :add | :add_if_missing => names.add(column.name)
     :drop | :drop_if_present | :rename_to(_) => _ = names.swap_remove(column.name)
-    :use => {}
+    :use | :declare => {}
   }
 
   none

@@ -234,7 +234,8 @@ fn latest_change(column: Column, steps: [Step]) -> Step? {
         tables[to] = history
       }
       :drop(name) | :drop_if_present(name) => _ = tables.swap_remove(name)
-      :column(changed, action) if changed.name == column.name and action is not :use => {
+      :column(_, :use | :declare) => {}
+      :column(changed, action) if changed.name == column.name => {
         is_there = action is :add | :add_if_missing
         edit history = tables[changed.table_name]
         if history.0 != is_there { history = (is_there, at) }

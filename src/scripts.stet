@@ -1,8 +1,10 @@
-// A script, with what it does to tables and the statements that couldn't be understood.
+// A script, with what it does to tables and columns, and the statements that couldn't be
+// understood.
 import system
 import ./down_sections { Piece }
 import ./key_checks
-import ./rehearsal { Action, Step }
+import ./own_columns
+import ./rehearsal { Action, Column, Step }
 import ./sql
 import ./statements { Statement }
 
@@ -39,7 +41,7 @@ type Entry =
 
 const excerpt_bytes = 72
 
-pub fn parse(name: Str, source: [u8]) -> Draft {
+pub fn parse(name: Str, source: [u8], reads_columns: Bool = true) -> Draft {
   claim result.name == name and result.source == source
 
   // Each piece of the script is read, in order, unless it's a Down section. Then it's named.
@@ -49,9 +51,10 @@ pub fn parse(name: Str, source: [u8]) -> Draft {
       and result.down_lines == pieces.filter(it => it.is_down).map(it => it.line)
   }
 
-  claim before entries_in(script, piece, _) {
+  claim before entries_in(script, piece, _, with_columns) {
     last down_sections.divide returned pieces
       and script == source
+      and with_columns == reads_columns
       and pieces.filter(it => not it.is_down).get(entries_in.calls.size) == piece
   }
 
@@ -68,22 +71,28 @@ pub fn parse(name: Str, source: [u8]) -> Draft {
     if piece.is_down {
       down_lines.push(piece.line)
     } else {
-      entries.append(entries_in(source, piece, edit checks_foreign_keys))
+      entries.append(entries_in(source, piece, edit checks_foreign_keys, reads_columns))
     }
   }
 
   Draft { name, source, entries, down_lines }
 }
 
-fn entries_in(source: [u8], piece: Piece, edit checks_foreign_keys: Bool) -> List<Entry> {
+fn entries_in(
+  source: [u8],
+  piece: Piece,
+  edit checks_foreign_keys: Bool,
+  reads_columns: Bool,
+) -> List<Entry> {
   // The whole piece is read, and the result has just what `entries_of` gives for each statement.
   claim statements.of.calls.size == 1
     and statements.of(decode(source[piece.start..piece.end]), piece.line) called
   claim last statements.Reader.next returned none
   claim entries_of.calls.size == statements.Reader.next.calls.size - 1
-  claim before entries_of(statement, _) {
+  claim before entries_of(statement, _, with_columns) {
     last statements.Reader.next returned read
       and read == some(statement)
+      and with_columns == reads_columns
       and entries_of.calls.size == statements.Reader.next.calls.size - 1
   }
 
@@ -92,7 +101,7 @@ fn entries_in(source: [u8], piece: Piece, edit checks_foreign_keys: Bool) -> Lis
   text = decode(source[piece.start..piece.end])
   var reader = statements.of(text, piece.line), entries = List<Entry>()
   while reader.next() is some(statement) {
-    found = entries_of(statement, checks_foreign_keys)
+    found = entries_of(statement, checks_foreign_keys, reads_columns)
     if found is [:unrecognized(_)] and key_checks.set_by(statement.text) is some(is_on) {
       checks_foreign_keys = is_on
     }
@@ -103,16 +112,18 @@ fn entries_in(source: [u8], piece: Piece, edit checks_foreign_keys: Bool) -> Lis
   entries
 }
 
-fn entries_of(statement: Statement, checks_foreign_keys: Bool) -> List<Entry> {
+fn entries_of(statement: Statement, checks_foreign_keys: Bool, reads_columns: Bool) -> List<Entry> {
   // A statement is listed unless it's understood, and each thing that it does is kept.
-  claim if sql.operations_of(statement.tokens, checks_foreign_keys) fails _ {
+  claim if sql.operations_of(statement.tokens, checks_foreign_keys, reads_columns) fails _ {
     result is [:unrecognized(listing), ..]
       and is_listing_of(listing, statement)
       and result[1..]
         == sql.guesses_for(statement.tokens).map(it => Entry.guess(it, statement.line))
   }
 
-  claim if sql.operations_of(statement.tokens, checks_foreign_keys) returns operations {
+  claim if sql.operations_of(
+    statement.tokens, checks_foreign_keys, reads_columns,
+  ) returns operations {
     result.size == operations.size and every at, operation in operations {
       match (operation, result[at]) {
         (:certain(action), :action(kept, line)) => kept == action and line == statement.line
@@ -126,7 +137,7 @@ fn entries_of(statement: Statement, checks_foreign_keys: Bool) -> List<Entry> {
     }
   }
 
-  operations = sql.operations_of(statement.tokens, checks_foreign_keys) catch _ {
+  operations = sql.operations_of(statement.tokens, checks_foreign_keys, reads_columns) catch _ {
     guesses = sql.guesses_for(statement.tokens).map(guess => Entry.guess(guess, statement.line))
     return [Entry.unrecognized(listing_of(statement))] + guesses
   }
@@ -179,10 +190,30 @@ spec fn is_taken_for_table(drafts: [Draft], name: Text) -> Bool {
   has_table_like_serial(drafts) or is_own(drafts, name)
 }
 
+// What a recognized statement does, unless that's only a use.
+spec fn change_in(entry: Entry, drafts: [Draft]) -> Action? {
+  match entry {
+    :action(action, _) if action is not (:use(_) | :column(_, :use)) => action
+    :serial_rename(from, to, _) if is_taken_for_table(drafts, from) => :rename(from, to)
+    else => none
+  }
+}
+
+spec fn changes_in(drafts: [Draft]) -> [Action] {
+  drafts.flat_map(draft => draft.entries.filter_map(entry => change_in(entry, drafts)))
+}
+
+// Any table that isn't the project's own is built in or made by a listed statement, so its columns
+// are unknown.
+spec fn is_checked(drafts: [Draft], column: Column) -> Bool {
+  is_own(drafts, column.table_name) and own_columns.is_own(changes_in(drafts), column)
+}
+
 // An entry is either rehearsed or listed, unless it uses a built-in table that isn't the project's,
-// or is a guess about a table that is.
+// is a guess about a table that is, or is about a column that isn't checked.
 spec fn step_for(entry: Entry, script: Text, drafts: [Draft]) -> Step? {
   match entry {
+    :action(:column(column, _), _) if not is_checked(drafts, column) => none
     :action(action, line) => Step { action, script, line }
     :built_in_use(name, line) | :owner_change(name, Unrecognized { line, .. })
       if is_own(drafts, name) => Step { action: :use(name), script, line }
@@ -299,11 +330,12 @@ pub fn resolve(take drafts: List<Draft>) -> List<Script> {
   }))
 
   own = own_tables(drafts, has_serial_name)
+  checked = checked_columns(drafts, own, has_serial_name)
   var resolved = List<Script>()
   for at, draft in take drafts {
     invariant resolved.size == at
 
-    resolved.push(resolve_draft(draft, own, has_serial_name, proof_only(all)))
+    resolved.push(resolve_draft(draft, own, checked, has_serial_name, proof_only(all)))
   }
 
   resolved
@@ -366,14 +398,33 @@ fn serial_renames(drafts: [Draft]) -> List<(Text, Text)> {
   renames
 }
 
+fn checked_columns(drafts: [Draft], own: Set<Text>, has_serial_name: Bool) -> Set<Column> {
+  proved require every name: Text { own.has(name) == is_own(drafts, name) }
+  proved require has_serial_name == has_table_like_serial(drafts)
+  claim every column: Column { result.has(column) == is_checked(drafts, column) }
+
+  changes = drafts.flat_map(draft => draft.entries.filter_map(entry => match entry {
+    :action(:use(_) | :column(_, :use), _) => none
+    :action(action, _) => some(action)
+    :serial_rename(from, to, _) if has_serial_name or own.has(from) => Action.rename(from, to)
+    else => none
+  }))
+
+  var checked = own_columns.find(changes)
+  checked.retain(column => own.has(column.table_name))
+  checked
+}
+
 fn resolve_draft(
   take draft: Draft,
   own: Set<Text>,
+  checked: Set<Column>,
   has_serial_name: Bool,
   drafts: ProofOnly<List<Draft>>,
 ) -> Script {
   proved require every name: Text { own.has(name) == is_own(drafts, name) }
   proved require has_serial_name == has_table_like_serial(drafts)
+  proved require every column: Column { checked.has(column) == is_checked(drafts, column) }
   claim is_resolved(result, draft, drafts)
   claim result.name_bytes == system.raw_name_bytes(draft.name)
 
@@ -381,6 +432,7 @@ fn resolve_draft(
   var steps = List<Step>(), unrecognized = List<Unrecognized>()
   for entry in take entries {
     match take entry {
+      :action(:column(column, _), _) if not checked.has(column) => {}
       :action(action, line) => steps.push(Step { action, script: name, line })
       :built_in_use(target, line) if own.has(target) =>
         steps.push(Step { action: :use(target), script: name, line })

@@ -2,6 +2,8 @@ import random
 
 fn parse_alone(name: Str, source: [u8]) -> Script { resolve([parse(name, source)])[0] }
 
+fn create_a() -> Action { :create("a", List.filled(1, "x")) }
+
 table Sample | text: Str                              | steps: Int {
   create     | "CREATE TABLE a (x text DEFAULT ';');" | 1
   join       | "SELECT * FROM a JOIN b; -- ;"         | 2
@@ -66,7 +68,7 @@ test "whatever is in rows, comments and strings, the same steps are rehearsed" (
     "DO $x${prose}$x$;",
   )
   script = parse_alone("1", "CREATE TABLE a (x text);\n{holder}\nSELECT * FROM a;")
-  expect script.steps.map(step => step.action) == [:create("a", none), :use("a")]
+  expect script.steps.map(step => step.action) == [create_a(), :use("a")]
 }
 
 const routines: List<Text> = [
@@ -107,7 +109,7 @@ test "nothing in a body is rehearsed, and all that's around it is" {
     []
   }
 
-  expect script.steps.map(step => step.action) == [Action.create("a", none)] + views + [:use("a")]
+  expect script.steps.map(step => step.action) == [create_a()] + views + [:use("a")]
 }
 
 test "a long statement is listed by its start and all its lines" {
@@ -217,7 +219,7 @@ test "a listed CREATE or DROP of each kind acts on its names, unless they're the
 
   expect actions_in(create) == [:create_if_missing("a", none)]
   expect actions_in(drop) == [:drop_if_present("s.b"), :drop_if_present("a")]
-  expect actions_in("create table a (x int); {create}") == [:create("a", none)]
+  expect actions_in("create table a (x int); {create}") == [create_a()]
   expect actions_in("rename table c to a; {drop}") == [:rename("c", "a"), :drop_if_present("s.b")]
   expect [create, drop].all(statement => parse_alone("1", statement).unrecognized.size == 1)
 }

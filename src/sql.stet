@@ -1,9 +1,9 @@
-// Works out what a statement does to tables. One that isn't fully understood is unrecognized, since
-// a guess could hide a table that it uses.
-import ./rehearsal { Action }
+// Works out what a statement does to tables and columns. One that isn't fully understood is
+// unrecognized, since a guess could hide a table that it uses.
+import ./rehearsal { Action, Column, ColumnAction }
 import ./tokens { Token }
 
-part queries
+part columns, queries
 
 pub type Unrecognized {}
 
@@ -20,12 +20,22 @@ pub type Guess = create(Text) | drop(Text)
 // Two ways to write a table's name have the same `key`.
 data Name { key: Text, is_built_in: Bool }
 
-type Parser { tokens: [Token], checks_foreign_keys: Bool, at: Size = 0 }
+type Parser {
+  tokens: [Token],
+  checks_foreign_keys: Bool,
+  reads_columns: Bool = false,
+  at: Size = 0,
+}
 
-pub fn operations_of(statement: [Token], checks_foreign_keys: Bool) -> List<Operation> {
+// What it does to tables comes first, and then what it does to columns.
+pub fn operations_of(
+  statement: [Token],
+  checks_foreign_keys: Bool,
+  reads_columns: Bool,
+) -> List<Operation> {
   if statement.has(:unclear) { fail Unrecognized {} }
 
-  var parser = Parser { tokens: statement, checks_foreign_keys }
+  var parser = Parser { tokens: statement, checks_foreign_keys, reads_columns }
   operations = parser.statement()
   if parser.peek() is not none { fail Unrecognized {} }
   operations
@@ -100,18 +110,23 @@ fn Parser.create_table(edit self) -> List<Operation> {
   name = @table_name().key
   if @peek() is not some(:symbol('(') | :word("as")) { fail Unrecognized {} }
 
-  makes_sequence = has_autoincrement(@tokens[@at..])
+  definition = @tokens[@at..]
+  names = if @reads_columns { defined_columns(definition) } else { List<Text>() }
+  columns: List<Text>? = if @reads_columns and not is_from_query(definition) { names } else { none }
 
   // A foreign key may refer to the new table itself, but a query can't read it yet.
   mentions = @mentions_in_rest(:other).filter(it => not (it.is_foreign_key and it.name.key == name))
   var operations = uses(mentions.map(it => it.name))
   operations.push(
-    :certain(if is_conditional { :create_if_missing(name, none) } else { :create(name, none) })
+    :certain(
+      if is_conditional { :create_if_missing(name, columns) } else { :create(name, columns) }
+    )
   )
-  if makes_sequence {
+  if has_autoincrement(definition) {
     operations.push(:certain(:create_if_missing("sqlite_sequence", none)))
   }
 
+  if columns is none { operations.append(names.map(it => on(name, it, :declare))) }
   operations
 }
 
@@ -146,7 +161,15 @@ fn Parser.alter_table(edit self) -> List<Operation> {
     return [:change_owner(name.key)]
   }
 
-  if not @eat_any(["rename to", "rename as"]) { return uses([name] + @tables_in_rest(:alteration)) }
+  if not @eat_any(["rename to", "rename as"]) {
+    alterations = @tokens[@at..]
+    operations = uses([name] + @tables_in_rest(:alteration))
+    return if @reads_columns {
+      operations + column_changes(name.key, alterations)
+    } else {
+      operations
+    }
+  }
 
   // The table stays in its schema, unless the new name has one.
   target = @name_parts()

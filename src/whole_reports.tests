@@ -2,8 +2,8 @@
 import server/scenarios { CommandResult, run_command }
 import ./main
 
-pub fn expect_report(files: [(Str, Str)], report: Str, exit_code: u8 = 0) {
+pub fn expect_report(files: [(Str, Str)], report: Str, exit_code: u8 = 0, options: Str = "") {
   scenarios.run(main.main, autostart: false, files: files.map(x => (x.0, x.1.bytes)), () => {
-    expect run_command("db") == CommandResult { stdout: report, exit_code }
+    expect run_command("db {options}".trim()) == CommandResult { stdout: report, exit_code }
   })
 }

@@ -1,0 +1,128 @@
+// What the SQL reader finds out about columns.
+import ./rehearsal { Action }
+import ./sql
+import ./statements
+
+// Describes what a statement does to columns, as in "add(t.a) use(t.b)".
+fn read(statement: Str, checks_foreign_keys: Bool = true) -> Text {
+  var words = List<Text>()
+  for found in statements.of(statement) {
+    for operation in sql.operations_of(found.tokens, checks_foreign_keys, reads_columns: true) {
+      if operation is :certain(action) and describe(action) is some(word) { words.push(word) }
+    }
+  }
+
+  words.join(" ").replace("\"", "")
+}
+
+fn describe(action: Action) -> Text? {
+  match action {
+    :create(_, some(names)) | :create_if_missing(_, some(names)) => "({names.join(", ")})"
+    :create(_, none) | :create_if_missing(_, none) => "unknown"
+    :column(column, :rename_to(to)) => "rename_to_{to}({column.table_name}.{column.name})"
+    :column(column, what) => "{what.name}({column.table_name}.{column.name})"
+    else => none
+  }
+}
+
+const constraints: List<Text> = [
+  "primary key (a)",
+  "constraint k unique (a)",
+  "constraint primary key (a)",
+  "unique key k (a)",
+  "foreign key k (a) references u",
+  "key (a)",
+  "key k (a(10))",
+  "key date (a desc)",
+  "index `k` using btree (a)",
+  "index using hash (a)",
+  "index k nonclustered (a)",
+  "index k ((lower(a)))",
+  "fulltext key k (a)",
+  "fulltext (a)",
+  "spatial index (a)",
+]
+
+const other_items: List<Text> = [
+  "check (a in (1, 2))",
+  "constraint k check (a > 0)",
+  "exclude using gist (a with (x))",
+  "period for system_time (a, b)",
+]
+
+const definitions: List<Text> = [
+  "",
+  "text",
+  "text primary key",
+  "text unique",
+  "varchar(20) not null",
+  "nvarchar(max)",
+  "numeric(10, 2) check (x in (y, z))",
+  "enum('a', 'b')",
+  "int[] default array[1, x]",
+  "check (x > 0)",
+]
+
+test "a CREATE TABLE gives the columns that it defines, and no constraint is one" {
+  item = (constraints + other_items)[each(0..constraints.size + other_items.size)]
+  expect read("create table t (A int, {item}, \"B\" int, [C d], `E`) with (f = 1, g = 2)")
+    == "(a, B, c d, e)"
+  expect not read("alter table t add {item}").contains("add(")
+}
+
+test "a column may have a name that begins an index elsewhere" {
+  name = each("key", "index", "fulltext", "spatial", "exclude", "period", "system", "vector")
+  definition = definitions[each(0..definitions.size)]
+  expect read("create table t ({name} {definition}, b int)") == "({name}, b)"
+  expect read("alter table t add {name} {definition}, drop {name}, alter {name} set not null")
+    == "add(t.{name}) drop(t.{name}) use(t.{name})"
+}
+
+test "a table that's made from a query has unknown columns" {
+  expect read(
+    "create table t {each("as select a", "as (select a)", "(select a)", "as values (1)")}"
+  ) == "unknown"
+  expect read("create table t (a int) {each("as select b", "select b", "as values (1)")}")
+    == "unknown declare(t.a)"
+  expect read("create table t (a int as (1), b integer primary key autoincrement)")
+    == "(a, b) unknown"
+}
+
+test "each change to a column is read with or without the word COLUMN" {
+  (alteration, expected) = each(
+    ("add COLUMN a int after b", "add(t.a)"),
+    ("add COLUMN if not exists a int", "add_if_missing(t.a)"),
+    ("drop COLUMN a cascade", "drop(t.a)"),
+    ("drop COLUMN if exists a", "drop_if_present(t.a)"),
+    ("rename COLUMN a to b", "rename_to_b(t.a) add(t.b)"),
+    ("rename COLUMN a to A", "use(t.a) add(t.a)"),
+    ("change COLUMN a \"A\" int", "rename_to_A(t.a) add(t.A)"),
+    ("change COLUMN a `A` int", "use(t.a)"),
+    ("alter COLUMN a type date using b", "use(t.a)"),
+    ("modify COLUMN a decimal(10, 2)", "use(t.a)"),
+  )
+  written = alteration.replace("COLUMN", each("", "column"))
+  expect read("alter table only public.t {written}") == expected
+  expect read("alter table t drop x, {written}, add y int") == "drop(t.x) {expected} add(t.y)"
+}
+
+test "other alterations touch no column" {
+  alteration = each(
+    "drop primary key",
+    "drop foreign key k",
+    "drop constraint if exists k cascade",
+    "drop index k",
+    "drop key k",
+    "drop check k",
+    "rename index k to l",
+    "rename constraint k to l",
+    "alter index k invisible",
+    "alter constraint k deferrable",
+    "add default 0 for a",
+    "add system versioning",
+    "engine = innodb, algorithm = inplace",
+    "owner to app",
+    "rename to u",
+  )
+  expect read("alter table t {alteration}") == ""
+}

@@ -1,0 +1,130 @@
+// Finds the columns that a statement defines, changes and uses. It's only given statements that
+// were understood, and passes over whatever it can't read, so it has no say in which are listed.
+part of sql
+
+fn on(table_name: Text, name: Text, action: ColumnAction) -> Operation {
+  :certain(:column(Column { table_name, name }, action))
+}
+
+// Takes what follows the table's name in a CREATE TABLE, as does `is_from_query`.
+fn defined_columns(definition: [Token]) -> List<Text> {
+  if definition is [:word("as"), ..] | [_, :word("select"), ..] { return [] }
+  items_of(definition[1..]).filter_map(item => column_defined_by(item))
+}
+
+fn is_from_query(definition: [Token]) -> Bool {
+  definition is [:word("as"), ..]
+    or definition.has(:word("select"))
+    or (definition.find(:word("values")) is some(at) and definition[at - 1] == :word("as"))
+}
+
+fn column_defined_by(item: [Token]) -> Text? {
+  is_other = item is [:word("constraint" | "check" | "default"), ..]
+    | [:word("period"), :word("for"), ..]
+    | [:word("system"), :word("versioning"), ..]
+  if is_other or is_key(item) or (item is [:word("exclude"), ..] and has_key_list(item[1..])) {
+    return none
+  }
+
+  name_in(try item.first())
+}
+
+// Outside MySQL, a column may be called "key" or "index".
+fn is_key(item: [Token]) -> Bool {
+  match item {
+    [:word("primary" | "foreign" | "unique"), ..] => true
+    [:word("fulltext" | "spatial" | "vector"), :word("key" | "index"), ..] => true
+    [:word("key" | "index" | "fulltext" | "spatial"), ..] => has_key_list(item[1..])
+    else => false
+  }
+}
+
+// Tells the rest of KEY by_name USING btree (name) from that of key varchar(20).
+fn has_key_list(rest: [Token]) -> Bool {
+  match rest {
+    [:symbol('('), ..] => true
+    [:word("using"), ..] | [:word("if"), :word("not"), ..] => true
+    [:word("check" | "default" | "as" | "geometry" | "geography"), ..] => false
+    [_, :word("using" | "clustered" | "nonclustered"), ..] => true
+    [_, :word("unique"), :symbol('(') | :word("clustered" | "nonclustered"), ..] => true
+    [_, :symbol('('), first, ..] =>
+      first == :symbol('(') or (name_in(first) is not none and first != :word("max"))
+    else => false
+  }
+}
+
+// Takes what follows the table's name in an ALTER TABLE.
+fn column_changes(table_name: Text, alterations: [Token]) -> List<Operation> {
+  items_of(alterations)
+    .flat_map(item => changes_in(item) else [])
+    .map(((name, action)) => on(table_name, name, action))
+}
+
+fn changes_in(alteration: [Token]) -> List<(Text, ColumnAction)>? {
+  [:word(verb), ..] = alteration else return none
+  var parser = Parser { tokens: alteration, checks_foreign_keys: false, at: 1 }
+  says_column = parser.eat("column")
+  is_excused = parser.eat(if verb == "add" { "if not exists" } else { "if exists" })
+  rest = alteration[parser.at..]
+  name = try name_in(try rest.first())
+  match verb {
+    "add" if says_column or column_defined_by(rest) is not none => [
+      (name, if is_excused { :add_if_missing } else { :add }),
+    ]
+    // Any other word after the name makes it a kind of thing, as in DROP INDEX i.
+    "drop" if says_column or rest is [_] | [_, :word("cascade" | "restrict"), ..] => [
+      (name, if is_excused { :drop_if_present } else { :drop }),
+    ]
+    _ if is_excused => none
+    "rename" if rest is [_, :word("to"), to, ..] => renaming(name, try name_in(to))
+    "change" if rest is [_, second, ..] and name_in(second) is some(to) => if to == name {
+      [(name, :use)]
+    } else {
+      renaming(name, to)
+    }
+    "alter" | "modify" if says_column or not alters_a_constraint(rest) => [(name, :use)]
+    else => none
+  }
+}
+
+fn renaming(from: Text, to: Text) -> List<(Text, ColumnAction)> {
+  // A column that's renamed to its own name is in its own way, as a table is.
+  [(from, if from == to { :use } else { :rename_to(to) }), (to, :add)]
+}
+
+fn alters_a_constraint(rest: [Token]) -> Bool {
+  rest is [:word("constraint" | "check"), ..]
+    | [:word("index"), _, :word("visible" | "invisible" | "ignored" | "not")]
+}
+
+// Splits at the commas that are outside parentheses, and stops at a closing one that has no
+// partner.
+fn items_of(list: [Token]) -> List<[Token]> {
+  var items = List<[Token]>(), start: Size = 0, end = list.size, depth = 0
+  for at, token in list {
+    match token {
+      :symbol('(' | '[') => depth += 1
+      :symbol(')' | ']') if depth > 0 => depth -= 1
+      :symbol(')' | ']') => {
+        end = at
+        break
+      }
+      :symbol(',') if depth == 0 => {
+        items.push(list[start..at])
+        start = at + 1
+      }
+      else => {}
+    }
+  }
+
+  items.push(list[start..end])
+  items
+}
+
+fn name_in(token: Token) -> Text? {
+  match token {
+    :word(word) if not word.bytes.all(c => c.is_digit()) => word
+    :quoted(name) => name
+    else => none
+  }
+}
