@@ -126,3 +126,88 @@ test "other alterations touch no column" {
   )
   expect read("alter table t {alteration}") == ""
 }
+
+fn uses(names: Str) -> Text { names.words().map(name => "use(t.{name})").join(" ") }
+
+// Each mentions X and then Y, and no other column.
+const expressions: List<Text> = [
+  "X + Y",
+  "-X * (t.Y)",
+  "lower(X) || 'date' || public.date(public.t.Y)",
+  "X is not null and not Y is unknown",
+  "X is distinct from Y",
+  "X not between 1.5 and Y",
+  "X not like Y escape '!'",
+  "X similar to Y",
+  "X not in (true, Y, null, current_date)",
+  "case X when 1 then Y else default end",
+  "case when X then 1 else Y end",
+  "cast(X as date) + cast(Y as varchar(max))",
+  "X::date + Y::public.geometry(point, 4326)",
+  "X::timestamp with time zone at time zone Y",
+  "date '2020-01-01' + X + timestamp with time zone '2020' + Y",
+  "interval '1' day to second + X + interval Y day + interval -1 month",
+  "extract(year from X) + dateadd(day, 1, Y)",
+  "datediff(day, X, Y)",
+  "datediff(X, Y)",
+  "convert(date, X, 120) + convert(decimal(9, 2), Y)",
+  "convert(1 + X, date) + convert(1 + Y using utf8)",
+  "trim(leading 'a' from X) || position('a' in Y)",
+  "substring(X from 1 for Y)",
+  "X collate nocase = binary Y",
+  "@date + X + :value + @@session.date + ? + Y + nextval('s') + next value for s",
+  "make_interval(days => X) + (Y).city",
+  "array[X, Y]",
+  "match (X, Y) against ('a' in boolean mode)",
+  "X @@ Y",
+]
+
+test "a column in an expression is found, even if a keyword, a function or a type has its name" {
+  expression = expressions[each(0..expressions.size)]
+  (x, y) = each(("a", "b"), ("date", "year"), ("first", "last"), ("zone", "end"), ("day", "value"))
+  (opening, closing, others) = each(
+    ("update t set c = ", ", d = 1", "c X Y d"),
+    ("delete from t where ", " returning c as d", "X Y c"),
+    ("create index date on t using btree ((", ") desc nulls last, c)", "X Y c"),
+    ("create unique index on t (c) where ", "", "c X Y"),
+  )
+  expect read(opening + expression.replace("X", x).replace("Y", y) + closing)
+    == uses(others.replace("X", x).replace("Y", y))
+}
+
+test "an UPDATE, a DELETE or an index uses each column that it mentions, and nothing else" {
+  (statement, names) = each(
+    ("update only public.t as u set a = u.b where t.c order by d desc limit 1", "a b c d"),
+    ("update t date set (a, \"B\") = (1, date.[C]) returning *, d e, date.*", "a B c d"),
+    ("update t with (rowlock) set a = 1 output deleted.b where c option (maxdop 1)", "a b c"),
+    (
+      "update t set interval = interval - 1, binary = 2 where interval is null",
+      "interval interval binary interval",
+    ),
+    ("update t set a = case when b then interval end", "a b interval"),
+    ("update t set a = u.b from t u where u.c", "a b c"),
+    ("update t join t u on u.a = t.b set c = 1", "a b c"),
+    ("update t set a = g.value + n from f(1) as g (n) where b", "a b"),
+    ("delete from t indexed by i where current of c", ""),
+    ("delete from t", ""),
+    ("create index i on t (a(10) asc, b text_pattern_ops, c collate \"C\")", "a b c"),
+    ("create index i on t (a) include (b) with (fillfactor = 70) tablespace s where c", "a b c"),
+    ("create index i on t (a) using btree algorithm = inplace", "a"),
+    ("create index i on t (a) comment 'x' lock = shared", "a"),
+    ("create index i on t (a) on [primary]", "a"),
+  )
+  expect read(statement) == uses(names)
+}
+
+test "columns in other queries aren't checked" {
+  statement = each(
+    "select a from t",
+    "update t set a = (select 1)",
+    "update t set a = b from u",
+    "update t, u set a = 1",
+    "update t set a = b from (values (1)) v (b)",
+    "delete from t where a in (select a from t)",
+    "delete from t using u where a",
+  )
+  expect read(statement) == ""
+}

@@ -130,3 +130,42 @@ test "with --tables-only, no column fails" with scenarios {
   expect verdict_on(statements) == "fails at 1:2: column t.x already exists, from 1:1"
   expect verdict_on(statements, "--tables-only") == "works"
 }
+
+test "a failure says when its column was dropped or renamed" with scenarios {
+  files = [
+    ("db/01.sql", "CREATE TABLE users (id int, first text, last text, nick text);"),
+    ("db/2.sql", "ALTER TABLE users ADD full_name text;"),
+    ("db/3.sql", "ALTER TABLE users DROP COLUMN last;"),
+    (
+      "db/4.sql",
+      """
+        UPDATE users SET full_name = first || ' ' || last;
+        DELETE FROM users WHERE users.nick IS NULL;
+        """,
+    ),
+    ("db/05.sql", "ALTER TABLE users RENAME COLUMN nick TO handle;"),
+    ("db/10.sql", "UPDATE users SET nick = 'none' WHERE id = 1;"),
+  ]
+  expect_report(files, """
+    By plain numbers: 01.sql, 2.sql, 3.sql, 4.sql, 05.sql, 10.sql
+      fails at 4.sql:1: column users.last was dropped at 3.sql:1
+
+    By strverscmp: 01.sql, 05.sql, 2.sql, 3.sql, 4.sql, 10.sql
+      fails at 4.sql:1: column users.last was dropped at 3.sql:1
+
+    By bytes: 01.sql, 05.sql, 10.sql, 2.sql, 3.sql, 4.sql
+      fails at 10.sql:1: column users.nick was renamed to handle at 05.sql:1
+
+    Every statement was recognized.
+
+    None of the three works. Proposed names, for an order that a search found:
+      01.sql  ->  001.sql
+      2.sql   ->  002.sql
+      4.sql   ->  003.sql
+      3.sql   ->  004.sql
+      10.sql  ->  005.sql
+      05.sql  ->  006.sql
+    Careful: this order suits the tables, but may not be the one that was intended.
+
+    """)
+}

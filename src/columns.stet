@@ -6,6 +6,10 @@ fn on(table_name: Text, name: Text, action: ColumnAction) -> Operation {
   :certain(:column(Column { table_name, name }, action))
 }
 
+fn column_uses(table_name: Text, names: [Text]) -> List<Operation> {
+  names.map(name => on(table_name, name, :use))
+}
+
 // Takes what follows the table's name in a CREATE TABLE, as does `is_from_query`.
 fn defined_columns(definition: [Token]) -> List<Text> {
   if definition is [:word("as"), ..] | [_, :word("select"), ..] { return [] }
@@ -123,8 +127,10 @@ fn items_of(list: [Token]) -> List<[Token]> {
 
 fn name_in(token: Token) -> Text? {
   match token {
-    :word(word) if not word.bytes.all(c => c.is_digit()) => word
+    :word(word) if not is_number(word) => word
     :quoted(name) => name
     else => none
   }
 }
+
+fn is_number(word: Str) -> Bool { word.bytes.all(c => c.is_digit()) }

@@ -3,7 +3,7 @@
 import ./rehearsal { Action, Column, ColumnAction }
 import ./tokens { Token }
 
-part columns, queries
+part columns, expressions, queries
 
 pub type Unrecognized {}
 
@@ -73,7 +73,7 @@ fn Parser.statement(edit self) -> List<Operation> {
   if @eat("drop table") { return @table_list().map(name => :certain(:drop(name.key))) }
   if @eat_any(["truncate table", "truncate"]) { return uses(@table_list()) }
   if @eat_any(insert_openings) { return uses([@table_name()] + @tables_in_rest(:other)) }
-  if @eat_any(["update", "delete from"]) { return uses(@tables_in_rest(:table_expected)) }
+  if @eat_any(["update", "delete from"]) { return @update_or_delete() }
   if @eat("select") { return uses(@tables_in_rest(:query)) }
   if @eat_any(["begin", "start transaction", "commit"]) {
     _ = @eat_any(["transaction", "work"])
@@ -150,7 +150,35 @@ fn Parser.create_index(edit self) -> List<Operation> {
     if not @eat("on") { fail Unrecognized {} }
   }
 
-  uses([@table_name()] + @tables_in_rest(:other))
+  name = @table_name()
+  rest = @tokens[@at..]
+  operations = uses([name] + @tables_in_rest(:other))
+  if @reads_columns {
+    operations + column_uses(name.key, columns_of_index(rest))
+  } else {
+    operations
+  }
+}
+
+fn Parser.update_or_delete(edit self) -> List<Operation> {
+  rest = @tokens[@at..]
+  names = @tables_in_rest(:table_expected)
+  if @reads_columns
+      and names is [target, ..]
+      and names.all(name => name.key == target.key)
+      and not has_subquery(rest) {
+    return uses(names) + column_uses(target.key, columns_of_target(target.key, rest))
+  }
+
+  uses(names)
+}
+
+fn has_subquery(rest: [Token]) -> Bool {
+  for at in 1..rest.size {
+    if rest[at - 1..] is [:symbol('('), :word("select" | "values"), ..] { return true }
+  }
+
+  false
 }
 
 fn Parser.alter_table(edit self) -> List<Operation> {
