@@ -211,3 +211,39 @@ test "columns in other queries aren't checked" {
   )
   expect read(statement) == ""
 }
+
+test "an INSERT uses the columns in its list" {
+  (rest, names) = each(
+    ("(a, \"B\", [date]) values (x, y, z)", "a B date"),
+    ("as u (a) values (1) on conflict (b) do update set c = 1 returning d", "a"),
+    ("with (tablock) (a) select b from u", "a"),
+    ("(t.a, b.city, c[1]) values (1, 2, 3)", "a b c"),
+    ("values (a)", ""),
+    ("() values ()", ""),
+    ("(select a, b from u)", ""),
+    ("((select a from u) union (select b from u))", ""),
+    ("set a = 1", ""),
+  )
+  expect read("{each("insert", "insert or ignore", "replace")} into t {rest}") == uses(names)
+}
+
+test "a key that's added uses its columns, after the statement's own changes" {
+  key = constraints[each(0..constraints.size)]
+  expect read("alter table t add {key}, add a int", each(true, false)) == "add(t.a) use(t.a)"
+}
+
+test "no other constraint uses a column" {
+  expect read("alter table t add {other_items[each(0..other_items.size)]}") == ""
+  expect read("alter table t add constraint k primary key using index i") == ""
+}
+
+test "the list after REFERENCES is a use while checks are on" {
+  (statement, changes, referenced) = each(
+    ("create table t (a int references t (b), b int)", "(a, b)", "use(t.b)"),
+    ("create table t (foreign key (a, b) references s.u (c, d))", "()", "use(s.u.c) use(s.u.d)"),
+    ("alter table t add a int references t (b), add b int", "add(t.a) add(t.b)", "use(t.b)"),
+    ("alter table t add foreign key (a) references u (b)", "use(t.a)", "use(u.b)"),
+  )
+  expect read(statement) == "{changes} {referenced}"
+  expect read(statement, checks_foreign_keys: false) == changes
+}

@@ -169,3 +169,214 @@ test "a failure says when its column was dropped or renamed" with scenarios {
 
     """)
 }
+
+test "an index has to wait for its column" with scenarios {
+  files = [
+    ("db/1_users.sql", "CREATE TABLE users (id int, name text);"),
+    ("db/02_index.sql", "CREATE INDEX users_email ON users (lower(email));"),
+    ("db/2b_email.sql", "ALTER TABLE users ADD COLUMN email text;"),
+    ("db/10_seed.sql", "INSERT INTO users (id, EMAIL) VALUES (1, 'a@b');"),
+  ]
+  expect_report(files, """
+    By plain numbers: 1_users.sql, 02_index.sql, 2b_email.sql, 10_seed.sql
+      fails at 02_index.sql:1: column users.email doesn't exist until 2b_email.sql:1
+
+    By strverscmp: 02_index.sql, 1_users.sql, 2b_email.sql, 10_seed.sql
+      fails at 02_index.sql:1: table users doesn't exist until 1_users.sql:1
+
+    By bytes: 02_index.sql, 10_seed.sql, 1_users.sql, 2b_email.sql
+      fails at 02_index.sql:1: table users doesn't exist until 1_users.sql:1
+
+    Every statement was recognized.
+
+    None of the three works. Proposed names, for an order that a search found:
+      1_users.sql   ->  001_users.sql
+      2b_email.sql  ->  002_email.sql
+      02_index.sql  ->  003_index.sql
+      10_seed.sql   ->  004_seed.sql
+    Careful: this order suits the tables, but may not be the one that was intended.
+
+    """)
+}
+
+test "with --tables-only, the index need not wait" with scenarios {
+  files = [
+    ("db/1_users.sql", "CREATE TABLE users (id int, name text);"),
+    ("db/02_index.sql", "CREATE INDEX users_email ON users (lower(email));"),
+    ("db/2b_email.sql", "ALTER TABLE users ADD COLUMN email text;"),
+    ("db/10_seed.sql", "INSERT INTO users (id, EMAIL) VALUES (1, 'a@b');"),
+  ]
+  expect_report(
+    files,
+    """
+      By plain numbers: 1_users.sql, 02_index.sql, 2b_email.sql, 10_seed.sql
+        works
+
+      By strverscmp: 02_index.sql, 1_users.sql, 2b_email.sql, 10_seed.sql
+        fails at 02_index.sql:1: table users doesn't exist until 1_users.sql:1
+
+      By bytes: 02_index.sql, 10_seed.sql, 1_users.sql, 2b_email.sql
+        fails at 02_index.sql:1: table users doesn't exist until 1_users.sql:1
+
+      Every statement was recognized.
+
+      Proposed names, for the order by plain numbers:
+        1_users.sql   ->  001_users.sql
+        02_index.sql  ->  002_index.sql
+        2b_email.sql  ->  003_email.sql
+        10_seed.sql   ->  004_seed.sql
+
+      """,
+    options: "--tables-only",
+  )
+}
+
+test "a table that is rebuilt has the columns of the one that took its name" with scenarios {
+  files = [
+    ("db/01_base.sql", "CREATE TABLE users (id int, fax text);"),
+    ("db/2_index.sql", "CREATE INDEX users_email ON users (email);"),
+    (
+      "db/10_rebuild.sql",
+      """
+        CREATE TABLE fresh (id int, email text);
+        INSERT INTO fresh (id) SELECT id FROM users;
+        DROP TABLE users;
+        ALTER TABLE fresh RENAME TO users;
+        """,
+    ),
+    ("db/11_email.sql", "ALTER TABLE users ADD COLUMN email text;"),
+    ("db/12_fax.sql", "ALTER TABLE users ADD COLUMN fax text;"),
+  ]
+  expect_report(files, """
+    By plain numbers: 01_base.sql, 2_index.sql, 10_rebuild.sql, 11_email.sql, 12_fax.sql
+      fails at 2_index.sql:1: column users.email doesn't exist until 11_email.sql:1
+
+    By strverscmp: 01_base.sql, 2_index.sql, 10_rebuild.sql, 11_email.sql, 12_fax.sql
+      fails at 2_index.sql:1: column users.email doesn't exist until 11_email.sql:1
+
+    By bytes: 01_base.sql, 10_rebuild.sql, 11_email.sql, 12_fax.sql, 2_index.sql
+      fails at 11_email.sql:1: column users.email already exists, from 10_rebuild.sql:1
+
+    Every statement was recognized.
+
+    None of the three works. Proposed names, for an order that a search found:
+      01_base.sql     ->  001_base.sql
+      11_email.sql    ->  002_email.sql
+      2_index.sql     ->  003_index.sql
+      10_rebuild.sql  ->  004_rebuild.sql
+      12_fax.sql      ->  005_fax.sql
+    Careful: this order suits the tables, but may not be the one that was intended.
+
+    """)
+}
+
+test "keys are checked after the changes in their statement" with scenarios {
+  files = [
+    (
+      "db/1_base.sql",
+      """
+        CREATE TABLE `users` (`id` int, PRIMARY KEY (`id`));
+        CREATE TABLE orders (id int, KEY by_id (id));
+        """,
+    ),
+    (
+      "db/2_keys.sql",
+      """
+        ALTER TABLE orders ADD KEY by_buyer (buyer), ADD buyer int;
+        ALTER TABLE orders ADD CONSTRAINT fk FOREIGN KEY (buyer) REFERENCES users (uid);
+        """,
+    ),
+    (
+      "db/3_uid.sql",
+      """
+        ALTER TABLE users CHANGE id id int NOT NULL, ADD COLUMN code int;
+        ALTER TABLE users CHANGE COLUMN code uid int;
+        ALTER TABLE users ADD UNIQUE (uid);
+        """,
+    ),
+    ("db/10_buyer.sql", "ALTER TABLE orders MODIFY buyer int NOT NULL;"),
+    ("applied.txt", "1_base.sql"),
+  ]
+  expect_report(
+    files,
+    """
+      Already applied, and so first in every order: 1_base.sql
+
+      By plain numbers: 2_keys.sql, 3_uid.sql, 10_buyer.sql
+        fails at 2_keys.sql:2: column users.uid doesn't exist until 3_uid.sql:2
+
+      By strverscmp: 2_keys.sql, 3_uid.sql, 10_buyer.sql
+        fails at 2_keys.sql:2: column users.uid doesn't exist until 3_uid.sql:2
+
+      By bytes: 10_buyer.sql, 2_keys.sql, 3_uid.sql
+        fails at 10_buyer.sql:1: column orders.buyer doesn't exist until 2_keys.sql:1
+        on a new database, this method wouldn't begin with the applied scripts in their order
+
+      Every statement was recognized.
+
+      None of the three works. Proposed names, for an order that a search found:
+        1_base.sql    ->  001_base.sql
+        3_uid.sql     ->  002_uid.sql
+        2_keys.sql    ->  003_keys.sql
+        10_buyer.sql  ->  004_buyer.sql
+      Careful: this order suits the tables, but may not be the one that was intended.
+      Careful: update the database's record of applied scripts, or it may run them again.
+
+      """,
+    options: "--applied applied.txt",
+  )
+}
+
+test "the columns after REFERENCES are only used while checks are on" with scenarios {
+  files = [
+    ("db/1_base.sql", "CREATE TABLE users (id int PRIMARY KEY);"),
+    (
+      "db/2_notes.sql",
+      """
+        PRAGMA foreign_keys=OFF;
+        CREATE TABLE notes (author text REFERENCES users (code));
+        """,
+    ),
+    (
+      "db/3_code.sql",
+      """
+        ALTER TABLE users ADD COLUMN code text;
+        CREATE UNIQUE INDEX users_code ON users (code);
+        """,
+    ),
+    (
+      "db/10_tags.sql",
+      "CREATE TABLE tags (id int PRIMARY KEY, parent int REFERENCES tags (id), owner text REFERENCES users (code));",
+    ),
+    ("applied.txt", "1_base.sql"),
+  ]
+  expect_report(
+    files,
+    """
+      Already applied, and so first in every order: 1_base.sql
+
+      By plain numbers: 2_notes.sql, 3_code.sql, 10_tags.sql
+        works
+
+      By strverscmp: 2_notes.sql, 3_code.sql, 10_tags.sql
+        works
+
+      By bytes: 10_tags.sql, 2_notes.sql, 3_code.sql
+        fails at 10_tags.sql:1: column users.code doesn't exist until 3_code.sql:1
+        on a new database, this method wouldn't begin with the applied scripts in their order
+
+      1 unrecognized statement, which no rehearsal includes:
+        2_notes.sql:1: PRAGMA foreign_keys=OFF;
+
+      Proposed names, for the order by plain numbers:
+        1_base.sql   ->  001_base.sql
+        2_notes.sql  ->  002_notes.sql
+        3_code.sql   ->  003_code.sql
+        10_tags.sql  ->  004_tags.sql
+      Careful: check the unrecognized statements by hand, since they may need another order.
+      Careful: update the database's record of applied scripts, or it may run them again.
+
+      """,
+    options: "--applied applied.txt",
+  )
+}

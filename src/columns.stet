@@ -57,11 +57,66 @@ fn has_key_list(rest: [Token]) -> Bool {
   }
 }
 
-// Takes what follows the table's name in an ALTER TABLE.
-fn column_changes(table_name: Text, alterations: [Token]) -> List<Operation> {
-  items_of(alterations)
-    .flat_map(item => changes_in(item) else [])
+// Takes what follows the table's name in an ALTER TABLE. Its keys may name columns that it adds
+// later on, so they're checked last.
+fn Parser.columns_of_alter(self, table_name: Text, rest: [Token]) -> List<Operation> {
+  alterations = items_of(rest)
+  changes = alterations
+    .flat_map(alteration => changes_in(alteration) else [])
     .map(((name, action)) => on(table_name, name, action))
+  changes + alterations.flat_map(alteration => {
+    column_uses(table_name, columns_of_added_key(alteration)) + @referenced_columns(alteration)
+  })
+}
+
+fn columns_of_added_key(alteration: [Token]) -> List<Text> {
+  key = match alteration {
+    [:word("add"), :word("constraint"), :word("primary" | "foreign" | "unique"), ..] =>
+      alteration[2..]
+    [:word("add"), :word("constraint"), _, ..] => alteration[3..]
+    [:word("add"), ..] => alteration[1..]
+    else => return []
+  }
+
+  if is_key(key) and key.find(:symbol('(')) is some(open) {
+    columns_of_key(key[open + 1..])
+  } else {
+    []
+  }
+}
+
+fn Parser.referenced_columns(self, definition: [Token]) -> List<Operation> {
+  var parser = Parser { tokens: definition, checks_foreign_keys: @checks_foreign_keys }
+  var operations = List<Operation>()
+  while parser.checks_foreign_keys and parser.peek() is not none {
+    if not parser.eat("references") {
+      parser.at += 1
+      continue
+    }
+
+    parent = parser.table_name() catch _ { continue }
+    if parser.eat_symbol('(') {
+      operations.append(column_uses(parent.key, columns_of_key(definition[parser.at..])))
+    }
+  }
+
+  operations
+}
+
+// Takes what follows the table's name in an INSERT.
+fn columns_of_insert(table_name: Text, rest: [Token]) -> List<Text> {
+  var parser = Parser { tokens: rest, checks_foreign_keys: false }
+  if parser.eat("as") { parser.at += 1 }
+  if parser.eat("with") { _ = parser.skip_parentheses() }
+  if not parser.eat_symbol('(') or parser.peek() is some(:word("select" | "values")) { return [] }
+
+  items_of(rest[parser.at..]).filter_map(item => match item {
+    // MySQL may put the table before a column, and Postgres a field after it.
+    [first, :symbol('.'), second] if name_in(first) is some(it) and is_name_of(table_name, it) =>
+      name_in(second)
+    [first, ..] => name_in(first)
+    [] => none
+  })
 }
 
 fn changes_in(alteration: [Token]) -> List<(Text, ColumnAction)>? {

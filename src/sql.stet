@@ -72,7 +72,7 @@ fn Parser.statement(edit self) -> List<Operation> {
 
   if @eat("drop table") { return @table_list().map(name => :certain(:drop(name.key))) }
   if @eat_any(["truncate table", "truncate"]) { return uses(@table_list()) }
-  if @eat_any(insert_openings) { return uses([@table_name()] + @tables_in_rest(:other)) }
+  if @eat_any(insert_openings) { return @insert() }
   if @eat_any(["update", "delete from"]) { return @update_or_delete() }
   if @eat("select") { return uses(@tables_in_rest(:query)) }
   if @eat_any(["begin", "start transaction", "commit"]) {
@@ -127,6 +127,7 @@ fn Parser.create_table(edit self) -> List<Operation> {
   }
 
   if columns is none { operations.append(names.map(it => on(name, it, :declare))) }
+  if @reads_columns { operations.append(@referenced_columns(definition)) }
   operations
 }
 
@@ -158,6 +159,14 @@ fn Parser.create_index(edit self) -> List<Operation> {
   } else {
     operations
   }
+}
+
+fn Parser.insert(edit self) -> List<Operation> {
+  name = @table_name()
+  rest = @tokens[@at..]
+  operations = uses([name] + @tables_in_rest(:other))
+  if not @reads_columns { return operations }
+  operations + column_uses(name.key, columns_of_insert(name.key, rest))
 }
 
 fn Parser.update_or_delete(edit self) -> List<Operation> {
@@ -193,7 +202,7 @@ fn Parser.alter_table(edit self) -> List<Operation> {
     alterations = @tokens[@at..]
     operations = uses([name] + @tables_in_rest(:alteration))
     return if @reads_columns {
-      operations + column_changes(name.key, alterations)
+      operations + @columns_of_alter(name.key, alterations)
     } else {
       operations
     }
