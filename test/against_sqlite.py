@@ -10,6 +10,7 @@ from collections import Counter
 from pathlib import Path
 
 NAMES = ["1.sql", "02.sql", "2b.sql", "10.sql"]
+INDEX_NUMBERS = itertools.count()
 STATEMENTS = [
     "CREATE TABLE {a} (x text DEFAULT ';');",
     "CREATE TABLE IF NOT EXISTS {a} (x); -- DROP TABLE {a};",
@@ -50,6 +51,26 @@ USES_OF_LISTED = [
     "INSERT INTO {a}_temp VALUES (1);",
     "DROP TABLE {a}_temp;",
     "CREATE TABLE {a} AS SELECT x FROM {b}_view;",
+]
+# SQLite checks every column, so the first script makes each of these an own column of each table.
+ALL_OWN = [line for t in "pqr" for line in [f"CREATE TABLE {t} (x, y, key);", f"DROP TABLE {t};"]] + [
+    "CREATE TABLE p (id, x);",
+    "CREATE TABLE q (id, y, key);",
+]
+COLUMNS = [
+    "CREATE TABLE IF NOT EXISTS {a} (id, x, CHECK (id > 0));",
+    "CREATE TABLE IF NOT EXISTS {a} (id, key varchar(9), \"y\");",
+    "ALTER TABLE {a} ADD y;",
+    "ALTER TABLE {a} ADD COLUMN key text;",
+    "ALTER TABLE {a} DROP COLUMN X;",
+    "ALTER TABLE {a} RENAME x TO y;",
+    "ALTER TABLE {a} RENAME COLUMN y TO [x];",
+    "ALTER TABLE {a} RENAME TO {b};",
+    "DROP TABLE {a};",
+    "INSERT INTO {a} (rowid, x) VALUES (NULL, 1);",
+    "UPDATE {a} AS x SET key = CAST(x.key AS y) || 'x';",
+    "DELETE FROM {a} WHERE {a}.y IS NOT NULL AND id = x'00';",
+    "CREATE INDEX i{n} ON {a} (lower(key) COLLATE nocase DESC);",
 ]
 
 
@@ -103,10 +124,10 @@ def random_statement(rng, statements):
     a, b = rng.sample("pqr", 2)
     # Most projects would have no working order if tables weren't created so often.
     choices = statements[:3] if rng.random() < 0.35 else statements
-    return rng.choice(choices).format(a=a, b=b.upper())
+    return rng.choice(choices).format(a=a, b=b.upper(), n=next(INDEX_NUMBERS))
 
 
-def check_random_projects(label, statements, count):
+def check_random_projects(label, statements, count, base=None):
     rng = random.Random(1)
     verdicts = Counter()
     for number in range(count):
@@ -115,6 +136,8 @@ def check_random_projects(label, statements, count):
             for name in NAMES
         }
         applied = rng.sample(NAMES, rng.choice([0, 0, 1, 2]))
+        if base:
+            project["1.sql"], applied = base, ["1.sql"]
         verdicts[check(f"{label}{number}", project, applied)] += 1
 
     print(label, verdicts)
@@ -125,3 +148,4 @@ check_random_projects("plain", STATEMENTS, 600)
 check_random_projects("implicit", STATEMENTS[1:3] + IMPLICIT_TABLES, 600)
 check_random_projects("listed", LISTED + USES_OF_LISTED, 1000)
 check_random_projects("main", STATEMENTS[:3] + DEFAULT_SCHEMA, 600)
+check_random_projects("columns", COLUMNS, 600, base=ALL_OWN)
