@@ -380,3 +380,16 @@ test "the columns after REFERENCES are only used while checks are on" with scena
     options: "--applied applied.txt",
   )
 }
+
+test "an INSERT is checked again unless the statement before it used the same columns"
+    with scenarios {
+  insert = "insert into t (x) values (1)"
+  before = each(
+    "{insert}; {insert}; alter table t drop x",
+    "alter table t drop x; insert into t (id) values (1)",
+    "alter table t drop x; insert into t (x) values (1 /*! */)",
+    "alter table t drop x;\n{insert}",
+  )
+  expect verdict_on(["create table t (id int, x int)", before, insert])
+    == "fails at 1:3: column t.x was dropped at 1:2"
+}

@@ -7,6 +7,7 @@ import ./own_columns
 import ./rehearsal { Action, Column, Step }
 import ./sql
 import ./statements { Statement }
+import ./tokens { Token }
 
 pub data Unrecognized { line: Int, last_line: Int, excerpt: Text }
 
@@ -89,19 +90,38 @@ fn entries_in(
     and statements.of(decode(source[piece.start..piece.end]), piece.line) called
   claim last statements.Reader.next returned none
   claim entries_of.calls.size == statements.Reader.next.calls.size - 1
-  claim before entries_of(statement, _, with_columns) {
+  claim before entries_of(statement, _, _) {
     last statements.Reader.next returned read
       and read == some(statement)
-      and with_columns == reads_columns
       and entries_of.calls.size == statements.Reader.next.calls.size - 1
+  }
+
+  // Columns are read if they were asked for, unless they're those of an INSERT that was read
+  // before.
+  claim before entries_of(statement, _, with_columns) {
+    with_columns == reads_columns
+      or (reads_columns and any entries_of(earlier, _, was_read) returned _ {
+        was_read
+          and not sql.insert_opening(statement.tokens).is_empty()
+          and sql.insert_opening(statement.tokens) == sql.insert_opening(earlier.tokens)
+      })
   }
 
   claim result == entries_of.calls.flat_map(call => call.result else [])
 
   text = decode(source[piece.start..piece.end])
   var reader = statements.of(text, piece.line), entries = List<Entry>()
+  var last_opening = List<Token>()
   while reader.next() is some(statement) {
-    found = entries_of(statement, checks_foreign_keys, reads_columns)
+    // A dump may list a table's columns for each of a million rows. Only the first of those can
+    // fail.
+    opening = sql.insert_opening(statement.tokens)
+    is_repeat = not opening.is_empty() and opening == last_opening
+    found = entries_of(statement, checks_foreign_keys, reads_columns and not is_repeat)
+    if not is_repeat {
+      last_opening = if found is [:unrecognized(_), ..] { [] } else { copy opening }
+    }
+
     if found is [:unrecognized(_)] and key_checks.set_by(statement.text) is some(is_on) {
       checks_foreign_keys = is_on
     }

@@ -91,6 +91,18 @@ const insert_openings: List<Text> = [
   "replace into",
 ]
 
+// The tokens before VALUES, if the statement is an INSERT with a list of columns. Otherwise it's
+// empty.
+pub fn insert_opening(statement: [Token]) -> [Token] {
+  if statement is [:word("insert" | "replace"), ..]
+      and statement.find_where(token => token is :word("values")) is some(end)
+      and statement[end - 1] is :symbol(')') {
+    return statement[..end]
+  }
+
+  []
+}
+
 fn uses(names: [Name]) -> List<Operation> {
   // Even a built-in name is passed on, since the project may have a table of its own by that name.
   claim result.size == names.size

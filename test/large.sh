@@ -26,3 +26,19 @@ awk 'BEGIN {
 }' > views/1.sql
 "$PROGRAM" views > out
 grep -q '^Down sections left out: 1.sql:3, .*, 1.sql:199999$' out
+
+# 3,000 scripts that each need the column of the next, and a dump that lists its columns in each row.
+mkdir columns
+awk 'BEGIN {
+  for (n = 1; n < 3000; n++) {
+    file = "columns/" n ".sql"
+    print "ALTER TABLE t ADD c" n " int; UPDATE t SET c" n " = c" n + 1 ";" > file
+    close(file)
+  }
+  print "CREATE TABLE t (id int, c3000 int);" > "columns/3000.sql"
+  for (n = 0; n < 100000; n++) print "INSERT INTO t (id, c3000) VALUES (" n ", 1);" > "columns/3000.sql"
+}'
+"$PROGRAM" columns > out
+grep -F "fails at 1.sql:1: table t doesn't exist until 3000.sql:1" out
+grep -E '^  2999.sql +->  0002.sql$' out
+grep -E '^  1.sql +->  3000.sql$' out
