@@ -333,3 +333,22 @@ test "scripts whose order makes no difference to a column don't multiply the wor
 
   expect find_order([], pending, 200) == :impossible
 }
+
+// The least budget with which the search doesn't give up.
+fn budget_needed(pending: [Script]) -> Size {
+  var budget: Size = 0
+  while find_order([], pending, budget) is :gave_up { budget += 1 }
+  budget
+}
+
+test "with tables alone, the search gives up just where it did before there were columns" {
+  var rng = random.new(1), budgets = List<Size>()
+  for round in 0..40 {
+    history = shuffled_history(edit rng, 12, 5)
+    budgets.push(budget_needed(history[round % 2..]))
+  }
+
+  // These came from the last version that only rehearsed tables.
+  expect budgets.map(it => "{it}").join(" ")
+    == "4 4 0 38 0 3 0 1 0 0 1 0 0 43 0 9 30 0 0 0 3 1 0 0 0 0 24 0 7 1 1 7 1 0 90 0 1 1 2 15"
+}
