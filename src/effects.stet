@@ -203,13 +203,36 @@ pub spec fn is_change(change: Change, steps: [Step], item: Item) -> Bool {
 }
 
 pub spec fn is_summary(summary: Summary, steps: [Step], followed: Followed) -> Bool {
-  (every item, _ in summary { is_followed(followed, item) }) and every item: Item {
-    if is_followed(followed, item) { is_change(change_of(summary, item), steps, item) }
+  (every item, change in summary {
+    is_followed(followed, item) and is_followed(followed, change.source)
+  })
+    and every item: Item {
+      if is_followed(followed, item) { is_change(change_of(summary, item), steps, item) }
+    }
+}
+
+// An item that's the source of another isn't its own source too.
+pub spec fn is_one_to_one(summary: Summary) -> Bool {
+  every item, change in summary {
+    change.source == item or change_of(summary, change.source).source != change.source
+  }
+}
+
+proof fn sources_differ(steps: [Step], one: Item, other: Item) {
+  decreases steps.size
+  claim one == other or source_of(steps, one) != source_of(steps, other)
+
+  if steps.last() is some(last) {
+    sources_differ(
+      steps[..steps.size - 1],
+      item_before(last.action, one),
+      item_before(last.action, other),
+    )
   }
 }
 
 pub fn summarize(steps: [Step], followed: Followed) -> Summary {
-  claim is_summary(result, steps, followed)
+  claim is_summary(result, steps, followed) and is_one_to_one(result)
 
   var summary = Summary()
   for at, step in steps {
@@ -218,13 +241,39 @@ pub fn summarize(steps: [Step], followed: Followed) -> Summary {
     add_action(edit summary, step.action, followed)
   }
 
+  prove every item, change in summary {
+    change.source == item or source_of(steps, change.source) != change.source
+  } by {
+    sources_differ(steps, item, change.source)
+  }
+
   summary
 }
 
 fn add_action(edit summary: Summary, action: Action, followed: Followed) {
+  claim every item, _ in summary { (old summary).has(item) or is_followed(followed, item) }
+  claim every item: Item {
+    if is_followed(followed, item) {
+      is_followed(followed, item_before(action, item))
+        and change_of(summary, item) == change_after(old summary, action, item)
+    }
+  }
+
+  spec before = summary
   items = items_touched(action, followed)
   changes = items.map(item => change_after(summary, action, item))
-  for at, change in take changes { summary[items[at]] = change }
+  for at, change in take changes {
+    invariant every item: Item {
+      summary.get(item)
+        == if items[..at].has(item) {
+          some(change_after(before, action, item))
+        } else {
+          before.get(item)
+        }
+    }
+
+    summary[items[at]] = change
+  }
 }
 
 fn change_after(summary: Summary, action: Action, item: Item) -> Change {
@@ -233,6 +282,17 @@ fn change_after(summary: Summary, action: Action, item: Item) -> Change {
 }
 
 fn items_touched(action: Action, followed: Followed) -> List<Item> {
+  claim every item in result {
+    is_followed(followed, item) and is_followed(followed, item_before(action, item))
+  }
+
+  claim every item: Item {
+    if is_followed(followed, item) and not result.has(item) {
+      item_before(action, item) == item
+        and every state: State { after_action(action, item, state) == state }
+    }
+  }
+
   match action {
     :use(name) => [Item { table_name: name }]
     :column(Column { table_name, name }, _) => {
@@ -249,6 +309,10 @@ fn items_touched(action: Action, followed: Followed) -> List<Item> {
 }
 
 fn items_of(table_name: Text, followed: Followed) -> List<Item> {
+  claim every item: Item {
+    result.has(item) == (item.table_name == table_name and is_followed(followed, item))
+  }
+
   columns = followed.get(table_name) else return [Item { table_name }]
   [Item { table_name }] + columns.map(column => Item { table_name, column })
 }

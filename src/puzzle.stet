@@ -145,7 +145,7 @@ pub fn of(applied: [Script], pending: [Script]) -> Puzzle? {
   for at, script in pending {
     invariant summaries.size == at
     invariant every done, summary in summaries {
-      effects.is_summary(summary, pending[done].steps, followed)
+      effects.is_summary(summary, pending[done].steps, followed) and effects.is_one_to_one(summary)
     }
 
     summaries.push(effects.summarize(script.steps, followed))
@@ -156,6 +156,14 @@ pub fn of(applied: [Script], pending: [Script]) -> Puzzle? {
   puzzle = Puzzle {
     touches: summaries.map(summary => touches_of(summary, ids)),
     states: items.map(item => before.get(item) else :no_table),
+  }
+
+  prove every at, script in pending {
+    every id, item in items {
+      is_touch_for(touch_on(puzzle.touches[at], id), script.steps, item, items)
+    }
+  } by {
+    summary_describes_its_script(puzzle.touches[at], summaries[at], script.steps, followed, items)
   }
 
   // Item by item, the puzzle asks no more than the scripts do.
@@ -198,6 +206,9 @@ spec fn is_numbering(ids: Map<Item, Size>) -> Bool {
 // left out, since it would only multiply the search's dead ends.
 fn number_items(summaries: [Summary]) -> Map<Item, Size> {
   claim is_numbering(result)
+  claim every item, _ in result {
+    any summary in summaries { summary.has(item) }
+  }
 
   var ids = Map<Item, Size>()
   for summary in summaries {
@@ -212,27 +223,57 @@ fn number_items(summaries: [Summary]) -> Map<Item, Size> {
 }
 
 fn touches_of(summary: Summary, ids: Map<Item, Size>) -> List<Touch> {
-  proved require is_numbering(ids)
+  proved require is_numbering(ids) and effects.is_one_to_one(summary)
   claim is_well_formed(result, ids.size)
-
-  var leaving = Map<Item, Effect>()
-  for item, change in summary {
-    if change.source != item { leaving[change.source] = change.effect }
+  claim every id, item in ids.keys() {
+    is_touch_in(touch_on(result, id), summary, item, ids.keys())
   }
 
+  leaving = departures(summary)
   var touches = List<Touch>()
-  for item, change in summary {
-    id = ids.get(item) else continue
+  entries = summary.entry_list().filter(entry => ids.has(entry.key))
+  for at, entry in entries {
+    invariant touches.size == at
+    invariant every done, touch in touches {
+      ids.keys().get(touch.id) == entries[done].key
+        and is_touch_in(touch, summary, entries[done].key, ids.keys())
+    }
+
+    (item, change) = (entry.key, entry.value)
     role: Role = if change.source == item {
       :stays(change.effect)
     } else {
       :moves(leaving[item], change.effect)
     }
 
-    touches.push(Touch { id, source: ids[change.source], role })
+    touches.push(Touch { id: ids[item], source: ids[change.source], role })
   }
 
   touches
+}
+
+// The effect on each item that ends up as another.
+fn departures(summary: Summary) -> Map<Item, Effect> {
+  claim every source, effect in result {
+    any _, change in summary { change.source == source and change.effect == effect }
+  }
+
+  var found = Map<Item, Effect>()
+  for item, change in summary {
+    if change.source != item { found[change.source] = change.effect }
+  }
+
+  found
+}
+
+spec fn is_touch_in(touch: Touch?, summary: Summary, item: Item, items: [Item]) -> Bool {
+  change = summary.get(item) else return touch is none
+  touch is some(Touch { source, role, .. }) and items.get(source) == change.source and match role {
+    :stays(effect) => change.source == item and effect == change.effect
+    :moves(leaving, arriving) => change.source != item
+      and arriving == change.effect
+      and any _, other in summary { other.source == item and other.effect == leaving }
+  }
 }
 
 // `items` says which item each number stands for.

@@ -226,6 +226,7 @@ spec fn changes_in(drafts: [Draft]) -> [Action] {
 // Any table that isn't the project's own is built in or made by a listed statement, so its columns
 // are unknown.
 spec fn is_checked(drafts: [Draft], column: Column) -> Bool {
+  opaque
   is_own(drafts, column.table_name) and own_columns.is_own(changes_in(drafts), column)
 }
 
@@ -430,6 +431,7 @@ fn checked_columns(drafts: [Draft], own: Set<Text>, has_serial_name: Bool) -> Se
     else => none
   }))
 
+  prove changes == changes_in(drafts)
   var checked = own_columns.find(changes)
   checked.retain(column => own.has(column.table_name))
   checked

@@ -301,6 +301,16 @@ fn Board.was_harmless(self, move: Move) -> Bool {
 
 fn Board.is_harmless_to(self, touch: Touch, was: State) -> Bool {
   proved require touch.id < @waiting.size
+  claim if result {
+    is_harmless(
+      @touches,
+      @position().remaining,
+      touch.id,
+      touch.role,
+      was,
+      @position().states[touch.id],
+    )
+  }
 
   (id, role, now) = (touch.id, touch.role, @state_of(touch.id))
   if changes_nothing(role) { return true }

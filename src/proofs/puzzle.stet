@@ -31,6 +31,26 @@ proof fn failed_history_is_final(order: [Script], applied: [Script], pending: [S
   }
 }
 
+proof fn summary_describes_its_script(
+  touches: [Touch],
+  summary: Summary,
+  steps: [Step],
+  followed: Followed,
+  items: [Item],
+) {
+  require effects.is_summary(summary, steps, followed)
+  require every id, item in items {
+    effects.is_followed(followed, item) and is_touch_in(touch_on(touches, id), summary, item, items)
+  }
+
+  claim every id, item in items { is_touch_for(touch_on(touches, id), steps, item, items) }
+
+  prove every item, change in summary { effects.is_change(change, steps, item) }
+  prove every id, item in items { is_touch_for(touch_on(touches, id), steps, item, items) } by {
+    prove effects.is_change(effects.change_of(summary, item), steps, item)
+  }
+}
+
 // How many of the remaining scripts are this one. Two scripts may be alike in every way.
 spec fn copies_left(pending: [Script], remaining: [Bool], script: Script) -> Int {
   range_list(0, min(pending.size, remaining.size))

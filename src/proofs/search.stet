@@ -112,6 +112,16 @@ spec fn first_win(touches: [List<Touch>], now: Position) -> Int? {
   range_list(0, now.remaining.size).first_where(script => wins(touches, now, script))
 }
 
+proof fn script_turns_its_items(script: [Touch], states: [State], id: Int) {
+  require 0 <= id < states.size, puzzle.is_well_formed(script, states.size)
+  claim if after_script(script, states, id) is some(next) {
+    match role_on(script, id) {
+      some(role) => role.may_turn(states[id], next)
+      none => next == states[id]
+    }
+  }
+}
+
 proof fn stuck_is_a_dead_end(
   touches: [List<Touch>],
   now: Position,
@@ -120,16 +130,69 @@ proof fn stuck_is_a_dead_end(
   stuck: Int,
 ) {
   require is_stuck(touches, now, id, states, stuck)
+  require every script in touches { puzzle.is_well_formed(script, now.states.size) }
   decreases now.left()
   claim not now.can_finish(touches)
 
   if first_win(touches, now) is some(script) {
+    prove after_script(touches[script], now.states, id) is some(next) and states.has(next) by {
+      script_turns_its_items(touches[script], now.states, id)
+    }
+
     stuck_is_a_dead_end(touches, now.after(touches, script), id, states, stuck)
   }
 }
 
+// Some script that's still to run has a role at the item that's wanted.
+spec fn is_awaited(
+  touches: [List<Touch>],
+  remaining: [Bool],
+  id: Int,
+  is_wanted: fn(Role) -> Bool,
+) -> Bool {
+  any script in 0..min(touches.size, remaining.size) {
+    remaining[script] and role_on(touches[script], id) is some(role) and is_wanted(role)
+  }
+}
+
+// The role can't do without the item's table, and nothing that's still to run would bring it back.
+spec fn needs_its_table(touches: [List<Touch>], remaining: [Bool], id: Int, role: Role) -> Bool {
+  not role.allows(:no_table)
+    and not is_awaited(touches, remaining, id, other => may_escape(other, [:no_table]))
+}
+
+// While the item is in one of these states, any script that may go first keeps it in them, and
+// has the same outcome as if it went second.
+spec fn can_pass(
+  touches: [List<Touch>],
+  remaining: [Bool],
+  id: Int,
+  role: Role,
+  states: [State],
+) -> Bool {
+  needs_table = needs_its_table(touches, remaining, id, role)
+  not is_awaited(touches, remaining, id, other => conflicts(role, other, states, needs_table))
+}
+
+// A script with this role took the item from `was` to `now`. One of four things lets it go ahead of
+// all those that remain.
+spec fn is_harmless(
+  touches: [List<Touch>],
+  remaining: [Bool],
+  id: Int,
+  role: Role,
+  was: State,
+  now: State,
+) -> Bool {
+  changes_nothing(role)
+    or (always_leaves(role, now)
+      and not is_awaited(touches, remaining, id, other => not keeps(other, now)))
+    or can_pass(touches, remaining, id, role, [was])
+    or can_pass(touches, remaining, id, role, allowed_by(role))
+}
+
 // `late` is a position in which the script is still to run, and `early` is what it would be if the
-// script had been run at the front. At each item, one of three things keeps the two in step.
+// script had been run at the front. What makes it harmless to an item keeps the two in step there.
 spec fn is_in_step(
   touches: [List<Touch>],
   late: Position,
@@ -138,20 +201,185 @@ spec fn is_in_step(
   id: Int,
 ) -> Bool {
   require 0 <= id < min(late.states.size, early.states.size), 0 <= script < touches.size
-  require early.remaining.size == touches.size
 
-  role = role_on(touches[script], id) else return early.states[id] == late.states[id]
-  if changes_nothing(role) { return early.states[id] == late.states[id] }
-  had_to_be_next = after_script(touches[script], late.states, id) == early.states[id]
-    and every other, is_left in early.remaining {
-      not (is_left and role_on(touches[other], id) is some(it) and it.allows(late.states[id]))
-    }
+  (was, now) = (late.states[id], early.states[id])
+  role = role_on(touches[script], id) else return now == was
+  if changes_nothing(role) { return now == was }
+  (always_leaves(role, now) and is_kept(touches, early, id))
+    or is_passing(touches, late, early, script, id, [was])
+    or is_passing(touches, late, early, script, id, allowed_by(role))
+}
 
-  suits_all = always_leaves(role, early.states[id]) and every other, is_left in early.remaining {
-    not (is_left and role_on(touches[other], id) is some(it) and not keeps(it, early.states[id]))
+spec fn is_kept(touches: [List<Touch>], now: Position, id: Int) -> Bool {
+  opaque
+  now.states.get(id) is some(state)
+    and not is_awaited(touches, now.remaining, id, other => not keeps(other, state))
+}
+
+spec fn is_passing(
+  touches: [List<Touch>],
+  late: Position,
+  early: Position,
+  script: Int,
+  id: Int,
+  states: [State],
+) -> Bool {
+  opaque
+  0 <= script < touches.size
+    and 0 <= id < min(late.states.size, early.states.size)
+    and role_on(touches[script], id) is some(role)
+    and states.has(late.states[id])
+    and after_script(touches[script], late.states, id) == early.states[id]
+    and can_pass(touches, early.remaining, id, role, states)
+}
+
+spec fn are_in_step(touches: [List<Touch>], late: Position, early: Position, script: Int) -> Bool {
+  0 <= script < touches.size
+    and late.remaining.size == touches.size
+    and late.remaining[script]
+    and early.remaining == late.remaining.with_item_at(script, false)
+    and early.states.size == late.states.size
+    and (every it in touches { puzzle.is_well_formed(it, late.states.size) })
+    and every id in 0..late.states.size { is_in_step(touches, late, early, script, id) }
+}
+
+// A script that wins from `late` doesn't take away for good a table that `script` needs.
+proof fn winner_may_go_first(
+  touches: [List<Touch>],
+  late: Position,
+  early: Position,
+  script: Int,
+  next: Int,
+  id: Int,
+) {
+  require are_in_step(touches, late, early, script), 0 <= id < late.states.size
+  require wins(touches, late, next), next != script
+  claim if role_on(touches[script], id) is some(role)
+      and role_on(touches[next], id) is some(other) {
+    may_go_first(other, late.states[id], needs_its_table(touches, early.remaining, id, role))
   }
 
-  had_to_be_next or suits_all
+  script_turns_its_items(touches[next], late.states, id)
+  later = late.after(touches, next)
+  if role_on(touches[script], id) is some(role)
+      and needs_its_table(touches, early.remaining, id, role)
+      and later.states[id] == :no_table {
+    stuck_is_a_dead_end(touches, later, id, [:no_table], script)
+  }
+}
+
+// If the script touches an item that the winner touches, the two leave it where it is, unless the
+// script changes nothing.
+proof fn winner_meets_no_move(
+  touches: [List<Touch>],
+  late: Position,
+  early: Position,
+  script: Int,
+  next: Int,
+  id: Int,
+) {
+  require are_in_step(touches, late, early, script), 0 <= id < late.states.size
+  require wins(touches, late, next), next != script
+  claim if role_on(touches[script], id) is some(role)
+      and role_on(touches[next], id) is some(other) {
+    role is :stays(_) and (other is :stays(_) or early.states[id] == late.states[id])
+  }
+
+  winner_may_go_first(touches, late, early, script, next, id)
+  prove is_in_step(touches, late, early, script, id) and early.remaining[next]
+}
+
+proof fn winner_keeps_in_step(
+  touches: [List<Touch>],
+  late: Position,
+  early: Position,
+  script: Int,
+  next: Int,
+  id: Int,
+) {
+  require are_in_step(touches, late, early, script), 0 <= id < late.states.size
+  require wins(touches, late, next), next != script
+  claim after_script(touches[next], early.states, id) is not none
+  claim is_in_step(touches, late.after(touches, next), early.after(touches, next), script, id)
+
+  (later, earlier) = (late.after(touches, next), early.after(touches, next))
+  winner_may_go_first(touches, late, early, script, next, id)
+  winner_meets_no_move(touches, late, early, script, next, id)
+  prove is_in_step(touches, late, early, script, id) and early.remaining[next]
+  prove after_script(touches[next], late.states, id) == later.states[id]
+  if touch_on(touches[next], id) is some(theirs) and theirs.role is :moves(_, _) {
+    winner_meets_no_move(touches, late, early, script, next, theirs.source)
+    prove is_in_step(touches, late, early, script, theirs.source)
+    prove early.states[theirs.source] == late.states[theirs.source]
+  }
+
+  if role_on(touches[script], id) is some(role) and not changes_nothing(role) {
+    passed_script_keeps_in_step(touches, late, early, script, next, id, [late.states[id]])
+    passed_script_keeps_in_step(touches, late, early, script, next, id, allowed_by(role))
+    settled_item_stays_so(touches, early, next, id)
+  }
+}
+
+proof fn settled_item_stays_so(touches: [List<Touch>], now: Position, next: Int, id: Int) {
+  require 0 <= next < touches.size, now.remaining.size == touches.size, now.remaining[next]
+  require 0 <= id < now.states.size, puzzle.is_well_formed(touches[next], now.states.size)
+  claim if is_kept(touches, now, id) {
+    after_script(touches[next], now.states, id) == now.states[id]
+      and is_kept(touches, now.after(touches, next), id)
+  }
+}
+
+proof fn passed_script_keeps_in_step(
+  touches: [List<Touch>],
+  late: Position,
+  early: Position,
+  script: Int,
+  next: Int,
+  id: Int,
+  states: [State],
+) {
+  require are_in_step(touches, late, early, script), 0 <= id < late.states.size
+  require wins(touches, late, next), next != script
+
+  spec later = late.after(touches, next)
+  spec earlier = early.after(touches, next)
+  claim if is_passing(touches, late, early, script, id, states) {
+    after_script(touches[next], early.states, id) is not none
+      and is_passing(touches, later, earlier, script, id, states)
+  }
+
+  some(mine) = touch_on(touches[script], id) else return
+  if not is_passing(touches, late, early, script, id, states) { return }
+
+  fewer_scripts_still_pass(touches, early.remaining, next, id, mine.role, states)
+  prove early.remaining[next] and after_script(touches[next], late.states, id) == later.states[id]
+  if role_on(touches[next], id) is some(other) {
+    winner_may_go_first(touches, late, early, script, next, id)
+    prove not conflicts(
+      mine.role,
+      other,
+      states,
+      needs_its_table(touches, early.remaining, id, mine.role),
+    )
+    prove commutes(mine.role, other, late.states[id], states)
+  } else if mine.role is :moves(_, _) {
+    winner_meets_no_move(touches, late, early, script, next, mine.source)
+    prove later.states[mine.source] == late.states[mine.source]
+  }
+}
+
+proof fn fewer_scripts_still_pass(
+  touches: [List<Touch>],
+  remaining: [Bool],
+  gone: Int,
+  id: Int,
+  role: Role,
+  states: [State],
+) {
+  require 0 <= gone < remaining.size
+  claim if can_pass(touches, remaining, id, role, states) {
+    can_pass(touches, remaining.with_item_at(gone, false), id, role, states)
+  }
 }
 
 proof fn harmless_script_can_go_first(
@@ -160,11 +388,7 @@ proof fn harmless_script_can_go_first(
   early: Position,
   script: Int,
 ) {
-  require 0 <= script < touches.size, late.remaining.size == touches.size, late.remaining[script]
-  require early.remaining == late.remaining.with_item_at(script, false)
-  require early.states.size == late.states.size
-  require every id in 0..late.states.size { is_in_step(touches, late, early, script, id) }
-  require late.can_finish(touches)
+  require are_in_step(touches, late, early, script), late.can_finish(touches)
   decreases late.left()
   claim early.can_finish(touches)
 
@@ -173,6 +397,12 @@ proof fn harmless_script_can_go_first(
     if next == script { return }
 
     earlier = early.after(touches, next)
+    prove every id in 0..late.states.size {
+      after_script(touches[next], early.states, id) is not none
+        and is_in_step(touches, later, earlier, script, id)
+    } by {
+      winner_keeps_in_step(touches, late, early, script, next, id)
+    }
 
     harmless_script_can_go_first(touches, later, earlier, script)
   }
