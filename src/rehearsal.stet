@@ -212,3 +212,39 @@ pub proof fn no_use_finds_its_table_missing(steps: [Step], at: Size, name: Text)
       and every later in made + 1..at { not removes(steps[later].action, name) }
   }
 }
+
+// The step leaves its table without the column.
+spec fn leaves_out(action: Action, column: Column) -> Bool {
+  match action {
+    :create(made, some(names)) => made == column.table_name and not names.has(column.name)
+    :column(gone, :drop | :drop_if_present | :rename_to(_)) => gone == column
+    else => false
+  }
+}
+
+spec fn may_bring_back(action: Action, column: Column) -> Bool {
+  (action is :column(added, :add | :add_if_missing) and added == column)
+    or makes(action, column.table_name)
+}
+
+// The same harm for a column: it's used before it's added, or after it has gone.
+pub proof fn no_use_finds_its_column_missing(steps: [Step], since: Size, at: Size, column: Column) {
+  require works(steps), since < at < steps.size
+  require leaves_out(steps[since].action, column), steps[at].action == :column(column, :use)
+  claim state_after(steps, since + 1, column) == :unknown
+    or any later in since + 1..at { may_bring_back(steps[later].action, column) }
+
+  if state_after(steps, since + 1, column) != :unknown
+      and every later in since + 1..at { not may_bring_back(steps[later].action, column) } {
+    missing_column_stays_so(steps, since + 1, at, column)
+  }
+}
+
+proof fn missing_column_stays_so(steps: [Step], start: Int, end: Int, column: Column) {
+  require 0 <= start <= end <= steps.size, state_after(steps, start, column) is :absent | :no_table
+  require every at in start..end { not may_bring_back(steps[at].action, column) }
+  decreases end - start
+  claim state_after(steps, end, column) is :absent | :no_table
+
+  if start < end { missing_column_stays_so(steps, start, end - 1, column) }
+}

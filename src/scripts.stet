@@ -300,6 +300,27 @@ pub proof fn no_use_of_an_own_table_is_left_out(
   claim found[at].steps.has(Step { action: :use(name), script: found[at].name, line })
 }
 
+// The same for a column: a recognized statement gives it to an own table, and a use of it isn't
+// rehearsed.
+pub proof fn no_use_of_an_own_column_is_left_out(
+  found: [Script],
+  drafts: [Draft],
+  at: Size,
+  column: Column,
+  line: Int,
+) {
+  require are_resolved(found, drafts), at < drafts.size, is_own(drafts, column.table_name)
+  require any draft in drafts {
+    any entry in draft.entries { entry is :action(action, _) and action.gives(column) }
+  }
+
+  require drafts[at].entries.has(:action(:column(column, :use), line))
+  claim found[at].steps.has(Step { action: :column(column, :use), script: found[at].name, line })
+
+  prove any action in changes_in(drafts) { action.gives(column) }
+  prove is_checked(drafts, column)
+}
+
 // Another harm: an own table comes or goes because of a statement that's only listed.
 pub proof fn no_guess_touches_an_own_table(
   found: [Script],
