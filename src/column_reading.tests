@@ -1,4 +1,5 @@
 // What the SQL reader finds out about columns.
+import random
 import ./rehearsal { Action }
 import ./sql
 import ./statements
@@ -34,6 +35,7 @@ const constraints: List<Text> = [
   "key (a)",
   "key k (a(10))",
   "key date (a desc)",
+  "key geometry (a)",
   "index `k` using btree (a)",
   "index using hash (a)",
   "index k nonclustered (a)",
@@ -246,4 +248,41 @@ test "the list after REFERENCES is a use while checks are on" {
   )
   expect read(statement) == "{changes} {referenced}"
   expect read(statement, checks_foreign_keys: false) == changes
+}
+
+const openings: List<Text> = [
+  "create table t (", "alter table t", "create index on t", "insert into t", "update t",
+  "delete from t",
+]
+
+const pieces = """
+  ( ( ) ) , , . : @ = - ' ' t a 1 add drop alter change rename to column if not exists constraint key
+  unique references as with set where from join on is interval end convert datediff values select
+  """
+
+fn without_columns(operation: sql.Operation) -> sql.Operation? {
+  match operation {
+    :certain(:column(_, _)) => none
+    :certain(:create(name, _)) => :certain(:create(name, none))
+    :certain(:create_if_missing(name, _)) => :certain(:create_if_missing(name, none))
+    else => operation
+  }
+}
+
+test "whatever a statement is, reading its columns changes nothing else about it" (seed: u32) {
+  var rng = random.new(seed)
+  words = pieces.words().list()
+  for _ in 0..200 {
+    jumble = List.filled_by(rng.below(10), _ => words[rng.below(words.size)]).join(" ")
+    text = "{openings[rng.below(openings.size)]} {jumble}"
+    for found in statements.of(text + ")".repeat(max(text.count("(") - text.count(")"), 0))) {
+      plain = sql.operations_of(found.tokens, true, reads_columns: false) catch _ {
+        expect sql.operations_of(found.tokens, true, reads_columns: true) fails _
+        continue
+      }
+
+      full = sql.operations_of(found.tokens, true, reads_columns: true)
+      expect full.filter_map(it => without_columns(it)) == plain
+    }
+  }
 }

@@ -48,7 +48,7 @@ fn has_key_list(rest: [Token]) -> Bool {
   match rest {
     [:symbol('('), ..] => true
     [:word("using"), ..] | [:word("if"), :word("not"), ..] => true
-    [:word("check" | "default" | "as" | "geometry" | "geography"), ..] => false
+    [:word("check" | "default" | "as"), ..] => false
     [_, :word("using" | "clustered" | "nonclustered"), ..] => true
     [_, :word("unique"), :symbol('(') | :word("clustered" | "nonclustered"), ..] => true
     [_, :symbol('('), first, ..] =>
