@@ -49,6 +49,8 @@
   are those of the `sqlite_sequence` that AUTOINCREMENT creates.
 - `key`, `index` and the like begin an index if a list of names follows, as in `KEY k (a)`. Otherwise
   they're columns, as in `key varchar(9)`.
+- In an expression, a word is a column only where a value has to come. So `date` is one in `date > x`,
+  but not in `date(x)`, `x::date` or `DATE '2020-01-01'`. A bare `user` is a column.
 - An UPDATE or a DELETE that joins a table only to itself, or to a function, names one table.
 - The warning about case goes by whole names, with their schemas, in any script, applied or not. A name
   that a listed statement creates or drops counts. A use of a built-in table doesn't.

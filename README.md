@@ -36,6 +36,7 @@ Then try the example:
 | `--applied FILE` | FILE names the scripts that have already run, one on each line, in order. They come first in every order. |
 | `--out NEW_FOLDER` | Creates the folder, with a copy of each script under its new name. If any were applied, its applied.txt lists their new names. |
 | `--search-limit N` | Gives up the search after N dead ends (100,000 by default). |
+| `--tables-only` | Rehearses only whether tables exist, and not their columns. |
 
 It exits with 0 if it proposes names, with 1 if it found no working order, and with 2 for a wrong
 option or a file that it can't read or write.
@@ -50,7 +51,30 @@ option or a file that it can't read or write.
 | No effect | `BEGIN`, `START TRANSACTION`, `COMMIT` |
 
 The rest, including views, temporary tables, triggers and `WITH`, is listed as unrecognized. Only the
-existence of tables is rehearsed: not columns, rows, or what a called function does.
+existence of tables and columns is rehearsed: not types, rows, or what a called function does.
+
+## Columns
+These change a table's columns:
+- `CREATE TABLE` gives those that it defines. With `IF NOT EXISTS`, a table that's there keeps its own.
+- `ALTER TABLE` has `ADD [COLUMN] [IF NOT EXISTS] c`, `DROP [COLUMN] [IF EXISTS] c`,
+  `RENAME [COLUMN] c TO d` and `CHANGE [COLUMN] c d`, which go from left to right. Adding or renaming onto
+  a column that's there fails, as does dropping or renaming a missing one, unless the `IF` excuses it.
+- A renamed table keeps its columns, and a dropped one loses them.
+
+These use a column:
+- An `INSERT`'s column list.
+- Any mention in a `CREATE INDEX`, or in an `UPDATE` or a `DELETE` that names one table and has no
+  subquery. Keywords, functions, types and aliases aren't columns.
+- `ALTER [COLUMN] c`, `MODIFY [COLUMN] c` and `CHANGE [COLUMN] c c` in an `ALTER TABLE`.
+- The list of a key, `UNIQUE` or index that `ALTER TABLE` adds, and, while foreign key checks are on, the
+  list after `REFERENCES`. These are checked after the statement's own changes.
+
+Within a statement, a table's failure comes first, and then the first column's:
+
+    fails at 02_index.sql:1: column users.email doesn't exist until 2b_email.sql:1
+
+The table has its name of that moment. The reason is the first that fits of `already exists, from …`,
+`was dropped at …` or `was renamed to d at …`, `doesn't exist until …` and `is missing`.
 
 ## Views, temporary tables and sequences
 Your *own tables* are those that a recognized statement, in any script, applied or not, creates or
@@ -91,6 +115,15 @@ rehearsed nor listed, but it's still in the copy, and the report gives its first
   letters. If one of your own tables has such a name, it's an ordinary table in every script.
 
 ## Limits
+- Columns in other queries aren't checked: those in a `SELECT`, in an `UPDATE` or a `DELETE` with another
+  table or a subquery, or in the rest of an `INSERT`. Nor are those in a `CHECK` or a `DEFAULT`.
+- Only a table's *own columns* are checked. These are the ones that a recognized statement, in any script,
+  gives to that table name, or to a name that's renamed to it, directly or through others. So `rowid`
+  passes, as does a misspelled column, or one that only a listed statement adds.
+- A table that's made from a `SELECT`, or by a listed statement, has unknown columns, even after a rename.
+  Nothing fails over them.
+- A listed statement changes no columns. Nor do forms of `ALTER TABLE` other than those above, such as
+  `ADD (a int, b int)`, or the `b` of `ADD a int, b int`.
 - There's no option to name the database. So a forward `REFERENCES` needs the checks off, even for SQLite.
 - A listed `ROLLBACK`, or a listed rest of a script, gives only the usual warning and exit code, even if it
   undoes or drops a table that's used later.
@@ -115,7 +148,7 @@ rehearsed nor listed, but it's still in the copy, and the report gives its first
 
 ## What's proved, and what isn't
 The proofs take the SQL reader's word for where a statement ends, whether it's understood, and what it
-does to tables. They would hold even if it read a statement wrongly, or listed a whole script as one.
+does to tables and columns. They would hold even if it read a statement wrongly, or listed a whole script as one.
 They go on from there to the report and the copies. They're about runs that finish, so they don't rule
 out a crash.
 
@@ -124,8 +157,9 @@ out a crash.
   it goes to the SQL reader, and all the rest of the script does. The report has an entry for each.
 - *Statements.* Nothing else is skipped between statements but whitespace, comments and stray semicolons.
   Each statement is listed as unrecognized, or else every create, rename, use and drop that was read
-  from it is rehearsed, in order. The one exception is a use of a built-in name, and that's left out only
-  if it isn't one of your own tables. `OWNER TO` is a use if the table is your own, and is listed if not.
+  from it is rehearsed, in order. There are two exceptions. A use of a built-in name is left out if it
+  isn't one of your own tables, and what's done to a column if it isn't an own column of an own table.
+  `OWNER TO` is a use if the table is your own, and is listed if not.
   A rename between `_id_seq` names is listed just when the rule above says, and never for your own table.
 - *Listed statements.* None creates or drops one of your own tables, or makes a name your own. Any other
   create or drop that was read from one is rehearsed, and can't fail.
@@ -134,10 +168,11 @@ out a crash.
 - *Failures.* An order is shown as failing exactly when some step can't run. The script and line shown
   are those of the first such step.
 - *The proposal.* In a proposed order, every table or view that's used was made earlier, and hasn't been
-  dropped or renamed since, going by the steps that are rehearsed. If any of the three orders works, the
-  first of those is proposed, under its own method's name.
-- *"No order works"* is only said if none does, however many scripts there are. The search may give up
-  instead, and then it says so.
+  dropped or renamed since, going by the steps that are rehearsed. Each column that they use is there too,
+  unless its table's columns are unknown. If any of the three orders works, the first of those is
+  proposed, under its own method's name.
+- *"No order works"* is only said if none does, with columns counted, however many scripts there are. The
+  search may give up instead, and then it says so.
 - *New names.* They begin with rising numbers, all of one width, and every method puts each of them
   before all the later ones. For `strverscmp`, that assumes one fact about glibc: of two names that begin
   with numbers of one width, the lower comes first.
@@ -155,6 +190,11 @@ folder.
   understood, and which tables it names. Random projects, and statements built from a grammar, are
   compared with a real SQLite. Nothing is compared with a real Postgres, MySQL or SQL Server. Their
   statements, bodies and dumps are built from pieces whose meaning is known.
+- Which columns a statement defines, changes and uses, and whether a table's are unknown. An `INSERT`
+  that begins just as the statement before it did isn't checked for columns again, and that this changes
+  no answer is only tested too. Projects are compared with a model of the rules, and with a real SQLite.
+- That `--tables-only` gives the answers from before there were columns. It's only proved that the SQL
+  reader is told not to read them.
 - Which lines are Down and Up lines, and the line number that the report gives for a section.
 - Which names are built in or end in `_id_seq`, which statements only change an owner, what a listed
   `CREATE` or `DROP` names, and when foreign key checks are off, so that `REFERENCES` is left out. These
@@ -164,7 +204,8 @@ folder.
   a new name that follows its number.
 - That the search finds an order before it gives up, and finds the one closest to plain numbers. It's
   compared with trying every order of up to six scripts. Within the usual limit, it has to solve shuffled
-  histories of up to 130 that never reuse a table's name.
+  histories of up to 130 that never reuse a table's name, and of 100 that add, use, rename and drop
+  columns and rename tables, and reuse no name.
 - The rest of the report, such as the reason for a failure and the warnings, and the exit codes.
 - That the copies reach the disk as they were given, appear all together or not at all, and are as
   private as the scripts.
