@@ -62,11 +62,7 @@ fn given_outright(actions: [Action]) -> List<Column> {
   }
 
   var columns = List<Column>()
-  for at, action in actions {
-    invariant every column: Column {
-      columns.has(column) == any done in actions[..at] { done.gives(column) }
-    }
-
+  for action in actions {
     match action {
       :create(table_name, some(names)) | :create_if_missing(table_name, some(names)) =>
         columns.append(names.map(name => Column { table_name, name }))

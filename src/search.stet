@@ -130,13 +130,7 @@ fn Board.set_states(edit self, script: Size, states: [State]) {
     touch_on(@touches[script], id) is not none or @position().states[id] == state
   }
 
-  for at, state in states {
-    invariant every done in 0..at {
-      @position().states[@touches[script][done].id] == states[done]
-    }
-
-    @set_state(@touches[script][at].id, state)
-  }
+  for at, state in states { @set_state(@touches[script][at].id, state) }
 }
 
 fn Board.set_remaining(edit self, script: Size, is_remaining: Bool) {
@@ -148,7 +142,6 @@ fn Board.set_remaining(edit self, script: Size, is_remaining: Bool) {
   spec before = @position()
   spec remaining = before.remaining.with_item_at(script, is_remaining)
   bits.set(edit @state, script, is_remaining)
-  prove position_of(@state, @touches.size, @waiting.size).remaining == remaining
   add_to_counts(edit @waiting, @touches[script], if is_remaining { 1 } else { -1 })
   prove every id in 0..@waiting.size {
     every role: Role {

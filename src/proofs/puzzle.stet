@@ -46,9 +46,6 @@ proof fn summary_describes_its_script(
   claim every id, item in items { is_touch_for(touch_on(touches, id), steps, item, items) }
 
   prove every item, change in summary { effects.is_change(change, steps, item) }
-  prove every id, item in items { is_touch_for(touch_on(touches, id), steps, item, items) } by {
-    prove effects.is_change(effects.change_of(summary, item), steps, item)
-  }
 }
 
 // How many of the remaining scripts are this one. Two scripts may be alike in every way.

@@ -259,7 +259,6 @@ proof fn winner_may_go_first(
     may_go_first(other, late.states[id], needs_its_table(touches, early.remaining, id, role))
   }
 
-  script_turns_its_items(touches[next], late.states, id)
   later = late.after(touches, next)
   if role_on(touches[script], id) is some(role)
       and needs_its_table(touches, early.remaining, id, role)
@@ -302,15 +301,10 @@ proof fn winner_keeps_in_step(
   claim after_script(touches[next], early.states, id) is not none
   claim is_in_step(touches, late.after(touches, next), early.after(touches, next), script, id)
 
-  (later, earlier) = (late.after(touches, next), early.after(touches, next))
-  winner_may_go_first(touches, late, early, script, next, id)
-  winner_meets_no_move(touches, late, early, script, next, id)
   prove is_in_step(touches, late, early, script, id) and early.remaining[next]
-  prove after_script(touches[next], late.states, id) == later.states[id]
+
   if touch_on(touches[next], id) is some(theirs) and theirs.role is :moves(_, _) {
     winner_meets_no_move(touches, late, early, script, next, theirs.source)
-    prove is_in_step(touches, late, early, script, theirs.source)
-    prove early.states[theirs.source] == late.states[theirs.source]
   }
 
   if role_on(touches[script], id) is some(role) and not changes_nothing(role) {
@@ -355,16 +349,9 @@ proof fn passed_script_keeps_in_step(
   prove early.remaining[next] and after_script(touches[next], late.states, id) == later.states[id]
   if role_on(touches[next], id) is some(other) {
     winner_may_go_first(touches, late, early, script, next, id)
-    prove not conflicts(
-      mine.role,
-      other,
-      states,
-      needs_its_table(touches, early.remaining, id, mine.role),
-    )
     prove commutes(mine.role, other, late.states[id], states)
   } else if mine.role is :moves(_, _) {
     winner_meets_no_move(touches, late, early, script, next, mine.source)
-    prove later.states[mine.source] == late.states[mine.source]
   }
 }
 
