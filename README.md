@@ -131,6 +131,8 @@ rehearsed nor listed, but it's still in the copy, and the report gives its first
   all if the table is there.
 - The search may give up, and says so. It often does for 60 or more scripts that are wholly shuffled, and
   that drop and create the same names again.
+- The search follows each column under every name that renames link its table to. One table that's
+  renamed 1,000 times, with a new column each time, takes 2 s and 700 MB.
 - What a listed `CREATE` or `DROP` does is a guess from its first words. What it reads isn't checked, so a
   view may come before its tables. Its names last from script to script, even a temporary table's, and a
   temporary table that has the name of one of your own is passed over.
