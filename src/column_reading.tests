@@ -256,8 +256,9 @@ const openings: List<Text> = [
 ]
 
 const pieces = """
-  ( ( ) ) , , . : @ = - ' ' t a 1 add drop alter change rename to column if not exists constraint key
-  unique references as with set where from join on is interval end convert datediff values select
+  ( ( ) ) , , . : @ = - ' ' t a 1 add drop alter change rename to column if not exists constraint
+  key unique references as with set where from join on is interval end convert datediff values
+  select
   """
 
 fn without_columns(operation: sql.Operation) -> sql.Operation? {

@@ -292,6 +292,7 @@ fn Board.was_harmless(self, move: Move) -> Bool {
   true
 }
 
+// A better shortcut for a table would change where --tables-only gives up, which has to stay put.
 fn Board.is_harmless_to(self, touch: Touch, was: State) -> Bool {
   proved require touch.id < @waiting.size
   claim if result {
@@ -308,7 +309,7 @@ fn Board.is_harmless_to(self, touch: Touch, was: State) -> Bool {
   (id, role, now) = (touch.id, touch.role, @state_of(touch.id))
   if changes_nothing(role) { return true }
 
-  // This may have changed a column, so it has to come before the table is taken away for good.
+  // A script that would take a column's table away for good can't go ahead of one that needs it.
   needs_table = now is not :no_table
     and not role.allows(:no_table)
     and not @awaits(id, other => may_escape(other, [:no_table]))
