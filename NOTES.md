@@ -1,9 +1,11 @@
 # Notes
 
 ## Open questions about the spec
-- **Should the ALTER TABLE forms that the ticket doesn't give change columns too?** MySQL has
-  `ADD (a int, b int)`, and SQL Server has `ADD a int, b int` and `DROP COLUMN a, b`. Only the ticket's
-  forms are read, so the first changes nothing, and the others only `a`.
+- **Should `--keep-applied` ever put the kept names ahead of rule 3?** After 9_tags.sql would come
+  10_seed.sql, which sorts first by bytes. Rule 3 wins, so those names count as ones that can't be kept.
+  So do applied names that some method doesn't sort in their recorded order.
+- **Does the `IF EXISTS` of `DROP COLUMN IF EXISTS a, b` excuse `b` too?** The ticket doesn't say. Here it
+  does, and an `IF NOT EXISTS` covers the rest of an `ADD`'s list in the same way.
 
 ## Rules that must always hold
 1. An order is accepted only if each of my own tables exists whenever it's used.
@@ -22,7 +24,10 @@
     table's columns are unknown or I asked for tables only.
 12. "No order works" is said only if none does, with columns counted.
 13. With `--tables-only`, every answer is what it was before columns were rehearsed, even where the
-    search gives up.
+    search gives up. `--keep-applied` does the same with it as without it.
+14. With `--keep-applied`, no applied script gets a new name unless the report says that they couldn't be
+   kept.
+15. `--keep-applied` changes no rehearsal, and doesn't change which order is proposed, or whether one is.
 
 ## Other rules that a user would notice
 - Scripts are the files directly in the folder that end in .sql, or begin with a digit and have no
@@ -49,6 +54,11 @@
   are those of the `sqlite_sequence` that AUTOINCREMENT creates.
 - `key`, `index` and the like begin an index if a list of names follows, as in `KEY k (a)`. Otherwise
   they're columns, as in `key varchar(9)`.
+- An `ADD`'s list may begin with `COLUMN`, a key or a constraint. It ends at another change or a table
+  option, such as `OWNER TO x` or `ENGINE InnoDB`. A word that begins one of those is a column if a common
+  type follows, as in `engine text` or `change money`, unless it reads as a whole `CHANGE` or `MODIFY`.
+- In a `DROP`'s list, a bare name is a column after `COLUMN`, and a constraint after `CONSTRAINT`, as in
+  SQL Server. `DROP a, b`, with neither word, drops only `a`.
 - In an expression, a word is a column only where a value has to come. So `date` is one in `date > x`,
   but not in `date(x)`, `x::date` or `DATE '2020-01-01'`. A bare `user` is a column.
 - An UPDATE or a DELETE that joins a table only to itself, or to a function, names one table.
@@ -76,11 +86,13 @@
 - A script that's a link to somewhere outside the folder can't be read, and stops the run.
 - In the report, a control character, a direction mark or a byte that isn't UTF-8 is shown as U+FFFD.
   A copy's name keeps the real one.
-- A new name is a number of at least three digits, and then the old name without its leading number,
-  such as 02 or 2b.
+- A new name is a number, and then the old name without its leading number, such as 02 or 2b. The number
+  has at least three digits, unless it goes on from a kept name's, which may have any length.
 - Renumbering never renames a file in place. The names are printed, and `--out` writes copies.
-- An applied script may get a new name, and the report then warns that the database's own record has
-  to be updated.
+- Unless its name is kept, an applied script may get a new one, and the report then warns that the
+  database's own record has to be updated.
+- If the last applied name doesn't begin with a digit, the names aren't kept even when nothing is left to
+  run. If no order is proposed, the report says nothing about keeping names.
 - A record of applied scripts that names an unknown script, or one twice, is refused. So is one that
   isn't UTF-8. Blanks around a name in it are ignored.
 - `--out` refuses a folder that exists, and a name with a control character. A copy is closed to the group
