@@ -129,6 +129,111 @@ test "other alterations touch no column" {
   expect read("alter table t {alteration}") == ""
 }
 
+// Each adds FIRST and then SECOND.
+const added_lists: List<Text> = [
+  "add (FIRST, SECOND)",
+  "add column (FIRST, SECOND)",
+  "add FIRST, SECOND",
+  "add column FIRST, SECOND",
+]
+
+fn adding(first: Str, second: Str) -> Text {
+  list = added_lists[each(0..added_lists.size)].replace("FIRST", first).replace("SECOND", second)
+  "alter table t {list}"
+}
+
+test "an ADD's list adds each of its columns, from left to right" {
+  definition = definitions[each(0..definitions.size)]
+  expect read(adding("b {definition}", "A {definition}, [c d] int") + ", drop b, add e int")
+    == "add(t.b) add(t.a) add(t.c d) drop(t.b) add(t.e)"
+}
+
+test "an IF NOT EXISTS excuses all of its list, and no other" {
+  list = each("if not exists (a int, b int)", "column if not exists a int, b int")
+  expect read("alter table t add {list}, add c int, d int")
+    == "add_if_missing(t.a) add_if_missing(t.b) add(t.c) add(t.d)"
+}
+
+test "a key in an ADD's list is no column, and uses its own once they're added" {
+  key = constraints[each(0..constraints.size)]
+  expect read(adding("b int", "{key}, a int")) == "add(t.b) add(t.a) use(t.a)"
+  expect read("alter table t add {each("{key}, a int", "({key}, a int)")}") == "add(t.a) use(t.a)"
+}
+
+test "no other constraint in an ADD's list is a column" {
+  item = (other_items + ["default 0 for a"])[each(0..=other_items.size)]
+  expect read(adding("a int", "{item}, b int")) == "add(t.a) add(t.b)"
+}
+
+test "a REFERENCES in an ADD's list is one use" {
+  expect read(adding("a int references u (x)", "b int references u (y)"))
+    == "add(t.a) add(t.b) use(u.x) use(u.y)"
+}
+
+// These may follow an ADD or a DROP, and touch no column.
+const table_options: List<Text> = [
+  "algorithm = inplace, lock = none",
+  "algorithm instant",
+  "lock none",
+  "engine InnoDB",
+  "auto_increment 5",
+  "autoextend_size 4M",
+  "comment 'text'",
+  "comment \"note\"",
+  "default charset = utf8",
+  "character set utf8",
+  "charset binary",
+  "collate utf8_bin",
+  "convert to character set utf8",
+  "row_format dynamic",
+  "pack_keys default",
+  "index directory = '/x'",
+  "disable keys",
+  "order by x, y",
+  "partition by hash (x)",
+  "remove partitioning",
+  "without validation",
+  "rename index k to l",
+  "owner to app",
+  "set tablespace s",
+  "reset (fillfactor)",
+  "enable trigger x",
+  "validate constraint k",
+  "replica identity full",
+  "cluster on k",
+  "force row level security",
+  "no force row level security",
+  "drop constraint k",
+]
+
+test "a table's option ends an ADD's list" {
+  option = (table_options + ["force"])[each(0..=table_options.size)]
+  expect read("alter table t add {each("a int", "column a int", "(a int)")}, {option}")
+    == "add(t.a)"
+}
+
+test "a column in a list may have a name that begins an option or a change" {
+  name = each("comment", "engine", "lock", "force", "owner", "key", "change", "modify")
+  definition = each("text", "[nvarchar](max)", "decimal(5, 2)", "integer not null", "as 1 + 2")
+  expect read(adding("a int", "{name} {definition}, b int")) == "add(t.a) add(t.{name}) add(t.b)"
+}
+
+test "a change after an ADD is no column, even if its column has a type's name" {
+  (alteration, expected) = each(
+    ("modify date datetime not null", "use(t.date)"),
+    ("change date day date", "rename_to_day(t.date) add(t.day)"),
+    ("rename text to body", "rename_to_body(t.text) add(t.body)"),
+    ("alter date set not null", "use(t.date)"),
+    ("drop date", "drop(t.date)"),
+    ("add date", "add(t.date)"),
+  )
+  expect read("alter table t add a int, {alteration}") == "add(t.a) {expected}"
+}
+
+test "a list doesn't go on into a SELECT that has no semicolon before it" {
+  expect read("alter table t add a int, b int select x, y, z from t") == "add(t.a) add(t.b)"
+}
+
 fn uses(names: Str) -> Text { names.words().map(name => "use(t.{name})").join(" ") }
 
 // Each mentions X and then Y, and no other column.

@@ -60,22 +60,21 @@ fn has_key_list(rest: [Token]) -> Bool {
 // Takes what follows the table's name in an ALTER TABLE. Its keys may name columns that it adds
 // later on, so they're checked last.
 fn Parser.columns_of_alter(self, table_name: Text, rest: [Token]) -> List<Operation> {
-  alterations = items_of(rest)
+  alterations = alterations_in(rest)
   changes = alterations
     .flat_map(alteration => changes_in(alteration) else [])
     .map(((name, action)) => on(table_name, name, action))
   changes + alterations.flat_map(alteration => {
-    column_uses(table_name, columns_of_added_key(alteration)) + @referenced_columns(alteration)
+    column_uses(table_name, columns_of_added_key(alteration)) + @referenced_columns(alteration.rest)
   })
 }
 
-fn columns_of_added_key(alteration: [Token]) -> List<Text> {
-  key = match alteration {
-    [:word("add"), :word("constraint"), :word("primary" | "foreign" | "unique"), ..] =>
-      alteration[2..]
-    [:word("add"), :word("constraint"), _, ..] => alteration[3..]
-    [:word("add"), ..] => alteration[1..]
-    else => return []
+fn columns_of_added_key(alteration: Alteration) -> List<Text> {
+  if alteration.verb != "add" or alteration.says_column { return [] }
+  key = match alteration.rest {
+    [:word("constraint"), :word("primary" | "foreign" | "unique"), ..] => alteration.rest[1..]
+    [:word("constraint"), _, ..] => alteration.rest[2..]
+    else => alteration.rest
   }
 
   if is_key(key) and key.find(:symbol('(')) is some(open) {
@@ -119,12 +118,8 @@ fn columns_of_insert(table_name: Text, rest: [Token]) -> List<Text> {
   })
 }
 
-fn changes_in(alteration: [Token]) -> List<(Text, ColumnAction)>? {
-  [:word(verb), ..] = alteration else return none
-  var parser = Parser { tokens: alteration, checks_foreign_keys: false, at: 1 }
-  says_column = parser.eat("column")
-  is_excused = parser.eat(if verb == "add" { "if not exists" } else { "if exists" })
-  rest = alteration[parser.at..]
+fn changes_in(alteration: Alteration) -> List<(Text, ColumnAction)>? {
+  Alteration { verb, says_column, is_excused, rest } = alteration
   name = try name_in(try rest.first())
   match verb {
     "add" if says_column or column_defined_by(rest) is not none => [

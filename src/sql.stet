@@ -3,7 +3,7 @@
 import ./rehearsal { Action, Column, ColumnAction }
 import ./tokens { Token }
 
-part columns, expressions, queries
+part alterations, columns, expressions, queries
 
 pub type Unrecognized {}
 
