@@ -41,15 +41,30 @@ fn next_in_list(earlier: [Alteration], item: [Token]) -> Alteration? {
   // A SELECT may follow with no semicolon, and then the later commas are its own.
   if previous.rest.has(:word("select")) { return none }
 
-  if previous.verb != "add" or not is_definition(item) { return none }
-  next = after_verb("add", item)
-  Alteration { ..next, is_excused: next.is_excused or previous.is_excused }
+  match previous.verb {
+    _ if item is [:word("add" | "alter" | "drop" | "rename" | "set"), ..] => none
+    "add" if is_definition(item) => {
+      next = after_verb("add", item)
+      Alteration { ..next, is_excused: next.is_excused or previous.is_excused }
+    }
+    "drop" if item is [:word("column" | "constraint"), ..] => after_verb("drop", item)
+    // Without COLUMN, SQL Server's lists are of constraints.
+    "drop" if is_lone_name(item) => Alteration {
+      verb: "drop",
+      says_column: previous.says_column,
+      is_excused: previous.is_excused,
+      rest: if previous.says_column { item } else { [] },
+    }
+    else => none
+  }
 }
+
+// Any other word after a name makes it a kind of thing, as in DROP INDEX i.
+fn is_lone_name(item: [Token]) -> Bool { item is [_] | [_, :word("cascade" | "restrict"), ..] }
 
 // Tells a column, a key or a constraint from another change, and from an option of the table.
 fn is_definition(item: [Token]) -> Bool {
   match item {
-    [:word("add" | "alter" | "drop" | "rename" | "set"), ..] => false
     [:word("charset" | "collate"), :word("binary")] => false  // It's a type's name too.
     [:word("check" | "default"), ..] | [_, :word("as"), ..] => true
     _ if is_key(item) => true

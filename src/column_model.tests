@@ -36,19 +36,37 @@ fn Alteration.sql(self) -> Text {
   }
 }
 
-fn Statement.sql(self) -> Text {
+// Whether two changes share one ADD or one DROP, where they can.
+type Lists = unused | bare | in_parentheses
+
+fn list_sql(alterations: [Alteration], lists: Lists) -> Text {
+  one_by_one = alterations.map(it => it.sql()).join(", ")
+  match alterations {
+    _ if lists is :unused => one_by_one
+    [:add(c, false), :add(d, false)] if lists is :in_parentheses => "ADD ({c} int, {d} int)"
+    [:add(c, false), :add(d, false)] => "ADD {c} int, {d} int"
+    [:add(c, false), :add_foreign_key(d, parent, e)] =>
+      "ADD {c} int, FOREIGN KEY ({d}) REFERENCES {parent} ({e})"
+    [:drop(c, false), :drop(d, false)] => "DROP COLUMN {c}, {d}"
+    else => one_by_one
+  }
+}
+
+fn Statement.sql(self, lists: Lists) -> Text {
   match @verb {
     :create(columns, is_excused) =>
       "CREATE TABLE {if is_excused { "IF NOT EXISTS" } else { "" }} {@name} ({columns.join(", ")});"
     :create_from_select => "CREATE TABLE {@name} AS SELECT 1;"
     :rename(to) => "ALTER TABLE {@name} RENAME TO {to};"
     :drop => "DROP TABLE {@name};"
-    :alter(alterations) => "ALTER TABLE {@name} {alterations.map(it => it.sql()).join(", ")};"
+    :alter(alterations) => "ALTER TABLE {@name} {list_sql(alterations, lists)};"
     :insert(columns) => "INSERT INTO {@name} ({columns.join(", ")}) VALUES (1);"
     :update(columns) => "UPDATE {@name} SET {columns.map(c => "{c} = 1").join(", ")};"
     :listed_add(c) => "ALTER TABLE IF EXISTS {@name} ADD {c} int;"
   }
 }
+
+fn sql_of(script: [Statement], lists: Lists) -> Text { script.map(it => it.sql(lists)).join("\n") }
 
 fn Statement.gives(self, name: Text, column: Text) -> Bool {
   @name == name and match @verb {
@@ -242,7 +260,15 @@ test "failures, their reasons and the search's order agree with a model of colum
   var rng = random.new(1), seen = Map<Text, Int>()
   for round in 0..5000 {
     model = random_model(edit rng)
-    drafts = model.scripts.map((name, it) => scripts.parse(name, it.map(s => s.sql()).join("\n")))
+    drafts = model.scripts.map((name, it) => scripts.parse(name, sql_of(it, :unused)))
+
+    // A list means just what its changes do one by one.
+    for lists in [Lists.bare, Lists.in_parentheses] {
+      listed = model.scripts.map((name, it) => scripts.parse(name, sql_of(it, lists)))
+      expect scripts.resolve(listed).map(it => it.steps)
+        == scripts.resolve(drafts).map(it => it.steps)
+    }
+
     applied = rng.sample(model.scripts.keys(), Int(round % 4 == 0))
     project = history.divide(scripts.resolve(drafts), applied)
     findings = inquiry.investigate(project, 1000)

@@ -212,6 +212,29 @@ test "a table's option ends an ADD's list" {
     == "add(t.a)"
 }
 
+test "a table's option ends a DROP's list" {
+  option = table_options[each(0..table_options.size)]
+  expect read("alter table t drop column a, {option}") == "drop(t.a)"
+}
+
+test "a DROP's list drops each name after COLUMN, from left to right, and none after CONSTRAINT" {
+  (list, expected) = each(
+    ("column b, A, [c d], key", "drop(t.b) drop(t.a) drop(t.c d) drop(t.key)"),
+    ("column a, b cascade, add a int, b int", "drop(t.a) drop(t.b) add(t.a) add(t.b)"),
+    (
+      "column if exists a, b, column c, d",
+      "drop_if_present(t.a) drop_if_present(t.b) drop(t.c) drop(t.d)",
+    ),
+    ("column a, constraint k, l, column b, c", "drop(t.a) drop(t.b) drop(t.c)"),
+    ("constraint k, l, column if exists a", "drop_if_present(t.a)"),
+    ("column a, primary key, index i", "drop(t.a)"),
+    ("column a, drop constraint k, l", "drop(t.a)"),
+    ("column a, add cascade int", "drop(t.a) add(t.cascade)"),
+    ("a, b", "drop(t.a)"),
+  )
+  expect read("alter table t drop {list}") == expected
+}
+
 test "a column in a list may have a name that begins an option or a change" {
   name = each("comment", "engine", "lock", "force", "owner", "key", "change", "modify")
   definition = each("text", "[nvarchar](max)", "decimal(5, 2)", "integer not null", "as 1 + 2")
@@ -232,6 +255,7 @@ test "a change after an ADD is no column, even if its column has a type's name" 
 
 test "a list doesn't go on into a SELECT that has no semicolon before it" {
   expect read("alter table t add a int, b int select x, y, z from t") == "add(t.a) add(t.b)"
+  expect read("alter table t drop column a select x, y, z from t") == "drop(t.a)"
 }
 
 fn uses(names: Str) -> Text { names.words().map(name => "use(t.{name})").join(" ") }

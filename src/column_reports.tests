@@ -393,3 +393,40 @@ test "an INSERT is checked again unless the statement before it used the same co
   expect verdict_on(["create table t (id int, x int)", before, insert])
     == "fails at 1:3: column t.x was dropped at 1:2"
 }
+
+test "each column in an ADD's or a DROP's list counts towards the order" with scenarios {
+  files = [
+    ("db/1_users.sql", "CREATE TABLE users (id int);"),
+    ("db/02_index.sql", "CREATE INDEX users_b ON users (b);"),
+    ("db/2b_add.sql", "ALTER TABLE users ADD (a decimal(5, 2), b int);"),
+    ("db/3_drop.sql", "ALTER TABLE users DROP COLUMN a, b;"),
+    (
+      "db/4_again.sql",
+      """
+        ALTER TABLE users ADD c int, b text, CONSTRAINT positive CHECK (id > 0);
+        INSERT INTO users (b) VALUES (1);
+        """,
+    ),
+  ]
+  expect_report(files, """
+    By plain numbers: 1_users.sql, 02_index.sql, 2b_add.sql, 3_drop.sql, 4_again.sql
+      fails at 02_index.sql:1: column users.b doesn't exist until 2b_add.sql:1
+
+    By strverscmp: 02_index.sql, 1_users.sql, 2b_add.sql, 3_drop.sql, 4_again.sql
+      fails at 02_index.sql:1: table users doesn't exist until 1_users.sql:1
+
+    By bytes: 02_index.sql, 1_users.sql, 2b_add.sql, 3_drop.sql, 4_again.sql
+      fails at 02_index.sql:1: table users doesn't exist until 1_users.sql:1
+
+    Every statement was recognized.
+
+    None of the three works. Proposed names, for an order that a search found:
+      1_users.sql   ->  001_users.sql
+      2b_add.sql    ->  002_add.sql
+      02_index.sql  ->  003_index.sql
+      3_drop.sql    ->  004_drop.sql
+      4_again.sql   ->  005_again.sql
+    Careful: this order suits the tables, but may not be the one that was intended.
+
+    """)
+}

@@ -125,8 +125,7 @@ fn changes_in(alteration: Alteration) -> List<(Text, ColumnAction)>? {
     "add" if says_column or column_defined_by(rest) is not none => [
       (name, if is_excused { :add_if_missing } else { :add }),
     ]
-    // Any other word after the name makes it a kind of thing, as in DROP INDEX i.
-    "drop" if says_column or rest is [_] | [_, :word("cascade" | "restrict"), ..] => [
+    "drop" if says_column or is_lone_name(rest) => [
       (name, if is_excused { :drop_if_present } else { :drop }),
     ]
     _ if is_excused => none
