@@ -1,4 +1,6 @@
 // Gives scripts names that every method sorts in the same order.
+import big
+import system
 import ./numerals
 import ./sorting { Method, digits }
 
@@ -36,6 +38,22 @@ pub fn renumber(names: [Text]) -> List<Text> {
   renumbered
 }
 
+// Returns the kept names, and then a new one for each of the others, numbered on from the last kept
+// one. Returns none if that has no number in front, or if some method wouldn't keep this order, as
+// when 10 follows 9.
+pub fn number_on(kept: [Text], others: [Text]) -> List<Text>? {
+  last = try kept.last()
+  width = last.skip(0, digits)
+  var number = try big.Nat.parse_decimal(last[..width], max_digits: width)
+  var names = copy kept
+  for name in others {
+    number = number.add(big.Nat.from_u64(1))
+    names.push(number.decimal().pad_start(width, '0') + ending(name))
+  }
+
+  if is_unambiguous_on_disk(names) { names } else { none }
+}
+
 fn width_for(count: Size) -> Int { max("{count}".size, least_width) }
 
 fn numbered(name: Str, number: Size, width: Int) -> Text {
@@ -50,10 +68,24 @@ fn is_unambiguous(names: [Text]) -> Bool {
   claim if sort_alike(names) { result }
 
   for at in 1..names.size {
-    if not Method.all.all(method => method.precedes(names[at - 1], names[at])) { return false }
+    if not all_put_first(names[at - 1], names[at]) { return false }
   }
 
   true
+}
+
+// A kept name may sort by more than its number, so this goes by the bytes that are on the disk.
+fn is_unambiguous_on_disk(names: [Text]) -> Bool {
+  on_disk = names.map(name => system.raw_name_bytes(name))
+  for at in 1..on_disk.size {
+    if not all_put_first(on_disk[at - 1], on_disk[at]) { return false }
+  }
+
+  true
+}
+
+fn all_put_first(earlier: [u8], later: [u8]) -> Bool {
+  Method.all.all(method => method.precedes(earlier, later))
 }
 
 // What follows the new number. It never begins with a digit, which would become part of the number.
