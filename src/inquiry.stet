@@ -45,7 +45,7 @@ pub spec fn no_order_works(project: Project) -> Bool {
   }
 }
 
-pub fn investigate(project: Project, max_dead_ends: Size) -> Findings {
+pub fn investigate(project: Project, max_dead_ends: Size, keeps_applied: Bool = false) -> Findings {
   claim if result.verdict.proposal() is some(proposal) { is_order_for(proposal.order, project) }
   claim result.trials.map(trial => trial.method) == Method.all
   claim every trial in result.trials {
@@ -75,7 +75,23 @@ pub fn investigate(project: Project, max_dead_ends: Size) -> Findings {
   }
 
   if verdict is :no_order { verdict = search_for_order(project, max_dead_ends) }
+  if keeps_applied { verdict = with_names_kept(verdict, project.applied.size) }
   Findings { trials, verdict }
+}
+
+// The first `count` scripts keep their names, if they can.
+fn with_names_kept(take verdict: Verdict, count: Size) -> Verdict {
+  match verdict {
+    :sorted(method, proposal) => :sorted(method, proposal.keeping_names(count))
+    :searched(proposal) => :searched(proposal.keeping_names(count))
+    :no_order | :gave_up => verdict
+  }
+}
+
+fn Proposal.keeping_names(take self, count: Size) -> Proposal {
+  old_names = scripts.names_of(@order)
+  names = naming.number_on(old_names[..count], old_names[count..]) else return self
+  Proposal { order: @order, names }
 }
 
 fn search_for_order(project: Project, max_dead_ends: Size) -> Verdict {

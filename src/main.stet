@@ -1,4 +1,5 @@
-// migration-detective FOLDER [--applied FILE] [--out NEW_FOLDER] [--search-limit N] [--tables-only]
+// migration-detective FOLDER [--applied FILE [--keep-applied]] [--out NEW_FOLDER]
+//   [--search-limit N] [--tables-only]
 import cli
 import error
 import io
@@ -13,10 +14,11 @@ import ./scripts
 data Options {
   folder: cli.File,
   applied: cli.File?,  // a file that names the scripts already applied, one on each line, in order
+  keep_applied: Bool,  // give new names only to the scripts that haven't been applied
   out: cli.File?,  // create this folder, with a copy of each script under its new name
   search_limit: Size = 100_000,  // give up the search for another order after N dead ends
   tables_only: Bool,  // rehearse only whether tables exist, and not their columns
-}
+} where applied is not none or not keep_applied, "--keep-applied needs --applied"
 
 Options is cli.Cli {
   folder as "FOLDER", applied as "--applied FILE", out as "--out NEW_FOLDER"
@@ -28,7 +30,7 @@ fn run(options: Options) -> u8 {
 
   // There's one inquiry, about all the scripts that were read and the record that was given.
   claim inquiry.investigate.calls.size <= 1
-  claim before inquiry.investigate(project, _) {
+  claim before inquiry.investigate(project, _, _) {
     any folder.read(path, reads_columns) returned listing {
       path == options.folder.path()
         and reads_columns == not options.tables_only
@@ -36,7 +38,7 @@ fn run(options: Options) -> u8 {
     }
   }
 
-  claim before inquiry.investigate(project, _) {
+  claim before inquiry.investigate(project, _, _) {
     if options.applied is some(file) {
       any io.read_text(path, _) returned record {
         path == file.path() and scripts.names_of(project.applied) == history.names_in(record)
@@ -49,8 +51,8 @@ fn run(options: Options) -> u8 {
   // What's printed shows its findings.
   claim if succeeds { io.write_stdout returned _ }
   claim before io.write_stdout(text) {
-    any inquiry.investigate(project, _) returned findings {
-      any report.write(_, _, _) returned sections {
+    any inquiry.investigate(project, _, _) returned findings {
+      any report.write(_, _, _, _) returned sections {
         report.shows(sections, project, findings) and text == report.render(sections)
       }
     }
@@ -58,7 +60,7 @@ fn run(options: Options) -> u8 {
 
   // The copies are of its proposal, and the exit code says whether there is one.
   claim before copies.save(saved, applied_count, _, _) {
-    any inquiry.investigate(project, _) returned findings {
+    any inquiry.investigate(project, _, _) returned findings {
       findings.verdict.proposal() is some(proposal)
         and identical(saved, proposal)
         and applied_count == project.applied.size
@@ -66,7 +68,7 @@ fn run(options: Options) -> u8 {
   }
 
   claim if succeeds {
-    any inquiry.investigate(_, _) returned findings {
+    any inquiry.investigate(_, _, _) returned findings {
       result == if findings.verdict.proposal() is none { 1 } else { 0 }
     }
   }
@@ -79,8 +81,10 @@ fn run(options: Options) -> u8 {
   record = if options.applied is some(file) { io.read_text(file.path()) } else { "" }
   project = history.divide(listing.scripts, history.names_in(record))
 
-  findings = inquiry.investigate(project, options.search_limit)
-  io.write_stdout(report.render(report.write(listing.ignored, project, findings)))
+  findings = inquiry.investigate(project, options.search_limit, options.keep_applied)
+  io.write_stdout(
+    report.render(report.write(listing.ignored, project, findings, options.keep_applied))
+  )
   proposal = findings.verdict.proposal() else return 1
   if options.out is some(target) {
     copies.save(proposal, project.applied.size, options.folder.path(), target.path())

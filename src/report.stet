@@ -84,14 +84,19 @@ pub spec fn shows(sections: [Section], project: Project, findings: Findings) -> 
     and (any section in sections { shows_verdict(section, findings.verdict) })
 }
 
-pub fn write(ignored_names: [Text], project: Project, findings: Findings) -> List<Section> {
+pub fn write(
+  ignored_names: [Text],
+  project: Project,
+  findings: Findings,
+  keeps_applied: Bool = false,
+) -> List<Section> {
   claim shows(result, project, findings)
 
   found = Method.numbers.sorted(project.applied + project.pending)
   var sections: List<Section> = [ignored(ignored_names), applied(project), down_sections(found)]
   for tried in findings.trials { sections.push(trial(tried, project)) }
   sections.push(unrecognized(found))
-  sections.push(conclusion(project, findings))
+  sections.push(conclusion(project, findings, keeps_applied))
   if findings.verdict.proposal() is none and has_unrecognized(found) {
     sections.push([
       "Careful: an unrecognized statement may create a table that seems to be missing.",
@@ -269,20 +274,20 @@ fn has_unrecognized(found: [Script]) -> Bool {
   found.any(script => not script.unrecognized.is_empty())
 }
 
-fn conclusion(project: Project, findings: Findings) -> Section {
+fn conclusion(project: Project, findings: Findings, keeps_applied: Bool) -> Section {
   claim shows_verdict(result, findings.verdict)
 
   match findings.verdict {
     :sorted(method, proposal) => {
       ["Proposed names, for the order by {method.title}:"]
         + renames(proposal)
-        + cautions(project, findings.trials, proposal)
+        + cautions(project, findings.trials, proposal, keeps_applied)
     }
     :searched(proposal) => {
       ["None of the three works. Proposed names, for an order that a search found:"]
         + renames(proposal)
         + ["Careful: this order suits the tables, but may not be the one that was intended."]
-        + cautions(project, findings.trials, proposal)
+        + cautions(project, findings.trials, proposal, keeps_applied)
     }
     :no_order if project.applied.is_empty() => ["No order works, so no names are proposed."]
     :no_order => ["No order that begins with the applied scripts works, so no names are proposed."]
@@ -312,7 +317,7 @@ fn rename(old_name: Str, padding: Size, new_name: Str) -> Text {
   "  {old_name}{" ".repeat(padding)}  ->  {new_name}"
 }
 
-fn cautions(project: Project, trials: [Trial], proposal: Proposal) -> Section {
+fn cautions(project: Project, trials: [Trial], proposal: Proposal, keeps_applied: Bool) -> Section {
   var lines = Section()
   old_names = names_of(proposal.order)
   for tried in trials {
@@ -331,6 +336,9 @@ fn cautions(project: Project, trials: [Trial], proposal: Proposal) -> Section {
     lines.push(
       "Careful: update the database's record of applied scripts, or it may run them again."
     )
+    if keeps_applied {
+      lines.push("Careful: the applied scripts couldn't keep their names.")
+    }
   }
 
   lines
