@@ -42,3 +42,26 @@ awk 'BEGIN {
 grep -F "fails at 1.sql:1: table t doesn't exist until 3000.sql:1" out
 grep -E '^  2999.sql +->  0002.sql$' out
 grep -E '^  1.sql +->  3000.sql$' out
+
+# 2,500 applied scripts keep their names, and one statement adds 20,000 columns that another drops.
+mkdir kept
+awk 'BEGIN {
+  for (n = 1; n <= 2500; n++) {
+    printf "%05d_old.sql\n", n > "record"
+    file = sprintf("kept/%05d_old.sql", n)
+    print "CREATE TABLE t" n " (id int);" > file
+    close(file)
+    file = "kept/" n ".sql"
+    print "SELECT * FROM t" n ";" > file
+    close(file)
+  }
+  file = "kept/lists.sql"
+  printf "ALTER TABLE t1 ADD c0 int" > file
+  for (n = 1; n < 20000; n++) printf ", c%d int", n > file
+  printf ";\nALTER TABLE t1 DROP COLUMN c0" > file
+  for (n = 1; n < 20000; n++) printf ", c%d", n > file
+  print ";\nALTER TABLE t1 ADD (c19999 int);" > file
+}'
+"$PROGRAM" kept --applied record --keep-applied > out
+grep -E '^  02500_old.sql +->  02500_old.sql$' out
+grep -E '^  lists.sql +->  05001_lists.sql$' out
