@@ -18,7 +18,8 @@ pub type Trial {
 // `names` has the new name of each script in `order`.
 pub type Proposal { pub readonly order: List<Script>, pub readonly names: List<Text> }
   claim rehearsal.works(all_steps(@order))
-  claim @names.size == @order.size and naming.sort_alike(@names)
+  claim @names.size == @order.size
+  claim naming.sort_alike(@names) or naming.are_in_order(naming.on_disk(@names))
 
 pub type Verdict = sorted(Method, Proposal) | searched(Proposal) | no_order | gave_up
 
@@ -45,6 +46,12 @@ pub spec fn no_order_works(project: Project) -> Bool {
   }
 }
 
+// No applied script gets a new name.
+pub spec fn keeps_names(proposal: Proposal, project: Project) -> Bool {
+  proposal.names.size >= project.applied.size
+    and every at, script in project.applied { proposal.names[at] == script.name }
+}
+
 pub fn investigate(project: Project, max_dead_ends: Size, keeps_applied: Bool = false) -> Findings {
   claim if result.verdict.proposal() is some(proposal) { is_order_for(proposal.order, project) }
   claim result.trials.map(trial => trial.method) == Method.all
@@ -56,6 +63,12 @@ pub fn investigate(project: Project, max_dead_ends: Size, keeps_applied: Bool = 
   claim (result.verdict is :sorted(_, _)) == result.trials.any(trial => trial.failure is none)
 
   claim if result.verdict is :no_order { no_order_works(project) }
+
+  // All the names have numbers of one width, unless the applied ones were asked for and kept.
+  claim if result.verdict.proposal() is some(proposal) {
+    naming.sort_alike(proposal.names)
+      or (keeps_applied and not project.applied.is_empty() and keeps_names(proposal, project))
+  }
 
   // A sorted proposal has the order of the method that it names, which is the first that works.
   claim if result.verdict is :sorted(method, proposal) {
@@ -81,6 +94,20 @@ pub fn investigate(project: Project, max_dead_ends: Size, keeps_applied: Bool = 
 
 // The first `count` scripts keep their names, if they can.
 fn with_names_kept(take verdict: Verdict, count: Size) -> Verdict {
+  claim if result.proposal() is some(after) {
+    (old verdict).proposal() is some(before)
+      and (after.names == before.names or (count > 0 and after.keeps_first(count)))
+  }
+
+  // Only the names may change.
+  claim match (old verdict, result) {
+    (:sorted(method, before), :sorted(same, after)) =>
+      same == method and identical(after.order, before.order)
+    (:searched(before), :searched(after)) => identical(after.order, before.order)
+    (:no_order, :no_order) | (:gave_up, :gave_up) => true
+    else => false
+  }
+
   match verdict {
     :sorted(method, proposal) => :sorted(method, proposal.keeping_names(count))
     :searched(proposal) => :searched(proposal.keeping_names(count))
@@ -88,7 +115,14 @@ fn with_names_kept(take verdict: Verdict, count: Size) -> Verdict {
   }
 }
 
+spec fn Proposal.keeps_first(self, count: Int) -> Bool {
+  count <= @order.size and every at in 0..count { @names[at] == @order[at].name }
+}
+
 fn Proposal.keeping_names(take self, count: Size) -> Proposal {
+  claim identical(result.order, old @order)
+  claim result.names == old @names or (count > 0 and result.keeps_first(count))
+
   old_names = scripts.names_of(@order)
   names = naming.number_on(old_names[..count], old_names[count..]) else return self
   Proposal { order: @order, names }
@@ -98,6 +132,7 @@ fn search_for_order(project: Project, max_dead_ends: Size) -> Verdict {
   claim result is not :sorted(_, _)
   claim if result is :no_order { no_order_works(project) }
   claim if result is :searched(proposal) { is_order_for(proposal.order, project) }
+  claim if result is :searched(proposal) { naming.sort_alike(proposal.names) }
 
   var pending = Method.numbers.sorted(project.pending), turns = Map<Text, Size>()
   match search.find_order(project.applied, pending, max_dead_ends) {

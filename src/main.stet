@@ -48,12 +48,17 @@ fn run(options: Options) -> u8 {
     }
   }
 
+  claim before inquiry.investigate(_, _, keeps_applied) { keeps_applied == options.keep_applied }
+
   // What's printed shows its findings.
   claim if succeeds { io.write_stdout returned _ }
   claim before io.write_stdout(text) {
     any inquiry.investigate(project, _, _) returned findings {
       any report.write(_, _, _, _) returned sections {
-        report.shows(sections, project, findings) and text == report.render(sections)
+        report.shows(sections, project, findings)
+          and (not options.keep_applied
+            or report.keeps_names_or_says_so(sections, project, findings.verdict))
+          and text == report.render(sections)
       }
     }
   }

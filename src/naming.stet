@@ -14,6 +14,18 @@ pub spec fn sort_alike(names: [Text]) -> Bool {
   }
 }
 
+// Plain numbers and bytes both put each of these before all the later ones.
+pub spec fn are_in_order(names: [List<u8>]) -> Bool {
+  every later in 0..names.size {
+    every earlier in 0..later {
+      names[earlier] < names[later] and sorting.is_before_by_numbers(names[earlier], names[later])
+    }
+  }
+}
+
+// A name that isn't UTF-8 has other bytes there.
+pub fn on_disk(names: [Text]) -> List<List<u8>> { names.map(name => system.raw_name_bytes(name)) }
+
 // Returns a new name for each of these, in order. The numbers all have one width, which is what
 // makes the methods agree.
 pub fn renumber(names: [Text]) -> List<Text> {
@@ -38,20 +50,42 @@ pub fn renumber(names: [Text]) -> List<Text> {
   renumbered
 }
 
+// The name's number is `steps` above the one that begins `last`, and has at least as many digits.
+spec fn is_numbered_on(name: [u8], last: [u8], steps: Int) -> Bool {
+  width = last.skip(0, digits)
+  number = numerals.value(last[..width]) + steps
+  width > 0 and sorting.is_numbered(name, number, max(width, decimal(number).size))
+}
+
 // Returns the kept names, and then a new one for each of the others, numbered on from the last kept
 // one. Returns none if that has no number in front, or if some method wouldn't keep this order, as
 // when 10 follows 9.
 pub fn number_on(kept: [Text], others: [Text]) -> List<Text>? {
+  claim if result is some(names) {
+    names.size == kept.size + others.size
+      and names[..kept.size] == kept
+      and are_in_order(on_disk(names))
+  }
+
+  claim if result is some(names) {
+    kept.last() is some(last)
+      and every at in 0..others.size { is_numbered_on(names[kept.size + at], last, at + 1) }
+  }
+
   last = try kept.last()
   width = last.skip(0, digits)
   var number = try big.Nat.parse_decimal(last[..width], max_digits: width)
   var names = copy kept
-  for name in others {
+  for at, name in others {
+    invariant number.value() == numerals.value(last.bytes[..width]) + at
+    invariant names.size == kept.size + at and names[..kept.size] == kept
+    invariant every done in 0..at { is_numbered_on(names[kept.size + done], last, done + 1) }
+
     number = number.add(big.Nat.from_u64(1))
-    names.push(number.decimal().pad_start(width, '0') + ending(name))
+    names.push(numbered_at_any_size(name, number, width))
   }
 
-  if is_unambiguous_on_disk(names) { names } else { none }
+  if is_unambiguous_on_disk(on_disk(names)) { names } else { none }
 }
 
 fn width_for(count: Size) -> Int { max("{count}".size, least_width) }
@@ -62,6 +96,15 @@ fn numbered(name: Str, number: Size, width: Int) -> Text {
 
   proof numerals.padding_keeps_the_value(number, width)
   number.zero_pad(width) + ending(name)
+}
+
+fn numbered_at_any_size(name: Str, number: big.Nat, width: Int) -> Text {
+  spec size = max(width, decimal(number.value()).size)
+  claim sorting.is_numbered(result, number.value(), size)
+
+  proof numerals.padding_keeps_the_value(number.value(), size)
+  numeral = number.decimal()
+  "0".repeat(max(width - numeral.size, 0)) + numeral + ending(name)
 }
 
 fn is_unambiguous(names: [Text]) -> Bool {
@@ -75,16 +118,24 @@ fn is_unambiguous(names: [Text]) -> Bool {
 }
 
 // A kept name may sort by more than its number, so this goes by the bytes that are on the disk.
-fn is_unambiguous_on_disk(names: [Text]) -> Bool {
-  on_disk = names.map(name => system.raw_name_bytes(name))
-  for at in 1..on_disk.size {
-    if not all_put_first(on_disk[at - 1], on_disk[at]) { return false }
+fn is_unambiguous_on_disk(names: [List<u8>]) -> Bool {
+  claim if result { are_in_order(names) }
+
+  for at in 1..names.size {
+    invariant are_in_order(names[..min(at, names.size)])
+
+    if not all_put_first(names[at - 1], names[at]) { return false }
   }
 
   true
 }
 
 fn all_put_first(earlier: [u8], later: [u8]) -> Bool {
+  claim if sorting.is_numbered_before(earlier, later) { result }
+  claim if result {
+    earlier < later and sorting.is_before_by_numbers(earlier, later)
+  }
+
   Method.all.all(method => method.precedes(earlier, later))
 }
 

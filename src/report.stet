@@ -84,6 +84,24 @@ pub spec fn shows(sections: [Section], project: Project, findings: Findings) -> 
     and (any section in sections { shows_verdict(section, findings.verdict) })
 }
 
+// If an applied script gets a new name, the section ends by saying that they couldn't be kept.
+spec fn admits_renaming(section: Section, project: Project, verdict: Verdict) -> Bool {
+  verdict.proposal() is not some(proposal)
+    or inquiry.keeps_names(proposal, project)
+    or (section.last() is some(line)
+      and line == "Careful: the applied scripts couldn't keep their names.")
+}
+
+pub spec fn keeps_names_or_says_so(
+  sections: [Section],
+  project: Project,
+  verdict: Verdict,
+) -> Bool {
+  any section in sections {
+    shows_verdict(section, verdict) and admits_renaming(section, project, verdict)
+  }
+}
+
 pub fn write(
   ignored_names: [Text],
   project: Project,
@@ -91,6 +109,7 @@ pub fn write(
   keeps_applied: Bool = false,
 ) -> List<Section> {
   claim shows(result, project, findings)
+  claim if keeps_applied { keeps_names_or_says_so(result, project, findings.verdict) }
 
   found = Method.numbers.sorted(project.applied + project.pending)
   var sections: List<Section> = [ignored(ignored_names), applied(project), down_sections(found)]
@@ -276,6 +295,7 @@ fn has_unrecognized(found: [Script]) -> Bool {
 
 fn conclusion(project: Project, findings: Findings, keeps_applied: Bool) -> Section {
   claim shows_verdict(result, findings.verdict)
+  claim if keeps_applied { admits_renaming(result, project, findings.verdict) }
 
   match findings.verdict {
     :sorted(method, proposal) => {

@@ -96,6 +96,8 @@ pub fn Method.precedes(self, left: [u8], right: [u8]) -> Bool {
   // Whatever the method, such names sort by their numbers.
   claim if is_numbered_before(left, right) { result }
   claim if is_numbered_before(right, left) { not result }
+  claim if self is :numbers { result == is_before_by_numbers(left, right) }
+  claim if self is :bytes { result == (left < right) }
 
   proof if is_numbered_before(left, right) { numbering_settles_order(left, right) }
   proof if is_numbered_before(right, left) { numbering_settles_order(right, left) }
