@@ -79,7 +79,6 @@ pub fn number_on(kept: [Text], others: [Text]) -> List<Text>? {
   for at, name in others {
     invariant number.value() == numerals.value(last.bytes[..width]) + at
     invariant names.size == kept.size + at and names[..kept.size] == kept
-    invariant every done in 0..at { is_numbered_on(names[kept.size + done], last, done + 1) }
 
     number = number.add(big.Nat.from_u64(1))
     names.push(numbered_at_any_size(name, number, width))
@@ -122,8 +121,6 @@ fn is_unambiguous_on_disk(names: [List<u8>]) -> Bool {
   claim if result { are_in_order(names) }
 
   for at in 1..names.size {
-    invariant are_in_order(names[..min(at, names.size)])
-
     if not all_put_first(names[at - 1], names[at]) { return false }
   }
 

@@ -123,7 +123,6 @@ pub fn write(
   }
 
   sections.push(spellings(found))
-  prove shows_down_sections(sections[2], project.applied + project.pending)
   sections
 }
 

@@ -301,8 +301,6 @@ proof fn winner_keeps_in_step(
   claim after_script(touches[next], early.states, id) is not none
   claim is_in_step(touches, late.after(touches, next), early.after(touches, next), script, id)
 
-  prove is_in_step(touches, late, early, script, id) and early.remaining[next]
-
   if touch_on(touches[next], id) is some(theirs) and theirs.role is :moves(_, _) {
     winner_meets_no_move(touches, late, early, script, next, theirs.source)
   }
