@@ -93,8 +93,9 @@ fn is_type(token: Token) -> Bool {
 }
 
 const more_types: List<Text> = [
-  "blob", "bool", "boolean", "datetimeoffset", "double", "integer", "json", "ntext",
-  "smalldatetime", "smallmoney", "sysname", "timestamp", "uuid",
+  "blob", "bool", "boolean", "character", "citext", "datetimeoffset", "double", "enum", "integer",
+  "json", "jsonb", "longtext", "mediumtext", "ntext", "number", "smalldatetime", "smallmoney",
+  "sysname", "timestamp", "timestamptz", "uuid", "varchar2",
 ]
 
 const words_after_types: List<Text> = [

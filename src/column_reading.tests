@@ -237,7 +237,8 @@ test "a DROP's list drops each name after COLUMN, from left to right, and none a
 
 test "a column in a list may have a name that begins an option or a change" {
   name = each("comment", "engine", "lock", "force", "owner", "key", "change", "modify")
-  definition = each("text", "[nvarchar](max)", "decimal(5, 2)", "integer not null", "as 1 + 2")
+  definition =
+    each("text", "longtext", "[nvarchar](max)", "decimal(5, 2)", "integer not null", "as 1 + 2")
   expect read(adding("a int", "{name} {definition}, b int")) == "add(t.a) add(t.{name}) add(t.b)"
 }
 
