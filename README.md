@@ -34,12 +34,31 @@ Then try the example:
 | Option | What it does |
 |-|-|
 | `--applied FILE` | FILE names the scripts that have already run, one on each line, in order. They come first in every order. |
-| `--out NEW_FOLDER` | Creates the folder, with a copy of each script under its new name. If any were applied, its applied.txt lists their new names. |
+| `--keep-applied` | Gives new names only to the scripts that haven't run. It needs `--applied`. |
+| `--out NEW_FOLDER` | Creates the folder, with a copy of each script under its proposed name. If any were applied, its applied.txt lists their proposed names. |
 | `--search-limit N` | Gives up the search after N dead ends (100,000 by default). |
 | `--tables-only` | Rehearses only whether tables exist, and not their columns. |
 
 It exits with 0 if it proposes names, with 1 if it found no working order, and with 2 for a wrong
 option or a file that it can't read or write.
+
+## Keeping the applied scripts' names
+With `--keep-applied`, each applied script keeps its name, so the database's record needs no change. The
+others are numbered on, by ones, from the digits that begin the last applied name, and zeros pad each
+number to that many digits:
+
+      0003_users.sql  ->  0003_users.sql
+      0007_tags.sql   ->  0007_tags.sql
+      02b_seed.sql    ->  0008_seed.sql
+      email.sql       ->  0009_email.sql
+
+The names can't be kept if the last applied one doesn't begin with a digit, or if any of the three
+methods wouldn't sort the result into the proposed order. That happens when 2_a.sql and 10_b.sql have been
+applied, or when 10 would follow 9. You then get the usual proposal, and its last line is:
+
+    Careful: the applied scripts couldn't keep their names.
+
+With an empty record, the names are the usual ones. The option never changes which order is proposed.
 
 ## The statements that it reads
 | | |
@@ -59,6 +78,8 @@ These change a table's columns:
 - `ALTER TABLE` has `ADD [COLUMN] [IF NOT EXISTS] c`, `DROP [COLUMN] [IF EXISTS] c`,
   `RENAME [COLUMN] c TO d` and `CHANGE [COLUMN] c d`, which go from left to right. Adding or renaming onto
   a column that's there fails, as does dropping or renaming a missing one, unless the `IF` excuses it.
+- `ADD [COLUMN] (a int, b int)` and `ADD a int, b int` add each column in the list, and `DROP COLUMN a, b`
+  drops each, also from left to right. Keys and constraints in a list aren't columns.
 - A renamed table keeps its columns, and a dropped one loses them.
 
 These use a column:
@@ -123,7 +144,10 @@ rehearsed nor listed, but it's still in the copy, and the report gives its first
 - A table that's made from a `SELECT`, or by a listed statement, has unknown columns, even after a rename.
   Nothing fails over them.
 - A listed statement changes no columns. Nor do forms of `ALTER TABLE` other than those above, such as
-  `ADD (a int, b int)`, or the `b` of `ADD a int, b int`.
+  `DROP (a, b)`, or the `b` of `DROP a, b`.
+- After the first column of `ADD a int, …`, one whose name could begin a table option, such as `comment`,
+  `engine` or `password`, is read only if its name is quoted or its type is a common one. The `FORCE` of
+  MySQL's `DROP COLUMN a, FORCE` is taken for a column, which matters only if the table has one so named.
 - There's no option to name the database. So a forward `REFERENCES` needs the checks off, even for SQLite.
 - A listed `ROLLBACK`, or a listed rest of a script, gives only the usual warning and exit code, even if it
   undoes or drops a table that's used later.
@@ -175,16 +199,21 @@ out a crash.
   proposed, under its own method's name.
 - *"No order works"* is only said if none does, with columns counted, however many scripts there are. The
   search may give up instead, and then it says so.
-- *New names.* They begin with rising numbers, all of one width, and every method puts each of them
-  before all the later ones. For `strverscmp`, that assumes one fact about glibc: of two names that begin
-  with numbers of one width, the lower comes first.
+- *New names.* Unless the applied scripts keep theirs, they begin with rising numbers, all of one width,
+  and every method puts each of them before all the later ones. For `strverscmp`, that assumes one fact
+  about glibc: of two names that begin with numbers of one width, the lower comes first.
+- *Kept names.* With `--keep-applied`, every applied script keeps its name, or else the proposal ends by
+  saying that they couldn't. Numbering on goes by ones from the last kept name, with at least as many
+  digits. The step that keeps the names changes nothing else about the verdict or its order.
 - *Output.* The report has each order, a line for each unrecognized statement, and each script's old and
   new name in the proposed order. `--out` is given each script's bytes under that same new name, and the
   applied scripts' new names. No file is written without `--out`.
 
 **Checked on every run:** an order from the search is rehearsed before it's proposed, which is why the
 rule about proposals holds for it. The real `strverscmp` is asked about each new name and the next, and
-each of its answers is checked against the fact above. The runtime allows no writing outside the `--out`
+each of its answers is checked against the fact above. Names are kept only if all three methods put each
+proposed name before the next. For plain numbers and bytes, it's proved that each is then before all the
+later ones, and for `strverscmp` that's only tested. The runtime allows no writing outside the `--out`
 folder.
 
 **Only tested:**
@@ -204,6 +233,8 @@ folder.
 - Which files count as scripts, and reading the names in the record.
 - The order by `strverscmp`, which is compared with Python's sort by the same function, and the part of
   a new name that follows its number.
+- That the applied scripts' names are kept whenever they can be, which is compared with Python's sorts,
+  and that the report is otherwise the usual one.
 - That the search finds an order before it gives up, and finds the one closest to plain numbers. It's
   compared with trying every order of up to six scripts. Within the usual limit, it has to solve shuffled
   histories of up to 130 that never reuse a table's name, and of 100 that add, use, rename and drop
