@@ -173,47 +173,50 @@ rehearsed nor listed, but it's still in the copy, and the report gives its first
   to be there, and so is a view with a built-in name, even before it's created.
 
 ## What's proved, and what isn't
-The proofs take the SQL reader's word for where a statement ends, whether it's understood, and what it
-does to tables and columns. They would hold even if it read a statement wrongly, or listed a whole script as one.
-They go on from there to the report and the copies. They're about runs that finish, so they don't rule
-out a crash.
+The proofs are about the rehearsal, and not about your database. Each statement is first read into
+*steps*, such as "create table users" or "use column users.email". That reading is only tested, and the
+proofs would hold even if it missed a step, made one up, or listed a whole script as one statement.
+
+So below, an order *works* if all its steps can run. A database may still stop at such an order, or run
+one that's refused, even when the report says that every statement was recognized. REVIEWS.md has
+examples. The proofs also don't rule out a crash, or a run that's too slow or runs out of memory.
 
 **Proved:**
 - *Down sections.* Each one runs from a Down line to the next Up line, or to the script's end. None of
-  it goes to the SQL reader, and all the rest of the script does. The report has an entry for each.
-- *Statements.* Nothing else is skipped between statements but whitespace, comments and stray semicolons.
-  Each statement is listed as unrecognized, or else every create, rename, use and drop that was read
-  from it is rehearsed, in order. There are two exceptions. A use of a built-in name is left out if it
-  isn't one of your own tables, and what's done to a column if it isn't an own column of an own table.
-  `OWNER TO` is a use if the table is your own, and is listed if not.
-  A rename between `_id_seq` names is listed just when the rule above says, and never for your own table.
-- *Listed statements.* None creates or drops one of your own tables, or makes a name your own. Any other
-  create or drop that was read from one is rehearsed, and can't fail.
+  it is read as SQL, and all the rest of the script is. The report has an entry for each.
+- *Statements.* Only whitespace, comments and stray semicolons are skipped between statements. Each
+  statement is listed as unrecognized, or else every step that was read from it is rehearsed, in order.
+  Two kinds of step are left out: a use of a built-in name that isn't one of your own tables, and a step
+  for any column but an own column of one of your own tables.
+- *Owners and sequences.* `OWNER TO` is a use if the table is your own, and is listed if not. A rename
+  between `_id_seq` names is listed just when the rule above says, and never for your own table.
+- *Listed statements.* In a rehearsal, none creates or drops one of your own tables, or makes a name your
+  own. Any other create or drop that was read from one is rehearsed, and can't fail.
 - *Orders.* Every order has each script once, and begins with the applied ones in their recorded order.
   By plain numbers and by bytes, the scripts after those are in that method's order.
 - *Failures.* An order is shown as failing exactly when some step can't run. The script and line shown
   are those of the first such step.
-- *The proposal.* In a proposed order, every table or view that's used was made earlier, and hasn't been
-  dropped or renamed since, going by the steps that are rehearsed. Each column that they use is there too,
-  unless its table's columns are unknown. If any of the three orders works, the first of those is
-  proposed, under its own method's name.
-- *"No order works"* is only said if none does, with columns counted, however many scripts there are. The
-  search may give up instead, and then it says so.
-- *New names.* Unless the applied scripts keep theirs, they begin with rising numbers, all of one width,
-  and every method puts each of them before all the later ones. For `strverscmp`, that assumes one fact
+- *The proposal.* A proposed order works. Each table or view that a step uses was made earlier, and hasn't
+  been dropped or renamed since. Each own column that a step uses is there too, unless its table's columns
+  are unknown. If any of the three orders works, the first of those is proposed, under its method's name.
+- *"No order works"* is only said if every order that begins with the applied scripts has a step that can't
+  run, however many scripts there are. The search may give up instead, and then it says so.
+- *New names.* Unless the applied scripts keep theirs, the names begin with rising numbers, all of one
+  width, and every method puts each name before all the later ones. For `strverscmp`, that assumes one fact
   about glibc: of two names that begin with numbers of one width, the lower comes first.
 - *Kept names.* With `--keep-applied`, every applied script keeps its name, or else the proposal ends by
-  saying that they couldn't. Numbering on goes by ones from the last kept name, with at least as many
-  digits. The step that keeps the names changes nothing else about the verdict or its order.
+  saying that they couldn't. Keeping the names changes neither the verdict nor the proposed order. The
+  numbers after a kept name go on by ones, with at least as many digits. That every script which hasn't
+  run is given such a number is only tested.
 - *Output.* The report has each order, a line for each unrecognized statement, and each script's old and
   new name in the proposed order. `--out` is given each script's bytes under that same new name, and the
   applied scripts' new names. No file is written without `--out`.
 
 **Checked on every run:** an order from the search is rehearsed before it's proposed, which is why the
 rule about proposals holds for it. The real `strverscmp` is asked about each new name and the next, and
-each of its answers is checked against the fact above. Names are kept only if all three methods put each
-proposed name before the next. For plain numbers and bytes, it's proved that each is then before all the
-later ones, and for `strverscmp` that's only tested. The runtime allows no writing outside the `--out`
+each of its answers is checked against the fact about glibc. Names are kept only if all three methods put
+each proposed name before the next. For plain numbers and bytes, it's proved that each is then before all
+the later ones, and for `strverscmp` that's only tested. The runtime allows no writing outside the `--out`
 folder.
 
 **Only tested:**
