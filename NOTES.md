@@ -1,16 +1,13 @@
 # Notes
 
 ## Open questions about the spec
-- **Should `--keep-applied` ever put the kept names ahead of rule 3?** After 9_tags.sql would come
-  10_seed.sql, which sorts first by bytes. Rule 3 wins, so those names count as ones that can't be kept.
-  So do applied names that some method doesn't sort in their recorded order.
-- **Does the `IF EXISTS` of `DROP COLUMN IF EXISTS a, b` excuse `b` too?** The ticket doesn't say. Here it
-  does, and an `IF NOT EXISTS` covers the rest of an `ADD`'s list in the same way.
+None.
 
 ## Rules that must always hold
 1. An order is accepted only if each of my own tables exists whenever it's used.
 2. The failure that I'm shown for an order is its first, and an order that works is never refused.
-3. The proposed names sort identically by bytes, by plain numbers and with strverscmp.
+3. The proposed names sort identically by bytes, by plain numbers and with strverscmp. That outranks
+   keeping the applied scripts' names.
 4. Scripts recorded as already applied keep their order, ahead of all the others.
 5. Every statement that isn't understood is listed.
 6. No script is lost or doubled, and my original files are never changed.
@@ -57,6 +54,7 @@
 - An `ADD`'s list may begin with `COLUMN`, a key or a constraint. It ends at another change or a table
   option, such as `OWNER TO x` or `ENGINE InnoDB`. A word that begins one of those is a column if a common
   type follows, as in `engine text` or `change money`, unless it reads as a whole `CHANGE` or `MODIFY`.
+- An `IF EXISTS` or an `IF NOT EXISTS` covers its whole list, so `DROP COLUMN IF EXISTS a, b` excuses `b`.
 - In a `DROP`'s list, a bare name is a column after `COLUMN`, and a constraint after `CONSTRAINT`, as in
   SQL Server. `DROP a, b`, with neither word, drops only `a`.
 - In an expression, a word is a column only where a value has to come. So `date` is one in `date > x`,
