@@ -63,6 +63,15 @@ fn run(options: Options) -> u8 {
     }
   }
 
+  // It also names every file that was left out.
+  claim before io.write_stdout(text) {
+    any folder.read(_, _) returned listing {
+      any report.write(_, _, _, _) returned sections {
+        report.shows_ignored(sections, listing.ignored) and text == report.render(sections)
+      }
+    }
+  }
+
   // The copies are of its proposal, and the exit code says whether there is one.
   claim before copies.save(saved, applied_count, _, _) {
     any inquiry.investigate(project, _, _) returned findings {

@@ -35,6 +35,13 @@ spec fn listing(script: Text, statement: Unrecognized) -> [u8] {
   }
 }
 
+// A section names each file that isn't read as a script.
+pub spec fn shows_ignored(sections: [Section], names: [Text]) -> Bool {
+  names.is_empty() or any section in sections {
+    section.size == 1 and section[0] == "Not read as scripts: " + names.join(", ")
+  }
+}
+
 // The section gives the script and the first line of each Down section.
 spec fn shows_down_sections(section: Section, found: [Script]) -> Bool {
   every script in found {
@@ -108,7 +115,7 @@ pub fn write(
   findings: Findings,
   keeps_applied: Bool = false,
 ) -> List<Section> {
-  claim shows(result, project, findings)
+  claim shows(result, project, findings) and shows_ignored(result, ignored_names)
   claim if keeps_applied { keeps_names_or_says_so(result, project, findings.verdict) }
 
   found = Method.numbers.sorted(project.applied + project.pending)
