@@ -25,10 +25,14 @@ None.
 14. With `--keep-applied`, no applied script gets a new name unless the report says that they couldn't be
    kept.
 15. `--keep-applied` changes no rehearsal, and doesn't change which order is proposed, or whether one is.
+16. No proposal has an undo script that README.md's rules know, and the report names every file that's
+    left out.
 
 ## Other rules that a user would notice
 - Scripts are the files directly in the folder that end in .sql, or begin with a digit and have no
-  dot. Hidden files, .down.sql files and all else are named in the report, and aren't copied.
+  dot. Hidden files, undo scripts and all else are named in the report, and aren't copied.
+- An undo script's partner may itself undo a third file, but can't be a folder or end in .down.sql. A
+  record of applied scripts that names an undo script is refused, as for any unknown one.
 - A Down line counts even inside a string, a comment or a COPY's rows, but not if it's indented. Any
   tool's Up line ends the section, and another Down line before that starts no new one. Foreign key
   checks stay as they were across it.

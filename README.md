@@ -113,6 +113,22 @@ A serial column's sequence has no `CREATE`. So `ALTER TABLE users_id_seq RENAME 
 listed, as is any such rename whose names both end in `_id_seq`. It's rehearsed after all if a recognized
 `CREATE TABLE` in the project makes any name that ends so, or if the old name is one of your own tables.
 
+## Undo scripts
+A file that undoes a script isn't rehearsed, numbered or copied, and the report names it after
+`Not read as scripts:`. That's any file that ends in .down.sql, and any whose name differs from a script's
+in just one of these ways. Words are parted by `.`, `_` and `-`.
+
+| The undo script has | The script has | As in |
+|-|-|-|
+| the word `down` | `up` | 1_users_down.sql and 1_users_up.sql |
+| the word `undo` | `do` | 001.undo.sql and 001.do.sql |
+| a first `U`, before a digit | `V` | U1__users.sql and V1__users.sql |
+
+That's a guess from the names alone, and case has to match. So these are still numbered in: an undo
+script with no partner, 1_Down.sql beside 1_Up.sql, 1_rollback.sql, and one that differs in two places, as
+U1__drop_users.sql does from V1__add_users.sql. And 3_scale_down.sql is left out if there's a
+3_scale_up.sql, even if it undoes nothing. Rename one of them to have both read.
+
 ## Down sections
 A line that begins with `-- +goose Down`, `-- +migrate Down` or `-- migrate:down`, in any case of letters,
 followed by a blank or the line's end, starts a Down section, and ends any unfinished statement. The

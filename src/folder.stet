@@ -14,7 +14,30 @@ fn is_script(name: Str) -> Bool {
 expect ["1", "2b", "02_users.sql", "INIT.SQL", "1.up.sql"].all(name => is_script(name))
 expect not ["README", "1.sql.bak", "._1.sql", "1.down.sql"].any(name => is_script(name))
 
-fn is_read(entry: io.Entry) -> Bool { entry.stat.kind != :folder and is_script(entry.name) }
+const word_separators = ascii_set("._-")
+
+// The names that a script could have, for the file to be taken for its undo script.
+fn names_undone_by(name: Str) -> List<Text> {
+  var names = List<Text>(), start = 0
+  if name.bytes is ['U', '0'..='9', ..] { names.push("V{name[1..]}") }
+  for word in name.split_in(word_separators) {
+    end = start + word.size
+    if word == "down" { names.push("{name[..start]}up{name[end..]}") }
+    if word == "undo" { names.push("{name[..start]}do{name[end..]}") }
+    start = end + 1
+  }
+
+  names
+}
+
+// The files that are scripts unless they undo another.
+fn candidates_in(entries: [io.Entry]) -> Set<Text> {
+  Set.of(entries.filter(it => it.stat.kind != :folder and is_script(it.name)).map(it => it.name))
+}
+
+fn is_read(name: Str, candidates: Set<Text>) -> Bool {
+  candidates.has(name) and not names_undone_by(name).any(it => candidates.has(it))
+}
 
 fn path_of(folder: Path, name: Str) -> Path { "{folder}/{name}" }
 
@@ -23,8 +46,10 @@ pub fn read(folder: Path, reads_columns: Bool = true) -> Listing {
   claim if succeeds {
     any io.list(listed) returned entries {
       listed == folder
-        and scripts.names_of(result.scripts) == entries.filter(it => is_read(it)).map(it => it.name)
-        and result.ignored == entries.filter(it => not is_read(it)).map(it => it.name)
+        and scripts.names_of(result.scripts)
+          == entries.filter(it => is_read(it.name, candidates_in(entries))).map(it => it.name)
+        and result.ignored
+          == entries.filter(it => not is_read(it.name, candidates_in(entries))).map(it => it.name)
     }
   }
 
@@ -42,14 +67,16 @@ pub fn read(folder: Path, reads_columns: Bool = true) -> Listing {
 
   var drafts = List<Draft>(), ignored = List<Text>()
   listed_entries = io.list(folder)
+  candidates = candidates_in(listed_entries)
   for at, entry in listed_entries {
     spec done = listed_entries[..at]
 
-    invariant drafts.map(it => it.name) == done.filter(it => is_read(it)).map(it => it.name)
-    invariant ignored == done.filter(it => not is_read(it)).map(it => it.name)
+    invariant drafts.map(it => it.name)
+      == done.filter(it => is_read(it.name, candidates)).map(it => it.name)
+    invariant ignored == done.filter(it => not is_read(it.name, candidates)).map(it => it.name)
     invariant identical(drafts, scripts.parse.calls.filter_map(call => call.result))
 
-    if is_read(entry) {
+    if is_read(entry.name, candidates) {
       drafts.push(scripts.parse(entry.name, io.read(path_of(folder, entry.name)), reads_columns))
     } else {
       ignored.push(entry.name)

@@ -3,7 +3,6 @@ import random
 import system { FakeDisk }
 import server/scenarios
 import ./folder
-import ./main
 import ./scripts
 import ./whole_reports { expect_report }
 
