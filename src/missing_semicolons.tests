@@ -1,5 +1,7 @@
 // SQL Server needs no semicolon between statements.
 import server/scenarios
+import ./rehearsal { Action }
+import ./scripts { Script }
 import ./whole_reports { expect_report }
 
 test "a block is listed with the statement above it" with scenarios {
@@ -36,4 +38,107 @@ test "a block is listed with the statement above it" with scenarios {
     Careful: check the unrecognized statements by hand, since they may need another order.
 
     """)
+}
+
+fn parse(text: Str) -> Script { scripts.resolve([scripts.parse("1", text)])[0] }
+
+fn actions_on_line(script: Script, line: Int) -> List<Action> {
+  script.steps.filter(step => step.line == line).map(step => step.action)
+}
+
+// These end in many ways, and some have a word that could be taken for part of a block.
+const statements_above: List<Text> = [
+  "use shop",
+  "use $\{database}",
+  "set nocount on",
+  "set @low = @to",
+  "set @name = @table",
+  "print 'x'",
+  "begin transaction",
+  "commit",
+  "done:",
+  "create table a (begin date)",
+  "alter table a drop column x",
+  "drop table if exists a, #b",
+  "update a set x = case when y then 1 else 2 end",
+  "update a set x = ?",
+  "delete from a output deleted.*",
+  "select * from a for update",
+  "select * from a order by x offset 1 rows fetch next 1 rows only",
+]
+
+const blocks: List<Text> = [
+  "begin BODY end",
+  "begin try BODY end try begin catch BODY end catch",
+  "if @x = 1 begin BODY end",
+  "if @x = $\{x} begin; BODY end",
+  "if (@x = 1) print 'x' else begin BODY end",
+  "if not exists (select 1 from b) begin; BODY end else begin BODY end",
+  "while @from < @to begin begin BODY end BODY end",
+  "create trigger t after insert on b begin BODY end",
+  "create procedure p as begin BODY end",
+]
+
+const bodies: List<Text> = [
+  "print 'x'; drop table old;",
+  "select * from old",
+  "log.note('x'); drop table old;",
+  "select case when x then 1 end; drop table old;",
+  "end_run: end conversation @c; drop table old;",
+]
+
+test "a block's body is never rehearsed, and what follows the block is" {
+  block = blocks[each(0..blocks.size)].replace("BODY", bodies[each(0..bodies.size)])
+  for above in statements_above {
+    for ending in ["", ";"] {
+      script = parse("{above}{ending}\n{block};\ntruncate z;")
+      expect script.unrecognized.any(it => it.line <= 2 and it.last_line == 2)
+      expect script.steps.all(step => not "{step.action}".contains("old"))
+      expect actions_on_line(script, 3) == [:use("z")]
+    }
+  }
+}
+
+test "a procedure's body needs no BEGIN, and goes on to GO" {
+  above = statements_above[each(0..statements_above.size)]
+  start = each("set nocount on", "begin tran")
+  script = parse("{above}\ncreate procedure p as {start};\ndrop table old;\nGO\ntruncate z;")
+  expect actions_on_line(script, 3).is_empty() and actions_on_line(script, 5) == [:use("z")]
+}
+
+test "a transaction isn't a block" {
+  above = statements_above[each(0..statements_above.size)]
+  start = each(
+    "begin",
+    "begin transaction",
+    "begin tran load",
+    "begin immediate",
+    "if @@trancount = 0 begin tran",
+    "if @x = 1 begin begin tran; drop table old; commit; end",
+  )
+  script = parse("{above}{each("", ";")}\n{start};\ntruncate z;\ncommit;")
+  expect actions_on_line(script, 2).is_empty() and actions_on_line(script, 3) == [:use("z")]
+}
+
+test "a column, a table or an alias may be called begin" {
+  statement = each(
+    "alter table a add NAME date, modify NAME date, alter NAME set not null, drop NAME cascade",
+    "alter table a change NAME x date, change x NAME date, change column x NAME date",
+    "alter table a add if not exists NAME date, add x int after NAME",
+    "alter table a add constraint NAME check (x > 0), add y int references NAME deferrable",
+    "alter table a rename NAME to x",
+    "alter table NAME drop x",
+    "alter table only NAME drop x",
+    "create index NAME on NAME using btree (x)",
+    "create table if not exists NAME as select 1",
+    "drop table if exists NAME",
+    "update NAME set x = 1",
+    "update a NAME set x = case NAME when 1 then NAME else NAME end",
+    "update a as NAME set x = now() + interval NAME day where y like NAME or 2 * NAME is null",
+    "select if(x, 1, 2) NAME from a NAME join b on NAME between 1 and 2 order by NAME desc",
+    "select x NAME",
+    "insert into a as NAME select * from b",
+  )
+  script = parse("{statement.replace("NAME", "begin")};\ntruncate z;")
+  expect script.unrecognized.is_empty() and actions_on_line(script, 2) == [:use("z")]
 }
