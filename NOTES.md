@@ -27,6 +27,8 @@ None.
 15. `--keep-applied` changes no rehearsal, and doesn't change which order is proposed, or whether one is.
 16. No proposal has an undo script that README.md's rules know, and the report names every file that's
     left out.
+17. A block's body is never rehearsed, whether or not a semicolon ends the statement above it. A
+    transaction isn't a block.
 
 ## Other rules that a user would notice
 - Scripts are the files directly in the folder that end in .sql, or begin with a digit and have no
@@ -74,6 +76,7 @@ None.
   rest of that script is listed as one unrecognized statement. So is a whole DELIMITER block.
 - A trigger, a procedure or a BEGIN … END block is listed with its body. If its end is in doubt, the
   listing goes on to the next GO, or to the end of the script. COPY … FROM stdin is listed with its rows.
+- Inside a trigger or a procedure, BEGIN TRAN puts its end in doubt. After an IF, or inside a block, it doesn't.
 - A line that says GO ends a statement, and is listed. Inside a statement, a # and a space hide the rest
   of the line, even where Postgres means an operator, and the statement is listed.
 - Two statements with no semicolon between them are listed as one, if the second begins with a word

@@ -113,6 +113,16 @@ A serial column's sequence has no `CREATE`. So `ALTER TABLE users_id_seq RENAME 
 listed, as is any such rename whose names both end in `_id_seq`. It's rehearsed after all if a recognized
 `CREATE TABLE` in the project makes any name that ends so, or if the old name is one of your own tables.
 
+## Missing semicolons
+SQL Server needs no semicolon between statements. If one is missing, the statements on both sides are
+listed as one, and neither is rehearsed. Where the second begins is a guess, by its first words.
+
+- A `BEGIN … END` block is listed with its body, and with the statement above it. `BEGIN TRANSACTION` and
+  the like start no block, and nor does `BEGIN;` unless an `IF` or a `WHILE` comes before it. A column or
+  an alias that's called `begin` is told by the words around it. In an unusual place, as in
+  `SELECT a * begin total`, it's taken for a block, and the listing goes on to the next `GO` or the
+  script's end.
+
 ## Undo scripts
 A file that undoes a script isn't rehearsed, numbered or copied, and the report names it after
 `Not read as scripts:`. That's any file that ends in .down.sql, and any whose name differs from a script's

@@ -3,11 +3,14 @@
 // rehearsed as if they ran at once. So when in doubt, a body goes on.
 import ./tokens { Token }
 
+// A block may have IF, ELSE or WHILE before it. A routine is a trigger, a procedure or the like.
+type Body = block | routine
+
 pub type Nesting {
   parentheses: Int = 0,
   arrays: Int = 0,
   blocks: Int = 0,
-  may_have_body: Bool = false,
+  body: Body? = none,  // What has been begun or announced so far.
 }
 
 pub fn Nesting.new() -> Nesting { Nesting {} }
@@ -16,53 +19,91 @@ pub fn Nesting.holds_semicolons(self) -> Bool { @parentheses > 0 or @blocks > 0 
 
 pub fn Nesting.is_in_array(self) -> Bool { @arrays > 0 }
 
+pub fn Nesting.has_block(self) -> Bool { @body is some(:block) }
+
 pub fn Nesting.follow(edit self, token: Token, earlier: [Token]) {
+  if @parentheses <= 0
+      and earlier.last() is some(:word("begin"))
+      and @is_block(earlier[..earlier.size - 1], token) {
+    @body = @body else :block
+    @blocks += 1
+  }
+
   match token {
     :symbol('(') => @parentheses += 1
     :symbol(')') => @parentheses -= 1
     :symbol('[') => @arrays += 1
     :symbol(']') => @arrays -= 1
     :word(_) if @parentheses > 0 => {}
-    :word(word) => {
-      if earlier is [:word("begin")] and not transaction_words.has(word) {
-        @may_have_body = true
-        @blocks = 1
-      }
-
-      if @may_have_body {
-        @follow_body(word, earlier)
-      } else {
-        @may_have_body = announces_body(word, earlier)
-      }
-    }
+    :word(word) if @body is none => @body = announced_body(word, earlier)
+    :word(word) => @follow_body(word, earlier)
     else => {}
   }
 }
 
-// After BEGIN, these start a transaction. Any other word starts a block.
+// Tells a block's BEGIN from a transaction's, and from a name, by the tokens on either side of it.
+// Those before it may be a whole statement with no semicolon.
+fn Nesting.is_block(self, before: [Token], next: Token) -> Bool {
+  if not tokens.may_begin_statement(before) { return false }
+  if @body is some(:routine) { return true }  // Its body may begin with BEGIN TRAN.
+  if next is :word(word) and transaction_words.has(word) { return false }
+  if before.is_empty() { return next is not (:symbol(';') | :unclear) }
+  if @body is some(:block) or tokens.has_condition(before) { return true }
+  next is :word(word) and not words_after_names.has(word) and not is_before_name(before)
+}
+
+// After BEGIN, these start a transaction.
 const transaction_words: List<Text> = [
   "transaction", "tran", "work", "deferred", "immediate", "exclusive", "isolation", "read",
   "deferrable", "distributed",
 ]
 
-fn announces_body(word: Str, earlier: [Token]) -> Bool {
-  if earlier.is_empty() { return word is "if" | "else" | "while" }
+// No block's first statement begins with one of these.
+const words_after_names: List<Text> = [
+  "and", "as", "asc", "at", "between", "cascade", "collate", "cross", "desc", "div", "else", "end",
+  "escape", "except", "from", "full", "glob", "group", "having", "ilike", "in", "inner",
+  "intersect", "into", "is", "isnull", "join", "left", "like", "limit", "match", "mod", "natural",
+  "not", "notnull", "nulls", "offset", "on", "or", "order", "regexp", "restrict", "returning",
+  "right", "rlike", "similar", "then", "to", "union", "using", "when", "where", "xor",
+]
+
+// Here any word may follow the name, such as a type, or the SET of UPDATE orders o SET.
+fn is_before_name(before: [Token]) -> Bool {
+  match before {
+    [.., :symbol('@' | '.'), _] => false
+    [:word("update" | "truncate")] | [:word("create" | "alter" | "drop" | "update"), _] => true
+    [.., :word("table"), :word("only")] => true
+    [.., :word("change"), _] | [.., :word("change"), :word("column"), _] =>
+      before[0] == :word("alter")
+    [.., :word(last)] => last is "as" | "table" | "exists" | "constraint" | "references" | "alter"
+      | "change" | "modify" | "interval"
+    else => false
+  }
+}
+
+fn announced_body(word: Str, earlier: [Token]) -> Body? {
+  if earlier.is_empty() {
+    return if word is "if" | "else" | "while" { :block } else { none }
+  }
+
+  if word is not ("trigger" | "procedure" | "proc" | "function" | "event") { return none }
 
   // A table, a view or a column may be called "event", too.
-  word is "trigger" | "procedure" | "proc" | "function" | "event"
-    and earlier[0] is :word("create" | "alter")
+  is_first = earlier[0] is :word("create" | "alter")
     and not earlier.any(token => token is :word("table" | "index" | "view"))
+  is_later = word != "event" and earlier.last() is some(:word("create" | "alter" | "replace"))
+  if is_first or is_later { :routine } else { none }
 }
 
 fn Nesting.follow_body(edit self, word: Str, earlier: [Token]) {
   previous: Str = if earlier.last() is some(:word(last)) { last } else { "" }
   is_name = tokens.expects_name(earlier)
   match word {
-    "begin" if not is_name => @blocks += 1
     "case" if previous != "end" => @blocks += 1
     "end" if not is_name and previous is not ("then" | "else" | "as" | "on") => @blocks -= 1
     // The END before one of these closed something that wasn't counted.
-    "if" | "loop" | "while" | "repeat" if previous == "end" => @blocks += 1
+    "if" | "loop" | "while" | "repeat" | "conversation" if previous == "end" => @blocks += 1
+    "transaction" if previous == "end" and @has_block() => @blocks += 1
     // In SQL Server, a body needs no BEGIN, and then only GO ends it.
     _ if previous == "as" and @blocks == 0 and body_openings.has(word) => @blocks = 1
     else => {}

@@ -69,7 +69,6 @@ fn read_statement(edit input: Scanner) -> List<Token> {
 
   var found = List<Token>(), open = Nesting.new(), before_token = input
   while tokens.next(edit input, open.is_in_array()) is some(token) {
-    if token == :symbol(';') and not open.holds_semicolons() { break }
     if token is :word("go") and not tokens.expects_name(found) and eat_rest_of_go(edit input) {
       if found.is_empty() { return [:unclear] }
       input = before_token
@@ -77,10 +76,13 @@ fn read_statement(edit input: Scanner) -> List<Token> {
     }
 
     open.follow(token, found)
+    if token == :symbol(';') and not open.holds_semicolons() { break }
     found.push(token)
     before_token = input
   }
 
+  // Whatever the statement above a block is, it mustn't pass for the whole of this one.
+  if open.has_block() { found.push(:unclear) }
   found
 }
 

@@ -150,6 +150,25 @@ const words_before_names: List<Text> = [
   "declare", "and", "or", "not", "between", "when", "of", "add", "column", "to",
 ]
 
+// Whether another statement could begin after these tokens, with no semicolon. It can after a
+// placeholder, and after a variable or a column that's called "to" or the like.
+pub fn may_begin_statement(earlier: [Token]) -> Bool {
+  earlier is [.., :symbol('}' | '?')] | [.., :symbol('@' | '.'), :word(_)]
+    or not expects_name(earlier)
+}
+
+// Whether an IF or a WHILE begins a statement among these tokens. That of DROP TABLE IF EXISTS
+// doesn't.
+pub fn has_condition(found: [Token]) -> Bool {
+  for at, token in found {
+    if token is not :word("if" | "while") or not may_begin_statement(found[..at]) { continue }
+    rest = found[at + if found.get(at + 1) is some(:word("not")) { 2 } else { 1 }..]
+    if rest is not [:word("exists"), ..] or rest is [_, :symbol('('), ..] { return true }
+  }
+
+  false
+}
+
 // There's no telling where the later statements begin, so they all become part of this one.
 fn give_up(edit input: Scanner) -> Token {
   _ = input.eat_chars_while(_ => true)
