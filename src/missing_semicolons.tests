@@ -142,3 +142,35 @@ test "a column, a table or an alias may be called begin" {
   script = parse("{statement.replace("NAME", "begin")};\ntruncate z;")
   expect script.unrecognized.is_empty() and actions_on_line(script, 2) == [:use("z")]
 }
+
+test "a SELECT that can't belong to the statement above is listed with it" with scenarios {
+  files = [
+    ("db/1.sql", "CREATE TABLE u (id int)\nSELECT * FROM u"),
+    ("db/2.sql", "CREATE TABLE v (id int)\nSELECT 'done'"),
+    ("db/3.sql", "CREATE TABLE w (id int)\nSELECT * FROM u;"),
+    ("db/4.sql", "UPDATE w SET id = 1\nSELECT * FROM v"),
+  ]
+  expect_report(files, """
+    By plain numbers: 1.sql, 2.sql, 3.sql, 4.sql
+      works
+
+    By strverscmp: 1.sql, 2.sql, 3.sql, 4.sql
+      works
+
+    By bytes: 1.sql, 2.sql, 3.sql, 4.sql
+      works
+
+    3 unrecognized statements, which no rehearsal includes:
+      1.sql:1-2: CREATE TABLE u (id int) SELECT * FROM u
+      2.sql:1-2: CREATE TABLE v (id int) SELECT 'done'
+      4.sql:1-2: UPDATE w SET id = 1 SELECT * FROM v
+
+    Proposed names, for the order by plain numbers:
+      1.sql  ->  001.sql
+      2.sql  ->  002.sql
+      3.sql  ->  003.sql
+      4.sql  ->  004.sql
+    Careful: check the unrecognized statements by hand, since they may need another order.
+
+    """)
+}
