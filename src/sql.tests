@@ -352,6 +352,70 @@ test "two statements with no semicolon between them are never taken for one that
   expect read("{first}\n{second}") == "unrecognized"
 }
 
+// None of these has room for a SELECT at its end.
+const more_understood: List<Text> = [
+  "create table a as select * from b",
+  "create table a (x int) select * from b",
+  "create table a (x int) as values (1)",
+  "create table a (select * from b)",
+  "alter table a add x int, y int",
+  "alter table a nocheck constraint all",
+  "insert into a (x) value (1)",
+  "insert into a default values",
+  "insert into a set x = 1",
+  "insert into a (select * from b)",
+  "update a set x = $\{x}",
+  "update a set x = @to",
+  "delete from a output deleted.*",
+  "select 1 union select 2",
+]
+
+const queries: List<Text> = [
+  "select 'done'",
+  "select * from a",
+  "select * from b",
+  "select x, y from b join public.A on x",
+  "select (select x from b)",
+  "select * from b union select * from a",
+  "if @x = 1 select * from b",
+]
+
+test "two understood statements are never taken for one, except as a CREATE TABLE … SELECT" {
+  firsts = understood + more_understood
+  first = firsts[each(0..firsts.size)]
+  expect read(first) != "unrecognized"
+  for second in understood.filter(it => it != "commit") + queries {
+    is_one =
+      first == "create table a (x int)" and second is "select * from b" | "select (select x from b)"
+    expect read("{first}\n{second}") == if is_one { "use(b) create(a)" } else { "unrecognized" }
+  }
+}
+
+test "a foreign key isn't a table that a CREATE TABLE's SELECT reads" {
+  expect read("create table a (x int references b) {each("select 1", "(select 1)")}")
+    == "unrecognized"
+  expect read("create table a (x int references a) select * from b") == "use(b) create(a)"
+}
+
+test "a SELECT is part of any statement that has room for it" {
+  opening = each(
+    "insert into a",
+    "replace into a (value, set, values)",
+    "insert into a (x) overriding system value",
+    "insert into a with (tablock) (x) output inserted.value",
+    "insert into s.value (x)",
+    "insert into a values (1) union all",
+    "create table if not exists a (x int) engine = innodb character set utf8 ignore",
+    "create unlogged table a (x) as",
+    "create table a as select 1 except",
+    "select 1 union distinct",
+    "select 1 intersect all",
+    "select x from a minus",
+    "select @select, a.select, 1 as select union",
+  )
+  expect read("{opening}\nselect * from b").contains("use(b)")
+}
+
 test "a column may have the name of such a statement" {
   name = each("print", "backup", "comment", "copy", "lock", "view")
   statement = each(
