@@ -122,6 +122,12 @@ listed as one, and neither is rehearsed. Where the second begins is a guess, by 
   an alias that's called `begin` is told by the words around it. In an unusual place, as in
   `SELECT a * begin total`, it's taken for a block, and the listing goes on to the next `GO` or the
   script's end.
+- A `SELECT` is listed with the statement above it, unless it follows `AS`, `UNION` or the like, or gives
+  an `INSERT` its rows. After a `CREATE TABLE`'s column list, it's taken for MySQL's
+  `CREATE TABLE … SELECT` only if it reads some table, and not the new one. So a separate
+  `SELECT * FROM other` there is misread, and leaves the new table's columns unknown, while MySQL's
+  `CREATE TABLE t (a int) SELECT 1` is only listed. After any other statement, a separate `SELECT` that's
+  in parentheses is taken for a subquery.
 
 ## Undo scripts
 A file that undoes a script isn't rehearsed, numbered or copied, and the report names it after

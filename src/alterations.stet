@@ -37,10 +37,6 @@ fn next_in_list(earlier: [Alteration], item: [Token]) -> Alteration? {
   from item
 
   previous = try earlier.last()
-
-  // A SELECT may follow with no semicolon, and then the later commas are its own.
-  if previous.rest.has(:word("select")) { return none }
-
   match previous.verb {
     _ if item is [:word("add" | "alter" | "drop" | "rename" | "set"), ..] => none
     "add" if is_definition(item) => {

@@ -84,7 +84,7 @@ test "a table that's made from a query has unknown columns" {
   expect read(
     "create table t {each("as select a", "as (select a)", "(select a)", "as values (1)")}"
   ) == "unknown"
-  expect read("create table t (a int) {each("as select b", "select b", "as values (1)")}")
+  expect read("create table t (a int) {each("as select b", "select b from u", "as values (1)")}")
     == "unknown declare(t.a)"
   expect read("create table t (a int as (1), b integer primary key autoincrement)")
     == "(a, b) unknown"
@@ -255,8 +255,8 @@ test "a change after an ADD is no column, even if its column has a type's name" 
 }
 
 test "a list doesn't go on into a SELECT that has no semicolon before it" {
-  expect read("alter table t add a int, b int select x, y, z from t") == "add(t.a) add(t.b)"
-  expect read("alter table t drop column a select x, y, z from t") == "drop(t.a)"
+  expect read("alter table t add a int, b int select x, y, z from t") fails _
+  expect read("alter table t drop column a select x, y, z from t") fails _
 }
 
 fn uses(names: Str) -> Text { names.words().map(name => "use(t.{name})").join(" ") }

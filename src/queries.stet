@@ -143,6 +143,7 @@ const other_objects: List<Text> = ["view", "procedure", "proc", "function", "tri
 fn Parser.may_begin_a_command(self) -> Bool {
   some(:word(word)) = @peek() else return false
   if command_words.has(word) { return true }
+  if word == "select" { return not has_room_for_select(@tokens[..@at]) }
   if tokens.expects_name(@tokens[..@at]) { return false }
   if @peek(-1) is some(:word(previous)) and more_words_before_names.has(previous) { return false }
 
@@ -161,6 +162,38 @@ fn Parser.may_begin_a_command(self) -> Bool {
       or (@peek(2) is some(:word("on" | "off")) and next is not some(:word("null" | "default")))
     else => command_words_or_names.has(word)
   }
+}
+
+// Whether a SELECT that comes next, outside parentheses, can be part of the same statement.
+fn has_room_for_select(earlier: [Token]) -> Bool {
+  match earlier {
+    _ if not tokens.may_begin_statement(earlier) => true
+    [.., :word("as" | "union" | "intersect" | "except" | "minus")] => true
+    [.., :word("union" | "intersect" | "except" | "minus"), :word("all")] => true
+    [:word("insert" | "replace"), ..] => not has_rows(earlier)
+    [:word("create"), :word("table" | "unlogged"), ..] => not is_from_query(earlier)
+    else => false
+  }
+}
+
+// Whether the start of an INSERT has said where its rows come from.
+fn has_rows(insert: [Token]) -> Bool {
+  insert.has(:word("select"))
+    or find_keyword(insert, rest => {
+      rest is [:word("values" | "set"), ..] | [:word("value"), :symbol('('), ..]
+    }) is not none
+}
+
+// The first place outside parentheses where no name has to come, and the rest passes the test.
+fn find_keyword(list: [Token], is_match: fn([Token]) -> Bool) -> Size? {
+  var parser = Parser { tokens: list, checks_foreign_keys: false }
+  while parser.peek() is not none {
+    at = parser.at
+    if is_match(list[at..]) and tokens.may_begin_statement(list[..at]) { return at }
+    if not parser.skip_parentheses() { parser.at += 1 }
+  }
+
+  none
 }
 
 // Whether the next token may name a table in a way that isn't read here, or may begin another

@@ -128,6 +128,8 @@ fn Parser.create_table(edit self) -> List<Operation> {
 
   // A foreign key may refer to the new table itself, but a query can't read it yet.
   mentions = @mentions_in_rest(:other).filter(it => not (it.is_foreign_key and it.name.key == name))
+  if is_followed_by_select(name, definition, mentions) { fail Unrecognized {} }
+
   var operations = uses(mentions.map(it => it.name))
   operations.push(
     :certain(
@@ -141,6 +143,19 @@ fn Parser.create_table(edit self) -> List<Operation> {
   if columns is none { operations.append(names.map(it => on(name, it, :declare))) }
   if @reads_columns { operations.append(@referenced_columns(definition)) }
   operations
+}
+
+// MySQL needs no AS between the list of columns and a query, so a SELECT there may be another
+// statement or not. It's taken for one if it reads no table, or the new one.
+fn is_followed_by_select(name: Text, definition: [Token], mentions: [Mention]) -> Bool {
+  var parser = Parser { tokens: definition, checks_foreign_keys: false }
+  if definition is [_, :word("select"), ..] or not parser.skip_parentheses() { return false }
+  rest = definition[parser.at..]
+  between = rest[..rest.find(:word("select")) else return false]
+  if tokens.has_condition(between) { return true }
+
+  sources = mentions.filter(it => not it.is_foreign_key).map(it => it.name.key)
+  not between.has(:word("as")) and (sources.is_empty() or sources.has(name))
 }
 
 // Outside SQLite, a column or a table may be called "autoincrement". The keyword comes later in a
