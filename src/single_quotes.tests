@@ -1,5 +1,6 @@
 // SQLite takes a string for a name, where only a name can come.
 import server/scenarios
+import ./scripts
 import ./whole_reports { expect_report }
 
 test "a column may be added under a name in single quotes" with scenarios {
@@ -81,4 +82,63 @@ test "SQLite's dump of a full-text table works" with scenarios {
     Careful: check the unrecognized statements by hand, since they may need another order.
 
     """)
+}
+
+// Each name that may be in single quotes is between < and >.
+const with_names: List<Text> = [
+  "create table <T> (<X> text default 'y', key enum('x', 'y'), <Y>, check (x in ('y')))",
+  "create table if not exists <main>.<T> (<X> references <u> (<x>), primary key (<X>))",
+  "create table <T> (<X> int) as select 'y' from <u> join <v> on x = 'u', <w>",
+  "create temp table <T> (x int)",
+  "alter table <u> rename to <T>",
+  "alter table <s>.<u> owner to app",
+  "alter table <u> add <X> text default 'y', add column if not exists <Y> int comment 'x'",
+  "alter table <u> add <X> int, <Y> int, comment 'x', add (<z> int, <x> int)",
+  "alter table <u> add z int, change date <Y> int",
+  "alter table <u> drop <X>, drop column <Y>, <x>",
+  "alter table <u> rename <x> to <X>, rename column <y> to <Y>",
+  "alter table <u> change <x> <X> int, modify <y> text, alter column <y> set default 'x'",
+  "alter table <u> add foreign key (<x>, <y>) references <v> (<x>), add index i (<y> desc)",
+  "drop table <u>, <T>",
+  "drop table if exists <main>.<u>",
+  "drop temporary table <T>",
+  "insert into <u> (<x>, <u>.<y>) values ('y', 'x'); insert into <u> (<y>, <u>.<x>) values (1, 2)",
+  "replace into <u> (<x>) values (1); replace into <v> (<x>) values (1)",
+]
+
+const setup = "create table u (x, y, date); create table v (x); create table w (x);"
+
+fn read(statement: Str, reads_columns: Bool = true) -> Text {
+  script = scripts.resolve([scripts.parse("1", "{setup}\n{statement}", reads_columns)])[0]
+  "{script.unrecognized.size} listed: {script.steps.filter(it => it.line == 2).map(it => it.action)}"
+}
+
+test "a name in single quotes is read just as it is in backticks" {
+  statement = with_names[each(0..with_names.size)]
+  name = each("a", "Two Words", "a.b", "it's", "select", "key", "12", "$\{a}")
+  reads_columns = each(true, false)
+  spellings = ["'", "`"].map(quote => {
+    escaped = name.replace(quote, quote.repeat(2))
+    statement
+      .replace("T>", "{escaped}>")
+      .replace("X>", "{escaped}>")
+      .replace("<", quote)
+      .replace(">", quote)
+  })
+
+  expect read(spellings[0], reads_columns) == read(spellings[1], reads_columns)
+  expect not read(spellings[0], reads_columns).ends_with("[]")
+}
+
+test "anywhere else, a string is no name" {
+  (statement, expected) = each(
+    ("insert into u values ('x'); insert into u (select 'x')", `0 listed: [use("u"), use("u")]`),
+    ("alter table u add check ('x' > 'y'), add unique (('x'))", `0 listed: [use("u")]`),
+    ("create index i on u ('x') where 'y'", `0 listed: [use("u")]`),
+    ("delete from u where 'x'", `0 listed: [use("u")]`),
+    ("insert into u select * from 'v'", "1 listed: []"),
+    ("select * from 'u'; update 'u' set x = 1; create index i on 'u' (x)", "3 listed: []"),
+    ("create view 'a' as select 1; drop table e'u'; drop table $$u$$", "3 listed: []"),
+  )
+  expect read(statement) == expected
 }

@@ -72,6 +72,18 @@ COLUMNS = [
     "DELETE FROM {a} WHERE {a}.y IS NOT NULL AND id = x'00';",
     "CREATE INDEX i{n} ON {a} (lower(key) COLLATE nocase DESC);",
 ]
+SINGLE_QUOTES = [
+    "CREATE TABLE IF NOT EXISTS '{a}' ('id', 'X' DEFAULT 'y');",
+    "CREATE TABLE IF NOT EXISTS 'main'.'{a}' (id, 'key' varchar(9), 'y');",
+    "ALTER TABLE '{a}' ADD 'y';",
+    "ALTER TABLE {a} ADD COLUMN 'Key' text DEFAULT 'x';",
+    "ALTER TABLE {a} DROP COLUMN 'x';",
+    "ALTER TABLE {a} RENAME 'x' TO 'y';",
+    "ALTER TABLE '{a}' RENAME TO '{b}';",
+    "DROP TABLE '{a}';",
+    "INSERT INTO '{a}' ('x') VALUES ('y');",
+    "DELETE FROM {a} WHERE y = 'x';",
+]
 
 
 def first_failure(project, order):
@@ -149,3 +161,4 @@ check_random_projects("implicit", STATEMENTS[1:3] + IMPLICIT_TABLES, 600)
 check_random_projects("listed", LISTED + USES_OF_LISTED, 1000)
 check_random_projects("main", STATEMENTS[:3] + DEFAULT_SCHEMA, 600)
 check_random_projects("columns", COLUMNS, 600, base=ALL_OWN)
+check_random_projects("quotes", SINGLE_QUOTES, 600, base=ALL_OWN)

@@ -41,3 +41,12 @@ for count in range(1, len(HISTORY) + 1):
         database.executescript("".join(history))
         dump = "\n".join(database.iterdump())
         assert is_accepted(dump), dump
+
+# SQLite names a full-text table's helpers in single quotes.
+for module in ["fts4", "fts5"]:
+    database = sqlite3.connect(":memory:")
+    database.executescript(f"CREATE VIRTUAL TABLE Notes USING {module}(a);")
+    helpers = database.execute("SELECT name, sql FROM sqlite_master WHERE sql LIKE '%TABLE ''%'").fetchall()
+    dump = "".join(f"{sql}; DELETE FROM {name};" for name, sql in helpers)
+    sqlite3.connect(":memory:").executescript(dump)
+    assert helpers and is_accepted(dump), dump
