@@ -69,6 +69,10 @@ With an empty record, the names are the usual ones. The option never changes whi
 | Drop | `DROP TABLE [IF EXISTS]` |
 | No effect | `BEGIN`, `START TRANSACTION`, `COMMIT` |
 
+As in SQLite, a table's or a column's name may be in single quotes, and is then read as if it were in
+backticks. That holds where only a name can come in a `CREATE TABLE`, an `ALTER TABLE` or a `DROP TABLE`,
+even a temporary table's, and for an `INSERT`'s table and column list. Anywhere else it's a string.
+
 The rest, including views, temporary tables, triggers and `WITH`, is listed as unrecognized. Only the
 existence of tables and columns is rehearsed: not types, rows, or what a called function does.
 

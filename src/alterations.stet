@@ -65,8 +65,8 @@ fn is_definition(item: [Token]) -> Bool {
     [:word("check" | "default"), ..] | [_, :word("as"), ..] => true
     _ if is_key(item) => true
     // MODIFY date datetime changes a column, and `modify date not null` defines one.
-    [:word("change" | "modify"), _, third, ..]
-      if name_in(third) is some(name) and not words_after_types.has(name) => false
+    [:word("change" | "modify"), _, ..]
+      if column_at(item[2..]) is some(name) and not words_after_types.has(name) => false
     [:word(first), ..] if option_words.has(first) => item.get(1) is some(second) and is_type(second)
     [:word("owner" | "convert"), :word("to"), ..] | [_, :word("by" | "directory"), ..] => false
     // Any other option has = or a value after its name.

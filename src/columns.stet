@@ -30,7 +30,7 @@ fn column_defined_by(item: [Token]) -> Text? {
     return none
   }
 
-  name_in(try item.first())
+  column_at(item)
 }
 
 // Outside MySQL, a column may be called "key" or "index".
@@ -51,6 +51,7 @@ fn has_key_list(rest: [Token]) -> Bool {
     [:word("check" | "default" | "as"), ..] => false
     [_, :word("using" | "clustered" | "nonclustered"), ..] => true
     [_, :word("unique"), :symbol('(') | :word("clustered" | "nonclustered"), ..] => true
+    [kind, :symbol('('), :string(_), ..] => kind is not :word("enum" | "set")
     [_, :symbol('('), first, ..] =>
       first == :symbol('(') or (name_in(first) is not none and first != :word("max"))
     else => false
@@ -85,7 +86,7 @@ fn columns_of_added_key(alteration: Alteration) -> List<Text> {
 }
 
 fn Parser.referenced_columns(self, definition: [Token]) -> List<Operation> {
-  var parser = Parser { tokens: definition, checks_foreign_keys: @checks_foreign_keys }
+  var parser = Parser { ..self, tokens: definition, at: 0 }
   var operations = List<Operation>()
   while parser.checks_foreign_keys and parser.peek() is not none {
     if not parser.eat("references") {
@@ -111,16 +112,15 @@ fn columns_of_insert(table_name: Text, rest: [Token]) -> List<Text> {
 
   items_of(rest[parser.at..]).filter_map(item => match item {
     // MySQL may put the table before a column, and Postgres a field after it.
-    [first, :symbol('.'), second] if name_in(first) is some(it) and is_name_of(table_name, it) =>
-      name_in(second)
-    [first, ..] => name_in(first)
-    [] => none
+    [_, :symbol('.'), _] if column_at(item) is some(it) and is_name_of(table_name, it) =>
+      column_at(item[2..])
+    else => column_at(item)
   })
 }
 
 fn changes_in(alteration: Alteration) -> List<(Text, ColumnAction)>? {
   Alteration { verb, says_column, is_excused, rest } = alteration
-  name = try name_in(try rest.first())
+  name = try column_at(rest)
   match verb {
     "add" if says_column or column_defined_by(rest) is not none => [
       (name, if is_excused { :add_if_missing } else { :add }),
@@ -129,8 +129,8 @@ fn changes_in(alteration: Alteration) -> List<(Text, ColumnAction)>? {
       (name, if is_excused { :drop_if_present } else { :drop }),
     ]
     _ if is_excused => none
-    "rename" if rest is [_, :word("to"), to, ..] => renaming(name, try name_in(to))
-    "change" if rest is [_, second, ..] and name_in(second) is some(to) => if to == name {
+    "rename" if rest is [_, :word("to"), ..] => renaming(name, try column_at(rest[2..]))
+    "change" if column_at(rest[1..]) is some(to) => if to == name {
       [(name, :use)]
     } else {
       renaming(name, to)
@@ -172,6 +172,12 @@ fn items_of(list: [Token]) -> List<[Token]> {
 
   items.push(list[start..end])
   items
+}
+
+// Reads the first token, in a place where only a name can come.
+fn column_at(rest: [Token]) -> Text? {
+  first = try rest.first()
+  name_in(first) else tokens.name_in_string(first)
 }
 
 fn name_in(token: Token) -> Text? {

@@ -62,18 +62,24 @@ fn columns_of_index(rest: [Token]) -> List<Text> {
   open = rest.find(:symbol('(')) else return []
   var parser = Parser { tokens: rest, checks_foreign_keys: false, at: open }
   _ = parser.skip_parentheses()
-  columns_of_key(rest[open + 1..]) + parser.references(is_at_value: false).map(it => it.name)
+  items_of(rest[open + 1..]).flat_map(item => columns_indexed_by(item))
+    + parser.references(is_at_value: false).map(it => it.name)
 }
 
-// Takes what follows the parenthesis that opens a key's or an index's list.
+// Takes what follows the parenthesis that opens a key's list, in a CREATE TABLE or an ALTER TABLE.
 fn columns_of_key(list: [Token]) -> List<Text> {
-  items_of(list).flat_map(item => {
-    // MySQL's email(10) indexes the start of a column, and calls no function.
-    has_length = item is [_, :symbol('('), :word(length), :symbol(')'), ..] and is_number(length)
-    part = if has_length { item[..1] } else { item }
-    var parser = Parser { tokens: part, checks_foreign_keys: false }
-    parser.references(is_at_value: true).map(it => it.name)
+  items_of(list).flat_map(item => match item {
+    [first, ..] if tokens.name_in_string(first) is some(name) => [name]
+    else => columns_indexed_by(item)
   })
+}
+
+fn columns_indexed_by(item: [Token]) -> List<Text> {
+  // MySQL's email(10) indexes the start of a column, and calls no function.
+  has_length = item is [_, :symbol('('), :word(length), :symbol(')'), ..] and is_number(length)
+  part = if has_length { item[..1] } else { item }
+  var parser = Parser { tokens: part, checks_foreign_keys: false }
+  parser.references(is_at_value: true).map(it => it.name)
 }
 
 // Reads as far as the next list of tables.
@@ -188,8 +194,8 @@ fn Parser.value(edit self, open: Size?) -> Reference? {
   }
 
   is_keyword = match @tokens[@at..] {
-    [:word(_), :string, ..] => true  // As in DATE '2020-01-01'.
-    [:word(_), :word("with" | "without" | "precision"), :word("time") | :string, ..] => true
+    [:word(_), :string(_), ..] => true  // As in DATE '2020-01-01'.
+    [:word(_), :word("with" | "without" | "precision"), :word("time") | :string(_), ..] => true
     [:word("current"), :word("of"), ..] => true
     [_, :symbol('='), :symbol('>'), ..] => true  // An argument's name.
     [:word(word), ..] => constants.has(word)

@@ -64,9 +64,8 @@ fn remaining_tokens(edit input: Scanner) -> List<Token> {
 // A setting's name and its value mean the same in any quotes, so those are read as words.
 fn next_token(edit input: Scanner) -> Token? {
   skip_as_mysql_does(edit input)
-  start = input.offset()
   match try tokens.next(edit input) {
-    :string => :word(input.text_since(start).trim_chars("'").lower_ascii())
+    :string(written) => :word(written.trim_chars("'").lower_ascii())
     :quoted(name) => :word(name.lower_ascii())
     token => token
   }

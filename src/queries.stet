@@ -210,7 +210,7 @@ fn Parser.may_hide_a_table(self, clause: Clause) -> Bool {
     "set" => next is some(:word("schema"))
     "with" => next is not some(:symbol('('))
     "like" => @peek(-1) is some(:symbol('(' | ','))
-    "in" => next is some(:word(_) | :quoted(_) | :string) and @may_be_in_a_table(clause)
+    "in" => next is some(:word(_) | :quoted(_) | :string(_)) and @may_be_in_a_table(clause)
     "from" => clause is :other | :search and @peek(-1) is some(:symbol('('))
     // More tables may follow MySQL's hint.
     "for" => next is some(:word("order" | "group" | "join"))

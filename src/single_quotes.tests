@@ -91,7 +91,7 @@ const with_names: List<Text> = [
   "create table <T> (<X> int) as select 'y' from <u> join <v> on x = 'u', <w>",
   "create temp table <T> (x int)",
   "alter table <u> rename to <T>",
-  "alter table <s>.<u> owner to app",
+  "alter table <main>.<u> owner to app",
   "alter table <u> add <X> text default 'y', add column if not exists <Y> int comment 'x'",
   "alter table <u> add <X> int, <Y> int, comment 'x', add (<z> int, <x> int)",
   "alter table <u> add z int, change date <Y> int",

@@ -24,6 +24,7 @@ type Parser {
   tokens: [Token],
   checks_foreign_keys: Bool,
   reads_columns: Bool = false,
+  allows_single_quotes: Bool = false,  // Whether a table's name may be in those.
   at: Size = 0,
 }
 
@@ -47,6 +48,7 @@ pub fn guesses_for(statement: [Token]) -> List<Guess> {
   creates = parser.eat("create")
   if not (creates or parser.eat("drop")) { return guesses }
   while parser.eat_any(kind_modifiers) {}
+  parser.allows_single_quotes = parser.peek() is some(:word("table"))
   if not parser.eat_any(["table", "view", "sequence"]) { return guesses }
 
   _ = parser.eat(if creates { "if not exists" } else { "if exists" })
@@ -62,6 +64,8 @@ const kind_modifiers: List<Text> = [
 ]
 
 fn Parser.statement(edit self) -> List<Operation> {
+  @allows_single_quotes = @tokens is [:word("insert" | "replace"), ..]
+    | [:word("create" | "alter" | "drop"), :word("table" | "unlogged"), ..]
   if @eat_any(["create table", "create unlogged table"]) { return @create_table() }
   if @eat_any(["create index", "create unique index"]) { return @create_index() }
   if @eat("alter table") { return @alter_table() }
@@ -190,6 +194,7 @@ fn Parser.create_index(edit self) -> List<Operation> {
 
 fn Parser.insert(edit self) -> List<Operation> {
   name = @table_name()
+  @allows_single_quotes = false
   rest = @tokens[@at..]
   operations = uses([name] + @tables_in_rest(:other))
   if not @reads_columns { return operations }
@@ -277,13 +282,19 @@ fn Parser.name_parts(edit self) -> List<Text> {
         :word("if" | "select" | "table" | "ignore" | "or" | "low_priority")
       ) => fail Unrecognized {}
       some(:word(part)) => parts.push(part)
-      some(:quoted(part)) => parts.push(if part.has('.') { "\"{part}\"" } else { part })
+      some(:quoted(part)) => parts.push(quoted_if_dotted(part))
+      some(token) if @allows_single_quotes and tokens.name_in_string(token) is some(part) =>
+        parts.push(quoted_if_dotted(part))
       else => fail Unrecognized {}
     }
 
     @at += 1
     if not @eat_symbol('.') { return parts }
   }
+}
+
+fn quoted_if_dotted(part: Str) -> Text {
+  if part.has('.') { "\"{part}\"" } else { part }
 }
 
 fn name_of(parts: [Text]) -> Name {

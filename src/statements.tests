@@ -58,7 +58,7 @@ test "a client's command ends with its line" {
 
 test "only double quotes keep a name's case" {
   expect tokens_of("Café \"B\" `C` [D e] 'f'.")
-    == [:word("café"), :quoted("B"), :quoted("c"), :quoted("d e"), :string, :symbol('.')]
+    == [:word("café"), :quoted("B"), :quoted("c"), :quoted("d e"), :string("'f'"), :symbol('.')]
 }
 
 // A backslash is left out, since dialects disagree on whether it escapes a quote.

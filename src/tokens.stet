@@ -4,7 +4,7 @@ import scan { Scanner }
 pub type Token =
   | word(Text)    // A keyword, a bare name or a number, in lower case.
   | quoted(Text)  // A name that was in quotes or brackets.
-  | string
+  | string(Str)   // As it's written, with its quotes.
   | symbol(u8)
   | unclear  // Text that could hide a statement.
 
@@ -98,6 +98,7 @@ fn is_plain_comment(text: Str) -> Bool {
 pub fn next(edit input: Scanner, is_in_array: Bool = false) -> Token? {
   skip_blanks(edit input)
   first = try input.peek_byte()
+  start = input.offset()
   if input.eat("/*!") or input.eat("/*M!") {
     _ = eat_through(edit input, "*/")
     return :unclear
@@ -111,9 +112,14 @@ pub fn next(edit input: Scanner, is_in_array: Bool = false) -> Token? {
     return :unclear
   }
 
-  if input.eat("E'") or input.eat("e'") { return read_quoted(edit input, "'", has_escapes: true) }
+  if input.eat("E'") or input.eat("e'") {
+    return read_quoted(edit input, start, "'", has_escapes: true)
+  }
+
   for quote in ["'", "\"", "`"] {
-    if input.eat(quote) { return read_quoted(edit input, quote, has_escapes: false) }
+    if input.eat(quote) {
+      return read_quoted(edit input, start, quote, has_escapes: false)
+    }
   }
 
   if first == '[' and eat_bracketed_name(edit input, is_in_array) is some(name) {
@@ -122,7 +128,11 @@ pub fn next(edit input: Scanner, is_in_array: Bool = false) -> Token? {
   }
 
   if eat_between(edit input, "$", "$", is_name_char) is some(tag) {
-    return if eat_through(edit input, "${tag}$") { :string } else { :unclear }
+    return if eat_through(edit input, "${tag}$") {
+      :string(input.text_since(start))
+    } else {
+      :unclear
+    }
   }
 
   word = input.eat_chars_while(c => is_name_char(c) or c == '$')
@@ -205,9 +215,10 @@ fn eat_bracketed_name(edit input: Scanner, is_in_array: Bool) -> Text? {
   eat_between(edit input, "[", "]", c => c != ']')
 }
 
-// Reads what follows an opening quote.
-fn read_quoted(edit input: Scanner, quote: Str, has_escapes: Bool) -> Token {
-  start = input.offset()
+// Reads what follows the opening quote of a token that begins at `start`.
+fn read_quoted(edit input: Scanner, start: Size, quote: Str, has_escapes: Bool) -> Token {
+  from input
+
   loop {
     piece = input.eat_until_text(quote)
     if not input.eat(quote) { return :unclear }
@@ -222,7 +233,17 @@ fn read_quoted(edit input: Scanner, quote: Str, has_escapes: Bool) -> Token {
     }
   }
 
-  if quote == "'" { return :string }
-  name = input.text_since(start).trim_suffix(quote).replace(quote.repeat(2), quote)
-  :quoted(if quote == "`" { name.lower_ascii() } else { name })
+  written = input.text_since(start)
+  if quote == "'" { :string(written) } else { :quoted(unquote(written, quote)) }
+}
+
+// Only double quotes keep a name's case.
+fn unquote(written: Str, quote: Str) -> Text {
+  name = written.trim_prefix(quote).trim_suffix(quote).replace(quote.repeat(2), quote)
+  if quote == "\"" { name } else { name.lower_ascii() }
+}
+
+// Where only a name can come, SQLite takes a string in plain single quotes for one.
+pub fn name_in_string(token: Token) -> Text? {
+  if token is :string(written) and written.starts_with("'") { unquote(written, "'") } else { none }
 }
