@@ -1,7 +1,10 @@
 # Notes
 
 ## Open questions about the spec
-None.
+- **Should a placeholder that isn't in a table's or a column's name be passed over whole?** The ticket
+  leaves those as they were, so the words inside are still read as SQL. `UPDATE t SET a = ${email}` uses a
+  column `email`, a column just after it may go unchecked, and a `GO` just after it ends nothing.
+  `ADD INDEX i_${env} (a)` adds a column called `index`.
 
 ## Rules that must always hold
 1. An order is accepted only if each of my own tables exists whenever it's used.
@@ -50,6 +53,8 @@ None.
 - Table names ignore ASCII case unless they're in double quotes. public.users, dbo.users and main.users
   are users, but any other schema, or a database's name in front, makes a different table.
 - Column names are compared as table names are, with no warning about case.
+- `MODIFY ${c}` and `ALTER COLUMN ${c}` change a column, so they're listed. In an INSERT's or an index's
+  list, or as what an UPDATE sets, such a column is only passed over.
 - Renaming a column that isn't an own one still gives the new name. `RENAME c TO c` always fails.
 - A column that got its name from a rename "already exists, from" that rename. A statement that an IF
   excused neither made a column nor dropped it.

@@ -73,6 +73,10 @@ As in SQLite, a table's or a column's name may be in single quotes, and is then 
 backticks. That holds where only a name can come in a `CREATE TABLE`, an `ALTER TABLE` or a `DROP TABLE`,
 even a temporary table's, and for an `INSERT`'s table and column list. Anywhere else it's a string.
 
+A statement is listed if an unquoted placeholder, as in `${schema}.users`, is in a table's name, or in that
+of a column that a `CREATE TABLE` defines or an `ALTER TABLE` changes. Such a name is never created, dropped
+or used. A placeholder in quotes is part of an ordinary name or string.
+
 The rest, including views, temporary tables, triggers and `WITH`, is listed as unrecognized. Only the
 existence of tables and columns is rehearsed: not types, rows, or what a called function does.
 

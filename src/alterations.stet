@@ -45,7 +45,7 @@ fn next_in_list(earlier: [Alteration], item: [Token]) -> Alteration? {
     }
     "drop" if item is [:word("column" | "constraint"), ..] => after_verb("drop", item)
     // Without COLUMN, SQL Server's lists are of constraints.
-    "drop" if is_lone_name(item) => Alteration {
+    "drop" if is_lone_name(item) or begins_with_placeholder(item) => Alteration {
       verb: "drop",
       says_column: previous.says_column,
       is_excused: previous.is_excused,
@@ -63,8 +63,9 @@ fn is_definition(item: [Token]) -> Bool {
   match item {
     [:word("charset" | "collate"), :word("binary")] => false  // It's a type's name too.
     [:word("check" | "default"), ..] | [_, :word("as"), ..] => true
-    _ if is_key(item) => true
+    _ if is_key(item) or begins_with_placeholder(item) => true
     // MODIFY date datetime changes a column, and `modify date not null` defines one.
+    [:word("change" | "modify"), _, ..] if begins_with_placeholder(item[2..]) => false
     [:word("change" | "modify"), _, ..]
       if column_at(item[2..]) is some(name) and not words_after_types.has(name) => false
     [:word(first), ..] if option_words.has(first) => item.get(1) is some(second) and is_type(second)

@@ -176,6 +176,7 @@ fn items_of(list: [Token]) -> List<[Token]> {
 
 // Reads the first token, in a place where only a name can come.
 fn column_at(rest: [Token]) -> Text? {
+  if begins_with_placeholder(rest) { return none }
   first = try rest.first()
   name_in(first) else tokens.name_in_string(first)
 }

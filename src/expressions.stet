@@ -75,6 +75,8 @@ fn columns_of_key(list: [Token]) -> List<Text> {
 }
 
 fn columns_indexed_by(item: [Token]) -> List<Text> {
+  if begins_with_placeholder(item) { return [] }
+
   // MySQL's email(10) indexes the start of a column, and calls no function.
   has_length = item is [_, :symbol('('), :word(length), :symbol(')'), ..] and is_number(length)
   part = if has_length { item[..1] } else { item }
@@ -188,6 +190,7 @@ const constants: List<Text> = [
 
 // Consumes a value, or a function's name, and returns it if it's a column.
 fn Parser.value(edit self, open: Size?) -> Reference? {
+  if open is none and @skip_placeholder_target() { return none }
   if @is_at_keyword_argument(open) {
     @skip_type()
     return none

@@ -55,7 +55,7 @@ fn unknown_name() -> Str {
 
 const table_places: List<Text> = [
   "create table NAME (id int)",
-  "create table v (id int references NAME (id))",
+  "create table t (id int references NAME (id))",
   "create temporary table NAME (id int)",
   "create view NAME as select 1",
   "create index i on NAME (id)",
@@ -76,8 +76,9 @@ const table_places: List<Text> = [
 
 test "a table with a placeholder in its name is never created, dropped or used" {
   name = each("NAME", "NAME.t", "public.NAME", "\"s\".NAME.t").replace("NAME", unknown_name())
+  reads_columns = each(true, false)
   for place in table_places {
-    expect read(place.replace("NAME", name), reads_columns: each(true, false)) == ([], 1)
+    expect read(place.replace("NAME", name), reads_columns) == ([], 1)
   }
 }
 
@@ -127,6 +128,7 @@ test "a placeholder in quotes, or in place of anything else, doesn't get a state
     `insert into t (id) values (${x}, '${y}')`,
     `update t set id = ${x} where id > ${y}`,
     `select ${x} from t ${hint}`,
+    `create table v (select id, ${x} from t)`,
   )
   (steps, listed) = read(statement)
   expect listed == 0 and not steps.is_empty()

@@ -3,7 +3,7 @@
 import ./rehearsal { Action, Column, ColumnAction }
 import ./tokens { Token }
 
-part alterations, columns, expressions, queries
+part alterations, columns, expressions, placeholders, queries
 
 pub type Unrecognized {}
 
@@ -127,6 +127,7 @@ fn Parser.create_table(edit self) -> List<Operation> {
   if @peek() is not some(:symbol('(') | :word("as")) { fail Unrecognized {} }
 
   definition = @tokens[@at..]
+  if lists_a_placeholder(definition) { fail Unrecognized {} }
   names = if @reads_columns { defined_columns(definition) } else { List<Text>() }
   columns: List<Text>? = if @reads_columns and not is_from_query(definition) { names } else { none }
 
@@ -232,6 +233,7 @@ fn Parser.alter_table(edit self) -> List<Operation> {
 
   if not @eat_any(["rename to", "rename as"]) {
     alterations = @tokens[@at..]
+    if alters_a_placeholder(alterations) { fail Unrecognized {} }
     operations = uses([name] + @tables_in_rest(:alteration))
     return if @reads_columns {
       operations + @columns_of_alter(name.key, alterations)
@@ -277,6 +279,7 @@ fn Parser.name_parts(edit self) -> List<Text> {
   _ = @eat("only")
   var parts = List<Text>()
   loop {
+    if begins_with_placeholder(@tokens[@at..]) { fail Unrecognized {} }
     match @peek() {
       some(
         :word("if" | "select" | "table" | "ignore" | "or" | "low_priority")
