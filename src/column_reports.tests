@@ -430,3 +430,32 @@ test "each column in an ADD's or a DROP's list counts towards the order" with sc
 
     """)
 }
+
+test "MySQL's AFTER and INSERT … SET use their columns" with scenarios {
+  files = [
+    ("db/1.sql", "CREATE TABLE users (id int);"),
+    ("db/2.sql", "ALTER TABLE users ADD nick text AFTER email, ADD bio text AFTER nick;"),
+    ("db/3.sql", "INSERT INTO users SET id = 1, email = 'a';"),
+    ("db/4.sql", "ALTER TABLE users ADD email text;"),
+  ]
+  expect_report(files, """
+    By plain numbers: 1.sql, 2.sql, 3.sql, 4.sql
+      fails at 2.sql:1: column users.email doesn't exist until 4.sql:1
+
+    By strverscmp: 1.sql, 2.sql, 3.sql, 4.sql
+      fails at 2.sql:1: column users.email doesn't exist until 4.sql:1
+
+    By bytes: 1.sql, 2.sql, 3.sql, 4.sql
+      fails at 2.sql:1: column users.email doesn't exist until 4.sql:1
+
+    Every statement was recognized.
+
+    None of the three works. Proposed names, for an order that a search found:
+      1.sql  ->  001.sql
+      4.sql  ->  002.sql
+      2.sql  ->  003.sql
+      3.sql  ->  004.sql
+    Careful: this order suits the tables, but may not be the one that was intended.
+
+    """)
+}
