@@ -11,6 +11,7 @@ type Alteration =
   | drop(Text, is_excused: Bool)
   | rename(Text, to: Text)
   | modify(Text)
+  | place(Text, after: Text)
   | add_foreign_key(Text, parent: Text, Text)
 
 // What a statement does to its table.
@@ -21,6 +22,7 @@ type Verb =
   | drop
   | alter(List<Alteration>)
   | insert(List<Text>)
+  | insert_set(List<Text>)
   | update(List<Text>)
   | listed_add(Text)
 
@@ -32,6 +34,7 @@ fn Alteration.sql(self) -> Text {
     :drop(c, is_excused) => "DROP {if is_excused { "IF EXISTS" } else { "COLUMN" }} {c}"
     :rename(c, d) => "RENAME {c} TO {d}"
     :modify(c) => "MODIFY {c} int"
+    :place(c, d) => "MODIFY {c} int AFTER {d}"
     :add_foreign_key(c, parent, d) => "ADD FOREIGN KEY ({c}) REFERENCES {parent} ({d})"
   }
 }
@@ -61,6 +64,7 @@ fn Statement.sql(self, lists: Lists) -> Text {
     :drop => "DROP TABLE {@name};"
     :alter(alterations) => "ALTER TABLE {@name} {list_sql(alterations, lists)};"
     :insert(columns) => "INSERT INTO {@name} ({columns.join(", ")}) VALUES (1);"
+    :insert_set(columns) => "INSERT INTO {@name} SET {columns.map(c => "{c} = 1").join(", ")};"
     :update(columns) => "UPDATE {@name} SET {columns.map(c => "{c} = 1").join(", ")};"
     :listed_add(c) => "ALTER TABLE IF EXISTS {@name} ADD {c} int;"
   }
@@ -80,11 +84,12 @@ fn pick(edit rng: random.Rng, words: Str) -> Text { words.words().list()[rng.bel
 
 fn random_alteration(edit rng: random.Rng) -> Alteration {
   (c, d) = (pick(edit rng, "x y z"), pick(edit rng, "x y z"))
-  match rng.below(10) {
+  match rng.below(12) {
     0 | 1 | 2 => :add(c, rng.below(3) == 0)
     3 | 4 => :drop(c, rng.below(3) == 0)
     5 | 6 | 7 => :rename(c, d)
     8 => :modify(c)
+    9 | 10 => :place(c, d)
     else => :add_foreign_key(c, pick(edit rng, "a a b"), d)
   }
 }
@@ -96,7 +101,7 @@ fn random_statement(edit rng: random.Rng, names: Str) -> Statement {
     3 => :create_from_select
     4 | 5 | 6 => :rename(pick(edit rng, "a b c"))
     7 => :drop
-    8 | 9 | 10 => :insert(columns)
+    8 | 9 | 10 => if rng.below(2) == 0 { :insert(columns) } else { :insert_set(columns) }
     11 | 12 | 13 => :update(columns)
     14 => :listed_add(columns[0])
     else => :alter(List.filled_by(1 + rng.below(2), _ => random_alteration(edit rng)))
@@ -160,12 +165,13 @@ fn Database.alter(edit self, name: Text, alterations: [Alteration], place: Text)
         @add(name, d, place)
         @lose(name, c, "was renamed to {d} at {place}")
       }
-      :modify(c) => @use(name, c)
+      :modify(c) | :place(c, _) => @use(name, c)
       :add_foreign_key(_, _, _) => {}
     }
   }
 
   for alteration in alterations {
+    if alteration is :place(_, d) { @use(name, d) }
     if alteration is :add_foreign_key(c, parent, d) {
       @use(name, c)
       @use(parent, d)
@@ -188,7 +194,9 @@ fn Database.run(edit self, statement: Statement, place: Text) {
     }
     (:drop, true) => _ = @tables.swap_remove(name)
     (:alter(alterations), true) => @alter(name, alterations, place)
-    (:insert(columns) | :update(columns), true) => for c in columns { @use(name, c) }
+    (:insert(columns) | :insert_set(columns) | :update(columns), true) => for c in columns {
+      @use(name, c)
+    }
     else => fail TableFailure {}
   }
 }
@@ -242,7 +250,7 @@ fn random_model(edit rng: random.Rng) -> Model {
     while model.scripts[script].size < size {
       worked = model.verdict(order) == "works"
       statement = random_statement(edit rng, tables)
-      is_for_columns = statement.verb is :alter(_) | :insert(_) | :update(_)
+      is_for_columns = statement.verb is :alter(_) | :insert(_) | :insert_set(_) | :update(_)
       if script != order[0] and not is_for_columns and rng.below(rarity) > 0 { continue }
 
       model.scripts[script].push(statement)

@@ -92,7 +92,7 @@ test "a table that's made from a query has unknown columns" {
 
 test "each change to a column is read with or without the word COLUMN" {
   (alteration, expected) = each(
-    ("add COLUMN a int after b", "add(t.a)"),
+    ("add COLUMN a int first", "add(t.a)"),
     ("add COLUMN if not exists a int", "add_if_missing(t.a)"),
     ("drop COLUMN a cascade", "drop(t.a)"),
     ("drop COLUMN if exists a", "drop_if_present(t.a)"),
@@ -354,7 +354,10 @@ test "an INSERT uses the columns in its list" {
     ("() values ()", ""),
     ("(select a, b from u)", ""),
     ("((select a from u) union (select b from u))", ""),
-    ("set a = 1", ""),
+    ("set a = 1, t.b = c, \"D\" := f(e, g = 1), s.t.h = default", "a b D h"),
+    ("set a = (select 1 from u join v on b), c = 2 on duplicate key update d = 1, e = 2", "a c"),
+    ("set a = 1 returning b, c = 2", "a"),
+    ("set $\{a} = 1, b = 2", "b"),
   )
   expect read("{each("insert", "insert or ignore", "replace")} into t {rest}") == uses(names)
 }
@@ -362,6 +365,22 @@ test "an INSERT uses the columns in its list" {
 test "a key that's added uses its columns, after the statement's own changes" {
   key = constraints[each(0..constraints.size)]
   expect read("alter table t add {key}, add a int", each(true, false)) == "add(t.a) use(t.a)"
+}
+
+test "AFTER uses its column, after the statement's own changes, whatever the columns are called" {
+  (a, b) = each(("a", "b"), ("after", "date"), ("date", "after"))
+  (alteration, changes) = each(
+    ("add {a}", "add(t.{a})"),
+    ("add column if not exists {a}", "add_if_missing(t.{a})"),
+    ("add x int, {a}", "add(t.x) add(t.{a})"),
+    ("modify {a}", "use(t.{a})"),
+    ("change column x {a}", "rename_to_{a}(t.x) add(t.{a})"),
+  )
+  definition = each("date", "int default 'after x' check (after in (1, 2))", "int as (after * 2)")
+  quote = each("", "`", "'")
+  start = "alter table t {alteration} {definition}"
+  expect read("{start}, add {b} int") == "{changes} add(t.{b})"
+  expect read("{start} after {quote}{b}{quote}, add {b} int") == "{changes} add(t.{b}) use(t.{b})"
 }
 
 test "no other constraint uses a column" {

@@ -199,6 +199,24 @@ test "whatever comes before a statement, it's rehearsed or listed" (seed: u32) {
 
 fn actions_in(source: Str) -> List<Action> { parse_alone("1", source).steps.map(it => it.action) }
 
+test "an INSERT's columns are skipped only if the statement before it has just the same" {
+  forms = [
+    "insert into a (x) values (1)",
+    "insert into a (x, y) values (1, 2)",
+    "insert into a set x = 1",
+    "insert into a set y = 1",
+    "insert into a set x = 1, y = 2",
+    "insert into b set x = 1",
+  ]
+  (first, second) = (forms[each(0..forms.size)], forms[each(0..forms.size)].replace("1", "f(3, 4)"))
+  setup = "create table a (x, y); create table b (x);"
+  alone = actions_in("{setup} {second}")[2..]
+  is_repeat = first == second.replace("f(3, 4)", "1")
+  expect alone.size > 1
+  expect actions_in("{setup} {first}; {second}")
+    == actions_in("{setup} {first}") + if is_repeat { alone[..1] } else { alone }
+}
+
 test "a listed CREATE or DROP of each kind acts on its names, unless they're the project's own" {
   modifiers = each(
     "",
