@@ -91,12 +91,13 @@ These change a table's columns:
 - A renamed table keeps its columns, and a dropped one loses them.
 
 These use a column:
-- An `INSERT`'s column list.
+- An `INSERT`'s column list, or the columns that MySQL's `INSERT … SET` sets.
 - Any mention in a `CREATE INDEX`, or in an `UPDATE` or a `DELETE` that names one table and has no
   subquery. Keywords, functions, types and aliases aren't columns.
 - `ALTER [COLUMN] c`, `MODIFY [COLUMN] c` and `CHANGE [COLUMN] c c` in an `ALTER TABLE`.
-- The list of a key, `UNIQUE` or index that `ALTER TABLE` adds, and, while foreign key checks are on, the
-  list after `REFERENCES`. These are checked after the statement's own changes.
+- The list of a key, `UNIQUE` or index that `ALTER TABLE` adds, the `AFTER c` of an `ADD`, a `MODIFY` or
+  a `CHANGE`, and, while foreign key checks are on, the list after `REFERENCES`. These are checked after the
+  statement's own changes.
 
 Within a statement, a table's failure comes first, and then the first column's:
 
@@ -265,7 +266,7 @@ folder.
   compared with a real SQLite. Nothing is compared with a real Postgres, MySQL or SQL Server. Their
   statements, bodies and dumps are built from pieces whose meaning is known.
 - Which columns a statement defines, changes and uses, and whether a table's are unknown. An `INSERT`
-  that begins just as the statement before it did isn't checked for columns again, and that this changes
+  with the same table and columns as the statement before it isn't checked for columns again, and that this changes
   no answer is only tested too. Projects are compared with a model of the rules, and with a real SQLite.
 - That `--tables-only` gives the answers from before there were columns. It's only proved that the SQL
   reader is told not to read them.

@@ -58,16 +58,33 @@ fn has_key_list(rest: [Token]) -> Bool {
   }
 }
 
-// Takes what follows the table's name in an ALTER TABLE. Its keys may name columns that it adds
-// later on, so they're checked last.
+// Takes what follows the table's name in an ALTER TABLE. Its keys, and an AFTER, may name columns
+// that it adds later on, so they're checked last.
 fn Parser.columns_of_alter(self, table_name: Text, rest: [Token]) -> List<Operation> {
   alterations = alterations_in(rest)
   changes = alterations
     .flat_map(alteration => changes_in(alteration) else [])
     .map(((name, action)) => on(table_name, name, action))
   changes + alterations.flat_map(alteration => {
-    column_uses(table_name, columns_of_added_key(alteration)) + @referenced_columns(alteration.rest)
+    var used = column_uses(table_name, columns_of_added_key(alteration))
+    used.append(@referenced_columns(alteration.rest))
+    if column_placed_after(alteration) is some(name) { used.push(on(table_name, name, :use)) }
+    used
   })
+}
+
+// The c of MySQL's ADD b int AFTER c. The column that's defined may be called "after" too.
+fn column_placed_after(alteration: Alteration) -> Text? {
+  Alteration { verb, says_column, rest, .. } = alteration
+  definition = match (verb, rest) {
+    ("add", [_, ..]) if says_column or column_defined_by(rest) is not none => rest[1..]
+    ("modify", [_, ..]) => rest[1..]
+    ("change", [_, _, ..]) => rest[2..]
+    else => return none
+  }
+
+  at = try find_keyword(definition, it => it is [:word("after"), ..])
+  column_at(definition[at + 1..])
 }
 
 fn columns_of_added_key(alteration: Alteration) -> List<Text> {
@@ -108,6 +125,13 @@ fn columns_of_insert(table_name: Text, rest: [Token]) -> List<Text> {
   var parser = Parser { tokens: rest, checks_foreign_keys: false }
   if parser.eat("as") { parser.at += 1 }
   if parser.eat("with") { _ = parser.skip_parentheses() }
+  if parser.eat("set") {
+    return set_targets(rest[parser.at..]).filter_map(target => match target {
+      [.., :symbol('.'), _] => column_at(target[target.size - 1..])
+      else => column_at(target)
+    })
+  }
+
   if not parser.eat_symbol('(') or parser.peek() is some(:word("select" | "values")) { return [] }
 
   items_of(rest[parser.at..]).filter_map(item => match item {
@@ -115,6 +139,14 @@ fn columns_of_insert(table_name: Text, rest: [Token]) -> List<Text> {
     [_, :symbol('.'), _] if column_at(item) is some(it) and is_name_of(table_name, it) =>
       column_at(item[2..])
     else => column_at(item)
+  })
+}
+
+// Takes what follows the SET of MySQL's INSERT … SET, and gives what's to the left of each =.
+fn set_targets(rest: [Token]) -> List<[Token]> {
+  end = find_keyword(rest, it => it is [:word("on" | "returning"), ..]) else rest.size
+  items_of(rest[..end]).filter_map(item => {
+    item[..try item.find_where(token => token is :symbol('=' | ':'))]
   })
 }
 

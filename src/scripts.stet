@@ -102,8 +102,8 @@ fn entries_in(
     with_columns == reads_columns
       or (reads_columns and any entries_of(earlier, _, was_read) returned _ {
         was_read
-          and not sql.insert_opening(statement.tokens).is_empty()
-          and sql.insert_opening(statement.tokens) == sql.insert_opening(earlier.tokens)
+          and not sql.insert_outline(statement.tokens).is_empty()
+          and sql.insert_outline(statement.tokens) == sql.insert_outline(earlier.tokens)
       })
   }
 
@@ -111,15 +111,15 @@ fn entries_in(
 
   text = decode(source[piece.start..piece.end])
   var reader = statements.of(text, piece.line), entries = List<Entry>()
-  var last_opening = List<Token>()
+  var last_insert = List<Token>()
   while reader.next() is some(statement) {
     // A dump may list a table's columns for each of a million rows. Only the first of those can
     // fail.
-    opening = sql.insert_opening(statement.tokens)
-    is_repeat = not opening.is_empty() and opening == last_opening
+    outline = sql.insert_outline(statement.tokens)
+    is_repeat = not outline.is_empty() and outline == sql.insert_outline(last_insert)
     found = entries_of(statement, checks_foreign_keys, reads_columns and not is_repeat)
     if not is_repeat {
-      last_opening = if found is [:unrecognized(_), ..] { [] } else { copy opening }
+      last_insert = if found is [:unrecognized(_), ..] { [] } else { statement.tokens }
     }
 
     if found is [:unrecognized(_)] and key_checks.set_by(statement.text) is some(is_on) {

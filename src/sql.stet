@@ -95,16 +95,13 @@ const insert_openings: List<Text> = [
   "replace into",
 ]
 
-// The tokens before VALUES, if the statement is an INSERT with a list of columns. Otherwise it's
-// empty.
-pub fn insert_opening(statement: [Token]) -> [Token] {
-  if statement is [:word("insert" | "replace"), ..]
-      and statement.find_where(token => token is :word("values")) is some(end)
-      and statement[end - 1] is :symbol(')') {
-    return statement[..end]
-  }
-
-  []
+// The parts of an INSERT that name its table and its columns. It's empty for any other statement,
+// and for an INSERT that names no columns.
+pub fn insert_outline(statement: [Token]) -> List<[Token]> {
+  if statement is not [:word("insert" | "replace"), ..] { return [] }
+  at = find_keyword(statement, rest => rest is [:word("values" | "set"), ..]) else return []
+  if statement[at] is :word("set") { return [statement[..=at]] + set_targets(statement[at + 1..]) }
+  if statement[at - 1] is :symbol(')') { [statement[..at]] } else { [] }
 }
 
 fn uses(names: [Name]) -> List<Operation> {
