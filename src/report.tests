@@ -1,3 +1,6 @@
+import server/scenarios
+import ./whole_reports { expect_report }
+
 fn report_on(applied: Str, pending: Str) -> Text {
   found = scripts.resolve([scripts.parse("1", applied), scripts.parse("2", pending)])
   project = Project { applied: [found[0]], pending: [found[1]] }
@@ -54,4 +57,32 @@ test "a built-in table's name isn't rehearsed, so its spellings get no warning" 
     "select * from \"DUAL\"",
     "create table dual (x int); create table \"DUAL\" (x int)",
   ).ends_with("one table: DUAL, dual\n")
+}
+
+test "an IF NOT EXISTS that created nothing isn't blamed for a table" with scenarios {
+  files = [
+    ("db/1.sql", "CREATE TABLE a (id int);"),
+    ("db/2.sql", "CREATE TABLE IF NOT EXISTS a (id int);"),
+    ("db/3.sql", "CREATE TABLE a (id int);"),
+  ]
+  expect_report(
+    files,
+    """
+      By plain numbers: 1.sql, 2.sql, 3.sql
+        fails at 3.sql:1: table a already exists, from 1.sql:1
+
+      By strverscmp: 1.sql, 2.sql, 3.sql
+        fails at 3.sql:1: table a already exists, from 1.sql:1
+
+      By bytes: 1.sql, 2.sql, 3.sql
+        fails at 3.sql:1: table a already exists, from 1.sql:1
+
+      Every statement was recognized.
+
+      No order works, so no names are proposed.
+
+      """,
+    exit_code: 1,
+    options: "--tables-only",
+  )
 }
