@@ -203,8 +203,8 @@ fn explain(steps: [Step], failure: Failure) -> Text {
   later = steps[failure.at + 1..]
   reason = match failure.problem {
     :taken(name) => {
-      maker = earlier.last_where(step => step.action.made() == name) else panic("a step made it")
-      "table {name} already exists, from {place(maker)}"
+      made_at = find_maker(name, earlier) else panic("a step made it")
+      "table {name} already exists, from {place(earlier[made_at])}"
     }
     :missing(name) => "table {name} {why_missing(name, earlier, later)}"
     :taken_column(column) => {
@@ -216,6 +216,19 @@ fn explain(steps: [Step], failure: Failure) -> Text {
   }
 
   "{place(steps[failure.at])}: {reason}"
+}
+
+// Finds the step that a table which exists has come from.
+fn find_maker(name: Text, steps: [Step]) -> Size? {
+  // It wasn't there before that step, and it has been ever since.
+  claim if rehearsal.works(steps) and rehearsal.exists(steps, steps.size, name) {
+    result is some(at)
+      and at < steps.size
+      and not rehearsal.exists(steps, at, name)
+      and every count in at + 1..=steps.size { rehearsal.exists(steps, count, name) }
+  }
+
+  steps.find_last_where(step => step.action.made() == name)
 }
 
 fn why_missing(name: Str, earlier: [Step], later: [Step]) -> Text {
