@@ -57,7 +57,7 @@
   list, or as what an UPDATE sets, such a column is only passed over.
 - Renaming a column that isn't an own one still gives the new name. `RENAME c TO c` always fails.
 - A column that got its name from a rename "already exists, from" that rename. A statement that an IF
-  excused neither made a column nor dropped it.
+  excused neither made a table or a column nor dropped it.
 - `CREATE TABLE t (a int) AS SELECT …` makes `a` an own column, but that table's columns are unknown. So
   are those of the `sqlite_sequence` that AUTOINCREMENT creates.
 - `key`, `index` and the like begin an index if a list of names follows, as in `KEY k (a)`. Otherwise

@@ -221,14 +221,30 @@ fn explain(steps: [Step], failure: Failure) -> Text {
 // Finds the step that a table which exists has come from.
 fn find_maker(name: Text, steps: [Step]) -> Size? {
   // It wasn't there before that step, and it has been ever since.
-  claim if rehearsal.works(steps) and rehearsal.exists(steps, steps.size, name) {
+  claim if rehearsal.exists(steps, steps.size, name) {
     result is some(at)
       and at < steps.size
       and not rehearsal.exists(steps, at, name)
       and every count in at + 1..=steps.size { rehearsal.exists(steps, count, name) }
   }
 
-  steps.find_last_where(step => step.action.made() == name)
+  var maker: Size? = none
+  for at, step in steps {
+    invariant (maker is not none) == rehearsal.exists(steps, at, name)
+    invariant if maker is some(since) {
+      since < at
+        and not rehearsal.exists(steps, since, name)
+        and every count in since + 1..=at { rehearsal.exists(steps, count, name) }
+    }
+
+    if step.action.made() == name {
+      maker = maker else at
+    } else if step.action.removed() == name {
+      maker = none
+    }
+  }
+
+  maker
 }
 
 fn why_missing(name: Str, earlier: [Step], later: [Step]) -> Text {
