@@ -321,6 +321,9 @@ fn Parser.peek(self, ahead: Int = 0) -> read Token? { @tokens.get(@at + ahead) }
 
 // Consumes the words of `phrase` if they all come next.
 fn Parser.eat(edit self, phrase: Str) -> Bool {
+  // Most tokens are settled here, with no need to split the phrase.
+  if not (@peek() is some(:word(first)) and phrase.starts_with(first)) { return false }
+
   var count = 0
   for expected in phrase.words() {
     if not (@peek(count) is some(:word(word)) and word == expected) { return false }
