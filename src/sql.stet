@@ -148,16 +148,18 @@ fn Parser.create_table(edit self) -> List<Operation> {
 }
 
 // MySQL needs no AS between the list of columns and a query, so a SELECT there may be another
-// statement or not. It's taken for one if it reads no table, or the new one.
+// statement or not. It's another if it reads no table or the new one, or if one has begun before
+// it.
 fn is_followed_by_select(name: Text, definition: [Token], mentions: [Mention]) -> Bool {
   var parser = Parser { tokens: definition, checks_foreign_keys: false }
   if definition is [_, :word("select"), ..] or not parser.skip_parentheses() { return false }
   rest = definition[parser.at..]
   between = rest[..rest.find(:word("select")) else return false]
   if tokens.has_condition(between) { return true }
+  if between.has(:word("as")) { return false }
 
   sources = mentions.filter(it => not it.is_foreign_key).map(it => it.name.key)
-  not between.has(:word("as")) and (sources.is_empty() or sources.has(name))
+  sources.is_empty() or sources.has(name) or between.any(it => it is :word("begin" | "commit"))
 }
 
 // Outside SQLite, a column or a table may be called "autoincrement". The keyword comes later in a

@@ -378,6 +378,8 @@ const queries: List<Text> = [
   "select (select x from b)",
   "select * from b union select * from a",
   "if @x = 1 select * from b",
+  "begin transaction select * from b",
+  "commit select * from b",
 ]
 
 test "two understood statements are never taken for one, except as a CREATE TABLE … SELECT" {
