@@ -65,3 +65,23 @@ awk 'BEGIN {
 "$PROGRAM" kept --applied record --keep-applied > out
 grep -E '^  02500_old.sql +->  02500_old.sql$' out
 grep -E '^  lists.sql +->  05001_lists.sql$' out
+
+# 2,500 scripts that each have an undo script, and a dump that sets its columns in each row.
+mkdir undone
+awk 'BEGIN {
+  for (n = 1; n <= 2500; n++) {
+    file = "undone/" n ".do.sql"
+    print "CREATE TABLE t" n " (id int);" > file
+    close(file)
+    file = "undone/" n ".undo.sql"
+    print "DROP TABLE t" n ";" > file
+    close(file)
+  }
+  for (n = 0; n < 100000; n++) print "INSERT INTO t1 SET id = " n ", late = 1;" > "undone/2501.sql"
+  print "ALTER TABLE t1 ADD late int AFTER id;" > "undone/2502.sql"
+}'
+"$PROGRAM" undone --out copies > out
+grep -q '^Not read as scripts: 1.undo.sql, .*, 999.undo.sql$' out
+grep -F "fails at 2501.sql:1: column t1.late doesn't exist until 2502.sql:1" out
+[ "$(ls copies | wc -l)" = 2502 ]
+[ -z "$(cat copies/* | grep DROP)" ]
