@@ -23,8 +23,9 @@
 11. An order is accepted only if each own column is there at each use that README.md lists, unless its
     table's columns are unknown or I asked for tables only.
 12. "No order works" is said only if none does, with columns counted.
-13. With `--tables-only`, every answer is what it was before columns were rehearsed, even where the
-    search gives up. `--keep-applied` does the same with it as without it.
+13. With `--tables-only`, the same files are read and the same statements listed, and no column has any
+    other part in the answer, even where the search gives up. `--keep-applied` does the same with it as
+    without it.
 14. With `--keep-applied`, no applied script gets a new name unless the report says that they couldn't be
    kept.
 15. `--keep-applied` changes no rehearsal, and doesn't change which order is proposed, or whether one is.
@@ -81,7 +82,7 @@
   rest of that script is listed as one unrecognized statement. So is a whole DELIMITER block.
 - A trigger, a procedure or a BEGIN … END block is listed with its body. If its end is in doubt, the
   listing goes on to the next GO, or to the end of the script. COPY … FROM stdin is listed with its rows.
-- Inside a trigger or a procedure, BEGIN TRAN puts its end in doubt. After an IF, or inside a block, it doesn't.
+- A BEGIN TRAN puts the end of a trigger or a procedure in doubt, but not that of an IF or a block.
 - A line that says GO ends a statement, and is listed. Inside a statement, a # and a space hide the rest
   of the line, even where Postgres means an operator, and the statement is listed.
 - Two statements with no semicolon between them are listed as one, if the second begins with a word

@@ -124,11 +124,12 @@ listed, as is any such rename whose names both end in `_id_seq`. It's rehearsed 
 
 ## Missing semicolons
 SQL Server needs no semicolon between statements. If one is missing, the statements on both sides are
-listed as one, and neither is rehearsed. Where the second begins is a guess, by its first words.
+listed as one. Where the second begins is a guess, by its first words.
 
 - A `BEGIN … END` block is listed with its body, and with the statement above it. `BEGIN TRANSACTION` and
-  the like start no block, and nor does `BEGIN;` unless an `IF` or a `WHILE` comes before it. A column or
-  an alias that's called `begin` is told by the words around it. In an unusual place, as in
+  the like start no block. Unless an `IF` or a `WHILE` comes before it, nor does `BEGIN;`, or a `BEGIN (`
+  with no semicolon above it, and what follows those is rehearsed.
+- A column or an alias that's called `begin` is told by the words around it. In an unusual place, as in
   `SELECT a * begin total`, it's taken for a block, and the listing goes on to the next `GO` or the
   script's end.
 - A `SELECT` is listed with the statement above it, unless it follows `AS`, `UNION` or the like, or gives
@@ -236,7 +237,8 @@ examples. The proofs also don't rule out a crash, or a run that's too slow or ru
 - *Orders.* Every order has each script once, and begins with the applied ones in their recorded order.
   By plain numbers and by bytes, the scripts after those are in that method's order.
 - *Failures.* An order is shown as failing exactly when some step can't run. The script and line shown
-  are those of the first such step.
+  are those of the first such step. When a table already exists, the step that's found for it is the one
+  since which it has been there. That the report then words it so is only tested.
 - *The proposal.* A proposed order works. Each table or view that a step uses was made earlier, and hasn't
   been dropped or renamed since. Each own column that a step uses is there too, unless its table's columns
   are unknown. If any of the three orders works, the first of those is proposed, under its method's name.
@@ -249,9 +251,10 @@ examples. The proofs also don't rule out a crash, or a run that's too slow or ru
   saying that they couldn't. Keeping the names changes neither the verdict nor the proposed order. The
   numbers after a kept name go on by ones, with at least as many digits. That every script which hasn't
   run is given such a number is only tested.
-- *Output.* The report has each order, a line for each unrecognized statement, and each script's old and
-  new name in the proposed order. `--out` is given each script's bytes under that same new name, and the
-  applied scripts' new names. No file is written without `--out`.
+- *Output.* Each file in the folder is read as a script, or else the report names it. The report has each
+  order, a line for each unrecognized statement, and each script's old and new name in the proposed order.
+  `--out` is given each script's bytes under that same new name, and the applied scripts' new names. No
+  file is written without `--out`.
 
 **Checked on every run:** an order from the search is rehearsed before it's proposed, which is why the
 rule about proposals holds for it. The real `strverscmp` is asked about each new name and the next, and
@@ -264,17 +267,18 @@ folder.
 - Reading the SQL: a script's encoding, where a statement ends, its lines and its excerpt, whether it's
   understood, and which tables it names. Random projects, and statements built from a grammar, are
   compared with a real SQLite. Nothing is compared with a real Postgres, MySQL or SQL Server. Their
-  statements, bodies and dumps are built from pieces whose meaning is known.
+  statements, bodies and dumps are built from pieces whose meaning is known. So are missing semicolons,
+  names in single quotes and placeholders, and so it's only tested that no block's body is rehearsed.
 - Which columns a statement defines, changes and uses, and whether a table's are unknown. An `INSERT`
   with the same table and columns as the statement before it isn't checked for columns again, and that this changes
   no answer is only tested too. Projects are compared with a model of the rules, and with a real SQLite.
-- That `--tables-only` gives the answers from before there were columns. It's only proved that the SQL
-  reader is told not to read them.
+- That `--tables-only` leaves out the columns and nothing else. It's only proved that the SQL reader is
+  told not to read them.
 - Which lines are Down and Up lines, and the line number that the report gives for a section.
 - Which names are built in or end in `_id_seq`, which statements only change an owner, what a listed
   `CREATE` or `DROP` names, and when foreign key checks are off, so that `REFERENCES` is left out. These
   are compared with a model of a database.
-- Which files count as scripts, and reading the names in the record.
+- Which files count as scripts and which undo one, and reading the names in the record.
 - The order by `strverscmp`, which is compared with Python's sort by the same function, and the part of
   a new name that follows its number.
 - That the applied scripts' names are kept whenever they can be, which is compared with Python's sorts,

@@ -1,4 +1,5 @@
 # Reviews
+Bugs 2, 3 and 8 are still open. The rest are mended, as are undo scripts, `AFTER` and `INSERT … SET`.
 
 ## 2027-01-07, of 79a4fd6
 Three bugs were seen in the built program. Below, `1:` is the text of 1.sql, and no option is given

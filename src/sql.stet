@@ -148,8 +148,8 @@ fn Parser.create_table(edit self) -> List<Operation> {
 }
 
 // MySQL needs no AS between the list of columns and a query, so a SELECT there may be another
-// statement or not. It's another if it reads no table or the new one, or if one has begun before
-// it.
+// statement or not. It's another if it reads no table or the new one, or if an IF, a BEGIN or a
+// COMMIT comes between.
 fn is_followed_by_select(name: Text, definition: [Token], mentions: [Mention]) -> Bool {
   var parser = Parser { tokens: definition, checks_foreign_keys: false }
   if definition is [_, :word("select"), ..] or not parser.skip_parentheses() { return false }
