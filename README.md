@@ -77,8 +77,8 @@ A statement is listed if an unquoted placeholder, as in `${schema}.users`, is in
 of a column that a `CREATE TABLE` defines or an `ALTER TABLE` changes. Such a name is never created, dropped
 or used. A placeholder in quotes is part of an ordinary name or string.
 
-The rest, including views, temporary tables, triggers and `WITH`, is listed as unrecognized. Only the
-existence of tables and columns is rehearsed: not types, rows, or what a called function does.
+The rest, including views, temporary tables, triggers and `WITH`, is listed as unrecognized, and an order
+can be accepted without it. Only the existence of tables and columns is rehearsed: not types, rows, or what a called function does.
 
 ## Columns
 These change a table's columns:
@@ -190,6 +190,9 @@ rehearsed nor listed, but it's still in the copy, and the report gives its first
 - After the first column of `ADD a int, …`, one whose name could begin a table option, such as `comment`,
   `engine` or `password`, is read only if its name is quoted or its type is a common one. The `FORCE` of
   MySQL's `DROP COLUMN a, FORCE` is taken for a column, which matters only if the table has one so named.
+- A placeholder that isn't in a table's or a column's name is read as SQL. So `UPDATE t SET a = ${email}`
+  uses a column `email`, a column just after it may go unchecked, and a `GO` just after it ends nothing.
+  `ADD INDEX i_${env} (a)` adds a column called `index`.
 - There's no option to name the database. So a forward `REFERENCES` needs the checks off, even for SQLite.
 - A listed `ROLLBACK`, or a listed rest of a script, gives only the usual warning and exit code, even if it
   undoes or drops a table that's used later.
