@@ -1,7 +1,6 @@
 // Runs the real main on projects whose order depends on their columns.
 import server/scenarios
-import ./main
-import ./whole_reports { expect_report }
+import ./helpers { expect_report, with_files }
 
 test "an IF excuses a change, and a table that is there keeps its columns" with scenarios {
   files = [
@@ -100,7 +99,7 @@ test "nothing fails over unknown columns, keywords or columns that no statement 
 fn verdict_on(statements: [Str], options: Str = "") -> Text {
   var verdict = ""
   script = statements.join(";\n")
-  scenarios.run(main.main, autostart: false, files: [("db/1", script.bytes)], () => {
+  with_files([("db/1", script)], () => {
     verdict = scenarios.run_command("db {options}".trim()).stdout.lines()[1].trim()
   })
 

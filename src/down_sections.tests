@@ -1,10 +1,9 @@
+import ./helpers { read_script }
 import ./history { Project }
 import ./inquiry
 import ./rehearsal { Step }
 import ./report
 import ./scripts { Script }
-
-fn read_alone(source: [u8]) -> Script { scripts.resolve([scripts.parse("1", source)])[0] }
 
 fn first_line_of_report(script: Script) -> Text {
   project = Project { applied: [], pending: [script] }
@@ -66,7 +65,7 @@ test "whatever is in Down sections, the rest reads the same, and each is named" 
   }
 
   whole = concat([each("", "\u{feff}"), source.replace("\n", each("\n", "\r\n", "\r"))])
-  script = read_alone(whole)
+  script = read_script(whole)
   expect script.steps == steps and script.unrecognized.map(it => it.line) == listed
   expect script.source == whole
   expect first_line_of_report(script)
@@ -87,14 +86,14 @@ test "a Down line ends whatever was unfinished, and the next Up starts afresh" {
     "delimiter //",
     "create trigger t begin a;",
   )
-  script = read_alone("{unfinished}\n-- migrate:down\n\n-- migrate:up\ndrop table a;")
+  script = read_script("{unfinished}\n-- migrate:down\n\n-- migrate:up\ndrop table a;")
   last_line = unfinished.lines().size
   expect script.unrecognized.map(it => (it.line, it.last_line)) == [(1, last_line)]
   expect script.steps == [Step { action: :drop("a"), script: "1", line: last_line + 4 }]
 }
 
 test "a Down section may be the whole script, even after a byte-order mark" {
-  script = read_alone("{each("", "\u{feff}")}-- +goose Down{each("", "\r", "\ndrop table a;")}")
+  script = read_script("{each("", "\u{feff}")}-- +goose Down{each("", "\r", "\ndrop table a;")}")
   expect script.steps.is_empty() and script.unrecognized.is_empty()
   expect first_line_of_report(script) == "Down sections left out: 1:1"
 }
@@ -110,13 +109,13 @@ test "any other line is a plain comment, and so is an Up line by itself" {
     "-- migrate: down",
     "-- +goose Up",
   )
-  script = read_alone("drop table\n{comment}\na;")
+  script = read_script("drop table\n{comment}\na;")
   expect script.steps == [Step { action: :drop("a"), script: "1", line: 1 }]
   expect first_line_of_report(script) == "By plain numbers: 1"
 }
 
 test "foreign key checks stay off across a Down section" {
-  script = read_alone("""
+  script = read_script("""
     pragma foreign_keys = off;
     -- +goose Down
     pragma foreign_keys = on;

@@ -1,6 +1,6 @@
 // Runs the real main on projects that begin with a dump of a database, or look in its catalog.
 import server/scenarios
-import ./whole_reports { expect_report }
+import ./helpers { expect_report }
 
 test "a Postgres dump may change the owner of a sequence" with scenarios {
   files = [

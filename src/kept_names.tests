@@ -1,7 +1,6 @@
 // Runs the real main with --keep-applied.
 import server/scenarios { read_file, run_command }
-import ./main
-import ./whole_reports { expect_report }
+import ./helpers { expect_report, with_files }
 
 const keeping = "--applied applied.txt --keep-applied"
 
@@ -218,10 +217,6 @@ test "with an empty record, the names are the usual ones" with scenarios {
       """,
     options: keeping,
   )
-}
-
-fn with_files(files: [(Str, Str)], scene: fn()) {
-  scenarios.run(main.main, autostart: false, files: files.map(x => (x.0, x.1.bytes)), scene)
 }
 
 test "names can't be kept without a record" with scenarios {

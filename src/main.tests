@@ -1,5 +1,6 @@
 // These tests run the real main on a simulated machine.
 import server/scenarios { CommandResult, check_all_or_nothing, read_file, run_command, write_file }
+import ./helpers { with_files }
 
 // Runs a test's commands on a machine where each method sorts the scripts in db/ differently, and
 // only plain numbers work.
@@ -10,7 +11,7 @@ fn with_shop(scene: fn()) {
     ("db/2b.sql", "INSERT INTO users VALUES (1);"),
     ("db/10.sql", "ALTER TABLE users RENAME TO customers;"),
   ]
-  scenarios.run(main, autostart: false, files: files.map(x => (x.0, x.1.bytes)), scene)
+  with_files(files, scene)
 }
 
 test "each order is shown with its first failure, and the one that works gets new names"

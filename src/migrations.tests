@@ -1,6 +1,6 @@
 // Runs the real main on migrations as people write them, with more in them than plain tables.
 import server/scenarios
-import ./whole_reports { expect_report }
+import ./helpers { expect_report }
 
 test "a Down section is left out, and is named" with scenarios {
   files = [

@@ -1,8 +1,8 @@
 // SQL Server needs no semicolon between statements.
 import server/scenarios
+import ./helpers { expect_report, read_script }
 import ./rehearsal { Action }
 import ./scripts { Script }
-import ./whole_reports { expect_report }
 
 test "a block is listed with the statement above it" with scenarios {
   files = [
@@ -39,8 +39,6 @@ test "a block is listed with the statement above it" with scenarios {
 
     """)
 }
-
-fn parse(text: Str) -> Script { scripts.resolve([scripts.parse("1", text)])[0] }
 
 fn actions_on_line(script: Script, line: Int) -> List<Action> {
   script.steps.filter(step => step.line == line).map(step => step.action)
@@ -91,7 +89,7 @@ test "a block's body is never rehearsed, and what follows the block is" {
   block = blocks[each(0..blocks.size)].replace("BODY", bodies[each(0..bodies.size)])
   for above in statements_above {
     for ending in ["", ";"] {
-      script = parse("{above}{ending}\n{block};\ntruncate z;")
+      script = read_script("{above}{ending}\n{block};\ntruncate z;")
       expect script.unrecognized.any(it => it.line <= 2 and it.last_line == 2)
       expect script.steps.all(step => not "{step.action}".contains("old"))
       expect actions_on_line(script, 3) == [:use("z")]
@@ -102,7 +100,7 @@ test "a block's body is never rehearsed, and what follows the block is" {
 test "a procedure's body needs no BEGIN, and goes on to GO" {
   above = statements_above[each(0..statements_above.size)]
   start = each("set nocount on", "begin tran")
-  script = parse("{above}\ncreate procedure p as {start};\ndrop table old;\nGO\ntruncate z;")
+  script = read_script("{above}\ncreate procedure p as {start};\ndrop table old;\nGO\ntruncate z;")
   expect actions_on_line(script, 3).is_empty() and actions_on_line(script, 5) == [:use("z")]
 }
 
@@ -116,7 +114,7 @@ test "a transaction isn't a block" {
     "if @@trancount = 0 begin tran",
     "if @x = 1 begin begin tran; drop table old; commit; end",
   )
-  script = parse("{above}{each("", ";")}\n{start};\ntruncate z;\ncommit;")
+  script = read_script("{above}{each("", ";")}\n{start};\ntruncate z;\ncommit;")
   expect actions_on_line(script, 2).is_empty() and actions_on_line(script, 3) == [:use("z")]
 }
 
@@ -139,7 +137,7 @@ test "a column, a table or an alias may be called begin" {
     "select x NAME",
     "insert into a as NAME select * from b",
   )
-  script = parse("{statement.replace("NAME", "begin")};\ntruncate z;")
+  script = read_script("{statement.replace("NAME", "begin")};\ntruncate z;")
   expect script.unrecognized.is_empty() and actions_on_line(script, 2) == [:use("z")]
 }
 

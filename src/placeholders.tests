@@ -1,7 +1,6 @@
 // Tools such as Flyway fill in each ${…} before a script runs, so a name that has one isn't known.
 import server/scenarios
-import ./scripts
-import ./whole_reports { expect_report }
+import ./helpers { expect_report, read_script }
 
 test "a statement is listed if a placeholder is in a name, but not if it's in a value"
     with scenarios {
@@ -44,8 +43,8 @@ test "a statement is listed if a placeholder is in a name, but not if it's in a 
 const setup = "create table t (id, email, a, `$`, `email$`); create table u (id);"
 
 // Gives the steps of the statement, and how many are listed.
-fn read(statement: Str, reads_columns: Bool = true) -> (List<Text>, Int) {
-  script = scripts.resolve([scripts.parse("1", "{setup}\n{statement}", reads_columns)])[0]
+fn describe(statement: Str, reads_columns: Bool = true) -> (List<Text>, Int) {
+  script = read_script("{setup}\n{statement}", reads_columns)
   (script.steps.filter(it => it.line == 2).map(it => "{it.action}"), script.unrecognized.size)
 }
 
@@ -78,7 +77,7 @@ test "a table with a placeholder in its name is never created, dropped or used" 
   name = each("NAME", "NAME.t", "public.NAME", "\"s\".NAME.t").replace("NAME", unknown_name())
   reads_columns = each(true, false)
   for place in table_places {
-    expect read(place.replace("NAME", name), reads_columns) == ([], 1)
+    expect describe(place.replace("NAME", name), reads_columns) == ([], 1)
   }
 }
 
@@ -104,7 +103,7 @@ const column_places: List<Text> = [
 test "a statement that defines or changes such a column is listed, even for tables only" {
   (name, reads_columns) = (unknown_name(), each(true, false))
   for place in column_places {
-    expect read(place.replace("NAME", name), reads_columns) == ([], 1)
+    expect describe(place.replace("NAME", name), reads_columns) == ([], 1)
   }
 }
 
@@ -115,7 +114,7 @@ test "any other use of such a column is passed over" {
     "alter table t add unique (NAME desc)",
     "update t set NAME = 1",
   )
-  expect read(statement.replace("NAME", unknown_name())) == ([`use("t")`], 0)
+  expect describe(statement.replace("NAME", unknown_name())) == ([`use("t")`], 0)
 }
 
 test "a placeholder in quotes, or in place of anything else, doesn't get a statement listed" {
@@ -130,6 +129,6 @@ test "a placeholder in quotes, or in place of anything else, doesn't get a state
     `select ${x} from t ${hint}`,
     `create table v (select id, ${x} from t)`,
   )
-  (steps, listed) = read(statement)
+  (steps, listed) = describe(statement)
   expect listed == 0 and not steps.is_empty()
 }

@@ -1,5 +1,5 @@
 import server/scenarios
-import ./whole_reports { expect_report }
+import ./helpers { expect_report }
 
 fn report_on(applied: Str, pending: Str) -> Text {
   found = scripts.resolve([scripts.parse("1", applied), scripts.parse("2", pending)])

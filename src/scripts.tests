@@ -1,6 +1,5 @@
 import random
-
-fn parse_alone(name: Str, source: [u8]) -> Script { resolve([parse(name, source)])[0] }
+import ./helpers { read_script }
 
 fn create_a() -> Action { :create("a", List.filled(1, "x")) }
 
@@ -13,7 +12,7 @@ table Sample | text: Str                              | steps: Int {
 }
 
 test "each statement gives its steps or is listed" (samples: List<Sample>) {
-  script = parse_alone("1.sql", samples.map(sample => sample.text).join("\n"))
+  script = read_script(samples.map(sample => sample.text).join("\n"))
 
   var step_lines = List<Int>(), unrecognized = List<Unrecognized>()
   for at, sample in samples {
@@ -28,22 +27,19 @@ test "each statement gives its steps or is listed" (samples: List<Sample>) {
 }
 
 test "the rows of a COPY are listed with it, and aren't rehearsed" {
-  script = parse_alone(
-    "1",
-    """
-      COPY notes (id, body) FROM stdin;
-      1\tSign in; select a plan from the list; pay
-      2\tO'Brien
-      \\.
-      DROP TABLE a;
-      """,
-  )
+  script = read_script("""
+    COPY notes (id, body) FROM stdin;
+    1\tSign in; select a plan from the list; pay
+    2\tO'Brien
+    \\.
+    DROP TABLE a;
+    """)
   expect script.steps == [Step { action: :drop("a"), script: "1", line: 5 }]
   expect script.unrecognized.map(it => (it.line, it.last_line)) == [(1, 4)]
 }
 
 test "a # comment inside a statement isn't rehearsed" {
-  script = parse_alone("1", "DELETE FROM a # was: WHERE x; DROP TABLE a;\nWHERE y;")
+  script = read_script("DELETE FROM a # was: WHERE x; DROP TABLE a;\nWHERE y;")
   expect script.steps.is_empty()
   expect script.unrecognized.map(it => (it.line, it.last_line)) == [(1, 2)]
 }
@@ -67,7 +63,7 @@ test "whatever is in rows, comments and strings, the same steps are rehearsed" (
     "SELECT '{prose.replace("'", "''")}';",
     "DO $x${prose}$x$;",
   )
-  script = parse_alone("1", "CREATE TABLE a (x text);\n{holder}\nSELECT * FROM a;")
+  script = read_script("CREATE TABLE a (x text);\n{holder}\nSELECT * FROM a;")
   expect script.steps.map(step => step.action) == [create_a(), :use("a")]
 }
 
@@ -102,7 +98,7 @@ test "nothing in a body is rehearsed, and all that's around it is" {
   body = "{bodies[each(0..bodies.size)]} drop table a;"
   routine = routines[each(0..routines.size)].replace("BODY", body)
   name = each("x", "begin", "end", "event", "go")
-  script = parse_alone("1", "{before}\n{routine}\ntruncate a;".replace("NAME", name))
+  script = read_script("{before}\n{routine}\ntruncate a;".replace("NAME", name))
   views: List<Action> = if before.contains("view event") {
     [:create_if_missing("event", none)]
   } else {
@@ -113,18 +109,18 @@ test "nothing in a body is rehearsed, and all that's around it is" {
 }
 
 test "a long statement is listed by its start and all its lines" {
-  expect parse_alone("1", "GRANT\n  {"é".repeat(50)}\n;").unrecognized
+  expect read_script("GRANT\n  {"é".repeat(50)}\n;").unrecognized
     == [Unrecognized { line: 1, last_line: 3, excerpt: "GRANT {"é".repeat(33)}..." }]
 }
 
 test "a script may have a byte-order mark, or be in Latin-1" {
   drop = [Step { action: :drop("café"), script: "1", line: 1 }]
-  expect parse_alone("1", "\u{feff}drop table café").steps == drop
-  expect parse_alone("1", concat(["drop table caf", [0xe9]])).steps == drop
+  expect read_script("\u{feff}drop table café").steps == drop
+  expect read_script(concat(["drop table caf", [0xe9]])).steps == drop
 }
 
 test "an old Mac's script has its lines counted" {
-  expect parse_alone("1", "-- note\r\rdrop table a;\r").steps.map(step => step.line) == [3]
+  expect read_script("-- note\r\rdrop table a;\r").steps.map(step => step.line) == [3]
 }
 
 const multiline_pieces: List<Text> = [
@@ -141,16 +137,15 @@ const multiline_pieces: List<Text> = [
 
 test "a script reads the same however its lines end" (picks: List<u8>) {
   text = picks.map(pick => multiline_pieces[Int(pick) % multiline_pieces.size]).join("")
-  (plain, other) =
-    (parse_alone("1", text), parse_alone("1", text.replace("\n", each("\r\n", "\r"))))
+  (plain, other) = (read_script(text), read_script(text.replace("\n", each("\r\n", "\r"))))
   expect other.steps == plain.steps and other.unrecognized == plain.unrecognized
 }
 
 test "a script in UTF-16 is listed, and not skipped" {
-  expect parse_alone("1", concat([[0xff, 0xfe], "d\0r\0o\0p\0"])).unrecognized.size == 1
+  expect read_script(concat([[0xff, 0xfe], "d\0r\0o\0p\0"])).unrecognized.size == 1
 }
 
-test "any bytes can be read" (source: List<u8>) { _ = parse_alone("1", source) }
+test "any bytes can be read" (source: List<u8>) { _ = read_script(source) }
 
 // No piece begins a plain comment, so every word that's drawn is part of some statement.
 const pieces = """
@@ -184,7 +179,7 @@ test "whatever comes before a statement, it's rehearsed or listed" (seed: u32) {
       lines.extend(["{jumble};", "drop table t{lines.size + 2};"])
     }
 
-    script = parse_alone("1", lines.join("\n"))
+    script = read_script(lines.join("\n"))
     for at, text in lines {
       line = at + 1
       if script.unrecognized.any(it => it.line <= line <= it.last_line) { continue }
@@ -197,7 +192,7 @@ test "whatever comes before a statement, it's rehearsed or listed" (seed: u32) {
   }
 }
 
-fn actions_in(source: Str) -> List<Action> { parse_alone("1", source).steps.map(it => it.action) }
+fn actions_in(source: Str) -> List<Action> { read_script(source).steps.map(it => it.action) }
 
 test "an INSERT's columns are skipped only if the statement before it has just the same" {
   forms = [
@@ -239,7 +234,7 @@ test "a listed CREATE or DROP of each kind acts on its names, unless they're the
   expect actions_in(drop) == [:drop_if_present("s.b"), :drop_if_present("a")]
   expect actions_in("create table a (x int); {create}") == [create_a()]
   expect actions_in("rename table c to a; {drop}") == [:rename("c", "a"), :drop_if_present("s.b")]
-  expect [create, drop].all(statement => parse_alone("1", statement).unrecognized.size == 1)
+  expect [create, drop].all(statement => read_script(statement).unrecognized.size == 1)
 }
 
 test "any other listed statement creates and drops nothing" {
@@ -256,7 +251,7 @@ test "any other listed statement creates and drops nothing" {
     "drop view",
     "alter view a rename to b",
   )
-  expect actions_in(statement).is_empty() and parse_alone("1", statement).unrecognized.size == 1
+  expect actions_in(statement).is_empty() and read_script(statement).unrecognized.size == 1
 }
 
 test "a listed DROP goes as far as its list of names can be read" {
@@ -273,7 +268,7 @@ test "a rename is listed just when both names end in _id_seq, and it's by ALTER 
     ("alter table \"a_ID_SEQ\" rename to b_id_seq", false),
     ("rename table a_id_seq to b_id_seq", false),
   )
-  script = parse_alone("1", statement)
+  script = read_script(statement)
   expect script.unrecognized.size == Int(is_listed) and script.steps.size == Int(not is_listed)
 }
 
@@ -292,17 +287,14 @@ test "a recognized CREATE TABLE of any such name, in any script, makes those ren
 }
 
 test "an own table that got such a name is followed through each later rename" {
-  script = parse_alone(
-    "1",
-    """
-      alter table c_id_seq rename to d_id_seq;
-      alter table b_id_seq rename to c_id_seq;
-      alter table a_id_seq rename to b_id_seq;
-      alter table t rename to a_id_seq;
-      alter table d_id_seq owner to app;
-      alter table users_id_seq rename to people_id_seq;
-      """,
-  )
+  script = read_script("""
+    alter table c_id_seq rename to d_id_seq;
+    alter table b_id_seq rename to c_id_seq;
+    alter table a_id_seq rename to b_id_seq;
+    alter table t rename to a_id_seq;
+    alter table d_id_seq owner to app;
+    alter table users_id_seq rename to people_id_seq;
+    """)
   expect script.steps.map(it => it.line) == [1, 2, 3, 4, 5]
   expect script.unrecognized.map(it => it.line) == [6]
 }

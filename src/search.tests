@@ -46,13 +46,15 @@ fn random_script(edit rng: random.Rng) -> Script {
   script_of(actions)
 }
 
-test "the search agrees with trying every order" {
-  set_time_limit(120s)
+// `draw` gives a round's scripts, and how many of them have been applied.
+fn expect_agreement_with_plain_search(
+  rounds: Size,
+  draw: fn(edit random.Rng, Size) -> (List<Script>, Size),
+) {
   var rng = random.new(1), rearranged = 0, impossible = 0
-  for round in 0..12_000 {
-    var all = List<Script>()
-    for _ in 0..2 + round % 5 { all.push(random_script(edit rng)) }
-    (applied, pending) = (all[..round % 2], all[round % 2..])
+  for round in 0..rounds {
+    (all, applied_count) = draw(edit rng, round)
+    (applied, pending) = (all[..applied_count], all[applied_count..])
 
     outcome = find_order(applied, pending, 10_000)
     if plain_search(applied, pending, []) is some(expected) {
@@ -65,6 +67,13 @@ test "the search agrees with trying every order" {
   }
 
   expect rearranged > 500 and impossible > 500
+}
+
+test "the search agrees with trying every order" {
+  set_time_limit(120s)
+  expect_agreement_with_plain_search(12_000, (edit rng, round) => {
+    (List.filled_by(2 + round % 5, _ => random_script(edit rng)), round % 2)
+  })
 }
 
 // Writes scripts that work one after another, and then shuffles them.
@@ -241,23 +250,10 @@ fn tangled_history(edit rng: random.Rng, script_count: Size, table_count: Size) 
 
 test "with columns, the search agrees with trying every order" {
   set_time_limit(120s)
-  var rng = random.new(1), rearranged = 0, impossible = 0
-  for round in 0..6000 {
+  expect_agreement_with_plain_search(6000, (edit rng, round) => {
     all = tangled_history(edit rng, 3 + round % 4, 1 + round % 3)
-    count = rng.below(2)
-    (applied, pending) = (all[..count], all[count..])
-
-    outcome = find_order(applied, pending, 10_000)
-    if plain_search(applied, pending, []) is some(expected) {
-      expect outcome == :found(expected)
-      if not expected.is_sorted() { rearranged += 1 }
-    } else {
-      expect outcome == :impossible
-      impossible += 1
-    }
-  }
-
-  expect rearranged > 500 and impossible > 500
+    (all, rng.below(2))
+  })
 }
 
 // Scripts that add, use, rename and drop columns and rename tables, and never reuse a name.

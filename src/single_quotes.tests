@@ -1,7 +1,6 @@
 // SQLite takes a string for a name, where only a name can come.
 import server/scenarios
-import ./scripts
-import ./whole_reports { expect_report }
+import ./helpers { expect_report, read_script }
 
 test "a column may be added under a name in single quotes" with scenarios {
   files = [
@@ -108,8 +107,8 @@ const with_names: List<Text> = [
 
 const setup = "create table u (x, y, date); create table v (x); create table w (x);"
 
-fn read(statement: Str, reads_columns: Bool = true) -> Text {
-  script = scripts.resolve([scripts.parse("1", "{setup}\n{statement}", reads_columns)])[0]
+fn describe(statement: Str, reads_columns: Bool = true) -> Text {
+  script = read_script("{setup}\n{statement}", reads_columns)
   "{script.unrecognized.size} listed: {script.steps.filter(it => it.line == 2).map(it => it.action)}"
 }
 
@@ -126,8 +125,8 @@ test "a name in single quotes is read just as it is in backticks" {
       .replace(">", quote)
   })
 
-  expect read(spellings[0], reads_columns) == read(spellings[1], reads_columns)
-  expect not read(spellings[0], reads_columns).ends_with("[]")
+  expect describe(spellings[0], reads_columns) == describe(spellings[1], reads_columns)
+  expect not describe(spellings[0], reads_columns).ends_with("[]")
 }
 
 test "anywhere else, a string is no name" {
@@ -140,5 +139,5 @@ test "anywhere else, a string is no name" {
     ("select * from 'u'; update 'u' set x = 1; create index i on 'u' (x)", "3 listed: []"),
     ("create view 'a' as select 1; drop table e'u'; drop table $$u$$", "3 listed: []"),
   )
-  expect read(statement) == expected
+  expect describe(statement) == expected
 }

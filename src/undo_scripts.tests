@@ -4,7 +4,7 @@ import system { FakeDisk }
 import server/scenarios
 import ./folder
 import ./scripts
-import ./whole_reports { expect_report }
+import ./helpers { expect_report }
 
 test "an undo script is named and left out, but only beside the script that it undoes"
     with scenarios {
