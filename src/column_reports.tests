@@ -458,3 +458,37 @@ test "MySQL's AFTER and INSERT … SET use their columns" with scenarios {
 
     """)
 }
+
+test "an INSERT that repeats an earlier one is checked again after a rename" with scenarios {
+  files = [
+    (
+      "db/1.sql",
+      """
+        CREATE TABLE t (id int, x int);
+        INSERT INTO t SET id = 1, x = 1;
+        INSERT INTO t SET id = 2, x = 2;
+        ALTER TABLE t RENAME x TO y;
+        INSERT INTO t SET id = 3, x = 3;
+        """,
+    ),
+  ]
+  expect_report(
+    files,
+    """
+      By plain numbers: 1.sql
+        fails at 1.sql:5: column t.x was renamed to y at 1.sql:4
+
+      By strverscmp: 1.sql
+        fails at 1.sql:5: column t.x was renamed to y at 1.sql:4
+
+      By bytes: 1.sql
+        fails at 1.sql:5: column t.x was renamed to y at 1.sql:4
+
+      Every statement was recognized.
+
+      No order works, so no names are proposed.
+
+      """,
+    exit_code: 1,
+  )
+}

@@ -310,3 +310,39 @@ test "a SQLite dump may have been taken after ANALYZE" with scenarios {
 
     """)
 }
+
+test "a setting inside a function's arguments leaves foreign key checks as they were"
+    with scenarios {
+  files = [
+    (
+      "db/1.sql",
+      """
+        SET @a = f(1, 2), FOREIGN_KEY_CHECKS = 0;
+        CREATE TABLE a (x int REFERENCES c (id));
+        SET @b = f(1, FOREIGN_KEY_CHECKS = 1, 2);
+        CREATE TABLE b (x int REFERENCES c (id));
+        """,
+    ),
+    ("db/2.sql", "CREATE TABLE c (id int);"),
+  ]
+  expect_report(files, """
+    By plain numbers: 1.sql, 2.sql
+      works
+
+    By strverscmp: 1.sql, 2.sql
+      works
+
+    By bytes: 1.sql, 2.sql
+      works
+
+    2 unrecognized statements, which no rehearsal includes:
+      1.sql:1: SET @a = f(1, 2), FOREIGN_KEY_CHECKS = 0;
+      1.sql:3: SET @b = f(1, FOREIGN_KEY_CHECKS = 1, 2);
+
+    Proposed names, for the order by plain numbers:
+      1.sql  ->  001.sql
+      2.sql  ->  002.sql
+    Careful: check the unrecognized statements by hand, since they may need another order.
+
+    """)
+}

@@ -267,3 +267,36 @@ test "if no order is proposed, the option changes nothing" with scenarios {
     expect run.exit_code == 1 and run == run_command("db --applied applied.txt")
   })
 }
+
+test "names aren't kept if 10 would follow 9" with scenarios {
+  files = [
+    ("db/9_users.sql", "CREATE TABLE users (id int);"),
+    ("db/seed.sql", "INSERT INTO users (id) VALUES (1);"),
+    ("applied.txt", "9_users.sql"),
+  ]
+  expect_report(
+    files,
+    """
+      Already applied, and so first in every order: 9_users.sql
+
+      By plain numbers: seed.sql
+        works
+
+      By strverscmp: seed.sql
+        works
+
+      By bytes: seed.sql
+        works
+
+      Every statement was recognized.
+
+      Proposed names, for the order by plain numbers:
+        9_users.sql  ->  001_users.sql
+        seed.sql     ->  002_seed.sql
+      Careful: update the database's record of applied scripts, or it may run them again.
+      Careful: the applied scripts couldn't keep their names.
+
+      """,
+    options: keeping,
+  )
+}

@@ -45,6 +45,13 @@ test "other settings, variables and statements change nothing" {
   expect set_by(statement) is none
 }
 
+test "only parentheses hide a comma in a SET, and a stray one doesn't end the statement" {
+  expect set_by("SET a = x[1, FOREIGN_KEY_CHECKS=0, 2]") == false
+  expect set_by("SET a = 1], FOREIGN_KEY_CHECKS=0") == false
+  expect set_by("SET FOREIGN_KEY_CHECKS=0)") == true
+  expect set_by("SET a = 1), FOREIGN_KEY_CHECKS=0") is none
+}
+
 table Piece | text: Str {
   keys      | "foreign_keys"
   checks    | "foreign_key_checks"

@@ -281,3 +281,78 @@ test "dbo is the default schema, and names that differ only in case get a warnin
     exit_code: 1,
   )
 }
+
+test "rows, a trigger's body and GO are listed, and what's around them is rehearsed"
+    with scenarios {
+  files = [
+    (
+      "db/1.sql",
+      """
+        CREATE TABLE notes (id int, body text);
+        COPY notes (id, body) FROM stdin;
+        1\tx; DROP TABLE notes;
+        \\.
+        """,
+    ),
+    ("db/2.sql", "CREATE TRIGGER t AFTER INSERT ON notes BEGIN\n  DELETE FROM gone;\nEND;"),
+    ("db/3.sql", "CREATE TABLE tags (id int)\nGO\nSELECT * FROM notes, tags"),
+  ]
+  expect_report(files, """
+    By plain numbers: 1.sql, 2.sql, 3.sql
+      works
+
+    By strverscmp: 1.sql, 2.sql, 3.sql
+      works
+
+    By bytes: 1.sql, 2.sql, 3.sql
+      works
+
+    3 unrecognized statements, which no rehearsal includes:
+      1.sql:2-4: COPY notes (id, body) FROM stdin; 1 x; DROP TABLE notes; \\.
+      2.sql:1-3: CREATE TRIGGER t AFTER INSERT ON notes BEGIN DELETE FROM gone; END;
+      3.sql:2: GO
+
+    Proposed names, for the order by plain numbers:
+      1.sql  ->  001.sql
+      2.sql  ->  002.sql
+      3.sql  ->  003.sql
+    Careful: check the unrecognized statements by hand, since they may need another order.
+
+    """)
+}
+
+test "a column is followed through renames that look like a sequence's" with scenarios {
+  files = [
+    ("db/1.sql", "CREATE TABLE counters (n int);\nALTER TABLE counters RENAME TO a_id_seq;"),
+    (
+      "db/2.sql",
+      """
+        ALTER TABLE a_id_seq RENAME TO b_id_seq;
+        ALTER TABLE users_id_seq RENAME TO people_id_seq;
+        """,
+    ),
+    ("db/3.sql", "ALTER TABLE b_id_seq ADD n int;"),
+  ]
+  expect_report(
+    files,
+    """
+      By plain numbers: 1.sql, 2.sql, 3.sql
+        fails at 3.sql:1: column b_id_seq.n already exists, from 1.sql:1
+
+      By strverscmp: 1.sql, 2.sql, 3.sql
+        fails at 3.sql:1: column b_id_seq.n already exists, from 1.sql:1
+
+      By bytes: 1.sql, 2.sql, 3.sql
+        fails at 3.sql:1: column b_id_seq.n already exists, from 1.sql:1
+
+      1 unrecognized statement, which no rehearsal includes:
+        2.sql:2: ALTER TABLE users_id_seq RENAME TO people_id_seq;
+
+      No order works, so no names are proposed.
+
+      Careful: an unrecognized statement may create a table that seems to be missing.
+
+      """,
+    exit_code: 1,
+  )
+}

@@ -172,3 +172,39 @@ test "a SELECT that can't belong to the statement above is listed with it" with 
 
     """)
 }
+
+test "neither a transaction nor a column called begin hides what follows it" with scenarios {
+  files = [
+    (
+      "db/1.sql",
+      """
+        USE shop
+        BEGIN TRANSACTION;
+        ALTER TABLE events ADD begin date;
+        UPDATE events SET begin = NULL WHERE begin < '2000';
+        COMMIT;
+        """,
+    ),
+    ("db/2.sql", "CREATE TABLE events (id int);"),
+  ]
+  expect_report(files, """
+    By plain numbers: 1.sql, 2.sql
+      fails at 1.sql:3: table events doesn't exist until 2.sql:1
+
+    By strverscmp: 1.sql, 2.sql
+      fails at 1.sql:3: table events doesn't exist until 2.sql:1
+
+    By bytes: 1.sql, 2.sql
+      fails at 1.sql:3: table events doesn't exist until 2.sql:1
+
+    1 unrecognized statement, which no rehearsal includes:
+      1.sql:1-2: USE shop BEGIN TRANSACTION;
+
+    None of the three works. Proposed names, for an order that a search found:
+      2.sql  ->  001.sql
+      1.sql  ->  002.sql
+    Careful: this order suits the tables, but may not be the one that was intended.
+    Careful: check the unrecognized statements by hand, since they may need another order.
+
+    """)
+}

@@ -86,3 +86,31 @@ test "an IF NOT EXISTS that created nothing isn't blamed for a table" with scena
     options: "--tables-only",
   )
 }
+
+test "a search that may meet no dead end gives up, and says so" with scenarios {
+  files = [
+    ("db/1.sql", "CREATE TABLE a (id int);"),
+    ("db/2.sql", "DROP TABLE a;"),
+    ("db/3.sql", "SELECT * FROM a;"),
+  ]
+  expect_report(
+    files,
+    """
+      By plain numbers: 1.sql, 2.sql, 3.sql
+        fails at 3.sql:1: table a was dropped at 2.sql:1
+
+      By strverscmp: 1.sql, 2.sql, 3.sql
+        fails at 3.sql:1: table a was dropped at 2.sql:1
+
+      By bytes: 1.sql, 2.sql, 3.sql
+        fails at 3.sql:1: table a was dropped at 2.sql:1
+
+      Every statement was recognized.
+
+      None of the three works, and the search for another gave up. Raise --search-limit.
+
+      """,
+    exit_code: 1,
+    options: "--search-limit 0",
+  )
+}

@@ -141,3 +141,38 @@ test "anywhere else, a string is no name" {
   )
   expect describe(statement) == expected
 }
+
+test "an INSERT's table may be in single quotes, but not one that it reads" with scenarios {
+  files = [
+    (
+      "db/1.sql",
+      """
+        INSERT INTO 'users' ('email') VALUES ('id');
+        INSERT INTO users SELECT * FROM 'old';
+        """,
+    ),
+    ("db/2.sql", "CREATE TABLE 'Users' (id int);"),
+    ("db/3.sql", "ALTER TABLE 'users' ADD 'email' text;"),
+  ]
+  expect_report(files, """
+    By plain numbers: 1.sql, 2.sql, 3.sql
+      fails at 1.sql:1: table users doesn't exist until 2.sql:1
+
+    By strverscmp: 1.sql, 2.sql, 3.sql
+      fails at 1.sql:1: table users doesn't exist until 2.sql:1
+
+    By bytes: 1.sql, 2.sql, 3.sql
+      fails at 1.sql:1: table users doesn't exist until 2.sql:1
+
+    1 unrecognized statement, which no rehearsal includes:
+      1.sql:2: INSERT INTO users SELECT * FROM 'old';
+
+    None of the three works. Proposed names, for an order that a search found:
+      2.sql  ->  001.sql
+      3.sql  ->  002.sql
+      1.sql  ->  003.sql
+    Careful: this order suits the tables, but may not be the one that was intended.
+    Careful: check the unrecognized statements by hand, since they may need another order.
+
+    """)
+}
