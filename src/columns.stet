@@ -182,30 +182,6 @@ fn alters_a_constraint(rest: [Token]) -> Bool {
     | [:word("index"), _, :word("visible" | "invisible" | "ignored" | "not")]
 }
 
-// Splits at the commas that are outside parentheses, and stops at a closing one that has no
-// partner.
-fn items_of(list: [Token]) -> List<[Token]> {
-  var items = List<[Token]>(), start: Size = 0, end = list.size, depth = 0
-  for at, token in list {
-    match token {
-      :symbol('(' | '[') => depth += 1
-      :symbol(')' | ']') if depth > 0 => depth -= 1
-      :symbol(')' | ']') => {
-        end = at
-        break
-      }
-      :symbol(',') if depth == 0 => {
-        items.push(list[start..at])
-        start = at + 1
-      }
-      else => {}
-    }
-  }
-
-  items.push(list[start..end])
-  items
-}
-
 // Reads the first token, in a place where only a name can come.
 fn column_at(rest: [Token]) -> Text? {
   if begins_with_placeholder(rest) { return none }

@@ -257,16 +257,3 @@ fn Parser.skip_type(edit self) {
 
   _ = @skip_parentheses()
 }
-
-// Consumes a parenthesis, if one is next, and all up to its partner.
-fn Parser.skip_parentheses(edit self) -> Bool {
-  if not @eat_symbol('(') { return false }
-  var depth = 1
-  while depth > 0 and @peek() is some(token) {
-    if token is :symbol('(') { depth += 1 }
-    if token is :symbol(')') { depth -= 1 }
-    @at += 1
-  }
-
-  true
-}

@@ -1,5 +1,6 @@
 // Reads the PRAGMA and SET statements that turn a database's checks of foreign keys off and on.
 import scan { Scanner }
+import ./token_lists { items_of }
 import ./tokens { Token }
 
 // Returns whether foreign keys are checked after the statement, or none if it doesn't set that.
@@ -7,8 +8,9 @@ pub fn set_by(statement: Str) -> Bool? {
   var input = scan.new(statement)
   match next_token(edit input) {
     some(:word("pragma")) => set_by_pragma(remaining_tokens(edit input))
-    some(:word("set")) =>
-      assignments(remaining_tokens(edit input)).filter_map(it => set_by_assignment(it)).last()
+    some(:word("set")) => items_of(remaining_tokens(edit input), :settings)
+      .filter_map(it => set_by_assignment(it))
+      .last()
     else => none
   }
 }
@@ -35,25 +37,6 @@ fn set_by_assignment(assignment: [Token]) -> Bool? {
 }
 
 fn is_off(value: [Token]) -> Bool { value is [:word("0" | "off")] }
-
-// Splits at the commas that are outside parentheses.
-fn assignments(list: [Token]) -> List<[Token]> {
-  var found = List<[Token]>(), start: Size = 0, depth = 0
-  for at, token in list {
-    match token {
-      :symbol('(') => depth += 1
-      :symbol(')') => depth -= 1
-      :symbol(',') if depth == 0 => {
-        found.push(list[start..at])
-        start = at + 1
-      }
-      else => {}
-    }
-  }
-
-  found.push(list[start..])
-  found
-}
 
 fn remaining_tokens(edit input: Scanner) -> List<Token> {
   var found = List<Token>()

@@ -184,18 +184,6 @@ fn has_rows(insert: [Token]) -> Bool {
     }) is not none
 }
 
-// The first place outside parentheses where no name has to come, and the rest passes the test.
-fn find_keyword(list: [Token], is_match: fn([Token]) -> Bool) -> Size? {
-  var parser = Parser { tokens: list, checks_foreign_keys: false }
-  while parser.peek() is not none {
-    at = parser.at
-    if is_match(list[at..]) and tokens.may_begin_statement(list[..at]) { return at }
-    if not parser.skip_parentheses() { parser.at += 1 }
-  }
-
-  none
-}
-
 // Whether the next token may name a table in a way that isn't read here, or may begin another
 // statement, as it does when a semicolon is missing.
 fn Parser.may_hide_a_table(self, clause: Clause) -> Bool {

@@ -1,6 +1,7 @@
 // Works out what a statement does to tables and columns. One that isn't fully understood is
 // unrecognized, since a guess could hide a table that it uses.
 import ./rehearsal { Action, Column, ColumnAction }
+import ./token_lists { after_parentheses, find_keyword, items_of }
 import ./tokens { Token }
 
 part alterations, columns, expressions, placeholders, queries
@@ -151,9 +152,8 @@ fn Parser.create_table(edit self) -> List<Operation> {
 // statement or not. It's another if it reads no table or the new one, or if an IF, a BEGIN or a
 // COMMIT comes between.
 fn is_followed_by_select(name: Text, definition: [Token], mentions: [Mention]) -> Bool {
-  var parser = Parser { tokens: definition, checks_foreign_keys: false }
-  if definition is [_, :word("select"), ..] or not parser.skip_parentheses() { return false }
-  rest = definition[parser.at..]
+  if definition is [_, :word("select"), ..] { return false }
+  rest = definition[(after_parentheses(definition, 0) else return false)..]
   between = rest[..rest.find(:word("select")) else return false]
   if tokens.has_condition(between) { return true }
   if between.has(:word("as")) { return false }
@@ -347,5 +347,11 @@ fn Parser.eat_any(edit self, phrases: [Text]) -> Bool {
 fn Parser.eat_symbol(edit self, symbol: u8) -> Bool {
   if @peek() is not some(:symbol(found)) or found != symbol { return false }
   @at += 1
+  true
+}
+
+// Consumes a parenthesis, if one is next, and all up to its partner.
+fn Parser.skip_parentheses(edit self) -> Bool {
+  @at = after_parentheses(@tokens, @at) else return false
   true
 }

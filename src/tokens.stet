@@ -160,12 +160,15 @@ const words_before_names: List<Text> = [
   "declare", "and", "or", "not", "between", "when", "of", "add", "column", "to",
 ]
 
-// Whether another statement could begin after these tokens, with no semicolon. It can after a
-// placeholder, and after a variable or a column that's called "to" or the like.
-pub fn may_begin_statement(earlier: [Token]) -> Bool {
-  earlier is [.., :symbol('}' | '?')] | [.., :symbol('@' | '.'), :word(_)]
-    or not expects_name(earlier)
+// `expects_name` goes by the last token alone. This isn't misled by the end of a placeholder, or by
+// a variable or a column that's called "to" or the like.
+pub fn surely_expects_name(earlier: [Token]) -> Bool {
+  earlier is not ([.., :symbol('}' | '?')] | [.., :symbol('@' | '.'), :word(_)])
+    and expects_name(earlier)
 }
+
+// Whether another statement could begin after these tokens, with no semicolon.
+pub fn may_begin_statement(earlier: [Token]) -> Bool { not surely_expects_name(earlier) }
 
 // Whether an IF or a WHILE begins a statement among these tokens. That of DROP TABLE IF EXISTS
 // doesn't.
