@@ -26,10 +26,10 @@ fn standing_alone(item: [Token]) -> Alteration {
 }
 
 fn after_verb(verb: Str, rest: [Token]) -> Alteration {
-  var parser = Parser { tokens: rest, checks_foreign_keys: false }
-  says_column = parser.eat("column")
-  is_excused = parser.eat(if verb == "add" { "if not exists" } else { "if exists" })
-  Alteration { verb, says_column, is_excused, rest: rest[parser.at..] }
+  var input = Cursor { tokens: rest }
+  says_column = input.eat("column")
+  is_excused = input.eat(if verb == "add" { "if not exists" } else { "if exists" })
+  Alteration { verb, says_column, is_excused, rest: input.rest() }
 }
 
 // Returns none unless the item shares the verb of the one before it.

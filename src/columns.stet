@@ -60,14 +60,14 @@ fn has_key_list(rest: [Token]) -> Bool {
 
 // Takes what follows the table's name in an ALTER TABLE. Its keys, and an AFTER, may name columns
 // that it adds later on, so they're checked last.
-fn Parser.columns_of_alter(self, table_name: Text, rest: [Token]) -> List<Operation> {
+fn columns_of_alter(table_name: Text, rest: [Token], checks_foreign_keys: Bool) -> List<Operation> {
   alterations = alterations_in(rest)
   changes = alterations
     .flat_map(alteration => changes_in(alteration) else [])
     .map(((name, action)) => on(table_name, name, action))
   changes + alterations.flat_map(alteration => {
     var used = column_uses(table_name, columns_of_added_key(alteration))
-    used.append(@referenced_columns(alteration.rest))
+    if checks_foreign_keys { used.append(referenced_columns(alteration.rest)) }
     if column_placed_after(alteration) is some(name) { used.push(on(table_name, name, :use)) }
     used
   })
@@ -102,18 +102,17 @@ fn columns_of_added_key(alteration: Alteration) -> List<Text> {
   }
 }
 
-fn Parser.referenced_columns(self, definition: [Token]) -> List<Operation> {
-  var parser = Parser { ..self, tokens: definition, at: 0 }
-  var operations = List<Operation>()
-  while parser.checks_foreign_keys and parser.peek() is not none {
-    if not parser.eat("references") {
-      parser.at += 1
+fn referenced_columns(definition: [Token]) -> List<Operation> {
+  var input = Cursor { tokens: definition }, operations = List<Operation>()
+  while input.peek() is not none {
+    if not input.eat("references") {
+      input.at += 1
       continue
     }
 
-    parent = parser.table_name() catch _ { continue }
-    if parser.eat_symbol('(') {
-      operations.append(column_uses(parent.key, columns_of_key(definition[parser.at..])))
+    parent = input.table_name(allows_single_quotes: true) catch _ { continue }
+    if input.eat_symbol('(') {
+      operations.append(column_uses(parent.key, columns_of_key(input.rest())))
     }
   }
 
@@ -122,19 +121,19 @@ fn Parser.referenced_columns(self, definition: [Token]) -> List<Operation> {
 
 // Takes what follows the table's name in an INSERT.
 fn columns_of_insert(table_name: Text, rest: [Token]) -> List<Text> {
-  var parser = Parser { tokens: rest, checks_foreign_keys: false }
-  if parser.eat("as") { parser.at += 1 }
-  if parser.eat("with") { _ = parser.skip_parentheses() }
-  if parser.eat("set") {
-    return set_targets(rest[parser.at..]).filter_map(target => match target {
+  var input = Cursor { tokens: rest }
+  if input.eat("as") { input.at += 1 }
+  if input.eat("with") { _ = input.skip_parentheses() }
+  if input.eat("set") {
+    return set_targets(input.rest()).filter_map(target => match target {
       [.., :symbol('.'), _] => column_at(target[target.size - 1..])
       else => column_at(target)
     })
   }
 
-  if not parser.eat_symbol('(') or parser.peek() is some(:word("select" | "values")) { return [] }
+  if not input.eat_symbol('(') or input.peek() is some(:word("select" | "values")) { return [] }
 
-  items_of(rest[parser.at..]).filter_map(item => match item {
+  items_of(input.rest()).filter_map(item => match item {
     // MySQL may put the table before a column, and Postgres a field after it.
     [_, :symbol('.'), _] if column_at(item) is some(it) and is_name_of(table_name, it) =>
       column_at(item[2..])

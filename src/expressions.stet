@@ -8,17 +8,17 @@ data Reference { qualifier: Text?, name: Text }
 
 // Takes what follows UPDATE or DELETE FROM, in a statement that names no other table.
 fn columns_of_target(table_name: Text, rest: [Token]) -> List<Text> {
-  var parser = Parser { tokens: rest, checks_foreign_keys: false }, references = List<Reference>()
+  var input = Cursor { tokens: rest }, references = List<Reference>()
   var aliases: List<Text> = ["inserted", "deleted", "old", "new"], from_functions = List<Text>()
-  while parser.peek() is not none {
-    sources = parser.skip_sources()
+  while input.peek() is not none {
+    sources = input.skip_sources()
     aliases.append(aliases_of(table_name, sources))
     if sources.find(:symbol(')')) is some(end) {
       from_functions.append(sources[end..].filter_map(token => name_in(token)))
     }
 
-    is_join = parser.eat("on")
-    references.append(parser.references(is_at_value: is_join))
+    is_join = input.eat("on")
+    references.append(input.references(is_at_value: is_join))
   }
 
   references
@@ -46,7 +46,7 @@ fn aliases_of(table_name: Text, sources: [Token]) -> List<Text> {
 }
 
 // Consumes a list of tables, with their aliases and hints, and returns it.
-fn Parser.skip_sources(edit self) -> [Token] {
+fn Cursor.skip_sources(edit self) -> [Token] {
   start = @at
   while @peek() is some(token) {
     is_name = @at == start or @peek(-1) is some(:symbol('.'))
@@ -60,10 +60,10 @@ fn Parser.skip_sources(edit self) -> [Token] {
 // Takes what follows the table's name in a CREATE INDEX.
 fn columns_of_index(rest: [Token]) -> List<Text> {
   open = rest.find(:symbol('(')) else return []
-  var parser = Parser { tokens: rest, checks_foreign_keys: false, at: open }
-  _ = parser.skip_parentheses()
+  var input = Cursor { tokens: rest, at: open }
+  _ = input.skip_parentheses()
   items_of(rest[open + 1..]).flat_map(item => columns_indexed_by(item))
-    + parser.references(is_at_value: false).map(it => it.name)
+    + input.references(is_at_value: false).map(it => it.name)
 }
 
 // Takes what follows the parenthesis that opens a key's list, in a CREATE TABLE or an ALTER TABLE.
@@ -80,12 +80,12 @@ fn columns_indexed_by(item: [Token]) -> List<Text> {
   // MySQL's email(10) indexes the start of a column, and calls no function.
   has_length = item is [_, :symbol('('), :word(length), :symbol(')'), ..] and is_number(length)
   part = if has_length { item[..1] } else { item }
-  var parser = Parser { tokens: part, checks_foreign_keys: false }
-  parser.references(is_at_value: true).map(it => it.name)
+  var input = Cursor { tokens: part }
+  input.references(is_at_value: true).map(it => it.name)
 }
 
 // Reads as far as the next list of tables.
-fn Parser.references(edit self, is_at_value: Bool) -> List<Reference> {
+fn Cursor.references(edit self, is_at_value: Bool) -> List<Reference> {
   var found = List<Reference>(), open = List<Size>(), expects_value = is_at_value
   while @peek() is some(token) {
     if token is :symbol('(' | '[') {
@@ -123,8 +123,8 @@ const other_words_after_values: List<Text> = [
 
 // Consumes something that follows a value, and returns whether another value has to come next. Here
 // and below, `open` is the position of the innermost parenthesis that's open.
-fn Parser.skip_operator(edit self, open: Size?) -> Bool {
-  if @tokens[@at..] is [:symbol(':'), :symbol(':'), ..] {
+fn Cursor.skip_operator(edit self, open: Size?) -> Bool {
+  if @rest() is [:symbol(':'), :symbol(':'), ..] {
     @at += 2
     @skip_type()
     return false
@@ -157,13 +157,13 @@ fn Parser.skip_operator(edit self, open: Size?) -> Bool {
 }
 
 // Consumes a word or a sign that comes before a value, if one is next.
-fn Parser.skip_prefix(edit self, open: Size?) -> Bool {
+fn Cursor.skip_prefix(edit self, open: Size?) -> Bool {
   is_prefix = match @peek() {
     some(:symbol(symbol)) => symbol is not ('@' | ':' | '?' | '*')
     some(:word("not" | "case" | "when" | "distinct" | "from" | "symmetric" | "array")) => true
     some(:word("both" | "leading" | "trailing")) => @function_at(open) == "trim"
     some(:word("interval" | "binary")) if @peek(1) is some(:word("end")) =>
-      not @tokens[..@at].has(:word("case"))
+      not @earlier().has(:word("case"))
     some(:word("interval" | "binary")) => starts_with_value(@tokens[@at + 1..])
     else => false
   }
@@ -189,14 +189,14 @@ const constants: List<Text> = [
 ]
 
 // Consumes a value, or a function's name, and returns it if it's a column.
-fn Parser.value(edit self, open: Size?) -> Reference? {
+fn Cursor.value(edit self, open: Size?) -> Reference? {
   if open is none and @skip_placeholder_target() { return none }
   if @is_at_keyword_argument(open) {
     @skip_type()
     return none
   }
 
-  is_keyword = match @tokens[@at..] {
+  is_keyword = match @rest() {
     [:word(_), :string(_), ..] => true  // As in DATE '2020-01-01'.
     [:word(_), :word("with" | "without" | "precision"), :word("time") | :string(_), ..] => true
     [:word("current"), :word("of"), ..] => true
@@ -224,7 +224,7 @@ fn Parser.value(edit self, open: Size?) -> Reference? {
 }
 
 // Some functions take a unit of time or a type where others take a value.
-fn Parser.is_at_keyword_argument(self, open: Size?) -> Bool {
+fn Cursor.is_at_keyword_argument(self, open: Size?) -> Bool {
   start = (open else return false) + 1
   match @function_at(open) {
     "extract" | "dateadd" | "datepart" | "datename" | "datetrunc" | "datediff_big" | "timestampadd"
@@ -244,12 +244,12 @@ const types: List<Text> = [
   "uniqueidentifier", "varbinary", "varchar", "xml",
 ]
 
-fn Parser.function_at(self, open: Size?) -> Str {
+fn Cursor.function_at(self, open: Size?) -> Str {
   if open is some(at) and @tokens.get(at - 1) is some(:word(name)) { name } else { "" }
 }
 
 // Consumes a name such as public.geometry(point, 4326).
-fn Parser.skip_type(edit self) {
+fn Cursor.skip_type(edit self) {
   while @peek() is some(:word(_) | :quoted(_)) {
     @at += 1
     if not @eat_symbol('.') { break }

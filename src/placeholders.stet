@@ -25,8 +25,8 @@ fn alters_a_placeholder(rest: [Token]) -> Bool {
 }
 
 // Consumes what an UPDATE assigns to, if that has a placeholder in its name.
-fn Parser.skip_placeholder_target(edit self) -> Bool {
-  rest = @tokens[@at..]
+fn Cursor.skip_placeholder_target(edit self) -> Bool {
+  rest = @rest()
   if not (begins_with_placeholder(rest) and @peek(-1) is some(:word("set") | :symbol(','))) {
     return false
   }

@@ -19,33 +19,38 @@ fn Parser.tables_in_rest(edit self, start: Clause) -> List<Name> {
 
 fn Parser.mentions_in_rest(edit self, start: Clause) -> List<Mention> {
   var mentions = List<Mention>(), clause = start, outer = List<Clause>()
-  while @peek() is not none {
-    if @eat_symbol('(') or (clause is not :table_expected and @eat_symbol('[')) {
+  while @input.peek() is not none {
+    if @input.eat_symbol('(') or (clause is not :table_expected and @input.eat_symbol('[')) {
       outer.push(if clause is :table_expected { :tables } else { clause })
-      if clause is not :table_expected or @peek() is some(:word("select" | "values" | "with")) {
-        clause = if @peek(-2) is some(:word("position" | "against")) { :search } else { :other }
+      if clause is not :table_expected
+          or @input.peek() is some(:word("select" | "values" | "with")) {
+        clause = if @input.peek(-2) is some(:word("position" | "against")) {
+          :search
+        } else {
+          :other
+        }
       }
     } else if clause is :table_expected {
-      if @eat("lateral") { continue }
-      if @eat("rows from") or @is_at_row_limit() { fail Unrecognized {} }
+      if @input.eat("lateral") { continue }
+      if @input.eat("rows from") or @input.is_at_row_limit() { fail Unrecognized {} }
       name = @table_name()
-      is_function = @peek() is some(:symbol('('))
-        and not (@peek(1) is some(:word(word)) and table_hints.has(word))
+      is_function = @input.peek() is some(:symbol('('))
+        and not (@input.peek(1) is some(:word(word)) and table_hints.has(word))
       if not is_function { mentions.push(Mention { name }) }
       clause = :tables
-    } else if @eat_symbol(')') or @eat_symbol(']') {
+    } else if @input.eat_symbol(')') or @input.eat_symbol(']') {
       clause = outer.pop() else fail Unrecognized {}
-    } else if @eat("references") {
+    } else if @input.eat("references") {
       name = @table_name()
       if @checks_foreign_keys { mentions.push(Mention { name, is_foreign_key: true }) }
-    } else if @eat("partition by") {
+    } else if @input.eat("partition by") {
       continue
-    } else if outer.is_empty() and @may_begin_a_command() {
+    } else if outer.is_empty() and @input.may_begin_a_command() {
       fail Unrecognized {}
-    } else if clause is :tables and @is_at_alias_of_target(mentions, outer) {
+    } else if clause is :tables and @input.is_at_alias_of_target(mentions, outer) {
       fail Unrecognized {}
     } else {
-      clause = @step(clause)
+      clause = @input.step(clause)
     }
   }
 
@@ -61,21 +66,21 @@ const table_hints: List<Text> = [
 ]
 
 // As in SQL Server's UPDATE TOP (10) orders.
-fn Parser.is_at_row_limit(self) -> Bool { @tokens[@at..] is [:word("top"), :symbol('('), ..] }
+fn Cursor.is_at_row_limit(self) -> Bool { @rest() is [:word("top"), :symbol('('), ..] }
 
 // In UPDATE u SET … FROM users u, the first u is an alias to SQL Server, but a table to SQLite.
-fn Parser.is_at_alias_of_target(self, mentions: [Mention], outer: [Clause]) -> Bool {
+fn Cursor.is_at_alias_of_target(self, mentions: [Mention], outer: [Clause]) -> Bool {
   if @tokens[0] is not :word("update" | "delete") { return false }
   if outer.any(clause => clause is not :tables) { return false }  // It's a subquery's own alias.
   some(:word(alias) | :quoted(alias)) = @peek() else return false
-  if tokens.expects_name(@tokens[..@at]) or @peek(1) is some(:symbol('.')) { return false }
+  if tokens.expects_name(@earlier()) or @peek(1) is some(:symbol('.')) { return false }
 
   // The latest mention is the table that gets the alias, which may be its own name.
   mentions.find_where(mention => mention.name.key == alias) is some(at) and at < mentions.size - 1
 }
 
 // Consumes a token or a phrase that names no table, and returns the clause that follows.
-fn Parser.step(edit self, clause: Clause) -> Clause {
+fn Cursor.step(edit self, clause: Clause) -> Clause {
   if @eat_any(["do update", "on duplicate key update", "for update"]) { return :query }
   if @eat_any(harmless_phrases) { return clause }
   if @eat_symbol('.') {
@@ -103,8 +108,8 @@ fn Parser.step(edit self, clause: Clause) -> Clause {
 }
 
 // Tells the USING (id) of a join from the USING of a DELETE, which lists tables.
-fn Parser.is_at_join_columns(self) -> Bool {
-  @peek() is some(:symbol('(')) and @tokens[..@at].has(:word("join"))
+fn Cursor.is_at_join_columns(self) -> Bool {
+  @peek() is some(:symbol('(')) and @earlier().has(:word("join"))
 }
 
 // These contain a word that would otherwise begin a list of tables or another statement.
@@ -140,11 +145,11 @@ const more_words_before_names: List<Text> = [
 const other_objects: List<Text> = ["view", "procedure", "proc", "function", "trigger", "sequence"]
 
 // SQL Server needs no semicolon between statements, and elsewhere one may have been forgotten.
-fn Parser.may_begin_a_command(self) -> Bool {
+fn Cursor.may_begin_a_command(self) -> Bool {
   some(:word(word)) = @peek() else return false
   if command_words.has(word) { return true }
-  if word == "select" { return not has_room_for_select(@tokens[..@at]) }
-  if tokens.expects_name(@tokens[..@at]) { return false }
+  if word == "select" { return not has_room_for_select(@earlier()) }
+  if tokens.expects_name(@earlier()) { return false }
   if @peek(-1) is some(:word(previous)) and more_words_before_names.has(previous) { return false }
 
   next = @peek(1)
@@ -186,7 +191,7 @@ fn has_rows(insert: [Token]) -> Bool {
 
 // Whether the next token may name a table in a way that isn't read here, or may begin another
 // statement, as it does when a semicolon is missing.
-fn Parser.may_hide_a_table(self, clause: Clause) -> Bool {
+fn Cursor.may_hide_a_table(self, clause: Clause) -> Bool {
   if @peek() is some(:symbol(';')) { return true }
   some(:word(word)) = @peek() else return false
   next = @peek(1)
@@ -210,8 +215,8 @@ fn Parser.may_hide_a_table(self, clause: Clause) -> Bool {
 
 // SQLite takes `x IN orders` for `x IN (SELECT * FROM orders)` in any expression, except in a
 // definition. There IN may name a tablespace.
-fn Parser.may_be_in_a_table(self, clause: Clause) -> Bool {
+fn Cursor.may_be_in_a_table(self, clause: Clause) -> Bool {
   is_definition = @tokens[0] is :word("create" | "alter")
-    and not @tokens[..@at].any(token => token is :word("select" | "values"))
+    and not @earlier().any(token => token is :word("select" | "values"))
   clause is not :search and not is_definition
 }

@@ -4,7 +4,7 @@ import ./rehearsal { Action, Column, ColumnAction }
 import ./token_lists { after_parentheses, find_keyword, items_of }
 import ./tokens { Token }
 
-part alterations, columns, expressions, placeholders, queries
+part alterations, columns, cursor, expressions, placeholders, queries, table_names
 
 pub type Unrecognized {}
 
@@ -18,15 +18,12 @@ pub type Operation =
 // What an unrecognized statement seems to do to a name, such as a view's.
 pub type Guess = create(Text) | drop(Text)
 
-// Two ways to write a table's name have the same `key`.
-data Name { key: Text, is_built_in: Bool }
-
+// Reads a whole statement.
 type Parser {
-  tokens: [Token],
+  input: Cursor,
   checks_foreign_keys: Bool,
-  reads_columns: Bool = false,
-  allows_single_quotes: Bool = false,  // Whether a table's name may be in those.
-  at: Size = 0,
+  reads_columns: Bool,
+  allows_single_quotes: Bool,  // Whether every table's name may be in those.
 }
 
 // What it does to tables comes first, and then what it does to columns.
@@ -37,26 +34,33 @@ pub fn operations_of(
 ) -> List<Operation> {
   if statement.has(:unclear) { fail Unrecognized {} }
 
-  var parser = Parser { tokens: statement, checks_foreign_keys, reads_columns }
+  var parser = Parser {
+    input: Cursor { tokens: statement },
+    checks_foreign_keys,
+    reads_columns,
+    allows_single_quotes: statement
+      is [:word("create" | "alter" | "drop"), :word("table" | "unlogged"), ..],
+  }
+
   operations = parser.statement()
-  if parser.peek() is not none { fail Unrecognized {} }
+  if parser.input.peek() is not none { fail Unrecognized {} }
   operations
 }
 
 // Goes by the first words of an unrecognized statement, whatever follows its names.
 pub fn guesses_for(statement: [Token]) -> List<Guess> {
-  var parser = Parser { tokens: statement, checks_foreign_keys: false }, guesses = List<Guess>()
-  creates = parser.eat("create")
-  if not (creates or parser.eat("drop")) { return guesses }
-  while parser.eat_any(kind_modifiers) {}
-  parser.allows_single_quotes = parser.peek() is some(:word("table"))
-  if not parser.eat_any(["table", "view", "sequence"]) { return guesses }
+  var input = Cursor { tokens: statement }, guesses = List<Guess>()
+  creates = input.eat("create")
+  if not (creates or input.eat("drop")) { return guesses }
+  while input.eat_any(kind_modifiers) {}
+  allows_single_quotes = input.peek() is some(:word("table"))
+  if not input.eat_any(["table", "view", "sequence"]) { return guesses }
 
-  _ = parser.eat(if creates { "if not exists" } else { "if exists" })
+  _ = input.eat(if creates { "if not exists" } else { "if exists" })
   loop {
-    name = parser.table_name() catch _ { return guesses }
+    name = input.table_name(allows_single_quotes) catch _ { return guesses }
     guesses.push(if creates { :create(name.key) } else { :drop(name.key) })
-    if creates or not parser.eat_symbol(',') { return guesses }
+    if creates or not input.eat_symbol(',') { return guesses }
   }
 }
 
@@ -65,23 +69,21 @@ const kind_modifiers: List<Text> = [
 ]
 
 fn Parser.statement(edit self) -> List<Operation> {
-  @allows_single_quotes = @tokens is [:word("insert" | "replace"), ..]
-    | [:word("create" | "alter" | "drop"), :word("table" | "unlogged"), ..]
-  if @eat_any(["create table", "create unlogged table"]) { return @create_table() }
-  if @eat_any(["create index", "create unique index"]) { return @create_index() }
-  if @eat("alter table") { return @alter_table() }
-  if @eat("rename table") { return @rename_tables() }
-  if @eat("drop table if exists") {
+  if @input.eat_any(["create table", "create unlogged table"]) { return @create_table() }
+  if @input.eat_any(["create index", "create unique index"]) { return @create_index() }
+  if @input.eat("alter table") { return @alter_table() }
+  if @input.eat("rename table") { return @rename_tables() }
+  if @input.eat("drop table if exists") {
     return @table_list().map(name => :certain(:drop_if_present(name.key)))
   }
 
-  if @eat("drop table") { return @table_list().map(name => :certain(:drop(name.key))) }
-  if @eat_any(["truncate table", "truncate"]) { return uses(@table_list()) }
-  if @eat_any(insert_openings) { return @insert() }
-  if @eat_any(["update", "delete from"]) { return @update_or_delete() }
-  if @eat("select") { return uses(@tables_in_rest(:query)) }
-  if @eat_any(["begin", "start transaction", "commit"]) {
-    _ = @eat_any(["transaction", "work"])
+  if @input.eat("drop table") { return @table_list().map(name => :certain(:drop(name.key))) }
+  if @input.eat_any(["truncate table", "truncate"]) { return uses(@table_list()) }
+  if @input.eat_any(insert_openings) { return @insert() }
+  if @input.eat_any(["update", "delete from"]) { return @update_or_delete() }
+  if @input.eat("select") { return uses(@tables_in_rest(:query)) }
+  if @input.eat_any(["begin", "start transaction", "commit"]) {
+    _ = @input.eat_any(["transaction", "work"])
     return []
   }
 
@@ -120,11 +122,11 @@ fn uses(names: [Name]) -> List<Operation> {
 }
 
 fn Parser.create_table(edit self) -> List<Operation> {
-  is_conditional = @eat("if not exists")
+  is_conditional = @input.eat("if not exists")
   name = @table_name().key
-  if @peek() is not some(:symbol('(') | :word("as")) { fail Unrecognized {} }
+  if @input.peek() is not some(:symbol('(') | :word("as")) { fail Unrecognized {} }
 
-  definition = @tokens[@at..]
+  definition = @input.rest()
   if lists_a_placeholder(definition) { fail Unrecognized {} }
   names = if @reads_columns { defined_columns(definition) } else { List<Text>() }
   columns: List<Text>? = if @reads_columns and not is_from_query(definition) { names } else { none }
@@ -144,7 +146,7 @@ fn Parser.create_table(edit self) -> List<Operation> {
   }
 
   if columns is none { operations.append(names.map(it => on(name, it, :declare))) }
-  if @reads_columns { operations.append(@referenced_columns(definition)) }
+  if @reads_columns and @checks_foreign_keys { operations.append(referenced_columns(definition)) }
   operations
 }
 
@@ -175,15 +177,15 @@ fn has_autoincrement(definition: [Token]) -> Bool {
 }
 
 fn Parser.create_index(edit self) -> List<Operation> {
-  _ = @eat("concurrently")
-  _ = @eat("if not exists")
-  if not @eat("on") {
+  _ = @input.eat("concurrently")
+  _ = @input.eat("if not exists")
+  if not @input.eat("on") {
     _ = @name_parts()
-    if not @eat("on") { fail Unrecognized {} }
+    if not @input.eat("on") { fail Unrecognized {} }
   }
 
   name = @table_name()
-  rest = @tokens[@at..]
+  rest = @input.rest()
   operations = uses([name] + @tables_in_rest(:other))
   if @reads_columns {
     operations + column_uses(name.key, columns_of_index(rest))
@@ -193,16 +195,15 @@ fn Parser.create_index(edit self) -> List<Operation> {
 }
 
 fn Parser.insert(edit self) -> List<Operation> {
-  name = @table_name()
-  @allows_single_quotes = false
-  rest = @tokens[@at..]
+  name = @input.table_name(allows_single_quotes: true)
+  rest = @input.rest()
   operations = uses([name] + @tables_in_rest(:other))
   if not @reads_columns { return operations }
   operations + column_uses(name.key, columns_of_insert(name.key, rest))
 }
 
 fn Parser.update_or_delete(edit self) -> List<Operation> {
-  rest = @tokens[@at..]
+  rest = @input.rest()
   names = @tables_in_rest(:table_expected)
   if @reads_columns
       and names is [target, ..]
@@ -225,17 +226,17 @@ fn has_subquery(rest: [Token]) -> Bool {
 fn Parser.alter_table(edit self) -> List<Operation> {
   parts = @name_parts()
   name = name_of(parts)
-  if @tokens[@at..] is [:word("owner"), :word("to"), :word(_) | :quoted(_)] {
-    @at = @tokens.size
+  if @input.rest() is [:word("owner"), :word("to"), :word(_) | :quoted(_)] {
+    @input.at = @input.tokens.size
     return [:change_owner(name.key)]
   }
 
-  if not @eat_any(["rename to", "rename as"]) {
-    alterations = @tokens[@at..]
+  if not @input.eat_any(["rename to", "rename as"]) {
+    alterations = @input.rest()
     if alters_a_placeholder(alterations) { fail Unrecognized {} }
     operations = uses([name] + @tables_in_rest(:alteration))
     return if @reads_columns {
-      operations + @columns_of_alter(name.key, alterations)
+      operations + columns_of_alter(name.key, alterations, @checks_foreign_keys)
     } else {
       operations
     }
@@ -257,101 +258,20 @@ fn Parser.rename_tables(edit self) -> List<Operation> {
   var operations = List<Operation>()
   loop {
     from = @table_name()
-    if not @eat("to") { fail Unrecognized {} }
+    if not @input.eat("to") { fail Unrecognized {} }
     operations.push(:certain(:rename(from.key, @table_name().key)))
-    if not @eat_symbol(',') { return operations }
+    if not @input.eat_symbol(',') { return operations }
   }
 }
 
 fn Parser.table_list(edit self) -> List<Name> {
   var names: List<Name> = [@table_name()]
-  while @eat_symbol(',') { names.push(@table_name()) }
-  _ = @eat("restart identity")
-  _ = @eat_any(["cascade", "restrict"])
+  while @input.eat_symbol(',') { names.push(@table_name()) }
+  _ = @input.eat("restart identity")
+  _ = @input.eat_any(["cascade", "restrict"])
   names
 }
 
 fn Parser.table_name(edit self) -> Name { name_of(@name_parts()) }
 
-// Reads a name such as shop.orders.
-fn Parser.name_parts(edit self) -> List<Text> {
-  _ = @eat("only")
-  var parts = List<Text>()
-  loop {
-    if begins_with_placeholder(@tokens[@at..]) { fail Unrecognized {} }
-    match @peek() {
-      some(
-        :word("if" | "select" | "table" | "ignore" | "or" | "low_priority")
-      ) => fail Unrecognized {}
-      some(:word(part)) => parts.push(part)
-      some(:quoted(part)) => parts.push(quoted_if_dotted(part))
-      some(token) if @allows_single_quotes and tokens.name_in_string(token) is some(part) =>
-        parts.push(quoted_if_dotted(part))
-      else => fail Unrecognized {}
-    }
-
-    @at += 1
-    if not @eat_symbol('.') { return parts }
-  }
-}
-
-fn quoted_if_dotted(part: Str) -> Text {
-  if part.has('.') { "\"{part}\"" } else { part }
-}
-
-fn name_of(parts: [Text]) -> Name {
-  Name { key: table_key(parts), is_built_in: is_built_in(parts) }
-}
-
-// This can't go by the key, since pg_roles is built in and public.pg_roles isn't.
-fn is_built_in(parts: [Text]) -> Bool {
-  if parts.size > 1 {
-    return parts[parts.size - 2].lower_ascii() is "information_schema" | "pg_catalog" | "sys"
-  }
-
-  name = parts[0].trim_prefix("\"").lower_ascii()  // A part with a dot in it keeps its quotes.
-  name is "dual" | "sqlite_master" | "sqlite_schema" | "sqlite_stat1" | "sqlite_stat4"
-    or name.starts_with("pg_")
-}
-
-// Dumps spell out a database's default schema, where scripts written by hand leave it out.
-fn table_key(parts: [Text]) -> Text {
-  if parts is ["public" | "dbo" | "main", name] { name } else { parts.join(".") }
-}
-
-fn Parser.peek(self, ahead: Int = 0) -> read Token? { @tokens.get(@at + ahead) }
-
-// Consumes the words of `phrase` if they all come next.
-fn Parser.eat(edit self, phrase: Str) -> Bool {
-  // Most tokens are settled here, with no need to split the phrase.
-  if not (@peek() is some(:word(first)) and phrase.starts_with(first)) { return false }
-
-  var count = 0
-  for expected in phrase.words() {
-    if not (@peek(count) is some(:word(word)) and word == expected) { return false }
-    count += 1
-  }
-
-  @at += count
-  true
-}
-
-fn Parser.eat_any(edit self, phrases: [Text]) -> Bool {
-  for phrase in phrases {
-    if @eat(phrase) { return true }
-  }
-
-  false
-}
-
-fn Parser.eat_symbol(edit self, symbol: u8) -> Bool {
-  if @peek() is not some(:symbol(found)) or found != symbol { return false }
-  @at += 1
-  true
-}
-
-// Consumes a parenthesis, if one is next, and all up to its partner.
-fn Parser.skip_parentheses(edit self) -> Bool {
-  @at = after_parentheses(@tokens, @at) else return false
-  true
-}
+fn Parser.name_parts(edit self) -> List<Text> { @input.name_parts(@allows_single_quotes) }
