@@ -2,6 +2,60 @@
 // were understood, and passes over whatever it can't read, so it has no say in which are listed.
 part of sql
 
+// The part of a statement that names a table's columns. Each case has the table's name, and then
+// the tokens that follow it.
+type ColumnPart =
+  | definition(Text, [Token])   // CREATE TABLE
+  | alterations(Text, [Token])  // ALTER TABLE
+  | index(Text, [Token])        // CREATE INDEX
+  | insert(Text, [Token])
+  | target(Text, [Token])  // An UPDATE or a DELETE of one table. Here the tokens begin at its name.
+
+// Adds what a statement does to columns, after what it does to tables.
+fn with_columns(
+  take operations: List<Operation>,
+  part: ColumnPart,
+  checks_foreign_keys: Bool,
+) -> List<Operation> {
+  match part {
+    :definition(name, rest) => {
+      define_columns(edit operations, name, rest)
+      if checks_foreign_keys { operations.append(referenced_columns(rest)) }
+    }
+    :alterations(name, rest) => operations.append(columns_of_alter(name, rest, checks_foreign_keys))
+    :index(name, rest) => operations.append(column_uses(name, columns_of_index(rest)))
+    :insert(name, rest) => operations.append(column_uses(name, columns_of_insert(name, rest)))
+    :target(_, rest) if has_subquery(rest) => {}
+    :target(name, rest) => operations.append(column_uses(name, columns_of_target(name, rest)))
+  }
+
+  operations
+}
+
+// Gives a new table its columns, unless it's made from a query. Then they stay unknown.
+fn define_columns(edit operations: List<Operation>, table_name: Text, definition: [Token]) {
+  names = defined_columns(definition)
+  if is_from_query(definition) {
+    operations.append(names.map(name => on(table_name, name, :declare)))
+    return
+  }
+
+  for edit operation in operations {
+    if edit operation is :certain(:create(_, columns) | :create_if_missing(_, columns)) {
+      columns = names
+      return  // A later one creates sqlite_sequence.
+    }
+  }
+}
+
+fn has_subquery(rest: [Token]) -> Bool {
+  for at in 1..rest.size {
+    if rest[at - 1..] is [:symbol('('), :word("select" | "values"), ..] { return true }
+  }
+
+  false
+}
+
 fn on(table_name: Text, name: Text, action: ColumnAction) -> Operation {
   :certain(:column(Column { table_name, name }, action))
 }

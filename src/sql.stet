@@ -22,9 +22,11 @@ pub type Guess = create(Text) | drop(Text)
 type Parser {
   input: Cursor,
   checks_foreign_keys: Bool,
-  reads_columns: Bool,
   allows_single_quotes: Bool,  // Whether every table's name may be in those.
 }
+
+// What a statement does to tables, and the part of it that would have to be read for columns.
+type Parsed = tables(List<Operation>) | tables_and_columns(List<Operation>, ColumnPart)
 
 // What it does to tables comes first, and then what it does to columns.
 pub fn operations_of(
@@ -32,19 +34,26 @@ pub fn operations_of(
   checks_foreign_keys: Bool,
   reads_columns: Bool,
 ) -> List<Operation> {
+  match take parse(statement, checks_foreign_keys) {
+    :tables_and_columns(operations, part) if reads_columns =>
+      with_columns(operations, part, checks_foreign_keys)
+    :tables_and_columns(operations, _) | :tables(operations) => operations
+  }
+}
+
+fn parse(statement: [Token], checks_foreign_keys: Bool) -> Parsed {
   if statement.has(:unclear) { fail Unrecognized {} }
 
   var parser = Parser {
     input: Cursor { tokens: statement },
     checks_foreign_keys,
-    reads_columns,
     allows_single_quotes: statement
       is [:word("create" | "alter" | "drop"), :word("table" | "unlogged"), ..],
   }
 
-  operations = parser.statement()
+  parsed = parser.statement()
   if parser.input.peek() is not none { fail Unrecognized {} }
-  operations
+  parsed
 }
 
 // Goes by the first words of an unrecognized statement, whatever follows its names.
@@ -68,23 +77,19 @@ const kind_modifiers: List<Text> = [
   "or replace", "temp", "temporary", "unlogged", "materialized", "virtual",
 ]
 
-fn Parser.statement(edit self) -> List<Operation> {
+fn Parser.statement(edit self) -> Parsed {
   if @input.eat_any(["create table", "create unlogged table"]) { return @create_table() }
   if @input.eat_any(["create index", "create unique index"]) { return @create_index() }
   if @input.eat("alter table") { return @alter_table() }
-  if @input.eat("rename table") { return @rename_tables() }
-  if @input.eat("drop table if exists") {
-    return @table_list().map(name => :certain(:drop_if_present(name.key)))
-  }
-
-  if @input.eat("drop table") { return @table_list().map(name => :certain(:drop(name.key))) }
-  if @input.eat_any(["truncate table", "truncate"]) { return uses(@table_list()) }
+  if @input.eat("rename table") { return :tables(@rename_tables()) }
+  if @input.eat("drop table") { return :tables(@drop_tables()) }
+  if @input.eat_any(["truncate table", "truncate"]) { return :tables(uses(@table_list())) }
   if @input.eat_any(insert_openings) { return @insert() }
   if @input.eat_any(["update", "delete from"]) { return @update_or_delete() }
-  if @input.eat("select") { return uses(@tables_in_rest(:query)) }
+  if @input.eat("select") { return :tables(uses(@tables_in_rest(:query))) }
   if @input.eat_any(["begin", "start transaction", "commit"]) {
     _ = @input.eat_any(["transaction", "work"])
-    return []
+    return :tables([])
   }
 
   fail Unrecognized {}
@@ -121,15 +126,13 @@ fn uses(names: [Name]) -> List<Operation> {
   })
 }
 
-fn Parser.create_table(edit self) -> List<Operation> {
+fn Parser.create_table(edit self) -> Parsed {
   is_conditional = @input.eat("if not exists")
   name = @table_name().key
   if @input.peek() is not some(:symbol('(') | :word("as")) { fail Unrecognized {} }
 
   definition = @input.rest()
   if lists_a_placeholder(definition) { fail Unrecognized {} }
-  names = if @reads_columns { defined_columns(definition) } else { List<Text>() }
-  columns: List<Text>? = if @reads_columns and not is_from_query(definition) { names } else { none }
 
   // A foreign key may refer to the new table itself, but a query can't read it yet.
   mentions = @mentions_in_rest(:other).filter(it => not (it.is_foreign_key and it.name.key == name))
@@ -137,17 +140,13 @@ fn Parser.create_table(edit self) -> List<Operation> {
 
   var operations = uses(mentions.map(it => it.name))
   operations.push(
-    :certain(
-      if is_conditional { :create_if_missing(name, columns) } else { :create(name, columns) }
-    )
+    :certain(if is_conditional { :create_if_missing(name, none) } else { :create(name, none) })
   )
   if has_autoincrement(definition) {
     operations.push(:certain(:create_if_missing("sqlite_sequence", none)))
   }
 
-  if columns is none { operations.append(names.map(it => on(name, it, :declare))) }
-  if @reads_columns and @checks_foreign_keys { operations.append(referenced_columns(definition)) }
-  operations
+  :tables_and_columns(operations, :definition(name, definition))
 }
 
 // MySQL needs no AS between the list of columns and a query, so a SELECT there may be another
@@ -176,7 +175,7 @@ fn has_autoincrement(definition: [Token]) -> Bool {
   false
 }
 
-fn Parser.create_index(edit self) -> List<Operation> {
+fn Parser.create_index(edit self) -> Parsed {
   _ = @input.eat("concurrently")
   _ = @input.eat("if not exists")
   if not @input.eat("on") {
@@ -187,67 +186,47 @@ fn Parser.create_index(edit self) -> List<Operation> {
   name = @table_name()
   rest = @input.rest()
   operations = uses([name] + @tables_in_rest(:other))
-  if @reads_columns {
-    operations + column_uses(name.key, columns_of_index(rest))
-  } else {
-    operations
-  }
+  :tables_and_columns(operations, :index(name.key, rest))
 }
 
-fn Parser.insert(edit self) -> List<Operation> {
+fn Parser.insert(edit self) -> Parsed {
   name = @input.table_name(allows_single_quotes: true)
   rest = @input.rest()
   operations = uses([name] + @tables_in_rest(:other))
-  if not @reads_columns { return operations }
-  operations + column_uses(name.key, columns_of_insert(name.key, rest))
+  :tables_and_columns(operations, :insert(name.key, rest))
 }
 
-fn Parser.update_or_delete(edit self) -> List<Operation> {
+fn Parser.update_or_delete(edit self) -> Parsed {
   rest = @input.rest()
   names = @tables_in_rest(:table_expected)
-  if @reads_columns
-      and names is [target, ..]
-      and names.all(name => name.key == target.key)
-      and not has_subquery(rest) {
-    return uses(names) + column_uses(target.key, columns_of_target(target.key, rest))
+  if names is [target, ..] and names.all(name => name.key == target.key) {
+    return :tables_and_columns(uses(names), :target(target.key, rest))
   }
 
-  uses(names)
+  :tables(uses(names))
 }
 
-fn has_subquery(rest: [Token]) -> Bool {
-  for at in 1..rest.size {
-    if rest[at - 1..] is [:symbol('('), :word("select" | "values"), ..] { return true }
-  }
-
-  false
-}
-
-fn Parser.alter_table(edit self) -> List<Operation> {
+fn Parser.alter_table(edit self) -> Parsed {
   parts = @name_parts()
   name = name_of(parts)
   if @input.rest() is [:word("owner"), :word("to"), :word(_) | :quoted(_)] {
     @input.at = @input.tokens.size
-    return [:change_owner(name.key)]
+    return :tables([:change_owner(name.key)])
   }
 
   if not @input.eat_any(["rename to", "rename as"]) {
     alterations = @input.rest()
     if alters_a_placeholder(alterations) { fail Unrecognized {} }
     operations = uses([name] + @tables_in_rest(:alteration))
-    return if @reads_columns {
-      operations + columns_of_alter(name.key, alterations, @checks_foreign_keys)
-    } else {
-      operations
-    }
+    return :tables_and_columns(operations, :alterations(name.key, alterations))
   }
 
   // The table stays in its schema, unless the new name has one.
   target = @name_parts()
   schema = if target.size == 1 { parts[..parts.size - 1] } else { parts[..0] }
   (from, to) = (name.key, table_key(schema + target))
-  if is_like_serial(from) and is_like_serial(to) { return [:rename_serial(from, to)] }
-  [:certain(:rename(from, to))]
+  if is_like_serial(from) and is_like_serial(to) { return :tables([:rename_serial(from, to)]) }
+  :tables([:certain(:rename(from, to))])
 }
 
 // Whether a name is like those that Postgres gives the sequences of serial columns. A part with a
@@ -262,6 +241,13 @@ fn Parser.rename_tables(edit self) -> List<Operation> {
     operations.push(:certain(:rename(from.key, @table_name().key)))
     if not @input.eat_symbol(',') { return operations }
   }
+}
+
+fn Parser.drop_tables(edit self) -> List<Operation> {
+  is_conditional = @input.eat("if exists")
+  @table_list().map(name => {
+    :certain(if is_conditional { :drop_if_present(name.key) } else { :drop(name.key) })
+  })
 }
 
 fn Parser.table_list(edit self) -> List<Name> {
