@@ -68,7 +68,8 @@ fn is_definition(item: [Token]) -> Bool {
     [:word("change" | "modify"), _, ..] if begins_with_placeholder(item[2..]) => false
     [:word("change" | "modify"), _, ..]
       if column_at(item[2..]) is some(name) and not words_after_types.has(name) => false
-    [:word(first), ..] if option_words.has(first) => item.get(1) is some(second) and is_type(second)
+    [:word(first), ..] if option_words.has(first) =>
+      item.get(1) is some(second) and definitions.is_common_type(second)
     [:word("owner" | "convert"), :word("to"), ..] | [_, :word("by" | "directory"), ..] => false
     // Any other option has = or a value after its name.
     [_, :word(second), ..] => second != "default" and not second[0].is_digit()
@@ -83,16 +84,6 @@ const option_words: List<Text> = [
   "compression", "connection", "disable", "discard", "enable", "encryption", "engine", "force",
   "import", "insert_method", "lock", "modify", "no", "not", "of", "password", "remove", "replica",
   "row_format", "secondary_engine", "storage", "tablespace", "upgrade", "validate", "without",
-]
-
-fn is_type(token: Token) -> Bool {
-  name_in(token) is some(name) and (types.has(name) or more_types.has(name))
-}
-
-const more_types: List<Text> = [
-  "blob", "bool", "boolean", "character", "citext", "datetimeoffset", "double", "enum", "integer",
-  "json", "jsonb", "longtext", "mediumtext", "ntext", "number", "smalldatetime", "smallmoney",
-  "sysname", "timestamp", "timestamptz", "uuid", "varchar2",
 ]
 
 const words_after_types: List<Text> = [

@@ -1,5 +1,5 @@
-// Finds the columns that a statement defines, changes and uses. It's only given statements that
-// were understood, and passes over whatever it can't read, so it has no say in which are listed.
+// Finds the columns that a statement defines, changes and uses. It's given a statement once its
+// tables have been understood, and passes over whatever it can't read.
 part of sql
 
 // The part of a statement that names a table's columns. Each case has the table's name, and then
@@ -64,52 +64,10 @@ fn column_uses(table_name: Text, names: [Text]) -> List<Operation> {
   names.map(name => on(table_name, name, :use))
 }
 
-// Takes what follows the table's name in a CREATE TABLE, as does `is_from_query`.
+// Takes what follows the table's name in a CREATE TABLE.
 fn defined_columns(definition: [Token]) -> List<Text> {
   if definition is [:word("as"), ..] | [_, :word("select"), ..] { return [] }
   items_of(definition[1..]).filter_map(item => column_defined_by(item))
-}
-
-fn is_from_query(definition: [Token]) -> Bool {
-  definition is [:word("as"), ..]
-    or definition.has(:word("select"))
-    or (definition.find(:word("values")) is some(at) and definition[at - 1] == :word("as"))
-}
-
-fn column_defined_by(item: [Token]) -> Text? {
-  is_other = item is [:word("constraint" | "check" | "default"), ..]
-    | [:word("period"), :word("for"), ..]
-    | [:word("system"), :word("versioning"), ..]
-  if is_other or is_key(item) or (item is [:word("exclude"), ..] and has_key_list(item[1..])) {
-    return none
-  }
-
-  column_at(item)
-}
-
-// Outside MySQL, a column may be called "key" or "index".
-fn is_key(item: [Token]) -> Bool {
-  match item {
-    [:word("primary" | "foreign" | "unique"), ..] => true
-    [:word("fulltext" | "spatial" | "vector"), :word("key" | "index"), ..] => true
-    [:word("key" | "index" | "fulltext" | "spatial"), ..] => has_key_list(item[1..])
-    else => false
-  }
-}
-
-// Tells the rest of KEY by_name USING btree (name) from that of key varchar(20).
-fn has_key_list(rest: [Token]) -> Bool {
-  match rest {
-    [:symbol('('), ..] => true
-    [:word("using"), ..] | [:word("if"), :word("not"), ..] => true
-    [:word("check" | "default" | "as"), ..] => false
-    [_, :word("using" | "clustered" | "nonclustered"), ..] => true
-    [_, :word("unique"), :symbol('(') | :word("clustered" | "nonclustered"), ..] => true
-    [kind, :symbol('('), :string(_), ..] => kind is not :word("enum" | "set")
-    [_, :symbol('('), first, ..] =>
-      first == :symbol('(') or (name_in(first) is not none and first != :word("max"))
-    else => false
-  }
 }
 
 // Takes what follows the table's name in an ALTER TABLE. Its keys, and an AFTER, may name columns
@@ -234,20 +192,3 @@ fn alters_a_constraint(rest: [Token]) -> Bool {
   rest is [:word("constraint" | "check"), ..]
     | [:word("index"), _, :word("visible" | "invisible" | "ignored" | "not")]
 }
-
-// Reads the first token, in a place where only a name can come.
-fn column_at(rest: [Token]) -> Text? {
-  if begins_with_placeholder(rest) { return none }
-  first = try rest.first()
-  name_in(first) else tokens.name_in_string(first)
-}
-
-fn name_in(token: Token) -> Text? {
-  match token {
-    :word(word) if not is_number(word) => word
-    :quoted(name) => name
-    else => none
-  }
-}
-
-fn is_number(word: Str) -> Bool { word.bytes.all(c => c.is_digit()) }

@@ -232,17 +232,12 @@ fn Cursor.is_at_keyword_argument(self, open: Size?) -> Bool {
     // MySQL's has two arguments, and no unit.
     "datediff" => @at == start and items_of(@tokens[start..]).size == 3
     // SQL Server's takes the type first, and MySQL's last.
-    "convert" if name_in(@tokens[start]) is some(first) and types.has(first) => @at == start
+    "convert" if name_in(@tokens[start]) is some(first) and definitions.convert_types.has(first) =>
+      @at == start
     "convert" => @peek(-1) is some(:symbol(','))
     else => false
   }
 }
-
-const types: List<Text> = [
-  "bigint", "binary", "bit", "char", "date", "datetime", "datetime2", "decimal", "float", "image",
-  "int", "money", "nchar", "numeric", "nvarchar", "real", "smallint", "text", "time", "tinyint",
-  "uniqueidentifier", "varbinary", "varchar", "xml",
-]
 
 fn Cursor.function_at(self, open: Size?) -> Str {
   if open is some(at) and @tokens.get(at - 1) is some(:word(name)) { name } else { "" }

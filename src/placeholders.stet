@@ -1,11 +1,6 @@
 // Finds names such as users_${env}, which a tool like Flyway fills in before the script runs.
 part of sql
 
-// The $ is part of a word, and the brace is a token of its own.
-fn begins_with_placeholder(rest: [Token]) -> Bool {
-  rest is [:word(start), :symbol('{'), ..] and start.ends_with("$")
-}
-
 // Whether a list of columns comes first, and has a placeholder in the name of one.
 fn lists_a_placeholder(rest: [Token]) -> Bool {
   rest is [:symbol('('), first, ..]

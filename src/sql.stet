@@ -1,8 +1,9 @@
 // Works out what a statement does to tables and columns. One that isn't fully understood is
 // unrecognized, since a guess could hide a table that it uses.
+import ./definitions { column_at, column_defined_by, is_from_query, is_key }
 import ./rehearsal { Action, Column, ColumnAction }
 import ./token_lists { after_parentheses, find_keyword, items_of }
-import ./tokens { Token }
+import ./tokens { Token, begins_with_placeholder, is_number, name_in }
 
 part alterations, columns, cursor, expressions, placeholders, queries, table_names
 
@@ -142,7 +143,7 @@ fn Parser.create_table(edit self) -> Parsed {
   operations.push(
     :certain(if is_conditional { :create_if_missing(name, none) } else { :create(name, none) })
   )
-  if has_autoincrement(definition) {
+  if definitions.has_autoincrement(definition) {
     operations.push(:certain(:create_if_missing("sqlite_sequence", none)))
   }
 
@@ -161,18 +162,6 @@ fn is_followed_by_select(name: Text, definition: [Token], mentions: [Mention]) -
 
   sources = mentions.filter(it => not it.is_foreign_key).map(it => it.name.key)
   sources.is_empty() or sources.has(name) or between.any(it => it is :word("begin" | "commit"))
-}
-
-// Outside SQLite, a column or a table may be called "autoincrement". The keyword comes later in a
-// column's definition, and a query has none of those.
-fn has_autoincrement(definition: [Token]) -> Bool {
-  if definition.first() is some(:word("as")) { return false }
-  for at in 1..definition.size {
-    is_name = definition[at - 1] is :symbol('(' | ',' | '.') | :word("references")
-    if definition[at] is :word("autoincrement") and not is_name { return true }
-  }
-
-  false
 }
 
 fn Parser.create_index(edit self) -> Parsed {

@@ -250,3 +250,18 @@ fn unquote(written: Str, quote: Str) -> Text {
 pub fn name_in_string(token: Token) -> Text? {
   if token is :string(written) and written.starts_with("'") { unquote(written, "'") } else { none }
 }
+
+pub fn name_in(token: Token) -> Text? {
+  match token {
+    :word(word) if not is_number(word) => word
+    :quoted(name) => name
+    else => none
+  }
+}
+
+pub fn is_number(word: Str) -> Bool { word.bytes.all(c => c.is_digit()) }
+
+// The $ is part of a word, and the brace is a token of its own.
+pub fn begins_with_placeholder(rest: [Token]) -> Bool {
+  rest is [:word(start), :symbol('{'), ..] and start.ends_with("$")
+}
