@@ -1,6 +1,7 @@
 // Follows a statement's tokens, to tell which of its semicolons end it. One inside parentheses, or
 // in the body of a trigger or a procedure, ends nothing. If it did, the body's statements would be
 // rehearsed as if they ran at once. So when in doubt, a body goes on.
+import ./missing_semicolons
 import ./tokens { Token }
 
 // A block may have IF, ELSE or WHILE before it. A routine is a trigger, a procedure or the like.
@@ -44,12 +45,11 @@ pub fn Nesting.follow(edit self, token: Token, earlier: [Token]) {
 // Tells a block's BEGIN from a transaction's, and from a name, by the tokens on either side of it.
 // Those before it may be a whole statement with no semicolon.
 fn Nesting.is_block(self, before: [Token], next: Token) -> Bool {
-  if not tokens.may_begin_statement(before) { return false }
+  if tokens.surely_expects_name(before) { return false }
   if @body is some(:routine) { return true }  // Its body may begin with BEGIN TRAN.
   if next is :word(word) and transaction_words.has(word) { return false }
   if before.is_empty() { return next is not (:symbol(';') | :unclear) }
-  if @body is some(:block) or tokens.has_condition(before) { return true }
-  next is :word(word) and not words_after_names.has(word) and not is_before_name(before)
+  @has_block() or missing_semicolons.begins_block(before, next)
 }
 
 // After BEGIN, these start a transaction.
@@ -57,29 +57,6 @@ const transaction_words: List<Text> = [
   "transaction", "tran", "work", "deferred", "immediate", "exclusive", "isolation", "read",
   "deferrable", "distributed",
 ]
-
-// No block's first statement begins with one of these.
-const words_after_names: List<Text> = [
-  "and", "as", "asc", "at", "between", "cascade", "collate", "cross", "desc", "div", "else", "end",
-  "escape", "except", "from", "full", "glob", "group", "having", "ilike", "in", "inner",
-  "intersect", "into", "is", "isnull", "join", "left", "like", "limit", "match", "mod", "natural",
-  "not", "notnull", "nulls", "offset", "on", "or", "order", "regexp", "restrict", "returning",
-  "right", "rlike", "similar", "then", "to", "union", "using", "when", "where", "xor",
-]
-
-// Here any word may follow the name, such as a type, or the SET of UPDATE orders o SET.
-fn is_before_name(before: [Token]) -> Bool {
-  match before {
-    [.., :symbol('@' | '.'), _] => false
-    [:word("update" | "truncate")] | [:word("create" | "alter" | "drop" | "update"), _] => true
-    [.., :word("table"), :word("only")] => true
-    [.., :word("change"), _] | [.., :word("change"), :word("column"), _] =>
-      before[0] == :word("alter")
-    [.., :word(last)] => last is "as" | "table" | "exists" | "constraint" | "references" | "alter"
-      | "change" | "modify" | "interval"
-    else => false
-  }
-}
 
 fn announced_body(word: Str, earlier: [Token]) -> Body? {
   if earlier.is_empty() {
@@ -91,8 +68,7 @@ fn announced_body(word: Str, earlier: [Token]) -> Body? {
   // A table, a view or a column may be called "event", too.
   is_first = earlier[0] is :word("create" | "alter")
     and not earlier.any(token => token is :word("table" | "index" | "view"))
-  is_later = word != "event" and earlier.last() is some(:word("create" | "alter" | "replace"))
-  if is_first or is_later { :routine } else { none }
+  if is_first or missing_semicolons.begins_routine(earlier, word) { :routine } else { none }
 }
 
 fn Nesting.follow_body(edit self, word: Str, earlier: [Token]) {

@@ -45,7 +45,10 @@ fn Parser.mentions_in_rest(edit self, start: Clause) -> List<Mention> {
       if @checks_foreign_keys { mentions.push(Mention { name, is_foreign_key: true }) }
     } else if @input.eat("partition by") {
       continue
-    } else if outer.is_empty() and @input.may_begin_a_command() {
+    } else if outer.is_empty() and @input.is_at_related_table() {
+      fail Unrecognized {}
+    } else if outer.is_empty()
+        and missing_semicolons.begins_statement(@input.earlier(), @input.rest()) {
       fail Unrecognized {}
     } else if clause is :tables and @input.is_at_alias_of_target(mentions, outer) {
       fail Unrecognized {}
@@ -89,6 +92,10 @@ fn Cursor.step(edit self, clause: Clause) -> Clause {
     return clause
   }
 
+  if missing_semicolons.breaks_statement(@tokens[@at], is_in_alteration: clause is :alteration) {
+    fail Unrecognized {}
+  }
+
   if @may_hide_a_table(clause) { fail Unrecognized {} }
 
   @at += 1
@@ -123,81 +130,17 @@ const harmless_phrases: List<Text> = [
   "start with",
 ]
 
-// Outside parentheses, these begin another statement or lead to another table. Inside, they may be
-// the names of columns.
-const command_words: List<Text> = [
-  "call", "exec", "execute", "go", "inherit", "inherits", "merge", "partition", "rollback",
-  "truncate",
-]
-
-// These begin another statement too, unless they stand where a column's name would.
-const command_words_or_names: List<Text> = [
-  "analyze", "backup", "copy", "dbcc", "declare", "deny", "grant", "pragma", "print", "raiserror",
-  "reindex", "revoke", "throw", "vacuum", "waitfor",
-]
-
-// A keyword may follow these in a routine's body, but only a name does in a statement that's read.
-const more_words_before_names: List<Text> = [
-  "as", "on", "then", "else", "exists", "alter", "change", "drop", "modify", "rename", "after",
-]
-
-// ALTER TABLE has no DROP or ALTER of these.
-const other_objects: List<Text> = ["view", "procedure", "proc", "function", "trigger", "sequence"]
-
-// SQL Server needs no semicolon between statements, and elsewhere one may have been forgotten.
-fn Cursor.may_begin_a_command(self) -> Bool {
-  some(:word(word)) = @peek() else return false
-  if command_words.has(word) { return true }
-  if word == "select" { return not has_room_for_select(@earlier()) }
-  if tokens.expects_name(@earlier()) { return false }
-  if @peek(-1) is some(:word(previous)) and more_words_before_names.has(previous) { return false }
-
-  next = @peek(1)
-  is_on_a_table = @peek(3) is some(:word("on"))
-  match word {
-    "use" => next is not some(:word("index" | "key"))
-    "comment" => next is some(:word("on"))
-    "lock" => next is some(:word("tables"))
-    "enable" | "disable" => next is some(:word("trigger")) and is_on_a_table
-    "drop" | "alter" if next is some(:word("index")) => is_on_a_table
-    "drop" | "alter" => next is some(:word(kind))
-      and other_objects.has(kind)
-      and @peek(2) is some(:word(_) | :quoted(_))
-    "set" => next is some(:symbol('@') | :word("identity_insert"))
-      or (@peek(2) is some(:word("on" | "off")) and next is not some(:word("null" | "default")))
-    else => command_words_or_names.has(word)
-  }
+// Outside parentheses, these lead to another table. Inside, they may be the names of columns.
+fn Cursor.is_at_related_table(self) -> Bool {
+  @peek() is some(:word("inherit" | "inherits" | "partition"))
 }
 
-// Whether a SELECT that comes next, outside parentheses, can be part of the same statement.
-fn has_room_for_select(earlier: [Token]) -> Bool {
-  match earlier {
-    _ if not tokens.may_begin_statement(earlier) => true
-    [.., :word("as" | "union" | "intersect" | "except" | "minus")] => true
-    [.., :word("union" | "intersect" | "except" | "minus"), :word("all")] => true
-    [:word("insert" | "replace"), ..] => not has_rows(earlier)
-    [:word("create"), :word("table" | "unlogged"), ..] => not is_from_query(earlier)
-    else => false
-  }
-}
-
-// Whether the start of an INSERT has said where its rows come from.
-fn has_rows(insert: [Token]) -> Bool {
-  insert.has(:word("select"))
-    or find_keyword(insert, rest => {
-      rest is [:word("values" | "set"), ..] | [:word("value"), :symbol('('), ..]
-    }) is not none
-}
-
-// Whether the next token may name a table in a way that isn't read here, or may begin another
-// statement, as it does when a semicolon is missing.
+// Whether the next token may name a table in a way that isn't read here.
 fn Cursor.may_hide_a_table(self, clause: Clause) -> Bool {
-  if @peek() is some(:symbol(';')) { return true }
   some(:word(word)) = @peek() else return false
   next = @peek(1)
   match word {
-    "create" | "insert" | "update" | "delete" | "table" | "into" => true
-    "drop" | "alter" => clause is not :alteration
+    "table" | "into" => true
     "rename" => not (next is some(:word("column" | "constraint" | "index" | "key"))
       or @peek(2) is some(:word("to")))
     "set" => next is some(:word("schema"))

@@ -1,6 +1,7 @@
 // Works out what a statement does to tables and columns. One that isn't fully understood is
 // unrecognized, since a guess could hide a table that it uses.
 import ./definitions { column_at, column_defined_by, is_from_query, is_key }
+import ./missing_semicolons
 import ./rehearsal { Action, Column, ColumnAction }
 import ./token_lists { after_parentheses, find_keyword, items_of }
 import ./tokens { Token, begins_with_placeholder, is_number, name_in }
@@ -137,7 +138,8 @@ fn Parser.create_table(edit self) -> Parsed {
 
   // A foreign key may refer to the new table itself, but a query can't read it yet.
   mentions = @mentions_in_rest(:other).filter(it => not (it.is_foreign_key and it.name.key == name))
-  if is_followed_by_select(name, definition, mentions) { fail Unrecognized {} }
+  sources = mentions.filter(it => not it.is_foreign_key).map(it => it.name.key)
+  if missing_semicolons.is_followed_by_select(name, definition, sources) { fail Unrecognized {} }
 
   var operations = uses(mentions.map(it => it.name))
   operations.push(
@@ -148,20 +150,6 @@ fn Parser.create_table(edit self) -> Parsed {
   }
 
   :tables_and_columns(operations, :definition(name, definition))
-}
-
-// MySQL needs no AS between the list of columns and a query, so a SELECT there may be another
-// statement or not. It's another if it reads no table or the new one, or if an IF, a BEGIN or a
-// COMMIT comes between.
-fn is_followed_by_select(name: Text, definition: [Token], mentions: [Mention]) -> Bool {
-  if definition is [_, :word("select"), ..] { return false }
-  rest = definition[(after_parentheses(definition, 0) else return false)..]
-  between = rest[..rest.find(:word("select")) else return false]
-  if tokens.has_condition(between) { return true }
-  if between.has(:word("as")) { return false }
-
-  sources = mentions.filter(it => not it.is_foreign_key).map(it => it.name.key)
-  sources.is_empty() or sources.has(name) or between.any(it => it is :word("begin" | "commit"))
 }
 
 fn Parser.create_index(edit self) -> Parsed {

@@ -167,20 +167,15 @@ pub fn surely_expects_name(earlier: [Token]) -> Bool {
     and expects_name(earlier)
 }
 
-// Whether another statement could begin after these tokens, with no semicolon.
-pub fn may_begin_statement(earlier: [Token]) -> Bool { not surely_expects_name(earlier) }
-
-// Whether an IF or a WHILE begins a statement among these tokens. That of DROP TABLE IF EXISTS
-// doesn't.
-pub fn has_condition(found: [Token]) -> Bool {
-  for at, token in found {
-    if token is not :word("if" | "while") or not may_begin_statement(found[..at]) { continue }
-    rest = found[at + if found.get(at + 1) is some(:word("not")) { 2 } else { 1 }..]
-    if rest is not [:word("exists"), ..] or rest is [_, :symbol('('), ..] { return true }
-  }
-
-  false
+// More words are followed by a name or a value, if the tokens can't be a routine's body.
+pub fn expects_name_outside_body(earlier: [Token]) -> Bool {
+  expects_name(earlier)
+    or (earlier.last() is some(:word(word)) and words_before_names_outside_body.has(word))
 }
+
+const words_before_names_outside_body: List<Text> = [
+  "as", "on", "then", "else", "exists", "alter", "change", "drop", "modify", "rename", "after",
+]
 
 // There's no telling where the later statements begin, so they all become part of this one.
 fn give_up(edit input: Scanner) -> Token {
