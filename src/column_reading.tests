@@ -8,7 +8,7 @@ import ./statements
 fn read(statement: Str, checks_foreign_keys: Bool = true) -> Text {
   var words = List<Text>()
   for found in statements.of(statement) {
-    for operation in sql.operations_of(found.tokens, checks_foreign_keys, reads_columns: true) {
+    for operation in sql.operations_of(found, checks_foreign_keys, reads_columns: true) {
       if operation is :certain(action) and describe(action) is some(word) { words.push(word) }
     }
   }
@@ -426,12 +426,12 @@ test "whatever a statement is, reading its columns changes nothing else about it
     jumble = List.filled_by(rng.below(10), _ => words[rng.below(words.size)]).join(" ")
     text = "{openings[rng.below(openings.size)]} {jumble}"
     for found in statements.of(text + ")".repeat(max(text.count("(") - text.count(")"), 0))) {
-      plain = sql.operations_of(found.tokens, true, reads_columns: false) catch _ {
-        expect sql.operations_of(found.tokens, true, reads_columns: true) fails _
+      plain = sql.operations_of(found, true, reads_columns: false) catch _ {
+        expect sql.operations_of(found, true, reads_columns: true) fails _
         continue
       }
 
-      full = sql.operations_of(found.tokens, true, reads_columns: true)
+      full = sql.operations_of(found, true, reads_columns: true)
       expect full.filter_map(it => without_columns(it)) == plain
     }
   }

@@ -134,16 +134,14 @@ fn entries_in(
 
 fn entries_of(statement: Statement, checks_foreign_keys: Bool, reads_columns: Bool) -> List<Entry> {
   // A statement is listed unless it's understood, and each thing that it does is kept.
-  claim if sql.operations_of(statement.tokens, checks_foreign_keys, reads_columns) fails _ {
+  claim if sql.operations_of(statement, checks_foreign_keys, reads_columns) fails _ {
     result is [:unrecognized(listing), ..]
       and is_listing_of(listing, statement)
       and result[1..]
         == sql.guesses_for(statement.tokens).map(it => Entry.guess(it, statement.line))
   }
 
-  claim if sql.operations_of(
-    statement.tokens, checks_foreign_keys, reads_columns,
-  ) returns operations {
+  claim if sql.operations_of(statement, checks_foreign_keys, reads_columns) returns operations {
     result.size == operations.size and every at, operation in operations {
       match (operation, result[at]) {
         (:certain(action), :action(kept, line)) => kept == action and line == statement.line
@@ -157,7 +155,7 @@ fn entries_of(statement: Statement, checks_foreign_keys: Bool, reads_columns: Bo
     }
   }
 
-  operations = sql.operations_of(statement.tokens, checks_foreign_keys, reads_columns) catch _ {
+  operations = sql.operations_of(statement, checks_foreign_keys, reads_columns) catch _ {
     guesses = sql.guesses_for(statement.tokens).map(guess => Entry.guess(guess, statement.line))
     return [Entry.unrecognized(listing_of(statement))] + guesses
   }

@@ -3,6 +3,7 @@
 import ./definitions { column_at, column_defined_by, is_from_query, is_key }
 import ./missing_semicolons
 import ./rehearsal { Action, Column, ColumnAction }
+import ./statements { Statement }
 import ./token_lists { after_parentheses, find_keyword, items_of }
 import ./tokens { Token, begins_with_placeholder, is_number, name_in }
 
@@ -32,7 +33,7 @@ type Parsed = tables(List<Operation>) | tables_and_columns(List<Operation>, Colu
 
 // What it does to tables comes first, and then what it does to columns.
 pub fn operations_of(
-  statement: [Token],
+  statement: Statement,
   checks_foreign_keys: Bool,
   reads_columns: Bool,
 ) -> List<Operation> {
@@ -43,13 +44,14 @@ pub fn operations_of(
   }
 }
 
-fn parse(statement: [Token], checks_foreign_keys: Bool) -> Parsed {
-  if statement.has(:unclear) { fail Unrecognized {} }
+fn parse(statement: Statement, checks_foreign_keys: Bool) -> Parsed {
+  // Whatever the statement above a block is, it mustn't pass for the whole of this one.
+  if statement.has_block or statement.tokens.has(:unclear) { fail Unrecognized {} }
 
   var parser = Parser {
-    input: Cursor { tokens: statement },
+    input: Cursor { tokens: statement.tokens },
     checks_foreign_keys,
-    allows_single_quotes: statement
+    allows_single_quotes: statement.tokens
       is [:word("create" | "alter" | "drop"), :word("table" | "unlogged"), ..],
   }
 

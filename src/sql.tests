@@ -4,7 +4,7 @@ import ./statements
 fn read(statement: Str, checks_foreign_keys: Bool = true) -> Text {
   var words = List<Text>()
   for found in statements.of(statement) {
-    operations = operations_of(found.tokens, checks_foreign_keys, reads_columns: false) catch _ {
+    operations = operations_of(found, checks_foreign_keys, reads_columns: false) catch _ {
       words.push("unrecognized")
       continue
     }
@@ -161,7 +161,7 @@ test "a schema, a dot in quotes or case in double quotes makes another table" {
   names = ["a", "s.a", "\"s.a\"", "\"A\""].map(name => {
     var keys = List<Operation>()
     for found in statements.of("drop table {name}") {
-      keys.extend(operations_of(found.tokens, checks_foreign_keys: true, reads_columns: false))
+      keys.extend(operations_of(found, checks_foreign_keys: true, reads_columns: false))
     }
 
     keys[0]

@@ -6,7 +6,13 @@ import ./tokens { Token }
 const indents = ascii_set(" \t")
 
 // `tokens` leaves out the semicolon, and `text` has it.
-pub data Statement { line: Int, last_line: Int, text: Str, tokens: List<Token> }
+pub data Statement {
+  line: Int,
+  last_line: Int,
+  text: Str,
+  tokens: List<Token>,
+  has_block: Bool,  // It's a block such as BEGIN … END, or runs into one for want of a semicolon.
+}
 
 // Gives the statements of a script, in order.
 pub type Reader { pub readonly rest: Str, size: Size, lines: scan.LineIndex, first_line: Int }
@@ -30,12 +36,12 @@ pub Reader is Iterator {
     if start.is_empty() { return none }
 
     var input = scan.new(start)
-    found = read_statement(edit input)
+    (found, has_block) = read_statement(edit input)
     if is_followed_by_rows(input.text_since(0)) { skip_through_line(edit input, ends_rows) }
     text = start[..input.offset()].trim_end_chars(tokens.blanks)
     @rest = start[text.size..]
     line = @first_line - 1 + @lines.line_at(@size - start.size)
-    Statement { line, last_line: line + text.count("\n"), text, tokens: found }
+    Statement { line, last_line: line + text.count("\n"), text, tokens: found, has_block }
   }
 }
 
@@ -49,28 +55,29 @@ fn skip_to_statement(text: Str) -> Str {
   }
 }
 
-fn read_statement(edit input: Scanner) -> List<Token> {
+// Returns its tokens, and whether it has a block.
+fn read_statement(edit input: Scanner) -> (List<Token>, Bool) {
   // A client's commands and MySQL's # comments end with their line.
   if input.peek_byte() is some('\\' | '.' | '#') {
     tokens.skip_line(edit input)
-    return [:unclear]
+    return ([:unclear], false)
   }
 
   // After MySQL's DELIMITER command, semicolons end nothing until a "DELIMITER ;" restores them.
   if input.rest.first_bytes(10).trim_end().equals_no_case_ascii("delimiter") {
     skip_through_line(edit input, line => line.lower_ascii().words().list() is ["delimiter", ";"])
-    return [:unclear]
+    return ([:unclear], false)
   }
 
   if input.peek_byte() == '/' and not input.rest.starts_with("/*") {
     _ = input.eat("/")  // This has Oracle's client run the block above.
-    return [:unclear]
+    return ([:unclear], false)
   }
 
   var found = List<Token>(), open = Nesting.new(), before_token = input
   while tokens.next(edit input, open.is_in_array()) is some(token) {
     if token is :word("go") and not tokens.expects_name(found) and eat_rest_of_go(edit input) {
-      if found.is_empty() { return [:unclear] }
+      if found.is_empty() { return ([:unclear], false) }
       input = before_token
       break
     }
@@ -81,9 +88,7 @@ fn read_statement(edit input: Scanner) -> List<Token> {
     before_token = input
   }
 
-  // Whatever the statement above a block is, it mustn't pass for the whole of this one.
-  if open.has_block() { found.push(:unclear) }
-  found
+  (found, open.has_block())
 }
 
 // In SQL Server, a line with only GO and perhaps a count ends even the body of a procedure. Call
