@@ -8,7 +8,9 @@ import ./statements
 fn read(statement: Str, checks_foreign_keys: Bool = true) -> Text {
   var words = List<Text>()
   for found in statements.of(statement) {
-    for operation in sql.operations_of(found, checks_foreign_keys, reads_columns: true) {
+    meaning = sql.meaning_of(found, checks_foreign_keys, reads_columns: true)
+    :operations(operations) = meaning else continue
+    for operation in operations {
       if operation is :certain(action) and describe(action) is some(word) { words.push(word) }
     }
   }
@@ -410,13 +412,14 @@ const pieces = """
   select
   """
 
-fn without_columns(operation: sql.Operation) -> sql.Operation? {
-  match operation {
+fn without_columns(meaning: sql.Meaning) -> sql.Meaning {
+  :operations(operations) = meaning else return meaning
+  :operations(operations.filter_map(operation => match operation {
     :certain(:column(_, _)) => none
-    :certain(:create(name, _)) => :certain(:create(name, none))
-    :certain(:create_if_missing(name, _)) => :certain(:create_if_missing(name, none))
-    else => operation
-  }
+    :certain(:create(name, _)) => sql.Operation.certain(:create(name, none))
+    :certain(:create_if_missing(name, _)) => sql.Operation.certain(:create_if_missing(name, none))
+    else => some(operation)
+  }))
 }
 
 test "whatever a statement is, reading its columns changes nothing else about it" (seed: u32) {
@@ -426,13 +429,13 @@ test "whatever a statement is, reading its columns changes nothing else about it
     jumble = List.filled_by(rng.below(10), _ => words[rng.below(words.size)]).join(" ")
     text = "{openings[rng.below(openings.size)]} {jumble}"
     for found in statements.of(text + ")".repeat(max(text.count("(") - text.count(")"), 0))) {
-      plain = sql.operations_of(found, true, reads_columns: false) catch _ {
-        expect sql.operations_of(found, true, reads_columns: true) fails _
+      plain = sql.meaning_of(found, true, reads_columns: false) catch _ {
+        expect sql.meaning_of(found, true, reads_columns: true) fails _
         continue
       }
 
-      full = sql.operations_of(found, true, reads_columns: true)
-      expect full.filter_map(it => without_columns(it)) == plain
+      full = sql.meaning_of(found, true, reads_columns: true)
+      expect without_columns(full) == plain
     }
   }
 }

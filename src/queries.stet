@@ -32,32 +32,32 @@ fn Parser.mentions_in_rest(edit self, start: Clause) -> List<Mention> {
       }
     } else if clause is :table_expected {
       if @input.eat("lateral") { continue }
-      if @input.eat("rows from") or @input.is_at_row_limit() { fail Unrecognized {} }
+      if @input.eat("rows from") or @input.is_at_row_limit() { fail NotUnderstood {} }
       name = @table_name()
       is_function = @input.peek() is some(:symbol('('))
         and not (@input.peek(1) is some(:word(word)) and table_hints.has(word))
       if not is_function { mentions.push(Mention { name }) }
       clause = :tables
     } else if @input.eat_symbol(')') or @input.eat_symbol(']') {
-      clause = outer.pop() else fail Unrecognized {}
+      clause = outer.pop() else fail NotUnderstood {}
     } else if @input.eat("references") {
       name = @table_name()
       if @checks_foreign_keys { mentions.push(Mention { name, is_foreign_key: true }) }
     } else if @input.eat("partition by") {
       continue
     } else if outer.is_empty() and @input.is_at_related_table() {
-      fail Unrecognized {}
+      fail NotUnderstood {}
     } else if outer.is_empty()
         and missing_semicolons.begins_statement(@input.earlier(), @input.rest()) {
-      fail Unrecognized {}
+      fail NotUnderstood {}
     } else if clause is :tables and @input.is_at_alias_of_target(mentions, outer) {
-      fail Unrecognized {}
+      fail NotUnderstood {}
     } else {
       clause = @input.step(clause)
     }
   }
 
-  if clause is :table_expected or not outer.is_empty() { fail Unrecognized {} }
+  if clause is :table_expected or not outer.is_empty() { fail NotUnderstood {} }
   mentions
 }
 
@@ -93,10 +93,10 @@ fn Cursor.step(edit self, clause: Clause) -> Clause {
   }
 
   if missing_semicolons.breaks_statement(@tokens[@at], is_in_alteration: clause is :alteration) {
-    fail Unrecognized {}
+    fail NotUnderstood {}
   }
 
-  if @may_hide_a_table(clause) { fail Unrecognized {} }
+  if @may_hide_a_table(clause) { fail NotUnderstood {} }
 
   @at += 1
   match (@tokens[@at - 1], clause) {

@@ -33,10 +33,8 @@ pub type Draft {
 }
 
 type Entry =
-  | action(Action, line: Int)
-  | built_in_use(Text, line: Int)
-  | owner_change(Text, Unrecognized)
-  | serial_rename(from: Text, to: Text, Unrecognized)
+  | operation(sql.Operation, line: Int)
+  | doubt(sql.Doubt, Unrecognized)  // It has its listing, in case it isn't rehearsed.
   | unrecognized(Unrecognized)
   | guess(sql.Guess, line: Int)  // This follows the listing of its statement.
 
@@ -134,38 +132,31 @@ fn entries_in(
 
 fn entries_of(statement: Statement, checks_foreign_keys: Bool, reads_columns: Bool) -> List<Entry> {
   // A statement is listed unless it's understood, and each thing that it does is kept.
-  claim if sql.operations_of(statement, checks_foreign_keys, reads_columns) fails _ {
+  claim if sql.meaning_of(statement, checks_foreign_keys, reads_columns) fails _ {
     result is [:unrecognized(listing), ..]
       and is_listing_of(listing, statement)
       and result[1..]
         == sql.guesses_for(statement.tokens).map(it => Entry.guess(it, statement.line))
   }
 
-  claim if sql.operations_of(statement, checks_foreign_keys, reads_columns) returns operations {
-    result.size == operations.size and every at, operation in operations {
-      match (operation, result[at]) {
-        (:certain(action), :action(kept, line)) => kept == action and line == statement.line
-        (:use_built_in(name), :built_in_use(kept, line)) => kept == name and line == statement.line
-        (:change_owner(name), :owner_change(kept, listing)) =>
-          kept == name and is_listing_of(listing, statement)
-        (:rename_serial(from, to), :serial_rename(kept_from, kept_to, listing)) =>
-          kept_from == from and kept_to == to and is_listing_of(listing, statement)
-        else => false
-      }
+  claim if sql.meaning_of(statement, checks_foreign_keys, reads_columns) returns meaning {
+    match meaning {
+      :operations(operations) =>
+        result == operations.map(operation => Entry.operation(operation, statement.line))
+      :doubt(doubt) =>
+        result is [:doubt(kept, listing)] and kept == doubt and is_listing_of(listing, statement)
     }
   }
 
-  operations = sql.operations_of(statement, checks_foreign_keys, reads_columns) catch _ {
+  meaning = sql.meaning_of(statement, checks_foreign_keys, reads_columns) catch _ {
     guesses = sql.guesses_for(statement.tokens).map(guess => Entry.guess(guess, statement.line))
     return [Entry.unrecognized(listing_of(statement))] + guesses
   }
 
-  operations.map(operation => match operation {
-    :certain(action) => :action(action, statement.line)
-    :use_built_in(target) => :built_in_use(target, statement.line)
-    :change_owner(target) => :owner_change(target, listing_of(statement))
-    :rename_serial(from, to) => :serial_rename(from, to, listing_of(statement))
-  })
+  match take meaning {
+    :operations(operations) => operations.map(operation => :operation(operation, statement.line))
+    :doubt(doubt) => [:doubt(doubt, listing_of(statement))]
+  }
 }
 
 spec fn is_listing_of(listing: Unrecognized, statement: Statement) -> Bool {
@@ -176,7 +167,7 @@ spec fn is_listing_of(listing: Unrecognized, statement: Statement) -> Bool {
 spec fn has_table_like_serial(drafts: [Draft]) -> Bool {
   any draft in drafts {
     any entry in draft.entries {
-      entry is :action(:create(name, _) | :create_if_missing(name, _), _)
+      entry is :operation(:certain(:create(name, _) | :create_if_missing(name, _)), _)
         and sql.is_like_serial(name)
     }
   }
@@ -187,10 +178,10 @@ spec fn has_all_made(names: Set<Text>, drafts: [Draft]) -> Bool {
   every draft in drafts {
     every entry in draft.entries {
       match entry {
-        :action(action, _) => every name: Text {
+        :operation(:certain(action), _) => every name: Text {
           names.has(name) or not rehearsal.makes(action, name)
         }
-        :serial_rename(from, to, _) =>
+        :doubt(:rename_serial(from, to), _) =>
           names.has(to) or not (has_table_like_serial(drafts) or names.has(from))
         else => true
       }
@@ -211,8 +202,8 @@ spec fn is_taken_for_table(drafts: [Draft], name: Text) -> Bool {
 // What a recognized statement does, unless that's only a use.
 spec fn change_in(entry: Entry, drafts: [Draft]) -> Action? {
   match entry {
-    :action(action, _) if action is not (:use(_) | :column(_, :use)) => action
-    :serial_rename(from, to, _) if is_taken_for_table(drafts, from) => :rename(from, to)
+    :operation(:certain(action), _) if action is not (:use(_) | :column(_, :use)) => action
+    :doubt(:rename_serial(from, to), _) if is_taken_for_table(drafts, from) => :rename(from, to)
     else => none
   }
 }
@@ -232,11 +223,11 @@ spec fn is_checked(drafts: [Draft], column: Column) -> Bool {
 // is a guess about a table that is, or is about a column that isn't checked.
 spec fn step_for(entry: Entry, script: Text, drafts: [Draft]) -> Step? {
   match entry {
-    :action(:column(column, _), _) if not is_checked(drafts, column) => none
-    :action(action, line) => Step { action, script, line }
-    :built_in_use(name, line) | :owner_change(name, Unrecognized { line, .. })
+    :operation(:certain(:column(column, _)), _) if not is_checked(drafts, column) => none
+    :operation(:certain(action), line) => Step { action, script, line }
+    :operation(:use_built_in(name), line) | :doubt(:change_owner(name), Unrecognized { line, .. })
       if is_own(drafts, name) => Step { action: :use(name), script, line }
-    :serial_rename(from, to, Unrecognized { line, .. })
+    :doubt(:rename_serial(from, to), Unrecognized { line, .. })
       if is_taken_for_table(drafts, from) => Step { action: :rename(from, to), script, line }
     :guess(:create(name), line) if not is_own(drafts, name) => Step {
       action: :create_if_missing(name, none),
@@ -255,8 +246,8 @@ spec fn step_for(entry: Entry, script: Text, drafts: [Draft]) -> Step? {
 spec fn listing_for(entry: Entry, drafts: [Draft]) -> Unrecognized? {
   match entry {
     :unrecognized(listing) => listing
-    :owner_change(name, listing) if not is_own(drafts, name) => listing
-    :serial_rename(from, _, listing) if not is_taken_for_table(drafts, from) => listing
+    :doubt(:change_owner(name), listing) if not is_own(drafts, name) => listing
+    :doubt(:rename_serial(from, _), listing) if not is_taken_for_table(drafts, from) => listing
     else => none
   }
 }
@@ -278,9 +269,9 @@ pub spec fn are_resolved(found: [Script], drafts: [Draft]) -> Bool {
 // The table that an entry uses in any way, and its line.
 spec fn use_in(entry: Entry) -> (Text, Int)? {
   match entry {
-    :action(:use(name), line) | :built_in_use(name, line) => (name, line)
-    :owner_change(name, listing) => (name, listing.line)
-    :action(_, _) | :serial_rename(_, _, _) | :unrecognized(_) | :guess(_, _) => none
+    :operation(:certain(:use(name)), line) | :operation(:use_built_in(name), line) => (name, line)
+    :doubt(:change_owner(name), listing) => (name, listing.line)
+    :operation(_, _) | :doubt(_, _) | :unrecognized(_) | :guess(_, _) => none
   }
 }
 
@@ -309,10 +300,12 @@ pub proof fn no_use_of_an_own_column_is_left_out(
 ) {
   require are_resolved(found, drafts), at < drafts.size, is_own(drafts, column.table_name)
   require any draft in drafts {
-    any entry in draft.entries { entry is :action(action, _) and action.gives(column) }
+    any entry in draft.entries {
+      entry is :operation(:certain(action), _) and action.gives(column)
+    }
   }
 
-  require drafts[at].entries.has(:action(:column(column, :use), line))
+  require drafts[at].entries.has(:operation(:certain(:column(column, :use)), line))
   claim found[at].steps.has(Step { action: :column(column, :use), script: found[at].name, line })
 
   prove any action in changes_in(drafts) { action.gives(column) }
@@ -332,8 +325,8 @@ pub proof fn no_guess_touches_an_own_table(
   require rehearsal.makes(step.action, name) or rehearsal.removes(step.action, name)
   claim any entry in drafts[at].entries {
     match entry {
-      :action(action, line) => step.action == action and step.line == line
-      :serial_rename(from, to, listing) => step.action == :rename(from, to)
+      :operation(:certain(action), line) => step.action == action and step.line == line
+      :doubt(:rename_serial(from, to), listing) => step.action == :rename(from, to)
         and step.line == listing.line
         and listing_for(entry, drafts) is none
       else => false
@@ -351,7 +344,7 @@ pub proof fn no_rename_of_an_own_table_is_left_out(
   listing: Unrecognized,
 ) {
   require are_resolved(found, drafts), at < drafts.size, is_own(drafts, from)
-  require drafts[at].entries.has(:serial_rename(from, to, listing))
+  require drafts[at].entries.has(:doubt(:rename_serial(from, to), listing))
   claim is_own(drafts, to)
   claim found[at].steps.has(Step {
     action: :rename(from, to),
@@ -366,7 +359,8 @@ pub fn resolve(take drafts: List<Draft>) -> List<Script> {
 
   spec all = drafts
   has_serial_name = drafts.any(draft => draft.entries.any(entry => {
-    entry is :action(:create(name, _) | :create_if_missing(name, _), _) and sql.is_like_serial(name)
+    entry is :operation(:certain(:create(name, _) | :create_if_missing(name, _)), _)
+      and sql.is_like_serial(name)
   }))
 
   own = own_tables(drafts, has_serial_name)
@@ -414,8 +408,8 @@ fn own_tables(drafts: [Draft], has_serial_name: Bool) -> Set<Text> {
 // The table that an entry makes, whichever others are the project's own.
 fn made_outright(entry: Entry, has_serial_name: Bool) -> Str? {
   match entry {
-    :action(action, _) => action.made()
-    :serial_rename(_, to, _) if has_serial_name => to
+    :operation(:certain(action), _) => action.made()
+    :doubt(:rename_serial(_, to), _) if has_serial_name => to
     else => none
   }
 }
@@ -424,14 +418,14 @@ fn serial_renames(drafts: [Draft]) -> List<(Text, Text)> {
   claim every (from, to) in result { is_own(drafts, to) or not is_own(drafts, from) }
   claim every draft in drafts {
     every entry in draft.entries {
-      entry is not :serial_rename(from, to, _) or result.has((from, to))
+      entry is not :doubt(:rename_serial(from, to), _) or result.has((from, to))
     }
   }
 
   var renames = List<(Text, Text)>()
   for draft in drafts {
     for entry in draft.entries {
-      if entry is :serial_rename(from, to, _) { renames.push((from, to)) }
+      if entry is :doubt(:rename_serial(from, to), _) { renames.push((from, to)) }
     }
   }
 
@@ -444,9 +438,10 @@ fn checked_columns(drafts: [Draft], own: Set<Text>, has_serial_name: Bool) -> Se
   claim every column: Column { result.has(column) == is_checked(drafts, column) }
 
   changes = drafts.flat_map(draft => draft.entries.filter_map(entry => match entry {
-    :action(:use(_) | :column(_, :use), _) => none
-    :action(action, _) => some(action)
-    :serial_rename(from, to, _) if has_serial_name or own.has(from) => Action.rename(from, to)
+    :operation(:certain(:use(_) | :column(_, :use)), _) => none
+    :operation(:certain(action), _) => some(action)
+    :doubt(:rename_serial(from, to), _) if has_serial_name or own.has(from) =>
+      Action.rename(from, to)
     else => none
   }))
 
@@ -473,17 +468,16 @@ fn resolve_draft(
   var steps = List<Step>(), unrecognized = List<Unrecognized>()
   for entry in take entries {
     match take entry {
-      :action(:column(column, _), _) if not checked.has(column) => {}
-      :action(action, line) => steps.push(Step { action, script: name, line })
-      :built_in_use(target, line) if own.has(target) =>
+      :operation(:certain(:column(column, _)), _) if not checked.has(column) => {}
+      :operation(:certain(action), line) => steps.push(Step { action, script: name, line })
+      :operation(:use_built_in(target), line) if own.has(target) =>
         steps.push(Step { action: :use(target), script: name, line })
-      :built_in_use(_, _) => {}
-      :owner_change(target, listing) if own.has(target) =>
+      :operation(:use_built_in(_), _) => {}
+      :doubt(:change_owner(target), listing) if own.has(target) =>
         steps.push(Step { action: :use(target), script: name, line: listing.line })
-      :serial_rename(from, to, listing) if has_serial_name or own.has(from) =>
+      :doubt(:rename_serial(from, to), listing) if has_serial_name or own.has(from) =>
         steps.push(Step { action: :rename(from, to), script: name, line: listing.line })
-      :owner_change(_, listing) | :serial_rename(_, _, listing) | :unrecognized(listing) =>
-        unrecognized.push(listing)
+      :doubt(_, listing) | :unrecognized(listing) => unrecognized.push(listing)
       :guess(:create(target) | :drop(target), _) if own.has(target) => {}
       :guess(:create(target), line) =>
         steps.push(Step { action: :create_if_missing(target, none), script: name, line })

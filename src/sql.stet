@@ -9,14 +9,20 @@ import ./tokens { Token, begins_with_placeholder, is_number, name_in }
 
 part alterations, columns, cursor, expressions, placeholders, queries, table_names
 
-pub type Unrecognized {}
+pub type NotUnderstood {}
 
-// What a statement does to one table, as far as the statement alone can say.
+// What a statement does, as far as the statement alone can say.
+pub type Meaning = operations(List<Operation>) | doubt(Doubt)
+
 pub type Operation =
   | certain(Action)
+  | use_built_in(Text)  // The project may have a table of its own with this name.
+
+// An ALTER TABLE that may not be about a table. The other scripts settle whether it's rehearsed or
+// listed.
+pub type Doubt =
   | change_owner(Text)  // Postgres alters a sequence's or a view's owner as if it were a table.
   | rename_serial(from: Text, to: Text)  // It does the same to rename a serial column's sequence.
-  | use_built_in(Text)  // The project may have a table of its own with this name.
 
 // What an unrecognized statement seems to do to a name, such as a view's.
 pub type Guess = create(Text) | drop(Text)
@@ -29,24 +35,24 @@ type Parser {
 }
 
 // What a statement does to tables, and the part of it that would have to be read for columns.
-type Parsed = tables(List<Operation>) | tables_and_columns(List<Operation>, ColumnPart)
+type Parsed =
+  | tables(List<Operation>)
+  | tables_and_columns(List<Operation>, ColumnPart)
+  | doubt(Doubt)
 
 // What it does to tables comes first, and then what it does to columns.
-pub fn operations_of(
-  statement: Statement,
-  checks_foreign_keys: Bool,
-  reads_columns: Bool,
-) -> List<Operation> {
+pub fn meaning_of(statement: Statement, checks_foreign_keys: Bool, reads_columns: Bool) -> Meaning {
   match take parse(statement, checks_foreign_keys) {
     :tables_and_columns(operations, part) if reads_columns =>
-      with_columns(operations, part, checks_foreign_keys)
-    :tables_and_columns(operations, _) | :tables(operations) => operations
+      :operations(with_columns(operations, part, checks_foreign_keys))
+    :tables_and_columns(operations, _) | :tables(operations) => :operations(operations)
+    :doubt(doubt) => :doubt(doubt)
   }
 }
 
 fn parse(statement: Statement, checks_foreign_keys: Bool) -> Parsed {
   // Whatever the statement above a block is, it mustn't pass for the whole of this one.
-  if statement.has_block or statement.tokens.has(:unclear) { fail Unrecognized {} }
+  if statement.has_block or statement.tokens.has(:unclear) { fail NotUnderstood {} }
 
   var parser = Parser {
     input: Cursor { tokens: statement.tokens },
@@ -56,7 +62,7 @@ fn parse(statement: Statement, checks_foreign_keys: Bool) -> Parsed {
   }
 
   parsed = parser.statement()
-  if parser.input.peek() is not none { fail Unrecognized {} }
+  if parser.input.peek() is not none { fail NotUnderstood {} }
   parsed
 }
 
@@ -96,7 +102,7 @@ fn Parser.statement(edit self) -> Parsed {
     return :tables([])
   }
 
-  fail Unrecognized {}
+  fail NotUnderstood {}
 }
 
 const insert_openings: List<Text> = [
@@ -133,15 +139,15 @@ fn uses(names: [Name]) -> List<Operation> {
 fn Parser.create_table(edit self) -> Parsed {
   is_conditional = @input.eat("if not exists")
   name = @table_name().key
-  if @input.peek() is not some(:symbol('(') | :word("as")) { fail Unrecognized {} }
+  if @input.peek() is not some(:symbol('(') | :word("as")) { fail NotUnderstood {} }
 
   definition = @input.rest()
-  if lists_a_placeholder(definition) { fail Unrecognized {} }
+  if lists_a_placeholder(definition) { fail NotUnderstood {} }
 
   // A foreign key may refer to the new table itself, but a query can't read it yet.
   mentions = @mentions_in_rest(:other).filter(it => not (it.is_foreign_key and it.name.key == name))
   sources = mentions.filter(it => not it.is_foreign_key).map(it => it.name.key)
-  if missing_semicolons.is_followed_by_select(name, definition, sources) { fail Unrecognized {} }
+  if missing_semicolons.is_followed_by_select(name, definition, sources) { fail NotUnderstood {} }
 
   var operations = uses(mentions.map(it => it.name))
   operations.push(
@@ -159,7 +165,7 @@ fn Parser.create_index(edit self) -> Parsed {
   _ = @input.eat("if not exists")
   if not @input.eat("on") {
     _ = @name_parts()
-    if not @input.eat("on") { fail Unrecognized {} }
+    if not @input.eat("on") { fail NotUnderstood {} }
   }
 
   name = @table_name()
@@ -190,12 +196,12 @@ fn Parser.alter_table(edit self) -> Parsed {
   name = name_of(parts)
   if @input.rest() is [:word("owner"), :word("to"), :word(_) | :quoted(_)] {
     @input.at = @input.tokens.size
-    return :tables([:change_owner(name.key)])
+    return :doubt(:change_owner(name.key))
   }
 
   if not @input.eat_any(["rename to", "rename as"]) {
     alterations = @input.rest()
-    if alters_a_placeholder(alterations) { fail Unrecognized {} }
+    if alters_a_placeholder(alterations) { fail NotUnderstood {} }
     operations = uses([name] + @tables_in_rest(:alteration))
     return :tables_and_columns(operations, :alterations(name.key, alterations))
   }
@@ -204,7 +210,7 @@ fn Parser.alter_table(edit self) -> Parsed {
   target = @name_parts()
   schema = if target.size == 1 { parts[..parts.size - 1] } else { parts[..0] }
   (from, to) = (name.key, table_key(schema + target))
-  if is_like_serial(from) and is_like_serial(to) { return :tables([:rename_serial(from, to)]) }
+  if is_like_serial(from) and is_like_serial(to) { return :doubt(:rename_serial(from, to)) }
   :tables([:certain(:rename(from, to))])
 }
 
@@ -216,7 +222,7 @@ fn Parser.rename_tables(edit self) -> List<Operation> {
   var operations = List<Operation>()
   loop {
     from = @table_name()
-    if not @input.eat("to") { fail Unrecognized {} }
+    if not @input.eat("to") { fail NotUnderstood {} }
     operations.push(:certain(:rename(from.key, @table_name().key)))
     if not @input.eat_symbol(',') { return operations }
   }

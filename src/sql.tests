@@ -4,15 +4,18 @@ import ./statements
 fn read(statement: Str, checks_foreign_keys: Bool = true) -> Text {
   var words = List<Text>()
   for found in statements.of(statement) {
-    operations = operations_of(found, checks_foreign_keys, reads_columns: false) catch _ {
+    meaning = meaning_of(found, checks_foreign_keys, reads_columns: false) catch _ {
       words.push("unrecognized")
       continue
     }
 
-    words.extend(operations.map(operation => describe(operation).replace("\"", "")))
+    match meaning {
+      :operations(operations) => words.extend(operations.map(operation => describe(operation)))
+      :doubt(doubt) => words.push("{doubt}")
+    }
   }
 
-  words.join(" ")
+  words.join(" ").replace("\"", "")
 }
 
 fn describe(operation: Operation) -> Text {
@@ -159,9 +162,9 @@ test "a transaction touches no table" {
 
 test "a schema, a dot in quotes or case in double quotes makes another table" {
   names = ["a", "s.a", "\"s.a\"", "\"A\""].map(name => {
-    var keys = List<Operation>()
+    var keys = List<Meaning>()
     for found in statements.of("drop table {name}") {
-      keys.extend(operations_of(found, checks_foreign_keys: true, reads_columns: false))
+      keys.push(meaning_of(found, checks_foreign_keys: true, reads_columns: false))
     }
 
     keys[0]

@@ -13,16 +13,16 @@ fn Cursor.name_parts(edit self, allows_single_quotes: Bool) -> List<Text> {
   _ = @eat("only")
   var parts = List<Text>()
   loop {
-    if begins_with_placeholder(@rest()) { fail Unrecognized {} }
+    if begins_with_placeholder(@rest()) { fail NotUnderstood {} }
     match @peek() {
       some(
         :word("if" | "select" | "table" | "ignore" | "or" | "low_priority")
-      ) => fail Unrecognized {}
+      ) => fail NotUnderstood {}
       some(:word(part)) => parts.push(part)
       some(:quoted(part)) => parts.push(quoted_if_dotted(part))
       some(token) if allows_single_quotes and tokens.name_in_string(token) is some(part) =>
         parts.push(quoted_if_dotted(part))
-      else => fail Unrecognized {}
+      else => fail NotUnderstood {}
     }
 
     @at += 1
