@@ -3,6 +3,7 @@
 import random
 import ./history
 import ./inquiry
+import ./reading
 import ./report
 import ./scripts { names_of }
 
@@ -268,11 +269,11 @@ test "failures, their reasons and the search's order agree with a model of colum
   var rng = random.new(1), seen = Map<Text, Int>()
   for round in 0..5000 {
     model = random_model(edit rng)
-    drafts = model.scripts.map((name, it) => scripts.parse(name, sql_of(it, :unused)))
+    drafts = model.scripts.map((name, it) => reading.parse(name, sql_of(it, :unused)))
 
     // A list means just what its changes do one by one.
     for lists in [Lists.bare, Lists.in_parentheses] {
-      listed = model.scripts.map((name, it) => scripts.parse(name, sql_of(it, lists)))
+      listed = model.scripts.map((name, it) => reading.parse(name, sql_of(it, lists)))
       expect scripts.resolve(listed).map(it => it.steps)
         == scripts.resolve(drafts).map(it => it.steps)
     }

@@ -1,6 +1,7 @@
 // Reads the scripts in a folder.
 import io
-import ./scripts { Draft, Script }
+import ./reading { Draft }
+import ./scripts { Script }
 
 pub data Listing { scripts: List<Script>, ignored: List<Text> }
 
@@ -55,10 +56,10 @@ pub fn read(folder: Path, reads_columns: Bool = true) -> Listing {
 
   // The scripts are resolved together, so that each knows the tables of all the others.
   claim if succeeds {
-    scripts.are_resolved(result.scripts, scripts.parse.calls.filter_map(call => call.result))
+    scripts.are_resolved(result.scripts, reading.parse.calls.filter_map(call => call.result))
   }
 
-  claim before scripts.parse(name, source, with_columns) {
+  claim before reading.parse(name, source, with_columns) {
     with_columns == reads_columns
       and last io.read(path, _) returned contents
       and path == path_of(folder, name)
@@ -74,10 +75,10 @@ pub fn read(folder: Path, reads_columns: Bool = true) -> Listing {
     invariant drafts.map(it => it.name)
       == done.filter(it => is_read(it.name, candidates)).map(it => it.name)
     invariant ignored == done.filter(it => not is_read(it.name, candidates)).map(it => it.name)
-    invariant identical(drafts, scripts.parse.calls.filter_map(call => call.result))
+    invariant identical(drafts, reading.parse.calls.filter_map(call => call.result))
 
     if is_read(entry.name, candidates) {
-      drafts.push(scripts.parse(entry.name, io.read(path_of(folder, entry.name)), reads_columns))
+      drafts.push(reading.parse(entry.name, io.read(path_of(folder, entry.name)), reads_columns))
     } else {
       ignored.push(entry.name)
     }

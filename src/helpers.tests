@@ -1,12 +1,16 @@
 // Shared by the tests in other files.
 import server/scenarios { CommandResult, run_command }
 import ./main
+import ./reading
+import ./rehearsal { Action }
 import ./scripts { Script }
 
 // Reads a project that has only this script, which is called "1".
 pub fn read_script(source: [u8], reads_columns: Bool = true) -> Script {
-  scripts.resolve([scripts.parse("1", source, reads_columns)])[0]
+  scripts.resolve([reading.parse("1", source, reads_columns)])[0]
 }
+
+pub fn actions_in(source: Str) -> List<Action> { read_script(source).steps.map(it => it.action) }
 
 // Runs a test's commands, by the real main, on a simulated machine that has these files.
 pub fn with_files(files: [(Str, Str)], scene: fn()) {

@@ -1,3 +1,4 @@
+import ./reading
 import ./scripts
 
 test "the old number is replaced, and the rest of the name is kept" {
@@ -15,7 +16,7 @@ test "the old number is replaced, and the rest of the name is kept" {
 }
 
 fn expect_agreement(names: [Text]) {
-  found = scripts.resolve(names.reversed().map(name => scripts.parse(name, "")))
+  found = scripts.resolve(names.reversed().map(name => reading.parse(name, "")))
   for method in Method.all { expect scripts.names_of(method.sorted(found)) == names }
 }
 

@@ -1,8 +1,9 @@
 import server/scenarios
 import ./helpers { expect_report }
+import ./reading
 
 fn report_on(applied: Str, pending: Str) -> Text {
-  found = scripts.resolve([scripts.parse("1", applied), scripts.parse("2", pending)])
+  found = scripts.resolve([reading.parse("1", applied), reading.parse("2", pending)])
   project = Project { applied: [found[0]], pending: [found[1]] }
   render(write([], project, inquiry.investigate(project, 10)))
 }
