@@ -5,6 +5,7 @@ import ./history
 import ./inquiry
 import ./reading
 import ./report
+import ./resolution
 import ./scripts { names_of }
 
 type Alteration =
@@ -274,12 +275,12 @@ test "failures, their reasons and the search's order agree with a model of colum
     // A list means just what its changes do one by one.
     for lists in [Lists.bare, Lists.in_parentheses] {
       listed = model.scripts.map((name, it) => reading.parse(name, sql_of(it, lists)))
-      expect scripts.resolve(listed).map(it => it.steps)
-        == scripts.resolve(drafts).map(it => it.steps)
+      expect resolution.resolve(listed).map(it => it.steps)
+        == resolution.resolve(drafts).map(it => it.steps)
     }
 
     applied = rng.sample(model.scripts.keys(), Int(round % 4 == 0))
-    project = history.divide(scripts.resolve(drafts), applied)
+    project = history.divide(resolution.resolve(drafts), applied)
     findings = inquiry.investigate(project, 1000)
 
     text = report.render(report.write([], project, findings))

@@ -1,6 +1,7 @@
 // Reads the scripts in a folder.
 import io
 import ./reading { Draft }
+import ./resolution
 import ./scripts { Script }
 
 pub data Listing { scripts: List<Script>, ignored: List<Text> }
@@ -56,7 +57,7 @@ pub fn read(folder: Path, reads_columns: Bool = true) -> Listing {
 
   // The scripts are resolved together, so that each knows the tables of all the others.
   claim if succeeds {
-    scripts.are_resolved(result.scripts, reading.parse.calls.filter_map(call => call.result))
+    resolution.are_resolved(result.scripts, reading.parse.calls.filter_map(call => call.result))
   }
 
   claim before reading.parse(name, source, with_columns) {
@@ -84,6 +85,6 @@ pub fn read(folder: Path, reads_columns: Bool = true) -> Listing {
     }
   }
 
-  found = scripts.resolve(drafts)
+  found = resolution.resolve(drafts)
   Listing { scripts: found, ignored }
 }

@@ -3,11 +3,12 @@ import server/scenarios { CommandResult, run_command }
 import ./main
 import ./reading
 import ./rehearsal { Action }
+import ./resolution
 import ./scripts { Script }
 
 // Reads a project that has only this script, which is called "1".
 pub fn read_script(source: [u8], reads_columns: Bool = true) -> Script {
-  scripts.resolve([reading.parse("1", source, reads_columns)])[0]
+  resolution.resolve([reading.parse("1", source, reads_columns)])[0]
 }
 
 pub fn actions_in(source: Str) -> List<Action> { read_script(source).steps.map(it => it.action) }

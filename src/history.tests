@@ -1,7 +1,8 @@
 import ./reading
+import ./resolution
 
 fn divided(record: Str) -> (List<Text>, List<Text>) {
-  found = scripts.resolve(["1", "2", "3"].map(name => reading.parse(name, "")))
+  found = resolution.resolve(["1", "2", "3"].map(name => reading.parse(name, "")))
   project = divide(found, names_in(record))
   (names_of(project.applied), names_of(project.pending))
 }

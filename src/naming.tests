@@ -1,4 +1,5 @@
 import ./reading
+import ./resolution
 import ./scripts
 
 test "the old number is replaced, and the rest of the name is kept" {
@@ -16,7 +17,7 @@ test "the old number is replaced, and the rest of the name is kept" {
 }
 
 fn expect_agreement(names: [Text]) {
-  found = scripts.resolve(names.reversed().map(name => reading.parse(name, "")))
+  found = resolution.resolve(names.reversed().map(name => reading.parse(name, "")))
   for method in Method.all { expect scripts.names_of(method.sorted(found)) == names }
 }
 

@@ -1,9 +1,10 @@
 import server/scenarios
 import ./helpers { expect_report }
 import ./reading
+import ./resolution
 
 fn report_on(applied: Str, pending: Str) -> Text {
-  found = scripts.resolve([reading.parse("1", applied), reading.parse("2", pending)])
+  found = resolution.resolve([reading.parse("1", applied), reading.parse("2", pending)])
   project = Project { applied: [found[0]], pending: [found[1]] }
   render(write([], project, inquiry.investigate(project, 10)))
 }

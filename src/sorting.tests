@@ -1,10 +1,11 @@
 // These tests call the real strverscmp.
 import system
 import ./reading
+import ./resolution
 
 // Sorts the names from back to front, and expects them to return to this order.
 fn expect_order(method: Method, order: Str) {
-  found = scripts.resolve(order.words().map(name => reading.parse(name, "")))
+  found = resolution.resolve(order.words().map(name => reading.parse(name, "")))
   expect scripts.names_of(method.sorted(found.reversed())).join(" ") == order
 }
 
