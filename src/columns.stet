@@ -153,6 +153,15 @@ fn columns_of_insert(table_name: Text, rest: [Token]) -> List<Text> {
   })
 }
 
+// The parts of an INSERT that name its table and its columns. It's empty for any other statement,
+// and for an INSERT that names no columns.
+pub fn insert_outline(statement: [Token]) -> List<[Token]> {
+  if statement is not [:word("insert" | "replace"), ..] { return [] }
+  at = find_keyword(statement, rest => rest is [:word("values" | "set"), ..]) else return []
+  if statement[at] is :word("set") { return [statement[..=at]] + set_targets(statement[at + 1..]) }
+  if statement[at - 1] is :symbol(')') { [statement[..at]] } else { [] }
+}
+
 // Takes what follows the SET of MySQL's INSERT … SET, and gives what's to the left of each =.
 fn set_targets(rest: [Token]) -> List<[Token]> {
   end = find_keyword(rest, it => it is [:word("on" | "returning"), ..]) else rest.size

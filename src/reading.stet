@@ -96,18 +96,11 @@ fn entries_in(
 
   text = decode(source[piece.start..piece.end])
   var reader = statements.of(text, piece.line), entries = List<Entry>()
-  var last_insert = List<Token>()
+  var shortcut = InsertShortcut {}
   while reader.next() is some(statement) {
-    // A dump may list a table's columns for each of a million rows. Only the first of those can
-    // fail.
-    outline = sql.insert_outline(statement.tokens)
-    is_repeat = not outline.is_empty() and outline == sql.insert_outline(last_insert)
-    found = entries_of(statement, checks_foreign_keys, reads_columns and not is_repeat)
-    if not is_repeat {
-      last_insert = if found is [:unrecognized(_), ..] { [] } else { statement.tokens }
-    }
-
-    if found is [:unrecognized(_)] and key_checks.set_by(statement.text) is some(is_on) {
+    written = statement.text
+    found = shortcut.read(statement, checks_foreign_keys, reads_columns)
+    if found is [:unrecognized(_)] and key_checks.set_by(written) is some(is_on) {
       checks_foreign_keys = is_on
     }
 
@@ -115,6 +108,32 @@ fn entries_in(
   }
 
   entries
+}
+
+// A dump may list a table's columns for each of a million rows. Only the first of those can fail,
+// so an INSERT isn't read for columns if it names the same ones as the statement before it.
+type InsertShortcut {
+  previous: List<Token> = [],  // It's empty after a listed statement, whose columns weren't read.
+}
+
+fn InsertShortcut.read(
+  edit self,
+  take statement: Statement,
+  checks_foreign_keys: Bool,
+  reads_columns: Bool,
+) -> List<Entry> {
+  if @is_repeat(statement) {
+    return entries_of(statement, checks_foreign_keys, reads_columns: false)
+  }
+
+  entries = entries_of(statement, checks_foreign_keys, reads_columns)
+  @previous = if entries is [:unrecognized(_), ..] { [] } else { statement.tokens }
+  entries
+}
+
+fn InsertShortcut.is_repeat(self, statement: Statement) -> Bool {
+  outline = sql.insert_outline(statement.tokens)
+  not outline.is_empty() and outline == sql.insert_outline(@previous)
 }
 
 fn entries_of(statement: Statement, checks_foreign_keys: Bool, reads_columns: Bool) -> List<Entry> {

@@ -113,15 +113,6 @@ const insert_openings: List<Text> = [
   "replace into",
 ]
 
-// The parts of an INSERT that name its table and its columns. It's empty for any other statement,
-// and for an INSERT that names no columns.
-pub fn insert_outline(statement: [Token]) -> List<[Token]> {
-  if statement is not [:word("insert" | "replace"), ..] { return [] }
-  at = find_keyword(statement, rest => rest is [:word("values" | "set"), ..]) else return []
-  if statement[at] is :word("set") { return [statement[..=at]] + set_targets(statement[at + 1..]) }
-  if statement[at - 1] is :symbol(')') { [statement[..at]] } else { [] }
-}
-
 fn uses(names: [Name]) -> List<Operation> {
   // Even a built-in name is passed on, since the project may have a table of its own by that name.
   claim result.size == names.size
