@@ -1,9 +1,10 @@
 // Words the findings for a person. Each section is a list of lines.
 import printf
 import unicode
+import ./causes
 import ./history { Project }
 import ./inquiry { Findings, Proposal, Trial, Verdict }
-import ./rehearsal { Column, Failure, Step }
+import ./rehearsal { Failure, Step }
 import ./scripts { Script, Unrecognized, all_steps, names_of, steps_of }
 import ./sorting { Method }
 
@@ -165,7 +166,7 @@ fn ignored(names: [Text]) -> Section {
 
 fn applied(project: Project) -> Section {
   if project.applied.is_empty() { return [] }
-  ["Already applied, and so first in every order: {listed(project.applied)}"]
+  ["Already applied, and so first in every order: {joined_names(project.applied)}"]
 }
 
 fn down_sections(found: [Script]) -> Section {
@@ -179,7 +180,7 @@ fn trial(tried: Trial, project: Project) -> Section {
   claim shows_trial(result, tried, project)
 
   rest = tried.order[project.applied.size..]
-  var lines: Section = ["By {tried.method.title}: {listed(rest)}"]
+  var lines: Section = ["By {tried.method.title}: {joined_names(rest)}"]
   lines.push(match tried.failure {
     some(failure) => "  fails at {explain(steps_of(tried.order), failure)}"
     none => "  works"
@@ -194,116 +195,26 @@ fn trial(tried: Trial, project: Project) -> Section {
   lines
 }
 
-fn listed(order: [Script]) -> Text {
+fn joined_names(order: [Script]) -> Text {
   if order.is_empty() { "(nothing left to run)" } else { names_of(order).join(", ") }
 }
 
 fn explain(steps: [Step], failure: Failure) -> Text {
-  earlier = steps[..failure.at]
-  later = steps[failure.at + 1..]
-  reason = match failure.problem {
-    :taken(name) => {
-      made_at = find_maker(name, earlier) else panic("a step made it")
-      "table {name} already exists, from {place(earlier[made_at])}"
-    }
-    :missing(name) => "table {name} {why_missing(name, earlier, later)}"
-    :taken_column(column) => {
-      maker = latest_change(column, earlier) else panic("a step made it")
-      "column {column.table_name}.{column.name} already exists, from {place(maker)}"
-    }
-    :missing_column(column) =>
-      "column {column.table_name}.{column.name} {why_column_is_missing(column, earlier, later)}"
+  subject = match failure.problem {
+    :taken(name) | :missing(name) => "table {name}"
+    :taken_column(column) | :missing_column(column) => "column {column.table_name}.{column.name}"
   }
 
-  "{place(steps[failure.at])}: {reason}"
-}
-
-// Finds the step that a table which exists has come from.
-fn find_maker(name: Text, steps: [Step]) -> Size? {
-  // It wasn't there before that step, and it has been ever since.
-  claim if rehearsal.exists(steps, steps.size, name) {
-    result is some(at)
-      and at < steps.size
-      and not rehearsal.exists(steps, at, name)
-      and every count in at + 1..=steps.size { rehearsal.exists(steps, count, name) }
+  reason = match causes.find(steps, failure) {
+    :made(step) => "already exists, from {place(step)}"
+    :dropped(step) => "was dropped at {place(step)}"
+    :renamed(step, to) => "was renamed to {to} at {place(step)}"
+    :made_later(step) => "doesn't exist until {place(step)}"
+    :never_made if failure.problem is :missing(_) => "isn't created by any recognized statement"
+    :never_made => "is missing"
   }
 
-  var maker: Size? = none
-  for at, step in steps {
-    invariant (maker is not none) == rehearsal.exists(steps, at, name)
-    invariant if maker is some(since) {
-      since < at
-        and not rehearsal.exists(steps, since, name)
-        and every count in since + 1..=at { rehearsal.exists(steps, count, name) }
-    }
-
-    if step.action.made() == name {
-      maker = maker else at
-    } else if step.action.removed() == name {
-      maker = none
-    }
-  }
-
-  maker
-}
-
-fn why_missing(name: Str, earlier: [Step], later: [Step]) -> Text {
-  if earlier.find_last_where(step => step.action.made() == name) is some(made_at) {
-    remover = earlier[made_at..].first_where(step => step.action.removed() == name)
-      else panic("a step removed it")
-    if remover.action is :rename(_, to) { return "was renamed to {to} at {place(remover)}" }
-    return "was dropped at {place(remover)}"
-  }
-
-  match later.first_where(step => step.action.made() == name) {
-    some(maker) => "doesn't exist until {place(maker)}"
-    none => "isn't created by any recognized statement"
-  }
-}
-
-fn why_column_is_missing(column: Column, earlier: [Step], later: [Step]) -> Text {
-  if latest_change(column, earlier) is some(remover) {
-    if remover.action is :column(_, :rename_to(to)) {
-      return "was renamed to {to} at {place(remover)}"
-    }
-
-    return "was dropped at {place(remover)}"
-  }
-
-  // A statement's steps for tables come first, so the next of those begins a later statement.
-  next_statement = later.find_where(step => step.action is not :column(_, _)) else later.size
-  match later[next_statement..].first_where(step => step.action.gives(column)) {
-    some(maker) => "doesn't exist until {place(maker)}"
-    none => "is missing"
-  }
-}
-
-// The latest step at which this very table, under any of its names, gained or lost the column.
-fn latest_change(column: Column, steps: [Step]) -> Step? {
-  // For each table that exists: whether it has a column of this name, and since which step.
-  var tables = Map<Text, (Bool, Size?)>()
-  for at, step in steps {
-    match step.action {
-      :create(name, columns) | :create_if_missing(name, columns) if not tables.has(name) => {
-        is_defined = columns is some(names) and names.has(column.name)
-        tables[name] = if is_defined { (true, at) } else { (false, none) }
-      }
-      :rename(from, to) => {
-        history = tables.swap_remove(from) else panic("the earlier steps work")
-        tables[to] = history
-      }
-      :drop(name) | :drop_if_present(name) => _ = tables.swap_remove(name)
-      :column(_, :use | :declare) => {}
-      :column(changed, action) if changed.name == column.name => {
-        is_there = action is :add | :add_if_missing
-        edit history = tables[changed.table_name]
-        if history.0 != is_there { history = (is_there, at) }
-      }
-      else => {}
-    }
-  }
-
-  steps[try tables[column.table_name].1]
+  "{place(steps[failure.at])}: {subject} {reason}"
 }
 
 fn place(step: Step) -> Text { "{step.script}:{step.line}" }
