@@ -19,7 +19,8 @@ pub type Trial {
 pub type Proposal { pub readonly order: List<Script>, pub readonly names: List<Text> }
   claim rehearsal.works(all_steps(@order))
   claim @names.size == @order.size
-  claim naming.sort_alike(@names) or naming.are_in_order(naming.on_disk(@names))
+  claim naming.have_rising_numbers(@names)
+    or naming.are_sorted_by_numbers_and_bytes(naming.on_disk(@names))
 
 pub type Verdict = sorted(Method, Proposal) | searched(Proposal) | no_order | gave_up
 
@@ -66,7 +67,7 @@ pub fn investigate(project: Project, max_dead_ends: Size, keeps_applied: Bool = 
 
   // All the names have numbers of one width, unless the applied ones were asked for and kept.
   claim if result.verdict.proposal() is some(proposal) {
-    naming.sort_alike(proposal.names)
+    naming.have_rising_numbers(proposal.names)
       or (keeps_applied and not project.applied.is_empty() and keeps_names(proposal, project))
   }
 
@@ -132,7 +133,7 @@ fn search_for_order(project: Project, max_dead_ends: Size) -> Verdict {
   claim result is not :sorted(_, _)
   claim if result is :no_order { no_order_works(project) }
   claim if result is :searched(proposal) { is_order_for(proposal.order, project) }
-  claim if result is :searched(proposal) { naming.sort_alike(proposal.names) }
+  claim if result is :searched(proposal) { naming.have_rising_numbers(proposal.names) }
 
   var pending = Method.numbers.sorted(project.pending), turns = Map<Text, Size>()
   match search.find_order(project.applied, pending, max_dead_ends) {

@@ -7,15 +7,17 @@ import ./sorting { Method, digits }
 const least_width = 3
 const separators = ascii_set("_- ")
 
-// Every method puts these in this order, as `Method.precedes` claims.
-pub spec fn sort_alike(names: [Text]) -> Bool {
+// These begin with rising numbers of one width. So every method puts them in this order, even
+// strverscmp, as `Method.precedes` claims.
+pub spec fn have_rising_numbers(names: [Text]) -> Bool {
   every later in 0..names.size {
     every earlier in 0..later { sorting.is_numbered_before(names[earlier], names[later]) }
   }
 }
 
-// Plain numbers and bytes both put each of these before all the later ones.
-pub spec fn are_in_order(names: [List<u8>]) -> Bool {
+// Plain numbers and bytes both put each of these before all the later ones. That's all that can be
+// proved of kept names, whose numbers may have any width.
+pub spec fn are_sorted_by_numbers_and_bytes(names: [List<u8>]) -> Bool {
   every later in 0..names.size {
     every earlier in 0..later {
       names[earlier] < names[later] and sorting.is_before_by_numbers(names[earlier], names[later])
@@ -23,30 +25,29 @@ pub spec fn are_in_order(names: [List<u8>]) -> Bool {
   }
 }
 
-// A name that isn't UTF-8 has other bytes there.
+// The methods go by the bytes that are on the disk, which differ for a name that isn't UTF-8.
 pub fn on_disk(names: [Text]) -> List<List<u8>> { names.map(name => system.raw_name_bytes(name)) }
 
 // Returns a new name for each of these, in order. The numbers all have one width, which is what
 // makes the methods agree.
 pub fn renumber(names: [Text]) -> List<Text> {
-  claim result.size == names.size and sort_alike(result)
+  claim result.size == names.size and have_rising_numbers(result)
   claim every at, name in result { sorting.is_numbered(name, at + 1, width_for(names.size)) }
 
   // The check below never fails, unless strverscmp breaks what glibc.stet assumes of it.
   claim every is_unambiguous(_) returned agree { agree }
 
   width = width_for(names.size)
-  var renumbered = List<Text>()
-  for at, name in names {
-    invariant renumbered.size == at
-    invariant every done, new in renumbered { sorting.is_numbered(new, done + 1, width) }
-
-    proof numerals.more_has_no_fewer_digits(at + 1, names.size)
-    renumbered.push(numbered(name, at + 1, width))
+  prove every at in 0..names.size { decimal(at + 1).size <= width } by {
+    numerals.more_has_no_fewer_digits(at + 1, names.size)
   }
 
-  // What strverscmp does is up to the C library, so it's asked every time.
-  if not is_unambiguous(renumbered) { panic("the methods disagree about the new names") }
+  renumbered = numbered_after(big.Nat.from_u64(0), names, width)
+
+  // What strverscmp does is up to the C library, so it's asked every time. Only the numbers
+  // matter here, and they're the same on the disk.
+  name_bytes = renumbered.map(name => copy name.bytes)
+  if not is_unambiguous(name_bytes) { panic("the methods disagree about the new names") }
   renumbered
 }
 
@@ -64,7 +65,7 @@ pub fn number_on(kept: [Text], others: [Text]) -> List<Text>? {
   claim if result is some(names) {
     names.size == kept.size + others.size
       and names[..kept.size] == kept
-      and are_in_order(on_disk(names))
+      and are_sorted_by_numbers_and_bytes(on_disk(names))
   }
 
   claim if result is some(names) {
@@ -74,51 +75,50 @@ pub fn number_on(kept: [Text], others: [Text]) -> List<Text>? {
 
   last = try kept.last()
   width = last.skip(0, digits)
-  var number = try big.Nat.parse_decimal(last[..width], max_digits: width)
-  var names = copy kept
-  for at, name in others {
-    invariant number.value() == numerals.value(last.bytes[..width]) + at
-    invariant names.size == kept.size + at and names[..kept.size] == kept
-
-    number = number.add(big.Nat.from_u64(1))
-    names.push(numbered_at_any_size(name, number, width))
-  }
-
-  if is_unambiguous_on_disk(on_disk(names)) { names } else { none }
+  number = try big.Nat.parse_decimal(last[..width], max_digits: width)
+  names = kept + numbered_after(number, others, width)
+  if is_unambiguous(on_disk(names)) { names } else { none }
 }
 
 fn width_for(count: Size) -> Int { max("{count}".size, least_width) }
 
-fn numbered(name: Str, number: Size, width: Int) -> Text {
-  proved require decimal(number).size <= width
-  claim sorting.is_numbered(result, number, width)
+// Numbers the names on by ones. `last` may have any size, since a kept name's number may.
+fn numbered_after(last: big.Nat, names: [Text], width: Int) -> List<Text> {
+  claim result.size == names.size
+  claim every at, name in result { is_padded(name, last.value() + at + 1, width) }
 
-  proof numerals.padding_keeps_the_value(number, width)
-  number.zero_pad(width) + ending(name)
+  var number = copy last, renumbered = List<Text>()
+  for at, name in names {
+    invariant number.value() == last.value() + at and renumbered.size == at
+    invariant every done, new in renumbered { is_padded(new, last.value() + done + 1, width) }
+
+    number = number.add(big.Nat.from_u64(1))
+    renumbered.push(numbered(name, number, width))
+  }
+
+  renumbered
 }
 
-fn numbered_at_any_size(name: Str, number: big.Nat, width: Int) -> Text {
-  spec size = max(width, decimal(number.value()).size)
-  claim sorting.is_numbered(result, number.value(), size)
+// The name begins with this number, and zeros pad it to at least `width` digits.
+spec fn is_padded(name: [u8], number: Int, width: Int) -> Bool {
+  sorting.is_numbered(name, number, max(width, decimal(number).size))
+}
 
-  proof numerals.padding_keeps_the_value(number.value(), size)
+fn numbered(name: Str, number: big.Nat, width: Int) -> Text {
+  claim is_padded(result, number.value(), width)
+
+  proof numerals.padding_keeps_the_value(number.value(), max(width, decimal(number.value()).size))
   numeral = number.decimal()
   "0".repeat(max(width - numeral.size, 0)) + numeral + ending(name)
 }
 
-fn is_unambiguous(names: [Text]) -> Bool {
-  claim if sort_alike(names) { result }
-
-  for at in 1..names.size {
-    if not all_put_first(names[at - 1], names[at]) { return false }
+// Whether every method puts each name before the next.
+fn is_unambiguous(names: [List<u8>]) -> Bool {
+  claim if every at in 1..names.size { sorting.is_numbered_before(names[at - 1], names[at]) } {
+    result
   }
 
-  true
-}
-
-// A kept name may sort by more than its number, so this goes by the bytes that are on the disk.
-fn is_unambiguous_on_disk(names: [List<u8>]) -> Bool {
-  claim if result { are_in_order(names) }
+  claim if result { are_sorted_by_numbers_and_bytes(names) }
 
   for at in 1..names.size {
     if not all_put_first(names[at - 1], names[at]) { return false }

@@ -46,11 +46,11 @@ test "renumbering twice changes nothing more" (spellings: List<List<Piece>>) {
 }
 
 test "the check refuses names that any one method puts in another order" {
-  expect is_unambiguous(["01", "02", "10"])
-  expect not is_unambiguous(["2", "10"])      // bytes
-  expect not is_unambiguous(["02", "1"])      // plain numbers
-  expect not is_unambiguous(["1_10", "1_9"])  // strverscmp
-  expect not is_unambiguous(["1", "1"])
+  expect is_unambiguous(on_disk(["01", "02", "10"]))
+  expect not is_unambiguous(on_disk(["2", "10"]))      // bytes
+  expect not is_unambiguous(on_disk(["02", "1"]))      // plain numbers
+  expect not is_unambiguous(on_disk(["1_10", "1_9"]))  // strverscmp
+  expect not is_unambiguous(on_disk(["1", "1"]))
 }
 
 fn numbered_on(kept: Str, others: Str) -> Text? {
