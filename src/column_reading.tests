@@ -256,7 +256,7 @@ test "a change after an ADD is no column, even if its column has a type's name" 
   expect read("alter table t add a int, {alteration}") == "add(t.a) {expected}"
 }
 
-test "a list doesn't go on into a SELECT that has no semicolon before it" {
+test "a list of columns that runs into a SELECT, with no semicolon, is listed as unrecognized" {
   expect read("alter table t add a int, b int select x, y, z from t") fails _
   expect read("alter table t drop column a select x, y, z from t") fails _
 }

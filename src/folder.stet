@@ -6,15 +6,19 @@ import ./scripts { Script }
 
 pub data Listing { scripts: List<Script>, ignored: List<Text> }
 
-// A .down.sql file undoes a script, so it has no place in the order.
-fn is_script(name: Str) -> Bool {
+// A .down.sql file always undoes a script. Other undo scripts pass here, since it takes the other
+// names in the folder to tell them, and `is_read` has the last word.
+fn is_named_like_a_script(name: Str) -> Bool {
   lower = name.lower_ascii()
   if lower.starts_with(".") or lower.ends_with(".down.sql") { return false }
   lower.ends_with(".sql") or (lower.get(0) is some('0'..='9') and not lower.has('.'))
 }
 
-expect ["1", "2b", "02_users.sql", "INIT.SQL", "1.up.sql"].all(name => is_script(name))
-expect not ["README", "1.sql.bak", "._1.sql", "1.down.sql"].any(name => is_script(name))
+expect ["1", "2b", "02_users.sql", "INIT.SQL", "1.up.sql"].all(name => is_named_like_a_script(name))
+
+expect not ["README", "1.sql.bak", "._1.sql", "1.down.sql"].any(
+  name => is_named_like_a_script(name)
+)
 
 const word_separators = ascii_set("._-")
 
@@ -34,7 +38,11 @@ fn names_undone_by(name: Str) -> List<Text> {
 
 // The files that are scripts unless they undo another.
 fn candidates_in(entries: [io.Entry]) -> Set<Text> {
-  Set.of(entries.filter(it => it.stat.kind != :folder and is_script(it.name)).map(it => it.name))
+  Set.of(
+    entries
+      .filter(it => it.stat.kind != :folder and is_named_like_a_script(it.name))
+      .map(it => it.name)
+  )
 }
 
 fn is_read(name: Str, candidates: Set<Text>) -> Bool {

@@ -337,14 +337,14 @@ fn budget_needed(pending: [Script]) -> Size {
   budget
 }
 
-test "with tables alone, the search gives up just where it did before there were columns" {
+test "with tables alone, the search needs just the budgets that are recorded here" {
   var rng = random.new(1), budgets = List<Size>()
   for round in 0..40 {
     history = shuffled_history(edit rng, 12, 5)
     budgets.push(budget_needed(history[round % 2..]))
   }
 
-  // These came from the last version that only rehearsed tables.
+  // A change here would move the --search-limit at which a run with --tables-only gives up.
   expect budgets.map(it => "{it}").join(" ")
     == "4 4 0 38 0 3 0 1 0 0 1 0 0 43 0 9 30 0 0 0 3 1 0 0 0 0 24 0 7 1 1 7 1 0 90 0 1 1 2 15"
 }

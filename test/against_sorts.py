@@ -51,8 +51,8 @@ def run(*arguments):
     return subprocess.run(command, capture_output=True, text=True, check=True).stdout
 
 
-# With --keep-applied, the names are kept just when each method sorts the ticket's names into the
-# proposed order. Otherwise the report is the usual one, and a warning.
+# With --keep-applied, the names are kept just when each method sorts them, and those that are
+# numbered on from them, into the proposed order. Otherwise the report is the usual one, and a warning.
 STARTS = "a - V1 0 00 01 08 098 1 1 2 2b 8 9 10 10".split() + ["7" * 30]
 kept_count = 0
 for number in range(300):
