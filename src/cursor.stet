@@ -25,8 +25,11 @@ fn Cursor.eat(edit self, phrase: Str) -> Bool {
 }
 
 fn Cursor.eat_any(edit self, phrases: [Text]) -> Bool {
+  // This is asked of nearly every token, and most of them don't even begin like a phrase.
+  some(:word(word)) = @peek() else return false
+  initial = word[0]
   for phrase in phrases {
-    if @eat(phrase) { return true }
+    if phrase[0] == initial and @eat(phrase) { return true }
   }
 
   false

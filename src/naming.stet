@@ -54,8 +54,7 @@ pub fn renumber(names: [Text]) -> List<Text> {
 // The name's number is `steps` above the one that begins `last`, and has at least as many digits.
 spec fn is_numbered_on(name: [u8], last: [u8], steps: Int) -> Bool {
   width = last.skip(0, digits)
-  number = numerals.value(last[..width]) + steps
-  width > 0 and sorting.is_numbered(name, number, max(width, decimal(number).size))
+  width > 0 and is_padded(name, numerals.value(last[..width]) + steps, width)
 }
 
 // Returns the kept names, and then a new one for each of the others, numbered on from the last kept
