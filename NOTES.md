@@ -43,8 +43,8 @@ There are none.
 ### Orders and new names
 - A plain number is the first run of digits in a name. Bytes settle a tie, as between 02 and 2b, and names
   with no number come last. A name that isn't UTF-8 sorts by its bytes on the disk.
-- If several methods work, plain numbers are preferred, then strverscmp, and the report warns if their
-  orders differ. The search stays as close to plain numbers as it can, from the front.
+- If several methods work, the report warns if their orders differ.
+- The search stays as close to plain numbers as it can, from the front.
 - A new name is a number, and then the old name without its leading number, such as 02 or 2b. The number
   has at least three digits, unless it goes on from a kept name's, which may have any length.
 - If an applied script gets a new name, the report warns that the database's own record has to be updated.
@@ -52,8 +52,8 @@ There are none.
   run. If no order is proposed, the report says nothing about keeping names.
 - In the report, a control character, a direction mark or a byte that isn't UTF-8 is shown as U+FFFD. A
   copy's name keeps the real one.
-- `--out` refuses a folder that exists, and a name with a control character. A copy is closed to the group
-  or to others if its script or the scripts' folder is. It belongs to the user's own group.
+- `--out` refuses a name with a control character. A copy is closed to the group or to others if its script
+  or the scripts' folder is. It belongs to the user's own group.
 
 ### Where a statement ends, and when it's listed
 - Where dialects disagree on where a string or a comment ends, as with 'C:\' or nested comments, the rest of
@@ -74,7 +74,7 @@ There are none.
   to the first thing that isn't one. Nothing inside a body or a /*! … */ comment counts.
 
 ### Tables
-- A rehearsal starts from an empty database. Creating a table that exists, or renaming onto one, fails.
+- Creating a table that exists, or renaming onto one, fails.
 - Names of tables and columns ignore ASCII case unless they're in double quotes. Any schema but a default
   one, or a database's name in front, makes a different table.
 - The warning about case is only for tables. It goes by whole names, with their schemas, in any script,
