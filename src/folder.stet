@@ -14,11 +14,8 @@ fn is_named_like_a_script(name: Str) -> Bool {
   lower.ends_with(".sql") or (lower.get(0) is some('0'..='9') and not lower.has('.'))
 }
 
-expect ["1", "2b", "02_users.sql", "INIT.SQL", "1.up.sql"].all(name => is_named_like_a_script(name))
-
-expect not ["README", "1.sql.bak", "._1.sql", "1.down.sql"].any(
-  name => is_named_like_a_script(name)
-)
+expect ["1", "2b", "02_users.sql", "INIT.SQL", "1.up.sql"].all(it => is_named_like_a_script(it))
+expect not ["README", "1.sql.bak", "._1.sql", "1.down.sql"].any(it => is_named_like_a_script(it))
 
 const word_separators = ascii_set("._-")
 
