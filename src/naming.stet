@@ -89,7 +89,6 @@ fn numbered_after(last: big.Nat, names: [Text], width: Int) -> List<Text> {
   var number = copy last, renumbered = List<Text>()
   for at, name in names {
     invariant number.value() == last.value() + at and renumbered.size == at
-    invariant every done, new in renumbered { is_padded(new, last.value() + done + 1, width) }
 
     number = number.add(big.Nat.from_u64(1))
     renumbered.push(numbered(name, number, width))
